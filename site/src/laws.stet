@@ -1,0 +1,56 @@
+// The two laws of chemistry that the world runs on, in whole numbers.
+
+// This much water fills a cell.
+pub const cell_of_water = 10_000
+
+// This much gas fills a cell, at room temperature and the pressure of the open air.
+pub const cell_of_gas = 1_000_000
+
+// Pressures are in millibars, counted from a vacuum.
+pub const open_air = 1000
+pub const max_pressure = 12_000
+pub type Pressure = Int where open_air <= it <= max_pressure
+
+pub const room_temperature = 20
+pub type Celsius = Int where 0 <= it <= 40
+
+// Henry's law: the most gas that this much water can keep dissolved. In the open air that's 1.7
+// times its own volume at 0 °C and 0.9 times at 20 °C, as it is for carbon dioxide.
+pub fn capacity(water: Size, pressure: Pressure, celsius: Celsius) -> Int {
+  water * pressure * 36 / (10 * (21 + celsius))
+}
+
+test capacity {
+  cell_of_water, open_air, 0  => 1_714_285
+  cell_of_water, open_air, 20 => 878_048
+  cell_of_water, 3000, 20     => 2_634_146
+  0, max_pressure, 0          => 0
+}
+
+pub proof fn pressure_holds_gas_in(water: Size, low: Pressure, high: Pressure, celsius: Celsius) {
+  claim if low <= high {
+    capacity(water, low, celsius) <= capacity(water, high, celsius)
+  }
+}
+
+pub proof fn cold_holds_gas_in(water: Size, pressure: Pressure, cold: Celsius, warm: Celsius) {
+  claim if cold <= warm {
+    capacity(water, pressure, warm) <= capacity(water, pressure, cold)
+  }
+}
+
+// The gas law: the pressure in a closed space, where `room` is measured as water is. The plain air
+// in the space always counts for one atmosphere, and the gas adds to that.
+pub fn pressure_of(gas: Size, room: Size, celsius: Celsius) -> Pressure {
+  claim if gas == 0 { result == open_air }
+
+  added = gas * 10 * (273 + celsius) / (max(room, 1) * (273 + room_temperature))
+  min(open_air + added, max_pressure)
+}
+
+test pressure_of {
+  cell_of_gas, cell_of_water, 20     => 2000
+  cell_of_gas, 4 * cell_of_water, 20 => 1250
+  cell_of_gas, cell_of_water, 0      => 1931
+  cell_of_gas, 0, 20                 => max_pressure
+}
