@@ -1,0 +1,77 @@
+// Draws a frame: the room, then what's on the table, and then the table itself.
+import browser
+import graphics { Frame, RenderPass, Texture }
+import shading { Camera2d, Rgb, Vec2, exp, smoothstep, transparent }
+import ../world { World }
+import ./room { uv_of }
+import ./vessels { Vessels }
+
+// It keeps the textures that seldom change.
+pub type Painter { vessels: Vessels }
+
+pub fn Painter.new(world: World) -> Painter { Painter { vessels: Vessels(world.glass) } }
+
+pub fn Painter.draw(edit self, world: World, canvas: HTMLCanvasElement) {
+  if @vessels.revision != world.glass.revision { @vessels = Vessels(world.glass) }
+
+  var frame = Frame.new(canvas)
+  camera = room.camera_for(F32(frame.width) / F32(frame.height))
+  backdrop = frame.render_to_texture(
+    frame.width.ceil_div(2),
+    frame.height.ceil_div(2),
+    transparent,
+    (edit pass) => {
+      pass.camera = camera
+      room.draw_backdrop(edit pass, F32(world.time))
+    },
+  )
+
+  layers = Layers {
+    camera,
+    pixel_size: camera.size.y / F32(frame.height),
+    backdrop,
+    vessels: @vessels,
+  }
+
+  scene = frame.render_to_texture(frame.width, frame.height, transparent, (edit pass) => {
+    pass.camera = camera
+    pass.fill(pixel => layers.color_at(pixel.position_2d()))
+  })
+
+  finish(frame, scene, camera)
+}
+
+data Layers { camera: Camera2d, pixel_size: F32, backdrop: Texture, vessels: Vessels }
+
+fn Layers.behind(self, at: Vec2) -> Rgb { @backdrop.sample(uv_of(@camera, at)).rgb() }
+
+fn Layers.color_at(self, at: Vec2) -> Rgb {
+  color = @behind(at) + @vessels.inside(at).sheen()
+  wall = smoothstep(@pixel_size, -@pixel_size, @vessels.gap(at))
+  if wall <= 0 { return color }
+  slope = @vessels.slope(at)
+  color.mix(vessels.wall_color(@behind(at - slope * 9), slope), wall)
+}
+
+fn finish(take frame: Frame, scene: Texture, camera: Camera2d) {
+  frame.render_to_screen(shading.black, (edit pass) => {
+    pass.camera = camera
+    pass.fill(pixel => {
+      is_table = pixel.position_2d().y > room.table_top
+      light = if is_table {
+        room.table_color(pixel, scene, camera)
+      } else {
+        scene.sample(pixel.uv).rgb()
+      }
+
+      vignette = 1.5 - (pixel.uv - 0.5).length_squared() * 1.4
+
+      // A little grain keeps the dark wall from showing bands.
+      grain = 0.97 + shading.noise(shading.vec2(pixel.x, pixel.y) * 0.9) * 0.06
+      (light * (vignette * grain)).map(film_curve)
+    })
+  })
+}
+
+// Deepens the shadows, and lets bright colors fade gently to white.
+fn film_curve(light: F32) -> F32 { (1 - exp(max(light, 1e-5) * -1.5)).pow(1.3) }

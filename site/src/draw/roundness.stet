@@ -1,0 +1,47 @@
+// Finds the inside of each vessel, so that whatever the viewer draws can be shaded as if it were
+// round.
+import ../glass { Glass }
+import ../grid { Cell, cell_count, columns }
+
+// For each cell inside a vessel, how far across that vessel it is, from 0 at its left wall to 1 at
+// its right. A cell is inside if water couldn't run from it down to the table.
+pub fn measure(glass: Glass) -> List<F64?> {
+  var across = List<F64?>.filled(cell_count, none)
+  for row in reverse 1..grid.rows - 2 {
+    var start = row * columns
+    for end in row * columns..(row + 1) * columns {
+      if not glass.is_solid(end) { continue }
+      if start < end and is_basin(glass, across, start, end) {
+        mark(edit across, glass, start, end)
+      }
+
+      start = end + 1
+    }
+  }
+
+  for _ in 0..6 { soften(edit across) }
+  across
+}
+
+fn is_basin(glass: Glass, across: [F64?], start: Cell, end: Cell) -> Bool {
+  not grid.is_edge(start) and every below in start + columns..end + columns {
+    glass.is_solid(below) or across[below] is not none
+  }
+}
+
+fn mark(edit across: [F64?], glass: Glass, start: Cell, end: Cell) {
+  (first, last) = (grid.center_of(start), grid.center_of(end - 1))
+  (left, right) = (first.x - glass.gap_at(first) - 0.1, last.x + glass.gap_at(last) + 0.1)
+  for cell in start..end {
+    across[cell] = (grid.center_of(cell).x - left) / (right - left)
+  }
+}
+
+// Evens out the jumps from row to row, as where a vessel divides in two.
+fn soften(edit across: [F64?]) {
+  for cell in columns..cell_count - columns {
+    here = across[cell] else continue
+    across[cell] =
+      ((across[cell - columns] else here) + here + (across[cell + columns] else here)) / 3.0
+  }
+}

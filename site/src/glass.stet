@@ -1,0 +1,88 @@
+// The glass that the viewer has drawn, and the table that it stands on.
+import ./grid { Cell, Point, cell_count, point }
+
+// Half the thickness of a wall. At this size, no two cells on opposite sides of a wall touch, even
+// at a corner.
+pub const wall_radius = 0.75
+
+// Distances to the glass are only kept up to this far.
+const reach = 4.0
+
+// A line is kept in pieces no longer than this, so that a small hole can be rubbed out of it.
+const longest_stroke = 1.5
+
+pub data Stroke { from: Point, to: Point }
+
+pub fn Stroke.middle(self) -> Point { @from.mix(@to, 0.5) }
+
+pub fn Stroke.nearest_to(self, at: Point) -> Point {
+  span = @to - @from
+  @from + span * ((at - @from).dot(span) / max(span.length_squared(), 1e-9)).clamp(0.0, 1.0)
+}
+
+pub fn Stroke.distance_to(self, at: Point) -> F64 { (@nearest_to(at) - at).length() }
+
+// `gaps` has the distance from each cell's center to the nearest surface, which is negative inside
+// a wall. `revision` changes whenever the walls do.
+pub type Glass {
+  pub readonly strokes: List<Stroke> = [],
+  gaps: List<F64>,
+  pub readonly revision: Int = 0,
+}
+
+pub fn Glass.new() -> Glass { Glass { gaps: gaps_to_table() } }
+
+fn gaps_to_table() -> List<F64> {
+  List.filled_by(cell_count, cell => min(grid.table_top - grid.center_of(cell).y, reach))
+}
+
+pub fn Glass.is_solid(self, cell: Cell) -> Bool { @gaps[cell] < 0.0 }
+
+pub fn Glass.gap_at(self, at: Point) -> F64 { grid.sample(@gaps, at.x, at.y) }
+
+// The direction that leads away from the nearest surface.
+pub fn Glass.normal_at(self, at: Point) -> Point {
+  (across, down) = (point(0.3, 0.0), point(0.0, 0.3))
+  point(@gap_at(at + across) - @gap_at(at - across), @gap_at(at + down) - @gap_at(at - down))
+    .normalize_or_zero()
+}
+
+// Draws a straight wall, leaving out any part that's beyond the table's ends or the grid's top.
+pub fn Glass.draw(edit self, from: Point, to: Point) {
+  pieces = ((to - from).length() / longest_stroke).ceil().to_int_clamped(1, 1000)
+  for piece in 0..pieces {
+    stroke = Stroke {
+      from: on_table(from.mix(to, F64(piece) / F64(pieces))),
+      to: on_table(from.mix(to, F64(piece + 1) / F64(pieces))),
+    }
+
+    if is_in_bounds(stroke.from) and is_in_bounds(stroke.to) {
+      @strokes.push(stroke)
+      stamp(edit @gaps, stroke)
+    }
+  }
+
+  @revision += 1
+}
+
+fn on_table(at: Point) -> Point { point(at.x, min(at.y, grid.table_top - wall_radius)) }
+
+fn is_in_bounds(at: Point) -> Bool { 2.5 <= at.x <= F64(grid.columns) - 2.5 and at.y >= 2.5 }
+
+fn stamp(edit gaps: [F64], stroke: Stroke) {
+  for cell in grid.cells_near(stroke.middle(), reach + (stroke.to - stroke.from).length()) {
+    gaps[cell] = min(gaps[cell], stroke.distance_to(grid.center_of(cell)) - wall_radius)
+  }
+}
+
+pub fn Glass.erase(edit self, at: Point, radius: F64) {
+  if @strokes.all(stroke => stroke.distance_to(at) > radius) { return }
+  @strokes.retain(stroke => stroke.distance_to(at) > radius)
+  @measure_gaps()
+}
+
+fn Glass.measure_gaps(edit self) {
+  @gaps = gaps_to_table()
+  for stroke in @strokes { stamp(edit @gaps, stroke) }
+  @revision += 1
+}
