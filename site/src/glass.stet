@@ -47,6 +47,17 @@ pub fn Glass.normal_at(self, at: Point) -> Point {
     .normalize_or_zero()
 }
 
+// The open cell nearest to a point, for whatever a new wall has been drawn over.
+pub fn Glass.opening_near(self, at: Point) -> Cell {
+  for radius in [3.0, 12.0, 200.0] {
+    openings = grid.cells_near(at, radius).filter(cell => not @is_solid(cell))
+    if openings.min_by(cell => (grid.center_of(cell) - at).length()) is some(cell) { return cell }
+  }
+
+  // The viewer has filled the world with glass, but its top edge is always open.
+  grid.cell_at(point(at.x, 0.0))
+}
+
 // Draws a straight wall, leaving out any part that's beyond the table's ends or the grid's top.
 pub fn Glass.draw(edit self, from: Point, to: Point) {
   pieces = ((to - from).length() / longest_stroke).ceil().to_int_clamped(1, 1000)

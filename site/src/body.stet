@@ -1,0 +1,59 @@
+// Anything small that moves freely and can't pass through glass: a drop, a bubble or a raisin.
+import ./glass { Glass }
+import ./grid { Cell, Point, point, tick }
+
+pub data Body { at: Point, velocity: Point = point(0.0, 0.0) }
+
+pub fn Body.cell(self) -> Cell { grid.cell_at(@at) }
+
+// Moves on by one tick, sliding along any wall in the way. If it touched one, this returns the
+// direction that leads away from it.
+pub fn Body.advance(edit self, glass: Glass, radius: F64) -> Point? {
+  if glass.is_solid(@cell()) { @at = grid.center_of(glass.opening_near(@at)) }
+
+  var touched: Point? = none
+  strides = (@velocity.length() * tick * 2.0).to_int_clamped(0, 20) + 1
+  for _ in 0..strides {
+    @stride(glass, @velocity * (tick / F64(strides)))
+    overlap = radius - glass.gap_at(@at)
+    if overlap > 0.0 {
+      normal = glass.normal_at(@at)
+      @stride(glass, normal * min(overlap, 0.5))
+      @velocity -= normal * min(@velocity.dot(normal), 0.0)
+      touched = normal
+    }
+  }
+
+  touched
+}
+
+// A stride is shorter than a cell and takes one axis at a time, so it can't jump a wall.
+fn Body.stride(edit self, glass: Glass, by: Point) {
+  if not glass.is_solid(grid.cell_at(point(@at.x + by.x, @at.y))) { @at.x += by.x }
+  if not glass.is_solid(grid.cell_at(point(@at.x, @at.y + by.y))) { @at.y += by.y }
+}
+
+test "nothing gets out of a closed box, however hard it's thrown" (across: i8, down: i8, size: u8) {
+  var glass = Glass()
+  corners = [point(50.0, 20.3), point(61.0, 30.0), point(50.4, 43.0), point(40.0, 31.0)]
+  for k in 0..4 { glass.draw(corners[k], corners[(k + 1) % 4]) }
+
+  var body = Body { at: point(50.0, 30.0) }
+  for _ in 0..60 {
+    body.velocity = point(F64(across), F64(down)) * 3.0
+    _ = body.advance(glass, F64(size) / 100.0)
+    expect (body.at - point(50.0, 31.0)).length() < 12.0
+  }
+}
+
+test "a body slides down a slope" {
+  var glass = Glass()
+  glass.draw(point(40.0, 30.0), point(80.0, 50.0))
+  var body = Body { at: point(45.0, 20.0) }
+  for _ in 0..60 {
+    body.velocity.y += grid.gravity * tick
+    _ = body.advance(glass, 1.0)
+  }
+
+  expect body.at.x > 55.0 and glass.gap_at(body.at).is_near(1.0, 0.1)
+}

@@ -1,0 +1,164 @@
+// How fast the liquid moves. Speeds are kept on the faces between cells, and each step finds the
+// pressure that stops the liquid from being squeezed.
+import ./grid { Cell, Point, cell_count, columns, gravity, point, tick }
+import ./survey { Survey }
+
+// Water can't be carried more than a cell in one tick.
+const top_speed = 58.0
+
+// How quickly a cell that's too full, or has a gap in it, is put right, as a share each second.
+const recovery = 8.0
+
+const viscosity = 0.02
+const rounds = 20
+const over_relaxation = 1.8
+
+// `across` is the speed through each cell's left face, and `down` the speed through its top.
+// `head` is the pressure less the weight of the water above, so it's level in still water, and the
+// last step's is a good first guess at this one's. It's zero outside the liquid.
+pub type Currents {
+  pub readonly across: List<F64> = List.filled(cell_count, 0.0),
+  pub readonly down: List<F64> = List.filled(cell_count, 0.0),
+  head: List<F64> = List.filled(cell_count, 0.0),
+}
+
+pub fn Currents.new() -> Currents { Currents {} }
+
+pub fn Currents.at(self, at: Point) -> Point {
+  point(grid.sample(@across, at.x + 0.5, at.y), grid.sample(@down, at.x, at.y + 0.5))
+}
+
+// Brings a cell's velocity part of the way to another. The cell mustn't be on an edge.
+pub fn Currents.drag(edit self, cell: Cell, toward: Point, part: F64) {
+  for face in [cell, cell + 1] { @across[face] = grid.mix(@across[face], toward.x, part) }
+  for face in [cell, cell + columns] { @down[face] = grid.mix(@down[face], toward.y, part) }
+}
+
+pub fn Currents.step(edit self, survey: Survey) {
+  @carry_along(survey)
+  @solve_head(survey)
+  @accelerate(survey)
+}
+
+// Each open face of the liquid takes the speed from upstream of it, and all the others stop.
+fn Currents.carry_along(edit self, survey: Survey) {
+  var across = List.filled(cell_count, 0.0), down = List.filled(cell_count, 0.0)
+  for cell in survey.liquid {
+    (right, below) = (cell + 1, cell + columns)
+    if not survey.is_solid(cell - 1) { across[cell] = @next_across(cell) }
+    if not survey.is_solid(cell - columns) { down[cell] = @next_down(cell) }
+    if survey.is_air(right) { across[right] = @next_across(right) }
+    if survey.is_air(below) { down[below] = @next_down(below) }
+  }
+
+  (@across, @down) = (across, down)
+}
+
+fn Currents.next_across(self, face: Cell) -> F64 {
+  down = (@down[face - 1] + @down[face] + @down[face + columns - 1] + @down[face + columns]) / 4.0
+  from_upstream(@across, face, @across[face], down)
+}
+
+fn Currents.next_down(self, face: Cell) -> F64 {
+  above = face - columns
+  across = (@across[above] + @across[above + 1] + @across[face] + @across[face + 1]) / 4.0
+  from_upstream(@down, face, across, @down[face])
+}
+
+fn from_upstream(speeds: [F64], face: Cell, across: F64, down: F64) -> F64 {
+  here = grid.center_of(face)
+  upstream = grid.sample(speeds, here.x - across * tick, here.y - down * tick)
+  grid.mix(upstream, sum_around(speeds, face) / 4.0, viscosity)
+}
+
+fn sum_around(field: [F64], cell: Cell) -> F64 {
+  field[cell - columns] + field[cell - 1] + field[cell + 1] + field[cell + columns]
+}
+
+// A cell's head should be the sum of its neighbors' and `known`, times `scale`.
+data Equation { cell: Cell, known: F64, scale: F64 }
+
+fn Currents.solve_head(edit self, survey: Survey) {
+  var head = List.filled(cell_count, 0.0)
+  for cell in survey.liquid {
+    head[cell] = if @head[cell] == 0.0 { -gravity * grid.center_of(cell).y } else { @head[cell] }
+  }
+
+  equations = survey.liquid.map(cell => @equation(survey, cell))
+  for _ in 0..rounds {
+    for equation in equations {
+      balanced = (sum_around(head, equation.cell) + equation.known) * equation.scale
+      head[equation.cell] += (balanced - head[equation.cell]) * over_relaxation
+    }
+  }
+
+  @head = head
+}
+
+fn Currents.equation(self, survey: Survey, cell: Cell) -> Equation {
+  var known = 0.0, weight = 0.0, surplus = survey.fill[cell] - 1.0
+  for other in grid.neighbors(cell) {
+    if survey.is_liquid(other) { weight += 1.0 }
+    if survey.is_air(other) {
+      surface = surface_between(survey, cell, other)
+      known += surface.head * surface.nearness
+      weight += surface.nearness
+      surplus = max(surplus, 0.0)
+    }
+  }
+
+  outflow = @across[cell + 1] - @across[cell] + @down[cell + columns] - @down[cell]
+  known += (min(surplus, 1.0) * recovery - outflow) / tick
+  Equation { cell, known, scale: 1.0 / max(weight, 1.0) }
+}
+
+// `nearness` is one over the distance from the liquid cell's center.
+data Surface { head: F64, nearness: F64 }
+
+// Placing the surface between two cells by how full they are lets waves be smaller than a cell.
+fn surface_between(survey: Survey, cell: Cell, air: Cell) -> Surface {
+  distance = min(survey.fill[cell], 1.0) - 0.5 + min(survey.fill[air], 0.5)
+  y = grid.mix(grid.center_of(cell).y, grid.center_of(air).y, distance)
+  Surface { head: -gravity * y, nearness: 1.0 / max(distance, 0.2) }
+}
+
+fn Currents.accelerate(edit self, survey: Survey) {
+  for cell in survey.liquid {
+    (right, below) = (cell + 1, cell + columns)
+    @across[cell] = limited(@across[cell] - @push_toward(survey, cell, cell - 1))
+    @down[cell] = limited(@down[cell] - @push_toward(survey, cell, cell - columns))
+    if survey.is_air(right) {
+      @across[right] = limited(@across[right] + @push_toward(survey, cell, right))
+    }
+
+    if survey.is_air(below) {
+      @down[below] = limited(@down[below] + @push_toward(survey, cell, below))
+    }
+  }
+
+  for cell in survey.liquid {
+    if survey.is_air(cell - columns) { @extend_upward(survey, cell) }
+  }
+}
+
+fn limited(speed: F64) -> F64 { speed.clamp(-top_speed, top_speed) }
+
+// The speed that one tick adds, from a cell of liquid toward its neighbor.
+fn Currents.push_toward(self, survey: Survey, cell: Cell, other: Cell) -> F64 {
+  match survey.matter[other] {
+    :solid => 0.0
+    :liquid => (@head[cell] - @head[other]) * tick
+    :air => {
+      surface = surface_between(survey, cell, other)
+      (@head[cell] - surface.head) * surface.nearness * tick
+    }
+  }
+}
+
+// The thin layer of water above the top cell of liquid moves along with it.
+fn Currents.extend_upward(edit self, survey: Survey, cell: Cell) {
+  above = cell - columns
+  if survey.is_air(above - 1) { @across[above] = @across[cell] }
+  if survey.is_air(above + 1) { @across[above + 1] = @across[cell + 1] }
+  if above >= columns and survey.is_air(above - columns) { @down[above] = @down[cell] }
+}
