@@ -4,7 +4,7 @@ import gpu
 import graphics
 import ./draw/painter { Painter }
 import ./grid { tick }
-import ./world { World }
+import ./scenes
 
 var screen: HTMLCanvasElement? = none
 var has_gpu: Bool? = none
@@ -25,7 +25,7 @@ task find_gpu {
 task play {
   run while @has_gpu == true and @screen is some(canvas)
 
-  var world = World(), painter = Painter(world)
+  var world = scenes.still_life(), painter = Painter(world)
   var last_frame = await Window.next_frame(), unspent = tick / 4.0
   loop {
     now = await Window.next_frame()
@@ -34,6 +34,7 @@ task play {
     unspent = min(unspent + (now - last_frame) / 1000.0, 3.25 * tick)
     last_frame = now
     while unspent >= tick {
+      //X
       world.step()
       unspent -= tick
     }

@@ -26,3 +26,8 @@ test "a browser with no GPU is told so" {
   tab = test_tabs.open_tab("/")
   expect tab.is_visible("This page needs WebGPU.")
 }
+
+test "the water shows up to its level, and no higher" {
+  tab = open_world()
+  expect color_at(tab, 104.0, 52.5).g > color_at(tab, 104.0, 50.0).g + 40
+}

@@ -14,11 +14,11 @@ pub fn Body.advance(edit self, glass: Glass, radius: F64) -> Point? {
   var touched: Point? = none
   strides = (@velocity.length() * tick * 2.0).to_int_clamped(0, 20) + 1
   for _ in 0..strides {
-    @stride(glass, @velocity * (tick / F64(strides)))
+    is_clear = @stride(glass, @velocity * (tick / F64(strides)))
     overlap = radius - glass.gap_at(@at)
-    if overlap > 0.0 {
+    if overlap > 0.0 or not is_clear {
       normal = glass.normal_at(@at)
-      @stride(glass, normal * min(overlap, 0.5))
+      _ = @stride(glass, normal * overlap.clamp(0.0, 0.5))
       @velocity -= normal * min(@velocity.dot(normal), 0.0)
       touched = normal
     }
@@ -27,10 +27,13 @@ pub fn Body.advance(edit self, glass: Glass, radius: F64) -> Point? {
   touched
 }
 
-// A stride is shorter than a cell and takes one axis at a time, so it can't jump a wall.
-fn Body.stride(edit self, glass: Glass, by: Point) {
-  if not glass.is_solid(grid.cell_at(point(@at.x + by.x, @at.y))) { @at.x += by.x }
-  if not glass.is_solid(grid.cell_at(point(@at.x, @at.y + by.y))) { @at.y += by.y }
+// A stride is shorter than a cell and takes one axis at a time, so it can't jump a wall. It returns
+// false if a wall was in its way.
+fn Body.stride(edit self, glass: Glass, by: Point) -> Bool {
+  goal = @at + by
+  if not glass.is_solid(grid.cell_at(point(goal.x, @at.y))) { @at.x = goal.x }
+  if not glass.is_solid(grid.cell_at(point(@at.x, goal.y))) { @at.y = goal.y }
+  @at == goal
 }
 
 test "nothing gets out of a closed box, however hard it's thrown" (across: i8, down: i8, size: u8) {

@@ -1,6 +1,7 @@
 // How fast the liquid moves. Speeds are kept on the faces between cells, and each step finds the
 // pressure that stops the liquid from being squeezed.
-import ./grid { Cell, Point, cell_count, columns, gravity, point, tick }
+import ./grid { Cell, Point, columns, gravity, point, tick }
+import ./solver { Solver }
 import ./survey { Survey }
 
 // Water can't be carried more than a cell in one tick.
@@ -10,16 +11,18 @@ const top_speed = 58.0
 const recovery = 8.0
 
 const viscosity = 0.02
-const rounds = 20
-const over_relaxation = 1.8
+
+// The liquid gives very slightly, or a sealed vessel that's overfull would have no solution.
+const give = 1e-6
 
 // `across` is the speed through each cell's left face, and `down` the speed through its top.
 // `head` is the pressure less the weight of the water above, so it's level in still water, and the
 // last step's is a good first guess at this one's. It's zero outside the liquid.
 pub type Currents {
-  pub readonly across: List<F64> = List.filled(cell_count, 0.0),
-  pub readonly down: List<F64> = List.filled(cell_count, 0.0),
-  head: List<F64> = List.filled(cell_count, 0.0),
+  pub readonly across: List<F64> = grid.zeros(),
+  pub readonly down: List<F64> = grid.zeros(),
+  head: List<F64> = grid.zeros(),
+  solver: Solver = Solver(),
 }
 
 pub fn Currents.new() -> Currents { Currents {} }
@@ -42,7 +45,7 @@ pub fn Currents.step(edit self, survey: Survey) {
 
 // Each open face of the liquid takes the speed from upstream of it, and all the others stop.
 fn Currents.carry_along(edit self, survey: Survey) {
-  var across = List.filled(cell_count, 0.0), down = List.filled(cell_count, 0.0)
+  var across = grid.zeros(), down = grid.zeros()
   for cell in survey.liquid {
     (right, below) = (cell + 1, cell + columns)
     if not survey.is_solid(cell - 1) { across[cell] = @next_across(cell) }
@@ -68,35 +71,24 @@ fn Currents.next_down(self, face: Cell) -> F64 {
 fn from_upstream(speeds: [F64], face: Cell, across: F64, down: F64) -> F64 {
   here = grid.center_of(face)
   upstream = grid.sample(speeds, here.x - across * tick, here.y - down * tick)
-  grid.mix(upstream, sum_around(speeds, face) / 4.0, viscosity)
+  grid.mix(upstream, grid.sum_around(speeds, face) / 4.0, viscosity)
 }
-
-fn sum_around(field: [F64], cell: Cell) -> F64 {
-  field[cell - columns] + field[cell - 1] + field[cell + 1] + field[cell + columns]
-}
-
-// A cell's head should be the sum of its neighbors' and `known`, times `scale`.
-data Equation { cell: Cell, known: F64, scale: F64 }
 
 fn Currents.solve_head(edit self, survey: Survey) {
-  var head = List.filled(cell_count, 0.0)
+  var head = grid.zeros()
+  @solver.clear()
   for cell in survey.liquid {
     head[cell] = if @head[cell] == 0.0 { -gravity * grid.center_of(cell).y } else { @head[cell] }
+    @add_equation(survey, cell)
   }
 
-  equations = survey.liquid.map(cell => @equation(survey, cell))
-  for _ in 0..rounds {
-    for equation in equations {
-      balanced = (sum_around(head, equation.cell) + equation.known) * equation.scale
-      head[equation.cell] += (balanced - head[equation.cell]) * over_relaxation
-    }
-  }
-
+  @solver.solve(survey.liquid, edit head)
   @head = head
 }
 
-fn Currents.equation(self, survey: Survey, cell: Cell) -> Equation {
-  var known = 0.0, weight = 0.0, surplus = survey.fill[cell] - 1.0
+// The head has to push as much out of the cell as flows in, and any surplus too.
+fn Currents.add_equation(edit self, survey: Survey, cell: Cell) {
+  var known = 0.0, weight = give, surplus = survey.fill[cell] - 1.0
   for other in grid.neighbors(cell) {
     if survey.is_liquid(other) { weight += 1.0 }
     if survey.is_air(other) {
@@ -109,7 +101,7 @@ fn Currents.equation(self, survey: Survey, cell: Cell) -> Equation {
 
   outflow = @across[cell + 1] - @across[cell] + @down[cell + columns] - @down[cell]
   known += (min(surplus, 1.0) * recovery - outflow) / tick
-  Equation { cell, known, scale: 1.0 / max(weight, 1.0) }
+  @solver.add_equation(cell, weight, known)
 }
 
 // `nearness` is one over the distance from the liquid cell's center.
@@ -137,7 +129,9 @@ fn Currents.accelerate(edit self, survey: Survey) {
   }
 
   for cell in survey.liquid {
-    if survey.is_air(cell - columns) { @extend_upward(survey, cell) }
+    for other in grid.neighbors(cell) {
+      if survey.is_air(other) and not grid.is_edge(other) { @extend(survey, cell, other) }
+    }
   }
 }
 
@@ -155,10 +149,10 @@ fn Currents.push_toward(self, survey: Survey, cell: Cell, other: Cell) -> F64 {
   }
 }
 
-// The thin layer of water above the top cell of liquid moves along with it.
-fn Currents.extend_upward(edit self, survey: Survey, cell: Cell) {
-  above = cell - columns
-  if survey.is_air(above - 1) { @across[above] = @across[cell] }
-  if survey.is_air(above + 1) { @across[above + 1] = @across[cell + 1] }
-  if above >= columns and survey.is_air(above - columns) { @down[above] = @down[cell] }
+// The little water in a cell of air moves along with the liquid beside it.
+fn Currents.extend(edit self, survey: Survey, cell: Cell, air: Cell) {
+  if survey.is_air(air - 1) { @across[air] = @across[cell] }
+  if survey.is_air(air + 1) { @across[air + 1] = @across[cell + 1] }
+  if survey.is_air(air - columns) { @down[air] = @down[cell] }
+  if survey.is_air(air + columns) { @down[air + columns] = @down[cell + columns] }
 }

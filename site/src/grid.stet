@@ -1,5 +1,6 @@
 // The world is a grid of cells, numbered in rows from the top left. Lengths are measured in cells,
 // and y runs down. The last row is the table, and the other three edges are always open air.
+import random { Rng }
 import vectors
 
 pub const columns = 144
@@ -17,6 +18,11 @@ pub type Cell = Int where 0 <= it < cell_count
 pub type Point = vectors.Vec2<F64>
 
 pub fn point(x: F64, y: F64) -> Point { vectors.vec2(x, y) }
+
+// A random offset of up to `reach` along each axis.
+pub fn scatter(edit rng: Rng, reach: F64) -> Point {
+  (point(rng.float(), rng.float()) - 0.5) * (2.0 * reach)
+}
 
 // The cell that a point is in, or the nearest one if the point is off the grid.
 pub fn cell_at(at: Point) -> Cell {
@@ -48,6 +54,13 @@ pub fn cells_near(at: Point, radius: F64) -> List<Cell> {
   }
 
   cells
+}
+
+// A field has a number for each cell.
+pub fn zeros() -> List<F64> { List.filled(cell_count, 0.0) }
+
+pub fn sum_around(field: [F64], cell: Cell) -> F64 {
+  field[cell - columns] + field[cell - 1] + field[cell + 1] + field[cell + columns]
 }
 
 // Blends the four values nearest to (x, y), from a field that has one at each cell's center.

@@ -11,7 +11,7 @@ pub type Matter = air | liquid | solid
 // and `damp` the cells of air that have some water, each from the bottom up.
 pub type Survey {
   pub readonly matter: List<Matter> = List.filled(cell_count, Matter.air),
-  pub readonly fill: List<F64> = List.filled(cell_count, 0.0),
+  pub readonly fill: List<F64> = grid.zeros(),
   pub readonly liquid: List<Cell> = [],
   pub readonly damp: List<Cell> = [],
 }

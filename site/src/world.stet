@@ -1,16 +1,31 @@
-// Everything on the table.
+// Everything on the table, and the order in which it moves.
+import ./currents { Currents }
 import ./glass { Glass }
-import ./glassware
 import ./grid
+import ./ledger { Ledger }
+import ./spray { Spray }
+import ./survey { Survey }
+import ./water
 
-pub data World { glass: Glass = Glass(), time: F64 = 0.0 }
-
-pub fn World.new() -> World {
-  var world = World {}
-  glassware.stand(edit world.glass, glassware.flute, 38.0, stem: 17.0)
-  glassware.stand(edit world.glass, glassware.bottle, 69.0)
-  glassware.stand(edit world.glass, glassware.tumbler, 104.0)
-  world
+// `cleared` is the last revision of the glass that the water has made way for.
+pub data World {
+  ledger: Ledger = Ledger(),
+  glass: Glass = Glass(),
+  survey: Survey = Survey(),
+  currents: Currents = Currents(),
+  spray: Spray = Spray(),
+  cleared: Int = 0,
+  time: F64 = 0.0,
 }
 
-pub fn World.step(edit self) { @time += grid.tick }
+pub fn World.step(edit self) {
+  @time += grid.tick
+  if replace(edit @cleared, @glass.revision) != @glass.revision {
+    water.make_way(edit @ledger, @glass)
+  }
+
+  @survey.update(@glass, @ledger)
+  @spray.step(edit @ledger, edit @currents, @glass, @survey)
+  @currents.step(@survey)
+  water.step(edit @ledger, edit @spray, @survey, @currents)
+}

@@ -1,18 +1,20 @@
 // Draws a frame: the room, then what's on the table, and then the table itself.
 import browser
 import graphics { Frame, RenderPass, Texture }
-import shading { Camera2d, Rgb, Vec2, exp, smoothstep, transparent }
+import shading { Camera2d, exp, transparent }
 import ../world { World }
-import ./room { uv_of }
-import ./vessels { Vessels }
+import ./drink
+import ./layers { Layers }
+import ./room
+import ./vessels { Outline, Vessels }
 
-// It keeps the textures that seldom change.
-pub type Painter { vessels: Vessels }
+// It keeps what seldom changes.
+pub type Painter { outline: Outline }
 
-pub fn Painter.new(world: World) -> Painter { Painter { vessels: Vessels(world.glass) } }
+pub fn Painter.new(world: World) -> Painter { Painter { outline: Outline(world.glass) } }
 
 pub fn Painter.draw(edit self, world: World, canvas: HTMLCanvasElement) {
-  if @vessels.revision != world.glass.revision { @vessels = Vessels(world.glass) }
+  if @outline.revision != world.glass.revision { @outline = Outline(world.glass) }
 
   var frame = Frame.new(canvas)
   camera = room.camera_for(F32(frame.width) / F32(frame.height))
@@ -26,11 +28,18 @@ pub fn Painter.draw(edit self, world: World, canvas: HTMLCanvasElement) {
     },
   )
 
+  cells = drink.field(world)
+  water = frame.render_to_texture(frame.width, frame.height, transparent, (edit pass) => {
+    pass.camera = camera
+    drink.draw_shape(edit pass, world, cells)
+  })
+
   layers = Layers {
+    water,
     camera,
     pixel_size: camera.size.y / F32(frame.height),
     backdrop,
-    vessels: @vessels,
+    vessels: Vessels(edit frame, @outline),
   }
 
   scene = frame.render_to_texture(frame.width, frame.height, transparent, (edit pass) => {
@@ -39,18 +48,6 @@ pub fn Painter.draw(edit self, world: World, canvas: HTMLCanvasElement) {
   })
 
   finish(frame, scene, camera)
-}
-
-data Layers { camera: Camera2d, pixel_size: F32, backdrop: Texture, vessels: Vessels }
-
-fn Layers.behind(self, at: Vec2) -> Rgb { @backdrop.sample(uv_of(@camera, at)).rgb() }
-
-fn Layers.color_at(self, at: Vec2) -> Rgb {
-  color = @behind(at) + @vessels.inside(at).sheen()
-  wall = smoothstep(@pixel_size, -@pixel_size, @vessels.gap(at))
-  if wall <= 0 { return color }
-  slope = @vessels.slope(at)
-  color.mix(vessels.wall_color(@behind(at - slope * 9), slope), wall)
 }
 
 fn finish(take frame: Frame, scene: Texture, camera: Camera2d) {

@@ -1,6 +1,6 @@
 // How glass looks: its walls, and the sheen on the front of a vessel.
 import gpu
-import graphics { Sampler, Texture }
+import graphics { Texture }
 import shading { Camera2d, Quad, Rgb, Vec2, abs, rgb, saturate, smoothstep, vec2 }
 import ../glass { Glass }
 import ../grid
@@ -14,35 +14,38 @@ const grid_size = vec2(grid.columns, grid.rows)
 const detail = 8
 const reach: F32 = 3
 
-// Textures of the glass as it was at one revision.
-pub data Vessels { nearness: Texture, insides: Texture, revision: Int }
-
 data Line { from: Vec2, to: Vec2 }
 
-pub fn Vessels.new(walls: Glass) -> Vessels {
+// What the GPU needs to know about one revision of the glass.
+pub type Outline { lines: gpu.Buffer<Line>, insides: Texture, pub readonly revision: Int }
+
+pub fn Outline.new(walls: Glass) -> Outline {
+  lines = walls.strokes.map(stroke => Line { from: stroke.from.to_f32(), to: stroke.to.to_f32() })
   across = roundness.measure(walls)
-  insides = fields.create(walls, cell => if across[cell] is some(part) {
-    rgb(1, F32(part), 0)
-  } else {
-    rgb(0, 0.5, 0)
+  insides = fields.create(walls, cell => {
+    if across[cell] is some(part) { rgb(1, F32(part), 0) } else { rgb(0, 0.5, 0) }
   })
 
-  nearness = graphics.create_texture_by_drawing(
+  Outline { lines: gpu.Buffer.of(lines), insides, revision: walls.revision }
+}
+
+pub type Vessels { nearness: Texture, insides: Texture }
+
+pub fn Vessels.new(edit frame: graphics.Frame, outline: Outline) -> Vessels {
+  nearness = frame.render_to_texture(
     grid.columns * detail,
     grid.rows * detail,
     shading.transparent,
-    (edit pass) => draw_nearness(edit pass, walls),
+    (edit pass) => draw_nearness(edit pass, outline.lines),
     format: :r16_float,
-    sampler: Sampler { repeats: false, mipmaps: false },
   )
-  Vessels { nearness, insides, revision: walls.revision }
+  Vessels { nearness, insides: outline.insides }
 }
 
-fn draw_nearness(edit pass: graphics.RenderPass, walls: Glass) {
-  lines = walls.strokes.map(stroke => Line { from: stroke.from.to_f32(), to: stroke.to.to_f32() })
+fn draw_nearness(edit pass: graphics.RenderPass, lines: gpu.Buffer<Line>) {
   pass.camera = Camera2d { top_left: Vec2.zero(), size: grid_size }
   pass.draw_quads(
-    gpu.Buffer.of(lines),
+    lines,
     :max,
     line => Quad.square(line.from.mix(line.to, 0.5), reach + 1),
     (pixel, line) => {

@@ -1,0 +1,41 @@
+// Puts the room, the water and the glass together, one pixel at a time.
+import graphics { Texture }
+import shading { Camera2d, Rgb, Vec2, smoothstep, vec2 }
+import ./drink
+import ./room { uv_of }
+import ./vessels { Inside, Vessels }
+
+pub data Layers {
+  camera: Camera2d,
+  pixel_size: F32,
+  backdrop: Texture,
+  water: Texture,
+  vessels: Vessels,
+}
+
+fn Layers.behind(self, at: Vec2) -> Rgb { @backdrop.sample(uv_of(@camera, at)).rgb() }
+
+fn Layers.shape(self, at: Vec2) -> Rgb { @water.sample(uv_of(@camera, at)).rgb() }
+
+pub fn Layers.color_at(self, at: Vec2) -> Rgb {
+  inside = @vessels.inside(at)
+  @with_wall(@with_water(@behind(at), at, inside) + inside.sheen(), at)
+}
+
+fn Layers.with_water(self, air: Rgb, at: Vec2, inside: Inside) -> Rgb {
+  shape = @shape(at)
+  if shape.r < 0.25 { return air }
+
+  // A round glass of water is a lens, which shows the room from right to left.
+  bent = at - vec2(inside.across * 20 + inside.across.powi(3) * 16, 0)
+  slope = @shape(at + vec2(0.1, 0.25)).r - @shape(at - vec2(0.1, 0.25)).r
+  water = drink.color(@behind(bent), shape, inside.across) + drink.glint(shape.r, slope)
+  air.mix(water, smoothstep(0.42, 0.52, shape.r))
+}
+
+fn Layers.with_wall(self, color: Rgb, at: Vec2) -> Rgb {
+  cover = smoothstep(@pixel_size, -@pixel_size, @vessels.gap(at))
+  if cover <= 0 { return color }
+  slope = @vessels.slope(at)
+  color.mix(vessels.wall_color(@behind(at - slope * 9), slope), cover)
+}

@@ -1,0 +1,31 @@
+import ./grid { point }
+import ./laws
+import ./water
+import ./world { World }
+
+pub fn run(edit world: World, seconds: Int) {
+  for _ in 0..seconds * 60 { world.step() }
+}
+
+// A small jar, which keeps the tests quick. Its walls are at x = 64 and 76, its floor at y = 70 and
+// its rim at y = 44.
+pub fn empty_jar() -> World {
+  var world = World {}
+  corners = [point(64.0, 44.0), point(64.0, 70.0), point(76.0, 70.0), point(76.0, 44.0)]
+  for k in 1..4 { world.glass.draw(corners[k - 1], corners[k]) }
+  world
+}
+
+// The jar with 190 cells of water, up to y = 50.
+pub fn full_jar() -> World {
+  var world = empty_jar()
+  water.fill_up_to(edit world.ledger, world.glass, point(70.0, 50.0))
+  world
+}
+
+// How many cells of water there are in a column of the grid.
+pub fn depth_at(world: World, column: Int) -> F64 {
+  var total = 0
+  for row in 0..grid.rows { total += world.ledger.water[row * grid.columns + column] }
+  F64(total) / F64(laws.cell_of_water)
+}

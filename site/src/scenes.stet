@@ -1,0 +1,17 @@
+// Ready-made tables to start from.
+import ./glassware
+import ./grid { point }
+import ./water
+import ./world { World }
+
+pub fn still_life() -> World {
+  var world = World {}
+  glassware.stand(edit world.glass, glassware.flute, 38.0, stem: 17.0)
+  glassware.stand(edit world.glass, glassware.bottle, 69.0)
+  glassware.stand(edit world.glass, glassware.tumbler, 104.0)
+  for level in [point(38.0, 32.0), point(69.0, 38.0), point(104.0, 51.0)] {
+    water.fill_up_to(edit world.ledger, world.glass, level)
+  }
+
+  world
+}

@@ -1,0 +1,79 @@
+// Water in flight. Whatever has nothing under it leaves the grid as a drop, and comes back where it
+// lands.
+import random { Rng }
+import ./body { Body }
+import ./currents { Currents }
+import ./glass { Glass }
+import ./grid { Cell, Point, columns, point, tick }
+import ./laws
+import ./ledger { Ledger, Place, max_drops }
+import ./survey { Survey }
+
+pub data Drop { place: Place, body: Body }
+
+// `spare` has the ledger's places that no drop is using.
+pub type Spray { pub readonly drops: List<Drop> = [], spare: List<Place>, rng: Rng }
+
+pub fn Spray.new() -> Spray {
+  Spray { spare: List.filled_by(max_drops, k => grid.cell_count + k), rng: random.new(1) }
+}
+
+// Pours one tick's worth of sparkling water.
+pub fn Spray.pour(edit self, edit ledger: Ledger, at: Point, cells_a_second: Size) {
+  drops = 3
+  for _ in 0..drops {
+    place = @spare.pop() else return
+    ledger.pour(place, laws.cell_of_water * cells_a_second / (60 * drops))
+    velocity = point(0.0, 30.0) + grid.scatter(edit @rng, 0.5)
+    @drops.push(Drop { place, body: Body { at: at + grid.scatter(edit @rng, 0.7), velocity } })
+  }
+}
+
+// Turns all of a cell's water into a drop. If there are too many drops, the water waits.
+pub fn Spray.shed(edit self, edit ledger: Ledger, cell: Cell, velocity: Point) {
+  place = @spare.pop() else return
+  ledger.flow(cell, place, ledger.water[cell])
+  body = Body {
+    at: grid.center_of(cell) + grid.scatter(edit @rng, 0.3),
+    velocity: velocity + grid.scatter(edit @rng, velocity.length() * 0.06),
+  }
+
+  @drops.push(Drop { place, body })
+}
+
+pub fn Spray.step(
+  edit self,
+  edit ledger: Ledger,
+  edit currents: Currents,
+  glass: Glass,
+  survey: Survey,
+) {
+  for edit drop in @drops {
+    drop.fly(edit ledger, edit currents, glass, survey)
+    if ledger.water[drop.place] == 0 { @spare.push(drop.place) }
+  }
+
+  @drops.retain(drop => ledger.water[drop.place] > 0)
+}
+
+fn Drop.fly(edit self, edit ledger: Ledger, edit currents: Currents, glass: Glass, survey: Survey) {
+  @body.velocity.y += grid.gravity * tick
+  var is_resting = false
+  if @body.advance(glass, 0.25) is some(normal) {
+    @body.velocity *= 0.93
+    is_resting = normal.y < -0.5 and @body.velocity.length() < 12.0
+  }
+
+  cell = @body.cell()
+  if @body.at.y >= grid.table_top - 1.0 or not 0.0 <= @body.at.x < F64(columns) {
+    ledger.spill(@place)
+  } else if survey.is_liquid(cell) {
+    // A drop plunges through several cells as it merges, or a stream would pile up where it lands.
+    water = min(ledger.water[@place], laws.cell_of_water / 10)
+    currents.drag(cell, @body.velocity, F64(water) / F64(laws.cell_of_water))
+    ledger.flow(@place, cell, water)
+    @body.velocity *= 0.85
+  } else if is_resting {
+    ledger.flow(@place, cell, ledger.water[@place])
+  }
+}

@@ -1,0 +1,100 @@
+// Moves water from cell to cell, and with it the gas that's dissolved in it.
+import ./currents { Currents }
+import ./glass { Glass }
+import ./grid { Cell, Point, columns, point, tick }
+import ./laws { cell_of_water }
+import ./ledger { Ledger }
+import ./spray { Spray }
+import ./survey { Survey }
+
+// Water that rises through a surface faster than this flies off.
+const splash_speed = 22.0
+
+// Less water than this creeps along the glass, and is too little to make a drop.
+const smallest_drop = cell_of_water / 50
+
+pub fn step(edit ledger: Ledger, edit spray: Spray, survey: Survey, currents: Currents) {
+  for cell in survey.damp { trickle(edit ledger, edit spray, survey, currents, cell) }
+  for cell in survey.damp {
+    if not grid.is_edge(cell) { carry(edit ledger, survey, currents, cell) }
+  }
+
+  for cell in survey.liquid { carry(edit ledger, survey, currents, cell) }
+  for cell in survey.liquid {
+    settle(edit ledger, survey, cell)
+    ledger.diffuse(cell, cell - 1)
+    ledger.diffuse(cell, cell - columns)
+  }
+
+  // Water that reaches the table runs off it.
+  for cell in (grid.rows - 2) * columns..(grid.rows - 1) * columns { ledger.spill(cell) }
+}
+
+// Sends a cell's water out through each face where the current leaves it. In a cell that's partly
+// full, the water lies at the bottom, so it covers all of that face but only part of the sides.
+fn carry(edit ledger: Ledger, survey: Survey, currents: Currents, cell: Cell) {
+  side = survey.fill[cell] * tick
+  bottom = max(side, tick)
+  top = if survey.is_liquid(cell) { bottom } else { 0.0 }
+  send(edit ledger, survey, cell, cell - columns, -currents.down[cell] * top)
+  send(edit ledger, survey, cell, cell - 1, -currents.across[cell] * side)
+  send(edit ledger, survey, cell, cell + 1, currents.across[cell + 1] * side)
+  send(edit ledger, survey, cell, cell + columns, currents.down[cell + columns] * bottom)
+}
+
+fn send(edit ledger: Ledger, survey: Survey, from: Cell, to: Cell, cells: F64) {
+  if cells > 0.0 and not survey.is_solid(to) { ledger.flow(from, to, units(cells)) }
+}
+
+fn units(cells: F64) -> Size {
+  (cells * F64(cell_of_water)).to_int_clamped(0, 100 * cell_of_water)
+}
+
+// Keeps a surface sharp, by filling the top cell of liquid from the one above it.
+fn settle(edit ledger: Ledger, survey: Survey, cell: Cell) {
+  above = cell - columns
+  if survey.is_air(above) {
+    ledger.flow(above, cell, max(cell_of_water - ledger.water[cell], 0))
+  }
+}
+
+// Moves water that's too thin to have currents of its own.
+fn trickle(edit ledger: Ledger, edit spray: Spray, survey: Survey, currents: Currents, cell: Cell) {
+  if grid.is_edge(cell) { return ledger.spill(cell) }
+  below = cell + columns
+  velocity = currents.at(grid.center_of(cell))
+  is_drop = ledger.water[cell] >= smallest_drop
+  match survey.matter[below] {
+    :air if is_drop => spray.shed(edit ledger, cell, velocity)
+    :air => if velocity.length() == 0.0 { ledger.flow(cell, below, ledger.water[cell]) }
+    :liquid => if is_drop and velocity.y < -splash_speed { spray.shed(edit ledger, cell, velocity) }
+    :solid => for side in [cell - 1, cell + 1] {
+      if survey.is_air(side) {
+        ledger.flow(cell, side, units((survey.fill[cell] - survey.fill[side]) / 3.0))
+      }
+    }
+  }
+}
+
+// Moves aside any water or gas that a new wall has been drawn over.
+pub fn make_way(edit ledger: Ledger, glass: Glass) {
+  for cell in 0..grid.cell_count {
+    if glass.is_solid(cell) and ledger.water[cell] + ledger.trapped[cell] > 0 {
+      opening = glass.opening_near(grid.center_of(cell))
+      ledger.flow(cell, opening, ledger.water[cell])
+      ledger.waft(cell, opening, ledger.trapped[cell])
+    }
+  }
+}
+
+// Fills a vessel at once, up to the level of a point inside it.
+pub fn fill_up_to(edit ledger: Ledger, glass: Glass, level: Point) {
+  var waiting: List<Cell> = [grid.cell_at(level)]
+  while waiting.pop() is some(cell) {
+    is_open = not grid.is_edge(cell) and not glass.is_solid(cell)
+    if is_open and ledger.water[cell] == 0 and grid.center_of(cell).y >= level.y {
+      ledger.pour(cell, cell_of_water)
+      waiting.extend(grid.neighbors(cell))
+    }
+  }
+}

@@ -1,0 +1,30 @@
+import ./helpers { depth_at, empty_jar, full_jar, run }
+
+test "poured water collects in a jar, and settles level" {
+  var world = empty_jar()
+  for _ in 0..120 {
+    world.spray.pour(edit world.ledger, point(68.0, 55.0), 54)
+    world.step()
+  }
+
+  run(edit world, 6)
+  expect world.spray.drops.is_empty() and world.ledger.spilled == 0
+  for column in 65..75 { expect depth_at(world, column).is_near(10.8, 0.2) }
+}
+
+test "a jar with a hole in its side drains down to the hole" {
+  var world = full_jar()
+  world.glass.erase(point(76.0, 60.0), 1.0)
+  run(edit world, 1)
+  expect world.spray.drops.any(drop => drop.body.at.x > 82.0)
+  run(edit world, 7)
+  expect 6.0 < depth_at(world, 68) < 9.0
+}
+
+test "a wall that's drawn through the water pushes it aside" {
+  var world = full_jar()
+  world.glass.draw(point(70.0, 55.0), point(70.0, 64.0))
+  run(edit world, 4)
+  expect world.ledger.water[grid.cell_at(point(70.0, 60.0))] == 0
+  expect depth_at(world, 66).is_near(21.2, 0.3)
+}
