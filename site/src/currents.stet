@@ -1,6 +1,7 @@
 // How fast the liquid moves. Speeds are kept on the faces between cells, and each step finds the
 // pressure that stops the liquid from being squeezed.
 import ./grid { Cell, Point, columns, gravity, point, tick }
+import ./regions { Regions }
 import ./solver { Solver }
 import ./survey { Survey }
 
@@ -11,6 +12,10 @@ const top_speed = 58.0
 const recovery = 8.0
 
 const viscosity = 0.02
+
+// The height of water that one atmosphere holds up. A real one's ten meters would empty a siphon
+// too quickly to see.
+const lift_of_an_atmosphere = 70.0
 
 // The liquid gives very slightly, or a sealed vessel that's overfull would have no solution.
 const give = 1e-6
@@ -37,10 +42,10 @@ pub fn Currents.drag(edit self, cell: Cell, toward: Point, part: F64) {
   for face in [cell, cell + columns] { @down[face] = grid.mix(@down[face], toward.y, part) }
 }
 
-pub fn Currents.step(edit self, survey: Survey) {
+pub fn Currents.step(edit self, survey: Survey, regions: Regions) {
   @carry_along(survey)
-  @solve_head(survey)
-  @accelerate(survey)
+  @solve_head(survey, regions)
+  @accelerate(survey, regions)
 }
 
 // Each open face of the liquid takes the speed from upstream of it, and all the others stop.
@@ -74,12 +79,12 @@ fn from_upstream(speeds: [F64], face: Cell, across: F64, down: F64) -> F64 {
   grid.mix(upstream, grid.sum_around(speeds, face) / 4.0, viscosity)
 }
 
-fn Currents.solve_head(edit self, survey: Survey) {
+fn Currents.solve_head(edit self, survey: Survey, regions: Regions) {
   var head = grid.zeros()
   @solver.clear()
   for cell in survey.liquid {
     head[cell] = if @head[cell] == 0.0 { -gravity * grid.center_of(cell).y } else { @head[cell] }
-    @add_equation(survey, cell)
+    @add_equation(survey, regions, cell)
   }
 
   @solver.solve(survey.liquid, edit head)
@@ -87,12 +92,12 @@ fn Currents.solve_head(edit self, survey: Survey) {
 }
 
 // The head has to push as much out of the cell as flows in, and any surplus too.
-fn Currents.add_equation(edit self, survey: Survey, cell: Cell) {
+fn Currents.add_equation(edit self, survey: Survey, regions: Regions, cell: Cell) {
   var known = 0.0, weight = give, surplus = survey.fill[cell] - 1.0
   for other in grid.neighbors(cell) {
     if survey.is_liquid(other) { weight += 1.0 }
     if survey.is_air(other) {
-      surface = surface_between(survey, cell, other)
+      surface = surface_between(survey, regions, cell, other)
       known += surface.head * surface.nearness
       weight += surface.nearness
       surplus = max(surplus, 0.0)
@@ -108,23 +113,24 @@ fn Currents.add_equation(edit self, survey: Survey, cell: Cell) {
 data Surface { head: F64, nearness: F64 }
 
 // Placing the surface between two cells by how full they are lets waves be smaller than a cell.
-fn surface_between(survey: Survey, cell: Cell, air: Cell) -> Surface {
+fn surface_between(survey: Survey, regions: Regions, cell: Cell, air: Cell) -> Surface {
   distance = min(survey.fill[cell], 1.0) - 0.5 + min(survey.fill[air], 0.5)
   y = grid.mix(grid.center_of(cell).y, grid.center_of(air).y, distance)
-  Surface { head: -gravity * y, nearness: 1.0 / max(distance, 0.2) }
+  head = gravity * (regions.push_on(cell, air) * lift_of_an_atmosphere - y)
+  Surface { head, nearness: 1.0 / max(distance, 0.2) }
 }
 
-fn Currents.accelerate(edit self, survey: Survey) {
+fn Currents.accelerate(edit self, survey: Survey, regions: Regions) {
   for cell in survey.liquid {
     (right, below) = (cell + 1, cell + columns)
-    @across[cell] = limited(@across[cell] - @push_toward(survey, cell, cell - 1))
-    @down[cell] = limited(@down[cell] - @push_toward(survey, cell, cell - columns))
+    @across[cell] = limited(@across[cell] - @push_toward(survey, regions, cell, cell - 1))
+    @down[cell] = limited(@down[cell] - @push_toward(survey, regions, cell, cell - columns))
     if survey.is_air(right) {
-      @across[right] = limited(@across[right] + @push_toward(survey, cell, right))
+      @across[right] = limited(@across[right] + @push_toward(survey, regions, cell, right))
     }
 
     if survey.is_air(below) {
-      @down[below] = limited(@down[below] + @push_toward(survey, cell, below))
+      @down[below] = limited(@down[below] + @push_toward(survey, regions, cell, below))
     }
   }
 
@@ -138,12 +144,12 @@ fn Currents.accelerate(edit self, survey: Survey) {
 fn limited(speed: F64) -> F64 { speed.clamp(-top_speed, top_speed) }
 
 // The speed that one tick adds, from a cell of liquid toward its neighbor.
-fn Currents.push_toward(self, survey: Survey, cell: Cell, other: Cell) -> F64 {
+fn Currents.push_toward(self, survey: Survey, regions: Regions, cell: Cell, other: Cell) -> F64 {
   match survey.matter[other] {
     :solid => 0.0
     :liquid => (@head[cell] - @head[other]) * tick
     :air => {
-      surface = surface_between(survey, cell, other)
+      surface = surface_between(survey, regions, cell, other)
       (@head[cell] - surface.head) * surface.nearness * tick
     }
   }

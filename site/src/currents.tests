@@ -3,7 +3,7 @@ import ./laws
 import ./ledger { Ledger }
 
 // A tank from x = 40 to 70 with its floor at y = 60, whose two halves are filled up to these rows.
-fn tank(left_level: Int, right_level: Int) -> Survey {
+fn currents_in_tank(left_level: Int, right_level: Int) -> Currents {
   var glass = Glass(), ledger = Ledger(), survey = Survey()
   glass.draw(point(40.0, 20.0), point(40.0, 60.0))
   glass.draw(point(40.0, 60.0), point(70.0, 60.0))
@@ -15,20 +15,19 @@ fn tank(left_level: Int, right_level: Int) -> Survey {
   }
 
   survey.update(glass, ledger)
-  survey
+  var regions = Regions(), currents = Currents()
+  regions.update(survey, ledger)
+  for _ in 0..20 { currents.step(survey, regions) }
+  currents
 }
 
 test "level water comes to rest" {
-  survey = tank(40, 40)
-  var currents = Currents()
-  for _ in 0..60 { currents.step(survey) }
-  expect survey.liquid.all(cell => currents.at(grid.center_of(cell)).length() < 0.05)
+  currents = currents_in_tank(40, 40)
+  expect (currents.across + currents.down).all(speed => speed.abs() < 0.03)
 }
 
 test "water sinks on the high side, crosses below, and rises on the low side" {
-  survey = tank(35, 45)
-  var currents = Currents()
-  for _ in 0..20 { currents.step(survey) }
+  currents = currents_in_tank(35, 45)
   expect currents.at(point(45.0, 38.0)).y > 2.0
   expect currents.at(point(55.0, 52.0)).x > 2.0
   expect currents.at(point(65.0, 47.0)).y < -2.0

@@ -29,3 +29,7 @@ pub fn depth_at(world: World, column: Int) -> F64 {
   for row in 0..grid.rows { total += world.ledger.water[row * grid.columns + column] }
   F64(total) / F64(laws.cell_of_water)
 }
+
+pub fn pressure_in_jar(world: World) -> Int {
+  world.ledger.pressure[grid.cell_at(point(67.0, 65.0))]
+}

@@ -41,3 +41,8 @@ pub fn Survey.is_air(self, cell: Cell) -> Bool { @matter[cell] == :air }
 pub fn Survey.is_liquid(self, cell: Cell) -> Bool { @matter[cell] == :liquid }
 
 pub fn Survey.is_solid(self, cell: Cell) -> Bool { @matter[cell] == :solid }
+
+// A neighbor that's air, for a cell that isn't on an edge.
+pub fn Survey.air_beside(self, cell: Cell) -> Cell? {
+  grid.neighbors(cell).first_where(other => @is_air(other))
+}

@@ -1,8 +1,10 @@
 // Everything on the table, and the order in which it moves.
+import ./air
 import ./currents { Currents }
 import ./glass { Glass }
 import ./grid
 import ./ledger { Ledger }
+import ./regions { Regions }
 import ./spray { Spray }
 import ./survey { Survey }
 import ./water
@@ -12,6 +14,7 @@ pub data World {
   ledger: Ledger = Ledger(),
   glass: Glass = Glass(),
   survey: Survey = Survey(),
+  regions: Regions = Regions(),
   currents: Currents = Currents(),
   spray: Spray = Spray(),
   cleared: Int = 0,
@@ -25,7 +28,11 @@ pub fn World.step(edit self) {
   }
 
   @survey.update(@glass, @ledger)
+  air.surface(edit @ledger, @survey)
+  @regions.update(@survey, @ledger)
+  air.step(edit @ledger, @survey, @regions)
+
   @spray.step(edit @ledger, edit @currents, @glass, @survey)
-  @currents.step(@survey)
+  @currents.step(@survey, @regions)
   water.step(edit @ledger, edit @spray, @survey, @currents)
 }

@@ -1,0 +1,58 @@
+// Moves the gas that has left the water. It escapes from the sky, and spreads through a pocket.
+import ./grid { Cell, columns }
+import ./laws
+import ./ledger { Ledger }
+import ./regions { Regions }
+import ./survey { Survey }
+
+// In each tick, a surface passes one part in this many of its excess. That's slow beside what a few
+// scratches do, which is why a smooth glass keeps its fizz.
+const breath_parts = 1500
+
+pub fn step(edit ledger: Ledger, survey: Survey, regions: Regions) {
+  for region in regions.all {
+    cells = regions.cells_of(region)
+    for cell in cells { ledger.set_pressure(cell, region.pressure) }
+    match region.kind {
+      :sky => for cell in cells {
+        if ledger.trapped[cell] > 0 { ledger.vent(cell) }
+      }
+      :pocket => spread(edit ledger, cells)
+      :drink => for cell in cells { breathe(edit ledger, survey, cell) }
+    }
+  }
+}
+
+fn spread(edit ledger: Ledger, cells: [Cell]) {
+  (first, rest) = (cells[0], cells[1..])
+  for cell in rest { ledger.waft(cell, first, ledger.trapped[cell]) }
+  share = ledger.trapped[first] / cells.size
+  for cell in rest { ledger.waft(first, cell, share) }
+}
+
+fn breathe(edit ledger: Ledger, survey: Survey, cell: Cell) {
+  above = cell - columns
+  if survey.is_air(above) {
+    ledger.breathe(cell, above, ledger.excess(cell).abs() / breath_parts)
+  }
+}
+
+// Lifts loose gas out of the liquid. Under a ceiling it gathers until it can push a cell's water
+// down, and so begins a new pocket.
+pub fn surface(edit ledger: Ledger, survey: Survey) {
+  for cell in survey.liquid {
+    gas = ledger.trapped[cell]
+    if gas == 0 { continue }
+    if survey.air_beside(cell) is some(air) {
+      ledger.waft(cell, air, gas)
+    } else if survey.is_liquid(cell - columns) {
+      ledger.waft(cell, cell - columns, gas)
+    } else if survey.is_liquid(cell + columns) and fills_cell(gas, ledger.pressure[cell]) {
+      ledger.flow(cell, cell + columns, ledger.water[cell])
+    }
+  }
+}
+
+fn fills_cell(gas: Size, pressure: laws.Pressure) -> Bool {
+  gas * laws.open_air >= laws.cell_of_gas * pressure
+}

@@ -1,0 +1,124 @@
+// Divides the world into connected regions of air and of liquid, and finds the pressure in each.
+import ./grid { Cell, cell_count, columns }
+import ./laws { Pressure, open_air }
+import ./ledger { Ledger }
+import ./survey { Survey }
+
+// A pocket is air that has no way out to the sky, and a drink is a body of liquid.
+pub type Kind = sky | pocket | drink
+
+// Its cells are those from `start` to `end` in the list that Regions keeps.
+pub type Region {
+  pub readonly kind: Kind,
+  start: Int,
+  end: Int,
+  pub readonly pressure: Pressure = open_air,
+}
+
+pub fn Region.size(self) -> Int { @end - @start }
+
+const nowhere: i16 = -1
+
+// `index` has the region that each cell is in.
+pub type Regions {
+  pub readonly all: List<Region> = [],
+  cells: List<Cell> = [],
+  index: List<i16> = List.filled(cell_count, nowhere),
+}
+
+pub fn Regions.new() -> Regions { Regions {} }
+
+pub fn Regions.cells_of(self, region: Region) -> [Cell] { @cells[region.start..region.end] }
+
+// The cell mustn't be solid.
+pub fn Regions.around(self, cell: Cell) -> read Region { @all[@index[cell]] }
+
+pub fn Regions.update(edit self, survey: Survey, ledger: Ledger) {
+  @all.clear()
+  @cells.clear()
+  @index.fill(nowhere)
+  for cell in 0..cell_count {
+    if @index[cell] == nowhere and not survey.is_solid(cell) { @flood(survey, cell) }
+  }
+
+  for k in 0..@all.size {
+    if @all[k].kind == :pocket { @all[k].pressure = @pocket_pressure(survey, ledger, @all[k]) }
+  }
+
+  for k in 0..@all.size {
+    if @all[k].kind == :drink { @all[k].pressure = @drink_pressure(survey, ledger, @all[k]) }
+  }
+}
+
+// Adds the region around a cell. The top left cell is always in the sky. A step off one side of the
+// grid comes back on the other, which does no harm, since both sides are sky.
+fn Regions.flood(edit self, survey: Survey, first: Cell) {
+  (start, matter) = (@cells.size, survey.matter[first])
+  @include(first)
+  var next = start
+  while next < @cells.size {
+    cell = @cells[next]
+    next += 1
+    for other in [cell - columns, cell - 1, cell + 1, cell + columns] {
+      if other >= 0 and @index[other] == nowhere and survey.matter[other] == matter {
+        @include(other)
+      }
+    }
+  }
+
+  kind: Kind = if matter == :liquid { :drink } else if first == 0 { :sky } else { :pocket }
+  @all.push(Region { kind, start, end: @cells.size })
+}
+
+fn Regions.include(edit self, cell: Cell) {
+  @index[cell] = i16(@all.size)
+  @cells.push(cell)
+}
+
+// The room includes the empty part of the top cells of liquid, so that it changes smoothly as the
+// level passes from one row to the next.
+fn Regions.pocket_pressure(self, survey: Survey, ledger: Ledger, pocket: Region) -> Pressure {
+  var gas = 0, room = 0.0
+  for cell in @cells_of(pocket) {
+    gas += ledger.trapped[cell]
+    room += 1.0 - survey.fill[cell]
+    if survey.is_liquid(cell + columns) { room += max(1.0 - survey.fill[cell + columns], 0.0) }
+  }
+
+  laws.pressure_of(gas, (room * F64(laws.cell_of_water)).to_int_clamped(0), ledger.celsius)
+}
+
+// A drink is under the average pressure on its surface. Its own weight is too small to count, as it
+// is in a real glass.
+fn Regions.drink_pressure(self, survey: Survey, ledger: Ledger, drink: Region) -> Pressure {
+  var total = 0, surface = 0
+  for cell in @cells_of(drink) {
+    if survey.is_air(cell - columns) {
+      total += @around(cell - columns).pressure
+      surface += 1
+    }
+  }
+
+  if surface > 0 { return total / surface }
+  for cell in @cells_of(drink) {
+    if survey.air_beside(cell) is some(air) { return @around(air).pressure }
+  }
+
+  @brimful_pressure(ledger, drink)
+}
+
+// With no room for any gas to come out, the pressure is whatever it takes to keep it all in.
+fn Regions.brimful_pressure(self, ledger: Ledger, drink: Region) -> Pressure {
+  gas = @cells_of(drink).sum(cell => ledger.dissolved[cell])
+  water = @cells_of(drink).sum(cell => ledger.water[cell])
+  needed = (gas * open_air).ceil_div(max(laws.capacity(water, open_air, ledger.celsius), 1))
+  needed.clamp(open_air, laws.max_pressure)
+}
+
+// How much harder the air in one cell presses than the drink beside it, in atmospheres. A pocket of
+// a few cells is too stiff a spring for the length of a tick, so its push is weakened.
+pub fn Regions.push_on(self, cell: Cell, air: Cell) -> F64 {
+  difference = F64(@around(air).pressure - @around(cell).pressure) / F64(open_air)
+  size = F64(@around(air).size())
+  difference * size / (size + 8.0)
+}
