@@ -11,7 +11,10 @@ const top_speed = 58.0
 // How quickly a cell that's too full, or has a gap in it, is put right, as a share each second.
 const recovery = 8.0
 
+// In each tick, a speed is blended this much with those around it, and loses this much to the
+// glass.
 const viscosity = 0.02
+const friction = 0.005
 
 // The height of water that one atmosphere holds up. A real one's ten meters would empty a siphon
 // too quickly to see.
@@ -40,6 +43,18 @@ pub fn Currents.at(self, at: Point) -> Point {
 pub fn Currents.drag(edit self, cell: Cell, toward: Point, part: F64) {
   for face in [cell, cell + 1] { @across[face] = grid.mix(@across[face], toward.x, part) }
   for face in [cell, cell + columns] { @down[face] = grid.mix(@down[face], toward.y, part) }
+}
+
+// How sharply the current changes across a cell that isn't on an edge.
+pub fn Currents.shear(self, cell: Cell) -> F64 {
+  (@down[cell + 1] - @down[cell] - @across[cell + 1] + @across[cell + 1 - columns]).abs()
+}
+
+// Frothy water rises, which is how a string of bubbles stirs a glass.
+pub fn Currents.buoy(edit self, survey: Survey, froth: [F64]) {
+  for cell in survey.liquid {
+    @down[cell] -= gravity * 0.4 * tick * froth[cell] / (1.0 + froth[cell])
+  }
 }
 
 pub fn Currents.step(edit self, survey: Survey, regions: Regions) {
@@ -76,7 +91,7 @@ fn Currents.next_down(self, face: Cell) -> F64 {
 fn from_upstream(speeds: [F64], face: Cell, across: F64, down: F64) -> F64 {
   here = grid.center_of(face)
   upstream = grid.sample(speeds, here.x - across * tick, here.y - down * tick)
-  grid.mix(upstream, grid.sum_around(speeds, face) / 4.0, viscosity)
+  grid.mix(upstream, grid.sum_around(speeds, face) / 4.0, viscosity) * (1.0 - friction)
 }
 
 fn Currents.solve_head(edit self, survey: Survey, regions: Regions) {

@@ -33,3 +33,10 @@ pub fn depth_at(world: World, column: Int) -> F64 {
 pub fn pressure_in_jar(world: World) -> Int {
   world.ledger.pressure[grid.cell_at(point(67.0, 65.0))]
 }
+
+// The full jar, with a scratch in the middle of its floor.
+pub fn scratched_jar() -> World {
+  var world = full_jar()
+  world.scratches.add(world.glass, point(70.0, 68.5))
+  world
+}

@@ -13,5 +13,12 @@ pub fn still_life() -> World {
     water.fill_up_to(edit world.ledger, world.glass, level)
   }
 
+  for at in [
+    point(38.0, 67.5), point(43.0, 58.0), point(61.0, 84.5), point(69.5, 84.5), point(77.0, 72.0),
+    point(110.0, 84.5),
+  ] {
+    world.scratches.add(world.glass, at)
+  }
+
   world
 }

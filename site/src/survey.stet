@@ -1,16 +1,18 @@
 // What's in each cell at the start of a step.
 import ./glass { Glass }
-import ./grid { Cell, cell_count }
+import ./grid { Cell, Point, cell_count, columns }
 import ./laws
 import ./ledger { Ledger }
 
 // A cell counts as liquid once it's half full, so a cell of air may have a little water too.
 pub type Matter = air | liquid | solid
 
-// `fill` is 1.0 for a full cell, and can be more for a moment. `liquid` lists the cells of liquid,
-// and `damp` the cells of air that have some water, each from the bottom up.
+// `room` is the share of a cell that its bubbles leave for water. `fill` is 1.0 when that room is
+// full, and can be more for a moment. `liquid` lists the cells of liquid, and `damp` the cells of
+// air that have some water, each from the last to the first.
 pub type Survey {
   pub readonly matter: List<Matter> = List.filled(cell_count, Matter.air),
+  pub readonly room: List<F64> = grid.zeros(),
   pub readonly fill: List<F64> = grid.zeros(),
   pub readonly liquid: List<Cell> = [],
   pub readonly damp: List<Cell> = [],
@@ -18,11 +20,12 @@ pub type Survey {
 
 pub fn Survey.new() -> Survey { Survey {} }
 
-pub fn Survey.update(edit self, glass: Glass, ledger: Ledger) {
+pub fn Survey.update(edit self, glass: Glass, ledger: Ledger, froth: [F64]) {
   @liquid.clear()
   @damp.clear()
   for cell in reverse 0..cell_count {
-    fill = F64(ledger.water[cell]) / F64(laws.cell_of_water)
+    @room[cell] = 1.0 / (1.0 + froth[cell])
+    fill = F64(ledger.water[cell]) / (F64(laws.cell_of_water) * @room[cell])
     @fill[cell] = fill
     if glass.is_solid(cell) {
       @matter[cell] = :solid
@@ -45,4 +48,23 @@ pub fn Survey.is_solid(self, cell: Cell) -> Bool { @matter[cell] == :solid }
 // A neighbor that's air, for a cell that isn't on an edge.
 pub fn Survey.air_beside(self, cell: Cell) -> Cell? {
   grid.neighbors(cell).first_where(other => @is_air(other))
+}
+
+// A surface is only looked for this many cells away.
+const sight = 3
+
+// How far a point is below the surface, or above it if this is negative, up to about `sight`.
+pub fn Survey.depth_at(self, at: Point) -> F64 {
+  var cell = grid.cell_at(at)
+  is_under = @is_liquid(cell)
+  for _ in 0..=sight {
+    if @is_solid(cell) { break }
+    if @is_liquid(cell) and @is_air(cell - columns) {
+      return at.y - (grid.center_of(cell).y + 0.5 - @fill[cell] - @fill[cell - columns])
+    }
+
+    cell = if is_under { cell - columns } else { cell + columns }
+  }
+
+  F64(if is_under { sight } else { -sight })
 }

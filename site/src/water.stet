@@ -33,8 +33,8 @@ pub fn step(edit ledger: Ledger, edit spray: Spray, survey: Survey, currents: Cu
 // Sends a cell's water out through each face where the current leaves it. In a cell that's partly
 // full, the water lies at the bottom, so it covers all of that face but only part of the sides.
 fn carry(edit ledger: Ledger, survey: Survey, currents: Currents, cell: Cell) {
-  side = survey.fill[cell] * tick
-  bottom = max(side, tick)
+  side = survey.fill[cell] * survey.room[cell] * tick
+  bottom = max(side, survey.room[cell] * tick)
   top = if survey.is_liquid(cell) { bottom } else { 0.0 }
   send(edit ledger, survey, cell, cell - columns, -currents.down[cell] * top)
   send(edit ledger, survey, cell, cell - 1, -currents.across[cell] * side)
@@ -54,7 +54,7 @@ fn units(cells: F64) -> Size {
 fn settle(edit ledger: Ledger, survey: Survey, cell: Cell) {
   above = cell - columns
   if survey.is_air(above) {
-    ledger.flow(above, cell, max(cell_of_water - ledger.water[cell], 0))
+    ledger.flow(above, cell, max(units(survey.room[cell]) - ledger.water[cell], 0))
   }
 }
 

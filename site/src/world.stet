@@ -1,10 +1,13 @@
 // Everything on the table, and the order in which it moves.
 import ./air
+import ./bubbles { Bubble, Bubbles }
 import ./currents { Currents }
+import ./froth
 import ./glass { Glass }
 import ./grid
 import ./ledger { Ledger }
 import ./regions { Regions }
+import ./scratches { Scratches }
 import ./spray { Spray }
 import ./survey { Survey }
 import ./water
@@ -17,6 +20,9 @@ pub data World {
   regions: Regions = Regions(),
   currents: Currents = Currents(),
   spray: Spray = Spray(),
+  scratches: Scratches = Scratches(),
+  bubbles: Bubbles = Bubbles(),
+  froth: List<F64> = grid.zeros(),
   cleared: Int = 0,
   time: F64 = 0.0,
 }
@@ -27,12 +33,21 @@ pub fn World.step(edit self) {
     water.make_way(edit @ledger, @glass)
   }
 
-  @survey.update(@glass, @ledger)
+  @survey.update(@glass, @ledger, @froth)
   air.surface(edit @ledger, @survey)
   @regions.update(@survey, @ledger)
   air.step(edit @ledger, @survey, @regions)
 
+  @scratches.step(edit @ledger, edit @bubbles, @survey)
+  @bubbles.step(edit @ledger, @glass, @survey, @currents)
+  froth.measure(edit @froth, @survey, @bubbles.free)
+
   @spray.step(edit @ledger, edit @currents, @glass, @survey)
+  @currents.buoy(@survey, @froth)
   @currents.step(@survey, @regions)
   water.step(edit @ledger, edit @spray, @survey, @currents)
+}
+
+pub fn World.all_bubbles(self) -> List<Bubble> {
+  @scratches.all.filter_map(scratch => scratch.pit.bubble) + @bubbles.free
 }

@@ -4,6 +4,7 @@ import graphics { Frame, RenderPass, Texture }
 import shading { Camera2d, exp, transparent }
 import ../world { World }
 import ./drink
+import ./fizz
 import ./layers { Layers }
 import ./room
 import ./vessels { Outline, Vessels }
@@ -45,6 +46,8 @@ pub fn Painter.draw(edit self, world: World, canvas: HTMLCanvasElement) {
   scene = frame.render_to_texture(frame.width, frame.height, transparent, (edit pass) => {
     pass.camera = camera
     pass.fill(pixel => layers.color_at(pixel.position_2d()))
+    fizz.draw_scratches(edit pass, world, layers.pixel_size)
+    fizz.draw_bubbles(edit pass, world, layers.pixel_size)
   })
 
   finish(frame, scene, camera)

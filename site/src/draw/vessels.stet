@@ -5,7 +5,7 @@ import shading { Camera2d, Quad, Rgb, Vec2, abs, rgb, saturate, smoothstep, vec2
 import ../glass { Glass }
 import ../grid
 import ./fields
-import ./roundness
+import ../roundness
 
 const wall_radius = F32(glass.wall_radius)
 const grid_size = vec2(grid.columns, grid.rows)

@@ -1,7 +1,7 @@
 // Finds the inside of each vessel, so that whatever the viewer draws can be shaded as if it were
 // round.
-import ../glass { Glass }
-import ../grid { Cell, cell_count, columns }
+import ./glass { Glass }
+import ./grid { Cell, cell_count, columns }
 
 // For each cell inside a vessel, how far across that vessel it is, from 0 at its left wall to 1 at
 // its right. A cell is inside if water couldn't run from it down to the table.

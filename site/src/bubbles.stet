@@ -1,0 +1,94 @@
+// Bubbles, from the pit where each is born to the surface where it bursts.
+import math { pi }
+import random { Rng }
+import ./body { Body }
+import ./currents { Currents }
+import ./glass { Glass }
+import ./grid { Cell, Point, point, tick }
+import ./laws
+import ./ledger { BubbleId, Ledger, max_bubbles }
+import ./survey { Survey }
+
+// A bubble that has less gas than this dissolves all at once.
+const least_gas = 200
+
+// The ledger has a bubble's gas. `life` is the seconds that it will last once it stops rising.
+pub data Bubble { id: BubbleId, body: Body, radius: F64 = 0.0, life: F64 }
+
+// Trades gas with the water around it. `pace` is the share of that water's excess, or of its
+// shortfall, that's traded in a second.
+pub fn Bubble.trade(edit self, edit ledger: Ledger, pace: F64) {
+  cell = @body.cell()
+  wanted =
+    (F64(ledger.excess(cell).abs()) * pace * tick).to_int_clamped(least_gas, laws.cell_of_gas)
+  ledger.feed(@id, cell, wanted)
+  ledger.shrink(@id, cell, wanted)
+  @radius = radius_of(ledger.bubbles[@id], ledger.pressure[cell])
+}
+
+fn radius_of(gas: Size, pressure: laws.Pressure) -> F64 {
+  (F64(gas) / F64(laws.cell_of_gas) * F64(laws.open_air) / F64(pressure) / pi).sqrt()
+}
+
+pub fn Bubble.area(self) -> F64 { pi * @radius * @radius }
+
+// `free` has the bubbles that aren't held in a pit, and `spare` the ids that no bubble is using.
+pub type Bubbles { pub readonly free: List<Bubble> = [], spare: List<BubbleId>, rng: Rng }
+
+pub fn Bubbles.new() -> Bubbles {
+  Bubbles { spare: List.filled_by(max_bubbles, id => id), rng: random.new(2) }
+}
+
+// An empty bubble, unless there are too many already. It has to be passed to `release` in the end.
+pub fn Bubbles.seed(edit self, at: Point) -> Bubble? {
+  Bubble { id: try @spare.pop(), body: Body { at }, life: 0.15 + @rng.float().powi(2) * 1.6 }
+}
+
+pub fn Bubbles.release(edit self, bubble: Bubble) { @free.push(bubble) }
+
+pub fn Bubbles.step(
+  edit self,
+  edit ledger: Ledger,
+  glass: Glass,
+  survey: Survey,
+  currents: Currents,
+) {
+  @seed_in_eddies(ledger, survey, currents)
+  for edit bubble in @free {
+    bubble.drift(glass, survey, currents, grid.scatter(edit @rng, 1.0))
+
+    // A larger bubble has more skin for the gas to cross.
+    bubble.trade(edit ledger, 0.03 + bubble.radius * 0.22)
+    if bubble.life <= 0.0 { ledger.burst(bubble.id, bubble.body.cell()) }
+    if ledger.bubbles[bubble.id] == 0 { @spare.push(bubble.id) }
+  }
+
+  @free.retain(bubble => ledger.bubbles[bubble.id] > 0)
+}
+
+// Still water can't start a bubble without a pit, but water that's poured or stirred can.
+fn Bubbles.seed_in_eddies(edit self, ledger: Ledger, survey: Survey, currents: Currents) {
+  for cell in survey.liquid {
+    violence = currents.shear(cell) - 14.0
+    if violence > 0.0 and @rng.float() < violence * 0.002 and ledger.excess(cell) > 0 {
+      at = grid.center_of(cell) + grid.scatter(edit @rng, 0.5)
+      if @seed(at) is some(bubble) { @release(bubble) }
+    }
+  }
+}
+
+fn Bubble.drift(edit self, glass: Glass, survey: Survey, currents: Currents, jostle: Point) {
+  depth = survey.depth_at(@body.at)
+  rise = min(2.5 + @radius * 24.0, 32.0)
+  is_afloat = depth < 0.4
+  own_motion = if is_afloat {
+    point(jostle.x * 6.0 + F64(@id % 7 - 3), -depth * 14.0)
+  } else {
+    point(jostle.x * @radius * 1.5, -min(rise, depth * 14.0))
+  }
+
+  @body.velocity = @body.velocity.mix(currents.at(@body.at) + own_motion, 0.4)
+  is_under_glass = @body.advance(glass, @radius) is some(normal) and normal.y > 0.8
+  if is_afloat or is_under_glass { @life -= tick }
+  if depth < -1.5 { @life = 0.0 }
+}

@@ -1,0 +1,45 @@
+import ./helpers { full_jar, run, scratched_jar }
+
+test "still water in smooth glass has no bubbles" {
+  var world = full_jar()
+  run(edit world, 3)
+  expect world.ledger.bubbles.sum() == 0
+}
+
+test "a scratch sends up a string of bubbles, which grow and spread out as they climb" {
+  var world = scratched_jar()
+  run(edit world, 4)
+  string = world.bubbles.free.filter(b => b.body.at.y > 52.0).sorted_by(b => -b.body.at.y)
+  expect string.size >= 3
+  for k in 1..string.size {
+    expect string[k].radius > string[k - 1].radius and string[k].body.at.x.is_near(70.0, 1.5)
+  }
+
+  expect string[1].body.at.y - string[2].body.at.y > string[0].body.at.y - string[1].body.at.y
+}
+
+test "the water is weakest beside a scratch" {
+  var world = scratched_jar()
+  run(edit world, 2)
+  (near, far) = (grid.cell_at(world.scratches.all[0].at), grid.cell_at(point(66.0, 60.0)))
+  expect world.ledger.excess(near) < world.ledger.excess(far) - laws.cell_of_gas / 10
+}
+
+test "pouring starts bubbles without a scratch" {
+  var world = full_jar()
+  for _ in 0..60 {
+    world.spray.pour(edit world.ledger, point(70.0, 25.0), 60)
+    world.step()
+  }
+
+  expect world.bubbles.free.size > 5
+}
+
+test "only glass can be scratched" {
+  var world = full_jar()
+  for at in [point(30.0, 50.0), point(30.0, 86.5), point(-40.0, 50.0), point(70.0, 60.0)] {
+    world.scratches.add(world.glass, at)
+  }
+
+  expect world.scratches.all.map(scratch => scratch.at) == [point(70.0, 60.0)]
+}

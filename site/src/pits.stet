@@ -1,0 +1,25 @@
+// A pit is a flaw that's too small to see, where a bubble can begin. It holds each one until that's
+// large enough to tear free, and then starts the next, which is why bubbles rise in strings.
+import ./bubbles { Bubble, Bubbles }
+import ./grid { Point }
+import ./ledger { Ledger }
+
+// `grip` is the radius at which a bubble tears free, and `pace` says how fast the pit feeds it.
+pub data Pit { grip: F64, pace: F64, bubble: Bubble? = none }
+
+pub fn Pit.step(edit self, edit ledger: Ledger, edit bubbles: Bubbles, at: Point, is_wet: Bool) {
+  if not is_wet { return @let_go(edit bubbles) }
+  if @bubble is none and ledger.excess(grid.cell_at(at)) > 0 { @bubble = bubbles.seed(at) }
+  if edit @bubble is some(bubble) {
+    bubble.body.at = at
+    bubble.trade(edit ledger, @pace)
+  }
+
+  if @radius() >= @grip { @let_go(edit bubbles) }
+}
+
+pub fn Pit.radius(self) -> F64 { @bubble?.radius else 0.0 }
+
+pub fn Pit.let_go(edit self, edit bubbles: Bubbles) {
+  if @bubble.take() is some(bubble) { bubbles.release(bubble) }
+}

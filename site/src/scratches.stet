@@ -1,0 +1,62 @@
+// Scratches in the glass, each of which has one pit.
+import random { Rng }
+import ./bubbles { Bubbles }
+import ./glass { Glass }
+import ./grid { Point }
+import ./ledger { Ledger }
+import ./pits { Pit }
+import ./roundness
+import ./survey { Survey }
+
+const spacing = 1.6
+
+// A scratch that's made this near to a wall is moved onto it.
+const snap = 2.0
+
+pub data Scratch { at: Point, pit: Pit }
+
+pub type Scratches { pub readonly all: List<Scratch> = [], rng: Rng }
+
+pub fn Scratches.new() -> Scratches { Scratches { rng: random.new(3) } }
+
+// Scratches a wall that's near, or else the back of the vessel that the point is in. It does
+// nothing where there's no glass, or where there's a scratch already.
+pub fn Scratches.add(edit self, glass: Glass, near: Point) {
+  at = place(glass, near) else return
+  if @all.any(scratch => (scratch.at - at).length() < spacing) { return }
+  grip = 0.15 + @rng.float().powi(4) * 0.25
+  @all.push(Scratch { at, pit: Pit { grip, pace: 0.3 + @rng.float() * 0.15 } })
+}
+
+fn place(glass: Glass, near: Point) -> Point? {
+  if near.y > grid.table_top - 1.0 { return none }
+  if glass.strokes.all(stroke => stroke.distance_to(near) > snap) {
+    return roundness.measure(glass)[grid.cell_at(near)].map(_ => near)
+  }
+
+  on_wall = near + glass.normal_at(near) * (0.5 - glass.gap_at(near))
+  if glass.is_solid(grid.cell_at(on_wall)) {
+    grid.center_of(glass.opening_near(on_wall))
+  } else {
+    on_wall
+  }
+}
+
+pub fn Scratches.polish(edit self, edit bubbles: Bubbles, at: Point, radius: F64) {
+  for edit scratch in @all {
+    if (scratch.at - at).length() <= radius { scratch.pit.let_go(edit bubbles) }
+  }
+
+  @all.retain(scratch => (scratch.at - at).length() > radius)
+}
+
+pub fn Scratches.step(edit self, edit ledger: Ledger, edit bubbles: Bubbles, survey: Survey) {
+  for edit scratch in @all {
+    scratch.pit.step(
+      edit ledger,
+      edit bubbles,
+      scratch.at,
+      survey.is_liquid(grid.cell_at(scratch.at)),
+    )
+  }
+}
