@@ -8,7 +8,7 @@ fn open_world() -> BrowserTab {
   tab.add_gpu()
   tab.resize(800, 500)
   tab.visit("/")
-  wait(50ms)
+  tab.set_gpu_drawing(false)
   tab
 }
 
@@ -21,16 +21,29 @@ fn colors_down(tab: BrowserTab, x: F64, top: F64, cells: Size) -> List<TestColor
   List.filled_by(cells * 5, k => color_at(tab, x, top + F64(k) / 5.0))
 }
 
+// Chooses a tool, and presses the pointer at a place in the world.
+fn press(tab: BrowserTab, tool: Str, x: F64, y: F64) {
+  tab.click(tool)
+  point_at(tab, x, y)
+  tab.pointer_down()
+}
+
+fn point_at(tab: BrowserTab, x: F64, y: F64) {
+  tab.point_at(css("canvas"), (x + 7.0) * 5.0, (y - 2.0) * 5.0)
+}
+
 // Lets time pass, drawing only the last frames, since the test's GPU is slow.
 fn skip(tab: BrowserTab, time: Duration) {
-  tab.set_gpu_drawing(false)
   wait(time)
   tab.set_gpu_drawing(true)
-  wait(40ms)
+  wait(34ms)
+  tab.set_gpu_drawing(false)
 }
 
 test "the bottle stands out from the wall, and the table mirrors it" {
+  set_time_limit(120s)
   tab = open_world()
+  skip(tab, 50ms)
   expect color_at(tab, 54.7, 70.0).g > color_at(tab, 52.0, 70.0).g + 60
   expect color_at(tab, 54.9, 91.0).g > color_at(tab, 52.0, 91.0).g + 15
 }
@@ -41,14 +54,60 @@ test "a browser with no GPU is told so" {
 }
 
 test "the water shows up to its level, and no higher" {
+  set_time_limit(120s)
   tab = open_world()
+  skip(tab, 50ms)
   expect color_at(tab, 104.0, 52.5).g > color_at(tab, 104.0, 50.0).g + 40
 }
 
 test "a scratch shows, and so do the bubbles above it" {
+  set_time_limit(120s)
   tab = open_world()
+  skip(tab, 50ms)
   expect color_at(tab, 77.0, 72.0).r > color_at(tab, 75.0, 72.0).r + 60
   skip(tab, 2s)
   expect colors_down(tab, 77.0, 64.0, 5).any(color => color.r > 150)
   expect colors_down(tab, 74.0, 64.0, 5).all(color => color.r < 120)
+}
+
+test "glass appears where it's drawn, and goes where it's erased" {
+  set_time_limit(120s)
+  tab = open_world()
+  press(tab, "Draw", 88.0, 34.0)
+  point_at(tab, 104.0, 34.0)
+  tab.pointer_up()
+  skip(tab, 50ms)
+  expect color_at(tab, 96.0, 33.6).g > 100
+  press(tab, "Erase", 96.0, 34.0)
+  skip(tab, 50ms)
+  expect color_at(tab, 96.0, 33.6).g < 70 and color_at(tab, 102.0, 33.6).g > 100
+}
+
+test "a stream falls from the pointer for as long as it's held" {
+  set_time_limit(120s)
+  tab = open_world()
+  press(tab, "Pour", 96.0, 28.0)
+  skip(tab, 500ms)
+  expect color_at(tab, 96.0, 34.0).g > color_at(tab, 92.0, 34.0).g + 40
+  tab.pointer_up()
+  skip(tab, 500ms)
+  expect color_at(tab, 96.0, 34.0).g < color_at(tab, 92.0, 34.0).g + 10
+}
+
+test "a number key chooses a tool" {
+  tab = test_tabs.open_tab("/")
+  tab.press("2")
+  expect tab.texts(css(".tools [aria-pressed=true]")) == ["Pour"]
+  expect tab.has_text(css(".hint"), "Hold to pour")
+}
+
+test "the viewer's work outlasts the GPU" {
+  set_time_limit(120s)
+  tab = open_world()
+  press(tab, "Draw", 96.0, 34.0)
+  tab.pointer_up()
+  skip(tab, 50ms)
+  tab.lose_gpu(missing_for: 1s)
+  skip(tab, 2100ms)
+  expect color_at(tab, 95.6, 33.8).g > 100
 }

@@ -4,7 +4,7 @@ import ./bubbles { Bubble, Bubbles }
 import ./currents { Currents }
 import ./froth
 import ./glass { Glass }
-import ./grid
+import ./grid { Point }
 import ./ledger { Ledger }
 import ./regions { Regions }
 import ./scratches { Scratches }
@@ -50,4 +50,11 @@ pub fn World.step(edit self) {
 
 pub fn World.all_bubbles(self) -> List<Bubble> {
   @scratches.all.filter_map(scratch => scratch.pit.bubble) + @bubbles.free
+}
+
+pub fn World.erase(edit self, at: Point, radius: F64) {
+  @glass.erase(at, radius)
+
+  // This reaches farther, so that a wall doesn't leave its scratches hanging in the air.
+  @scratches.polish(edit @bubbles, at, radius + 1.5)
 }

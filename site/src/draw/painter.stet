@@ -2,6 +2,7 @@
 import browser
 import graphics { Frame, RenderPass, Texture }
 import shading { Camera2d, exp, transparent }
+import ../glass { Glass }
 import ../world { World }
 import ./drink
 import ./fizz
@@ -9,14 +10,16 @@ import ./layers { Layers }
 import ./room
 import ./vessels { Outline, Vessels }
 
-// It keeps what seldom changes.
-pub type Painter { outline: Outline }
+// A painter is made for one shape of the glass, which seldom changes.
+pub type Painter { outline: Outline, revision: Int }
 
-pub fn Painter.new(world: World) -> Painter { Painter { outline: Outline(world.glass) } }
+pub fn Painter.new(glass: Glass) -> Painter {
+  Painter { outline: Outline(glass), revision: glass.revision }
+}
 
-pub fn Painter.draw(edit self, world: World, canvas: HTMLCanvasElement) {
-  if @outline.revision != world.glass.revision { @outline = Outline(world.glass) }
+pub fn Painter.suits(self, glass: Glass) -> Bool { @revision == glass.revision }
 
+pub fn Painter.draw(self, world: World, canvas: HTMLCanvasElement) {
   var frame = Frame.new(canvas)
   camera = room.camera_for(F32(frame.width) / F32(frame.height))
   backdrop = frame.render_to_texture(

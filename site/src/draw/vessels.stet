@@ -12,12 +12,12 @@ const grid_size = vec2(grid.columns, grid.rows)
 
 // `nearness` is drawn with this many pixels to a cell, out to `reach` from the middle of a wall.
 const detail = 8
-const reach: F32 = 3
+const reach: F32 = 1.25
 
 data Line { from: Vec2, to: Vec2 }
 
-// What the GPU needs to know about one revision of the glass.
-pub type Outline { lines: gpu.Buffer<Line>, insides: Texture, pub readonly revision: Int }
+// What the GPU needs to know about the glass.
+pub type Outline { lines: gpu.Buffer<Line>, insides: Texture }
 
 pub fn Outline.new(walls: Glass) -> Outline {
   lines = walls.strokes.map(stroke => Line { from: stroke.from.to_f32(), to: stroke.to.to_f32() })
@@ -26,7 +26,7 @@ pub fn Outline.new(walls: Glass) -> Outline {
     if across[cell] is some(part) { rgb(1, F32(part), 0) } else { rgb(0, 0.5, 0) }
   })
 
-  Outline { lines: gpu.Buffer.of(lines), insides, revision: walls.revision }
+  Outline { lines: gpu.Buffer.of(lines), insides }
 }
 
 pub type Vessels { nearness: Texture, insides: Texture }
@@ -91,7 +91,7 @@ pub fn Inside.sheen(self) -> Rgb {
 
 pub fn wall_color(behind: Rgb, slope: Vec2) -> Rgb {
   edge = saturate(slope.length()).powi(5)
-  window = smoothstep(0.55, 0.2, (slope - vec2(-0.52, -0.3)).length())
+  window = smoothstep(0.68, 0.3, (slope - vec2(-0.48, -0.42)).length())
   lamp = smoothstep(0.45, 0.1, (slope - vec2(0.62, 0.22)).length())
   behind * rgb(0.7, 1.1, 1)
     + rgb(0.012, 0.045, 0.045)

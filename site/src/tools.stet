@@ -1,0 +1,72 @@
+// What the viewer can do with the pointer.
+import ./grid { Point, point }
+import ./world { World }
+
+pub table Tool | label: Str | hint: Str {
+  scratch      | "Scratch"  | "Scratch the glass under the water. Each nick starts a string of bubbles."
+  pour         | "Pour"     | "Hold to pour sparkling water. From higher up, it foams more."
+  stir         | "Stir"     | "Drag through the water to stir it."
+  draw         | "Draw"     | "Draw glass of any shape. Give it a bottom, or it will leak."
+  mirror       | "Mirror"   | "Start at the middle of a bottle's bottom and draw one side. The other follows."
+  erase        | "Erase"    | "Rub out glass and scratches. Try a small hole."
+}
+
+const pour_rate = 130
+const spoon_radius = 3.0
+const eraser_radius = 1.2
+
+// The pen trails the pointer by this much, which steadies a shaky line.
+const pen_slack = 1.5
+
+// One press of the pointer, from where it came down until it's lifted. The tool's `tip` follows the
+// pointer, which is `at`.
+pub type Gesture { tool: Tool, start: Point, tip: Point, at: Point }
+
+pub fn Gesture.new(edit world: World, tool: Tool, at: Point) -> Gesture {
+  var gesture = Gesture { tool, start: at, tip: at, at }
+  gesture.trace_to(edit world, at)
+  gesture
+}
+
+pub fn Gesture.move(edit self, edit world: World, to: Point) {
+  @at = to
+  if @tool is :stir | :pour { return }
+  slack = if @tool is :draw | :mirror { pen_slack } else { 0.0 }
+  while (to - @tip).length() >= slack + 1.0 {
+    @trace_to(edit world, @tip + (to - @tip).normalize_or_zero())
+  }
+}
+
+pub fn Gesture.finish(take self, edit world: World) { @trace_to(edit world, @at) }
+
+// The work of the tools that leave a mark along their path.
+fn Gesture.trace_to(edit self, edit world: World, to: Point) {
+  from = replace(edit @tip, to)
+  match @tool {
+    :scratch => world.scratches.add(world.glass, to)
+    :draw => world.glass.draw(from, to)
+    :mirror => {
+      world.glass.draw(from, to)
+      world.glass.draw(@mirrored(from), @mirrored(to))
+    }
+    :erase => world.erase(to, eraser_radius)
+    :pour | :stir => {}
+  }
+}
+
+fn Gesture.mirrored(self, at: Point) -> Point { point(2.0 * @start.x - at.x, at.y) }
+
+// One tick's work of the tools that act for as long as they're held.
+pub fn Gesture.hold(edit self, edit world: World) {
+  if @tool == :pour { world.spray.pour(edit world.ledger, @at, pour_rate) }
+  if @tool == :stir { @stir(edit world) }
+}
+
+fn Gesture.stir(edit self, edit world: World) {
+  lead = @at - @tip
+  @tip += lead * 0.3
+  velocity = lead.normalize_or_zero() * min(lead.length() * 0.3 / grid.tick, 50.0)
+  for cell in grid.cells_near(@tip, spoon_radius) {
+    if world.survey.is_liquid(cell) { world.currents.drag(cell, velocity, 0.3) }
+  }
+}
