@@ -22,3 +22,20 @@ canvas { position: fixed; inset: 0; width: 100%; height: 100%; touch-action: non
 .tools button { flex-direction: column; gap: 2px; width: 4rem; height: 3.25rem; padding: 0; border-radius: 10px; font-size: 0.75rem; }
 .tools button[aria-pressed="true"] { color: #04202a; background: #8fe6ea; }
 .tools svg { width: 20px; height: 20px; }
+
+.gas-dissolved { background: #27bccb; }
+.gas-bubbles { background: #ffffff; }
+.gas-trapped { background: #f5a93e; }
+.gas-escaped { background: #9b7fe0; }
+.limit { background: #ff6b6b; }
+
+.meter { display: grid; align-content: start; gap: 0.55rem; margin-top: 0.75rem; padding: 0.8rem 0.9rem; }
+.panel h2 { font: 600 0.72rem var(--font-sans); letter-spacing: 0.09em; text-transform: uppercase; color: #93a7ba; }
+.meter dl { display: grid; grid-template-columns: 1fr; gap: 0.1rem; font-variant-numeric: tabular-nums; }
+.meter dl > div { display: flex; justify-content: space-between; white-space: nowrap; }
+.meter dt { color: #c3d0dc; }
+.total { margin-top: 0.2rem; padding-top: 0.3rem; border-top: 1px solid #ffffff26; }
+.dot { display: inline-block; width: 0.55em; height: 0.55em; margin-right: 0.5em; border-radius: 50%; }
+.bar { position: relative; display: flex; height: 0.55rem; background: #ffffff14; }
+.bar .limit { position: absolute; inset-block: -3px; width: 2px; }
+.verdict { min-height: 2lh; font-family: var(--font-heading); font-style: italic; color: #f0e2d4; }

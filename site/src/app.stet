@@ -1,6 +1,7 @@
 // The page: the world fills the window, and the controls float over it.
 import widgets/tooltips { Tooltips }
 import ./controls { Toolbar }
+import ./meters { DrinkMeter, GasMeter }
 import ./stage { Stage }
 
 view Page() {
@@ -8,6 +9,8 @@ view Page() {
     <Stage/>
     <header class="masthead">
       <h1>"Fizz Under Pressure"</h1>
+      <GasMeter tally={stage.tally}/>
+      if stage.gauge is some(gauge) { <DrinkMeter gauge={gauge}/> }
     </header>
     <Toolbar/>
     <Tooltips/>

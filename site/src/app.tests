@@ -32,6 +32,11 @@ fn point_at(tab: BrowserTab, x: F64, y: F64) {
   tab.point_at(css("canvas"), (x + 7.0) * 5.0, (y - 2.0) * 5.0)
 }
 
+// The milliliters that are dissolved, in bubbles, trapped, escaped and poured in.
+fn tally_on(tab: BrowserTab) -> List<Int> {
+  tab.texts(css(".tally dd")).filter_map(text => text.replace(",", "").replace(" mL", "").to_int())
+}
+
 // Lets time pass, drawing only the last frames, since the test's GPU is slow.
 fn skip(tab: BrowserTab, time: Duration) {
   wait(time)
@@ -110,4 +115,17 @@ test "the viewer's work outlasts the GPU" {
   tab.lose_gpu(missing_for: 1s)
   skip(tab, 2100ms)
   expect color_at(tab, 95.6, 33.8).g > 100
+}
+
+test "the meters add up, and say why the drink fizzes" {
+  set_time_limit(120s)
+  tab = open_world()
+  wait(1s)
+  expect tab.texts(css(".tally dt"))
+    == ["Dissolved", "In bubbles", "Trapped", "Escaped", "Poured in"]
+  tally = tally_on(tab)
+  expect tally[..4].sum() == tally[4]
+  expect tally[0] > 4000 and tally[1] > 0 and tally[2] == 0 and tally[3] > 0
+  expect tab.texts(css(".gauge dd")) == ["1.0 bar", "4.0 L per liter", "0.9 L per liter"]
+  expect tab.is_visible("It holds more than it can keep, so bubbles grow.")
 }

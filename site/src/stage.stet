@@ -6,12 +6,19 @@ import ./controls
 import ./draw/painter { Painter }
 import ./draw/room
 import ./grid { Point, point, tick }
+import ./readings { Gauge, Tally }
 import ./scenes
 import ./tools { Gesture }
 import ./world { World }
 
+// Figures that changed on every frame would be a blur.
+const ms_between_readings = 120.0
+
 // A quick click can begin and end between two frames, so touches wait in a list.
 type Touch = press(Point) | move(Point) | lift
+
+pub var tally = Tally {}
+pub var gauge: Gauge? = none
 
 var touches: List<Touch> = []
 var pressed_pointer: Int? = none
@@ -34,7 +41,7 @@ task find_gpu {
 fn play(canvas: HTMLCanvasElement) {
   var world = scenes.still_life()
   var gesture: Gesture? = none
-  var last_frame = await Window.next_frame(), unspent = tick / 4.0
+  var last_frame = await Window.next_frame(), unspent = tick / 4.0, next_reading = 0.0
   loop {
     now = await Window.next_frame()
 
@@ -50,6 +57,10 @@ fn play(canvas: HTMLCanvasElement) {
     }
 
     paint(world, canvas)
+    if now >= next_reading {
+      (@tally, @gauge) = (Tally.of(world.ledger), Gauge.of(world.ledger, world.regions))
+      next_reading = now + ms_between_readings
+    }
   }
 }
 
