@@ -33,9 +33,16 @@ canvas { position: fixed; inset: 0; width: 100%; height: 100%; touch-action: non
 .panel h2 { font: 600 0.72rem var(--font-sans); letter-spacing: 0.09em; text-transform: uppercase; color: #93a7ba; }
 .meter dl { display: grid; grid-template-columns: 1fr; gap: 0.1rem; font-variant-numeric: tabular-nums; }
 .meter dl > div { display: flex; justify-content: space-between; white-space: nowrap; }
-.meter dt { color: #c3d0dc; }
+.meter dt { color: #c3d0dc; font: inherit; }
+.meter dd { margin: 0; }
 .total { margin-top: 0.2rem; padding-top: 0.3rem; border-top: 1px solid #ffffff26; }
 .dot { display: inline-block; width: 0.55em; height: 0.55em; margin-right: 0.5em; border-radius: 50%; }
 .bar { position: relative; display: flex; height: 0.55rem; background: #ffffff14; }
 .bar .limit { position: absolute; inset-block: -3px; width: 2px; }
 .verdict { min-height: 2lh; font-family: var(--font-heading); font-style: italic; color: #f0e2d4; }
+
+.settings { position: fixed; top: 1.25rem; right: 1.5rem; display: grid; gap: 0.75rem; width: 13.5rem; }
+.sliders { display: grid; gap: 0.6rem; padding: 0.8rem 0.9rem; }
+.sliders span { display: flex; justify-content: space-between; }
+.sliders output { color: #8fe6ea; font-variant-numeric: tabular-nums; }
+.sliders input { width: 100%; }

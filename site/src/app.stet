@@ -1,6 +1,6 @@
 // The page: the world fills the window, and the controls float over it.
 import widgets/tooltips { Tooltips }
-import ./controls { Toolbar }
+import ./controls { Sliders, Toolbar }
 import ./meters { DrinkMeter, GasMeter }
 import ./stage { Stage }
 
@@ -12,6 +12,7 @@ view Page() {
       <GasMeter tally={stage.tally}/>
       if stage.gauge is some(gauge) { <DrinkMeter gauge={gauge}/> }
     </header>
+    <aside class="settings"><Sliders/></aside>
     <Toolbar/>
     <Tooltips/>
   </main>

@@ -129,3 +129,32 @@ test "the meters add up, and say why the drink fizzes" {
   expect tab.texts(css(".gauge dd")) == ["1.0 bar", "4.0 L per liter", "0.9 L per liter"]
   expect tab.is_visible("It holds more than it can keep, so bubbles grow.")
 }
+
+test "a click on the cap screws it on, and gas glows under it until it's taken off" {
+  set_time_limit(120s)
+  tab = open_world()
+  press(tab, "Scratch", 83.0, 16.0)
+  skip(tab, 6s)
+  cap = color_at(tab, 70.0, 18.0)
+  expect cap.r > cap.g + 80 and tab.value("Tightness") == "100"
+  expect tally_on(tab)[2] > 10 and tab.texts(css(".gauge dd"))[0] != "1.0 bar"
+
+  glowing = color_at(tab, 69.5, 22.5)
+  tab.type("Tightness", "0")
+
+  // The pop fills the neck with foam, which has to die down first.
+  skip(tab, 9s)
+  expect color_at(tab, 69.5, 22.5).r < glowing.r - 20 and color_at(tab, 70.0, 18.0).r < 80
+  expect tally_on(tab)[2] == 0
+}
+
+test "chilling turns the room blue, frosts the glass, and lets the drink keep more" {
+  set_time_limit(120s)
+  tab = open_world()
+  tab.type("Temperature", "0")
+  skip(tab, 2s)
+  wall = color_at(tab, 88.0, 82.0)
+  expect wall.b > wall.r + 40
+  expect color_at(tab, 92.0, 47.0).g > color_at(tab, 87.0, 47.0).g + 50
+  expect tab.is_visible("0 °C") and tab.texts(css(".gauge dd"))[2] == "1.7 L per liter"
+}

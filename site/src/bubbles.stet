@@ -7,6 +7,7 @@ import ./glass { Glass }
 import ./grid { Cell, Point, point, tick }
 import ./laws
 import ./ledger { BubbleId, Ledger, max_bubbles }
+import ./regions { Regions }
 import ./survey { Survey }
 
 // A bubble that has less gas than this dissolves all at once.
@@ -53,7 +54,7 @@ pub fn Bubbles.step(
   survey: Survey,
   currents: Currents,
 ) {
-  @seed_in_eddies(ledger, survey, currents)
+  @seed_in_eddies(survey, currents)
   for edit bubble in @free {
     bubble.drift(glass, survey, currents, grid.scatter(edit @rng, 1.0))
 
@@ -67,14 +68,26 @@ pub fn Bubbles.step(
 }
 
 // Still water can't start a bubble without a pit, but water that's poured or stirred can.
-fn Bubbles.seed_in_eddies(edit self, ledger: Ledger, survey: Survey, currents: Currents) {
+fn Bubbles.seed_in_eddies(edit self, survey: Survey, currents: Currents) {
   for cell in survey.liquid {
     violence = currents.shear(cell) - 14.0
-    if violence > 0.0 and @rng.float() < violence * 0.002 and ledger.excess(cell) > 0 {
-      at = grid.center_of(cell) + grid.scatter(edit @rng, 0.5)
-      if @seed(at) is some(bubble) { @release(bubble) }
-    }
+    @seed_by_chance(cell, violence * 0.002)
   }
+}
+
+// So can a sudden fall in pressure. The ledger must still have the pressures from before it.
+pub fn Bubbles.seed_on_shock(edit self, ledger: Ledger, survey: Survey, regions: Regions) {
+  for cell in survey.liquid {
+    fall = F64(ledger.pressure[cell] - regions.around(cell).pressure) / F64(laws.open_air)
+    @seed_by_chance(cell, (fall - 0.1) * 0.12)
+  }
+}
+
+// A seed in water with no gas to spare stays empty, and is dropped at the end of the step.
+fn Bubbles.seed_by_chance(edit self, cell: Cell, chance: F64) {
+  if chance <= 0.0 or @rng.float() >= chance { return }
+  at = grid.center_of(cell) + grid.scatter(edit @rng, 0.5)
+  if @seed(at) is some(bubble) { @release(bubble) }
 }
 
 fn Bubble.drift(edit self, glass: Glass, survey: Survey, currents: Currents, jostle: Point) {

@@ -1,9 +1,13 @@
 // What the viewer has chosen, and the buttons that choose it.
 import icons { Drawing, Icon }
 import widgets/shortcuts { Command, Listener }
+import ./glass { Tightness, tight }
+import ./laws { Celsius }
 import ./tools { Tool }
 
 pub var tool = Tool.scratch
+pub var tightness: Tightness = 0
+pub var celsius: Celsius = laws.room_temperature
 var listener = Listener()
 
 table icon_of(choice: Tool) -> Drawing {
@@ -12,6 +16,7 @@ table icon_of(choice: Tool) -> Drawing {
   :stir    => icons.tornado
   :draw    => icons.pencil
   :mirror  => icons.bottle_wine
+  :cap     => icons.gauge
   :erase   => icons.eraser
 }
 
@@ -40,4 +45,34 @@ pub view Toolbar() {
       }
     </div>
   </footer>
+}
+
+// Moves the slider when the caps have been turned some other way.
+pub fn show_tightness(actual: Tightness) { @tightness = actual }
+
+table describe_cap(turn: Tightness) -> Str {
+  0       => "off"
+  1..=59  => "loose"
+  60..=99 => "nearly tight"
+  else    => "tight"
+}
+
+pub view Sliders() {
+  <section class="sliders panel" aria-label="Conditions">
+    <label>
+      <span>"Cap" <output>{describe_cap(@tightness)}</output></span>
+      <input
+        type="range"
+        aria-label="Tightness"
+        min="0"
+        max={tight}
+        step="5"
+        value={edit @tightness}
+      />
+    </label>
+    <label>
+      <span>"Temperature" <output>"{@celsius} °C"</output></span>
+      <input type="range" aria-label="Temperature" min="0" max="40" value={edit @celsius}/>
+    </label>
+  </section>
 }

@@ -22,10 +22,16 @@ pub fn Stroke.nearest_to(self, at: Point) -> Point {
 
 pub fn Stroke.distance_to(self, at: Point) -> F64 { (@nearest_to(at) - at).length() }
 
+// How far the caps are screwed on. At 0 they're off.
+pub const tight = 100
+pub type Tightness = Int where 0 <= it <= tight
+
 // `gaps` has the distance from each cell's center to the nearest surface, which is negative inside
 // a wall. `revision` changes whenever the walls do.
 pub type Glass {
   pub readonly strokes: List<Stroke> = [],
+  pub readonly caps: List<Stroke> = [],
+  pub readonly tightness: Tightness = 0,
   gaps: List<F64>,
   pub readonly revision: Int = 0,
 }
@@ -87,13 +93,32 @@ fn stamp(edit gaps: [F64], stroke: Stroke) {
 }
 
 pub fn Glass.erase(edit self, at: Point, radius: F64) {
-  if @strokes.all(stroke => stroke.distance_to(at) > radius) { return }
+  if (@strokes + @caps).all(stroke => stroke.distance_to(at) > radius) { return }
   @strokes.retain(stroke => stroke.distance_to(at) > radius)
+  @caps.retain(cap => cap.distance_to(at) > radius)
   @measure_gaps()
+}
+
+pub fn Glass.add_cap(edit self, cap: Stroke) {
+  if not @caps.has(cap) { @caps.push(cap) }
+  @tightness = tight
+  @measure_gaps()
+}
+
+pub fn Glass.are_caps_on(self) -> Bool { @tightness > 0 }
+
+pub fn Glass.tighten(edit self, tightness: Tightness) {
+  were_on = @are_caps_on()
+  @tightness = tightness
+  if @are_caps_on() != were_on { @measure_gaps() }
 }
 
 fn Glass.measure_gaps(edit self) {
   @gaps = gaps_to_table()
   for stroke in @strokes { stamp(edit @gaps, stroke) }
+  if @are_caps_on() {
+    for cap in @caps { stamp(edit @gaps, cap) }
+  }
+
   @revision += 1
 }

@@ -1,3 +1,4 @@
+import ./caps
 import ./grid { point }
 import ./laws
 import ./water
@@ -38,5 +39,16 @@ pub fn pressure_in_jar(world: World) -> Int {
 pub fn scratched_jar() -> World {
   var world = full_jar()
   world.scratches.add(world.glass, point(70.0, 68.5))
+  world
+}
+
+// The full jar with five scratches, and a tight cap that leaves 30 cells of room.
+pub fn capped_jar() -> World {
+  var world = full_jar()
+  for k in 0..5 {
+    world.scratches.add(world.glass, point(66.0 + F64(k) * 2.0, 68.5))
+  }
+
+  world.glass.add_cap(caps.fit(world.glass, point(70.0, 46.5)) else panic("the cap should fit"))
   world
 }

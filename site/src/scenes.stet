@@ -1,4 +1,5 @@
 // Ready-made tables to start from.
+import ./caps
 import ./glassware
 import ./grid { point }
 import ./water
@@ -9,7 +10,7 @@ pub fn still_life() -> World {
   glassware.stand(edit world.glass, glassware.flute, 38.0, stem: 17.0)
   glassware.stand(edit world.glass, glassware.bottle, 69.0)
   glassware.stand(edit world.glass, glassware.tumbler, 104.0)
-  for level in [point(38.0, 32.0), point(69.0, 38.0), point(104.0, 51.0)] {
+  for level in [point(38.0, 32.0), point(69.0, 34.0), point(104.0, 51.0)] {
     water.fill_up_to(edit world.ledger, world.glass, level)
   }
 
@@ -20,5 +21,7 @@ pub fn still_life() -> World {
     world.scratches.add(world.glass, at)
   }
 
+  if caps.fit(world.glass, point(69.0, 18.5)) is some(cap) { world.glass.add_cap(cap) }
+  world.glass.tighten(0)
   world
 }

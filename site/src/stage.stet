@@ -49,7 +49,7 @@ fn play(canvas: HTMLCanvasElement) {
     unspent = min(unspent + (now - replace(edit last_frame, now)) / 1000.0, 2.25 * tick)
     if @has_gpu != true { continue }
 
-    for touch in replace(edit @touches, []) { apply(edit world, edit gesture, touch) }
+    obey_viewer(edit world, edit gesture)
     while unspent >= tick {
       if edit gesture is some(held) { held.hold(edit world) }
       world.step()
@@ -64,11 +64,21 @@ fn play(canvas: HTMLCanvasElement) {
   }
 }
 
+fn obey_viewer(edit world: World, edit gesture: Gesture?) {
+  world.thermostat = controls.celsius
+  world.glass.tighten(controls.tightness)
+  for touch in replace(edit @touches, []) { apply(edit world, edit gesture, touch) }
+  controls.show_tightness(world.glass.tightness)
+}
+
 fn apply(edit world: World, edit gesture: Gesture?, touch: Touch) {
   match touch {
     :press(at) => gesture = Gesture(edit world, controls.tool, at)
     :move(to) => if edit gesture is some(held) { held.move(edit world, to) }
-    :lift => if gesture.take() is some(held) { held.finish(edit world) }
+    :lift => {
+      if edit gesture is some(held) { held.finish(edit world) }
+      gesture = none
+    }
   }
 }
 

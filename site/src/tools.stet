@@ -1,4 +1,6 @@
 // What the viewer can do with the pointer.
+import ./caps
+import ./glass
 import ./grid { Point, point }
 import ./world { World }
 
@@ -8,6 +10,7 @@ pub table Tool | label: Str | hint: Str {
   stir         | "Stir"     | "Drag through the water to stir it."
   draw         | "Draw"     | "Draw glass of any shape. Give it a bottom, or it will leak."
   mirror       | "Mirror"   | "Start at the middle of a bottle's bottom and draw one side. The other follows."
+  cap          | "Cap"      | "Click in a neck to fit a cap. Click a cap to pop it off, or to put it back."
   erase        | "Erase"    | "Rub out glass and scratches. Try a small hole."
 }
 
@@ -25,7 +28,17 @@ pub type Gesture { tool: Tool, start: Point, tip: Point, at: Point }
 pub fn Gesture.new(edit world: World, tool: Tool, at: Point) -> Gesture {
   var gesture = Gesture { tool, start: at, tip: at, at }
   gesture.trace_to(edit world, at)
+  if tool is :cap | :scratch | :stir and is_on_cap(world, at) {
+    world.glass.tighten(if world.glass.are_caps_on() { 0 } else { glass.tight })
+  } else if tool == :cap and caps.fit(world.glass, at) is some(cap) {
+    world.glass.add_cap(cap)
+  }
+
   gesture
+}
+
+fn is_on_cap(world: World, at: Point) -> Bool {
+  world.glass.caps.any(cap => cap.distance_to(at - world.place_of_cap(cap) + cap.middle()) < 3.0)
 }
 
 pub fn Gesture.move(edit self, edit world: World, to: Point) {
@@ -37,7 +50,7 @@ pub fn Gesture.move(edit self, edit world: World, to: Point) {
   }
 }
 
-pub fn Gesture.finish(take self, edit world: World) { @trace_to(edit world, @at) }
+pub fn Gesture.finish(edit self, edit world: World) { @trace_to(edit world, @at) }
 
 // The work of the tools that leave a mark along their path.
 fn Gesture.trace_to(edit self, edit world: World, to: Point) {
@@ -50,7 +63,7 @@ fn Gesture.trace_to(edit self, edit world: World, to: Point) {
       world.glass.draw(@mirrored(from), @mirrored(to))
     }
     :erase => world.erase(to, eraser_radius)
-    :pour | :stir => {}
+    :pour | :stir | :cap => {}
   }
 }
 

@@ -1,10 +1,12 @@
 // Everything on the table, and the order in which it moves.
 import ./air
 import ./bubbles { Bubble, Bubbles }
+import ./caps
 import ./currents { Currents }
 import ./froth
-import ./glass { Glass }
+import ./glass { Glass, Stroke }
 import ./grid { Point }
+import ./laws { Celsius }
 import ./ledger { Ledger }
 import ./regions { Regions }
 import ./scratches { Scratches }
@@ -12,7 +14,10 @@ import ./spray { Spray }
 import ./survey { Survey }
 import ./water
 
-// `cleared` is the last revision of the glass that the water has made way for.
+const ticks_per_degree = 5
+
+// `cleared` is the last revision of the glass that the water has made way for. `cap_lift` eases
+// from 0.0 to 1.0 as the caps come off.
 pub data World {
   ledger: Ledger = Ledger(),
   glass: Glass = Glass(),
@@ -24,28 +29,56 @@ pub data World {
   bubbles: Bubbles = Bubbles(),
   froth: List<F64> = grid.zeros(),
   cleared: Int = 0,
-  time: F64 = 0.0,
+  cap_lift: F64 = 1.0,
+  thermostat: Celsius = laws.room_temperature,
+  ticks: Int = 0,
 }
 
 pub fn World.step(edit self) {
-  @time += grid.tick
-  if replace(edit @cleared, @glass.revision) != @glass.revision {
+  @ticks += 1
+  if @ticks % ticks_per_degree == 0 { @follow_thermostat() }
+  @cap_lift = grid.mix(@cap_lift, if @glass.are_caps_on() { 0.0 } else { 1.0 }, 0.25)
+  if @cleared != @glass.revision {
     water.make_way(edit @ledger, @glass)
+    @cleared = @glass.revision
   }
 
   @survey.update(@glass, @ledger, @froth)
+  @move_air()
+  @move_bubbles()
+  @move_water()
+}
+
+pub fn World.time(self) -> F64 { F64(@ticks) * grid.tick }
+
+fn World.follow_thermostat(edit self) {
+  @ledger.set_temperature(@thermostat.clamp(@ledger.celsius - 1, @ledger.celsius + 1))
+}
+
+fn World.move_air(edit self) {
+  caps.leak(edit @ledger, @glass)
   air.surface(edit @ledger, @survey)
   @regions.update(@survey, @ledger)
+  @bubbles.seed_on_shock(@ledger, @survey, @regions)
   air.step(edit @ledger, @survey, @regions)
+}
 
+fn World.move_bubbles(edit self) {
   @scratches.step(edit @ledger, edit @bubbles, @survey)
   @bubbles.step(edit @ledger, @glass, @survey, @currents)
   froth.measure(edit @froth, @survey, @bubbles.free)
+}
 
+fn World.move_water(edit self) {
   @spray.step(edit @ledger, edit @currents, @glass, @survey)
   @currents.buoy(@survey, @froth)
   @currents.step(@survey, @regions)
   water.step(edit @ledger, edit @spray, @survey, @currents)
+}
+
+// A cap that's off is held beside its opening, out of the way.
+pub fn World.place_of_cap(self, cap: Stroke) -> Point {
+  cap.middle() + grid.point(cap.to.x - cap.from.x + 7.0, -2.0) * @cap_lift
 }
 
 pub fn World.all_bubbles(self) -> List<Bubble> {

@@ -12,11 +12,16 @@ fn strength(ledger: Ledger, place: Place) -> F32 {
   F32(ledger.dissolved[place]) / (max(F32(ledger.water[place]), 1) * carbonation)
 }
 
-// Red is how full each cell is, and green is that times the water's strength.
+// Red is how full each cell is, and green is that times the water's strength. Blue is the
+// pressure of trapped gas, as a square root so that a little of it can be seen.
 pub fn field(world: World) -> Texture {
   fields.create(world.glass, cell => {
     fill = saturate(F32(world.survey.fill[cell]))
-    rgb(fill, fill * strength(world.ledger, cell), 0)
+    rgb(
+      fill,
+      fill * strength(world.ledger, cell),
+      sqrt(F32(world.ledger.pressure[cell] - laws.open_air) / 4000),
+    )
   })
 }
 

@@ -2,10 +2,14 @@
 import graphics { Texture }
 import shading { Camera2d, Rgb, Vec2, smoothstep, vec2 }
 import ./drink
+import ./frost
+import ./gas
 import ./room { uv_of }
 import ./vessels { Inside, Vessels }
 
 pub data Layers {
+  time: F32,
+  warmth: F32,
   camera: Camera2d,
   pixel_size: F32,
   backdrop: Texture,
@@ -19,7 +23,9 @@ fn Layers.shape(self, at: Vec2) -> Rgb { @water.sample(uv_of(@camera, at)).rgb()
 
 pub fn Layers.color_at(self, at: Vec2) -> Rgb {
   inside = @vessels.inside(at)
-  @with_wall(@with_water(@behind(at), at, inside) + inside.sheen(), at)
+  air = @behind(at) + gas.glow(at, @shape(at).b, @time)
+  front = inside.sheen() + frost.color_at(at, inside, -@warmth)
+  @with_wall(@with_water(air, at, inside) + front, at)
 }
 
 fn Layers.with_water(self, air: Rgb, at: Vec2, inside: Inside) -> Rgb {

@@ -3,7 +3,9 @@ import browser
 import graphics { Frame, RenderPass, Texture }
 import shading { Camera2d, exp, transparent }
 import ../glass { Glass }
+import ../laws
 import ../world { World }
+import ./cap
 import ./drink
 import ./fizz
 import ./layers { Layers }
@@ -20,6 +22,8 @@ pub fn Painter.new(glass: Glass) -> Painter {
 pub fn Painter.suits(self, glass: Glass) -> Bool { @revision == glass.revision }
 
 pub fn Painter.draw(self, world: World, canvas: HTMLCanvasElement) {
+  time = F32(world.time())
+  warmth = F32(world.ledger.celsius) / laws.room_temperature - 1
   var frame = Frame.new(canvas)
   camera = room.camera_for(F32(frame.width) / F32(frame.height))
   backdrop = frame.render_to_texture(
@@ -28,7 +32,7 @@ pub fn Painter.draw(self, world: World, canvas: HTMLCanvasElement) {
     transparent,
     (edit pass) => {
       pass.camera = camera
-      room.draw_backdrop(edit pass, F32(world.time))
+      room.draw_backdrop(edit pass, time, warmth)
     },
   )
 
@@ -39,6 +43,8 @@ pub fn Painter.draw(self, world: World, canvas: HTMLCanvasElement) {
   })
 
   layers = Layers {
+    time,
+    warmth,
     water,
     camera,
     pixel_size: camera.size.y / F32(frame.height),
@@ -51,6 +57,7 @@ pub fn Painter.draw(self, world: World, canvas: HTMLCanvasElement) {
     pass.fill(pixel => layers.color_at(pixel.position_2d()))
     fizz.draw_scratches(edit pass, world, layers.pixel_size)
     fizz.draw_bubbles(edit pass, world, layers.pixel_size)
+    cap.draw(edit pass, world, layers.pixel_size)
   })
 
   finish(frame, scene, camera)

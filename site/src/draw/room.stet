@@ -39,8 +39,11 @@ fn lamps(time: F32) -> List<Lamp> {
   })
 }
 
-pub fn draw_backdrop(edit pass: RenderPass, time: F32) {
-  pass.fill(pixel => wall_color(pixel.position_2d()))
+// The light on the wall follows `warmth`, which runs from -1 at freezing to 1 on a hot day.
+pub fn draw_backdrop(edit pass: RenderPass, time: F32, warmth: F32) {
+  extreme = if warmth < 0 { rgb(0.03, 0.075, 0.2) } else { rgb(0.4, 0.075, 0.008) }
+  light = rgb(0.17, 0.05, 0.014).mix(extreme, abs(warmth))
+  pass.fill(pixel => wall_color(pixel.position_2d(), light))
   pass.draw_quads(
     gpu.Buffer.of(lamps(time)),
     :add,
@@ -52,12 +55,10 @@ pub fn draw_backdrop(edit pass: RenderPass, time: F32) {
   )
 }
 
-fn wall_color(at: Vec2) -> Rgb {
+fn wall_color(at: Vec2, light: Rgb) -> Rgb {
   cool = ((at - vec2(middle - 22, 44)) / vec2(70, 46)).length_squared()
   warm = ((at - vec2(middle + 16, table_top + 4)) / vec2(74, 26)).length_squared()
-  rgb(0.003, 0.005, 0.013)
-    + rgb(0.004, 0.017, 0.036) * exp(-cool)
-    + rgb(0.15, 0.045, 0.014) * exp(-warm)
+  rgb(0.003, 0.005, 0.013) + rgb(0.004, 0.017, 0.036) * exp(-cool) + light * exp(-warm)
 }
 
 // The table mirrors the scene above it, more dimly and less sharply toward the viewer.
@@ -74,5 +75,5 @@ pub fn table_color(pixel: Fragment, scene: Texture, camera: Camera2d) -> Rgb {
   wood = rgb(0.022, 0.009, 0.006) * grain + rgb(0.2, 0.09, 0.04) * exp(-depth * 5)
   top = (wood + mirrored * 0.34) * exp(-depth * 0.085)
   overhang = abs(at.x - middle) - middle - depth * 0.8
-  top.mix(wall_color(at) * exp(-depth * 0.12), smoothstep(-0.1, 0.1, overhang))
+  top.mix(mirrored * exp(-depth * 0.12), smoothstep(-0.1, 0.1, overhang))
 }

@@ -1,0 +1,38 @@
+import ./grid { point }
+import ./helpers { capped_jar, full_jar, pressure_in_jar, run }
+
+test "a cap spans the opening that's under the pointer, and needs a wall on each side" {
+  glass = full_jar().glass
+  expect fit(glass, point(68.0, 41.0)) == Stroke { from: point(64.5, 43.5), to: point(75.5, 43.5) }
+  expect fit(glass, point(60.0, 50.0)) is none
+  expect fit(glass, point(70.0, 30.0)) is none
+}
+
+test "a tight cap builds pressure until the bubbles stop, and lets nothing out" {
+  var world = capped_jar()
+  run(edit world, 3)
+  expect world.bubbles.free.size > 20
+  run(edit world, 40)
+  expect pressure_in_jar(world) > 3500 and world.ledger.escaped == 0
+  expect world.bubbles.free.size <= 2
+}
+
+test "the looser the cap, the less pressure it holds" {
+  pressures = [tight, 70, 30, 0].map(tightness => {
+    var world = capped_jar()
+    world.glass.tighten(tightness)
+    run(edit world, 6)
+    pressure_in_jar(world)
+  })
+
+  expect pressures[0] > pressures[1] > pressures[2] > pressures[3] and pressures[3] == 1000
+}
+
+test "taking the cap off all at once sets off a rush of bubbles" {
+  var world = capped_jar()
+  run(edit world, 15)
+  before = world.bubbles.free.size
+  world.glass.tighten(0)
+  world.step()
+  expect pressure_in_jar(world) == 1000 and world.bubbles.free.size > before + 25
+}
