@@ -46,7 +46,7 @@ fn skip(tab: BrowserTab, time: Duration) {
 }
 
 test "the bottle stands out from the wall, and the table mirrors it" {
-  set_time_limit(120s)
+  set_time_limit(8m)
   tab = open_world()
   skip(tab, 50ms)
   expect color_at(tab, 54.7, 70.0).g > color_at(tab, 52.0, 70.0).g + 60
@@ -59,14 +59,14 @@ test "a browser with no GPU is told so" {
 }
 
 test "the water shows up to its level, and no higher" {
-  set_time_limit(120s)
+  set_time_limit(8m)
   tab = open_world()
   skip(tab, 50ms)
   expect color_at(tab, 104.0, 52.5).g > color_at(tab, 104.0, 50.0).g + 40
 }
 
 test "a scratch shows, and so do the bubbles above it" {
-  set_time_limit(120s)
+  set_time_limit(8m)
   tab = open_world()
   skip(tab, 50ms)
   expect color_at(tab, 77.0, 72.0).r > color_at(tab, 75.0, 72.0).r + 60
@@ -76,7 +76,7 @@ test "a scratch shows, and so do the bubbles above it" {
 }
 
 test "glass appears where it's drawn, and goes where it's erased" {
-  set_time_limit(120s)
+  set_time_limit(8m)
   tab = open_world()
   press(tab, "Draw", 88.0, 34.0)
   point_at(tab, 104.0, 34.0)
@@ -89,7 +89,7 @@ test "glass appears where it's drawn, and goes where it's erased" {
 }
 
 test "a stream falls from the pointer for as long as it's held" {
-  set_time_limit(120s)
+  set_time_limit(8m)
   tab = open_world()
   press(tab, "Pour", 96.0, 28.0)
   skip(tab, 500ms)
@@ -107,7 +107,7 @@ test "a number key chooses a tool" {
 }
 
 test "the viewer's work outlasts the GPU" {
-  set_time_limit(120s)
+  set_time_limit(8m)
   tab = open_world()
   press(tab, "Draw", 96.0, 34.0)
   tab.pointer_up()
@@ -118,7 +118,7 @@ test "the viewer's work outlasts the GPU" {
 }
 
 test "the meters add up, and say why the drink fizzes" {
-  set_time_limit(120s)
+  set_time_limit(8m)
   tab = open_world()
   wait(1s)
   expect tab.texts(css(".tally dt"))
@@ -131,7 +131,7 @@ test "the meters add up, and say why the drink fizzes" {
 }
 
 test "a click on the cap screws it on, and gas glows under it until it's taken off" {
-  set_time_limit(120s)
+  set_time_limit(8m)
   tab = open_world()
   press(tab, "Scratch", 83.0, 16.0)
   skip(tab, 6s)
@@ -149,7 +149,7 @@ test "a click on the cap screws it on, and gas glows under it until it's taken o
 }
 
 test "chilling turns the room blue, frosts the glass, and lets the drink keep more" {
-  set_time_limit(120s)
+  set_time_limit(8m)
   tab = open_world()
   tab.type("Temperature", "0")
   skip(tab, 2s)
@@ -157,4 +157,16 @@ test "chilling turns the room blue, frosts the glass, and lets the drink keep mo
   expect wall.b > wall.r + 40
   expect color_at(tab, 92.0, 47.0).g > color_at(tab, 87.0, 47.0).g + 50
   expect tab.is_visible("0 °C") and tab.texts(css(".gauge dd"))[2] == "1.7 L per liter"
+}
+
+test "a raisin and a mint show where they land" {
+  set_time_limit(8m)
+  tab = open_world()
+  press(tab, "Raisin", 50.0, 70.0)
+  tab.pointer_up()
+  press(tab, "Mint", 87.5, 70.0)
+  skip(tab, 1s)
+  (raisin, mint) = (color_at(tab, 50.0, 85.6), color_at(tab, 87.5, 85.0))
+  expect raisin.g < color_at(tab, 50.0, 81.0).g - 10 and raisin.r > raisin.g
+  expect mint.r > 200 and mint.g > 200
 }

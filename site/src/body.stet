@@ -12,7 +12,7 @@ pub fn Body.advance(edit self, glass: Glass, radius: F64) -> Point? {
   if glass.is_solid(@cell()) { @at = grid.center_of(glass.opening_near(@at)) }
 
   var touched: Point? = none
-  strides = (@velocity.length() * tick * 2.0).to_int_clamped(0, 20) + 1
+  strides = (@velocity.length() * tick * 2.0).to_int_clamped(0, 1000) + 1
   for _ in 0..strides {
     is_clear = @stride(glass, @velocity * (tick / F64(strides)))
     overlap = radius - glass.gap_at(@at)

@@ -97,7 +97,8 @@ fn Bubble.drift(edit self, glass: Glass, survey: Survey, currents: Currents, jos
   own_motion = if is_afloat {
     point(jostle.x * 6.0 + F64(@id % 7 - 3), -depth * 14.0)
   } else {
-    point(jostle.x * @radius * 1.5, -min(rise, depth * 14.0))
+    crowding = 1.0 - survey.room[@body.cell()]
+    point(jostle.x * (@radius * 1.5 + crowding * crowding * 90.0), -min(rise, depth * 14.0))
   }
 
   @body.velocity = @body.velocity.mix(currents.at(@body.at) + own_motion, 0.4)

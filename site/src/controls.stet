@@ -13,6 +13,8 @@ var listener = Listener()
 table icon_of(choice: Tool) -> Drawing {
   :scratch => icons.sparkles
   :pour    => icons.droplets
+  :raisin  => icons.grape
+  :mint    => icons.candy
   :stir    => icons.tornado
   :draw    => icons.pencil
   :mirror  => icons.bottle_wine

@@ -21,6 +21,10 @@ pub fn still_life() -> World {
     world.scratches.add(world.glass, at)
   }
 
+  for at in [point(98.0, 80.0), point(104.0, 70.0), point(112.0, 8.0)] {
+    world.morsels.add(:raisin, at)
+  }
+
   if caps.fit(world.glass, point(69.0, 18.5)) is some(cap) { world.glass.add_cap(cap) }
   world.glass.tighten(0)
   world

@@ -8,14 +8,14 @@ import ./draw/room
 import ./grid { Point, point, tick }
 import ./readings { Gauge, Tally }
 import ./scenes
-import ./tools { Gesture }
+import ./tools { Gesture, Tool }
 import ./world { World }
 
 // Figures that changed on every frame would be a blur.
 const ms_between_readings = 120.0
 
 // A quick click can begin and end between two frames, so touches wait in a list.
-type Touch = press(Point) | move(Point) | lift
+type Touch = press(Tool, Point) | move(Point) | lift
 
 pub var tally = Tally {}
 pub var gauge: Gauge? = none
@@ -73,7 +73,7 @@ fn obey_viewer(edit world: World, edit gesture: Gesture?) {
 
 fn apply(edit world: World, edit gesture: Gesture?, touch: Touch) {
   match touch {
-    :press(at) => gesture = Gesture(edit world, controls.tool, at)
+    :press(tool, at) => gesture = Gesture(edit world, tool, at)
     :move(to) => if edit gesture is some(held) { held.move(edit world, to) }
     :lift => {
       if edit gesture is some(held) { held.finish(edit world) }
@@ -98,7 +98,7 @@ fn place_of(event: PointerEvent) -> Point {
 fn press(event: PointerEvent) {
   if event.button != 0 or @has_gpu != true { return }
   @pressed_pointer = event.id
-  @touches.push(:press(place_of(event)))
+  @touches.push(:press(controls.tool, place_of(event)))
 }
 
 fn move(event: PointerEvent) {

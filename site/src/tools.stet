@@ -7,6 +7,8 @@ import ./world { World }
 pub table Tool | label: Str | hint: Str {
   scratch      | "Scratch"  | "Scratch the glass under the water. Each nick starts a string of bubbles."
   pour         | "Pour"     | "Hold to pour sparkling water. From higher up, it foams more."
+  raisin       | "Raisin"   | "Click to drop a raisin. It gathers bubbles until they lift it."
+  mint         | "Mint"     | "Click to drop a mint. Its pores are like a thousand scratches."
   stir         | "Stir"     | "Drag through the water to stir it."
   draw         | "Draw"     | "Draw glass of any shape. Give it a bottom, or it will leak."
   mirror       | "Mirror"   | "Start at the middle of a bottle's bottom and draw one side. The other follows."
@@ -28,13 +30,20 @@ pub type Gesture { tool: Tool, start: Point, tip: Point, at: Point }
 pub fn Gesture.new(edit world: World, tool: Tool, at: Point) -> Gesture {
   var gesture = Gesture { tool, start: at, tip: at, at }
   gesture.trace_to(edit world, at)
-  if tool is :cap | :scratch | :stir and is_on_cap(world, at) {
-    world.glass.tighten(if world.glass.are_caps_on() { 0 } else { glass.tight })
-  } else if tool == :cap and caps.fit(world.glass, at) is some(cap) {
-    world.glass.add_cap(cap)
-  }
-
+  click(edit world, tool, at)
   gesture
+}
+
+// The work of the tools that act once.
+fn click(edit world: World, tool: Tool, at: Point) {
+  match tool {
+    :cap | :scratch | :stir if is_on_cap(world, at) =>
+      world.glass.tighten(if world.glass.are_caps_on() { 0 } else { glass.tight })
+    :cap => if caps.fit(world.glass, at) is some(cap) { world.glass.add_cap(cap) }
+    :raisin => world.morsels.add(:raisin, at)
+    :mint => world.morsels.add(:mint, at)
+    :scratch | :pour | :stir | :draw | :mirror | :erase => {}
+  }
 }
 
 fn is_on_cap(world: World, at: Point) -> Bool {
@@ -63,7 +72,7 @@ fn Gesture.trace_to(edit self, edit world: World, to: Point) {
       world.glass.draw(@mirrored(from), @mirrored(to))
     }
     :erase => world.erase(to, eraser_radius)
-    :pour | :stir | :cap => {}
+    :pour | :raisin | :mint | :stir | :cap => {}
   }
 }
 

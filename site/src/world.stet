@@ -8,6 +8,7 @@ import ./glass { Glass, Stroke }
 import ./grid { Point }
 import ./laws { Celsius }
 import ./ledger { Ledger }
+import ./morsels { Morsels }
 import ./regions { Regions }
 import ./scratches { Scratches }
 import ./spray { Spray }
@@ -26,6 +27,7 @@ pub data World {
   currents: Currents = Currents(),
   spray: Spray = Spray(),
   scratches: Scratches = Scratches(),
+  morsels: Morsels = Morsels(),
   bubbles: Bubbles = Bubbles(),
   froth: List<F64> = grid.zeros(),
   cleared: Int = 0,
@@ -65,6 +67,8 @@ fn World.move_air(edit self) {
 
 fn World.move_bubbles(edit self) {
   @scratches.step(edit @ledger, edit @bubbles, @survey)
+  @morsels.move(@glass, @survey, @currents)
+  @morsels.fizz(edit @ledger, edit @bubbles, @survey)
   @bubbles.step(edit @ledger, @glass, @survey, @currents)
   froth.measure(edit @froth, @survey, @bubbles.free)
 }
@@ -82,11 +86,13 @@ pub fn World.place_of_cap(self, cap: Stroke) -> Point {
 }
 
 pub fn World.all_bubbles(self) -> List<Bubble> {
-  @scratches.all.filter_map(scratch => scratch.pit.bubble) + @bubbles.free
+  pits = @scratches.all.map(scratch => scratch.pit) + @morsels.all.flat_map(morsel => morsel.pits)
+  pits.filter_map(pit => pit.bubble) + @bubbles.free
 }
 
 pub fn World.erase(edit self, at: Point, radius: F64) {
   @glass.erase(at, radius)
+  @morsels.remove_near(at, radius)
 
   // This reaches farther, so that a wall doesn't leave its scratches hanging in the air.
   @scratches.polish(edit @bubbles, at, radius + 1.5)

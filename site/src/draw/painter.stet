@@ -10,6 +10,7 @@ import ./drink
 import ./fizz
 import ./layers { Layers }
 import ./room
+import ./snacks
 import ./vessels { Outline, Vessels }
 
 // A painter is made for one shape of the glass, which seldom changes.
@@ -56,6 +57,7 @@ pub fn Painter.draw(self, world: World, canvas: HTMLCanvasElement) {
     pass.camera = camera
     pass.fill(pixel => layers.color_at(pixel.position_2d()))
     fizz.draw_scratches(edit pass, world, layers.pixel_size)
+    snacks.draw(edit pass, world.morsels.all, layers.pixel_size)
     fizz.draw_bubbles(edit pass, world, layers.pixel_size)
     cap.draw(edit pass, world, layers.pixel_size)
   })
