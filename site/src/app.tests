@@ -139,12 +139,18 @@ test "a click on the cap screws it on, and gas glows under it until it's taken o
   expect cap.r > cap.g + 80 and tab.value("Tightness") == "100"
   expect tally_on(tab)[2] > 10 and tab.texts(css(".gauge dd"))[0] != "1.0 bar"
 
-  glowing = color_at(tab, 69.5, 22.5)
+  amber = color_at(tab, 69.5, 22.5)
+  expect amber.r > amber.b + 20
   tab.type("Tightness", "0")
 
+  skip(tab, 500ms)
+  smoke = color_at(tab, 69.0, 14.0)
+  expect smoke.b > 120 and smoke.r > smoke.g
+
   // The pop fills the neck with foam, which has to die down first.
-  skip(tab, 9s)
-  expect color_at(tab, 69.5, 22.5).r < glowing.r - 20 and color_at(tab, 70.0, 18.0).r < 80
+  skip(tab, 6s)
+  neck = color_at(tab, 69.5, 22.5)
+  expect neck.r < neck.b and color_at(tab, 70.0, 18.0).r < 80
   expect tally_on(tab)[2] == 0
 }
 

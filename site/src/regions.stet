@@ -30,6 +30,8 @@ pub fn Regions.new() -> Regions { Regions {} }
 
 pub fn Regions.cells_of(self, region: Region) -> [Cell] { @cells[region.start..region.end] }
 
+pub fn Regions.sky(self) -> read Region { @around(0) }
+
 // The cell mustn't be solid.
 pub fn Regions.around(self, cell: Cell) -> read Region { @all[@index[cell]] }
 

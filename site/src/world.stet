@@ -8,6 +8,7 @@ import ./glass { Glass, Stroke }
 import ./grid { Point }
 import ./laws { Celsius }
 import ./ledger { Ledger }
+import ./mist { Mist }
 import ./morsels { Morsels }
 import ./regions { Regions }
 import ./scratches { Scratches }
@@ -29,6 +30,7 @@ pub data World {
   scratches: Scratches = Scratches(),
   morsels: Morsels = Morsels(),
   bubbles: Bubbles = Bubbles(),
+  mist: Mist = Mist(),
   froth: List<F64> = grid.zeros(),
   cleared: Int = 0,
   cap_lift: F64 = 1.0,
@@ -62,7 +64,9 @@ fn World.move_air(edit self) {
   air.surface(edit @ledger, @survey)
   @regions.update(@survey, @ledger)
   @bubbles.seed_on_shock(@ledger, @survey, @regions)
+  @mist.mark_escapes(@ledger, @survey, @regions)
   air.step(edit @ledger, @survey, @regions)
+  @mist.step(@glass, @time())
 }
 
 fn World.move_bubbles(edit self) {

@@ -8,6 +8,7 @@ import ../world { World }
 import ./cap
 import ./drink
 import ./fizz
+import ./gas
 import ./layers { Layers }
 import ./room
 import ./snacks
@@ -59,6 +60,7 @@ pub fn Painter.draw(self, world: World, canvas: HTMLCanvasElement) {
     fizz.draw_scratches(edit pass, world, layers.pixel_size)
     snacks.draw(edit pass, world.morsels.all, layers.pixel_size)
     fizz.draw_bubbles(edit pass, world, layers.pixel_size)
+    gas.draw_mist(edit pass, world.mist.wisps, time)
     cap.draw(edit pass, world, layers.pixel_size)
   })
 
