@@ -9,17 +9,22 @@ import ./survey { Survey }
 // scratches do, which is why a smooth glass keeps its fizz.
 const breath_parts = 1500
 
-pub fn step(edit ledger: Ledger, survey: Survey, regions: Regions) {
+pub fn set_pressures(edit ledger: Ledger, regions: Regions) {
   for region in regions.all {
-    cells = regions.cells_of(region)
-    for cell in cells { ledger.set_pressure(cell, region.pressure) }
-    match region.kind {
-      :sky => for cell in cells {
-        if ledger.trapped[cell] > 0 { ledger.vent(cell) }
-      }
-      :pocket => spread(edit ledger, cells)
-      :drink => for cell in cells { breathe(edit ledger, survey, cell) }
-    }
+    for cell in regions.cells_of(region) { ledger.set_pressure(cell, region.pressure) }
+  }
+}
+
+pub fn mingle(edit ledger: Ledger, survey: Survey, regions: Regions) {
+  for cell in survey.liquid { breathe(edit ledger, survey, cell) }
+  for region in regions.all {
+    if region.kind == :pocket { spread(edit ledger, regions.cells_of(region)) }
+  }
+}
+
+pub fn vent(edit ledger: Ledger, regions: Regions) {
+  for cell in regions.cells_of(regions.sky()) {
+    if ledger.trapped[cell] > 0 { ledger.vent(cell) }
   }
 }
 

@@ -36,3 +36,11 @@ test "gas that's trapped on one side of a jar pushes the water up the other" {
   run(edit world, 4)
   expect helpers.depth_at(world, 74) > helpers.depth_at(world, 67) + 3.0
 }
+
+test "no gas is ever counted as trapped in an open jar" {
+  var world = helpers.scratched_jar()
+  for _ in 0..300 {
+    world.step()
+    expect world.ledger.trapped.sum() == 0
+  }
+}

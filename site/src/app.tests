@@ -145,7 +145,7 @@ test "a click on the cap screws it on, and gas glows under it until it's taken o
 
   skip(tab, 500ms)
   smoke = color_at(tab, 69.0, 14.0)
-  expect smoke.b > 120 and smoke.r > smoke.g
+  expect smoke.b > 2 * color_at(tab, 52.0, 14.0).b and smoke.r > smoke.g
 
   // The pop fills the neck with foam, which has to die down first.
   skip(tab, 6s)

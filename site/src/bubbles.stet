@@ -59,19 +59,26 @@ pub fn Bubbles.step(
     bubble.drift(glass, survey, currents, grid.scatter(edit @rng, 1.0))
 
     // A larger bubble has more skin for the gas to cross.
-    bubble.trade(edit ledger, 0.03 + bubble.radius * 0.22)
-    if bubble.life <= 0.0 { ledger.burst(bubble.id, bubble.body.cell()) }
+    bubble.trade(edit ledger, 0.02 + bubble.radius * 0.17)
+    if bubble.life <= 0.0 {
+      ledger.burst(bubble.id, air_over(survey, bubble.body.cell()))
+    }
+
     if ledger.bubbles[bubble.id] == 0 { @spare.push(bubble.id) }
   }
 
   @free.retain(bubble => ledger.bubbles[bubble.id] > 0)
 }
 
+fn air_over(survey: Survey, cell: Cell) -> Cell {
+  if survey.is_liquid(cell) { survey.air_beside(cell) else cell } else { cell }
+}
+
 // Still water can't start a bubble without a pit, but water that's poured or stirred can.
 fn Bubbles.seed_in_eddies(edit self, survey: Survey, currents: Currents) {
   for cell in survey.liquid {
-    violence = currents.shear(cell) - 14.0
-    @seed_by_chance(cell, violence * 0.002)
+    violence = currents.shear(cell) - 13.0
+    @seed_by_chance(cell, violence * 0.007)
   }
 }
 

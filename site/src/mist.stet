@@ -18,22 +18,30 @@ pub type Mist { pub readonly wisps: List<Wisp> = [], rng: Rng }
 
 pub fn Mist.new() -> Mist { Mist { rng: random.new(5) } }
 
-// Call this just before the sky is vented, while the ledger still has the last step's pressures.
+// Blows smoke out of a pocket that has just opened. The ledger must still have its old pressure.
+pub fn Mist.mark_pops(edit self, ledger: Ledger, regions: Regions) {
+  for cell in regions.cells_of(regions.sky()) {
+    released = F64(ledger.pressure[cell] - laws.open_air) / F64(laws.open_air)
+    if released > 0.1 { @add(cell, 12.0 + released * 26.0) }
+  }
+}
+
+// Marks the gas that's about to be vented from the sky.
 pub fn Mist.mark_escapes(edit self, ledger: Ledger, survey: Survey, regions: Regions) {
   for cell in regions.cells_of(regions.sky()) {
     if ledger.trapped[cell] == 0 { continue }
     volume = F64(ledger.trapped[cell]) / F64(laws.cell_of_gas)
-    released = F64(ledger.pressure[cell] - laws.open_air) / F64(laws.open_air)
-    is_leak = survey.is_solid(cell + grid.columns)
+    below = cell + grid.columns
+    is_leak = survey.is_solid(below)
     if @rng.float() < volume * 2.0 {
-      @add(cell, false, (if is_leak { 22.0 } else { 4.0 }) + released * 30.0)
+      @add(cell, if is_leak { 22.0 } else { 4.0 })
     }
 
-    if released == 0.0 and volume > 0.25 { @add(cell, true, 34.0) }
+    if survey.is_liquid(below) and volume > 0.25 { @add(cell, 34.0, is_spark: true) }
   }
 }
 
-fn Mist.add(edit self, cell: Cell, is_spark: Bool, speed: F64) {
+fn Mist.add(edit self, cell: Cell, speed: F64, is_spark: Bool = false) {
   if @wisps.size >= max_wisps { return }
   body = Body {
     at: grid.center_of(cell) + grid.scatter(edit @rng, 0.45),

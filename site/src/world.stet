@@ -48,8 +48,9 @@ pub fn World.step(edit self) {
   }
 
   @survey.update(@glass, @ledger, @froth)
-  @move_air()
+  @find_pressures()
   @move_bubbles()
+  @move_air()
   @move_water()
 }
 
@@ -59,14 +60,13 @@ fn World.follow_thermostat(edit self) {
   @ledger.set_temperature(@thermostat.clamp(@ledger.celsius - 1, @ledger.celsius + 1))
 }
 
-fn World.move_air(edit self) {
+fn World.find_pressures(edit self) {
   caps.leak(edit @ledger, @glass)
   air.surface(edit @ledger, @survey)
   @regions.update(@survey, @ledger)
   @bubbles.seed_on_shock(@ledger, @survey, @regions)
-  @mist.mark_escapes(@ledger, @survey, @regions)
-  air.step(edit @ledger, @survey, @regions)
-  @mist.step(@glass, @time())
+  @mist.mark_pops(@ledger, @regions)
+  air.set_pressures(edit @ledger, @regions)
 }
 
 fn World.move_bubbles(edit self) {
@@ -75,6 +75,13 @@ fn World.move_bubbles(edit self) {
   @morsels.fizz(edit @ledger, edit @bubbles, @survey)
   @bubbles.step(edit @ledger, @glass, @survey, @currents)
   froth.measure(edit @froth, @survey, @bubbles.free)
+}
+
+fn World.move_air(edit self) {
+  air.mingle(edit @ledger, @survey, @regions)
+  @mist.mark_escapes(@ledger, @survey, @regions)
+  air.vent(edit @ledger, @regions)
+  @mist.step(@glass, @time())
 }
 
 fn World.move_water(edit self) {

@@ -9,7 +9,7 @@ import ../mist { Wisp }
 pub fn glow(at: Vec2, density: F32, time: F32) -> Rgb {
   if density < 0.01 { return shading.black }
   specks = molecule(at * 0.6, density, time) + molecule(at.rotate(vec2(0.6, 0.4)), density, time)
-  rgb(1, 0.4, 0.05) * (density * 0.2) + rgb(1.6, 1, 0.3) * specks
+  rgb(1, 0.42, 0.03) * (density * 0.42) + rgb(1.6, 1, 0.3) * specks
 }
 
 // Each unit square may have one molecule, which bounces about inside it.
@@ -31,7 +31,7 @@ fn Puff.new(wisp: Wisp) -> Puff {
   }
 
   strength = smoothstep(0, 0.05, age) * (1 - age).powi(2)
-  Puff { at, radius: 1.8 + age * 5, color: rgb(0.045, 0.025, 0.1) * strength }
+  Puff { at, radius: 1.8 + age * 5, color: rgb(0.034, 0.023, 0.072) * strength }
 }
 
 pub fn draw_mist(edit pass: RenderPass, wisps: [Wisp], time: F32) {

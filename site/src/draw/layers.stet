@@ -23,7 +23,8 @@ fn Layers.shape(self, at: Vec2) -> Rgb { @water.sample(uv_of(@camera, at)).rgb()
 
 pub fn Layers.color_at(self, at: Vec2) -> Rgb {
   inside = @vessels.inside(at)
-  air = @behind(at) + gas.glow(at, @shape(at).b, @time)
+  density = @shape(at).b
+  air = @behind(at) * (1 - density).powi(2) + gas.glow(at, density, @time)
   front = inside.sheen() + frost.color_at(at, inside, -@warmth)
   @with_wall(@with_water(air, at, inside) + front, at)
 }
@@ -35,7 +36,7 @@ fn Layers.with_water(self, air: Rgb, at: Vec2, inside: Inside) -> Rgb {
   // A round glass of water is a lens, which shows the room from right to left.
   bent = at - vec2(inside.across * 20 + inside.across.powi(3) * 16, 0)
   slope = @shape(at + vec2(0.1, 0.25)).r - @shape(at - vec2(0.1, 0.25)).r
-  water = drink.color(@behind(bent), shape, inside.across) + drink.glint(shape.r, slope)
+  water = drink.color(@behind(bent), shape, inside) + drink.glint(shape.r, slope)
   air.mix(water, smoothstep(0.42, 0.52, shape.r))
 }
 

@@ -1,7 +1,7 @@
 // Draws a frame: the room, then what's on the table, and then the table itself.
 import browser
 import graphics { Frame, RenderPass, Texture }
-import shading { Camera2d, exp, transparent }
+import shading { Camera2d, Rgb, Vec2, exp, transparent }
 import ../glass { Glass }
 import ../laws
 import ../world { World }
@@ -68,14 +68,19 @@ pub fn Painter.draw(self, world: World, canvas: HTMLCanvasElement) {
 }
 
 fn finish(take frame: Frame, scene: Texture, camera: Camera2d) {
+  blurred = frame.render_to_texture(320, 200, transparent, (edit pass) => {
+    pass.fill(pixel => blur(scene, pixel.uv, camera))
+  })
+
   frame.render_to_screen(shading.black, (edit pass) => {
     pass.camera = camera
     pass.fill(pixel => {
-      is_table = pixel.position_2d().y > room.table_top
-      light = if is_table {
-        room.table_color(pixel, scene, camera)
+      at = pixel.position_2d()
+      halo = blurred.sample(pixel.uv).rgb()
+      light = if at.y > room.table_top {
+        room.table_color(at, scene, blurred, camera)
       } else {
-        scene.sample(pixel.uv).rgb()
+        scene.sample(pixel.uv).rgb() + halo * halo * 0.3
       }
 
       vignette = 1.5 - (pixel.uv - 0.5).length_squared() * 1.4
@@ -85,6 +90,19 @@ fn finish(take frame: Frame, scene: Texture, camera: Camera2d) {
       (light * (vignette * grain)).map(film_curve)
     })
   })
+}
+
+const blur_samples = 24
+
+// Averages a spiral of samples from the cells around a point.
+fn blur(scene: Texture, uv: Vec2, camera: Camera2d) -> Rgb {
+  var sum = shading.black
+  for k in 0..blur_samples {
+    offset = shading.direction(F32(k) * 2.4) * (0.2 + F32(k) * 1.3 / blur_samples)
+    sum += scene.sample(uv + offset / camera.size).rgb()
+  }
+
+  sum / blur_samples
 }
 
 // Deepens the shadows, and lets bright colors fade gently to white.

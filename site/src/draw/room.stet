@@ -62,15 +62,10 @@ fn wall_color(at: Vec2, light: Rgb) -> Rgb {
 }
 
 // The table mirrors the scene above it, more dimly and less sharply toward the viewer.
-pub fn table_color(pixel: Fragment, scene: Texture, camera: Camera2d) -> Rgb {
-  at = pixel.position_2d()
+pub fn table_color(at: Vec2, scene: Texture, blurred: Texture, camera: Camera2d) -> Rgb {
   depth = at.y - table_top
-  var mirrored = shading.black
-  for k in -2..=2 {
-    blur = vec2(F32(k) * 0.02, F32(k * k) * 0.03) * depth
-    mirrored += scene.sample(uv_of(camera, vec2(at.x, table_top - depth) - blur)).rgb() / 5
-  }
-
+  uv = uv_of(camera, vec2(at.x, table_top - depth))
+  mirrored = scene.sample(uv).mix(blurred.sample(uv), smoothstep(0, 9, depth)).rgb()
   grain = noise(vec2(at.x * 0.03, 40 / (depth + 5) * 6)) * 0.5 + 0.7
   wood = rgb(0.022, 0.009, 0.006) * grain + rgb(0.2, 0.09, 0.04) * exp(-depth * 5)
   top = (wood + mirrored * 0.34) * exp(-depth * 0.085)

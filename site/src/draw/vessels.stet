@@ -23,7 +23,11 @@ pub fn Outline.new(walls: Glass) -> Outline {
   lines = walls.strokes.map(stroke => Line { from: stroke.from.to_f32(), to: stroke.to.to_f32() })
   across = roundness.measure(walls)
   insides = fields.create(walls, cell => {
-    if across[cell] is some(part) { rgb(1, F32(part), 0) } else { rgb(0, 0.5, 0) }
+    if across[cell] is some(part) {
+      fields.pack(1.0, part, 0.0)
+    } else {
+      fields.pack(0.0, 0.5, 0.0)
+    }
   })
 
   Outline { lines: gpu.Buffer.of(lines), insides }
