@@ -46,3 +46,8 @@ canvas { position: fixed; inset: 0; width: 100%; height: 100%; touch-action: non
 .sliders span { display: flex; justify-content: space-between; }
 .sliders output { color: #8fe6ea; font-variant-numeric: tabular-nums; }
 .sliders input { width: 100%; }
+
+.scenes { display: grid; gap: 2px; padding: 0.8rem 0.5rem; }
+.scenes h2, .scenes p { padding: 0.2rem 0.4rem; }
+.scenes button { justify-content: start; }
+.scenes button[aria-pressed="true"] { color: #8fe6ea; background: #8fe6ea1c; }

@@ -44,3 +44,16 @@ test "no gas is ever counted as trapped in an open jar" {
     expect world.ledger.trapped.sum() == 0
   }
 }
+
+test "an upturned cup keeps its air as the water rises around it" {
+  var world = helpers.empty_jar()
+  world.glass.draw(point(64.0, 58.0), point(70.0, 58.0))
+  world.glass.draw(point(70.0, 58.0), point(70.0, 65.0))
+  for _ in 0..300 {
+    world.spray.pour(edit world.ledger, point(73.0, 47.0), 24)
+    world.step()
+  }
+
+  expect world.survey.is_liquid(grid.cell_at(point(73.0, 57.0)))
+  expect world.survey.is_air(grid.cell_at(point(67.0, 61.0)))
+}

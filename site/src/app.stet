@@ -1,6 +1,6 @@
 // The page: the world fills the window, and the controls float over it.
 import widgets/tooltips { Tooltips }
-import ./controls { Sliders, Toolbar }
+import ./controls { ScenePicker, Sliders, Toolbar }
 import ./meters { DrinkMeter, GasMeter }
 import ./stage { Stage }
 
@@ -12,7 +12,7 @@ view Page() {
       <GasMeter tally={stage.tally}/>
       if stage.gauge is some(gauge) { <DrinkMeter gauge={gauge}/> }
     </header>
-    <aside class="settings"><Sliders/></aside>
+    <aside class="settings"><Sliders has_caps={stage.has_caps}/><ScenePicker/></aside>
     <Toolbar/>
     <Tooltips/>
   </main>

@@ -176,3 +176,15 @@ test "a raisin and a mint show where they land" {
   expect raisin.g < color_at(tab, 50.0, 81.0).g - 10 and raisin.r > raisin.g
   expect mint.r > 200 and mint.g > 200
 }
+
+test "the empty table has no glass, no gas and no cap to turn" {
+  set_time_limit(8m)
+  tab = open_world()
+  wait(100ms)
+  expect not tab.is_disabled("Tightness")
+  tab.click("Empty table")
+  skip(tab, 100ms)
+  expect tally_on(tab) == [0, 0, 0, 0, 0] and tab.is_disabled("Tightness")
+  expect tab.is_visible("Draw a bottle, scratch it, fill it and cap it.")
+  expect color_at(tab, 54.7, 70.0).g < color_at(tab, 52.0, 70.0).g + 15
+}

@@ -3,9 +3,15 @@ import icons { Drawing, Icon }
 import widgets/shortcuts { Command, Listener }
 import ./glass { Tightness, tight }
 import ./laws { Celsius }
+import ./scenes { Scene }
 import ./tools { Tool }
 
-pub var tool = Tool.scratch
+pub var scene = Scene.still_life
+
+// Choosing the same scene again lays it afresh, so the choices are counted.
+pub var scenes_chosen = 0
+
+pub var tool = Scene.still_life.tool
 pub var tightness: Tightness = 0
 pub var celsius: Celsius = laws.room_temperature
 var listener = Listener()
@@ -59,13 +65,19 @@ table describe_cap(turn: Tightness) -> Str {
   else    => "tight"
 }
 
-pub view Sliders() {
+pub view Sliders(has_caps: Bool) {
   <section class="sliders panel" aria-label="Conditions">
     <label>
-      <span>"Cap" <output>{describe_cap(@tightness)}</output></span>
+      <span>
+        "Cap"
+        <output>
+          {if has_caps { describe_cap(@tightness) } else { "none fitted" }}
+        </output>
+      </span>
       <input
         type="range"
         aria-label="Tightness"
+        disabled={not has_caps}
         min="0"
         max={tight}
         step="5"
@@ -76,5 +88,22 @@ pub view Sliders() {
       <span>"Temperature" <output>"{@celsius} °C"</output></span>
       <input type="range" aria-label="Temperature" min="0" max="40" value={edit @celsius}/>
     </label>
+  </section>
+}
+
+fn choose(choice: Scene) {
+  (@scene, @tool, @celsius) = (choice, choice.tool, laws.room_temperature)
+  @scenes_chosen += 1
+}
+
+pub view ScenePicker() {
+  <section class="scenes panel" aria-label="Scenes">
+    <h2>"Start afresh"</h2>
+    for choice in Scene.all {
+      <button class="ghost small" aria-pressed={choice == @scene} on.click={choose(choice)}>
+        {choice.label}
+      </button>
+    }
+    <p class="verdict">{scenes.caption_of(@scene)}</p>
   </section>
 }

@@ -39,18 +39,30 @@ pub proof fn cold_holds_gas_in(water: Size, pressure: Pressure, cold: Celsius, w
   }
 }
 
-// The gas law: the pressure in a closed space, where `room` is measured as water is. The plain air
-// in the space always counts for one atmosphere, and the gas adds to that.
+// The gas law: the pressure in a closed space, where `room` is measured as water is. There's no
+// suction in this world, so it's never less than the open air's.
 pub fn pressure_of(gas: Size, room: Size, celsius: Celsius) -> Pressure {
   claim if gas == 0 { result == open_air }
 
-  added = gas * 10 * (273 + celsius) / (max(room, 1) * (273 + room_temperature))
-  min(open_air + added, max_pressure)
+  millibars = gas * 10 * (273 + celsius) / (max(room, 1) * (273 + room_temperature))
+  millibars.clamp(open_air, max_pressure)
 }
 
 test pressure_of {
-  cell_of_gas, cell_of_water, 20     => 2000
-  cell_of_gas, 4 * cell_of_water, 20 => 1250
-  cell_of_gas, cell_of_water, 0      => 1931
-  cell_of_gas, 0, 20                 => max_pressure
+  2 * cell_of_gas, cell_of_water, 20     => 2000
+  5 * cell_of_gas, 4 * cell_of_water, 20 => 1250
+  2 * cell_of_gas, cell_of_water, 0      => 1863
+  0, cell_of_water, 20                   => open_air
+  cell_of_gas, 0, 20                     => max_pressure
+}
+
+pub proof fn gas_builds_pressure(less: Size, more: Size, room: Size, celsius: Celsius) {
+  claim if less <= more {
+    pressure_of(less, room, celsius) <= pressure_of(more, room, celsius)
+  }
+}
+
+// How much plain air there is in a space that's open to the sky.
+pub fn air_in(room: F64, celsius: Celsius) -> F64 {
+  room * F64(cell_of_gas) * F64(273 + room_temperature) / F64(273 + celsius)
 }

@@ -19,11 +19,13 @@ pub fn Region.size(self) -> Int { @end - @start }
 
 const nowhere: i16 = -1
 
-// `index` has the region that each cell is in.
+// `index` has the region that each cell is in. `plain_air` is what was there before any fizz. It
+// adds to a pocket's pressure, but it's no part of the charge, so the ledger doesn't count it.
 pub type Regions {
   pub readonly all: List<Region> = [],
   cells: List<Cell> = [],
   index: List<i16> = List.filled(cell_count, nowhere),
+  plain_air: List<F64> = grid.zeros(),
 }
 
 pub fn Regions.new() -> Regions { Regions {} }
@@ -36,15 +38,26 @@ pub fn Regions.sky(self) -> read Region { @around(0) }
 pub fn Regions.around(self, cell: Cell) -> read Region { @all[@index[cell]] }
 
 pub fn Regions.update(edit self, survey: Survey, ledger: Ledger) {
+  // Whatever is sealed when the world begins was sealed in the open air.
+  if @all.is_empty() {
+    for cell in 0..cell_count {
+      if survey.is_air(cell) {
+        @plain_air[cell] = laws.air_in(room_at(survey, cell), ledger.celsius)
+      }
+    }
+  }
+
   @all.clear()
   @cells.clear()
   @index.fill(nowhere)
   for cell in 0..cell_count {
     if @index[cell] == nowhere and not survey.is_solid(cell) { @flood(survey, cell) }
+    if survey.is_solid(cell) { @plain_air[cell] = 0.0 }
   }
 
+  @move_plain_air(survey, ledger.celsius)
   for k in 0..@all.size {
-    if @all[k].kind == :pocket { @all[k].pressure = @pocket_pressure(survey, ledger, @all[k]) }
+    if @all[k].kind == :pocket { @all[k].pressure = @settle_pocket(survey, ledger, @all[k]) }
   }
 
   for k in 0..@all.size {
@@ -77,18 +90,41 @@ fn Regions.include(edit self, cell: Cell) {
   @cells.push(cell)
 }
 
-// The room includes the empty part of the top cells of liquid, so that it changes smoothly as the
-// level passes from one row to the next.
-fn Regions.pocket_pressure(self, survey: Survey, ledger: Ledger, pocket: Region) -> Pressure {
-  var gas = 0, room = 0.0
-  for cell in @cells_of(pocket) {
-    gas += ledger.trapped[cell]
-    room += 1.0 - survey.fill[cell]
-    if survey.is_liquid(cell + columns) { room += max(1.0 - survey.fill[cell + columns], 0.0) }
+// The sky always has its fill of plain air. Rising water pushes a cell's air into the next, or
+// soaks it up if there's none beside it.
+fn Regions.move_plain_air(edit self, survey: Survey, celsius: laws.Celsius) {
+  for cell in survey.liquid {
+    air = replace(edit @plain_air[cell], 0.0)
+    if air > 0.0 and survey.air_beside(cell) is some(other) { @plain_air[other] += air }
   }
 
+  for cell in @cells[..@sky().end] {
+    @plain_air[cell] = laws.air_in(room_at(survey, cell), celsius)
+  }
+}
+
+// This includes the empty part of the liquid below, so that a pocket's room changes smoothly as the
+// level passes from one row to the next.
+fn room_at(survey: Survey, air: Cell) -> F64 {
+  below = air + columns
+  1.0
+    - survey.fill[air]
+    + (if survey.is_liquid(below) { max(1.0 - survey.fill[below], 0.0) } else { 0.0 })
+}
+
+// Spreads a pocket's plain air through it, and returns its pressure.
+fn Regions.settle_pocket(edit self, survey: Survey, ledger: Ledger, pocket: Region) -> Pressure {
+  cells = @cells[pocket.start..pocket.end]
+  air = cells.sum(cell => @plain_air[cell])
+  room = cells.sum(cell => room_at(survey, cell))
+  for cell in cells { @plain_air[cell] = air * room_at(survey, cell) / room }
+
+  gas = cells.sum(cell => ledger.trapped[cell]) + air.to_int_clamped(0)
   laws.pressure_of(gas, (room * F64(laws.cell_of_water)).to_int_clamped(0), ledger.celsius)
 }
+
+// Air that has fewer cells than this counts for less in a drink's pressure.
+const large_pocket = 100
 
 // A drink is under the average pressure on its surface. Its own weight is too small to count, as it
 // is in a real glass.
@@ -96,8 +132,9 @@ fn Regions.drink_pressure(self, survey: Survey, ledger: Ledger, drink: Region) -
   var total = 0, surface = 0
   for cell in @cells_of(drink) {
     if survey.is_air(cell - columns) {
-      total += @around(cell - columns).pressure
-      surface += 1
+      air = @around(cell - columns)
+      total += air.pressure * min(air.size(), large_pocket)
+      surface += min(air.size(), large_pocket)
     }
   }
 

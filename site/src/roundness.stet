@@ -8,19 +8,28 @@ import ./grid { Cell, cell_count, columns }
 pub fn measure(glass: Glass) -> List<F64?> {
   var across = List<F64?>.filled(cell_count, none)
   for row in reverse 1..grid.rows - 2 {
-    var start = row * columns
-    for end in row * columns..(row + 1) * columns {
-      if not glass.is_solid(end) { continue }
-      if start < end and is_basin(glass, across, start, end) {
-        mark(edit across, glass, start, end)
-      }
-
-      start = end + 1
-    }
+    for (start, end) in basins_in(glass, across, row) { mark(edit across, glass, start, end) }
   }
 
   for _ in 0..6 { soften(edit across) }
   across
+}
+
+// The stretches of a row that would hold water. Those with only a wall between them are joined, so
+// that a pipe or a bell doesn't divide the vessel that it's in.
+fn basins_in(glass: Glass, across: [F64?], row: Size) -> List<(Cell, Cell)> {
+  var basins = List<(Cell, Cell)>(), start = row * columns, follows_basin = false
+  for end in row * columns..(row + 1) * columns {
+    if not glass.is_solid(end) { continue }
+    first = replace(edit start, end + 1)
+    if first == end { continue }
+    holds_water = is_basin(glass, across, first, end)
+    if holds_water and follows_basin { basins[basins.size - 1].1 = end }
+    if holds_water and not follows_basin { basins.push((first, end)) }
+    follows_basin = holds_water
+  }
+
+  basins
 }
 
 fn is_basin(glass: Glass, across: [F64?], start: Cell, end: Cell) -> Bool {
@@ -33,7 +42,9 @@ fn mark(edit across: [F64?], glass: Glass, start: Cell, end: Cell) {
   (first, last) = (grid.center_of(start), grid.center_of(end - 1))
   (left, right) = (first.x - glass.gap_at(first) - 0.1, last.x + glass.gap_at(last) + 0.1)
   for cell in start..end {
-    across[cell] = (grid.center_of(cell).x - left) / (right - left)
+    if not glass.is_solid(cell) {
+      across[cell] = (grid.center_of(cell).x - left) / (right - left)
+    }
   }
 }
 

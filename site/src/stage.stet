@@ -7,7 +7,6 @@ import ./draw/painter { Painter }
 import ./draw/room
 import ./grid { Point, point, tick }
 import ./readings { Gauge, Tally }
-import ./scenes
 import ./tools { Gesture, Tool }
 import ./world { World }
 
@@ -19,7 +18,9 @@ type Touch = press(Tool, Point) | move(Point) | lift
 
 pub var tally = Tally {}
 pub var gauge: Gauge? = none
+pub var has_caps = false
 
+var screen: HTMLCanvasElement? = none
 var touches: List<Touch> = []
 var pressed_pointer: Int? = none
 var has_gpu: Bool? = none
@@ -38,8 +39,14 @@ task find_gpu {
   }
 }
 
-fn play(canvas: HTMLCanvasElement) {
-  var world = scenes.still_life()
+task play {
+  run while @screen is some(canvas)
+  restart on controls.scenes_chosen
+
+  var world = controls.scene.lay()
+  controls.show_tightness(world.glass.tightness)
+  @painter = none
+
   var gesture: Gesture? = none
   var last_frame = await Window.next_frame(), unspent = tick / 4.0, next_reading = 0.0
   loop {
@@ -68,6 +75,7 @@ fn obey_viewer(edit world: World, edit gesture: Gesture?) {
   world.thermostat = controls.celsius
   world.glass.tighten(controls.tightness)
   for touch in replace(edit @touches, []) { apply(edit world, edit gesture, touch) }
+  @has_caps = not world.glass.caps.is_empty()
   controls.show_tightness(world.glass.tightness)
 }
 
@@ -115,7 +123,7 @@ pub view Stage() {
   <canvas
     role="img"
     aria-label="Glassware on a table, in which bubbles rise through sparkling water."
-    on.mount={await play(element)}
+    on.mount={@screen = element}
     on.pointerdown={press(event)}
     on.pointermove={move(event)}
     on.pointerup={lift(event)}

@@ -17,9 +17,10 @@ import ./survey { Survey }
 import ./water
 
 const ticks_per_degree = 5
+const tap_rate = 40
 
 // `cleared` is the last revision of the glass that the water has made way for. `cap_lift` eases
-// from 0.0 to 1.0 as the caps come off.
+// from 0.0 to 1.0 as the caps come off. A `tap` pours for ever.
 pub data World {
   ledger: Ledger = Ledger(),
   glass: Glass = Glass(),
@@ -34,6 +35,7 @@ pub data World {
   froth: List<F64> = grid.zeros(),
   cleared: Int = 0,
   cap_lift: F64 = 1.0,
+  tap: Point? = none,
   thermostat: Celsius = laws.room_temperature,
   ticks: Int = 0,
 }
@@ -85,6 +87,7 @@ fn World.move_air(edit self) {
 }
 
 fn World.move_water(edit self) {
+  if @tap is some(at) { @spray.pour(edit @ledger, at, tap_rate) }
   @spray.step(edit @ledger, edit @currents, @glass, @survey)
   @currents.buoy(@survey, @froth)
   @currents.step(@survey, @regions)

@@ -37,13 +37,14 @@ fn glow_of_cells(world: World) -> List<F64> {
   glow
 }
 
-// Red is how full each cell is, and green is that times the water's glow. Blue is the pressure of
+// Red is how full each cell is, and green is that times the water's glow. Blue is the density of
 // trapped gas, as a square root so that a little of it can be seen.
 pub fn field(world: World) -> Texture {
   glow = glow_of_cells(world)
   fields.create(world.glass, cell => {
     fill = min(world.survey.fill[cell], 1.0)
-    density = (F64(world.ledger.pressure[cell] - laws.open_air) / 4000.0).sqrt()
+    air = if world.survey.is_liquid(cell) { cell - grid.columns } else { cell }
+    density = (F64(world.ledger.trapped[air]) / F64(4 * laws.cell_of_gas)).sqrt()
     fields.pack(fill, fill * glow[cell], density)
   })
 }

@@ -9,7 +9,9 @@ import ../mist { Wisp }
 pub fn glow(at: Vec2, density: F32, time: F32) -> Rgb {
   if density < 0.01 { return shading.black }
   specks = molecule(at * 0.6, density, time) + molecule(at.rotate(vec2(0.6, 0.4)), density, time)
-  rgb(1, 0.42, 0.03) * (density * 0.42) + rgb(1.6, 1, 0.3) * specks
+  swirl = noise(at * 0.22 + vec2(noise(at * 0.15 - time * 0.5) * 2, time * 0.4))
+  haze = rgb(0.5, 0.1, 0.008).mix(rgb(1.05, 0.42, 0.02), swirl)
+  haze * density + rgb(2.4, 1.8, 0.7) * specks
 }
 
 // Each unit square may have one molecule, which bounces about inside it.

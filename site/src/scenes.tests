@@ -1,0 +1,26 @@
+import ./helpers { depth_at, run }
+
+test "the siphon fills its glass while the cap is tight, and not once it's off" {
+  set_time_limit(4m)
+  var world = Scene.siphon.lay()
+  is_capped = each(true, false)
+  if not is_capped { world.glass.tighten(0) }
+  run(edit world, 15)
+  expect (depth_at(world, 108) > 3.0) == is_capped
+}
+
+test "gas gathers under each bell" {
+  set_time_limit(4m)
+  var world = Scene.bells.lay()
+  run(edit world, 20)
+  for under in [point(55.0, 62.5), point(65.0, 42.5), point(90.0, 54.5)] {
+    expect world.regions.around(grid.cell_at(under)).kind == :pocket
+  }
+}
+
+test "the tap fills the cascade down to its lowest glass" {
+  set_time_limit(4m)
+  var world = Scene.cascade.lay()
+  run(edit world, 30)
+  expect world.survey.is_liquid(grid.cell_at(point(103.0, 79.0)))
+}
