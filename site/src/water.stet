@@ -50,11 +50,11 @@ fn units(cells: F64) -> Size {
   (cells * F64(cell_of_water)).to_int_clamped(0, 100 * cell_of_water)
 }
 
-// Keeps a surface sharp, by filling the top cell of liquid from the one above it.
+// Keeps a surface sharp, by filling the top cell of liquid from the one above it. A film with air
+// under it is left alone, or it would stay put however hard that air pushed.
 fn settle(edit ledger: Ledger, survey: Survey, cell: Cell) {
-  above = cell - columns
-  if survey.is_air(above) {
-    ledger.flow(above, cell, max(units(survey.room[cell]) - ledger.water[cell], 0))
+  if survey.is_air(cell - columns) and not survey.is_air(cell + columns) {
+    ledger.flow(cell - columns, cell, max(units(survey.room[cell]) - ledger.water[cell], 0))
   }
 }
 

@@ -28,3 +28,13 @@ test "a wall that's drawn through the water pushes it aside" {
   expect world.ledger.water[grid.cell_at(point(70.0, 60.0))] == 0
   expect depth_at(world, 66).is_near(21.2, 0.3)
 }
+
+test "a film of water across a jar's mouth can't hold pressure in" {
+  var world = helpers.capped_jar()
+  run(edit world, 3)
+  world.glass.tighten(0)
+  for column in 65..75 { world.ledger.pour(46 * columns + column, cell_of_water) }
+  run(edit world, 1)
+  expect world.regions.around(46 * columns + 70).kind != :pocket
+  expect helpers.pressure_in_jar(world) < 1050
+}

@@ -71,11 +71,12 @@ fn World.find_pressures(edit self) {
   air.set_pressures(edit @ledger, @regions)
 }
 
+// The free bubbles go first, so that one that leaves its pit isn't fed twice in a tick.
 fn World.move_bubbles(edit self) {
+  @bubbles.step(edit @ledger, @glass, @survey, @currents)
   @scratches.step(edit @ledger, edit @bubbles, @survey)
   @morsels.move(@glass, @survey, @currents)
   @morsels.fizz(edit @ledger, edit @bubbles, @survey)
-  @bubbles.step(edit @ledger, @glass, @survey, @currents)
   froth.measure(edit @froth, @survey, @bubbles.free)
 }
 

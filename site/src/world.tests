@@ -1,4 +1,7 @@
+import random
 import ./helpers { capped_jar, pressure_in_jar, run, scratched_jar }
+import ./scenes { Scene }
+import ./tools { Gesture, Tool }
 
 test "a warm drink goes flat sooner than a cold one" {
   lost = [2, 20, 38].map(celsius => {
@@ -19,4 +22,102 @@ test "chilling a sealed jar draws its gas back into the water" {
   run(edit world, 20)
   expect pressure_in_jar(world) < pressure - 400 and world.ledger.dissolved.sum() > dissolved
   expect world.ledger.bubbles.sum() == 0
+}
+
+// The ledger's proofs can't see whether the rest of the world agrees with it, so these tests do.
+fn expect_sound(world: World) {
+  ledger = world.ledger
+  bubbles = world.all_bubbles()
+  expect Set.of(bubbles.map(bubble => bubble.id)).size == bubbles.size
+  expect bubbles.sum(bubble => ledger.bubbles[bubble.id]) == ledger.bubbles.sum()
+  expect world.spray.drops.sum(drop => ledger.water[drop.place])
+    == ledger.water[grid.cell_count..].sum()
+  expect bubbles.all(bubble => bubble.body.at.is_finite())
+  expect (world.currents.across + world.currents.down).all(speed => speed.is_finite())
+  for cell in 0..grid.cell_count {
+    if world.glass.is_solid(cell) { expect ledger.water[cell] == 0 and ledger.trapped[cell] == 0 }
+  }
+
+  expect_lawful_growth(world)
+}
+
+// Each bubble that grows has to be in the very cell that had gas to spare.
+fn expect_lawful_growth(before: World) {
+  var after = copy before
+  after.move_bubbles()
+  for bubble in after.all_bubbles() {
+    if after.ledger.bubbles[bubble.id] > before.ledger.bubbles[bubble.id] {
+      cell = bubble.body.cell()
+      (water, pressure) = (before.ledger.water[cell], before.regions.around(cell).pressure)
+      expect before.ledger.dissolved[cell] > laws.capacity(water, pressure, before.ledger.celsius)
+    }
+  }
+}
+
+type Move = drag(Tool, from: (i8, i8), to: (i8, i8)) | turn_cap(glass.Tightness) | heat(Celsius)
+
+fn make_move(edit world: World, move: Move, spread: F64) {
+  var gesture: Gesture? = none
+  match move {
+    :turn_cap(tightness) => world.glass.tighten(tightness)
+    :heat(celsius) => world.thermostat = celsius
+    :drag(tool, from, to) => {
+      gesture = Gesture(edit world, tool, near_jar(from, spread))
+      if edit gesture is some(held) { held.move(edit world, near_jar(to, spread)) }
+    }
+  }
+
+  for _ in 0..12 {
+    if edit gesture is some(held) { held.hold(edit world) }
+    world.step()
+  }
+}
+
+fn near_jar(offset: (i8, i8), spread: F64) -> Point {
+  grid.point(70.0, 56.0) + grid.point(F64(offset.0), F64(offset.1)) * spread
+}
+
+type Moves = List<Move> where it.size <= 12
+
+test "a jar stays sound, whatever the viewer does" (moves: Moves, is_wild: Bool) {
+  set_time_limit(4m)
+  var world = capped_jar()
+  for move in moves {
+    make_move(edit world, move, if is_wild { 1.0 } else { 0.12 })
+    expect_sound(world)
+  }
+}
+
+test "each scene stays sound through a long spell of rough play" {
+  set_time_limit(8m)
+  scene = Scene.all[each(0..Scene.all.size)]
+  var world = scene.lay(), rng = random.new(Int(scene))
+  for _ in 0..120 {
+    from = (i8(rng.between(-100, 100)), i8(rng.between(-100, 70)))
+    to = (from.0 + i8(rng.between(-25, 25)), from.1 + i8(rng.between(-25, 25)))
+    make_move(edit world, :drag(Tool.all[rng.below(Tool.all.size)], from, to), 0.5)
+    expect_sound(world)
+  }
+}
+
+test "a sealed jar can be overfilled and then opened" {
+  var world = capped_jar()
+  for _ in 0..20 { make_move(edit world, :drag(:pour, (0, 0), (0, 0)), 1.0) }
+  expect_sound(world)
+  world.glass.tighten(0)
+  run(edit world, 10)
+  expect_sound(world)
+  expect 10.0 < helpers.depth_at(world, 70) < 27.0
+}
+
+test "a mint's bubbles grow lawfully in water that's only just over its limit" {
+  var world = capped_jar()
+  moves: List<Move> = [
+    :heat(0), :heat(0), :drag(:cap, (0, 0), (0, 0)), :drag(:mint, (0, 0), (0, 0)),
+    :drag(:pour, (0, 0), (0, 2)),
+  ]
+  for move in moves {
+    make_move(edit world, move, 0.12)
+    expect_sound(world)
+  }
 }
