@@ -6,7 +6,7 @@
 // deep glass, and the lag keeps the water sloshing for ever.
 import ./grid { Cell, cell_count, columns, sum_around }
 
-const tolerance = 0.3
+const tolerance = 2.0
 const max_rounds = 60
 
 // Only `weight` and `known` mean anything between calls. The rest are kept to save allocating them.

@@ -100,9 +100,10 @@ pub fn World.place_of_cap(self, cap: Stroke) -> Point {
   cap.middle() + grid.point(cap.to.x - cap.from.x + 7.0, -2.0) * @cap_lift
 }
 
-pub fn World.all_bubbles(self) -> List<Bubble> {
+// The bubbles that are still in their pits.
+pub fn World.held_bubbles(self) -> List<Bubble> {
   pits = @scratches.all.map(scratch => scratch.pit) + @morsels.all.flat_map(morsel => morsel.pits)
-  pits.filter_map(pit => pit.bubble) + @bubbles.free
+  pits.filter_map(pit => pit.bubble)
 }
 
 pub fn World.erase(edit self, at: Point, radius: F64) {

@@ -24,10 +24,12 @@ test "chilling a sealed jar draws its gas back into the water" {
   expect world.ledger.bubbles.sum() == 0
 }
 
+fn all_bubbles(world: World) -> List<Bubble> { world.held_bubbles() + world.bubbles.free }
+
 // The ledger's proofs can't see whether the rest of the world agrees with it, so these tests do.
 fn expect_sound(world: World) {
   ledger = world.ledger
-  bubbles = world.all_bubbles()
+  bubbles = all_bubbles(world)
   expect Set.of(bubbles.map(bubble => bubble.id)).size == bubbles.size
   expect bubbles.sum(bubble => ledger.bubbles[bubble.id]) == ledger.bubbles.sum()
   expect world.spray.drops.sum(drop => ledger.water[drop.place])
@@ -45,7 +47,7 @@ fn expect_sound(world: World) {
 fn expect_lawful_growth(before: World) {
   var after = copy before
   after.move_bubbles()
-  for bubble in after.all_bubbles() {
+  for bubble in all_bubbles(after) {
     if after.ledger.bubbles[bubble.id] > before.ledger.bubbles[bubble.id] {
       cell = bubble.body.cell()
       (water, pressure) = (before.ledger.water[cell], before.regions.around(cell).pressure)

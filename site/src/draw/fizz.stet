@@ -2,14 +2,22 @@
 import gpu
 import graphics { RenderPass }
 import shading { Quad, Rgba, Vec2, abs, rgb, smoothstep, vec2 }
+import ../bubbles { Bubble }
 import ../world { World }
 
 data Disc { at: Vec2, radius: F32 }
 
+// A bubble that's too small to see has none.
+fn disc_of(bubble: Bubble) -> Disc? {
+  if bubble.radius < 0.03 { return none }
+  Disc { at: bubble.body.at.to_f32(), radius: F32(bubble.radius) }
+}
+
 pub fn draw_bubbles(edit pass: RenderPass, world: World, pixel_size: F32) {
-  discs = world.all_bubbles().map(b => Disc { at: b.body.at.to_f32(), radius: F32(b.radius) })
   pass.draw_quads(
-    gpu.Buffer.of(discs.filter(disc => disc.radius > 0.03)),
+    gpu.Buffer.of(
+      world.bubbles.free.filter_map(disc_of) + world.held_bubbles().filter_map(disc_of)
+    ),
     :premultiplied,
     disc => Quad.square(disc.at, disc.radius + pixel_size),
     (pixel, disc) => bubble_color(
