@@ -3,7 +3,8 @@
 
 :root {
   color-scheme: dark;
-  --font-size: 14px;
+  font-size: clamp(11px, min(1.15vw, 2.3vh), 19px);
+  --font-size: 0.875rem;
   --font-heading: "Iowan Old Style", Palatino, Georgia, serif;
 }
 
@@ -51,3 +52,25 @@ canvas { position: fixed; inset: 0; width: 100%; height: 100%; touch-action: non
 .scenes h2, .scenes p { padding: 0.2rem 0.4rem; }
 .scenes button { justify-content: start; }
 .scenes button[aria-pressed="true"] { color: #8fe6ea; background: #8fe6ea1c; }
+
+/* A short window has no room below the table, so the tools shrink to their icons. */
+@media (orientation: landscape) and (max-height: 480px) {
+  .toolbar { bottom: 2px; gap: 0; }
+  .tools button { height: 2.4rem; min-height: 0; gap: 0; font-size: 0; }
+}
+
+@media (orientation: portrait) {
+  :root { font-size: clamp(11px, 1.55vh, 15px); }
+  .masthead { inset: 0.5rem 0.5rem auto; display: grid; grid-template-columns: 1fr 1fr; gap: 0.3rem 0.5rem; width: auto; }
+  .masthead h1 { grid-column: 1 / -1; text-align: center; }
+  .meter { margin: 0; padding: 0.6rem 0.7rem; }
+  .panel h2 { display: none; }
+  .settings { inset: auto 0.5rem 7.6rem; gap: 0.3rem; width: auto; }
+  .sliders { grid-template-columns: 1fr 1fr; gap: 1rem; padding-block: 0.4rem 0.2rem; }
+  .sliders label { gap: 0; }
+  .scenes { display: flex; flex-wrap: wrap; justify-content: space-around; gap: 0; padding: 0.25rem; }
+  .scenes button { padding-inline: 0.4rem; }
+  .scenes .verdict { flex-basis: 100%; min-height: 0; text-align: center; }
+  .tools { flex-wrap: nowrap; width: 100%; }
+  .tools button { flex: 1; width: auto; min-width: 0; }
+}

@@ -188,3 +188,15 @@ test "the empty table has no glass, no gas and no cap to turn" {
   expect tab.is_visible("Draw a bottle, scratch it, fill it and cap it.")
   expect color_at(tab, 54.7, 70.0).g < color_at(tab, 52.0, 70.0).g + 15
 }
+
+test "on a phone, the panels fit and leave the middle for the glassware" {
+  tab = test_tabs.open_tab("/")
+  tab.resize(390, 800)
+  (top, middle, bottom) = (
+    tab.bounding_box(css(".masthead")),
+    tab.bounding_box(css(".settings")),
+    tab.bounding_box(css(".toolbar")),
+  )
+  expect [top, middle, bottom].all(box => box.x >= 0.0 and box.x + box.width <= 390.0)
+  expect top.y + top.height < 220.0 and middle.y > 545.0 and middle.y + middle.height <= bottom.y
+}

@@ -92,7 +92,7 @@ fn apply(edit world: World, edit gesture: Gesture?, touch: Touch) {
 
 fn paint(world: World, canvas: HTMLCanvasElement) {
   if @painter?.suits(world.glass) != true { @painter = Painter(world.glass) }
-  graphics.resize_to_display(canvas)
+  graphics.resize_to_display(canvas, most_pixels: 3_000_000)
   if @painter is some(ready) { ready.draw(world, canvas) }
 }
 

@@ -7,10 +7,10 @@ import ../grid
 const middle = F32(grid.columns) / 2
 pub const table_top = F32(grid.table_top)
 
-// The part of the world that a window of this shape shows. The ready-made vessels always fit, and
-// there's room below the table for the tools.
+// The part of the world that a window of this shape shows. It leaves room for the panels, which are
+// at the sides of a wide window, and at the top and bottom of a tall one.
 pub fn camera_for(aspect: F32) -> Camera2d {
-  height = max(100, 100 / aspect)
+  height = if aspect > 1 { max(100, 152 / aspect) } else { max(160, 100 / aspect) }
   size = vec2(height * aspect, height)
   Camera2d { top_left: vec2(middle + 1, 52) - size / 2, size }
 }
