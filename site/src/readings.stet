@@ -59,7 +59,7 @@ pub fn Gauge.of(ledger: Ledger, regions: Regions) -> Gauge? {
 pub fn Gauge.verdict(self) -> Str {
   if @holds > @can_keep + 0.15 {
     "It holds more than it can keep, so bubbles grow."
-  } else if @holds < @can_keep {
+  } else if @holds < @can_keep - 0.05 {
     "It could keep more, so bubbles dissolve."
   } else if @bars > 1.2 {
     "The pressure has all but stilled it."

@@ -4,7 +4,7 @@ import random { Rng }
 import ./body { Body }
 import ./currents { Currents }
 import ./glass { Glass }
-import ./grid { Cell, Point, columns, point, tick }
+import ./grid { Cell, Point, point, tick }
 import ./laws
 import ./ledger { Ledger, Place, max_drops }
 import ./survey { Survey }
@@ -65,7 +65,7 @@ fn Drop.fly(edit self, edit ledger: Ledger, edit currents: Currents, glass: Glas
   }
 
   cell = @body.cell()
-  if @body.at.y >= grid.table_top - 1.0 or not 0.0 <= @body.at.x < F64(columns) {
+  if @body.at.y >= grid.table_top - 1.0 {
     ledger.spill(@place)
   } else if survey.is_liquid(cell) {
     // A drop plunges through several cells as it merges, or a stream would pile up where it lands.

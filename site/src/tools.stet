@@ -27,7 +27,9 @@ const pen_slack = 1.5
 // pointer, which is `at`.
 pub type Gesture { tool: Tool, start: Point, tip: Point, at: Point }
 
-pub fn Gesture.new(edit world: World, tool: Tool, at: Point) -> Gesture {
+pub fn Gesture.new(edit world: World, chosen: Tool, at: Point) -> Gesture {
+  // A cap is there to be clicked, so the tools that would do nothing useful to it give way.
+  tool = if chosen is :scratch | :stir and is_on_cap(world, at) { Tool.cap } else { chosen }
   var gesture = Gesture { tool, start: at, tip: at, at }
   gesture.trace_to(edit world, at)
   click(edit world, tool, at)
@@ -37,7 +39,7 @@ pub fn Gesture.new(edit world: World, tool: Tool, at: Point) -> Gesture {
 // The work of the tools that act once.
 fn click(edit world: World, tool: Tool, at: Point) {
   match tool {
-    :cap | :scratch | :stir if is_on_cap(world, at) =>
+    :cap if is_on_cap(world, at) =>
       world.glass.tighten(if world.glass.are_caps_on() { 0 } else { glass.tight })
     :cap => if caps.fit(world.glass, at) is some(cap) { world.glass.add_cap(cap) }
     :raisin => world.morsels.add(:raisin, at)

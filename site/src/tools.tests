@@ -39,3 +39,11 @@ test "stirring shakes gas out of the water" {
   run(edit left_alone, 3)
   expect stirred.ledger.dissolved.sum() < left_alone.ledger.dissolved.sum() - 5_000_000
 }
+
+test "a click fits a cap, and another pops it without scratching the neck" {
+  var world = full_jar()
+  use_tool(edit world, :cap, [point(70.0, 46.0)])
+  expect world.glass.caps.size == 1 and world.ledger.trapped.sum() > 0
+  use_tool(edit world, :scratch, [point(70.0, 47.5)])
+  expect not world.glass.are_caps_on() and world.scratches.all.is_empty()
+}
