@@ -93,11 +93,19 @@ const diffusion_parts = 24
 
 // Passes a little gas from the stronger of two cells' water to the weaker.
 pub fn Ledger.diffuse(edit self, a: Cell, b: Cell) {
+  // A cell only gains gas from one whose water is stronger.
+  claim if @dissolved[a] > old @dissolved[a] { old @is_stronger(b, a) }
+  claim if @dissolved[b] > old @dissolved[b] { old @is_stronger(a, b) }
+
   if @water[a] == 0 or @water[b] == 0 { return }
   lead = @dissolved[a] - share(@dissolved[a] + @dissolved[b], @water[a], @water[a] + @water[b])
   gas = lead / diffusion_parts
   @dissolved[a] -= gas
   @dissolved[b] += gas
+}
+
+spec fn Ledger.is_stronger(self, a: Cell, b: Cell) -> Bool {
+  @dissolved[a] * @water[b] > @dissolved[b] * @water[a]
 }
 
 // Water that runs off the table takes its gas with it.
