@@ -130,6 +130,12 @@ test "the meters add up, and say why the drink fizzes" {
   expect tab.is_visible("It holds more than it can keep, so bubbles grow.")
 }
 
+// The color of the bottle's dial, a little way from its center toward a pressure.
+fn dial_at(tab: BrowserTab, bars: F64) -> TestColor {
+  angle = (bars - 4.0) * 0.75
+  color_at(tab, 69.0 + angle.sin() * 1.3, 12.4 - angle.cos() * 1.3)
+}
+
 test "a click on the cap screws it on, and gas glows under it until it's taken off" {
   set_time_limit(8m)
   tab = open_world()
@@ -138,6 +144,10 @@ test "a click on the cap screws it on, and gas glows under it until it's taken o
   cap = color_at(tab, 70.0, 18.0)
   expect cap.r > cap.g + 80 and tab.value("Tightness") == "100"
   expect tally_on(tab)[2] > 10 and tab.texts(css(".gauge dd"))[0] != "1.0 bar"
+
+  // The dial's needle points to the pressure that the meter gives.
+  bars = tab.texts(css(".gauge dd"))[0].replace(" bar", "").to_float() else panic("no reading")
+  expect dial_at(tab, bars).b < dial_at(tab, bars + 2.0).b - 50
 
   amber = color_at(tab, 69.5, 22.5)
   expect amber.r > amber.b + 20
@@ -199,4 +209,15 @@ test "on a phone, the panels fit and leave the middle for the glassware" {
   )
   expect [top, middle, bottom].all(box => box.x >= 0.0 and box.x + box.width <= 390.0)
   expect top.y + top.height < 220.0 and middle.y > 545.0 and middle.y + middle.height <= bottom.y
+}
+
+test "water turns from turquoise to blue as a mint strips it of gas" {
+  set_time_limit(8m)
+  tab = open_world()
+  press(tab, "Mint", 38.0, 60.0)
+  skip(tab, 50ms)
+  fresh = color_at(tab, 35.0, 55.0)
+  skip(tab, 12s)
+  flat = color_at(tab, 35.0, 55.0)
+  expect fresh.b - fresh.g < 15 and flat.b - flat.g > 25
 }

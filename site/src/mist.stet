@@ -8,7 +8,7 @@ import ./ledger { Ledger }
 import ./regions { Regions }
 import ./survey { Survey }
 
-const max_wisps = 700
+const max_wisps = 1000
 
 // A wisp is a puff of gas, or else the spark of water that a bubble flicks up as it bursts. Its
 // `age` runs from 0.0 to 1.0.
@@ -42,7 +42,8 @@ pub fn Mist.mark_escapes(edit self, ledger: Ledger, survey: Survey, regions: Reg
 }
 
 fn Mist.add(edit self, cell: Cell, speed: F64, is_spark: Bool = false) {
-  if @wisps.size >= max_wisps { return }
+  // New wisps thin out as the limit nears, or heavy smoke would come in bursts.
+  if @rng.float() >= (1.0 - F64(@wisps.size) / F64(max_wisps)).powi(2) { return }
   body = Body {
     at: grid.center_of(cell) + grid.scatter(edit @rng, 0.45),
     velocity: (point(0.0, -1.0) + grid.scatter(edit @rng, 0.4)) * speed,
