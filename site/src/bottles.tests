@@ -1,0 +1,87 @@
+// What a viewer sees who fills a bottle, caps it and leaves it alone. Each bottle stands at x = 69.
+import ./glass { tight }
+import ./grid { Point, point }
+import ./helpers { run }
+import ./scenes { Scene }
+import ./tools { Gesture }
+import ./world { World }
+
+const floor = 85.0
+
+fn pour(edit world: World, at: Point, ticks: Int) {
+  var gesture = Gesture(edit world, :pour, at)
+  for _ in 0..ticks {
+    gesture.hold(edit world)
+    world.step()
+  }
+}
+
+fn pressure_in_bottle(world: World) -> Int {
+  world.ledger.pressure[grid.cell_at(point(69.0, floor - 2.0))]
+}
+
+fn is_in_bottle(world: World, at: Point) -> Bool {
+  54.0 < at.x < 84.0 and at.y > world.glass.caps[0].from.y
+}
+
+fn free_bubbles(world: World) -> Int {
+  world.bubbles.free.count(bubble => is_in_bottle(world, bubble.body.at))
+}
+
+// The still life, just as its bottle is capped after a top-up.
+fn topped_up(pour_ticks: Int, wait_seconds: Int) -> World {
+  var world = Scene.still_life.lay()
+  pour(edit world, point(69.0, 15.0), pour_ticks)
+  run(edit world, wait_seconds)
+  world.glass.tighten(tight)
+  world
+}
+
+// An empty table with a bottle that's drawn with Mirror. The two widths are from its middle.
+fn drawn_bottle(body: F64, neck: F64, height: F64, scratches: Int) -> World {
+  var world = Scene.blank.lay()
+  var pen = Gesture(edit world, :mirror, point(69.0, floor))
+  for (out, up) in [(body, 0.0), (body, 0.55), (neck, 0.7), (neck, 1.0)] {
+    pen.move(edit world, point(69.0 + out, floor - up * height))
+  }
+
+  pen.finish(edit world)
+  for k in 0..scratches {
+    _ = Gesture(edit world, :scratch, point(67.5 + F64(k % 2) * 3.0, floor - 1.5 - F64(k)))
+  }
+
+  world
+}
+
+// Leaves a bottle alone from the moment that it's capped.
+fn expect_calm(edit world: World, seconds: Int) {
+  bubbles_when_capped = free_bubbles(world)
+  var highest = 0
+  for _ in 0..seconds * 60 {
+    world.step()
+    pressure = pressure_in_bottle(world)
+    highest = max(highest, pressure)
+    expect highest - 300 <= pressure <= 5000
+    expect 2 * free_bubbles(world) <= 3 * bubbles_when_capped
+  }
+
+  expect highest > 3000
+}
+
+test "a bottle that's topped up and capped builds its pressure, and doesn't erupt" {
+  set_time_limit(15m)
+  (pour_ticks, wait_seconds) =
+    each((120, 3), (30, 1), (30, 12), (60, 1), (60, 12), (300, 1), (300, 12))
+  var world = topped_up(pour_ticks, wait_seconds)
+  expect_calm(edit world, 30)
+}
+
+test "a drawn bottle that has overflowed is calm under a cap that's fitted below the surface" {
+  set_time_limit(4m)
+  var world = drawn_bottle(10.0, 4.0, 42.0, 2)
+  pour(edit world, point(69.0, 41.0), 480)
+  run(edit world, 3)
+  expect world.ledger.spilled > 0 and world.survey.is_liquid(grid.cell_at(point(69.0, 50.0)))
+  _ = Gesture(edit world, :cap, point(69.0, 51.0))
+  expect_calm(edit world, 30)
+}
