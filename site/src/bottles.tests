@@ -1,7 +1,9 @@
 // What a viewer sees who fills a bottle, caps it and leaves it alone. Each bottle stands at x = 69.
+import random
 import ./glass { tight }
 import ./grid { Point, point }
 import ./helpers { run }
+import ./readings { Gauge }
 import ./scenes { Scene }
 import ./tools { Gesture }
 import ./world { World }
@@ -53,19 +55,34 @@ fn drawn_bottle(body: F64, neck: F64, height: F64, scratches: Int) -> World {
   world
 }
 
-// Leaves a bottle alone from the moment that it's capped.
-fn expect_calm(edit world: World, seconds: Int) {
-  bubbles_when_capped = free_bubbles(world)
-  var highest = 0
+// Leaves a bottle alone from the moment that it's capped, and returns the most bubbles that it had.
+fn watch_pressure(edit world: World, seconds: Int) -> Int {
+  var highest = 0, most_bubbles = 0
   for _ in 0..seconds * 60 {
     world.step()
     pressure = pressure_in_bottle(world)
     highest = max(highest, pressure)
     expect highest - 300 <= pressure <= 5000
-    expect 2 * free_bubbles(world) <= 3 * bubbles_when_capped
+
+    // The dial, the meter and the bubbles all have that same pressure.
+    expect world.pressure_under(world.glass.caps[0]) == pressure
+    expect Gauge.of(world.ledger, world.regions)?.bars == F64(pressure) / 1000.0
+    for bubble in world.bubbles.free {
+      if is_in_bottle(world, bubble.body.at) and bubble.body.at.x.is_near(69.0, 1.0) {
+        expect world.ledger.pressure[bubble.body.cell()] == pressure
+      }
+    }
+
+    most_bubbles = max(most_bubbles, free_bubbles(world))
   }
 
-  expect highest > 3000
+  most_bubbles
+}
+
+fn expect_calm(edit world: World, seconds: Int) {
+  bubbles_when_capped = free_bubbles(world)
+  expect 2 * watch_pressure(edit world, seconds) <= 3 * bubbles_when_capped
+  expect pressure_in_bottle(world) > 3000
 }
 
 test "a bottle that's topped up and capped builds its pressure, and doesn't erupt" {
@@ -84,4 +101,41 @@ test "a drawn bottle that has overflowed is calm under a cap that's fitted below
   expect world.ledger.spilled > 0 and world.survey.is_liquid(grid.cell_at(point(69.0, 50.0)))
   _ = Gesture(edit world, :cap, point(69.0, 51.0))
   expect_calm(edit world, 30)
+}
+
+// What may have happened to a bottle just before it's left alone.
+type History = nothing | raisin | mint | pop | slow_turn | pour_under_cap
+
+// A bottle of any shape, with anything from a third of its fill to far too much, just as it's
+// capped.
+fn any_capped_bottle(seed: Int, history: History) -> World {
+  var rng = random.new(seed)
+  (body, height) = (6.0 + rng.float() * 4.0, 22.0 + rng.float() * 12.0)
+  var world = drawn_bottle(body, 3.0 + rng.float() * 3.0, height, rng.below(6))
+  (mouth, inside) = (point(69.0, floor - height), point(69.0, floor - 5.0))
+  pour(edit world, mouth, (body * height * (0.2 + rng.float())).to_int_clamped(0))
+  if history == :raisin { world.morsels.add(:raisin, inside) }
+  if history == :mint { world.morsels.add(:mint, inside) }
+  run(edit world, rng.below(5))
+
+  _ = Gesture(edit world, :cap, mouth + point(0.0, 1.0 + rng.float() * 7.0))
+  if history == :pour_under_cap { pour(edit world, inside, 120) }
+  if history is :pop | :slow_turn {
+    run(edit world, 2)
+    world.glass.tighten(if history == :pop { 0 } else { 50 })
+    run(edit world, 1)
+    world.glass.tighten(tight)
+  }
+
+  world
+}
+
+test "in any closed bottle that's left alone, the pressure rises and stays" (
+  seed: u16,
+  history: History,
+) {
+  set_time_limit(15m)
+  var world = any_capped_bottle(seed, history)
+  _ = watch_pressure(edit world, 8)
+  expect pressure_in_bottle(world) > 1000
 }

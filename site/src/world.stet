@@ -100,6 +100,12 @@ pub fn World.place_of_cap(self, cap: Stroke) -> Point {
   cap.middle() + grid.point(cap.to.x - cap.from.x + 7.0, -2.0) * @cap_lift
 }
 
+// What the dial on a cap reads.
+pub fn World.pressure_under(self, cap: Stroke) -> laws.Pressure {
+  if not @glass.are_caps_on() { return laws.open_air }
+  @ledger.pressure[grid.cell_at(cap.middle()) + grid.columns]
+}
+
 // The bubbles that are still in their pits.
 pub fn World.held_bubbles(self) -> List<Bubble> {
   pits = @scratches.all.map(scratch => scratch.pit) + @morsels.all.flat_map(morsel => morsel.pits)

@@ -3,7 +3,6 @@ import gpu
 import graphics { RenderPass }
 import shading { Quad, Rgb, Rgba, Vec2, abs, direction, rgb, saturate, sin, smoothstep, vec2 }
 import ../glass { Stroke, tight }
-import ../grid
 import ../world { World }
 
 const dial_center = vec2(0, -6.1)
@@ -14,13 +13,12 @@ data Cap { at: Vec2, half_width: F32, tilt: F32, twist: F32, bars: F32 }
 
 fn Cap.new(world: World, span: Stroke) -> Cap {
   twist = F32(world.glass.tightness) / tight
-  under = world.ledger.pressure[grid.cell_at(span.middle()) + grid.columns]
   Cap {
     at: world.place_of_cap(span).to_f32() - vec2(0, (1 - twist) * 0.8),
     half_width: F32(span.to.x - span.from.x) / 2 + 2,
     tilt: F32(world.cap_lift) * 0.4,
     twist,
-    bars: if world.glass.are_caps_on() { F32(under) / 1000 } else { 1 },
+    bars: F32(world.pressure_under(span)) / 1000,
   }
 }
 
