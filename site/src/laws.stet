@@ -62,6 +62,34 @@ pub proof fn gas_builds_pressure(less: Size, more: Size, room: Size, celsius: Ce
   }
 }
 
+// The gas law turned around: how much gas fills this much room.
+pub fn gas_in(room: Size, pressure: Pressure, celsius: Celsius) -> Int {
+  (room * pressure * (273 + room_temperature)).ceil_div(10 * (273 + celsius))
+}
+
+test gas_in {
+  cell_of_water, 2000, 20 => 2_000_000
+  cell_of_water, 2730, 0  => 2_930_000
+}
+
+// Both laws at once: the pressure at which this much water and room hold the gas between them.
+pub fn balance(gas: Size, water: Size, room: Size, celsius: Celsius) -> Pressure {
+  held = water * 36 * (273 + celsius) + room * (273 + room_temperature) * (21 + celsius)
+  millibars = (gas * 10 * (21 + celsius) * (273 + celsius)).ceil_div(max(held, 1))
+  millibars.clamp(open_air, max_pressure)
+}
+
+test "the balance agrees with both laws" (
+  wet: u16,
+  dry: u16,
+  pressure: Pressure,
+  celsius: Celsius,
+) {
+  (water, room) = (cell_of_water + Int(wet), Int(dry))
+  gas = capacity(water, pressure, celsius) + gas_in(room, pressure, celsius)
+  expect balance(gas - 1, water, room, celsius) == pressure
+}
+
 // How much plain air there is in a space that's open to the sky.
 pub fn air_in(room: F64, celsius: Celsius) -> F64 {
   room * F64(cell_of_gas) * F64(273 + room_temperature) / F64(273 + celsius)
