@@ -1,3 +1,4 @@
+import ./chambers { Chambers }
 import ./glass { Glass }
 import ./laws
 import ./ledger { Ledger }
@@ -16,7 +17,7 @@ fn currents_in_tank(left_level: Int, right_level: Int) -> Currents {
 
   survey.update(glass, ledger, grid.zeros())
   var regions = Regions(), currents = Currents()
-  regions.update(survey, ledger)
+  regions.update(survey, ledger, Chambers(glass))
   for _ in 0..20 { currents.step(survey, regions) }
   currents
 }

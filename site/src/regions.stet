@@ -1,4 +1,5 @@
 // Divides the world into connected regions of air and of liquid, and finds the pressure in each.
+import ./chambers { Chambers }
 import ./grid { Cell, cell_count, columns }
 import ./laws { Pressure, open_air }
 import ./ledger { Ledger }
@@ -7,11 +8,14 @@ import ./survey { Survey }
 // A pocket is air that has no way out to the sky, and a drink is a body of liquid.
 pub type Kind = sky | pocket | drink
 
-// Its cells are those from `start` to `end` in the list that Regions keeps.
+// Its cells are those from `start` to `end` in the list that Regions keeps. `local_pressure` goes
+// only by the air that's in it or on it, and is what moves the water. `pressure` is the same, except
+// in a chamber, where it's the chamber's.
 pub type Region {
   pub readonly kind: Kind,
   start: Int,
   end: Int,
+  local_pressure: Pressure = open_air,
   pub readonly pressure: Pressure = open_air,
 }
 
@@ -25,7 +29,7 @@ pub type Regions {
   pub readonly all: List<Region> = [],
   cells: List<Cell> = [],
   index: List<i16> = List.filled(cell_count, nowhere),
-  plain_air: List<F64> = grid.zeros(),
+  pub readonly plain_air: List<F64> = grid.zeros(),
 }
 
 pub fn Regions.new() -> Regions { Regions {} }
@@ -37,7 +41,7 @@ pub fn Regions.sky(self) -> read Region { @around(0) }
 // The cell mustn't be solid.
 pub fn Regions.around(self, cell: Cell) -> read Region { @all[@index[cell]] }
 
-pub fn Regions.update(edit self, survey: Survey, ledger: Ledger) {
+pub fn Regions.update(edit self, survey: Survey, ledger: Ledger, chambers: Chambers) {
   // Whatever is sealed when the world begins was sealed in the open air.
   if @all.is_empty() {
     for cell in 0..cell_count {
@@ -55,13 +59,17 @@ pub fn Regions.update(edit self, survey: Survey, ledger: Ledger) {
     if survey.is_solid(cell) { @plain_air[cell] = 0.0 }
   }
 
-  @move_plain_air(survey, ledger.celsius)
+  @move_plain_air(survey, chambers, ledger.celsius)
   for k in 0..@all.size {
-    if @all[k].kind == :pocket { @all[k].pressure = @settle_pocket(survey, ledger, @all[k]) }
+    if @all[k].kind == :pocket { @all[k].local_pressure = @settle_pocket(survey, ledger, @all[k]) }
   }
 
   for k in 0..@all.size {
-    if @all[k].kind == :drink { @all[k].pressure = @drink_pressure(survey, ledger, @all[k]) }
+    if @all[k].kind == :drink { @all[k].local_pressure = @drink_pressure(survey, @all[k]) }
+  }
+
+  for edit region in @all {
+    region.pressure = chambers.around(@cells[region.start])?.pressure else region.local_pressure
   }
 }
 
@@ -91,11 +99,16 @@ fn Regions.include(edit self, cell: Cell) {
 }
 
 // The sky always has its fill of plain air. Rising water pushes a cell's air into the next, or
-// soaks it up if there's none beside it.
-fn Regions.move_plain_air(edit self, survey: Survey, celsius: laws.Celsius) {
+// soaks it up if there's none beside it. In a chamber, that air waits for a pocket to open.
+fn Regions.move_plain_air(edit self, survey: Survey, chambers: Chambers, celsius: laws.Celsius) {
   for cell in survey.liquid {
     air = replace(edit @plain_air[cell], 0.0)
-    if air > 0.0 and survey.air_beside(cell) is some(other) { @plain_air[other] += air }
+    if air <= 0.0 { continue }
+    if survey.air_beside(cell) is some(other) {
+      @plain_air[other] += air
+    } else if chambers.around(cell) is not none {
+      @plain_air[cell] = air
+    }
   }
 
   for cell in @cells[..@sky().end] {
@@ -128,36 +141,29 @@ const large_pocket = 100
 
 // A drink is under the average pressure on its surface. Its own weight is too small to count, as it
 // is in a real glass.
-fn Regions.drink_pressure(self, survey: Survey, ledger: Ledger, drink: Region) -> Pressure {
+fn Regions.drink_pressure(self, survey: Survey, drink: Region) -> Pressure {
   var total = 0, surface = 0
   for cell in @cells_of(drink) {
     if survey.is_air(cell - columns) {
       air = @around(cell - columns)
-      total += air.pressure * min(air.size(), large_pocket)
+      total += air.local_pressure * min(air.size(), large_pocket)
       surface += min(air.size(), large_pocket)
     }
   }
 
   if surface > 0 { return total / surface }
   for cell in @cells_of(drink) {
-    if survey.air_beside(cell) is some(air) { return @around(air).pressure }
+    if survey.air_beside(cell) is some(air) { return @around(air).local_pressure }
   }
 
-  @brimful_pressure(ledger, drink)
-}
-
-// With no room for any gas to come out, the pressure is whatever it takes to keep it all in.
-fn Regions.brimful_pressure(self, ledger: Ledger, drink: Region) -> Pressure {
-  gas = @cells_of(drink).sum(cell => ledger.dissolved[cell])
-  water = @cells_of(drink).sum(cell => ledger.water[cell])
-  needed = (gas * open_air).ceil_div(max(laws.capacity(water, open_air, ledger.celsius), 1))
-  needed.clamp(open_air, laws.max_pressure)
+  // With no air beside it, the drink fills a chamber, and nothing pushes on it.
+  open_air
 }
 
 // How much harder the air in one cell presses than the drink beside it, in atmospheres. A pocket of
 // a few cells is too stiff a spring for the length of a tick, so its push is weakened.
 pub fn Regions.push_on(self, cell: Cell, air: Cell) -> F64 {
-  difference = F64(@around(air).pressure - @around(cell).pressure) / F64(open_air)
+  difference = F64(@around(air).local_pressure - @around(cell).local_pressure) / F64(open_air)
   size = F64(@around(air).size())
   difference * size / (size + 8.0)
 }

@@ -2,6 +2,7 @@
 import ./air
 import ./bubbles { Bubble, Bubbles }
 import ./caps
+import ./chambers { Chambers }
 import ./currents { Currents }
 import ./froth
 import ./glass { Glass, Stroke }
@@ -25,6 +26,7 @@ pub data World {
   ledger: Ledger = Ledger(),
   glass: Glass = Glass(),
   survey: Survey = Survey(),
+  chambers: Chambers = Chambers(Glass()),
   regions: Regions = Regions(),
   currents: Currents = Currents(),
   spray: Spray = Spray(),
@@ -46,6 +48,7 @@ pub fn World.step(edit self) {
   @cap_lift = grid.mix(@cap_lift, if @glass.are_caps_on() { 0.0 } else { 1.0 }, 0.25)
   if @cleared != @glass.revision {
     water.make_way(edit @ledger, @glass)
+    @chambers = Chambers(@glass)
     @cleared = @glass.revision
   }
 
@@ -65,7 +68,12 @@ fn World.follow_thermostat(edit self) {
 fn World.find_pressures(edit self) {
   caps.leak(edit @ledger, @glass)
   air.surface(edit @ledger, @survey)
-  @regions.update(@survey, @ledger)
+  if not @chambers.all.is_empty() {
+    bubbles = @bubbles.free + @held_bubbles()
+    @chambers.find_pressures(@ledger, @regions.plain_air, bubbles, @spray.drops)
+  }
+
+  @regions.update(@survey, @ledger, @chambers)
   @bubbles.seed_on_shock(@ledger, @survey, @regions)
   @mist.mark_pops(@ledger, @regions)
   air.set_pressures(edit @ledger, @regions)

@@ -1,0 +1,100 @@
+// A chamber is a space that glass and caps shut off from the sky, such as a closed bottle. Pockets
+// of air come and go in its foam, so its one pressure is found from all that it holds.
+import ./bubbles { Bubble }
+import ./contents { Contents }
+import ./glass { Glass }
+import ./grid { Cell, cell_count }
+import ./laws { Pressure }
+import ./ledger { Ledger, Place }
+import ./spray { Drop }
+
+// No cell is higher than the first.
+pub type Chamber { pub readonly cells: List<Cell>, pub readonly pressure: Pressure = laws.open_air }
+
+const nowhere: i16 = -1
+
+// `index` has the chamber that each cell is in.
+pub type Chambers {
+  pub readonly all: List<Chamber> = [],
+  index: List<i16> = List.filled(cell_count, nowhere),
+}
+
+pub fn Chambers.new(glass: Glass) -> Chambers {
+  var chambers = Chambers {}
+  var is_unseen = List.filled_by(cell_count, cell => not glass.is_solid(cell))
+
+  // The top left cell is always in the sky.
+  _ = flood(edit is_unseen, 0)
+  for first in 0..cell_count {
+    if not is_unseen[first] { continue }
+    cells = flood(edit is_unseen, first)
+    for cell in cells { chambers.index[cell] = i16(chambers.all.size) }
+    chambers.all.push(Chamber { cells })
+  }
+
+  chambers
+}
+
+// A step off one side of the grid comes back on the other, but both sides are sky.
+fn flood(edit is_unseen: [Bool], first: Cell) -> List<Cell> {
+  var cells: List<Cell> = [first], next = 0
+  is_unseen[first] = false
+  while next < cells.size {
+    cell = cells[next]
+    next += 1
+    for other in [cell - grid.columns, cell - 1, cell + 1, cell + grid.columns] {
+      if other >= 0 and replace(edit is_unseen[other], false) { cells.push(other) }
+    }
+  }
+
+  cells
+}
+
+fn Chambers.number_at(self, cell: Cell) -> Int? {
+  if @index[cell] == nowhere { none } else { Int(@index[cell]) }
+}
+
+pub fn Chambers.around(self, cell: Cell) -> read Chamber? { @all[try @number_at(cell)] }
+
+// The ledger must still have the last step's pressures.
+pub fn Chambers.find_pressures(
+  edit self,
+  ledger: Ledger,
+  plain_air: [F64],
+  bubbles: [Bubble],
+  drops: [Drop],
+) {
+  var loose = List.filled(@all.size, Loose {})
+  for bubble in bubbles {
+    if @number_at(bubble.body.cell()) is some(k) {
+      loose[k].in_bubbles += ledger.bubbles[bubble.id]
+    }
+  }
+
+  for drop in drops {
+    if @number_at(drop.body.cell()) is some(k) { loose[k].drops.push(drop.place) }
+  }
+
+  for k, edit chamber in @all {
+    before = chamber.cells.sum(cell => ledger.pressure[cell]) / chamber.cells.size
+    chamber.pressure =
+      chamber.contents(ledger, plain_air, loose[k]).pressure(before, ledger.celsius)
+  }
+}
+
+// What a chamber holds that the ledger doesn't keep by the cell.
+data Loose { in_bubbles: Size = 0, drops: List<Place> = [] }
+
+fn Chamber.contents(self, ledger: Ledger, plain_air: [F64], loose: Loose) -> Contents {
+  water = @cells.sum(cell => ledger.water[cell]) + loose.drops.sum(drop => ledger.water[drop])
+  dissolved =
+    @cells.sum(cell => ledger.dissolved[cell]) + loose.drops.sum(drop => ledger.dissolved[drop])
+
+  // Water can be poured in under a cap, even when there's no room. It soaks up the air that it
+  // displaces, which leaves no more than could have been sealed in at the coldest.
+  room = max(@cells.size * laws.cell_of_water - water, 0)
+  air = @cells.sum(cell => plain_air[cell]).to_int_clamped(0, laws.gas_in(room, laws.open_air, 0))
+
+  free = @cells.sum(cell => ledger.trapped[cell]) + loose.in_bubbles + air
+  Contents { water, room, dissolved, free }
+}
