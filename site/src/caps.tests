@@ -36,3 +36,11 @@ test "taking the cap off all at once sets off a rush of bubbles" {
   world.step()
   expect pressure_in_jar(world) == 1000 and world.bubbles.free.size > before + 25
 }
+
+test "the dial shows the jar's pressure, wherever a wall meets the cap from below" {
+  var world = capped_jar()
+  x = F64(each(65..=75))
+  world.glass.draw(point(x, 47.0), point(x, 48.0))
+  run(edit world, 1)
+  expect world.pressure_under(world.glass.caps[0]) == pressure_in_jar(world) > 1000
+}
