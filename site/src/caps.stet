@@ -31,15 +31,23 @@ fn wall_from(glass: Glass, start: Cell, direction: Int) -> Cell? {
   none
 }
 
+// The open cells just below a cap.
+pub fn cells_under(glass: Glass, cap: Stroke) -> List<Cell> {
+  var cells = List<Cell>()
+  for cell in grid.cell_at(cap.from) + 1..grid.cell_at(cap.to) {
+    if not glass.is_solid(cell + columns) { cells.push(cell + columns) }
+  }
+
+  cells
+}
+
 // A loose cap lets through some of whatever is under it.
 pub fn leak(edit ledger: Ledger, glass: Glass) {
   if not glass.are_caps_on() { return }
   for cap in glass.caps {
-    for cell in grid.cell_at(cap.from) + 1..grid.cell_at(cap.to) {
-      (under, over) = (cell + columns, cell - columns)
-      if not glass.is_solid(under) and not glass.is_solid(over) {
-        seep(edit ledger, under, over, tight - glass.tightness)
-      }
+    for under in cells_under(glass, cap) {
+      over = under - 2 * columns
+      if not glass.is_solid(over) { seep(edit ledger, under, over, tight - glass.tightness) }
     }
   }
 }
