@@ -7,6 +7,7 @@ import ./readings { Gauge }
 import ./scenes { Scene }
 import ./tools { Gesture }
 import ./world { World }
+import ./laws
 
 const floor = 85.0
 
@@ -82,7 +83,7 @@ fn watch_pressure(edit world: World, seconds: Int) -> Int {
 fn expect_calm(edit world: World, seconds: Int) {
   bubbles_when_capped = free_bubbles(world)
   expect 2 * watch_pressure(edit world, seconds) <= 3 * bubbles_when_capped
-  expect pressure_in_bottle(world) > 3000
+  expect pressure_in_bottle(world) > 3000 and free_bubbles(world) <= 5
 }
 
 test "a bottle that's topped up and capped builds its pressure, and doesn't erupt" {
@@ -101,6 +102,52 @@ test "a drawn bottle that has overflowed is calm under a cap that's fitted below
   expect world.ledger.spilled > 0 and world.survey.is_liquid(grid.cell_at(point(69.0, 50.0)))
   _ = Gesture(edit world, :cap, point(69.0, 51.0))
   expect_calm(edit world, 30)
+}
+
+// The meter has to say so, and it has to be true at each of the bottle's scratches.
+fn expect_stilled(world: World) {
+  gauge = Gauge.of(world.ledger, world.regions) else panic("there's no drink")
+  expect gauge.verdict() == "The pressure has all but stilled it."
+  expect free_bubbles(world) <= 3
+  for scratch in world.scratches.all {
+    if is_in_bottle(world, scratch.at) {
+      expect world.ledger.excess(grid.cell_at(scratch.at)) < laws.cell_of_gas / 10
+    }
+  }
+}
+
+test "the still life's bottle is hushed within a minute, while the open glasses fizz on" {
+  set_time_limit(4m)
+  var world = Scene.still_life.lay()
+  world.glass.tighten(tight)
+
+  // The strings thin out slowly enough to watch.
+  run(edit world, 5)
+  at_five_seconds = free_bubbles(world)
+  run(edit world, 5)
+  at_ten_seconds = free_bubbles(world)
+  for scratch in world.scratches.all {
+    expect world.bubbles.free.any(bubble => (bubble.body.at - scratch.at).length() < 8.0)
+  }
+
+  run(edit world, 5)
+  expect at_five_seconds > at_ten_seconds > free_bubbles(world) > 3
+
+  run(edit world, 45)
+  expect_stilled(world)
+  expect world.bubbles.free.count(bubble => bubble.body.at.x < 50.0) > 20
+
+  var lowest = [0.0; 3], longest_climb = 0.0
+  for _ in 0..20 {
+    for k, raisin in world.morsels.all {
+      lowest[k] = max(lowest[k], raisin.body.at.y)
+      longest_climb = max(longest_climb, lowest[k] - raisin.body.at.y)
+    }
+
+    run(edit world, 1)
+  }
+
+  expect longest_climb > 20.0
 }
 
 // What may have happened to a bottle just before it's left alone.
