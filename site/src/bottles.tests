@@ -67,7 +67,11 @@ fn watch_pressure(edit world: World, seconds: Int) -> Int {
 
     // The dial, the meter and the bubbles all have that same pressure.
     expect world.pressure_under(world.glass.caps[0]) == pressure
-    expect Gauge.of(world.ledger, world.regions)?.bars == F64(pressure) / 1000.0
+    match Gauge.of(world.ledger, world.regions) {
+      some(gauge) => expect gauge.bars == F64(pressure) / 1000.0
+      none => expect world.regions.all.all(region => region.kind != :drink or region.size() < 20)
+    }
+
     for bubble in world.bubbles.free {
       if is_in_bottle(world, bubble.body.at) and bubble.body.at.x.is_near(69.0, 1.0) {
         expect world.ledger.pressure[bubble.body.cell()] == pressure
@@ -185,4 +189,9 @@ test "in any closed bottle that's left alone, the pressure rises and stays" (
   var world = any_capped_bottle(seed, history)
   _ = watch_pressure(edit world, 8)
   expect pressure_in_bottle(world) > 1000
+}
+
+test "a bottle is calm even if it's capped while a mint has thrown most of its drink in the air" {
+  var world = any_capped_bottle(32, :mint)
+  _ = watch_pressure(edit world, 8)
 }
