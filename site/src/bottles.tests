@@ -157,14 +157,14 @@ test "the still life's bottle is hushed within a minute, while the open glasses 
 // What may have happened to a bottle just before it's left alone.
 type History = nothing | raisin | mint | pop | slow_turn | pour_under_cap
 
-// A bottle of any shape, with anything from a third of its fill to far too much, just as it's
-// capped.
-fn any_capped_bottle(seed: Int, history: History) -> World {
+// A bottle of any shape, just as it's capped. A fill of 0.2 leaves it two thirds empty, and one of
+// 0.9 overflows it.
+fn any_capped_bottle(seed: Int, history: History, least_fill: F64 = 0.2) -> World {
   var rng = random.new(seed)
   (body, height) = (6.0 + rng.float() * 4.0, 22.0 + rng.float() * 12.0)
   var world = drawn_bottle(body, 3.0 + rng.float() * 3.0, height, rng.below(6))
   (mouth, inside) = (point(69.0, floor - height), point(69.0, floor - 5.0))
-  pour(edit world, mouth, (body * height * (0.2 + rng.float())).to_int_clamped(0))
+  pour(edit world, mouth, (body * height * (least_fill + rng.float())).to_int_clamped(0))
   if history == :raisin { world.morsels.add(:raisin, inside) }
   if history == :mint { world.morsels.add(:mint, inside) }
   run(edit world, rng.below(5))
@@ -194,4 +194,11 @@ test "in any closed bottle that's left alone, the pressure rises and stays" (
 test "a bottle is calm even if it's capped while a mint has thrown most of its drink in the air" {
   var world = any_capped_bottle(32, :mint)
   _ = watch_pressure(edit world, 8)
+}
+
+test "any full bottle is hushed in half a minute, however few scratches it has" (seed: u16) {
+  set_time_limit(15m)
+  var world = any_capped_bottle(seed, :nothing, least_fill: 0.9)
+  _ = watch_pressure(edit world, 30)
+  expect_stilled(world)
 }
