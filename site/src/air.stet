@@ -1,4 +1,5 @@
 // Moves the gas that has left the water. It escapes from the sky, and spreads through a pocket.
+import ./chambers { Chamber }
 import ./grid { Cell, columns }
 import ./laws
 import ./ledger { Ledger }
@@ -19,6 +20,26 @@ pub fn mingle(edit ledger: Ledger, survey: Survey, regions: Regions) {
   for cell in survey.liquid { breathe(edit ledger, survey, cell) }
   for region in regions.all {
     if region.kind == :pocket { spread(edit ledger, regions.cells_of(region)) }
+  }
+}
+
+// In each tick, a tight chamber's water passes one part in this many of its excess.
+const hush_parts = 5000
+
+// It stops taking gas in when it's a tenth of its volume short of its limit. A drink is never quite
+// even, and filling its weakest water would lower the pressure until its strongest fizzed again.
+const hush_margin = laws.cell_of_gas / laws.cell_of_water / 10
+
+// A real bottle takes hours to settle. To hurry that, all the water in a tight chamber trades gas
+// with the space above it, and not just its surface.
+pub fn hush(edit ledger: Ledger, chamber: Chamber) {
+  top = chamber.cells[0]
+  richest = chamber.cells.max_by(cell => ledger.trapped[cell]) else top
+  for cell in chamber.cells {
+    excess = ledger.excess(cell)
+    shortfall = -excess - ledger.water[cell] * hush_margin
+    if excess > 0 { ledger.breathe(cell, top, excess / hush_parts) }
+    if shortfall > 0 { ledger.breathe(cell, richest, shortfall / hush_parts) }
   }
 }
 

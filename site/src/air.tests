@@ -12,9 +12,10 @@ test "a lid of glass keeps the gas in, until it's broken" {
   world.glass.draw(point(64.0, 44.0), point(76.0, 44.0))
   run(edit world, 5)
 
-  // There are 50 cells of room, so 50 cells of gas would add 1000 millibars.
+  // There are 50 cells of room, so 50 cells of gas would add 1000 millibars at the next step.
   added = world.ledger.trapped.sum() * 20 / laws.cell_of_gas
   expect world.ledger.escaped == 0 and added > 100
+  world.step()
   expect (pressure_in_jar(world) - 1000 - added).abs() <= 1
 
   world.glass.erase(point(70.0, 44.0), 1.0)

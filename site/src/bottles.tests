@@ -108,6 +108,33 @@ test "a drawn bottle that has overflowed is calm under a cap that's fitted below
   expect_calm(edit world, 30)
 }
 
+test "a full bottle that has been stilled still pops" {
+  set_time_limit(4m)
+  var world = topped_up(120, 3)
+  run(edit world, 30)
+  world.glass.tighten(0)
+
+  // It takes a twentieth of a second to blow off the puddle that the overflow left on the cap.
+  for _ in 0..3 { world.step() }
+  expect pressure_in_bottle(world) == 1000 and free_bubbles(world) > 300
+}
+
+test "chilling a full bottle that has been stilled lowers its pressure, and starts no bubbles" {
+  set_time_limit(4m)
+  var world = topped_up(120, 3)
+  run(edit world, 30)
+  world.thermostat = 0
+  for _ in 0..30 * 60 {
+    (pressure, bubbles) = (pressure_in_bottle(world), free_bubbles(world))
+    world.step()
+
+    // A millibar is rounding.
+    expect pressure_in_bottle(world) <= pressure + 1 and free_bubbles(world) <= bubbles
+  }
+
+  expect pressure_in_bottle(world) < 2500 and free_bubbles(world) == 0
+}
+
 // The meter has to say so, and it has to be true at each of the bottle's scratches.
 fn expect_stilled(world: World) {
   gauge = Gauge.of(world.ledger, world.regions) else panic("there's no drink")
@@ -130,9 +157,10 @@ test "the still life's bottle is hushed within a minute, while the open glasses 
   at_five_seconds = free_bubbles(world)
   run(edit world, 5)
   at_ten_seconds = free_bubbles(world)
-  for scratch in world.scratches.all {
-    expect world.bubbles.free.any(bubble => (bubble.body.at - scratch.at).length() < 8.0)
-  }
+  expect world.scratches.all.any(
+    scratch => is_in_bottle(world, scratch.at)
+      and world.bubbles.free.any(bubble => (bubble.body.at - scratch.at).length() < 6.0)
+  )
 
   run(edit world, 5)
   expect at_five_seconds > at_ten_seconds > free_bubbles(world) > 3

@@ -1,15 +1,22 @@
 // A chamber is a space that glass and caps shut off from the sky, such as a closed bottle. Pockets
 // of air come and go in its foam, so its one pressure is found from all that it holds.
 import ./bubbles { Bubble }
+import ./caps
 import ./contents { Contents }
-import ./glass { Glass }
+import ./glass { Glass, tight }
 import ./grid { Cell, cell_count }
 import ./laws { Pressure }
 import ./ledger { Ledger, Place }
 import ./spray { Drop }
 
 // No cell is higher than the first.
-pub type Chamber { pub readonly cells: List<Cell>, pub readonly pressure: Pressure = laws.open_air }
+pub type Chamber {
+  pub readonly cells: List<Cell>,
+  pub readonly pressure: Pressure = laws.open_air,
+  has_cap: Bool = false,
+}
+
+pub fn Chamber.is_tight(self, glass: Glass) -> Bool { not @has_cap or glass.tightness == tight }
 
 const nowhere: i16 = -1
 
@@ -30,6 +37,12 @@ pub fn Chambers.new(glass: Glass) -> Chambers {
     cells = flood(edit is_unseen, first)
     for cell in cells { chambers.index[cell] = i16(chambers.all.size) }
     chambers.all.push(Chamber { cells })
+  }
+
+  if glass.are_caps_on() {
+    for cell in glass.caps.flat_map(cap => caps.cells_under(glass, cap)) {
+      if chambers.number_at(cell) is some(k) { chambers.all[k].has_cap = true }
+    }
   }
 
   chambers

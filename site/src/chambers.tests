@@ -16,3 +16,12 @@ test "two chambers keep their own pressures" {
   expect pressure_in_jar(world) == 4556
   expect 1000 < world.ledger.pressure[grid.cell_at(point(70.0, 55.0))] < 2000
 }
+
+test "a loose cap leaves its own chamber leaky, and no other" {
+  var glass = capped_jar().glass
+  glass.draw(point(64.0, 60.0), point(76.0, 60.0))
+  chambers = Chambers(glass)
+  expect chambers.all.map(chamber => chamber.is_tight(glass)) == [true, true]
+  glass.tighten(95)
+  expect chambers.all.map(chamber => chamber.is_tight(glass)) == [false, true]
+}

@@ -89,6 +89,10 @@ fn World.move_bubbles(edit self) {
 }
 
 fn World.move_air(edit self) {
+  for chamber in @chambers.all {
+    if chamber.is_tight(@glass) { air.hush(edit @ledger, chamber) }
+  }
+
   air.mingle(edit @ledger, @survey, @regions)
   @mist.mark_escapes(@ledger, @survey, @regions)
   air.vent(edit @ledger, @regions)
