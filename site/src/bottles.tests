@@ -224,9 +224,27 @@ test "a bottle is calm even if it's capped while a mint has thrown most of its d
   _ = watch_pressure(edit world, 8)
 }
 
+fn expect_full_bottle_hushes(seed: Int) {
+  var world = any_capped_bottle(seed, :nothing, least_fill: 0.9)
+  _ = watch_pressure(edit world, 20)
+
+  // By now the water has to be too slow for an eddy to start a bubble.
+  for _ in 0..10 * 60 {
+    world.step()
+    for cell in world.survey.liquid {
+      if world.chambers.around(cell) is not none { expect world.currents.down[cell].abs() < 13.0 }
+    }
+  }
+
+  expect_stilled(world)
+}
+
 test "any full bottle is hushed in half a minute, however few scratches it has" (seed: u16) {
   set_time_limit(15m)
-  var world = any_capped_bottle(seed, :nothing, least_fill: 0.9)
-  _ = watch_pressure(edit world, 30)
-  expect_stilled(world)
+  expect_full_bottle_hushes(seed)
+}
+
+test "a few cells of gas under a cap don't keep the water churning" {
+  set_time_limit(4m)
+  expect_full_bottle_hushes(each(108, 1500))
 }
