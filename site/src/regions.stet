@@ -15,6 +15,7 @@ pub type Region {
   pub readonly kind: Kind,
   start: Int,
   end: Int,
+  is_in_chamber: Bool = false,
   local_pressure: Pressure = open_air,
   pub readonly pressure: Pressure = open_air,
 }
@@ -69,7 +70,9 @@ pub fn Regions.update(edit self, survey: Survey, ledger: Ledger, chambers: Chamb
   }
 
   for edit region in @all {
-    region.pressure = chambers.around(@cells[region.start])?.pressure else region.local_pressure
+    chamber = chambers.around(@cells[region.start])
+    region.is_in_chamber = chamber is not none
+    region.pressure = chamber?.pressure else region.local_pressure
   }
 }
 
@@ -161,9 +164,11 @@ fn Regions.drink_pressure(self, survey: Survey, drink: Region) -> Pressure {
 }
 
 // How much harder the air in one cell presses than the drink beside it, in atmospheres. A pocket of
-// a few cells is too stiff a spring for the length of a tick, so its push is weakened.
+// a few cells is too stiff a spring for the length of a tick, so its push is weakened. A chamber's
+// pressure makes it stiffer still, and keeps it there to bounce.
 pub fn Regions.push_on(self, cell: Cell, air: Cell) -> F64 {
   difference = F64(@around(air).local_pressure - @around(cell).local_pressure) / F64(open_air)
   size = F64(@around(air).size())
-  difference * size / (size + 8.0)
+  bars = if @around(air).is_in_chamber { F64(@around(air).pressure) / F64(open_air) } else { 1.0 }
+  difference * size / (size + 8.0 * bars * bars)
 }

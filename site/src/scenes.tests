@@ -24,3 +24,15 @@ test "the tap fills the cascade down to its lowest glass" {
   run(edit world, 30)
   expect world.survey.is_liquid(grid.cell_at(point(103.0, 79.0)))
 }
+
+test "the bells keep their gas when the tank is given a lid" {
+  set_time_limit(4m)
+  var world = Scene.bells.lay()
+  run(edit world, 20)
+  world.glass.draw(point(38.0, 23.0), point(108.0, 23.0))
+  run(edit world, 5)
+  for under in [point(55.0, 61.5), point(90.0, 53.5)] {
+    pocket = world.regions.around(grid.cell_at(under))
+    expect pocket.kind == :pocket and pocket.pressure > 1500
+  }
+}
