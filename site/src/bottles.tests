@@ -209,23 +209,8 @@ fn any_capped_bottle(seed: Int, history: History, least_fill: F64 = 0.2) -> Worl
   world
 }
 
-test "in any closed bottle that's left alone, the pressure rises and stays" (
-  seed: u16,
-  history: History,
-) {
-  set_time_limit(15m)
-  var world = any_capped_bottle(seed, history)
-  _ = watch_pressure(edit world, 8)
-  expect pressure_in_bottle(world) > 1000
-}
-
-test "a bottle is calm even if it's capped while a mint has thrown most of its drink in the air" {
-  var world = any_capped_bottle(32, :mint)
-  _ = watch_pressure(edit world, 8)
-}
-
-fn expect_full_bottle_hushes(seed: Int) {
-  var world = any_capped_bottle(seed, :nothing, least_fill: 0.9)
+// Leaves a bottle alone for half a minute from the moment that it's capped.
+fn expect_hush(edit world: World) {
   _ = watch_pressure(edit world, 20)
 
   // By now the water has to be too slow for an eddy to start a bubble.
@@ -236,15 +221,44 @@ fn expect_full_bottle_hushes(seed: Int) {
     }
   }
 
-  expect_stilled(world)
+  expect pressure_in_bottle(world) > 1000 and free_bubbles(world) <= 5
+}
+
+test "in any closed bottle that's left alone, the pressure rises and stays, and the bubbles stop" (
+  seed: u16,
+  history: History,
+) {
+  set_time_limit(20m)
+  var world = any_capped_bottle(seed, history)
+  expect_hush(edit world)
 }
 
 test "any full bottle is hushed in half a minute, however few scratches it has" (seed: u16) {
-  set_time_limit(15m)
-  expect_full_bottle_hushes(seed)
+  set_time_limit(20m)
+  var world = any_capped_bottle(seed, :nothing, least_fill: 0.9)
+  expect_hush(edit world)
+  expect_stilled(world)
+}
+
+test "a bottle is calm even if it's capped while a mint has thrown most of its drink in the air" {
+  var world = any_capped_bottle(32, :mint)
+  expect_hush(edit world)
 }
 
 test "a few cells of gas under a cap don't keep the water churning" {
   set_time_limit(4m)
-  expect_full_bottle_hushes(each(108, 1500))
+  var world = any_capped_bottle(each(108, 1500), :nothing, least_fill: 0.9)
+  expect_hush(edit world)
+  expect_stilled(world)
+}
+
+test "a bottle that's half empty is hushed too" {
+  var world = any_capped_bottle(63, :nothing)
+  expect_hush(edit world)
+  expect_stilled(world)
+}
+
+test "a bottle that's capped on more water than it has room for comes to rest" {
+  var world = any_capped_bottle(88, :nothing)
+  expect_hush(edit world)
 }
