@@ -1,5 +1,5 @@
 // Moves the gas that has left the water. It escapes from the sky, and spreads through a pocket.
-import ./chambers { Chamber }
+import ./chambers { Chamber, Chambers }
 import ./grid { Cell, columns }
 import ./laws
 import ./ledger { Ledger }
@@ -23,23 +23,32 @@ pub fn mingle(edit ledger: Ledger, survey: Survey, regions: Regions) {
   }
 }
 
-// In each tick, a tight chamber's water passes one part in this many of its excess.
-const hush_parts = 5000
+// A tight chamber's water passes one part in this many of its excess in a tick. It goes faster the
+// more room it has to fill, so that any bottle is hushed in about half a minute.
+const fastest_hush = 420
+const slowest_hush = 5000
 
 // It stops taking gas in when it's a tenth of its volume short of its limit. A drink is never quite
 // even, and filling its weakest water would lower the pressure until its strongest fizzed again.
 const hush_margin = laws.cell_of_gas / laws.cell_of_water / 10
 
 // A real bottle takes hours to settle. To hurry that, all the water in a tight chamber trades gas
-// with the space above it, and not just its surface.
+// with the space above it, and not just its surface. Gas that has no room goes back soonest.
 pub fn hush(edit ledger: Ledger, chamber: Chamber) {
+  space = chamber.cells.size * laws.cell_of_water
+  (parts, margin) = if chamber.is_squeezed {
+    (fastest_hush, 0)
+  } else {
+    (min(fastest_hush * space / max(chamber.room, 1), slowest_hush), hush_margin)
+  }
+
   top = chamber.cells[0]
   richest = chamber.cells.max_by(cell => ledger.trapped[cell]) else top
   for cell in chamber.cells {
     excess = ledger.excess(cell)
-    shortfall = -excess - ledger.water[cell] * hush_margin
-    if excess > 0 { ledger.breathe(cell, top, excess / hush_parts) }
-    if shortfall > 0 { ledger.breathe(cell, richest, shortfall / hush_parts) }
+    shortfall = -excess - ledger.water[cell] * margin
+    if excess > 0 { ledger.breathe(cell, top, excess / parts) }
+    if shortfall > 0 { ledger.breathe(cell, richest, shortfall / parts) }
   }
 }
 
@@ -64,8 +73,8 @@ fn breathe(edit ledger: Ledger, survey: Survey, cell: Cell) {
 }
 
 // Lifts loose gas out of the liquid. Under a ceiling it gathers until it can push a cell's water
-// down, and so begins a new pocket.
-pub fn surface(edit ledger: Ledger, survey: Survey) {
+// down, and so begins a new pocket, unless it's in a chamber that has no room for one.
+pub fn surface(edit ledger: Ledger, survey: Survey, chambers: Chambers) {
   for cell in survey.liquid {
     gas = ledger.trapped[cell]
     if gas == 0 { continue }
@@ -74,7 +83,7 @@ pub fn surface(edit ledger: Ledger, survey: Survey) {
     } else if survey.is_liquid(cell - columns) {
       ledger.waft(cell, cell - columns, gas)
     } else if survey.is_liquid(cell + columns) and fills_cell(gas, ledger.pressure[cell]) {
-      ledger.flow(cell, cell + columns, ledger.water[cell])
+      if chambers.around(cell)?.room != 0 { ledger.flow(cell, cell + columns, ledger.water[cell]) }
     }
   }
 }

@@ -259,6 +259,9 @@ test "a bottle that's half empty is hushed too" {
 }
 
 test "a bottle that's capped on more water than it has room for comes to rest" {
-  var world = any_capped_bottle(88, :nothing)
+  set_time_limit(4m)
+  (seed, least_fill) = each((88, 0.2), (400, 0.9))
+  var world = any_capped_bottle(seed, :nothing, least_fill: least_fill)
   expect_hush(edit world)
+  expect_stilled(world)
 }

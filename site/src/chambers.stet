@@ -9,10 +9,13 @@ import ./laws { Pressure }
 import ./ledger { Ledger, Place }
 import ./spray { Drop }
 
-// No cell is higher than the first.
+// No cell is higher than the first. `room` is the space that its water leaves. It `is_squeezed`
+// if it has more free gas than that room holds at its pressure.
 pub type Chamber {
   pub readonly cells: List<Cell>,
+  pub readonly room: Size = 0,
   pub readonly pressure: Pressure = laws.open_air,
+  pub readonly is_squeezed: Bool = false,
   has_cap: Bool = false,
 }
 
@@ -90,8 +93,9 @@ pub fn Chambers.find_pressures(
 
   for k, edit chamber in @all {
     before = chamber.cells.sum(cell => ledger.pressure[cell]) / chamber.cells.size
-    chamber.pressure =
-      chamber.contents(ledger, plain_air, loose[k]).pressure(before, ledger.celsius)
+    held = chamber.contents(ledger, plain_air, loose[k])
+    (chamber.room, chamber.pressure) = (held.room, held.pressure(before, ledger.celsius))
+    chamber.is_squeezed = laws.pressure_of(held.free, held.room, ledger.celsius) > chamber.pressure
   }
 }
 

@@ -67,7 +67,7 @@ fn World.follow_thermostat(edit self) {
 
 fn World.find_pressures(edit self) {
   caps.leak(edit @ledger, @glass)
-  air.surface(edit @ledger, @survey)
+  air.surface(edit @ledger, @survey, @chambers)
   if not @chambers.all.is_empty() {
     bubbles = @bubbles.free + @held_bubbles()
     @chambers.find_pressures(@ledger, @regions.plain_air, bubbles, @spray.drops)
