@@ -106,6 +106,19 @@ test "a number key chooses a tool" {
   expect tab.has_text(css(".hint"), "Hold to pour")
 }
 
+test "the hint has a panel between it and the table's reflections" {
+  tab = test_tabs.open_tab("/")
+  expect tab.count(css(".hint.panel")) == 1
+}
+
+test "in each scene, the only words that lie straight on the picture are the title's" {
+  tab = test_tabs.open_tab("/")
+  tab.click(each("Still life", "Soda siphon", "Diving bells", "Cascade", "Empty table"))
+  var bare = tab.texts(css("main"))[0]
+  for words in tab.texts(css(".panel")) { bare = bare.replace(words, "") }
+  expect bare.trim() == "Fizz Under Pressure"
+}
+
 test "the viewer's work outlasts the GPU" {
   set_time_limit(8m)
   tab = open_world()
