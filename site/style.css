@@ -18,7 +18,7 @@ canvas { position: fixed; inset: 0; width: 100%; height: 100%; touch-action: non
 .masthead h1 { font-size: 1.55rem; font-weight: 400; font-style: italic; white-space: nowrap; }
 
 .toolbar { position: fixed; inset: auto 0.5rem 0.75rem; display: grid; justify-items: center; gap: 0.4rem; pointer-events: none; }
-.hint { color: #f0e2d4; text-align: center; text-shadow: 0 1px 4px black; }
+.hint { margin: 0; padding: 0.15rem 0.7rem; color: #f0e2d4; background: #070d1a; text-align: center; }
 .tools { display: flex; flex-wrap: wrap; justify-content: center; padding: 4px; pointer-events: auto; }
 .tools button { flex-direction: column; gap: 2px; width: 4rem; height: 3.25rem; padding: 0; border-radius: 10px; font-size: 0.75rem; }
 .tools button[aria-pressed="true"] { color: #04202a; background: #8fe6ea; }
@@ -65,7 +65,7 @@ canvas { position: fixed; inset: 0; width: 100%; height: 100%; touch-action: non
   .masthead h1 { grid-column: 1 / -1; text-align: center; }
   .meter { margin: 0; padding: 0.6rem 0.7rem; }
   .panel h2 { display: none; }
-  .settings { inset: auto 0.5rem 7.6rem; gap: 0.3rem; width: auto; }
+  .settings { inset: auto 0.5rem 8.4rem; gap: 0.3rem; width: auto; }
   .sliders { grid-template-columns: 1fr 1fr; gap: 1rem; padding-block: 0.4rem 0.2rem; }
   .sliders label { gap: 0; }
   .scenes { display: flex; flex-wrap: wrap; justify-content: space-around; gap: 0; padding: 0.25rem; }

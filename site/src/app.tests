@@ -224,6 +224,23 @@ test "on a phone, the panels fit and leave the middle for the glassware" {
   expect top.y + top.height < 220.0 and middle.y > 545.0 and middle.y + middle.height <= bottom.y
 }
 
+test "every tool's hint fits the window, and is clear of the other panels" {
+  set_time_limit(4m)
+  tab = test_tabs.open_tab("/")
+  for (width, height) in [(1280, 800), (390, 800), (360, 640), (800, 360)] {
+    tab.resize(width, height)
+    for key in 1..=9 {
+      tab.press("{key}")
+      hint = tab.bounding_box(css(".hint"))
+      expect hint.x >= 0.0 and hint.x + hint.width <= F64(width)
+      for box in [tab.bounding_box(css(".masthead")), tab.bounding_box(css(".settings"))] {
+        is_beside = box.x + box.width <= hint.x or hint.x + hint.width <= box.x
+        expect is_beside or box.y + box.height <= hint.y
+      }
+    }
+  }
+}
+
 test "water turns from turquoise to blue as a mint strips it of gas" {
   set_time_limit(8m)
   tab = open_world()

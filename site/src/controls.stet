@@ -37,7 +37,7 @@ pub fn press_key(event: KeyEvent) {
 
 pub view Toolbar() {
   <footer class="toolbar">
-    <p class="hint">{@tool.hint}</p>
+    <p class="hint panel">{@tool.hint}</p>
     <div class="tools panel" role="group" aria-label="Tools">
       for choice in Tool.all {
         <button
