@@ -32,7 +32,7 @@ fn point_at(tab: BrowserTab, x: F64, y: F64) {
   tab.point_at(css("canvas"), (x + 7.0) * 5.0, (y - 2.0) * 5.0)
 }
 
-// The milliliters that are dissolved, in bubbles, trapped, escaped and poured in.
+// The milliliters that are dissolved, in bubbles, trapped and escaped, and their total.
 fn tally_on(tab: BrowserTab) -> List<Int> {
   tab.texts(css(".tally dd")).filter_map(text => text.replace(",", "").replace(" mL", "").to_int())
 }
@@ -135,7 +135,7 @@ test "the meters add up, and say why the drink fizzes" {
   tab = open_world()
   wait(1s)
   expect tab.texts(css(".tally dt"))
-    == ["Dissolved", "In bubbles", "Trapped", "Escaped", "Poured in"]
+    == ["Dissolved", "In bubbles", "Trapped", "Escaped", "Total gas"]
   tally = tally_on(tab)
   expect tally[..4].sum() == tally[4]
   expect tally[0] > 4000 and tally[1] > 0 and tally[2] == 0 and tally[3] > 0
