@@ -32,7 +32,7 @@ pub view GasMeter(tally: Tally) {
           <dd>"{amount_in(tally, account).with_commas()} mL"</dd>
         </div>
       }
-      <div class="total"><dt>"Poured in"</dt><dd>"{tally.charge.with_commas()} mL"</dd></div>
+      <div class="total"><dt>"Total gas"</dt><dd>"{tally.charge.with_commas()} mL"</dd></div>
     </dl>
   </section>
 }
