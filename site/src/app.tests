@@ -177,6 +177,20 @@ test "a click on the cap screws it on, and gas glows under it until it's taken o
   expect tally_on(tab)[2] == 0
 }
 
+test "a bottle that's filled and capped is stilled, by the meter and by the dial" {
+  set_time_limit(8m)
+  tab = open_world()
+  press(tab, "Pour", 69.0, 15.0)
+  wait(2s)
+  tab.pointer_up()
+  wait(3s)
+  tab.type("Tightness", "100")
+  skip(tab, 30s)
+  expect tab.texts(css(".gauge dd")) == ["4.3 bar", "3.7 L per liter", "3.7 L per liter"]
+  expect tab.is_visible("The pressure has all but stilled it.")
+  expect dial_at(tab, 4.3).b < dial_at(tab, 2.3).b - 50
+}
+
 test "chilling turns the room blue, frosts the glass, and lets the drink keep more" {
   set_time_limit(8m)
   tab = open_world()
