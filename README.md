@@ -5,8 +5,8 @@ water on which to find out. It runs in a browser that has WebGPU.
 
 - **Draw** a bottle, **scratch** it and **pour** it full. Each scratch swells one bubble after
   another, and they grow as they climb.
-- Fit a **cap** and tighten it, and the pressure stills them. Loosen it for a hiss, click it for a
-  pop, or **erase** a hole in the bottle's side.
+- Fit a **cap** and tighten it, and the pressure stills them in about half a minute. Loosen it for a
+  hiss, click it for a pop, or **erase** a hole in the bottle's side.
 - **Chill** the drink, warm it or **stir** it. Drop in a **raisin** to ride up and down, or a
   **mint** for a geyser.
 - Or start from a soda siphon, a tank of diving bells or a cascade. Keys 1 to 9 choose the tools.
@@ -33,8 +33,19 @@ These are **proved**, whatever the rest of the program asks of it:
 - The four figures that are worked out for the meter add up to its total, and each is within a
   milliliter of the ledger's.
 
+Two limits are **proved** of the formula for the pressure in a closed bottle:
+
+- It never falls while the bottle's water, room, total gas and temperature stay the same, and gas is
+  only leaving the water.
+- At 20 °C it never rises past 5 bar, so long as the bottle has no more gas than its water had when
+  fresh, plus what its room holds at 5 bar.
+
 These are **only tested**:
 
+- That a closed bottle's contents are added up rightly for that formula, and that the bubbles, the
+  meter and the dial all get its answer.
+- That in a tight bottle that's left alone, however full, the pressure rises, stays within 0.3 bar of
+  its highest and under 5 bar, and stills the drink.
 - That a bubble is fed from the cell that it's in, and that the ledger's bubbles and drops are the
   ones that move about.
 - That the ledger is given the right pressures, and the values in Henry's law and the gas law.
@@ -47,7 +58,12 @@ These are **only tested**:
 
 - To grow is to gain gas. A bubble's drawn size also follows the pressure, so it swells when a cap
   comes off. Bubbles never merge.
-- A body of water has one pressure, the average on its surface. Nothing is below one atmosphere.
+- A closed vessel has one pressure, from all the gas that's out of its water, bubbles included. It
+  doesn't rise past the point where the water would stop giving off gas. Any other body of water has
+  the average pressure on its surface. Nothing is below one atmosphere.
+- A real bottle takes hours to settle. Here, in a vessel that's closed tight, all the water trades gas
+  with the space above it. In the open, or under a loose cap, only the surface does.
+- A mint, or water that's still falling, starts bubbles under a cap too, until the pressure is up.
 - Plain air adds to a pocket's pressure, but isn't part of the charge.
 - Water that reaches the table runs off it, and its gas counts as escaped.
 - There's one temperature, and all the caps turn together. "The drink" on the meter is the one under
@@ -60,10 +76,10 @@ It's all in site/src. Start with world.stet, which gives the order of each step.
 
 | Part | Files |
 |-|-|
-| The rules | laws, ledger |
+| The rules | laws, ledger, contents |
 | Glass | glass, glassware, caps, scratches, roundness |
 | Water | survey, currents, solver, water, spray |
-| Gas | regions, air, pits, bubbles, froth, mist, morsels |
+| Gas | chambers, regions, air, pits, bubbles, froth, mist, morsels |
 | The page | app, stage, controls, tools, scenes, meters, readings |
 | The picture | draw/, from painter |
 
