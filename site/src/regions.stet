@@ -9,8 +9,8 @@ import ./survey { Survey }
 pub type Kind = sky | pocket | drink
 
 // Its cells are those from `start` to `end` in the list that Regions keeps. `local_pressure` goes
-// only by the air that's in it or on it, and is what moves the water. `pressure` is the same, except
-// in a chamber, where it's the chamber's.
+// only by the air that's in it or on it, and is what moves the water. `pressure` is the same,
+// except in a chamber, where it's the chamber's.
 pub type Region {
   pub readonly kind: Kind,
   start: Int,
@@ -62,7 +62,9 @@ pub fn Regions.update(edit self, survey: Survey, ledger: Ledger, chambers: Chamb
 
   @move_plain_air(survey, chambers, ledger.celsius)
   for k in 0..@all.size {
-    if @all[k].kind == :pocket { @all[k].local_pressure = @settle_pocket(survey, ledger, @all[k]) }
+    if @all[k].kind == :pocket {
+      @all[k].local_pressure = @settle_pocket(survey, ledger, @all[k])
+    }
   }
 
   for k in 0..@all.size {
