@@ -6,6 +6,7 @@ import ./helpers { run }
 import ./readings { Gauge }
 import ./scenes { Scene }
 import ./tools { Gesture }
+import ./vessels { Inspector, closed_vessels }
 import ./world { World }
 import ./laws
 
@@ -56,14 +57,25 @@ fn drawn_bottle(body: F64, neck: F64, height: F64, scratches: Int) -> World {
   world
 }
 
+// The gas in other glasses and in puddles, which is all that may escape while the bottle is tight.
+fn gas_outside_bottle(world: World) -> Int {
+  inside = grid.cell_at(point(69.0, floor - 2.0))
+  bottle = closed_vessels(world.glass).first_where(vessel => vessel.has[inside])
+    else panic("the bottle should be closed")
+  expect not bottle.is_on_table
+  world.ledger.charge() - world.ledger.escaped - bottle.stock(world, world.ledger).gas
+}
+
 // Leaves a bottle alone from the moment that it's capped, and returns the most bubbles that it had.
 fn watch_pressure(edit world: World, seconds: Int) -> Int {
-  var highest = 0, most_bubbles = 0
+  most_escaped = world.ledger.escaped + gas_outside_bottle(world)
+  var highest = 0, most_bubbles = 0, inspector = Inspector()
   for _ in 0..seconds * 60 {
-    world.step()
+    inspector.step(edit world)
     pressure = pressure_in_bottle(world)
     highest = max(highest, pressure)
     expect highest - 300 <= pressure <= 5000
+    expect world.ledger.escaped <= most_escaped
 
     // The dial, the meter and the bubbles all have that same pressure.
     expect world.pressure_under(world.glass.caps[0]) == pressure
@@ -214,8 +226,9 @@ fn expect_hush(edit world: World) {
   _ = watch_pressure(edit world, 20)
 
   // By now the water has to be too slow for an eddy to start a bubble.
+  var inspector = Inspector()
   for _ in 0..10 * 60 {
-    world.step()
+    inspector.step(edit world)
     for cell in world.survey.liquid {
       if world.chambers.around(cell) is not none { expect world.currents.down[cell].abs() < 13.0 }
     }

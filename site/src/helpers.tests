@@ -1,3 +1,4 @@
+import ./bubbles { Bubble }
 import ./caps
 import ./grid { point }
 import ./laws
@@ -7,6 +8,8 @@ import ./world { World }
 pub fn run(edit world: World, seconds: Int) {
   for _ in 0..seconds * 60 { world.step() }
 }
+
+pub fn all_bubbles(world: World) -> List<Bubble> { world.held_bubbles() + world.bubbles.free }
 
 // A small jar, which keeps the tests quick. Its walls are at x = 64 and 76, its floor at y = 70 and
 // its rim at y = 44.

@@ -1,5 +1,5 @@
 import random
-import ./helpers { capped_jar, pressure_in_jar, run, scratched_jar }
+import ./helpers { all_bubbles, capped_jar, pressure_in_jar, run, scratched_jar }
 import ./scenes { Scene }
 import ./tools { Gesture, Tool }
 
@@ -23,8 +23,6 @@ test "chilling a sealed jar draws its gas back into the water" {
   expect pressure_in_jar(world) < pressure - 400 and world.ledger.dissolved.sum() > dissolved
   expect world.ledger.bubbles.sum() == 0
 }
-
-fn all_bubbles(world: World) -> List<Bubble> { world.held_bubbles() + world.bubbles.free }
 
 // The ledger's proofs can't see whether the rest of the world agrees with it, so these tests do.
 fn expect_sound(world: World) {

@@ -1,0 +1,115 @@
+// A slow, plain model of the closed vessels, for other tests to hold each step to. It goes by the
+// glass and the textbook's laws, and mustn't borrow from chambers, contents or laws.
+import ./caps
+import ./glass { Glass, tight }
+import ./grid { Cell, cell_count, columns }
+import ./helpers { all_bubbles }
+import ./ledger { Ledger }
+import ./world { World }
+
+// One that `is_on_table` has no bottom, so its water runs off.
+pub data Vessel { cells: List<Cell>, has: List<Bool>, is_on_table: Bool }
+
+// Each open space that doesn't reach an edge of the world.
+pub fn closed_vessels(glass: Glass) -> List<Vessel> {
+  var vessels = List<Vessel>(), is_seen = List.filled(cell_count, false)
+  for first in 0..cell_count {
+    if is_seen[first] or glass.is_solid(first) { continue }
+    var cells = List<Cell>(), has = List.filled(cell_count, false), waiting: List<Cell> = [first]
+    while waiting.pop() is some(cell) {
+      if has[cell] or glass.is_solid(cell) { continue }
+      (has[cell], is_seen[cell]) = (true, true)
+      cells.push(cell)
+      if not grid.is_edge(cell) { waiting.extend(grid.neighbors(cell)) }
+    }
+
+    if cells.any(grid.is_edge) { continue }
+    is_on_table = cells.any(cell => grid.is_table(cell + columns))
+    vessels.push(Vessel { cells, has, is_on_table })
+  }
+
+  vessels
+}
+
+// What a vessel holds, in the ledger's units. Its `gas` is dissolved or free, and has no plain air.
+pub data Stock { water: Int, gas: Int, free_gas: Int, plain_air: F64 }
+
+pub fn Vessel.stock(self, world: World, ledger: Ledger) -> Stock {
+  var water = 0, dissolved = 0, free_gas = 0, plain_air = 0.0
+  for cell in @cells {
+    water += ledger.water[cell]
+    dissolved += ledger.dissolved[cell]
+    free_gas += ledger.trapped[cell]
+    plain_air += world.regions.plain_air[cell]
+  }
+
+  for drop in world.spray.drops {
+    if @has[drop.body.cell()] {
+      water += ledger.water[drop.place]
+      dissolved += ledger.dissolved[drop.place]
+    }
+  }
+
+  for bubble in all_bubbles(world) {
+    if @has[bubble.body.cell()] { free_gas += ledger.bubbles[bubble.id] }
+  }
+
+  Stock { water, gas: dissolved + free_gas, free_gas, plain_air }
+}
+
+// The pressure in millibars that README.md gives. Here water, room and gas are all in cells.
+fn Vessel.right_pressure(self, stock: Stock, before: F64, celsius: F64) -> F64 {
+  water = F64(stock.water) / 1e4
+  room = max(F64(@cells.size) - water, 0.0)
+  air = min(stock.plain_air / 1e6, room * 293.0 / 273.0)
+
+  // How much gas a cell of water and a cell of room each hold, for each bar.
+  (in_water, in_room) = (36.0 / (21.0 + celsius), 293.0 / (273.0 + celsius))
+  balance =
+    ((F64(stock.gas) / 1e6 + air) / max(water * in_water + room * in_room, 1e-9)).clamp(1.0, 12.0)
+
+  spare_room = max(4.0 - room, 0.0)
+  gas_law = (F64(stock.free_gas) / 1e6 + air + spare_room * in_room * balance)
+    / ((room + spare_room) * in_room)
+  1000.0 * min(gas_law, max(before / 1000.0, balance)).clamp(1.0, 12.0)
+}
+
+// Steps a world, and checks each of its closed vessels every time.
+pub type Inspector { vessels: List<Vessel> = [], revision: Int = -1 }
+
+pub fn Inspector.new() -> Inspector { Inspector {} }
+
+pub fn Inspector.step(edit self, edit world: World) {
+  if replace(edit @revision, world.glass.revision) != world.glass.revision {
+    @vessels = closed_vessels(world.glass)
+  }
+
+  // New glass moves things aside, and a loose cap leaks, before the pressure is found.
+  if world.cleared != world.glass.revision { return world.step() }
+  is_loose = 0 < world.glass.tightness < tight
+  stocks = if is_loose {
+    var leaked = copy world.ledger
+    caps.leak(edit leaked, world.glass)
+    @vessels.map(vessel => vessel.stock(world, leaked))
+  } else {
+    @vessels.map(vessel => vessel.stock(world, world.ledger))
+  }
+
+  pressures = @vessels.map(vessel => {
+    F64(vessel.cells.sum(cell => world.ledger.pressure[cell])) / F64(vessel.cells.size)
+  })
+
+  world.step()
+  for k, vessel in @vessels {
+    // The ledger rounds to whole millibars, twice.
+    right = vessel.right_pressure(stocks[k], pressures[k], F64(world.ledger.celsius))
+    pressure = world.ledger.pressure[vessel.cells[0]]
+    expect (F64(pressure) - right).abs() <= 2.0
+    expect vessel.cells.all(cell => world.ledger.pressure[cell] == pressure)
+
+    if vessel.is_on_table { continue }
+    (was, now) = (stocks[k], vessel.stock(world, world.ledger))
+    expect now.water == was.water and now.gas == was.gas
+    expect (now.plain_air - was.plain_air).abs() < 0.01
+  }
+}
