@@ -51,7 +51,7 @@ test "an upturned cup keeps its air as the water rises around it" {
   world.glass.draw(point(64.0, 58.0), point(70.0, 58.0))
   world.glass.draw(point(70.0, 58.0), point(70.0, 65.0))
   for _ in 0..300 {
-    world.spray.pour(edit world.ledger, point(73.0, 47.0), 24)
+    world.pour(point(73.0, 47.0), 24)
     world.step()
   }
 

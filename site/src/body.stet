@@ -9,7 +9,7 @@ pub fn Body.cell(self) -> Cell { grid.cell_at(@at) }
 // Moves on by one tick, sliding along any wall in the way. If it touched one, this returns the
 // direction that leads away from it.
 pub fn Body.advance(edit self, glass: Glass, radius: F64) -> Point? {
-  if glass.is_solid(@cell()) { @at = grid.center_of(glass.opening_near(@at)) }
+  @at = glass.clear_of_walls(@at)
 
   var touched: Point? = none
   strides = (@velocity.length() * tick * 2.0).to_int_clamped(0, 1000) + 1
@@ -29,7 +29,7 @@ pub fn Body.advance(edit self, glass: Glass, radius: F64) -> Point? {
 
 // A stride is shorter than a cell and takes one axis at a time, so it can't jump a wall. It returns
 // false if a wall was in its way.
-fn Body.stride(edit self, glass: Glass, by: Point) -> Bool {
+pub fn Body.stride(edit self, glass: Glass, by: Point) -> Bool {
   goal = @at + by
   if not glass.is_solid(grid.cell_at(point(goal.x, @at.y))) { @at.x = goal.x }
   if not glass.is_solid(grid.cell_at(point(@at.x, goal.y))) { @at.y = goal.y }

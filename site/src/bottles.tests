@@ -6,7 +6,7 @@ import ./helpers { run }
 import ./readings { Gauge }
 import ./scenes { Scene }
 import ./tools { Gesture }
-import ./vessels { Inspector, closed_vessels }
+import ./vessels { Inspector, Vessel, closed_vessels }
 import ./world { World }
 import ./laws
 
@@ -57,13 +57,17 @@ fn drawn_bottle(body: F64, neck: F64, height: F64, scratches: Int) -> World {
   world
 }
 
-// The gas in other glasses and in puddles, which is all that may escape while the bottle is tight.
-fn gas_outside_bottle(world: World) -> Int {
+fn closed_bottle(world: World) -> Vessel {
   inside = grid.cell_at(point(69.0, floor - 2.0))
   bottle = closed_vessels(world.glass).first_where(vessel => vessel.has[inside])
     else panic("the bottle should be closed")
   expect not bottle.is_on_table
-  world.ledger.charge() - world.ledger.escaped - bottle.stock(world, world.ledger).gas
+  bottle
+}
+
+// The gas in other glasses and in puddles, which is all that may escape while the bottle is tight.
+fn gas_outside_bottle(world: World) -> Int {
+  world.ledger.charge() - world.ledger.escaped - closed_bottle(world).stock(world, world.ledger).gas
 }
 
 // Leaves a bottle alone from the moment that it's capped, and returns the most bubbles that it had.
@@ -145,6 +149,34 @@ test "chilling a full bottle that has been stilled lowers its pressure, and star
   }
 
   expect pressure_in_bottle(world) < 2500 and free_bubbles(world) == 0
+}
+
+fn water_in_bottle(world: World) -> Int { closed_bottle(world).stock(world, world.ledger).water }
+
+test "pouring inside a capped bottle fills it, and then stops" {
+  set_time_limit(4m)
+  var world = Scene.still_life.lay()
+  world.glass.tighten(tight)
+  pour(edit world, point(69.0, each(22.0, 60.0)), 3 * 60)
+  expect closed_bottle(world).cells.size == 1346
+
+  // The last few units are too little to share among a tick's drops.
+  expect 13_459_998 <= water_in_bottle(world) <= 13_460_000
+  poured = world.ledger.poured
+  pour(edit world, point(69.0, 60.0), 17 * 60)
+  expect world.ledger.poured == poured
+}
+
+test "pouring inside a loosely capped bottle only makes up for what leaks" {
+  set_time_limit(4m)
+  var world = Scene.still_life.lay()
+  world.glass.tighten(50)
+  for _ in 0..10 {
+    pour(edit world, point(69.0, 60.0), 60)
+    expect water_in_bottle(world) <= 13_460_000
+  }
+
+  expect water_in_bottle(world) > 13_000_000 and world.ledger.spilled > 0
 }
 
 // The meter has to say so, and it has to be true at each of the bottle's scratches.

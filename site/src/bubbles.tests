@@ -28,7 +28,7 @@ test "the water is weakest beside a scratch" {
 test "pouring starts bubbles without a scratch" {
   var world = full_jar()
   for _ in 0..60 {
-    world.spray.pour(edit world.ledger, point(70.0, 25.0), 60)
+    world.pour(point(70.0, 25.0), 60)
     world.step()
   }
 

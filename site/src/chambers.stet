@@ -72,6 +72,13 @@ fn Chambers.number_at(self, cell: Cell) -> Int? {
 
 pub fn Chambers.around(self, cell: Cell) -> read Chamber? { @all[try @number_at(cell)] }
 
+// How much more water would fit in the chamber that a cell is in, if it's in one.
+pub fn Chambers.room_around(self, cell: Cell, ledger: Ledger, drops: [Drop]) -> Size? {
+  k = try @number_at(cell)
+  inside = drops.filter(drop => @number_at(drop.body.cell()) == k)
+  @all[k].room_beside(@all[k].water(ledger, inside.map(drop => drop.place)))
+}
+
 // The ledger must still have the last step's pressures.
 pub fn Chambers.find_pressures(
   edit self,
@@ -102,14 +109,22 @@ pub fn Chambers.find_pressures(
 // What a chamber holds that the ledger doesn't keep by the cell.
 data Loose { in_bubbles: Size = 0, drops: List<Place> = [] }
 
+fn Chamber.water(self, ledger: Ledger, drops: [Place]) -> Size {
+  @cells.sum(cell => ledger.water[cell]) + drops.sum(drop => ledger.water[drop])
+}
+
+fn Chamber.room_beside(self, water: Size) -> Size {
+  max(@cells.size * laws.cell_of_water - water, 0)
+}
+
 fn Chamber.contents(self, ledger: Ledger, plain_air: [F64], loose: Loose) -> Contents {
-  water = @cells.sum(cell => ledger.water[cell]) + loose.drops.sum(drop => ledger.water[drop])
+  water = @water(ledger, loose.drops)
   dissolved =
     @cells.sum(cell => ledger.dissolved[cell]) + loose.drops.sum(drop => ledger.dissolved[drop])
 
-  // Water can be poured in under a cap, even when there's no room. It soaks up the air that it
-  // displaces, which leaves no more than could have been sealed in at the coldest.
-  room = max(@cells.size * laws.cell_of_water - water, 0)
+  // Water that's poured in under a cap soaks up the air that it displaces, which leaves no more
+  // than could have been sealed in at the coldest.
+  room = @room_beside(water)
   air = @cells.sum(cell => plain_air[cell]).to_int_clamped(0, laws.gas_in(room, laws.open_air, 0))
 
   free = @cells.sum(cell => ledger.trapped[cell]) + loose.in_bubbles + air

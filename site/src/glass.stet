@@ -64,6 +64,11 @@ pub fn Glass.opening_near(self, at: Point) -> Cell {
   grid.cell_at(point(at.x, 0.0))
 }
 
+// The point itself, unless it's in a wall.
+pub fn Glass.clear_of_walls(self, at: Point) -> Point {
+  if @is_solid(grid.cell_at(at)) { grid.center_of(@opening_near(at)) } else { at }
+}
+
 // Draws a straight wall, leaving out any part that's beyond the table's ends or the grid's top.
 pub fn Glass.draw(edit self, from: Point, to: Point) {
   pieces = ((to - from).length() / longest_stroke).ceil().to_int_clamped(1, 1000)

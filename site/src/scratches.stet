@@ -34,12 +34,7 @@ fn place(glass: Glass, near: Point) -> Point? {
     return roundness.measure(glass)[grid.cell_at(near)].map(_ => near)
   }
 
-  on_wall = near + glass.normal_at(near) * (0.5 - glass.gap_at(near))
-  if glass.is_solid(grid.cell_at(on_wall)) {
-    grid.center_of(glass.opening_near(on_wall))
-  } else {
-    on_wall
-  }
+  glass.clear_of_walls(near + glass.normal_at(near) * (0.5 - glass.gap_at(near)))
 }
 
 pub fn Scratches.polish(edit self, edit bubbles: Bubbles, at: Point, radius: F64) {

@@ -18,14 +18,16 @@ pub fn Spray.new() -> Spray {
   Spray { spare: List.filled_by(max_drops, k => grid.cell_count + k), rng: random.new(1) }
 }
 
-// Pours one tick's worth of sparkling water.
-pub fn Spray.pour(edit self, edit ledger: Ledger, at: Point, cells_a_second: Size) {
+// Pours sparkling water as a few drops, all on the same side of any wall as the spout.
+pub fn Spray.pour(edit self, edit ledger: Ledger, glass: Glass, spout: Point, water: Size) {
   drops = 3
+  if water < drops { return }
   for _ in 0..drops {
     place = @spare.pop() else return
-    ledger.pour(place, laws.cell_of_water * cells_a_second / (60 * drops))
-    velocity = point(0.0, 30.0) + grid.scatter(edit @rng, 0.5)
-    @drops.push(Drop { place, body: Body { at: at + grid.scatter(edit @rng, 0.7), velocity } })
+    ledger.pour(place, water / drops)
+    var body = Body { at: spout, velocity: point(0.0, 30.0) + grid.scatter(edit @rng, 0.5) }
+    _ = body.stride(glass, grid.scatter(edit @rng, 0.7))
+    @drops.push(Drop { place, body })
   }
 }
 

@@ -82,7 +82,7 @@ fn Gesture.mirrored(self, at: Point) -> Point { point(2.0 * @start.x - at.x, at.
 
 // One tick's work of the tools that act for as long as they're held.
 pub fn Gesture.hold(edit self, edit world: World) {
-  if @tool == :pour { world.spray.pour(edit world.ledger, @at, pour_rate) }
+  if @tool == :pour { world.pour(@at, pour_rate) }
   if @tool == :stir { @stir(edit world) }
 }
 

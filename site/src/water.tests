@@ -3,13 +3,29 @@ import ./helpers { depth_at, empty_jar, full_jar, run }
 test "poured water collects in a jar, and settles level" {
   var world = empty_jar()
   for _ in 0..120 {
-    world.spray.pour(edit world.ledger, point(68.0, 55.0), 54)
+    world.pour(point(68.0, 55.0), 54)
     world.step()
   }
 
   run(edit world, 6)
   expect world.spray.drops.is_empty() and world.ledger.spilled == 0
   for column in 65..75 { expect depth_at(world, column).is_near(10.8, 0.2) }
+}
+
+test "water that's poured just outside a closed jar stays outside" {
+  var world = empty_jar()
+  world.glass.draw(point(64.0, 44.0), point(76.0, 44.0))
+
+  // This wall is only one cell thick, from x = 70 to 71, and the spout is right against it.
+  world.glass.draw(point(70.5, 44.0), point(70.5, 70.0))
+  world.glass.erase(point(64.0, 60.0), 2.0)
+  for _ in 0..60 {
+    world.pour(point(69.95, 50.0), 60)
+    world.step()
+  }
+
+  expect world.ledger.poured > 0
+  for column in 71..76 { expect depth_at(world, column) == 0.0 }
 }
 
 test "a jar with a hole in its side drains down to the hole" {

@@ -46,12 +46,7 @@ pub fn World.step(edit self) {
   @ticks += 1
   if @ticks % ticks_per_degree == 0 { @follow_thermostat() }
   @cap_lift = grid.mix(@cap_lift, if @glass.are_caps_on() { 0.0 } else { 1.0 }, 0.25)
-  if @cleared != @glass.revision {
-    water.make_way(edit @ledger, @glass)
-    @chambers = Chambers(@glass)
-    @cleared = @glass.revision
-  }
-
+  @follow_glass()
   @survey.update(@glass, @ledger, @froth)
   @find_pressures()
   @move_bubbles()
@@ -60,6 +55,23 @@ pub fn World.step(edit self) {
 }
 
 pub fn World.time(self) -> F64 { F64(@ticks) * grid.tick }
+
+// Catches up with any change to the walls.
+pub fn World.follow_glass(edit self) {
+  if @cleared == @glass.revision { return }
+  water.make_way(edit @ledger, @glass)
+  @chambers = Chambers(@glass)
+  @cleared = @glass.revision
+}
+
+// Pours one tick's worth of sparkling water, or as much of that as there's room for.
+pub fn World.pour(edit self, at: Point, cells_a_second: Size) {
+  @follow_glass()
+  spout = @glass.clear_of_walls(at)
+  wanted = laws.cell_of_water * cells_a_second / 60
+  room = @chambers.room_around(grid.cell_at(spout), @ledger, @spray.drops) else wanted
+  @spray.pour(edit @ledger, @glass, spout, min(wanted, room))
+}
 
 fn World.follow_thermostat(edit self) {
   @ledger.set_temperature(@thermostat.clamp(@ledger.celsius - 1, @ledger.celsius + 1))
@@ -100,7 +112,7 @@ fn World.move_air(edit self) {
 }
 
 fn World.move_water(edit self) {
-  if @tap is some(at) { @spray.pour(edit @ledger, at, tap_rate) }
+  if @tap is some(at) { @pour(at, tap_rate) }
   @spray.step(edit @ledger, edit @currents, @glass, @survey)
   @currents.buoy(@survey, @froth)
   @currents.step(@survey, @regions)
