@@ -1,10 +1,20 @@
 // Anything small that moves freely and can't pass through glass: a drop, a bubble or a raisin.
+import ./chambers { Chambers }
 import ./glass { Glass }
 import ./grid { Cell, Point, point, tick }
 
 pub data Body { at: Point, velocity: Point = point(0.0, 0.0) }
 
 pub fn Body.cell(self) -> Cell { grid.cell_at(@at) }
+
+// Gets out from under a new wall, on the side of the old ones that it was on.
+pub fn Body.make_way(edit self, glass: Glass, before: Chambers) {
+  if not glass.is_solid(@cell()) { return }
+  @at = match before.nearest(@cell(), cell => not glass.is_solid(cell)) {
+    some(opening) => grid.center_of(opening)
+    none => glass.clear_of_walls(@at)
+  }
+}
 
 // Moves on by one tick, sliding along any wall in the way. If it touched one, this returns the
 // direction that leads away from it.

@@ -2,6 +2,7 @@
 import math { pi }
 import random { Rng }
 import ./body { Body }
+import ./chambers { Chambers }
 import ./currents { Currents }
 import ./glass { Glass }
 import ./grid { Cell, Point, point, tick }
@@ -46,6 +47,10 @@ pub fn Bubbles.seed(edit self, at: Point) -> Bubble? {
 }
 
 pub fn Bubbles.release(edit self, bubble: Bubble) { @free.push(bubble) }
+
+pub fn Bubbles.make_way(edit self, glass: Glass, before: Chambers) {
+  for edit bubble in @free { bubble.body.make_way(glass, before) }
+}
 
 pub fn Bubbles.step(
   edit self,

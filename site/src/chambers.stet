@@ -21,16 +21,20 @@ pub type Chamber {
 
 pub fn Chamber.is_tight(self, glass: Glass) -> Bool { not @has_cap or glass.tightness == tight }
 
-const nowhere: i16 = -1
+const in_sky: i16 = -1
+const in_wall: i16 = -2
 
 // `index` has the chamber that each cell is in.
 pub type Chambers {
   pub readonly all: List<Chamber> = [],
-  index: List<i16> = List.filled(cell_count, nowhere),
+  index: List<i16>,
 }
 
 pub fn Chambers.new(glass: Glass) -> Chambers {
-  var chambers = Chambers {}
+  var chambers = Chambers {
+    index: List.filled_by(cell_count, cell => if glass.is_solid(cell) { in_wall } else { in_sky }),
+  }
+
   var is_unseen = List.filled_by(cell_count, cell => not glass.is_solid(cell))
 
   // The top left cell is always in the sky.
@@ -67,10 +71,32 @@ fn flood(edit is_unseen: [Bool], first: Cell) -> List<Cell> {
 }
 
 fn Chambers.number_at(self, cell: Cell) -> Int? {
-  if @index[cell] == nowhere { none } else { Int(@index[cell]) }
+  if @index[cell] < 0 { none } else { Int(@index[cell]) }
 }
 
 pub fn Chambers.around(self, cell: Cell) -> read Chamber? { @all[try @number_at(cell)] }
+
+// Whether two cells are in the same chamber, or both in the open.
+pub fn Chambers.are_together(self, a: Cell, b: Cell) -> Bool { @index[a] == @index[b] }
+
+// The nearest cell that will do, of those that can be reached without crossing a wall.
+pub fn Chambers.nearest(self, start: Cell, will_do: fn(Cell) -> Bool) -> Cell? {
+  var cells: List<Cell> = [start], seen = Set.of([start]), next = 0
+  while next < cells.size {
+    cell = cells[next]
+    next += 1
+    if grid.is_edge(cell) { continue }
+    if will_do(cell) { return cell }
+    for other in grid.neighbors(cell) {
+      if @index[other] != in_wall and not seen.has(other) {
+        seen.add(other)
+        cells.push(other)
+      }
+    }
+  }
+
+  none
+}
 
 // How much more water would fit in the chamber that a cell is in, if it's in one.
 pub fn Chambers.room_around(self, cell: Cell, ledger: Ledger, drops: [Drop]) -> Size? {

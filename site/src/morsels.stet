@@ -3,6 +3,7 @@ import math { tau }
 import random { Rng }
 import ./body { Body }
 import ./bubbles { Bubbles }
+import ./chambers { Chambers }
 import ./currents { Currents }
 import ./glass { Glass }
 import ./grid { Point, point, tick }
@@ -54,6 +55,13 @@ pub fn Morsels.remove_near(edit self, at: Point, reach: F64) {
   }
 }
 
+pub fn Morsels.make_way(edit self, glass: Glass, before: Chambers) {
+  for edit morsel in @all {
+    morsel.body.make_way(glass, before)
+    for edit pit in morsel.pits { pit.make_way(glass, before) }
+  }
+}
+
 pub fn Morsels.move(edit self, glass: Glass, survey: Survey, currents: Currents) {
   discs = @all.map(morsel => (morsel.body.at, morsel.radius))
   for edit morsel in @all {
@@ -62,7 +70,7 @@ pub fn Morsels.move(edit self, glass: Glass, survey: Survey, currents: Currents)
   }
 }
 
-pub fn Morsels.fizz(edit self, edit ledger: Ledger, edit bubbles: Bubbles, survey: Survey) {
+pub fn Morsels.fizz(edit self, edit ledger: Ledger, edit bubbles: Bubbles, survey: Survey, chambers: Chambers) {
   for edit morsel in @all {
     if morsel.kind == :mint and survey.is_liquid(morsel.body.cell()) {
       shed_grains(edit bubbles, edit @rng, morsel.body.at)
@@ -70,6 +78,7 @@ pub fn Morsels.fizz(edit self, edit ledger: Ledger, edit bubbles: Bubbles, surve
 
     for k in 0..pit_count {
       (at, is_wet) = (morsel.place_of_pit(k), morsel.is_pit_wet(k, survey))
+      morsel.pits[k].stay_inside(edit bubbles, chambers, at)
       morsel.pits[k].step(edit ledger, edit bubbles, at, is_wet)
     }
   }

@@ -1,6 +1,8 @@
 // A pit is a flaw that's too small to see, where a bubble can begin. It holds each one until that's
 // large enough to tear free, and then starts the next, which is why bubbles rise in strings.
 import ./bubbles { Bubble, Bubbles }
+import ./chambers { Chambers }
+import ./glass { Glass }
 import ./grid { Point }
 import ./ledger { Ledger }
 
@@ -16,6 +18,16 @@ pub fn Pit.step(edit self, edit ledger: Ledger, edit bubbles: Bubbles, at: Point
   }
 
   if @radius() >= @grip { @let_go(edit bubbles) }
+}
+
+// A pit on something that overlaps a wall can pass through it, but its bubble can't come along.
+pub fn Pit.stay_inside(edit self, edit bubbles: Bubbles, chambers: Chambers, going_to: Point) {
+  from = @bubble?.body.cell() else return
+  if not chambers.are_together(from, grid.cell_at(going_to)) { @let_go(edit bubbles) }
+}
+
+pub fn Pit.make_way(edit self, glass: Glass, before: Chambers) {
+  if edit @bubble is some(bubble) { bubble.body.make_way(glass, before) }
 }
 
 pub fn Pit.radius(self) -> F64 { @bubble?.radius else 0.0 }

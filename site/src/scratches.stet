@@ -1,6 +1,7 @@
 // Scratches in the glass, each of which has one pit.
 import random { Rng }
 import ./bubbles { Bubbles }
+import ./chambers { Chambers }
 import ./glass { Glass }
 import ./grid { Point }
 import ./ledger { Ledger }
@@ -43,6 +44,10 @@ pub fn Scratches.polish(edit self, edit bubbles: Bubbles, at: Point, radius: F64
   }
 
   @all.retain(scratch => (scratch.at - at).length() > radius)
+}
+
+pub fn Scratches.make_way(edit self, glass: Glass, before: Chambers) {
+  for edit scratch in @all { scratch.pit.make_way(glass, before) }
 }
 
 pub fn Scratches.step(edit self, edit ledger: Ledger, edit bubbles: Bubbles, survey: Survey) {

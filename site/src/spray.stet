@@ -2,6 +2,7 @@
 // lands.
 import random { Rng }
 import ./body { Body }
+import ./chambers { Chambers }
 import ./currents { Currents }
 import ./glass { Glass }
 import ./grid { Cell, Point, point, tick }
@@ -41,6 +42,10 @@ pub fn Spray.shed(edit self, edit ledger: Ledger, cell: Cell, velocity: Point) {
   }
 
   @drops.push(Drop { place, body })
+}
+
+pub fn Spray.make_way(edit self, glass: Glass, before: Chambers) {
+  for edit drop in @drops { drop.body.make_way(glass, before) }
 }
 
 pub fn Spray.step(

@@ -2,7 +2,7 @@
 // glass and the textbook's laws, and mustn't borrow from chambers, contents or laws.
 import ./caps
 import ./glass { Glass, tight }
-import ./grid { Cell, cell_count, columns }
+import ./grid { Cell, cell_count, columns, point }
 import ./helpers { all_bubbles }
 import ./ledger { Ledger }
 import ./world { World }
@@ -80,12 +80,12 @@ pub type Inspector { vessels: List<Vessel> = [], revision: Int = -1 }
 pub fn Inspector.new() -> Inspector { Inspector {} }
 
 pub fn Inspector.step(edit self, edit world: World) {
-  if replace(edit @revision, world.glass.revision) != world.glass.revision {
-    @vessels = closed_vessels(world.glass)
-  }
+  if @revision != world.glass.revision { @follow_glass(edit world) }
 
-  // New glass moves things aside, and a loose cap leaks, before the pressure is found.
-  if world.cleared != world.glass.revision { return world.step() }
+  // The first step puts the plain air in.
+  if world.ticks == 0 { return world.step() }
+
+  // A loose cap leaks before the pressure is found.
   is_loose = 0 < world.glass.tightness < tight
   stocks = if is_loose {
     var leaked = copy world.ledger
@@ -112,4 +112,51 @@ pub fn Inspector.step(edit self, edit world: World) {
     expect now.water == was.water and now.gas == was.gas
     expect (now.plain_air - was.plain_air).abs() < 0.01
   }
+}
+
+// What new glass pushes aside has to stay in its vessel, so long as that has any space left.
+fn Inspector.follow_glass(edit self, edit world: World) {
+  stocks = @vessels.map(vessel => vessel.stock(world, world.ledger))
+  world.follow_glass()
+  for k, vessel in @vessels {
+    if vessel.is_broken(world.glass) or vessel.cells.all(cell => world.glass.is_solid(cell)) {
+      continue
+    }
+
+    now = vessel.stock(world, world.ledger)
+    expect now.water == stocks[k].water and now.gas == stocks[k].gas
+  }
+
+  (@vessels, @revision) = (closed_vessels(world.glass), world.glass.revision)
+}
+
+fn Vessel.is_broken(self, glass: Glass) -> Bool {
+  @cells.any(
+    cell => grid.neighbors(cell).any(other => not @has[other] and not glass.is_solid(other))
+  )
+}
+
+pub fn Inspector.run(edit self, edit world: World, ticks: Int) {
+  for _ in 0..ticks { @step(edit world) }
+}
+
+test "glass that's drawn inside a closed jar pushes nothing out through its wall" {
+  var world = helpers.capped_jar(), inspector = Inspector()
+  world.morsels.add(:mint, point(66.0, 60.0))
+  inspector.run(edit world, 20)
+
+  // Three lines make the wall so thick that the outside is nearer than the inside.
+  for x in [65.0, 66.0, 67.0] { world.glass.draw(point(x, 48.0), point(x, 68.0)) }
+  inspector.run(edit world, 20)
+  expect world.ledger.escaped == 0 and world.ledger.spilled == 0
+}
+
+test "a wall that's drawn through a raisin lets none of its bubbles across" {
+  var world = helpers.capped_jar(), inspector = Inspector()
+  world.morsels.add(:raisin, point(70.0, 66.0))
+  inspector.run(edit world, 60)
+  x = world.morsels.all[0].body.at.x + F64(each(-4..=4)) * 0.3
+  world.glass.draw(point(x, 46.0), point(x, 70.0))
+  inspector.run(edit world, 60)
+  expect inspector.vessels.size == 2
 }

@@ -1,4 +1,5 @@
 // Moves water from cell to cell, and with it the gas that's dissolved in it.
+import ./chambers { Chambers }
 import ./currents { Currents }
 import ./glass { Glass }
 import ./grid { Cell, Point, columns, point, tick }
@@ -77,13 +78,17 @@ fn trickle(edit ledger: Ledger, edit spray: Spray, survey: Survey, currents: Cur
 }
 
 // Moves aside any water or gas that a new wall has been drawn over.
-pub fn make_way(edit ledger: Ledger, glass: Glass) {
+// If its vessel has been filled with glass, it's lost.
+pub fn make_way(edit ledger: Ledger, glass: Glass, before: Chambers) {
   for cell in 0..grid.cell_count {
-    if glass.is_solid(cell) and ledger.water[cell] + ledger.trapped[cell] > 0 {
-      opening = glass.opening_near(grid.center_of(cell))
+    if not glass.is_solid(cell) or ledger.water[cell] + ledger.trapped[cell] == 0 { continue }
+    if before.nearest(cell, other => not glass.is_solid(other)) is some(opening) {
       ledger.flow(cell, opening, ledger.water[cell])
       ledger.waft(cell, opening, ledger.trapped[cell])
     }
+
+    ledger.spill(cell)
+    ledger.vent(cell)
   }
 }
 

@@ -56,10 +56,15 @@ pub fn World.step(edit self) {
 
 pub fn World.time(self) -> F64 { F64(@ticks) * grid.tick }
 
-// Catches up with any change to the walls.
+// Catches up with any change to the walls. Whatever they now cover is moved aside, but not through
+// a wall that was there already, which the old chambers remember.
 pub fn World.follow_glass(edit self) {
   if @cleared == @glass.revision { return }
-  water.make_way(edit @ledger, @glass)
+  water.make_way(edit @ledger, @glass, @chambers)
+  @spray.make_way(@glass, @chambers)
+  @bubbles.make_way(@glass, @chambers)
+  @scratches.make_way(@glass, @chambers)
+  @morsels.make_way(@glass, @chambers)
   @chambers = Chambers(@glass)
   @cleared = @glass.revision
 }
@@ -96,7 +101,7 @@ fn World.move_bubbles(edit self) {
   @bubbles.step(edit @ledger, @glass, @survey, @currents)
   @scratches.step(edit @ledger, edit @bubbles, @survey)
   @morsels.move(@glass, @survey, @currents)
-  @morsels.fizz(edit @ledger, edit @bubbles, @survey)
+  @morsels.fizz(edit @ledger, edit @bubbles, @survey, @chambers)
   froth.measure(edit @froth, @survey, @bubbles.free)
 }
 

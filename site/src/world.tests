@@ -2,6 +2,7 @@ import random
 import ./helpers { all_bubbles, capped_jar, pressure_in_jar, run, scratched_jar }
 import ./scenes { Scene }
 import ./tools { Gesture, Tool }
+import ./vessels { Inspector }
 
 test "a warm drink goes flat sooner than a cold one" {
   lost = [2, 20, 38].map(celsius => {
@@ -56,7 +57,7 @@ fn expect_lawful_growth(before: World) {
 
 type Move = drag(Tool, from: (i8, i8), to: (i8, i8)) | turn_cap(glass.Tightness) | heat(Celsius)
 
-fn make_move(edit world: World, move: Move, spread: F64) {
+fn make_move(edit world: World, edit inspector: Inspector, move: Move, spread: F64) {
   var gesture: Gesture? = none
   match move {
     :turn_cap(tightness) => world.glass.tighten(tightness)
@@ -69,7 +70,7 @@ fn make_move(edit world: World, move: Move, spread: F64) {
 
   for _ in 0..12 {
     if edit gesture is some(held) { held.hold(edit world) }
-    world.step()
+    inspector.step(edit world)
   }
 }
 
@@ -81,9 +82,9 @@ type Moves = List<Move> where it.size <= 12
 
 test "a jar stays sound, whatever the viewer does" (moves: Moves, is_wild: Bool) {
   set_time_limit(4m)
-  var world = capped_jar()
+  var world = capped_jar(), inspector = Inspector()
   for move in moves {
-    make_move(edit world, move, if is_wild { 1.0 } else { 0.12 })
+    make_move(edit world, edit inspector, move, if is_wild { 1.0 } else { 0.12 })
     expect_sound(world)
   }
 }
@@ -91,18 +92,21 @@ test "a jar stays sound, whatever the viewer does" (moves: Moves, is_wild: Bool)
 test "each scene stays sound through a long spell of rough play" {
   set_time_limit(8m)
   scene = Scene.all[each(0..Scene.all.size)]
-  var world = scene.lay(), rng = random.new(Int(scene))
+  var world = scene.lay(), rng = random.new(Int(scene)), inspector = Inspector()
   for _ in 0..120 {
     from = (i8(rng.between(-100, 100)), i8(rng.between(-100, 70)))
     to = (from.0 + i8(rng.between(-25, 25)), from.1 + i8(rng.between(-25, 25)))
-    make_move(edit world, :drag(Tool.all[rng.below(Tool.all.size)], from, to), 0.5)
+    make_move(edit world, edit inspector, :drag(Tool.all[rng.below(Tool.all.size)], from, to), 0.5)
     expect_sound(world)
   }
 }
 
 test "a sealed jar can be overfilled and then opened" {
-  var world = capped_jar()
-  for _ in 0..20 { make_move(edit world, :drag(:pour, (0, 0), (0, 0)), 1.0) }
+  var world = capped_jar(), inspector = Inspector()
+  for _ in 0..20 {
+    make_move(edit world, edit inspector, :drag(:pour, (0, 0), (0, 0)), 1.0)
+  }
+
   expect_sound(world)
   world.glass.tighten(0)
   run(edit world, 10)
@@ -111,13 +115,13 @@ test "a sealed jar can be overfilled and then opened" {
 }
 
 test "a mint's bubbles grow lawfully in water that's only just over its limit" {
-  var world = capped_jar()
+  var world = capped_jar(), inspector = Inspector()
   moves: List<Move> = [
     :heat(0), :heat(0), :drag(:cap, (0, 0), (0, 0)), :drag(:mint, (0, 0), (0, 0)),
     :drag(:pour, (0, 0), (0, 2)),
   ]
   for move in moves {
-    make_move(edit world, move, 0.12)
+    make_move(edit world, edit inspector, move, 0.12)
     expect_sound(world)
   }
 }
