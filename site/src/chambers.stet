@@ -25,10 +25,7 @@ const in_sky: i16 = -1
 const in_wall: i16 = -2
 
 // `index` has the chamber that each cell is in.
-pub type Chambers {
-  pub readonly all: List<Chamber> = [],
-  index: List<i16>,
-}
+pub type Chambers { pub readonly all: List<Chamber> = [], index: List<i16> }
 
 pub fn Chambers.new(glass: Glass) -> Chambers {
   var chambers = Chambers {
@@ -81,12 +78,13 @@ pub fn Chambers.are_together(self, a: Cell, b: Cell) -> Bool { @index[a] == @ind
 
 // The nearest cell that will do, of those that can be reached without crossing a wall.
 pub fn Chambers.nearest(self, start: Cell, will_do: fn(Cell) -> Bool) -> Cell? {
+  if will_do(start) { return start }
   var cells: List<Cell> = [start], seen = Set.of([start]), next = 0
   while next < cells.size {
     cell = cells[next]
     next += 1
-    if grid.is_edge(cell) { continue }
     if will_do(cell) { return cell }
+    if grid.is_edge(cell) { continue }
     for other in grid.neighbors(cell) {
       if @index[other] != in_wall and not seen.has(other) {
         seen.add(other)

@@ -10,6 +10,9 @@ const place_count = cell_count + max_drops
 // The gas that comes with each unit of sparkling water, which is four times its volume.
 pub const carbonation = 400
 
+// A splash can pack a cell with more than its fill for a moment, but never with more than this.
+pub const most_water = 2 * laws.cell_of_water
+
 // Water is either in a cell or in a flying drop. The drops are numbered after the cells.
 pub type Place = Int where 0 <= it < place_count
 
@@ -35,6 +38,7 @@ pub type Ledger {
   // Dissolved gas, bubbles, trapped gas and escaped gas add up to the charge that was poured in.
   claim @dissolved.sum() + @bubbles.sum() + @trapped.sum() + @escaped == @poured * carbonation
   claim @water.sum() + @spilled == @poured
+  claim every place in 0..place_count { @water[place] <= most_water }
   claim every method except [pour] { @poured == old @poured }
   // No gas is left dissolved where there's no water, and none comes back once it has escaped.
   claim every place in 0..place_count { @water[place] > 0 or @dissolved[place] == 0 }
@@ -60,19 +64,27 @@ pub fn Ledger.set_temperature(edit self, celsius: Celsius) { @celsius = celsius 
 
 // ## Water, and the gas that's dissolved in it
 
-pub fn Ledger.pour(edit self, place: Place, water: Size) {
-  claim @poured == old @poured + water and @water[place] == old @water[place] + water
+// How much more water a place could take.
+pub fn Ledger.slack(self, place: Place) -> Int { most_water - @water[place] }
 
+// Adds as much of the wanted water as the place can take.
+pub fn Ledger.pour(edit self, place: Place, wanted: Size) {
+  claim @water[place] == min(old @water[place] + wanted, most_water)
+  claim @poured - old @poured == @water[place] - old @water[place]
+
+  water = min(wanted, @slack(place))
   @water[place] += water
   @dissolved[place] += water * carbonation
   @poured += water
 }
 
-// Moves as much of the wanted water as there is, with its share of the gas.
+// Moves as much of the wanted water as there is, and as `to` can take, with its share of the gas.
 pub fn Ledger.flow(edit self, from: Place, to: Place, wanted: Size) {
-  claim if from != to { @water[to] == old @water[to] + min(wanted, old @water[from]) }
+  claim if from != to {
+    @water[to] == min(old @water[to] + min(wanted, old @water[from]), most_water)
+  }
 
-  water = min(wanted, @water[from])
+  water = min(min(wanted, @water[from]), @slack(to))
   if water == 0 { return }
   gas = share(@dissolved[from], water, @water[from])
   @water[from] -= water

@@ -12,6 +12,14 @@ test "water carries its share of the gas" {
   expect ledger.dissolved[..2] == [3_000_000, 1_000_000]
 }
 
+test "a cell takes no more than twice its fill, whether it's poured or flows there" {
+  var ledger = fresh_cell()
+  ledger.pour(1, 50_000)
+  expect ledger.water[1] == 20_000 and ledger.poured == 30_000
+  ledger.flow(1, 0, 15_000)
+  expect ledger.water[..2] == [20_000, 10_000]
+}
+
 test "a bubble can take only what the water can't keep" {
   var ledger = fresh_cell()
   ledger.feed(7, 0, 9_000_000)

@@ -70,7 +70,13 @@ pub fn Morsels.move(edit self, glass: Glass, survey: Survey, currents: Currents)
   }
 }
 
-pub fn Morsels.fizz(edit self, edit ledger: Ledger, edit bubbles: Bubbles, survey: Survey, chambers: Chambers) {
+pub fn Morsels.fizz(
+  edit self,
+  edit ledger: Ledger,
+  edit bubbles: Bubbles,
+  survey: Survey,
+  chambers: Chambers,
+) {
   for edit morsel in @all {
     if morsel.kind == :mint and survey.is_liquid(morsel.body.cell()) {
       shed_grains(edit bubbles, edit @rng, morsel.body.at)

@@ -54,16 +54,24 @@ pub fn Spray.step(
   edit currents: Currents,
   glass: Glass,
   survey: Survey,
+  chambers: Chambers,
 ) {
   for edit drop in @drops {
-    drop.fly(edit ledger, edit currents, glass, survey)
+    drop.fly(edit ledger, edit currents, glass, survey, chambers)
     if ledger.water[drop.place] == 0 { @spare.push(drop.place) }
   }
 
   @drops.retain(drop => ledger.water[drop.place] > 0)
 }
 
-fn Drop.fly(edit self, edit ledger: Ledger, edit currents: Currents, glass: Glass, survey: Survey) {
+fn Drop.fly(
+  edit self,
+  edit ledger: Ledger,
+  edit currents: Currents,
+  glass: Glass,
+  survey: Survey,
+  chambers: Chambers,
+) {
   @body.velocity.y += grid.gravity * tick
   var is_resting = false
   if @body.advance(glass, 0.25) is some(normal) {
@@ -78,9 +86,15 @@ fn Drop.fly(edit self, edit ledger: Ledger, edit currents: Currents, glass: Glas
     // A drop plunges through several cells as it merges, or a stream would pile up where it lands.
     water = min(ledger.water[@place], laws.cell_of_water / 10)
     currents.drag(cell, @body.velocity, F64(water) / F64(laws.cell_of_water))
-    ledger.flow(@place, cell, water)
+    @merge(edit ledger, chambers, water)
     @body.velocity *= 0.85
   } else if is_resting {
-    ledger.flow(@place, cell, ledger.water[@place])
+    @merge(edit ledger, chambers, ledger.water[@place])
   }
+}
+
+// If the drop's own cell is packed, its water spreads to the nearest one that isn't.
+fn Drop.merge(self, edit ledger: Ledger, chambers: Chambers, water: Size) {
+  cell = chambers.nearest(@body.cell(), other => ledger.slack(other) > 0) else return
+  ledger.flow(@place, cell, water)
 }

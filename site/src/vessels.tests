@@ -114,15 +114,13 @@ pub fn Inspector.step(edit self, edit world: World) {
   }
 }
 
-// What new glass pushes aside has to stay in its vessel, so long as that has any space left.
+// What new glass pushes aside has to stay in its vessel, so long as that has space for its water.
 fn Inspector.follow_glass(edit self, edit world: World) {
   stocks = @vessels.map(vessel => vessel.stock(world, world.ledger))
   world.follow_glass()
   for k, vessel in @vessels {
-    if vessel.is_broken(world.glass) or vessel.cells.all(cell => world.glass.is_solid(cell)) {
-      continue
-    }
-
+    space = vessel.cells.count(cell => not world.glass.is_solid(cell)) * 20_000
+    if vessel.is_broken(world.glass) or space <= stocks[k].water { continue }
     now = vessel.stock(world, world.ledger)
     expect now.water == stocks[k].water and now.gas == stocks[k].gas
   }
@@ -159,4 +157,15 @@ test "a wall that's drawn through a raisin lets none of its bubbles across" {
   world.glass.draw(point(x, 46.0), point(x, 70.0))
   inspector.run(edit world, 60)
   expect inspector.vessels.size == 2
+}
+
+test "a closed jar that's filled with glass loses just the water that can't be packed in" {
+  var world = helpers.capped_jar(), inspector = Inspector()
+  inspector.run(edit world, 2)
+  for x in 65..=73 { world.glass.draw(point(F64(x), 47.0), point(F64(x), 70.0)) }
+  inspector.run(edit world, 1)
+
+  // One column of 22 cells is left, for 190 cells of water.
+  expect inspector.vessels.map(vessel => vessel.cells.size) == [22]
+  expect world.ledger.spilled == (190 - 2 * 22) * 10_000
 }

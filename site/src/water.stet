@@ -78,13 +78,18 @@ fn trickle(edit ledger: Ledger, edit spray: Spray, survey: Survey, currents: Cur
 }
 
 // Moves aside any water or gas that a new wall has been drawn over.
-// If its vessel has been filled with glass, it's lost.
+// What its vessel has no space left for is lost.
 pub fn make_way(edit ledger: Ledger, glass: Glass, before: Chambers) {
   for cell in 0..grid.cell_count {
     if not glass.is_solid(cell) or ledger.water[cell] + ledger.trapped[cell] == 0 { continue }
     if before.nearest(cell, other => not glass.is_solid(other)) is some(opening) {
-      ledger.flow(cell, opening, ledger.water[cell])
       ledger.waft(cell, opening, ledger.trapped[cell])
+    }
+
+    while ledger.water[cell] > 0 {
+      opening = before.nearest(cell, other => not glass.is_solid(other) and ledger.slack(other) > 0)
+        else break
+      ledger.flow(cell, opening, ledger.water[cell])
     }
 
     ledger.spill(cell)

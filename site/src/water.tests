@@ -12,6 +12,17 @@ test "poured water collects in a jar, and settles level" {
   for column in 65..75 { expect depth_at(world, column).is_near(10.8, 0.2) }
 }
 
+test "water that's poured against a jar's floor spreads out as fast as it comes" {
+  var world = full_jar()
+  for _ in 0..30 {
+    world.pour(point(70.0, 68.5), 120)
+    world.step()
+  }
+
+  expect world.ledger.poured == 1_900_000 + 30 * 19_998
+  expect world.spray.drops.count(drop => drop.body.at.y > 60.0) < 30
+}
+
 test "water that's poured just outside a closed jar stays outside" {
   var world = empty_jar()
   world.glass.draw(point(64.0, 44.0), point(76.0, 44.0))

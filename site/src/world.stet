@@ -118,7 +118,7 @@ fn World.move_air(edit self) {
 
 fn World.move_water(edit self) {
   if @tap is some(at) { @pour(at, tap_rate) }
-  @spray.step(edit @ledger, edit @currents, @glass, @survey)
+  @spray.step(edit @ledger, edit @currents, @glass, @survey, @chambers)
   @currents.buoy(@survey, @froth)
   @currents.step(@survey, @regions)
   water.step(edit @ledger, edit @spray, @survey, @currents)
