@@ -23,6 +23,24 @@ test "water that's poured against a jar's floor spreads out as fast as it comes"
   expect world.spray.drops.count(drop => drop.body.at.y > 60.0) < 30
 }
 
+test "a jar with a pinhole is filled from inside no faster than the water gets out" {
+  var world = full_jar()
+  world.glass.draw(point(64.0, 49.5), point(69.5, 49.5))
+  world.glass.draw(point(71.5, 49.5), point(76.0, 49.5))
+  inside = grid.cells_near(point(70.0, 60.0), 12.0).filter(cell => {
+    at = grid.center_of(cell)
+    65.0 < at.x < 75.0 and 50.0 < at.y < 69.0
+  })
+
+  for _ in 0..5 * 60 {
+    world.pour(point(70.0, 62.0), 130)
+    world.step()
+    expect inside.sum(cell => world.ledger.water[cell]) < 240 * cell_of_water
+  }
+
+  expect inside.size == 190 and world.ledger.poured > 400 * cell_of_water
+}
+
 test "water that's poured just outside a closed jar stays outside" {
   var world = empty_jar()
   world.glass.draw(point(64.0, 44.0), point(76.0, 44.0))

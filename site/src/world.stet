@@ -6,7 +6,7 @@ import ./chambers { Chambers }
 import ./currents { Currents }
 import ./froth
 import ./glass { Glass, Stroke }
-import ./grid { Point }
+import ./grid { Cell, Point }
 import ./laws { Celsius }
 import ./ledger { Ledger }
 import ./mist { Mist }
@@ -19,6 +19,9 @@ import ./water
 
 const ticks_per_degree = 5
 const tap_rate = 40
+
+// In cells of water. A full stream needs about half of this to push a drink out of its way.
+const most_surplus = 30
 
 // `cleared` is the last revision of the glass that the water has made way for. `cap_lift` eases
 // from 0.0 to 1.0 as the caps come off. A `tap` pours for ever.
@@ -73,9 +76,17 @@ pub fn World.follow_glass(edit self) {
 pub fn World.pour(edit self, at: Point, cells_a_second: Size) {
   @follow_glass()
   spout = @glass.clear_of_walls(at)
+  if @is_backed_up(grid.cell_at(spout)) { return }
   wanted = laws.cell_of_water * cells_a_second / 60
   room = @chambers.room_around(grid.cell_at(spout), @ledger, @spray.drops) else wanted
   @spray.pour(edit @ledger, @glass, spout, min(wanted, room))
+}
+
+// Whether a cell is in a drink that's being filled faster than a narrow neck lets it out.
+fn World.is_backed_up(self, cell: Cell) -> Bool {
+  if not @survey.is_liquid(cell) { return false }
+  cells = @regions.cells_of(@regions.around(cell))
+  cells.sum(other => @ledger.water[other]) > (cells.size + most_surplus) * laws.cell_of_water
 }
 
 fn World.follow_thermostat(edit self) {
