@@ -39,7 +39,7 @@ pub fn hush(edit ledger: Ledger, chamber: Chamber) {
   (parts, margin) = if chamber.is_squeezed {
     (fastest_hush, 0)
   } else {
-    (min(fastest_hush * space / max(chamber.room, 1), slowest_hush), hush_margin)
+    (min(fastest_hush * space / max(chamber.held.room, 1), slowest_hush), hush_margin)
   }
 
   top = chamber.cells[0]
@@ -83,7 +83,7 @@ pub fn surface(edit ledger: Ledger, survey: Survey, chambers: Chambers) {
     } else if survey.is_liquid(cell - columns) {
       ledger.waft(cell, cell - columns, gas)
     } else if survey.is_liquid(cell + columns) and fills_cell(gas, ledger.pressure[cell]) {
-      if chambers.around(cell)?.room != 0 { ledger.flow(cell, cell + columns, ledger.water[cell]) }
+      if chambers.around(cell)?.held.room != 0 { ledger.flow(cell, cell + columns, ledger.water[cell]) }
     }
   }
 }

@@ -9,11 +9,11 @@ import ./laws { Pressure }
 import ./ledger { Ledger, Place }
 import ./spray { Drop }
 
-// No cell is higher than the first. `room` is the space that its water leaves. It `is_squeezed`
-// if it has more free gas than that room holds at its pressure.
+// No cell is higher than the first. `held` is what its pressure was last found from. It
+// `is_squeezed` if it has more free gas than its room holds at that pressure.
 pub type Chamber {
   pub readonly cells: List<Cell>,
-  pub readonly room: Size = 0,
+  pub readonly held: Contents = Contents { water: 0, room: 0, dissolved: 0, free: 0 },
   pub readonly pressure: Pressure = laws.open_air,
   pub readonly is_squeezed: Bool = false,
   has_cap: Bool = false,
@@ -125,7 +125,7 @@ pub fn Chambers.find_pressures(
   for k, edit chamber in @all {
     before = chamber.cells.sum(cell => ledger.pressure[cell]) / chamber.cells.size
     held = chamber.contents(ledger, plain_air, loose[k])
-    (chamber.room, chamber.pressure) = (held.room, held.pressure(before, ledger.celsius))
+    (chamber.held, chamber.pressure) = (held, held.pressure(before, ledger.celsius))
     chamber.is_squeezed = laws.pressure_of(held.free, held.room, ledger.celsius) > chamber.pressure
   }
 }
@@ -149,7 +149,10 @@ fn Chamber.contents(self, ledger: Ledger, plain_air: [F64], loose: Loose) -> Con
   // Water that's poured in under a cap soaks up the air that it displaces, which leaves no more
   // than could have been sealed in at the coldest.
   room = @room_beside(water)
-  air = @cells.sum(cell => plain_air[cell]).to_int_clamped(0, laws.gas_in(room, laws.open_air, 0))
+  most_air = laws.gas_in(room, laws.open_air, 0)
+
+  // Its sum wavers in the last bit as it moves about, so cutting that short would change the total.
+  air = @cells.sum(cell => plain_air[cell]).round().to_int_clamped(0, most_air)
 
   free = @cells.sum(cell => ledger.trapped[cell]) + loose.in_bubbles + air
   Contents { water, room, dissolved, free }

@@ -1,10 +1,12 @@
 // A slow, plain model of the closed vessels, for other tests to hold each step to. It goes by the
-// glass and the textbook's laws, and mustn't borrow from chambers, contents or laws.
+// glass and the textbook's laws, and mustn't call the code in chambers, contents or laws.
 import ./caps
+import ./contents { Contents }
 import ./glass { Glass, tight }
 import ./grid { Cell, cell_count, columns, point }
 import ./helpers { all_bubbles }
 import ./ledger { Ledger }
+import ./morsels
 import ./world { World }
 
 // One that `is_on_table` has no bottom, so its water runs off.
@@ -74,8 +76,9 @@ fn Vessel.right_pressure(self, stock: Stock, before: F64, celsius: F64) -> F64 {
   1000.0 * min(gas_law, max(before / 1000.0, balance)).clamp(1.0, 12.0)
 }
 
-// Steps a world, and checks each of its closed vessels every time.
-pub type Inspector { vessels: List<Vessel> = [], revision: Int = -1 }
+// Steps a world, and checks each of its closed vessels every time. `last` has what each of them
+// held as the last step began.
+pub type Inspector { vessels: List<Vessel> = [], revision: Int = -1, last: List<Stock> = [] }
 
 pub fn Inspector.new() -> Inspector { Inspector {} }
 
@@ -85,33 +88,64 @@ pub fn Inspector.step(edit self, edit world: World) {
   // The first step puts the plain air in.
   if world.ticks == 0 { return world.step() }
 
-  // A loose cap leaks before the pressure is found.
-  is_loose = 0 < world.glass.tightness < tight
-  stocks = if is_loose {
-    var leaked = copy world.ledger
-    caps.leak(edit leaked, world.glass)
-    @vessels.map(vessel => vessel.stock(world, leaked))
-  } else {
-    @vessels.map(vessel => vessel.stock(world, world.ledger))
-  }
-
-  pressures = @vessels.map(vessel => {
-    F64(vessel.cells.sum(cell => world.ledger.pressure[cell])) / F64(vessel.cells.size)
-  })
+  stocks = @take_stock(world)
+  pressures = @vessels.map(vessel => vessel.mean_pressure(world.ledger))
+  held = @vessels.map(vessel => vessel.held(world))
+  celsius = world.ledger.celsius
 
   world.step()
   for k, vessel in @vessels {
-    // The ledger rounds to whole millibars, twice.
-    right = vessel.right_pressure(stocks[k], pressures[k], F64(world.ledger.celsius))
-    pressure = world.ledger.pressure[vessel.cells[0]]
-    expect (F64(pressure) - right).abs() <= 2.0
-    expect vessel.cells.all(cell => world.ledger.pressure[cell] == pressure)
+    vessel.expect_right_pressure(world, stocks[k], pressures[k])
+    if not vessel.is_on_table { expect_same(vessel.stock(world, world.ledger), stocks[k]) }
 
-    if vessel.is_on_table { continue }
-    (was, now) = (stocks[k], vessel.stock(world, world.ledger))
-    expect now.water == was.water and now.gas == was.gas
-    expect (now.plain_air - was.plain_air).abs() < 0.01
+    // These are the terms on which it's proved that the pressure doesn't fall.
+    last = @last.get(k) else continue
+    if last.water != stocks[k].water or last.gas != stocks[k].gas { continue }
+    (was, now) = (held[k], vessel.held(world))
+    expect now.water == was.water and now.room == was.room
+    expect now.dissolved + now.free == was.dissolved + was.free
+    if now.free >= was.free and world.ledger.celsius == celsius {
+      expect vessel.mean_pressure(world.ledger) >= pressures[k]
+    }
   }
+
+  @last = stocks
+}
+
+// A loose cap leaks before the pressure is found.
+fn Inspector.take_stock(self, world: World) -> List<Stock> {
+  if world.glass.tightness is 0 | glass.tight {
+    return @vessels.map(vessel => vessel.stock(world, world.ledger))
+  }
+
+  var leaked = copy world.ledger
+  caps.leak(edit leaked, world.glass)
+  @vessels.map(vessel => vessel.stock(world, leaked))
+}
+
+fn Vessel.mean_pressure(self, ledger: Ledger) -> F64 {
+  F64(@cells.sum(cell => ledger.pressure[cell])) / F64(@cells.size)
+}
+
+// What the world last took the vessel to hold.
+fn Vessel.held(self, world: World) -> Contents {
+  world.chambers.around(@cells[0])?.held else panic("a closed vessel should be a chamber")
+}
+
+fn Vessel.expect_right_pressure(self, world: World, stock: Stock, before: F64) {
+  held = @held(world)
+  expect held.water == stock.water and held.dissolved == stock.gas - stock.free_gas
+  expect held.room == max(@cells.size * 10_000 - stock.water, 0)
+
+  // The ledger rounds to whole millibars, twice.
+  pressure = world.ledger.pressure[@cells[0]]
+  expect (F64(pressure) - @right_pressure(stock, before, F64(world.ledger.celsius))).abs() <= 2.0
+  expect @cells.all(cell => world.ledger.pressure[cell] == pressure)
+}
+
+fn expect_same(now: Stock, was: Stock) {
+  expect now.water == was.water and now.gas == was.gas
+  expect (now.plain_air - was.plain_air).abs() < 0.01
 }
 
 // What new glass pushes aside has to stay in its vessel, so long as that has space for its water.
@@ -125,7 +159,8 @@ fn Inspector.follow_glass(edit self, edit world: World) {
     expect now.water == stocks[k].water and now.gas == stocks[k].gas
   }
 
-  (@vessels, @revision) = (closed_vessels(world.glass), world.glass.revision)
+  (@vessels, @revision, @last) = (closed_vessels(world.glass), world.glass.revision, [])
+  expect world.chambers.all.size == @vessels.size
 }
 
 fn Vessel.is_broken(self, glass: Glass) -> Bool {
@@ -136,6 +171,17 @@ fn Vessel.is_broken(self, glass: Glass) -> Bool {
 
 pub fn Inspector.run(edit self, edit world: World, ticks: Int) {
   for _ in 0..ticks { @step(edit world) }
+}
+
+test "a sealed jar's contents stay exactly the same, though its plain air is kept in floats" {
+  var world = helpers.capped_jar(), inspector = Inspector()
+  world.morsels.add(each(morsels.Kind.raisin, :mint), point(70.0, 60.0))
+  inspector.run(edit world, 10 * 60)
+
+  // There are 190 cells of water with four times their volume of gas, and 30 cells of air.
+  held = inspector.vessels[0].held(world)
+  expect held.water == 1_900_000 and held.room == 300_000
+  expect held.dissolved + held.free == 790_000_000
 }
 
 test "glass that's drawn inside a closed jar pushes nothing out through its wall" {
