@@ -7,13 +7,13 @@ pub data Body { at: Point, velocity: Point = point(0.0, 0.0) }
 
 pub fn Body.cell(self) -> Cell { grid.cell_at(@at) }
 
-// Gets out from under a new wall, on the side of the old ones that it was on.
-pub fn Body.make_way(edit self, glass: Glass, before: Chambers) {
-  if not glass.is_solid(@cell()) { return }
-  @at = match before.nearest(@cell(), cell => not glass.is_solid(cell)) {
-    some(opening) => grid.center_of(opening)
-    none => glass.clear_of_walls(@at)
-  }
+// Gets out from under a new wall, on the side of the old ones that it was on. It returns false if
+// there's no space left there.
+pub fn Body.make_way(edit self, glass: Glass, before: Chambers) -> Bool {
+  if not glass.is_solid(@cell()) { return true }
+  opening = before.nearest(@cell(), cell => not glass.is_solid(cell)) else return false
+  @at = grid.center_of(opening)
+  true
 }
 
 // Moves on by one tick, sliding along any wall in the way. If it touched one, this returns the

@@ -28,6 +28,10 @@ pub fn Bubble.trade(edit self, edit ledger: Ledger, pace: F64) {
   @radius = radius_of(ledger.bubbles[@id], ledger.pressure[cell])
 }
 
+pub fn Bubble.make_way(edit self, edit ledger: Ledger, glass: Glass, before: Chambers) {
+  if not @body.make_way(glass, before) { ledger.burst(@id, @body.cell()) }
+}
+
 fn radius_of(gas: Size, pressure: laws.Pressure) -> F64 {
   (F64(gas) / F64(laws.cell_of_gas) * F64(laws.open_air) / F64(pressure) / pi).sqrt()
 }
@@ -48,8 +52,8 @@ pub fn Bubbles.seed(edit self, at: Point) -> Bubble? {
 
 pub fn Bubbles.release(edit self, bubble: Bubble) { @free.push(bubble) }
 
-pub fn Bubbles.make_way(edit self, glass: Glass, before: Chambers) {
-  for edit bubble in @free { bubble.body.make_way(glass, before) }
+pub fn Bubbles.make_way(edit self, edit ledger: Ledger, glass: Glass, before: Chambers) {
+  for edit bubble in @free { bubble.make_way(edit ledger, glass, before) }
 }
 
 pub fn Bubbles.step(

@@ -55,10 +55,10 @@ pub fn Morsels.remove_near(edit self, at: Point, reach: F64) {
   }
 }
 
-pub fn Morsels.make_way(edit self, glass: Glass, before: Chambers) {
+pub fn Morsels.make_way(edit self, edit ledger: Ledger, glass: Glass, before: Chambers) {
   for edit morsel in @all {
-    morsel.body.make_way(glass, before)
-    for edit pit in morsel.pits { pit.make_way(glass, before) }
+    _ = morsel.body.make_way(glass, before)
+    for edit pit in morsel.pits { pit.make_way(edit ledger, glass, before) }
   }
 }
 

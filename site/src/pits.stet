@@ -26,8 +26,8 @@ pub fn Pit.stay_inside(edit self, edit bubbles: Bubbles, chambers: Chambers, goi
   if not chambers.are_together(from, grid.cell_at(going_to)) { @let_go(edit bubbles) }
 }
 
-pub fn Pit.make_way(edit self, glass: Glass, before: Chambers) {
-  if edit @bubble is some(bubble) { bubble.body.make_way(glass, before) }
+pub fn Pit.make_way(edit self, edit ledger: Ledger, glass: Glass, before: Chambers) {
+  if edit @bubble is some(bubble) { bubble.make_way(edit ledger, glass, before) }
 }
 
 pub fn Pit.radius(self) -> F64 { @bubble?.radius else 0.0 }

@@ -46,8 +46,8 @@ pub fn Scratches.polish(edit self, edit bubbles: Bubbles, at: Point, radius: F64
   @all.retain(scratch => (scratch.at - at).length() > radius)
 }
 
-pub fn Scratches.make_way(edit self, glass: Glass, before: Chambers) {
-  for edit scratch in @all { scratch.pit.make_way(glass, before) }
+pub fn Scratches.make_way(edit self, edit ledger: Ledger, glass: Glass, before: Chambers) {
+  for edit scratch in @all { scratch.pit.make_way(edit ledger, glass, before) }
 }
 
 pub fn Scratches.step(edit self, edit ledger: Ledger, edit bubbles: Bubbles, survey: Survey) {

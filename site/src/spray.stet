@@ -44,8 +44,10 @@ pub fn Spray.shed(edit self, edit ledger: Ledger, cell: Cell, velocity: Point) {
   @drops.push(Drop { place, body })
 }
 
-pub fn Spray.make_way(edit self, glass: Glass, before: Chambers) {
-  for edit drop in @drops { drop.body.make_way(glass, before) }
+pub fn Spray.make_way(edit self, edit ledger: Ledger, glass: Glass, before: Chambers) {
+  for edit drop in @drops {
+    if not drop.body.make_way(glass, before) { ledger.spill(drop.place) }
+  }
 }
 
 pub fn Spray.step(

@@ -215,3 +215,18 @@ test "a closed jar that's filled with glass loses just the water that can't be p
   expect inspector.vessels.map(vessel => vessel.cells.size) == [22]
   expect world.ledger.spilled == (190 - 2 * 22) * 10_000
 }
+
+test "what's in a space that's filled with glass doesn't pass into the one beside it" {
+  var world = helpers.capped_jar(), inspector = Inspector()
+  inspector.run(edit world, 60)
+  world.glass.draw(point(64.0, 66.5), point(76.0, 66.5))
+  inspector.run(edit world, 1)
+  expect inspector.vessels.size == 2
+  expect all_bubbles(world).any(bubble => {
+    bubble.body.at.y > 67.0 and world.ledger.bubbles[bubble.id] > 0
+  })
+
+  world.glass.draw(point(64.0, 68.0), point(76.0, 68.0))
+  inspector.run(edit world, 2)
+  expect inspector.vessels.size == 1 and world.ledger.spilled > 190_000
+}

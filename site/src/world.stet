@@ -63,11 +63,13 @@ pub fn World.time(self) -> F64 { F64(@ticks) * grid.tick }
 // a wall that was there already, which the old chambers remember.
 pub fn World.follow_glass(edit self) {
   if @cleared == @glass.revision { return }
+  @spray.make_way(edit @ledger, @glass, @chambers)
+  @bubbles.make_way(edit @ledger, @glass, @chambers)
+  @scratches.make_way(edit @ledger, @glass, @chambers)
+  @morsels.make_way(edit @ledger, @glass, @chambers)
+
+  // This goes last, since a bubble that has no way out leaves its gas in the wall.
   water.make_way(edit @ledger, @glass, @chambers)
-  @spray.make_way(@glass, @chambers)
-  @bubbles.make_way(@glass, @chambers)
-  @scratches.make_way(@glass, @chambers)
-  @morsels.make_way(@glass, @chambers)
   @chambers = Chambers(@glass)
   @cleared = @glass.revision
 }

@@ -101,6 +101,33 @@ test "each scene stays sound through a long spell of rough play" {
   }
 }
 
+// The scenes' play is spread too wide to keep a vessel closed, and never turns a cap or chills it.
+test "a closed vessel stays sound through a long spell of rough play" {
+  set_time_limit(8m)
+  seed = each(0..24)
+  is_bottle = seed % 4 == 0
+  var world = if is_bottle { Scene.still_life.lay() } else { capped_jar() }
+  var rng = random.new(seed), inspector = Inspector()
+  world.glass.tighten(glass.tight)
+  for _ in 0..60 {
+    make_move(edit world, edit inspector, rough_move(edit rng), if is_bottle { 0.28 } else { 0.13 })
+    expect_sound(world)
+  }
+}
+
+// The eraser is rare, or most of the play would be with a broken vessel.
+fn rough_move(edit rng: random.Rng) -> Move {
+  from = (i8(rng.between(-60, 60)), i8(rng.between(-110, 110)))
+  to = (i8(rng.between(-60, 60)), i8(rng.between(-110, 110)))
+  var tool = Tool.all[rng.below(Tool.all.size)]
+  if tool == :erase and rng.below(4) > 0 { tool = :pour }
+  match rng.below(10) {
+    0 => :turn_cap([0, 100, 100, 50, 5][rng.below(5)])
+    1 => :heat(rng.below(41))
+    else => :drag(tool, from, to)
+  }
+}
+
 test "a sealed jar can be overfilled and then opened" {
   var world = capped_jar(), inspector = Inspector()
   for _ in 0..20 {
