@@ -83,7 +83,9 @@ pub fn surface(edit ledger: Ledger, survey: Survey, chambers: Chambers) {
     } else if survey.is_liquid(cell - columns) {
       ledger.waft(cell, cell - columns, gas)
     } else if survey.is_liquid(cell + columns) and fills_cell(gas, ledger.pressure[cell]) {
-      if chambers.around(cell)?.held.room != 0 { ledger.flow(cell, cell + columns, ledger.water[cell]) }
+      if chambers.around(cell)?.held.room != 0 {
+        ledger.flow(cell, cell + columns, ledger.water[cell])
+      }
     }
   }
 }

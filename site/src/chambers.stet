@@ -23,26 +23,57 @@ pub fn Chamber.is_tight(self, glass: Glass) -> Bool { not @has_cap or glass.tigh
 
 const in_sky: i16 = -1
 const in_wall: i16 = -2
+const unseen: i16 = -3
 
 // `index` has the chamber that each cell is in.
-pub type Chambers { pub readonly all: List<Chamber> = [], index: List<i16> }
+pub type Chambers { pub readonly all: List<Chamber>, index: List<i16> }
+  where index.size == cell_count
+  // Only a wall comes between a chamber and the sky, or another chamber.
+  claim is_walled(@index) and @index[0] < 0
+  // Each chamber lists just its own cells, once each.
+  claim every cell in 0..cell_count { in_wall <= @index[cell] < @all.size }
+  claim every k, chamber in @all { lists(chamber.cells, @index, k) }
+
+spec fn is_walled(index: [i16]) -> Bool {
+  every a in 0..index.size {
+    every b in 0..index.size {
+      if grid.are_adjacent(a, b) and index[a] != in_wall and index[b] != in_wall {
+        index[a] == index[b]
+      }
+    }
+  }
+}
+
+spec fn lists(cells: [Cell], index: [i16], number: Int) -> Bool {
+  index.size == cell_count
+    and every cell: Cell { cells.has(cell) == (index[cell] == number) }
+    and every j in 0..cells.size {
+      every i in 0..j { cells[i] != cells[j] }
+    }
+}
 
 pub fn Chambers.new(glass: Glass) -> Chambers {
-  var chambers = Chambers {
-    index: List.filled_by(cell_count, cell => if glass.is_solid(cell) { in_wall } else { in_sky }),
-  }
+  claim every cell: Cell { result.is_wall(cell) == glass.is_solid(cell) }
 
-  var is_unseen = List.filled_by(cell_count, cell => not glass.is_solid(cell))
+  var index =
+    List.filled_by(cell_count, cell => if glass.is_solid(cell) { in_wall } else { unseen })
+  var all = List<Chamber>()
 
   // The top left cell is always in the sky.
-  _ = flood(edit is_unseen, 0)
+  if index[0] == unseen { _ = flood(edit index, 0, in_sky) }
   for first in 0..cell_count {
-    if not is_unseen[first] { continue }
-    cells = flood(edit is_unseen, first)
-    for cell in cells { chambers.index[cell] = i16(chambers.all.size) }
-    chambers.all.push(Chamber { cells })
+    invariant index.size == cell_count and is_walled(index) and unseen < index[0] < 0
+    invariant every cell: Cell { (index[cell] == in_wall) == glass.is_solid(cell) }
+    invariant every cell: Cell { unseen <= index[cell] < all.size }
+    invariant every cell in 0..first { index[cell] != unseen }
+    invariant every k, chamber in all { lists(chamber.cells, index, k) }
+
+    if index[first] == unseen {
+      all.push(Chamber { cells: flood(edit index, first, i16(all.size)) })
+    }
   }
 
+  var chambers = Chambers { all, index }
   if glass.are_caps_on() {
     for cell in glass.caps.flat_map(cap => caps.cells_under(glass, cap)) {
       if chambers.number_at(cell) is some(k) { chambers.all[k].has_cap = true }
@@ -52,20 +83,44 @@ pub fn Chambers.new(glass: Glass) -> Chambers {
   chambers
 }
 
-// A step off one side of the grid comes back on the other, but both sides are sky.
-fn flood(edit is_unseen: [Bool], first: Cell) -> List<Cell> {
+// Numbers the unseen cells that can be reached from the first, and returns them. A step off one
+// side of the grid comes back on the other, but both sides are sky.
+fn flood(edit index: [i16], first: Cell, number: i16) -> List<Cell> {
+  proved require index.size == cell_count and is_walled(index) and index[first] == unseen
+  proved require number > in_wall and every cell: Cell { index[cell] != number }
+  claim is_walled(index) and lists(result, index, number) and index[first] == number
+  claim every cell: Cell {
+    index[cell] == (old index)[cell] or ((old index)[cell] == unseen and index[cell] == number)
+  }
+
   var cells: List<Cell> = [first], next = 0
-  is_unseen[first] = false
+  index[first] = number
   while next < cells.size {
+    invariant 0 <= next <= cells.size and lists(cells, index, number) and index[first] == number
+    invariant every cell: Cell {
+      index[cell] == (old index)[cell] or ((old index)[cell] == unseen and index[cell] == number)
+    }
+
+    invariant every done in 0..next {
+      every other: Cell {
+        if grid.are_adjacent(cells[done], other) { index[other] != unseen }
+      }
+    }
+
     cell = cells[next]
     next += 1
     for other in [cell - grid.columns, cell - 1, cell + 1, cell + grid.columns] {
-      if other >= 0 and replace(edit is_unseen[other], false) { cells.push(other) }
+      if other >= 0 and index[other] == unseen {
+        index[other] = number
+        cells.push(other)
+      }
     }
   }
 
   cells
 }
+
+pub fn Chambers.is_wall(self, cell: Cell) -> Bool { @index[cell] == in_wall }
 
 fn Chambers.number_at(self, cell: Cell) -> Int? {
   if @index[cell] < 0 { none } else { Int(@index[cell]) }

@@ -42,6 +42,11 @@ pub fn is_edge(cell: Cell) -> Bool {
 // The cells above, to the left, to the right and below one that isn't on an edge.
 pub fn neighbors(cell: Cell) -> [Cell; 4] { [cell - columns, cell - 1, cell + 1, cell + columns] }
 
+// Whether two cells share a side. A step off one side of the grid comes back on the other.
+pub spec fn are_adjacent(a: Int, b: Int) -> Bool {
+  b == a - columns or b == a - 1 or b == a + 1 or b == a + columns
+}
+
 // The cells whose centers are within a circle, apart from those on an edge.
 pub fn cells_near(at: Point, radius: F64) -> List<Cell> {
   (first, last) = (cell_at(at - radius), cell_at(at + radius))
