@@ -151,8 +151,56 @@ pub fn Chambers.nearest(self, start: Cell, will_do: fn(Cell) -> Bool) -> Cell? {
   none
 }
 
+// ## What each one holds
+
+// How much of something a chamber has in its cells and its drops, from the amount in each place.
+pub spec fn Chambers.total(self, k: Int, amounts: [Size], drops: [Drop]) -> Int {
+  require 0 <= k < @all.size and amounts.size == ledger.place_count
+
+  @all[k].cells.sum(cell => amounts[cell]) + in_drops(@index, k, amounts, drops)
+}
+
+spec fn in_drops(index: [i16], k: Int, amounts: [Size], drops: [Drop]) -> Int {
+  require index.size == cell_count and amounts.size == ledger.place_count
+
+  drops.sum(drop => if index[drop.body.cell()] == k { amounts[drop.place] } else { 0 })
+}
+
+spec fn in_bubbles(index: [i16], k: Int, ledger: Ledger, bubbles: [Bubble]) -> Int {
+  require index.size == cell_count
+
+  bubbles.sum(bubble => if index[bubble.body.cell()] == k { ledger.bubbles[bubble.id] } else { 0 })
+}
+
+// Whether it's taken to hold what's in its cells, these amounts besides, and no more plain air than
+// its room could have held at 0 °C.
+spec fn Chamber.is_counted(self, ledger: Ledger, water: Int, dissolved: Int, free: Int) -> Bool {
+  plain_air = @held.free - @cells.sum(cell => ledger.trapped[cell]) - free
+  @held.water == @cells.sum(cell => ledger.water[cell]) + water
+    and @held.dissolved == @cells.sum(cell => ledger.dissolved[cell]) + dissolved
+    and @held.room == max(@cells.size * laws.cell_of_water - @held.water, 0)
+    and 0 <= plain_air <= @held.room * 108
+}
+
+// Whether each chamber has the pressure that the formula gives for all that's in it.
+pub spec fn Chambers.are_right(self, ledger: Ledger, bubbles: [Bubble], drops: [Drop]) -> Bool {
+  every k, chamber in @all {
+    chamber.is_counted(
+      ledger,
+      in_drops(@index, k, ledger.water, drops),
+      in_drops(@index, k, ledger.dissolved, drops),
+      in_bubbles(@index, k, ledger, bubbles),
+    ) and chamber.pressure == chamber.held.pressure(chamber.last_pressure(ledger), ledger.celsius)
+  }
+}
+
 // How much more water would fit in the chamber that a cell is in, if it's in one.
 pub fn Chambers.room_around(self, cell: Cell, ledger: Ledger, drops: [Drop]) -> Size? {
+  claim (result is none) == (@around(cell) is none)
+  claim if result is some(room) and @number_at(cell) is some(k) {
+    room == max(@all[k].cells.size * laws.cell_of_water - @total(k, ledger.water, drops), 0)
+  }
+
   k = try @number_at(cell)
   inside = drops.filter(drop => @number_at(drop.body.cell()) == k)
   @all[k].room_beside(@all[k].water(ledger, inside.map(drop => drop.place)))
@@ -166,6 +214,45 @@ pub fn Chambers.find_pressures(
   bubbles: [Bubble],
   drops: [Drop],
 ) {
+  claim @index == old @index and @all.size == old @all.size
+  claim @are_right(ledger, bubbles, drops)
+
+  loose = @sort_loose(ledger, bubbles, drops)
+  for k, edit chamber in @all { chamber.find_pressure(ledger, plain_air, loose[k]) }
+}
+
+fn Chamber.find_pressure(edit self, ledger: Ledger, plain_air: [F64], loose: Loose) {
+  claim @cells == old @cells
+  claim @is_counted(
+    ledger,
+    loose.drops.sum(drop => ledger.water[drop]),
+    loose.drops.sum(drop => ledger.dissolved[drop]),
+    loose.in_bubbles,
+  )
+  claim @pressure == @held.pressure(@last_pressure(ledger), ledger.celsius)
+
+  @held = @contents(ledger, plain_air, loose)
+  @pressure = @held.pressure(@last_pressure(ledger), ledger.celsius)
+  @is_squeezed = laws.pressure_of(@held.free, @held.room, ledger.celsius) > @pressure
+}
+
+// Its cells only differ when it has just been closed.
+fn Chamber.last_pressure(self, ledger: Ledger) -> Pressure {
+  @cells.sum(cell => ledger.pressure[cell]) / @cells.size
+}
+
+// What a chamber holds that the ledger doesn't keep by the cell.
+data Loose { in_bubbles: Size = 0, drops: List<Place> = [] }
+
+fn Chambers.sort_loose(self, ledger: Ledger, bubbles: [Bubble], drops: [Drop]) -> List<Loose> {
+  claim result.size == @all.size
+  claim every k, loose in result {
+    loose.in_bubbles == in_bubbles(@index, k, ledger, bubbles)
+      and loose.drops.sum(drop => ledger.water[drop]) == in_drops(@index, k, ledger.water, drops)
+      and loose.drops.sum(drop => ledger.dissolved[drop])
+        == in_drops(@index, k, ledger.dissolved, drops)
+  }
+
   var loose = List.filled(@all.size, Loose {})
   for bubble in bubbles {
     if @number_at(bubble.body.cell()) is some(k) {
@@ -177,16 +264,8 @@ pub fn Chambers.find_pressures(
     if @number_at(drop.body.cell()) is some(k) { loose[k].drops.push(drop.place) }
   }
 
-  for k, edit chamber in @all {
-    before = chamber.cells.sum(cell => ledger.pressure[cell]) / chamber.cells.size
-    held = chamber.contents(ledger, plain_air, loose[k])
-    (chamber.held, chamber.pressure) = (held, held.pressure(before, ledger.celsius))
-    chamber.is_squeezed = laws.pressure_of(held.free, held.room, ledger.celsius) > chamber.pressure
-  }
+  loose
 }
-
-// What a chamber holds that the ledger doesn't keep by the cell.
-data Loose { in_bubbles: Size = 0, drops: List<Place> = [] }
 
 fn Chamber.water(self, ledger: Ledger, drops: [Place]) -> Size {
   @cells.sum(cell => ledger.water[cell]) + drops.sum(drop => ledger.water[drop])

@@ -5,7 +5,7 @@ import ./laws { Celsius, Pressure }
 
 pub const max_bubbles = 4000
 pub const max_drops = 3000
-const place_count = cell_count + max_drops
+pub const place_count = cell_count + max_drops
 
 // The gas that comes with each unit of sparkling water, which is four times its volume.
 pub const carbonation = 400
