@@ -17,6 +17,7 @@ pub type Chamber {
   pub readonly pressure: Pressure = laws.open_air,
   pub readonly is_squeezed: Bool = false,
   has_cap: Bool = false,
+  sealed_air: Size? = none,
 }
 
 pub fn Chamber.is_tight(self, glass: Glass) -> Bool { not @has_cap or glass.tightness == tight }
@@ -231,7 +232,10 @@ fn Chamber.find_pressure(edit self, ledger: Ledger, plain_air: [F64], loose: Loo
   )
   claim @pressure == @held.pressure(@last_pressure(ledger), ledger.celsius)
 
-  @held = @contents(ledger, plain_air, loose)
+  // The plain air is only counted once, since a sum of floats wavers as they move about.
+  air = @sealed_air else @cells.sum(cell => plain_air[cell]).round().to_int_clamped(0)
+  @sealed_air = air
+  @held = @contents(ledger, air, loose)
   @pressure = @held.pressure(@last_pressure(ledger), ledger.celsius)
   @is_squeezed = laws.pressure_of(@held.free, @held.room, ledger.celsius) > @pressure
 }
@@ -275,7 +279,7 @@ fn Chamber.room_beside(self, water: Size) -> Size {
   max(@cells.size * laws.cell_of_water - water, 0)
 }
 
-fn Chamber.contents(self, ledger: Ledger, plain_air: [F64], loose: Loose) -> Contents {
+fn Chamber.contents(self, ledger: Ledger, sealed_air: Size, loose: Loose) -> Contents {
   water = @water(ledger, loose.drops)
   dissolved =
     @cells.sum(cell => ledger.dissolved[cell]) + loose.drops.sum(drop => ledger.dissolved[drop])
@@ -283,10 +287,7 @@ fn Chamber.contents(self, ledger: Ledger, plain_air: [F64], loose: Loose) -> Con
   // Water that's poured in under a cap soaks up the air that it displaces, which leaves no more
   // than could have been sealed in at the coldest.
   room = @room_beside(water)
-  most_air = laws.gas_in(room, laws.open_air, 0)
-
-  // Its sum wavers in the last bit as it moves about, so cutting that short would change the total.
-  air = @cells.sum(cell => plain_air[cell]).round().to_int_clamped(0, most_air)
+  air = min(sealed_air, laws.gas_in(room, laws.open_air, 0))
 
   free = @cells.sum(cell => ledger.trapped[cell]) + loose.in_bubbles + air
   Contents { water, room, dissolved, free }

@@ -42,16 +42,16 @@ pub fn Regions.sky(self) -> read Region { @around(0) }
 // The cell mustn't be solid.
 pub fn Regions.around(self, cell: Cell) -> read Region { @all[@index[cell]] }
 
-pub fn Regions.update(edit self, survey: Survey, ledger: Ledger, chambers: Chambers) {
-  // Whatever is sealed when the world begins was sealed in the open air.
-  if @all.is_empty() {
-    for cell in 0..cell_count {
-      if survey.is_air(cell) {
-        @plain_air[cell] = laws.air_in(room_at(survey, cell), ledger.celsius)
-      }
+// Whatever is sealed when the world begins was sealed in the open air.
+pub fn Regions.let_air_in(edit self, survey: Survey, celsius: laws.Celsius) {
+  for cell in 0..cell_count {
+    if survey.is_air(cell) {
+      @plain_air[cell] = laws.air_in(room_at(survey, cell), celsius)
     }
   }
+}
 
+pub fn Regions.update(edit self, survey: Survey, ledger: Ledger, chambers: Chambers) {
   @all.clear()
   @cells.clear()
   @index.fill(nowhere)

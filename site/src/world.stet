@@ -51,6 +51,7 @@ pub fn World.step(edit self) {
   @cap_lift = grid.mix(@cap_lift, if @glass.are_caps_on() { 0.0 } else { 1.0 }, 0.25)
   @follow_glass()
   @survey.update(@glass, @ledger, @froth)
+  if @ticks == 1 { @regions.let_air_in(@survey, @ledger.celsius) }
   @find_pressures()
   @move_bubbles()
   @move_air()

@@ -104,7 +104,9 @@ test "each scene stays sound through a long spell of rough play" {
 // The scenes' play is spread too wide to keep a vessel closed, and never turns a cap or chills it.
 test "a closed vessel stays sound through a long spell of rough play" {
   set_time_limit(8m)
-  seed = each(0..24)
+
+  // In the last of these, a chamber's plain air comes to just half a unit over a whole number.
+  seed = each(List.filled_by(24, k => k) + [526])
   is_bottle = seed % 4 == 0
   var world = if is_bottle { Scene.still_life.lay() } else { capped_jar() }
   var rng = random.new(seed), inspector = Inspector()
