@@ -230,3 +230,13 @@ test "what's in a space that's filled with glass doesn't pass into the one besid
   inspector.run(edit world, 2)
   expect inspector.vessels.size == 1 and world.ledger.spilled > 190_000
 }
+
+test "a cap seals in the air that fills the jar's room at that temperature" {
+  var world = helpers.full_jar()
+  (celsius, cells_of_air) = each((0, 32.2), (20, 30.0), (40, 28.1))
+  world.thermostat = celsius
+  helpers.run(edit world, 2)
+  world.glass.add_cap(caps.fit(world.glass, point(70.0, 46.5)) else panic("the cap should fit"))
+  world.step()
+  expect (F64(world.chambers.all[0].held.free) / 1e6).is_near(cells_of_air, 0.1)
+}
