@@ -11,8 +11,12 @@ import ./survey { Survey }
 const breath_parts = 1500
 
 pub fn set_pressures(edit ledger: Ledger, regions: Regions) {
-  for region in regions.all {
-    for cell in regions.cells_of(region) { ledger.set_pressure(cell, region.pressure) }
+  claim every cell: Cell {
+    if regions.has(cell) { ledger.pressure[cell] == regions.around(cell).pressure }
+  }
+
+  for cell in 0..grid.cell_count {
+    if regions.has(cell) { ledger.set_pressure(cell, regions.around(cell).pressure) }
   }
 }
 

@@ -31,13 +31,18 @@ pub type Regions {
   cells: List<Cell> = [],
   index: List<i16> = List.filled(cell_count, nowhere),
   pub readonly plain_air: List<F64> = grid.zeros(),
-}
+} where index.size == cell_count
+  claim every cell: Cell { nowhere <= @index[cell] < @all.size }
+  claim every region in @all { 0 <= region.start < region.end <= @cells.size }
 
 pub fn Regions.new() -> Regions { Regions {} }
 
 pub fn Regions.cells_of(self, region: Region) -> [Cell] { @cells[region.start..region.end] }
 
 pub fn Regions.sky(self) -> read Region { @around(0) }
+
+// Only a solid cell is in no region.
+pub fn Regions.has(self, cell: Cell) -> Bool { @index[cell] != nowhere }
 
 // The cell mustn't be solid.
 pub fn Regions.around(self, cell: Cell) -> read Region { @all[@index[cell]] }
@@ -52,14 +57,15 @@ pub fn Regions.let_air_in(edit self, survey: Survey, celsius: laws.Celsius) {
 }
 
 pub fn Regions.update(edit self, survey: Survey, ledger: Ledger, chambers: Chambers) {
-  @all.clear()
-  @cells.clear()
-  @index.fill(nowhere)
-  for cell in 0..cell_count {
-    if @index[cell] == nowhere and not survey.is_solid(cell) { @flood(survey, cell) }
-    if survey.is_solid(cell) { @plain_air[cell] = 0.0 }
+  proved require survey.agrees_with(chambers)
+  claim @keep_within(chambers)
+  claim every cell: Cell {
+    if chambers.around(cell) is some(chamber) {
+      @has(cell) and @around(cell).pressure == chamber.pressure
+    }
   }
 
+  @divide(survey, chambers)
   @move_plain_air(survey, chambers, ledger.celsius)
   for k in 0..@all.size {
     if @all[k].kind == :pocket {
@@ -78,29 +84,70 @@ pub fn Regions.update(edit self, survey: Survey, ledger: Ledger, chambers: Chamb
   }
 }
 
+// Whether each region is all in one chamber, or all in the open.
+pub spec fn Regions.keep_within(self, chambers: Chambers) -> Bool {
+  (every region in @all {
+    every at in region.start..region.end { chambers.are_together(@cells[at], @cells[region.start]) }
+  })
+    and every cell: Cell {
+      if @has(cell) { chambers.are_together(cell, @cells[@around(cell).start]) }
+    }
+}
+
+fn Regions.divide(edit self, survey: Survey, chambers: Chambers) {
+  proved require survey.agrees_with(chambers)
+  claim @keep_within(chambers)
+  claim every cell: Cell { survey.is_solid(cell) or @has(cell) }
+
+  @all.clear()
+  @cells.clear()
+  @index.fill(nowhere)
+  for cell in 0..cell_count {
+    if @index[cell] == nowhere and not survey.is_solid(cell) {
+      @flood(survey, cell, proof_only(chambers))
+    }
+
+    if survey.is_solid(cell) { @plain_air[cell] = 0.0 }
+  }
+}
+
 // Adds the region around a cell. The top left cell is always in the sky. A step off one side of the
 // grid comes back on the other, which does no harm, since both sides are sky.
-fn Regions.flood(edit self, survey: Survey, first: Cell) {
-  (start, matter) = (@cells.size, survey.matter[first])
-  @include(first)
+fn Regions.flood(edit self, survey: Survey, first: Cell, chambers: ProofOnly<Chambers>) {
+  proved require survey.agrees_with(chambers)
+    and @keep_within(chambers)
+    and not survey.is_solid(first)
+  claim @keep_within(chambers) and @has(first)
+  claim every cell: Cell {
+    if old @has(cell) { @has(cell) }
+  }
+
+  (start, matter, number) = (@cells.size, survey.matter[first], i16(@all.size))
+  @index[first] = number
+  @cells.push(first)
   var next = start
   while next < @cells.size {
+    invariant start <= next <= @cells.size and start < @cells.size and @cells[start] == first
+    invariant @index[first] == number
+    invariant every at in 0..start { @cells[at] == (old @cells)[at] }
+    invariant every at in start..@cells.size { chambers.are_together(@cells[at], first) }
+    invariant every cell: Cell {
+      @index[cell] == (old @index)[cell]
+        or (@index[cell] == number and chambers.are_together(cell, first))
+    }
+
     cell = @cells[next]
     next += 1
     for other in [cell - columns, cell - 1, cell + 1, cell + columns] {
       if other >= 0 and @index[other] == nowhere and survey.matter[other] == matter {
-        @include(other)
+        @index[other] = number
+        @cells.push(other)
       }
     }
   }
 
   kind: Kind = if matter == :liquid { :drink } else if first == 0 { :sky } else { :pocket }
   @all.push(Region { kind, start, end: @cells.size })
-}
-
-fn Regions.include(edit self, cell: Cell) {
-  @index[cell] = i16(@all.size)
-  @cells.push(cell)
 }
 
 // The sky always has its fill of plain air. Rising water pushes a cell's air into the next, or

@@ -1,5 +1,5 @@
 // What's in each cell at the start of a step.
-import ./glass { Glass }
+import ./chambers { Chambers }
 import ./grid { Cell, Point, cell_count, columns }
 import ./laws
 import ./ledger { Ledger }
@@ -16,18 +16,28 @@ pub type Survey {
   pub readonly fill: List<F64> = grid.zeros(),
   pub readonly liquid: List<Cell> = [],
   pub readonly damp: List<Cell> = [],
-}
+} where matter.size == cell_count
+  claim every cell in @liquid { @matter[cell] == :liquid and not grid.is_edge(cell) }
+  claim every cell in @damp { @matter[cell] == :air }
 
 pub fn Survey.new() -> Survey { Survey {} }
 
-pub fn Survey.update(edit self, glass: Glass, ledger: Ledger, froth: [F64]) {
+pub fn Survey.update(edit self, chambers: Chambers, ledger: Ledger, froth: [F64]) {
+  claim @agrees_with(chambers)
+
   @liquid.clear()
   @damp.clear()
   for cell in reverse 0..cell_count {
+    invariant every done in @liquid {
+      done >= cell and @matter[done] == :liquid and not grid.is_edge(done)
+    }
+
+    invariant every done in @damp { done >= cell and @matter[done] == :air }
+
     @room[cell] = 1.0 / (1.0 + froth[cell])
     fill = F64(ledger.water[cell]) / (F64(laws.cell_of_water) * @room[cell])
     @fill[cell] = fill
-    if glass.is_solid(cell) {
+    if chambers.is_wall(cell) {
       @matter[cell] = :solid
     } else if fill >= 0.5 and not grid.is_edge(cell) {
       @matter[cell] = :liquid
@@ -37,6 +47,10 @@ pub fn Survey.update(edit self, glass: Glass, ledger: Ledger, froth: [F64]) {
       if fill > 0.0 { @damp.push(cell) }
     }
   }
+}
+
+pub spec fn Survey.agrees_with(self, chambers: Chambers) -> Bool {
+  every cell: Cell { @is_solid(cell) == chambers.is_wall(cell) }
 }
 
 pub fn Survey.is_air(self, cell: Cell) -> Bool { @matter[cell] == :air }

@@ -50,7 +50,7 @@ pub fn World.step(edit self) {
   if @ticks % ticks_per_degree == 0 { @follow_thermostat() }
   @cap_lift = grid.mix(@cap_lift, if @glass.are_caps_on() { 0.0 } else { 1.0 }, 0.25)
   @follow_glass()
-  @survey.update(@glass, @ledger, @froth)
+  @survey.update(@chambers, @ledger, @froth)
   if @ticks == 1 { @regions.let_air_in(@survey, @ledger.celsius) }
   @find_pressures()
   @move_bubbles()
@@ -97,6 +97,13 @@ fn World.follow_thermostat(edit self) {
 }
 
 fn World.find_pressures(edit self) {
+  proved require @survey.agrees_with(@chambers)
+
+  // Every cell in a closed vessel gets its vessel's pressure.
+  claim every cell: Cell {
+    if @chambers.around(cell) is some(chamber) { @ledger.pressure[cell] == chamber.pressure }
+  }
+
   caps.leak(edit @ledger, @glass)
   air.surface(edit @ledger, @survey, @chambers)
   if not @chambers.all.is_empty() {
