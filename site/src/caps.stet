@@ -43,7 +43,9 @@ pub fn cells_under(glass: Glass, cap: Stroke) -> List<Cell> {
 
 // A loose cap lets through some of whatever is under it.
 pub fn leak(edit ledger: Ledger, glass: Glass) {
-  if not glass.are_caps_on() { return }
+  claim if glass.tightness == 0 or glass.tightness == tight { identical(ledger, old ledger) }
+
+  if not glass.are_caps_on() or glass.tightness == tight { return }
   for cap in glass.caps {
     for under in cells_under(glass, cap) {
       over = under - 2 * columns

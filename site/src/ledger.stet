@@ -15,6 +15,7 @@ pub const most_water = 2 * laws.cell_of_water
 
 // Water is either in a cell or in a flying drop. The drops are numbered after the cells.
 pub type Place = Int where 0 <= it < place_count
+pub type DropPlace = Int where cell_count <= it < place_count
 
 // A bubble that holds no gas doesn't exist, so to be born is to grow.
 pub type BubbleId = Int where 0 <= it < max_bubbles
@@ -43,6 +44,8 @@ pub type Ledger {
   // No gas is left dissolved where there's no water, and none comes back once it has escaped.
   claim every place in 0..place_count { @water[place] > 0 or @dissolved[place] == 0 }
   claim every method { @escaped >= old @escaped }
+  claim every method except [spill, vent] { @escaped == old @escaped }
+  claim every method except [set_pressure] { @pressure == old @pressure }
   // There's only one way for a bubble to grow, and `feed` says when it may.
   claim every method except [feed] {
     every id in 0..max_bubbles { @bubbles[id] <= (old @bubbles)[id] }
@@ -62,6 +65,19 @@ pub fn Ledger.set_pressure(edit self, cell: Cell, pressure: Pressure) { @pressur
 
 pub fn Ledger.set_temperature(edit self, celsius: Celsius) { @celsius = celsius }
 
+// The claims about glass go by which places a method is given, so each says that it touches no
+// other.
+spec fn Ledger.differs_only_at(self, was: Ledger, a: Int, b: Int) -> Bool {
+  every place: Place {
+    place == a
+      or place == b
+      or (@water[place] == was.water[place] and @dissolved[place] == was.dissolved[place])
+  }
+    and every cell: Cell {
+      cell == a or cell == b or @trapped[cell] == was.trapped[cell]
+    }
+}
+
 // ## Water, and the gas that's dissolved in it
 
 // How much more water a place could take.
@@ -69,6 +85,7 @@ pub fn Ledger.slack(self, place: Place) -> Int { most_water - @water[place] }
 
 // Adds as much of the wanted water as the place can take.
 pub fn Ledger.pour(edit self, place: Place, wanted: Size) {
+  claim @differs_only_at(old self, place, place)
   claim @water[place] == min(old @water[place] + wanted, most_water)
   claim @poured - old @poured == @water[place] - old @water[place]
 
@@ -80,6 +97,7 @@ pub fn Ledger.pour(edit self, place: Place, wanted: Size) {
 
 // Moves as much of the wanted water as there is, and as `to` can take, with its share of the gas.
 pub fn Ledger.flow(edit self, from: Place, to: Place, wanted: Size) {
+  claim @differs_only_at(old self, from, to)
   claim if from != to {
     @water[to] == min(old @water[to] + min(wanted, old @water[from]), most_water)
   }
@@ -105,6 +123,8 @@ const diffusion_parts = 24
 
 // Passes a little gas from the stronger of two cells' water to the weaker.
 pub fn Ledger.diffuse(edit self, a: Cell, b: Cell) {
+  claim @differs_only_at(old self, a, b)
+
   // A cell only gains gas from one whose water is stronger.
   claim if @dissolved[a] > old @dissolved[a] { old @is_stronger(b, a) }
   claim if @dissolved[b] > old @dissolved[b] { old @is_stronger(a, b) }
@@ -122,6 +142,7 @@ spec fn Ledger.is_stronger(self, a: Cell, b: Cell) -> Bool {
 
 // Water that runs off the table takes its gas with it.
 pub fn Ledger.spill(edit self, place: Place) {
+  claim @differs_only_at(old self, place, place)
   claim @water[place] == 0 and @escaped == old @escaped + old @dissolved[place]
 
   @spilled += @water[place]
@@ -134,6 +155,8 @@ pub fn Ledger.spill(edit self, place: Place) {
 
 // Moves gas from the water in a cell into a bubble.
 pub fn Ledger.feed(edit self, id: BubbleId, cell: Cell, wanted: Size) {
+  claim @differs_only_at(old self, cell, cell)
+
   spec allowed = laws.capacity(old @water[cell], old @pressure[cell], old @celsius)
   spec before = old @bubbles[id]
 
@@ -154,6 +177,7 @@ pub fn Ledger.feed(edit self, id: BubbleId, cell: Cell, wanted: Size) {
 
 // Moves gas from a bubble back into the water, if that has room for it.
 pub fn Ledger.shrink(edit self, id: BubbleId, cell: Cell, wanted: Size) {
+  claim @differs_only_at(old self, cell, cell)
   claim if @bubbles[id] < old @bubbles[id] { @excess(cell) <= 0 }
 
   gas = (-@excess(cell)).clamp(0, min(wanted, @bubbles[id]))
@@ -162,6 +186,7 @@ pub fn Ledger.shrink(edit self, id: BubbleId, cell: Cell, wanted: Size) {
 }
 
 pub fn Ledger.burst(edit self, id: BubbleId, cell: Cell) {
+  claim @differs_only_at(old self, cell, cell)
   claim @bubbles[id] == 0 and @trapped[cell] == old @trapped[cell] + old @bubbles[id]
 
   @trapped[cell] += @bubbles[id]
@@ -172,6 +197,7 @@ pub fn Ledger.burst(edit self, id: BubbleId, cell: Cell) {
 
 // Moves gas across a surface, in whichever direction brings the water nearer to its capacity.
 pub fn Ledger.breathe(edit self, cell: Cell, air: Cell, wanted: Size) {
+  claim @differs_only_at(old self, cell, air)
   claim @excess(cell).abs() <= (old @excess(cell)).abs()
 
   gas = @excess(cell).clamp(-min(wanted, @trapped[air]), wanted)
@@ -180,12 +206,15 @@ pub fn Ledger.breathe(edit self, cell: Cell, air: Cell, wanted: Size) {
 }
 
 pub fn Ledger.waft(edit self, from: Cell, to: Cell, wanted: Size) {
+  claim @differs_only_at(old self, from, to)
+
   gas = min(wanted, @trapped[from])
   @trapped[from] -= gas
   @trapped[to] += gas
 }
 
 pub fn Ledger.vent(edit self, cell: Cell) {
+  claim @differs_only_at(old self, cell, cell)
   claim @trapped[cell] == 0 and @escaped == old @escaped + old @trapped[cell]
 
   @escaped += @trapped[cell]

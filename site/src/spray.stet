@@ -7,13 +7,13 @@ import ./currents { Currents }
 import ./glass { Glass }
 import ./grid { Cell, Point, point, tick }
 import ./laws
-import ./ledger { Ledger, Place, max_drops }
+import ./ledger { DropPlace, Ledger, max_drops }
 import ./survey { Survey }
 
-pub data Drop { place: Place, body: Body }
+pub data Drop { place: DropPlace, body: Body }
 
 // `spare` has the ledger's places that no drop is using.
-pub type Spray { pub readonly drops: List<Drop> = [], spare: List<Place>, rng: Rng }
+pub type Spray { pub readonly drops: List<Drop> = [], spare: List<DropPlace>, rng: Rng }
 
 pub fn Spray.new() -> Spray {
   Spray { spare: List.filled_by(max_drops, k => grid.cell_count + k), rng: random.new(1) }

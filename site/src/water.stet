@@ -23,8 +23,9 @@ pub fn step(edit ledger: Ledger, edit spray: Spray, survey: Survey, currents: Cu
   for cell in survey.liquid { carry(edit ledger, survey, currents, cell) }
   for cell in survey.liquid {
     settle(edit ledger, survey, cell)
-    ledger.diffuse(cell, cell - 1)
-    ledger.diffuse(cell, cell - columns)
+    for other in [cell - 1, cell - columns] {
+      if not survey.is_solid(other) { ledger.diffuse(cell, other) }
+    }
   }
 
   // Water that reaches the table runs off it.

@@ -6,7 +6,7 @@ import ./chambers { Chambers }
 import ./currents { Currents }
 import ./froth
 import ./glass { Glass, Stroke }
-import ./grid { Cell, Point }
+import ./grid { Cell, Point, cell_count }
 import ./laws { Celsius }
 import ./ledger { Ledger }
 import ./mist { Mist }
@@ -46,6 +46,31 @@ pub data World {
 }
 
 pub fn World.step(edit self) {
+  // While the walls stand still and no cap is loose, nothing passes from a cell in a closed vessel
+  // to one outside it, or the other way. Drops are numbered after the cells, and are left out.
+  spec is_shut = old @cleared == old @glass.revision and old @glass.tightness is 0 | glass.tight
+  spec walls = old @chambers
+  claim before Ledger.flow(_, from, to, _) {
+    if is_shut and from < cell_count and to < cell_count { walls.are_together(from, to) }
+  }
+
+  claim before Ledger.diffuse(_, a, b) {
+    if is_shut { walls.are_together(a, b) }
+  }
+
+  claim before Ledger.breathe(_, cell, above, _) {
+    if is_shut { walls.are_together(cell, above) }
+  }
+
+  claim before Ledger.waft(_, from, to, _) {
+    if is_shut { walls.are_together(from, to) }
+  }
+
+  // And no gas above the water is written off as escaped while it's in one.
+  claim before Ledger.vent(_, cell) {
+    if is_shut { walls.around(cell) is none }
+  }
+
   @ticks += 1
   if @ticks % ticks_per_degree == 0 { @follow_thermostat() }
   @cap_lift = grid.mix(@cap_lift, if @glass.are_caps_on() { 0.0 } else { 1.0 }, 0.25)
