@@ -1,8 +1,19 @@
 // The page: the world fills the window, and the controls float over it.
 import widgets/tooltips { Tooltips }
+import ./air
+import ./bubbles { Bubble }
 import ./controls { ScenePicker, Sliders, Toolbar }
+import ./ledger { Ledger }
 import ./meters { DrinkMeter, GasMeter }
+import ./scenes { Scene }
 import ./stage { Stage }
+import ./world { World }
+
+// The claims on these functions would be worth little if other code could go around them.
+claim never uses Ledger.feed except [Bubble.trade]
+claim never uses Ledger.set_pressure except [air.set_pressures]
+claim never uses air.set_pressures except [World.find_pressures]
+claim never uses Ledger.pour except [World.pour, Scene.lay]
 
 view Page() {
   <main class="dark" on.keydown={controls.press_key(event)}>

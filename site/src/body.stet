@@ -7,6 +7,15 @@ pub data Body { at: Point, velocity: Point = point(0.0, 0.0) }
 
 pub fn Body.cell(self) -> Cell { grid.cell_at(@at) }
 
+// Whether it's still in the closed vessel that it was in, or still outside them all.
+pub spec fn Body.is_on_same_side(self, was: Body, glass: Glass) -> Bool {
+  every chambers: Chambers {
+    if chambers.fit(glass) and not glass.is_solid(was.cell()) {
+      chambers.are_together(was.cell(), @cell())
+    }
+  }
+}
+
 // Gets out from under a new wall, on the side of the old ones that it was on. It returns false if
 // there's no space left there.
 pub fn Body.make_way(edit self, glass: Glass, before: Chambers) -> Bool {
@@ -19,11 +28,15 @@ pub fn Body.make_way(edit self, glass: Glass, before: Chambers) -> Bool {
 // Moves on by one tick, sliding along any wall in the way. If it touched one, this returns the
 // direction that leads away from it.
 pub fn Body.advance(edit self, glass: Glass, radius: F64) -> Point? {
+  claim @is_on_same_side(old self, glass)
+
   @at = glass.clear_of_walls(@at)
 
   var touched: Point? = none
   strides = (@velocity.length() * tick * 2.0).to_int_clamped(0, 1000) + 1
   for _ in 0..strides {
+    invariant @is_on_same_side(old self, glass)
+
     is_clear = @stride(glass, @velocity * (tick / F64(strides)))
     overlap = radius - glass.gap_at(@at)
     if overlap > 0.0 or not is_clear {
@@ -37,13 +50,20 @@ pub fn Body.advance(edit self, glass: Glass, radius: F64) -> Point? {
   touched
 }
 
-// A stride is shorter than a cell and takes one axis at a time, so it can't jump a wall. It returns
-// false if a wall was in its way.
+// A stride should be shorter than a cell. It takes one axis at a time, so it can't jump a wall, and
+// returns false if one was in its way.
 pub fn Body.stride(edit self, glass: Glass, by: Point) -> Bool {
+  claim @is_on_same_side(old self, glass)
+
   goal = @at + by
-  if not glass.is_solid(grid.cell_at(point(goal.x, @at.y))) { @at.x = goal.x }
-  if not glass.is_solid(grid.cell_at(point(@at.x, goal.y))) { @at.y = goal.y }
+  @step_to(glass, point(goal.x, @at.y))
+  @step_to(glass, point(@at.x, goal.y))
   @at == goal
+}
+
+fn Body.step_to(edit self, glass: Glass, to: Point) {
+  cell = grid.cell_at(to)
+  if (cell - @cell()).abs() is 0 | 1 | grid.columns and not glass.is_solid(cell) { @at = to }
 }
 
 test "nothing gets out of a closed box, however hard it's thrown" (across: i8, down: i8, size: u8) {
@@ -57,6 +77,14 @@ test "nothing gets out of a closed box, however hard it's thrown" (across: i8, d
     _ = body.advance(glass, F64(size) / 100.0)
     expect (body.at - point(50.0, 31.0)).length() < 12.0
   }
+}
+
+test "a stride that's too long doesn't jump a wall" {
+  var glass = Glass()
+  glass.draw(point(50.5, 20.0), point(50.5, 60.0))
+  var body = Body { at: point(49.5, 30.5) }
+  expect not body.stride(glass, point(2.0, 0.0)) and body.at.x == 49.5
+  expect body.stride(glass, point(-0.9, 0.9)) and body.cell() == grid.cell_at(point(48.5, 31.5))
 }
 
 test "a body slides down a slope" {

@@ -20,6 +20,14 @@ pub data Bubble { id: BubbleId, body: Body, radius: F64 = 0.0, life: F64 }
 // Trades gas with the water around it. `pace` is the share of that water's excess, or of its
 // shortfall, that's traded in a second.
 pub fn Bubble.trade(edit self, edit ledger: Ledger, pace: F64) {
+  // It grows just when the very cell that it's in holds too much, and no other bubble changes.
+  claim (ledger.bubbles[@id] > (old ledger).bubbles[@id]) == ((old ledger).excess(@body.cell()) > 0)
+  claim every other: BubbleId {
+    other == @id or ledger.bubbles[other] == (old ledger).bubbles[other]
+  }
+
+  claim ledger.differs_only_at(old ledger, @body.cell(), @body.cell())
+
   cell = @body.cell()
   wanted =
     (F64(ledger.excess(cell).abs()) * pace * tick).to_int_clamped(least_gas, laws.cell_of_gas)

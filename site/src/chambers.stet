@@ -54,7 +54,7 @@ spec fn lists(cells: [Cell], index: [i16], number: Int) -> Bool {
 }
 
 pub fn Chambers.new(glass: Glass) -> Chambers {
-  claim every cell: Cell { result.is_wall(cell) == glass.is_solid(cell) }
+  claim result.fit(glass)
 
   var index =
     List.filled_by(cell_count, cell => if glass.is_solid(cell) { in_wall } else { unseen })
@@ -123,6 +123,10 @@ fn flood(edit index: [i16], first: Cell, number: i16) -> List<Cell> {
 
 pub fn Chambers.is_wall(self, cell: Cell) -> Bool { @index[cell] == in_wall }
 
+pub spec fn Chambers.fit(self, glass: Glass) -> Bool {
+  every cell: Cell { @is_wall(cell) == glass.is_solid(cell) }
+}
+
 fn Chambers.number_at(self, cell: Cell) -> Int? {
   if @index[cell] < 0 { none } else { Int(@index[cell]) }
 }
@@ -134,9 +138,13 @@ pub fn Chambers.are_together(self, a: Cell, b: Cell) -> Bool { @index[a] == @ind
 
 // The nearest cell that will do, of those that can be reached without crossing a wall.
 pub fn Chambers.nearest(self, start: Cell, will_do: fn(Cell) -> Bool) -> Cell? {
+  claim if result is some(cell) and not @is_wall(start) { @are_together(start, cell) }
+
   if will_do(start) { return start }
   var cells: List<Cell> = [start], seen = Set.of([start]), next = 0
   while next < cells.size {
+    invariant @is_wall(start) or every cell in cells { @are_together(start, cell) }
+
     cell = cells[next]
     next += 1
     if will_do(cell) { return cell }

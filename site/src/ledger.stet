@@ -67,7 +67,7 @@ pub fn Ledger.set_temperature(edit self, celsius: Celsius) { @celsius = celsius 
 
 // The claims about glass go by which places a method is given, so each says that it touches no
 // other.
-spec fn Ledger.differs_only_at(self, was: Ledger, a: Int, b: Int) -> Bool {
+pub spec fn Ledger.differs_only_at(self, was: Ledger, a: Int, b: Int) -> Bool {
   every place: Place {
     place == a
       or place == b

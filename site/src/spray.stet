@@ -21,6 +21,11 @@ pub fn Spray.new() -> Spray {
 
 // Pours sparkling water as a few drops, all on the same side of any wall as the spout.
 pub fn Spray.pour(edit self, edit ledger: Ledger, glass: Glass, spout: Point, water: Size) {
+  claim ledger.poured <= old ledger.poured + water
+  claim every k in old @drops.size..@drops.size {
+    @drops[k].body.is_on_same_side(Body { at: spout }, glass)
+  }
+
   drops = 3
   if water < drops { return }
   for _ in 0..drops {
@@ -97,6 +102,10 @@ fn Drop.fly(
 
 // If the drop's own cell is packed, its water spreads to the nearest one that isn't.
 fn Drop.merge(self, edit ledger: Ledger, chambers: Chambers, water: Size) {
+  claim before Ledger.flow(_, _, to, _) {
+    chambers.is_wall(@body.cell()) or chambers.are_together(@body.cell(), to)
+  }
+
   cell = chambers.nearest(@body.cell(), other => ledger.slack(other) > 0) else return
   ledger.flow(@place, cell, water)
 }

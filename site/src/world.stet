@@ -102,6 +102,16 @@ pub fn World.follow_glass(edit self) {
 
 // Pours one tick's worth of sparkling water, or as much of that as there's room for.
 pub fn World.pour(edit self, at: Point, cells_a_second: Size) {
+  // No more is poured than a closed vessel has room for.
+  claim if old @cleared == old @glass.revision
+      and (old @chambers).room_around(
+        grid.cell_at(@glass.clear_of_walls(at)),
+        old @ledger,
+        old @spray.drops,
+      ) is some(room) {
+    @ledger.poured <= old @ledger.poured + room
+  }
+
   @follow_glass()
   spout = @glass.clear_of_walls(at)
   if @is_backed_up(grid.cell_at(spout)) { return }
