@@ -39,7 +39,23 @@ fn expect_sound(world: World) {
     if world.glass.is_solid(cell) { expect ledger.water[cell] == 0 and ledger.trapped[cell] == 0 }
   }
 
+  expect_open_pressures(world)
   expect_lawful_growth(world)
+}
+
+// Outside the closed vessels, the sky is at one atmosphere, and a drink is between the lowest and
+// the highest pressure of the air that touches it.
+fn expect_open_pressures(world: World) {
+  (regions, pressure) = (world.regions, world.ledger.pressure)
+  expect regions.cells_of(regions.sky()).all(cell => pressure[cell] == 1000)
+  for drink in regions.all {
+    cells = regions.cells_of(drink)
+    if drink.kind != :drink or world.chambers.around(cells[0]) is not none { continue }
+    air = cells.flat_map(cell => grid.neighbors(cell).filter(other => world.survey.is_air(other)))
+    own = pressure[cells[0]]
+    expect cells.all(cell => pressure[cell] == own)
+    expect air.any(cell => pressure[cell] <= own) and air.any(cell => pressure[cell] >= own)
+  }
 }
 
 // Each bubble that grows has to be in the very cell that had gas to spare.
