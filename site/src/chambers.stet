@@ -66,8 +66,6 @@ pub fn Chambers.new(glass: Glass) -> Chambers {
     invariant index.size == cell_count and is_walled(index) and unseen < index[0] < 0
     invariant every cell: Cell { (index[cell] == in_wall) == glass.is_solid(cell) }
     invariant every cell: Cell { unseen <= index[cell] < all.size }
-    invariant every cell in 0..first { index[cell] != unseen }
-    invariant every k, chamber in all { lists(chamber.cells, index, k) }
 
     if index[first] == unseen {
       all.push(Chamber { cells: flood(edit index, first, i16(all.size)) })

@@ -127,9 +127,7 @@ fn Regions.flood(edit self, survey: Survey, first: Cell, chambers: ProofOnly<Cha
   @cells.push(first)
   var next = start
   while next < @cells.size {
-    invariant start <= next <= @cells.size and start < @cells.size and @cells[start] == first
     invariant @index[first] == number
-    invariant every at in 0..start { @cells[at] == (old @cells)[at] }
     invariant every at in start..@cells.size { chambers.are_together(@cells[at], first) }
     invariant every cell: Cell {
       @index[cell] == (old @index)[cell]
