@@ -45,6 +45,23 @@ spec fn is_walled(index: [i16]) -> Bool {
   }
 }
 
+// Whether the cells that have one number in `index` always have one in `other` too.
+spec fn joins_only(index: [i16], other: [i16]) -> Bool {
+  require index.size == cell_count and other.size == cell_count
+
+  every a: Cell {
+    every b: Cell {
+      if index[a] == index[b] and index[a] > in_wall { other[a] == other[b] }
+    }
+  }
+}
+
+spec fn has_walls_of(other: [i16], index: [i16]) -> Bool {
+  require index.size == cell_count and other.size == cell_count
+
+  every cell: Cell { (other[cell] == in_wall) == (index[cell] == in_wall) }
+}
+
 spec fn lists(cells: [Cell], index: [i16], number: Int) -> Bool {
   index.size == cell_count
     and every cell: Cell { cells.has(cell) == (index[cell] == number) }
@@ -56,6 +73,11 @@ spec fn lists(cells: [Cell], index: [i16], number: Int) -> Bool {
 pub fn Chambers.new(glass: Glass) -> Chambers {
   claim result.fit(glass)
 
+  // No closed space is missed, or lumped with another, since no other division could be finer.
+  claim every other: Chambers {
+    if other.fit(glass) { joins_only(result.index, other.index) }
+  }
+
   var index =
     List.filled_by(cell_count, cell => if glass.is_solid(cell) { in_wall } else { unseen })
   var all = List<Chamber>()
@@ -66,6 +88,9 @@ pub fn Chambers.new(glass: Glass) -> Chambers {
     invariant index.size == cell_count and is_walled(index) and unseen < index[0] < 0
     invariant every cell: Cell { (index[cell] == in_wall) == glass.is_solid(cell) }
     invariant every cell: Cell { unseen <= index[cell] < all.size }
+    invariant every other: Chambers {
+      if other.fit(glass) { joins_only(index, other.index) }
+    }
 
     if index[first] == unseen {
       all.push(Chamber { cells: flood(edit index, first, i16(all.size)) })
@@ -87,6 +112,12 @@ pub fn Chambers.new(glass: Glass) -> Chambers {
 fn flood(edit index: [i16], first: Cell, number: i16) -> List<Cell> {
   proved require index.size == cell_count and is_walled(index) and index[first] == unseen
   proved require number > in_wall and every cell: Cell { index[cell] != number }
+  claim every other: Chambers {
+    if has_walls_of(other.index, old index) {
+      every cell in result { other.are_together(cell, first) }
+    }
+  }
+
   claim is_walled(index) and lists(result, index, number) and index[first] == number
   claim every cell: Cell {
     index[cell] == (old index)[cell] or ((old index)[cell] == unseen and index[cell] == number)
@@ -98,6 +129,12 @@ fn flood(edit index: [i16], first: Cell, number: i16) -> List<Cell> {
     invariant 0 <= next <= cells.size and lists(cells, index, number) and index[first] == number
     invariant every cell: Cell {
       index[cell] == (old index)[cell] or ((old index)[cell] == unseen and index[cell] == number)
+    }
+
+    invariant every other: Chambers {
+      if has_walls_of(other.index, old index) {
+        every cell in cells { other.are_together(cell, first) }
+      }
     }
 
     invariant every done in 0..next {
