@@ -25,34 +25,59 @@ These are **proved**, whatever the rest of the program asks of it:
 
 - Dissolved gas, bubbles, trapped gas and escaped gas add up exactly to the charge. The charge is the
   gas that came in with the water, and only pouring more water changes it.
-- A bubble gains gas only from a cell whose water holds more than the ledger's pressure and
-  temperature allow, and takes no more than that excess. Raising the pressure or lowering the
-  temperature never lets water hold less.
+- A bubble gains gas only from the cell that it's in, and only if that cell's water holds more than
+  the ledger's pressure and temperature allow. It takes no more than that excess. Raising the
+  pressure or lowering the temperature never lets water hold less.
 - Gas diffuses only from stronger water to weaker, and none comes back once it has escaped.
 - All the water that was poured is still in the world, or is counted as spilled.
+- No cell or drop ever holds more than two cells of water.
 - The four figures that are worked out for the meter add up to its total, and each is within a
   milliliter of the ledger's.
 
-Two limits are **proved** of the formula for the pressure in a closed bottle:
+These are **proved** of closed vessels:
+
+- Every space that the walls and caps shut off is found, and is kept apart from the others. Finding
+  them again whenever the glass changes is only tested.
+- No water or gas passes from a cell in one to a cell outside it, or the other way, and the gas above
+  its water is never counted as escaped. That's for any step in which the glass hasn't just changed
+  and the caps are tight or off. Gas and water that enter or leave a bubble or a drop, and water that
+  runs off the table, are left to the tests.
+- A drop, a bubble or a raisin that's moving freely stays on its side of the glass, at any speed. Where
+  one starts, and a bubble that a raisin carries, are only tested.
+- Its water, room and gas are added up rightly from its cells, and from the bubbles and drops that are
+  in it, and each of its cells gets the pressure that the formula gives for those. Its plain air is
+  only proved to be no more than its room could hold. That no bubble or drop is missing from the lists
+  is only tested.
+- No more is poured into one than it has room for, unless the glass has only just changed, which is
+  tested.
+
+Two limits are **proved** of that formula, for amounts that don't overflow:
 
 - It never falls while the bottle's water, room, total gas and temperature stay the same, and gas is
   only leaving the water.
 - At 20 °C it never rises past 5 bar, so long as the bottle has no more gas than its water had when
   fresh, plus what its room holds at 5 bar.
 
-These are **only tested**:
+The rest is **only tested**. vessels.tests has a plain model of the closed vessels, and the bottles
+that are left alone and the rough play are held to it at every step:
 
-- That a closed bottle's contents are added up rightly for that formula, and that the bubbles, the
-  meter and the dial all get its answer.
+- A sealed vessel's water, room and total gas stay exactly the same, bubbles and drops included, and
+  what new glass pushes aside stays in its vessel.
+- Its pressure is within 2 millibars of the model's. The model takes the plain air as it finds it. How
+  much a cap seals in is tested on a quiet jar, and is rougher if the drink is foaming or falling.
+
+Other tests check:
+
+- That the bubbles, the meter and the dial all have that pressure.
 - That in a tight bottle that's left alone, however full, the pressure rises, stays within 0.3 bar of
   its highest and under 5 bar, and stills the drink.
-- That a bubble is fed from the cell that it's in, and that the ledger's bubbles and drops are the
-  ones that move about.
-- That the ledger is given the right pressures, and the values in Henry's law and the gas law.
-- That glass and a tight cap let nothing through, and all the motion of water, bubbles and raisins.
+- That the ledger's bubbles and drops are the ones that move about.
+- The pressures in open vessels, and the values in Henry's law and the gas law.
+- What a loose cap lets through, and all the motion of water, bubbles and raisins.
 - That the picture and the text show the world. The page's tests read pixels from a software GPU, and
   it hasn't been tried on a real one.
-- That nothing panics.
+- That nothing panics. Indexes and sums that aren't proved safe are checked as the page runs, and a
+  proof says nothing of a step that panics.
 
 ## Where it simplifies
 
@@ -65,7 +90,11 @@ These are **only tested**:
   with the space above it. In the open, or under a loose cap, only the surface does.
 - A mint, or water that's still falling, starts bubbles under a cap too, until the pressure is up.
 - Plain air adds to a pocket's pressure, but isn't part of the charge.
-- Water that reaches the table runs off it, and its gas counts as escaped.
+- Water that reaches the table runs off it, even under a dome, and its gas counts as escaped.
+- Pouring inside a closed vessel stops when it's full. Under water, the stream waits while the drink
+  holds 30 cells more than its size, as it may behind a narrow neck.
+- Glass that's drawn in a full, closed vessel packs its water, up to twice as tight. Any more is
+  spilled, and if no space is left at all, its gas escapes too.
 - There's one temperature, and all the caps turn together. "The drink" on the meter is the one under
   the most pressure, or else the largest.
 - There are at most 4,000 bubbles, 3,000 drops, and 24 raisins and mints.
