@@ -131,12 +131,6 @@ fn flood(edit index: [i16], first: Cell, number: i16) -> List<Cell> {
       index[cell] == (old index)[cell] or ((old index)[cell] == unseen and index[cell] == number)
     }
 
-    invariant every other: Chambers {
-      if has_walls_of(other.index, old index) {
-        every cell in cells { other.are_together(cell, first) }
-      }
-    }
-
     invariant every done in 0..next {
       every other: Cell {
         if grid.are_adjacent(cells[done], other) { index[other] != unseen }
