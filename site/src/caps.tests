@@ -1,5 +1,7 @@
 import ./grid { point }
 import ./helpers { capped_jar, full_jar, pressure_in_jar, run }
+import ./scenes { Scene }
+import ./tools { Gesture }
 
 test "a cap spans the opening that's under the pointer, and needs a wall on each side" {
   glass = full_jar().glass
@@ -43,4 +45,16 @@ test "the dial shows the jar's pressure, wherever a wall meets the cap from belo
   world.glass.draw(point(x, 47.0), point(x, 48.0))
   run(edit world, 1)
   expect world.pressure_under(world.glass.caps[0]) == pressure_in_jar(world) > 1000
+}
+
+test "a bottle that's capped by a click beside its own cap's place can still be loosened" {
+  var world = Scene.still_life.lay()
+  inside = grid.cell_at(point(69.0, 80.0))
+  run(edit world, 1)
+  _ = Gesture(edit world, :cap, point(69.0, each(16.0, 19.5)))
+  run(edit world, 4)
+  expect world.ledger.pressure[inside] > 2000
+  world.glass.tighten(5)
+  run(edit world, 4)
+  expect world.ledger.pressure[inside] < 1600
 }
