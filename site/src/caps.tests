@@ -58,3 +58,25 @@ test "a bottle that's capped by a click beside its own cap's place can still be 
   run(edit world, 4)
   expect world.ledger.pressure[inside] < 1600
 }
+
+// A click of the Cap tool, at a height near the jar's mouth.
+type Height = Int where 40 <= it <= 52
+data Click { height: Height, are_caps_off: Bool }
+type Clicks = List<Click> where it.size <= 5
+
+test "however a jar was capped, loosening lets its pressure out" (clicks: Clicks) {
+  set_time_limit(4m)
+  var world = capped_jar()
+  for click in clicks {
+    world.glass.tighten(if click.are_caps_off { 0 } else { tight })
+    run(edit world, 1)
+    _ = Gesture(edit world, :cap, point(70.0, F64(click.height)))
+  }
+
+  world.glass.tighten(tight)
+  run(edit world, 4)
+  before = pressure_in_jar(world)
+  world.glass.tighten(5)
+  run(edit world, 4)
+  expect pressure_in_jar(world) < before
+}
