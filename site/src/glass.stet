@@ -104,10 +104,18 @@ pub fn Glass.erase(edit self, at: Point, radius: F64) {
   @measure_gaps()
 }
 
+// It takes the place of any cap that it would lie against, since neither could let gas past the
+// other.
 pub fn Glass.add_cap(edit self, cap: Stroke) {
-  if not @caps.has(cap) { @caps.push(cap) }
+  @caps.retain(other => not are_stacked(cap, other))
+  @caps.push(cap)
   @tightness = tight
   @measure_gaps()
+}
+
+// A cap runs along the middle of a row, from left to right.
+fn are_stacked(a: Stroke, b: Stroke) -> Bool {
+  (a.from.y - b.from.y).abs() <= 1.0 and a.from.x < b.to.x and b.from.x < a.to.x
 }
 
 pub fn Glass.are_caps_on(self) -> Bool { @tightness > 0 }
