@@ -80,3 +80,11 @@ test "however a jar was capped, loosening lets its pressure out" (clicks: Clicks
   run(edit world, 4)
   expect pressure_in_jar(world) < before
 }
+
+test "a cap that's barely on lets out the air that it sealed in, as well as the fizz" {
+  var world = capped_jar()
+  run(edit world, 4)
+  world.glass.tighten(5)
+  run(edit world, 10)
+  expect pressure_in_jar(world) < 1100
+}
