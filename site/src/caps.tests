@@ -88,3 +88,23 @@ test "a cap that's barely on lets out the air that it sealed in, as well as the 
   run(edit world, 10)
   expect pressure_in_jar(world) < 1100
 }
+
+type Loose = Int where 5 <= it <= 50
+
+// With no water there's no fizz to keep the pressure up, so the end is known exactly.
+test "no loose cap holds pressure for good" (
+  sealed_at: laws.Celsius,
+  warmed_to: laws.Celsius,
+  tightness: Loose,
+) {
+  set_time_limit(4m)
+  var world = helpers.empty_jar()
+  world.thermostat = sealed_at
+  run(edit world, 2)
+  _ = Gesture(edit world, :cap, point(70.0, 66.5))
+  world.glass.tighten(tightness)
+  world.thermostat = warmed_to
+  run(edit world, 8)
+  expect world.chambers.all.size == 1
+  expect world.ledger.pressure[grid.cell_at(point(70.0, 68.0))] <= 1001
+}
