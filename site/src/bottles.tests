@@ -67,7 +67,7 @@ fn closed_bottle(world: World) -> Vessel {
 
 // The gas in other glasses and in puddles, which is all that may escape while the bottle is tight.
 fn gas_outside_bottle(world: World) -> Int {
-  world.ledger.charge() - world.ledger.escaped - closed_bottle(world).stock(world, world.ledger).gas
+  world.ledger.charge() - world.ledger.escaped - closed_bottle(world).stock(world).gas
 }
 
 // Leaves a bottle alone from the moment that it's capped, and returns the most bubbles that it had.
@@ -151,7 +151,7 @@ test "chilling a full bottle that has been stilled lowers its pressure, and star
   expect pressure_in_bottle(world) < 2500 and free_bubbles(world) == 0
 }
 
-fn water_in_bottle(world: World) -> Int { closed_bottle(world).stock(world, world.ledger).water }
+fn water_in_bottle(world: World) -> Int { closed_bottle(world).stock(world).water }
 
 test "pouring inside a capped bottle fills it, and then stops" {
   set_time_limit(4m)

@@ -3,6 +3,7 @@ import ./glass { Glass, Stroke, tight }
 import ./grid { Cell, Point, columns }
 import ./laws
 import ./ledger { Ledger }
+import ./regions { Regions }
 
 const widest_cap = 34
 
@@ -42,22 +43,28 @@ pub fn cells_under(glass: Glass, cap: Stroke) -> List<Cell> {
 }
 
 // A loose cap lets through some of whatever is under it.
-pub fn leak(edit ledger: Ledger, glass: Glass) {
+pub fn leak(edit ledger: Ledger, edit regions: Regions, glass: Glass) {
   claim if glass.tightness == 0 or glass.tightness == tight { identical(ledger, old ledger) }
 
   if not glass.are_caps_on() or glass.tightness == tight { return }
   for cap in glass.caps {
     for under in cells_under(glass, cap) {
       over = under - 2 * columns
-      if not glass.is_solid(over) { seep(edit ledger, under, over, tight - glass.tightness) }
+      if not glass.is_solid(over) {
+        seep(edit ledger, edit regions, under, over, tight - glass.tightness)
+      }
     }
   }
 }
 
 // The leak goes by the square of the slack, so that the first part of a turn gives only a hiss.
-fn seep(edit ledger: Ledger, under: Cell, over: Cell, slack: Int) {
+fn seep(edit ledger: Ledger, edit regions: Regions, under: Cell, over: Cell, slack: Int) {
   push = max(ledger.pressure[under] - ledger.pressure[over], 0)
   millionths_of_a_cell = push * slack * slack / 40
-  ledger.waft(under, over, millionths_of_a_cell * laws.cell_of_gas / 1_000_000)
+  gas = millionths_of_a_cell * laws.cell_of_gas / 1_000_000
+
+  // Plain air makes up the rest, where there isn't that much of the drink's own gas.
+  regions.waft_plain_air(under, over, max(gas - ledger.trapped[under], 0))
+  ledger.waft(under, over, gas)
   ledger.flow(under, over, millionths_of_a_cell * laws.cell_of_water / 1_000_000)
 }

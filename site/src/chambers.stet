@@ -247,6 +247,7 @@ pub fn Chambers.room_around(self, cell: Cell, ledger: Ledger, drops: [Drop]) -> 
 // The ledger must still have the last step's pressures.
 pub fn Chambers.find_pressures(
   edit self,
+  glass: Glass,
   ledger: Ledger,
   plain_air: [F64],
   bubbles: [Bubble],
@@ -256,7 +257,10 @@ pub fn Chambers.find_pressures(
   claim @are_right(ledger, bubbles, drops)
 
   loose = @sort_loose(ledger, bubbles, drops)
-  for k, edit chamber in @all { chamber.find_pressure(ledger, plain_air, loose[k]) }
+  for k, edit chamber in @all {
+    if not chamber.is_tight(glass) { chamber.sealed_air = none }
+    chamber.find_pressure(ledger, plain_air, loose[k])
+  }
 }
 
 fn Chamber.find_pressure(edit self, ledger: Ledger, plain_air: [F64], loose: Loose) {
@@ -269,7 +273,7 @@ fn Chamber.find_pressure(edit self, ledger: Ledger, plain_air: [F64], loose: Loo
   )
   claim @pressure == @held.pressure(@last_pressure(ledger), ledger.celsius)
 
-  // The plain air is only counted once, since a sum of floats wavers as they move about.
+  // A tight chamber's plain air is only counted once, since a sum of floats wavers as they move.
   air = @sealed_air else @cells.sum(cell => plain_air[cell]).round().to_int_clamped(0)
   @sealed_air = air
   @held = @contents(ledger, air, loose)

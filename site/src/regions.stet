@@ -56,6 +56,12 @@ pub fn Regions.let_air_in(edit self, survey: Survey, celsius: laws.Celsius) {
   }
 }
 
+pub fn Regions.waft_plain_air(edit self, from: Cell, to: Cell, wanted: Size) {
+  air = min(F64(wanted), @plain_air[from])
+  @plain_air[from] -= air
+  @plain_air[to] += air
+}
+
 pub fn Regions.update(edit self, survey: Survey, ledger: Ledger, chambers: Chambers) {
   proved require survey.agrees_with(chambers)
   claim @keep_within(chambers)

@@ -36,7 +36,8 @@ pub fn closed_vessels(glass: Glass) -> List<Vessel> {
 // What a vessel holds, in the ledger's units. Its `gas` is dissolved or free, and has no plain air.
 pub data Stock { water: Int, gas: Int, free_gas: Int, plain_air: F64 }
 
-pub fn Vessel.stock(self, world: World, ledger: Ledger) -> Stock {
+pub fn Vessel.stock(self, world: World) -> Stock {
+  ledger = world.ledger
   var water = 0, dissolved = 0, free_gas = 0, plain_air = 0.0
   for cell in @cells {
     water += ledger.water[cell]
@@ -96,11 +97,11 @@ pub fn Inspector.step(edit self, edit world: World) {
   world.step()
   for k, vessel in @vessels {
     vessel.expect_right_pressure(world, stocks[k], pressures[k])
-    if not vessel.is_on_table { expect_same(vessel.stock(world, world.ledger), stocks[k]) }
+    if not vessel.is_on_table { expect vessel.stock(world).is_same_as(stocks[k]) }
 
     // These are the terms on which it's proved that the pressure doesn't fall.
     last = @last.get(k) else continue
-    if last.water != stocks[k].water or last.gas != stocks[k].gas { continue }
+    if not last.is_same_as(stocks[k]) { continue }
     (was, now) = (held[k], vessel.held(world))
     expect now.water == was.water and now.room == was.room
     expect now.dissolved + now.free == was.dissolved + was.free
@@ -114,13 +115,11 @@ pub fn Inspector.step(edit self, edit world: World) {
 
 // A loose cap leaks before the pressure is found.
 fn Inspector.take_stock(self, world: World) -> List<Stock> {
-  if world.glass.tightness is 0 | glass.tight {
-    return @vessels.map(vessel => vessel.stock(world, world.ledger))
-  }
+  if world.glass.tightness is 0 | glass.tight { return @vessels.map(vessel => vessel.stock(world)) }
 
-  var leaked = copy world.ledger
-  caps.leak(edit leaked, world.glass)
-  @vessels.map(vessel => vessel.stock(world, leaked))
+  var leaked = copy world
+  caps.leak(edit leaked.ledger, edit leaked.regions, world.glass)
+  @vessels.map(vessel => vessel.stock(leaked))
 }
 
 fn Vessel.mean_pressure(self, ledger: Ledger) -> F64 {
@@ -143,19 +142,18 @@ fn Vessel.expect_right_pressure(self, world: World, stock: Stock, before: F64) {
   expect @cells.all(cell => world.ledger.pressure[cell] == pressure)
 }
 
-fn expect_same(now: Stock, was: Stock) {
-  expect now.water == was.water and now.gas == was.gas
-  expect (now.plain_air - was.plain_air).abs() < 0.01
+fn Stock.is_same_as(self, was: Stock) -> Bool {
+  @water == was.water and @gas == was.gas and (@plain_air - was.plain_air).abs() < 0.01
 }
 
 // What new glass pushes aside has to stay in its vessel, so long as that has space for its water.
 fn Inspector.follow_glass(edit self, edit world: World) {
-  stocks = @vessels.map(vessel => vessel.stock(world, world.ledger))
+  stocks = @vessels.map(vessel => vessel.stock(world))
   world.follow_glass()
   for k, vessel in @vessels {
     space = vessel.cells.count(cell => not world.glass.is_solid(cell)) * 20_000
     if vessel.is_broken(world.glass) or space <= stocks[k].water { continue }
-    now = vessel.stock(world, world.ledger)
+    now = vessel.stock(world)
     expect now.water == stocks[k].water and now.gas == stocks[k].gas
   }
 

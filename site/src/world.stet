@@ -139,11 +139,11 @@ fn World.find_pressures(edit self) {
     if @chambers.around(cell) is some(chamber) { @ledger.pressure[cell] == chamber.pressure }
   }
 
-  caps.leak(edit @ledger, @glass)
+  caps.leak(edit @ledger, edit @regions, @glass)
   air.surface(edit @ledger, @survey, @chambers)
   if not @chambers.all.is_empty() {
     bubbles = @bubbles.free + @held_bubbles()
-    @chambers.find_pressures(@ledger, @regions.plain_air, bubbles, @spray.drops)
+    @chambers.find_pressures(@glass, @ledger, @regions.plain_air, bubbles, @spray.drops)
   }
 
   @regions.update(@survey, @ledger, @chambers)
