@@ -108,3 +108,11 @@ test "no loose cap holds pressure for good" (
   expect world.chambers.all.size == 1
   expect world.ledger.pressure[grid.cell_at(point(70.0, 68.0))] <= 1001
 }
+
+test "loosening a cap lets nothing through glass that's been drawn over it" {
+  var world = capped_jar()
+  world.glass.draw(point(64.0, 46.5), point(76.0, 46.5))
+  world.glass.tighten(5)
+  run(edit world, 2)
+  expect world.ledger.escaped == 0
+}
