@@ -43,7 +43,9 @@ pub fn Vessel.stock(self, world: World) -> Stock {
     water += ledger.water[cell]
     dissolved += ledger.dissolved[cell]
     free_gas += ledger.trapped[cell]
-    plain_air += world.regions.plain_air[cell]
+
+    // The plain air that a new cap covers isn't cleared away until the next step.
+    if not world.glass.is_solid(cell) { plain_air += world.regions.plain_air[cell] }
   }
 
   for drop in world.spray.drops {
@@ -78,8 +80,13 @@ fn Vessel.right_pressure(self, stock: Stock, before: F64, celsius: F64) -> F64 {
 }
 
 // Steps a world, and checks each of its closed vessels every time. `last` has what each of them
-// held as the last step began.
-pub type Inspector { vessels: List<Vessel> = [], revision: Int = -1, last: List<Stock> = [] }
+// held as the last step began. `all_glass` has the vessels that would be closed with the caps off.
+pub type Inspector {
+  vessels: List<Vessel> = [],
+  all_glass: List<Vessel> = [],
+  revision: Int = -1,
+  last: List<Stock> = [],
+}
 
 pub fn Inspector.new() -> Inspector { Inspector {} }
 
@@ -93,8 +100,15 @@ pub fn Inspector.step(edit self, edit world: World) {
   pressures = @vessels.map(vessel => vessel.mean_pressure(world.ledger))
   held = @vessels.map(vessel => vessel.held(world))
   celsius = world.ledger.celsius
+  behind_glass = @all_glass.map(vessel => vessel.stock(world))
 
   world.step()
+
+  // However the caps are turned, nothing passes through glass.
+  for k, vessel in @all_glass {
+    if not vessel.is_on_table { expect vessel.stock(world).is_same_as(behind_glass[k]) }
+  }
+
   for k, vessel in @vessels {
     vessel.expect_right_pressure(world, stocks[k], pressures[k])
     if not vessel.is_on_table { expect vessel.stock(world).is_same_as(stocks[k]) }
@@ -159,6 +173,10 @@ fn Inspector.follow_glass(edit self, edit world: World) {
 
   (@vessels, @revision, @last) = (closed_vessels(world.glass), world.glass.revision, [])
   expect world.chambers.all.size == @vessels.size
+
+  var uncapped = copy world.glass
+  uncapped.tighten(0)
+  @all_glass = closed_vessels(uncapped)
 }
 
 fn Vessel.is_broken(self, glass: Glass) -> Bool {
@@ -227,6 +245,17 @@ test "what's in a space that's filled with glass doesn't pass into the one besid
   world.glass.draw(point(64.0, 68.0), point(76.0, 68.0))
   inspector.run(edit world, 2)
   expect inspector.vessels.size == 1 and world.ledger.spilled > 190_000
+}
+
+// Heights are in quarters of a cell from the cap's middle.
+type Offset = Int where -8 <= it <= 8
+
+test "a lid of glass holds, wherever it lies across a loose cap" (left: Offset, right: Offset) {
+  var world = helpers.capped_jar(), inspector = Inspector()
+  world.glass.draw(point(64.0, 46.5 + F64(left) / 4.0), point(76.0, 46.5 + F64(right) / 4.0))
+  world.glass.tighten(5)
+  inspector.run(edit world, 30)
+  expect not inspector.all_glass.is_empty()
 }
 
 test "a cap seals in the air that fills the jar's room at that temperature" {
