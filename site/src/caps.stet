@@ -42,18 +42,31 @@ pub fn cells_under(glass: Glass, cap: Stroke) -> List<Cell> {
   cells
 }
 
+// The cells where the caps leak when they're loose.
+pub fn seams(glass: Glass) -> List<Cell> {
+  var cells = List<Cell>()
+  for cap in glass.caps {
+    for cell in grid.cell_at(cap.from) + 1..grid.cell_at(cap.to) {
+      if is_seam(glass, cell) { cells.push(cell) }
+    }
+  }
+
+  cells
+}
+
+fn is_seam(glass: Glass, cell: Cell) -> Bool {
+  not glass.is_glass(cell)
+    and not glass.is_solid(cell - columns)
+    and not glass.is_solid(cell + columns)
+}
+
 // A loose cap lets through some of whatever is under it.
 pub fn leak(edit ledger: Ledger, edit regions: Regions, glass: Glass) {
   claim if glass.tightness == 0 or glass.tightness == tight { identical(ledger, old ledger) }
 
   if not glass.are_caps_on() or glass.tightness == tight { return }
-  for cap in glass.caps {
-    for under in cells_under(glass, cap) {
-      over = under - 2 * columns
-      if not glass.is_solid(over) {
-        seep(edit ledger, edit regions, under, over, tight - glass.tightness)
-      }
-    }
+  for seam in seams(glass) {
+    seep(edit ledger, edit regions, seam + columns, seam - columns, tight - glass.tightness)
   }
 }
 

@@ -99,7 +99,7 @@ pub fn Chambers.new(glass: Glass) -> Chambers {
 
   var chambers = Chambers { all, index }
   if glass.are_caps_on() {
-    for cell in glass.caps.flat_map(cap => caps.cells_under(glass, cap)) {
+    for cell in caps.seams(glass).flat_map(seam => [seam - grid.columns, seam + grid.columns]) {
       if chambers.number_at(cell) is some(k) { chambers.all[k].has_cap = true }
     }
   }

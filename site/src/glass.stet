@@ -27,22 +27,26 @@ pub const tight = 100
 pub type Tightness = Int where 0 <= it <= tight
 
 // `gaps` has the distance from each cell's center to the nearest surface, which is negative inside
-// a wall. `revision` changes whenever the walls do.
+// a wall. `bare_gaps` is the same with the caps off. `revision` changes whenever the walls do.
 pub type Glass {
   pub readonly strokes: List<Stroke> = [],
   pub readonly caps: List<Stroke> = [],
   pub readonly tightness: Tightness = 0,
   gaps: List<F64>,
+  bare_gaps: List<F64>,
   pub readonly revision: Int = 0,
 }
 
-pub fn Glass.new() -> Glass { Glass { gaps: gaps_to_table() } }
+pub fn Glass.new() -> Glass { Glass { gaps: gaps_to_table(), bare_gaps: gaps_to_table() } }
 
 fn gaps_to_table() -> List<F64> {
   List.filled_by(cell_count, cell => min(grid.table_top - grid.center_of(cell).y, reach))
 }
 
 pub fn Glass.is_solid(self, cell: Cell) -> Bool { @gaps[cell] < 0.0 }
+
+// Whether a cell would be solid even with the caps off.
+pub fn Glass.is_glass(self, cell: Cell) -> Bool { @bare_gaps[cell] < 0.0 }
 
 pub fn Glass.gap_at(self, at: Point) -> F64 { grid.sample(@gaps, at.x, at.y) }
 
@@ -81,6 +85,7 @@ pub fn Glass.draw(edit self, from: Point, to: Point) {
     if is_in_bounds(stroke.from) and is_in_bounds(stroke.to) {
       @strokes.push(stroke)
       stamp(edit @gaps, stroke)
+      stamp(edit @bare_gaps, stroke)
     }
   }
 
@@ -127,8 +132,9 @@ pub fn Glass.tighten(edit self, tightness: Tightness) {
 }
 
 fn Glass.measure_gaps(edit self) {
-  @gaps = gaps_to_table()
-  for stroke in @strokes { stamp(edit @gaps, stroke) }
+  @bare_gaps = gaps_to_table()
+  for stroke in @strokes { stamp(edit @bare_gaps, stroke) }
+  @gaps = @bare_gaps
   if @are_caps_on() {
     for cap in @caps { stamp(edit @gaps, cap) }
   }
