@@ -2,6 +2,8 @@ import ./grid { point }
 import ./helpers { capped_jar, full_jar, pressure_in_jar, run }
 import ./scenes { Scene }
 import ./tools { Gesture }
+import ./water
+import ./world { World }
 
 test "a cap spans the opening that's under the pointer, and needs a wall on each side" {
   glass = full_jar().glass
@@ -115,4 +117,23 @@ test "loosening a cap lets nothing through glass that's been drawn over it" {
   world.glass.tighten(5)
   run(edit world, 2)
   expect world.ledger.escaped == 0
+}
+
+// Its floor is the cap, at y = 68.5.
+fn upturned_jar() -> World {
+  var world = World {}
+  corners = [point(64.0, 70.0), point(64.0, 44.0), point(76.0, 44.0), point(76.0, 70.0)]
+  for k in 1..4 { world.glass.draw(corners[k - 1], corners[k]) }
+  _ = Gesture(edit world, :cap, point(70.0, 68.5))
+  world
+}
+
+test "a jar that stands on its cap shows its pressure on the dial, and drips when it's loosened" {
+  var world = upturned_jar()
+  water.fill_up_to(edit world.ledger, world.glass, point(70.0, 50.0))
+  run(edit world, 4)
+  expect world.pressure_under(world.glass.caps[0]) == pressure_in_jar(world) > 2000
+  world.glass.tighten(5)
+  run(edit world, 4)
+  expect world.ledger.spilled > 0 and pressure_in_jar(world) < 1100
 }
