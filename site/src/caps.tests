@@ -98,17 +98,28 @@ test "no loose cap holds pressure for good" (
   sealed_at: laws.Celsius,
   warmed_to: laws.Celsius,
   tightness: Loose,
+  is_upturned: Bool,
 ) {
   set_time_limit(4m)
-  var world = helpers.empty_jar()
-  world.thermostat = sealed_at
-  run(edit world, 2)
-  _ = Gesture(edit world, :cap, point(70.0, 66.5))
-  world.glass.tighten(tightness)
+  var world = World {}
+  toward_mouth = point(0.0, if is_upturned { 1.0 } else { -1.0 })
+  (left, right) = (point(64.0, 60.0), point(76.0, 60.0))
+  world.glass.draw(left, right)
+  for corner in [left, right] { world.glass.draw(corner, corner + toward_mouth * 5.0) }
+  _ = Gesture(edit world, :cap, point(70.0, 60.0) + toward_mouth * 3.5)
+  for celsius in [sealed_at, warmed_to] {
+    world.ledger.set_temperature(celsius)
+    world.step()
+  }
+
+  inside = grid.cell_at(point(70.0, 60.0) + toward_mouth * 1.5)
+  expect (world.ledger.pressure[inside] > 1000) == (warmed_to > sealed_at)
+  expect world.pressure_under(world.glass.caps[0]) == world.ledger.pressure[inside]
+
   world.thermostat = warmed_to
-  run(edit world, 8)
-  expect world.chambers.all.size == 1
-  expect world.ledger.pressure[grid.cell_at(point(70.0, 68.0))] <= 1001
+  world.glass.tighten(tightness)
+  run(edit world, 4)
+  expect world.chambers.all.size == 1 and world.ledger.pressure[inside] <= 1001
 }
 
 test "loosening a cap lets nothing through glass that's been drawn over it" {
@@ -119,17 +130,11 @@ test "loosening a cap lets nothing through glass that's been drawn over it" {
   expect world.ledger.escaped == 0
 }
 
-// Its floor is the cap, at y = 68.5.
-fn upturned_jar() -> World {
+test "a jar that stands on its cap shows its pressure on the dial, and drips when it's loosened" {
   var world = World {}
   corners = [point(64.0, 70.0), point(64.0, 44.0), point(76.0, 44.0), point(76.0, 70.0)]
   for k in 1..4 { world.glass.draw(corners[k - 1], corners[k]) }
   _ = Gesture(edit world, :cap, point(70.0, 68.5))
-  world
-}
-
-test "a jar that stands on its cap shows its pressure on the dial, and drips when it's loosened" {
-  var world = upturned_jar()
   water.fill_up_to(edit world.ledger, world.glass, point(70.0, 50.0))
   run(edit world, 4)
   expect world.pressure_under(world.glass.caps[0]) == pressure_in_jar(world) > 2000
