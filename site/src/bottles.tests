@@ -82,7 +82,7 @@ fn watch_pressure(edit world: World, seconds: Int) -> Int {
     expect world.ledger.escaped <= most_escaped
 
     // The dial, the meter and the bubbles all have that same pressure.
-    expect world.pressure_under(world.glass.caps[0]) == pressure
+    expect world.pressure_on(world.glass.caps[0]) == pressure
     match Gauge.of(world.ledger, world.regions) {
       some(gauge) => expect gauge.bars == F64(pressure) / 1000.0
       none => expect world.regions.all.all(region => region.kind != :drink or region.size() < 20)

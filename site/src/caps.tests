@@ -46,7 +46,7 @@ test "the dial shows the jar's pressure, wherever a wall meets the cap from belo
   x = F64(each(65..=75))
   world.glass.draw(point(x, 47.0), point(x, 48.0))
   run(edit world, 1)
-  expect world.pressure_under(world.glass.caps[0]) == pressure_in_jar(world) > 1000
+  expect world.pressure_on(world.glass.caps[0]) == pressure_in_jar(world) > 1000
 }
 
 test "a bottle that's capped by a click beside its own cap's place can still be loosened" {
@@ -114,7 +114,7 @@ test "no loose cap holds pressure for good" (
 
   inside = grid.cell_at(point(70.0, 60.0) + toward_mouth * 1.5)
   expect (world.ledger.pressure[inside] > 1000) == (warmed_to > sealed_at)
-  expect world.pressure_under(world.glass.caps[0]) == world.ledger.pressure[inside]
+  expect world.pressure_on(world.glass.caps[0]) == world.ledger.pressure[inside]
 
   world.thermostat = warmed_to
   world.glass.tighten(tightness)
@@ -137,7 +137,7 @@ test "a jar that stands on its cap shows its pressure on the dial, and drips whe
   _ = Gesture(edit world, :cap, point(70.0, 68.5))
   water.fill_up_to(edit world.ledger, world.glass, point(70.0, 50.0))
   run(edit world, 4)
-  expect world.pressure_under(world.glass.caps[0]) == pressure_in_jar(world) > 2000
+  expect world.pressure_on(world.glass.caps[0]) == pressure_in_jar(world) > 2000
   world.glass.tighten(5)
   run(edit world, 4)
   expect world.ledger.spilled > 0 and pressure_in_jar(world) < 1100

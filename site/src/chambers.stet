@@ -99,7 +99,7 @@ pub fn Chambers.new(glass: Glass) -> Chambers {
 
   var chambers = Chambers { all, index }
   if glass.are_caps_on() {
-    for cell in caps.seams(glass).flat_map(seam => [seam - grid.columns, seam + grid.columns]) {
+    for cell in caps.seams(glass).flat_map(caps.sides_of) {
       if chambers.number_at(cell) is some(k) { chambers.all[k].has_cap = true }
     }
   }

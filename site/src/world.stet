@@ -186,9 +186,10 @@ pub fn World.place_of_cap(self, cap: Stroke) -> Point {
 }
 
 // What the dial on a cap reads.
-pub fn World.pressure_under(self, cap: Stroke) -> laws.Pressure {
+pub fn World.pressure_on(self, cap: Stroke) -> laws.Pressure {
   if not @glass.are_caps_on() { return laws.open_air }
-  caps.cells_under(@glass, cap).map(cell => @ledger.pressure[cell]).max() else laws.open_air
+  caps.cells_inside(@glass, @chambers, cap).map(cell => @ledger.pressure[cell]).max()
+    else laws.open_air
 }
 
 // The bubbles that are still in their pits.

@@ -18,7 +18,7 @@ fn Cap.new(world: World, span: Stroke) -> Cap {
     half_width: F32(span.to.x - span.from.x) / 2 + 2,
     tilt: F32(world.cap_lift) * 0.4,
     twist,
-    bars: F32(world.pressure_under(span)) / 1000,
+    bars: F32(world.pressure_on(span)) / 1000,
   }
 }
 
