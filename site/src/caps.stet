@@ -66,6 +66,15 @@ fn is_seam(glass: Glass, cell: Cell) -> Bool {
   not glass.is_glass(cell) and sides_of(cell).all(side => not glass.is_solid(side))
 }
 
+// Whether the caps are loose, and two cells have just one between them, which isn't glass.
+pub spec fn may_leak(glass: Glass, a: Int, b: Int) -> Bool {
+  between = (a + b) / 2
+  0 < glass.tightness < tight
+    and (a - b).abs() == 2 * columns
+    and 0 <= between < grid.cell_count
+    and not glass.is_glass(between)
+}
+
 // A loose cap lets through some of whatever is on the side that presses harder.
 pub fn leak(edit ledger: Ledger, edit regions: Regions, glass: Glass) {
   claim if glass.tightness == 0 or glass.tightness == tight { identical(ledger, old ledger) }

@@ -46,29 +46,34 @@ pub data World {
 }
 
 pub fn World.step(edit self) {
-  // While the walls stand still and no cap is loose, nothing passes from a cell in a closed vessel
-  // to one outside it, or the other way. Drops are numbered after the cells, and are left out.
-  spec is_shut = old @cleared == old @glass.revision and old @glass.tightness is 0 | glass.tight
+  // While the walls stand still, nothing passes from a cell in a closed vessel to one outside it,
+  // or the other way, except through a loose cap. Drops are numbered after the cells, and are left
+  // out.
+  spec is_still = old @cleared == old @glass.revision
   spec walls = old @chambers
   claim before Ledger.flow(_, from, to, _) {
-    if is_shut and from < cell_count and to < cell_count { walls.are_together(from, to) }
+    if is_still and from < cell_count and to < cell_count {
+      walls.are_together(from, to) or caps.may_leak(old @glass, from, to)
+    }
   }
 
   claim before Ledger.diffuse(_, a, b) {
-    if is_shut { walls.are_together(a, b) }
+    if is_still { walls.are_together(a, b) }
   }
 
   claim before Ledger.breathe(_, cell, above, _) {
-    if is_shut { walls.are_together(cell, above) }
+    if is_still { walls.are_together(cell, above) }
   }
 
   claim before Ledger.waft(_, from, to, _) {
-    if is_shut { walls.are_together(from, to) }
+    if is_still {
+      walls.are_together(from, to) or caps.may_leak(old @glass, from, to)
+    }
   }
 
   // And no gas above the water is written off as escaped while it's in one.
   claim before Ledger.vent(_, cell) {
-    if is_shut { walls.around(cell) is none }
+    if is_still { walls.around(cell) is none }
   }
 
   @ticks += 1
