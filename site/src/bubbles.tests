@@ -43,3 +43,21 @@ test "only glass can be scratched" {
 
   expect world.scratches.all.map(scratch => scratch.at) == [point(70.0, 60.0)]
 }
+
+test "a raisin's bubbles don't swell in a chilled jar, whose water could keep more" {
+  var world = helpers.capped_jar()
+  world.morsels.add(:raisin, point(70.0, 60.0))
+  run(edit world, 15)
+  world.thermostat = 0
+  run(edit world, 1)
+  expect world.survey.liquid.all(cell => world.ledger.excess(cell) < 0)
+
+  var before = world.morsels.all[0].pits.map(pit => pit.radius())
+  expect before.any(radius => radius > 0.1)
+  for _ in 0..60 {
+    world.step()
+    after = world.morsels.all[0].pits.map(pit => pit.radius())
+    for k, radius in after { expect radius <= before[k] }
+    before = after
+  }
+}
