@@ -15,7 +15,14 @@ import ./survey { Survey }
 const least_gas = 200
 
 // The ledger has a bubble's gas. `life` is the seconds that it will last once it stops rising.
-pub data Bubble { id: BubbleId, body: Body, radius: F64 = 0.0, life: F64 }
+pub type Bubble {
+  pub readonly id: BubbleId,
+  pub body: Body,
+  pub readonly radius: F64 = 0.0,
+  life: F64,
+}
+  // It has only one way to look larger, and `trade` says when it may.
+  claim every method except [trade] { not @radius > old @radius }
 
 // Trades gas with the water around it. `pace` is the share of that water's excess, or of its
 // shortfall, that's traded in a second.
@@ -27,6 +34,9 @@ pub fn Bubble.trade(edit self, edit ledger: Ledger, pace: F64) {
   }
 
   claim ledger.differs_only_at(old ledger, @body.cell(), @body.cell())
+
+  // Nor does it look any larger unless that cell holds too much, even if the pressure has fallen.
+  claim if @radius > old @radius { (old ledger).excess(@body.cell()) > 0 }
 
   cell = @body.cell()
   wanted =

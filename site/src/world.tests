@@ -58,12 +58,14 @@ fn expect_open_pressures(world: World) {
   }
 }
 
-// Each bubble that grows has to be in the very cell that had gas to spare.
+// Each bubble that grows, in gas or in size, has to be in the very cell that had gas to spare.
 fn expect_lawful_growth(before: World) {
   var after = copy before
   after.move_bubbles()
+  radii = Map.of(all_bubbles(before), bubble => (bubble.id, bubble.radius))
   for bubble in all_bubbles(after) {
-    if after.ledger.bubbles[bubble.id] > before.ledger.bubbles[bubble.id] {
+    has_swollen = bubble.radius > (radii.get(bubble.id) else 0.0)
+    if has_swollen or after.ledger.bubbles[bubble.id] > before.ledger.bubbles[bubble.id] {
       cell = bubble.body.cell()
       (water, pressure) = (before.ledger.water[cell], before.regions.around(cell).pressure)
       expect before.ledger.dissolved[cell] > laws.capacity(water, pressure, before.ledger.celsius)
