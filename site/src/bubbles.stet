@@ -39,11 +39,12 @@ pub fn Bubble.trade(edit self, edit ledger: Ledger, pace: F64) {
   claim if @radius > old @radius { (old ledger).excess(@body.cell()) > 0 }
 
   cell = @body.cell()
-  wanted =
-    (F64(ledger.excess(cell).abs()) * pace * tick).to_int_clamped(least_gas, laws.cell_of_gas)
+  excess = ledger.excess(cell)
+  wanted = (F64(excess.abs()) * pace * tick).to_int_clamped(least_gas, laws.cell_of_gas)
   ledger.feed(@id, cell, wanted)
   ledger.shrink(@id, cell, wanted)
-  @radius = radius_of(ledger.bubbles[@id], ledger.pressure[cell])
+  radius = radius_of(ledger.bubbles[@id], ledger.pressure[cell])
+  if excess > 0 or radius < @radius { @radius = radius }
 }
 
 pub fn Bubble.make_way(edit self, edit ledger: Ledger, glass: Glass, before: Chambers) {
