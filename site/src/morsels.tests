@@ -1,4 +1,5 @@
 import ./helpers { capped_jar, full_jar, run }
+import ./water
 import ./world { World }
 
 // How many times the first morsel goes from the lower part of the jar to the surface.
@@ -43,4 +44,21 @@ test "the oldest morsels make way for new ones" {
 
   world.step()
   expect world.morsels.all.map(morsel => morsel.kind) == List.filled(24, Kind.raisin)
+}
+
+// A smooth jar whose right wall is at x, with a dry slot against the outside of that wall.
+fn jar_beside_slot(x: F64, width: F64) -> World {
+  var world = World {}
+  corners = [point(64.0, 44.0), point(64.0, 70.0), point(x + width, 70.0), point(x + width, 50.0)]
+  for k in 1..4 { world.glass.draw(corners[k - 1], corners[k]) }
+  world.glass.draw(point(x, 44.0), point(x, 70.0))
+  water.fill_up_to(edit world.ledger, world.glass, point(70.0, 50.0))
+  world
+}
+
+test "a mint that's wedged against the outside of a jar starts no bubbles in it" {
+  var world = jar_beside_slot(76.5, 2.0)
+  world.morsels.add(:mint, point(77.5, 53.0))
+  run(edit world, 2)
+  expect world.morsels.all[0].body.at.x > 77.0 and world.ledger.bubbles.sum() == 0
 }
