@@ -62,3 +62,23 @@ test "a mint that's wedged against the outside of a jar starts no bubbles in it"
   run(edit world, 2)
   expect world.morsels.all[0].body.at.x > 77.0 and world.ledger.bubbles.sum() == 0
 }
+
+type Tenths = Int where 0 <= it < 10
+
+test "nothing that's outside a smooth jar ever starts a bubble in it" (
+  kind: Kind,
+  shift: Tenths,
+  slack: Tenths,
+  height: Tenths,
+) {
+  x = 76.0 + F64(shift) / 10.0
+  var world = jar_beside_slot(x, 2.0 + F64(slack) / 10.0)
+  world.morsels.add(kind, point(x + 1.0, 48.0 + F64(height)))
+  for _ in 0..60 {
+    world.step()
+
+    // If it began in a wall, it may have been put down in the jar.
+    if world.morsels.all[0].body.at.x < x { return }
+    expect world.ledger.bubbles.sum() == 0
+  }
+}
