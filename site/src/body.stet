@@ -61,6 +61,21 @@ pub fn Body.stride(edit self, glass: Glass, by: Point) -> Bool {
   @at == goal
 }
 
+// Whether it could go straight to a point that's near, with no wall in the way.
+pub fn Body.can_reach(self, glass: Glass, goal: Point) -> Bool {
+  claim if result { Body { at: goal }.is_on_same_side(self, glass) }
+
+  strides = ((goal - @at).length() * 2.0).to_int_clamped(0, 1000) + 1
+  var probe = Body { at: @at }
+  for _ in 0..strides {
+    invariant probe.is_on_same_side(self, glass)
+
+    _ = probe.stride(glass, (goal - @at) / F64(strides))
+  }
+
+  probe.cell() == grid.cell_at(goal)
+}
+
 fn Body.step_to(edit self, glass: Glass, to: Point) {
   cell = grid.cell_at(to)
   if (cell - @cell()).abs() is 0 | 1 | grid.columns and not glass.is_solid(cell) { @at = to }

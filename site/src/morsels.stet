@@ -74,6 +74,7 @@ pub fn Morsels.fizz(
   edit self,
   edit ledger: Ledger,
   edit bubbles: Bubbles,
+  glass: Glass,
   survey: Survey,
   chambers: Chambers,
 ) {
@@ -83,7 +84,7 @@ pub fn Morsels.fizz(
     }
 
     for k in 0..pit_count {
-      (at, is_wet) = (morsel.place_of_pit(k), morsel.is_pit_wet(k, survey))
+      (at, is_wet) = (morsel.place_of_pit(k), morsel.is_pit_wet(k, glass, survey))
       morsel.pits[k].stay_inside(edit bubbles, chambers, at)
       morsel.pits[k].step(edit ledger, edit bubbles, at, is_wet)
     }
@@ -112,9 +113,16 @@ fn Morsel.place_of_pit(self, k: Int) -> Point {
 }
 
 // A roll brings each pit through the surface in turn, even those that face the viewer.
-fn Morsel.is_pit_wet(self, k: Int, survey: Survey) -> Bool {
+fn Morsel.is_pit_wet(self, k: Int, glass: Glass, survey: Survey) -> Bool {
+  // One that's wedged may overlap a wall, but the water beyond that never wets it.
+  claim if result { Body { at: @place_of_pit(k) }.is_on_same_side(@body, glass) }
+
+  at = @place_of_pit(k)
   is_rolled_out = 0.0 < @rolling < roll_seconds * F64(k) / F64(pit_count)
-  not @is_gone() and not is_rolled_out and survey.is_liquid(grid.cell_at(@place_of_pit(k)))
+  not @is_gone()
+    and not is_rolled_out
+    and survey.is_liquid(grid.cell_at(at))
+    and @body.can_reach(glass, at)
 }
 
 fn Morsel.make_room_for(edit self, at: Point, radius: F64) {

@@ -162,7 +162,7 @@ fn World.move_bubbles(edit self) {
   @bubbles.step(edit @ledger, @glass, @survey, @currents)
   @scratches.step(edit @ledger, edit @bubbles, @survey)
   @morsels.move(@glass, @survey, @currents)
-  @morsels.fizz(edit @ledger, edit @bubbles, @survey, @chambers)
+  @morsels.fizz(edit @ledger, edit @bubbles, @glass, @survey, @chambers)
   froth.measure(edit @froth, @survey, @bubbles.free)
 }
 
