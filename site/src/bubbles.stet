@@ -126,6 +126,8 @@ fn Bubbles.seed_by_chance(edit self, cell: Cell, chance: F64) {
 }
 
 fn Bubble.drift(edit self, glass: Glass, survey: Survey, currents: Currents, jostle: Point) {
+  claim @body.is_on_same_side(old @body, glass)
+
   depth = survey.depth_at(@body.at)
   rise = min(2.5 + @radius * 24.0, 32.0)
   is_afloat = depth < 0.4

@@ -133,6 +133,8 @@ fn Morsel.make_room_for(edit self, at: Point, radius: F64) {
 }
 
 fn Morsel.move(edit self, glass: Glass, survey: Survey, currents: Currents) {
+  claim @body.is_on_same_side(old @body, glass)
+
   depth = survey.depth_at(@body.at)
   wetness = (0.5 + depth / (2.0 * max(@radius, 1.0))).clamp(0.0, 1.0)
   spare_lift = @pits.sum(pit => pit.bubble?.area() else 0.0) - @kind.weight

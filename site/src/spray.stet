@@ -79,6 +79,8 @@ fn Drop.fly(
   survey: Survey,
   chambers: Chambers,
 ) {
+  claim @body.is_on_same_side(old @body, glass)
+
   @body.velocity.y += grid.gravity * tick
   var is_resting = false
   if @body.advance(glass, 0.25) is some(normal) {
