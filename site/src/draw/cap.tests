@@ -17,3 +17,23 @@ test "the eraser takes a cap that's off from where it's shown, and not from its 
   _ = Gesture(edit world, :erase, on_band(world, 0.0))
   expect world.glass.caps.is_empty()
 }
+
+type Width = Int where 5 <= it <= 32
+type Tenths = Int where -10 <= it <= 10
+
+test "any part of a cap can be clicked or erased where it's drawn" (
+  width: Width,
+  along: Tenths,
+  is_off: Bool,
+  is_erased: Bool,
+) {
+  var world = World {}
+  for x in [40.5, 40.5 + F64(width)] { world.glass.draw(point(x, 40.0), point(x, 60.0)) }
+  _ = Gesture(edit world, :cap, point(42.5, 41.5))
+  if is_off { world.glass.tighten(0) }
+  for _ in 0..20 { world.step() }
+
+  _ = Gesture(edit world, if is_erased { :erase } else { :cap }, on_band(world, F64(along) / 10.0))
+  expect world.glass.caps.size == (if is_erased { 0 } else { 1 })
+  expect is_erased or world.glass.are_caps_on() == is_off
+}
