@@ -103,9 +103,8 @@ fn stamp(edit gaps: [F64], stroke: Stroke) {
 }
 
 pub fn Glass.erase(edit self, at: Point, radius: F64) {
-  if (@strokes + @caps).all(stroke => stroke.distance_to(at) > radius) { return }
+  if @strokes.all(stroke => stroke.distance_to(at) > radius) { return }
   @strokes.retain(stroke => stroke.distance_to(at) > radius)
-  @caps.retain(cap => cap.distance_to(at) > radius)
   @measure_gaps()
 }
 
@@ -121,6 +120,11 @@ pub fn Glass.add_cap(edit self, cap: Stroke) {
 // A cap runs along the middle of a row, from left to right.
 fn are_stacked(a: Stroke, b: Stroke) -> Bool {
   (a.from.y - b.from.y).abs() <= 1.0 and a.from.x < b.to.x and b.from.x < a.to.x
+}
+
+pub fn Glass.remove_cap(edit self, cap: Stroke) {
+  @caps.retain(other => other != cap)
+  @measure_gaps()
 }
 
 pub fn Glass.are_caps_on(self) -> Bool { @tightness > 0 }

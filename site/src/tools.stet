@@ -19,6 +19,7 @@ pub table Tool | label: Str | hint: Str {
 const pour_rate = 130
 const spoon_radius = 3.0
 const eraser_radius = 1.2
+const cap_reach = 3.0
 
 // The pen trails the pointer by this much, which steadies a shaky line.
 const pen_slack = 1.5
@@ -48,9 +49,7 @@ fn click(edit world: World, tool: Tool, at: Point) {
   }
 }
 
-fn is_on_cap(world: World, at: Point) -> Bool {
-  world.glass.caps.any(cap => cap.distance_to(at - world.place_of_cap(cap) + cap.middle()) < 3.0)
-}
+fn is_on_cap(world: World, at: Point) -> Bool { not world.caps_near(at, cap_reach).is_empty() }
 
 pub fn Gesture.move(edit self, edit world: World, to: Point) {
   @at = to

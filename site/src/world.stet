@@ -185,9 +185,19 @@ fn World.move_water(edit self) {
   water.step(edit @ledger, edit @spray, @survey, @currents)
 }
 
-// A cap that's off is held beside its opening, out of the way.
-pub fn World.place_of_cap(self, cap: Stroke) -> Point {
-  cap.middle() + grid.point(cap.to.x - cap.from.x + 7.0, -2.0) * @cap_lift
+// Where a cap is seen, and so where the tools find it. It rises as it's loosened, and one that's
+// off is held at a tilt beside its opening, out of the way.
+pub fn World.place_of_cap(self, cap: Stroke) -> Stroke {
+  width = cap.to.x - cap.from.x
+  rise = F64(glass.tight - @glass.tightness) / F64(glass.tight) * 0.8
+  middle = cap.middle() + grid.point(width + 7.0, -2.0) * @cap_lift - grid.point(0.0, rise)
+  tilt = @cap_lift * 0.4
+  half = grid.point(tilt.cos(), tilt.sin()) * (width / 2.0)
+  Stroke { from: middle - half, to: middle + half }
+}
+
+pub fn World.caps_near(self, at: Point, reach: F64) -> List<Stroke> {
+  @glass.caps.filter(cap => @place_of_cap(cap).distance_to(at) <= reach)
 }
 
 // What the dial on a cap reads.
@@ -205,6 +215,7 @@ pub fn World.held_bubbles(self) -> List<Bubble> {
 
 pub fn World.erase(edit self, at: Point, radius: F64) {
   @glass.erase(at, radius)
+  for cap in @caps_near(at, radius) { @glass.remove_cap(cap) }
   @morsels.remove_near(at, radius)
 
   // This reaches farther, so that a wall doesn't leave its scratches hanging in the air.

@@ -12,12 +12,13 @@ const dial_radius: F32 = 3.2
 data Cap { at: Vec2, half_width: F32, tilt: F32, twist: F32, bars: F32 }
 
 fn Cap.new(world: World, span: Stroke) -> Cap {
-  twist = F32(world.glass.tightness) / tight
+  place = world.place_of_cap(span)
+  along = (place.to - place.from).to_f32()
   Cap {
-    at: world.place_of_cap(span).to_f32() - vec2(0, (1 - twist) * 0.8),
-    half_width: F32(span.to.x - span.from.x) / 2 + 2,
-    tilt: F32(world.cap_lift) * 0.4,
-    twist,
+    at: place.middle().to_f32(),
+    half_width: along.length() / 2 + 2,
+    tilt: along.y.atan2(along.x),
+    twist: F32(world.glass.tightness) / tight,
     bars: F32(world.pressure_on(span)) / 1000,
   }
 }
