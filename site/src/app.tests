@@ -265,3 +265,18 @@ test "water turns from turquoise to blue as a mint strips it of gas" {
   flat = color_at(tab, 35.0, 55.0)
   expect fresh.b - fresh.g < 15 and flat.b - flat.g > 25
 }
+
+test "the keyboard alone can pour a drink" {
+  set_time_limit(8m)
+  tab = open_world()
+  tab.click("Empty table")
+  tab.focus(css("canvas"))
+  tab.press("2")
+  tab.key_down("space")
+  wait(500ms)
+  tab.key_up("space")
+  wait(200ms)
+  poured = tally_on(tab)[4]
+  wait(500ms)
+  expect poured > 100 and tally_on(tab)[4] == poured
+}
