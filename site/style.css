@@ -14,6 +14,11 @@ canvas { position: fixed; inset: 0; width: 100%; height: 100%; touch-action: non
 .panel { border: 1px solid #ffffff1c; border-radius: 14px; background: #070d1ab8; }
 .no-gpu { position: fixed; top: 50%; left: 50%; translate: -50% -50%; padding: 1rem 1.5rem; }
 
+/* The ring shows that the canvas has the keyboard's focus. */
+canvas:focus-visible { outline: none; }
+.aim { position: fixed; width: 1.5rem; height: 1.5rem; translate: -50% -50%; border: 2px solid #fff; border-radius: 50%; box-shadow: 0 0 0 2px #03050d, inset 0 0 0 2px #03050d; pointer-events: none; }
+.aim-help { position: fixed; top: 0.25rem; left: 50%; z-index: 1; translate: -50% 0; margin: 0; padding: 0.15rem 0.7rem; color: #f0e2d4; background: #070d1a; white-space: nowrap; pointer-events: none; }
+
 .masthead { position: fixed; top: 1.25rem; left: 1.5rem; width: 15rem; pointer-events: none; }
 .masthead h1 { font-size: 1.55rem; font-weight: 400; font-style: italic; white-space: nowrap; }
 
