@@ -71,15 +71,17 @@ test "however a jar was capped, loosening lets its pressure out" (clicks: Clicks
   var world = capped_jar()
   for click in clicks {
     world.glass.tighten(if click.are_caps_off { 0 } else { tight })
-    run(edit world, 1)
+
+    // That's long enough for a cap to be moved out of the way, or back.
+    for _ in 0..15 { world.step() }
     _ = Gesture(edit world, :cap, point(70.0, F64(click.height)))
   }
 
   world.glass.tighten(tight)
-  run(edit world, 4)
+  run(edit world, 3)
   before = pressure_in_jar(world)
   world.glass.tighten(5)
-  run(edit world, 4)
+  run(edit world, 2)
   expect pressure_in_jar(world) < before
 }
 
