@@ -83,3 +83,18 @@ test "a film of water across a jar's mouth can't hold pressure in" {
   expect world.regions.around(46 * columns + 70).kind != :pocket
   expect helpers.pressure_in_jar(world) < 1050
 }
+
+test "in still water, gas passes to a flat cell from each of the four around it" {
+  var world = full_jar(), untouched = full_jar()
+  cell = grid.cell_at(point(70.0, 60.0))
+  world.ledger.breathe(cell, 0, 3 * laws.cell_of_gas)
+  for _ in 0..10 {
+    world.step()
+    untouched.step()
+  }
+
+  expect world.ledger.dissolved[cell] > 2 * laws.cell_of_gas
+  for other in grid.neighbors(cell) {
+    expect world.ledger.dissolved[other] < untouched.ledger.dissolved[other] - laws.cell_of_gas / 10
+  }
+}
