@@ -9,7 +9,9 @@ water on which to find out. It runs in a browser that has WebGPU.
   hiss, click it for a pop, or **erase** a hole in the bottle's side.
 - **Chill** the drink, warm it or **stir** it. Drop in a **raisin** to ride up and down, or a
   **mint** for a geyser.
-- Or start from a soda siphon, a tank of diving bells or a cascade. Keys 1 to 9 choose the tools.
+- Or start from a soda siphon, a tank of diving bells or a cascade.
+- Keys 1 to 9 choose the tools. To use one with no mouse, Tab to the table, aim with the arrow keys,
+  and press or hold Space.
 
 Gas has the same colors in the picture as on the meter: turquoise while it's dissolved, white in
 bubbles, amber when it's trapped and violet as it escapes.
@@ -17,6 +19,25 @@ bubbles, amber when it's trapped and violet as it escapes.
     stet run      # builds the page and serves it
     stet test     # runs the tests, some of them in Chromium
     stet prove    # proves the claims
+
+## Open questions
+
+The spec doesn't settle these. Each says what the page does today, and what it could do.
+
+- **Should a viewer's work be kept?** A reload or a scene's button clears the table without asking,
+  and there's no undo. It could save the glass and the scratches, or ask first.
+- **Is the "original charge" fixed?** Pouring adds to it, since a viewer starts with an empty bottle.
+  There could be one reservoir to pour from, whose gas is counted from the start.
+- **Should each cap turn by itself?** Popping one pops them all, and fitting one tightens them all.
+  The slider could turn only the last one that was clicked.
+- **Should the table hold water?** A capped vessel with no bottom loses all of its drink, and that
+  gas counts as escaped. The table could serve as its floor.
+- **Should a vessel with a hole still have a back?** Above the hole, only its walls can be scratched,
+  even while it's draining, since "inside" means "would hold water". It could keep the back it had.
+- **Should an open tank read 1 bar?** The diving bells' reads about 1.2, as the air in the bells is
+  averaged in. Each cell could have the pressure at its own depth.
+- **Should glass be drawn where its water has nowhere to go?** In a full, closed vessel it packs the
+  water, and then spills it through the wall. The pen could refuse.
 
 ## The rules
 
@@ -28,6 +49,7 @@ These are **proved**, whatever the rest of the program asks of it:
 - A bubble gains gas only from the cell that it's in, and only if that cell's water holds more than
   the ledger's pressure and temperature allow. It takes no more than that excess. Raising the
   pressure or lowering the temperature never lets water hold less.
+- A bubble's radius grows only on those terms too, even when the pressure falls.
 - Gas diffuses only from stronger water to weaker, and none comes back once it has escaped.
 - All the water that was poured is still in the world, or is counted as spilled.
 - No cell or drop ever holds more than two cells of water.
@@ -39,11 +61,12 @@ These are **proved** of closed vessels:
 - Every space that the walls and caps shut off is found, and is kept apart from the others. Finding
   them again whenever the glass changes is only tested.
 - No water or gas passes from a cell in one to a cell outside it, or the other way, and the gas above
-  its water is never counted as escaped. That's for any step in which the glass hasn't just changed
-  and the caps are tight or off. Gas and water that enter or leave a bubble or a drop, and water that
-  runs off the table, are left to the tests.
-- A drop, a bubble or a raisin that's moving freely stays on its side of the glass, at any speed. Where
-  one starts, and a bubble that a raisin carries, are only tested.
+  its water is never counted as escaped. The one exception is while the caps are loose, across a single
+  cell that isn't glass. That's for any step in which the glass hasn't just changed. Plain air, gas and
+  water that enter or leave a bubble or a drop, and water that runs off the table, are left to the tests.
+- A drop, a bubble or a raisin that's moving freely stays on its side of the glass, at any speed, and
+  water on the other side never wets a raisin's or a mint's pits. Where one starts, and a bubble that a
+  raisin carries, are only tested.
 - Its water, room and gas are added up rightly from its cells, and from the bubbles and drops that are
   in it, and each of its cells gets the pressure that the formula gives for those. Its plain air is
   only proved to be no more than its room could hold. That no bubble or drop is missing from the lists
@@ -51,7 +74,8 @@ These are **proved** of closed vessels:
 - No more is poured into one than it has room for, unless the glass has only just changed, which is
   tested.
 
-Two limits are **proved** of that formula, for amounts that don't overflow:
+Two limits are **proved** of that formula, for amounts that don't overflow. A pressure that never
+changed would meet both, so that it builds at all is only tested.
 
 - It never falls while the bottle's water, room, total gas and temperature stay the same, and gas is
   only leaving the water.
@@ -62,7 +86,8 @@ The rest is **only tested**. vessels.tests has a plain model of the closed vesse
 that are left alone and the rough play are held to it at every step:
 
 - A sealed vessel's water, room and total gas stay exactly the same, bubbles and drops included, and
-  what new glass pushes aside stays in its vessel.
+  what new glass pushes aside stays in its vessel. One that glass alone closes is sealed, however the
+  caps are turned.
 - Its pressure is within 2 millibars of the model's. The model takes the plain air as it finds it. How
   much a cap seals in is tested on a quiet jar, and is rougher if the drink is foaming or falling.
 
@@ -73,7 +98,9 @@ Other tests check:
   its highest and under 5 bar, and stills the drink.
 - That the ledger's bubbles and drops are the ones that move about.
 - The pressures in open vessels, and the values in Henry's law and the gas law.
-- What a loose cap lets through, and all the motion of water, bubbles and raisins.
+- That loosening a cap lowers the pressure, however it was fitted and whichever way up its bottle is.
+- That gas does diffuse and cross a surface, and all the motion of water, bubbles and raisins.
+- That the tools find a cap where it's drawn, and do the same by keyboard as by mouse.
 - That the picture and the text show the world. The page's tests read pixels from a software GPU, and
   it hasn't been tried on a real one.
 - That nothing panics. Indexes and sums that aren't proved safe are checked as the page runs, and a
@@ -81,15 +108,17 @@ Other tests check:
 
 ## Where it simplifies
 
-- To grow is to gain gas. A bubble's drawn size also follows the pressure, so it swells when a cap
-  comes off. Bubbles never merge.
+- A bubble's size follows its gas and the pressure, so it swells when a cap comes off, but only in
+  water that has gas to spare. Bubbles never merge.
 - A closed vessel has one pressure, from all the gas that's out of its water, bubbles included. It
   doesn't rise past the point where the water would stop giving off gas. Any other body of water has
   the average pressure on its surface. Nothing is below one atmosphere.
 - A real bottle takes hours to settle. Here, in a vessel that's closed tight, all the water trades gas
   with the space above it. In the open, or under a loose cap, only the surface does.
 - A mint, or water that's still falling, starts bubbles under a cap too, until the pressure is up.
-- Plain air adds to a pocket's pressure, but isn't part of the charge.
+- Plain air adds to a pocket's pressure, but isn't part of the charge. A loose cap lets it out after
+  the drink's own gas. Bubbles can't pass a cap, so foam keeps some pressure under even the loosest.
+- A cap that's fitted against another takes its place.
 - Water that reaches the table runs off it, even under a dome, and its gas counts as escaped.
 - Pouring inside a closed vessel stops when it's full. Under water, the stream waits while the drink
   holds 30 cells more than its size, as it may behind a narrow neck.
