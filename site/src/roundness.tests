@@ -1,6 +1,10 @@
+import random
+import ./glass { Stroke }
+import ./glassware { Profile }
 import ./grid { Point, point }
 import ./helpers { run }
 import ./scenes { Scene }
+import ./scratches { Scratches }
 import ./tools { Gesture, Tool }
 import ./world { World }
 
@@ -41,4 +45,114 @@ test "a bottle with a small hole spurts, keeps its sheen, and can be scratched a
   run(edit unscratched, 2)
   expect world.scratches.all[6].pit.radius() > 0.0
   expect string_over(world, point(66.0, 55.0)) > string_over(unscratched, point(66.0, 55.0))
+}
+
+// ## Any small holes, in any vessel
+
+// The last three are drawn by the viewer: in one line with Mirror, as two walls that stand on a
+// longer floor, and in dashes that only just touch.
+type Make = bottle | flute | tumbler | flask | coupe | mirrored | on_a_floor | dashed
+
+// Makes a vessel whose left side is at `left`, and returns where its right side is.
+fn make_vessel(edit world: World, edit rng: random.Rng, make: Make, left: F64) -> F64 {
+  (half, lean) = (5.0 + rng.float() * 9.0, rng.float() * 4.0)
+  (x, floor, rim) = (left + half + 4.0, 60.0 + rng.float() * 26.0, 30.0)
+  match make {
+    :bottle => return blow(edit world, glassware.bottle, left)
+    :flute => return blow(edit world, glassware.flute, left, stem: 17.0)
+    :tumbler => return blow(edit world, glassware.tumbler, left)
+    :flask => return blow(edit world, glassware.flask, left)
+    :coupe => return blow(edit world, glassware.coupe, left, stem: 30.0)
+    :mirrored => {
+      corner = point(x + half, floor - rng.float() * 12.0)
+      drag(edit world, :mirror, [point(x, floor), corner, point(x + half + lean, rim)])
+    }
+    :on_a_floor => {
+      drag(edit world, :draw, [point(left, floor), point(x + half + 4.0, floor)])
+      for side in [-1.0, 1.0] {
+        top = point(x + (half + lean) * side, rim)
+        drag(edit world, :draw, [top, point(x + half * side, floor - rng.float())])
+      }
+    }
+    :dashed => {
+      drag(edit world, :draw, [point(x - half, floor), point(x + half, floor)])
+      for side in [-1.0, 1.0] {
+        for dash in 0..7 {
+          foot = point(x + half * side, floor - 0.5 - F64(dash) * 4.0)
+          drag(edit world, :draw, [foot, foot - point(0.0, 3.5)])
+        }
+      }
+    }
+  }
+
+  x + half + 4.0
+}
+
+fn blow(edit world: World, profile: Profile, left: F64, stem: F64 = 0.0) -> F64 {
+  half = profile.map(((width, _)) => width).max() else panic("a profile has points")
+  glassware.stand(edit world.glass, profile, left + half, stem: stem)
+  left + 2.0 * half
+}
+
+// Rubs holes of up to 8 cells in a vessel's strokes, clear of its rim and of each other.
+fn rub_holes(edit world: World, edit rng: random.Rng, strokes: [Stroke]) {
+  rim = strokes.map(stroke => stroke.from.y).min() else panic("a vessel has glass")
+  var holes = List<Point>()
+  for _ in 0..8 {
+    middle = strokes[rng.below(strokes.size)].middle()
+    if middle.y < rim + 7.0 or holes.any(hole => (hole - middle).length() < 11.0) { continue }
+    holes.push(middle)
+    reach = rng.float() * 2.0
+    for stroke in strokes {
+      if (stroke.middle() - middle).length() <= reach {
+        drag(edit world, :erase, [stroke.middle()])
+      }
+    }
+  }
+}
+
+fn can_scratch(glass: Glass, at: Point) -> Bool {
+  var scratches = Scratches()
+  scratches.add(glass, at)
+  not scratches.all.is_empty()
+}
+
+test "small holes change neither the shading nor what can be scratched, in or between vessels" (
+  first: Make,
+  second: Make,
+  seed: u16,
+) {
+  set_time_limit(4m)
+  var world = World {}, rng = random.new(seed)
+  between = make_vessel(edit world, edit rng, first, 10.0) + 4.0 + rng.float() * 6.0
+  count = world.glass.strokes.size
+  right = make_vessel(edit world, edit rng, second, between)
+  whole = copy world.glass
+  rub_holes(edit world, edit rng, whole.strokes[..count])
+  rub_holes(edit world, edit rng, whole.strokes[count..])
+
+  gone = whole.strokes.filter(stroke => not world.glass.strokes.has(stroke))
+  (before, after) = (measure(whole), measure(world.glass))
+  expect before.count(across => across is not none) > 200
+  for cell in 0..cell_count {
+    if whole.is_solid(cell) { continue }
+    expect (after[cell] is none) == (before[cell] is none)
+
+    // A nick that doesn't go through a wall is a new shape, which bends the highlights beside it.
+    shift = ((after[cell] else 0.0) - (before[cell] else 0.0)).abs()
+    expect shift < 0.04 or is_within(4.0, gone, grid.center_of(cell))
+  }
+
+  // The outside of a wall can be scratched from two cells away, but not once it has gone.
+  for _ in 0..20 {
+    near = if gone.is_empty() { point(right, 50.0) } else { gone[rng.below(gone.size)].middle() }
+    at = near + grid.scatter(edit rng, 8.0)
+    if before[grid.cell_at(at)] is not none or not is_within(2.0, gone, at) {
+      expect can_scratch(world.glass, at) == can_scratch(whole, at)
+    }
+  }
+}
+
+fn is_within(reach: F64, strokes: [Stroke], at: Point) -> Bool {
+  strokes.any(stroke => stroke.distance_to(at) <= reach)
 }
