@@ -32,8 +32,6 @@ The spec doesn't settle these. Each says what the page does today, and what it c
   The slider could turn only the last one that was clicked.
 - **Should the table hold water?** A capped vessel with no bottom loses all of its drink, and that
   gas counts as escaped. The table could serve as its floor.
-- **Should a vessel with a hole still have a back?** Above the hole, only its walls can be scratched,
-  even while it's draining, since "inside" means "would hold water". It could keep the back it had.
 - **Should an open tank read 1 bar?** The diving bells' reads about 1.2, as the air in the bells is
   averaged in. Each cell could have the pressure at its own depth.
 - **Should glass be drawn where its water has nowhere to go?** In a full, closed vessel it packs the
@@ -100,6 +98,8 @@ Other tests check:
 - The pressures in open vessels, and the values in Henry's law and the gas law.
 - That loosening a cap lowers the pressure, however it was fitted and whichever way up its bottle is.
 - That gas does diffuse and cross a surface, and all the motion of water, bubbles and raisins.
+- That holes of up to 8 cells change neither a vessel's shading nor where it can be scratched, and
+  that the air around it gets no back.
 - That the tools find a cap where it's drawn, and do the same by keyboard as by mouse.
 - That the picture and the text show the world. The page's tests read pixels from a software GPU, and
   it hasn't been tried on a real one.
@@ -108,6 +108,11 @@ Other tests check:
 
 ## Where it simplifies
 
+- A vessel has a back, which is shaded and can be scratched, wherever it would hold water if its holes
+  were filled. So does any nook that would hold water, such as the one beside the siphon's pipe.
+- A hole is a gap that the eraser made, of up to 12 cells across or down, with glass at both ends.
+  Any other gap isn't filled, so the back stops where water would run out. That goes for a larger one,
+  a chipped rim, one that the pen left, and a line between two walls that's rubbed out from end to end.
 - A bubble's size follows its gas and the pressure, so it swells when a cap comes off, but only in
   water that has gas to spare. Bubbles never merge.
 - A closed vessel has one pressure, from all the gas that's out of its water, bubbles included. It
@@ -135,7 +140,7 @@ It's all in site/src. Start with world.stet, which gives the order of each step.
 | Part | Files |
 |-|-|
 | The rules | laws, ledger, contents |
-| Glass | glass, glassware, caps, scratches, roundness |
+| Glass | glass, holes, glassware, caps, scratches, roundness |
 | Water | survey, currents, solver, water, spray |
 | Gas | chambers, regions, air, pits, bubbles, froth, mist, morsels |
 | The page | app, stage, controls, tools, scenes, meters, readings |

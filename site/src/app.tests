@@ -89,6 +89,17 @@ test "glass appears where it's drawn, and goes where it's erased" {
   expect color_at(tab, 96.0, 33.6).g < 70 and color_at(tab, 102.0, 33.6).g > 100
 }
 
+test "a bottle with a hole keeps the window's reflection above it, and shows a new scratch" {
+  set_time_limit(8m)
+  tab = open_world()
+  press(tab, "Erase", 83.0, 70.0)
+  tab.pointer_up()
+  press(tab, "Scratch", 66.0, 55.0)
+  skip(tab, 50ms)
+  expect color_at(tab, 60.7, 60.0).r > color_at(tab, 58.7, 60.0).r + 10
+  expect color_at(tab, 66.0, 55.0).r > color_at(tab, 68.0, 55.0).r + 60
+}
+
 test "a stream falls from the pointer for as long as it's held" {
   set_time_limit(8m)
   tab = open_world()

@@ -1,5 +1,6 @@
 // The glass that the viewer has drawn, and the table that it stands on.
 import ./grid { Cell, Point, cell_count, point }
+import ./holes
 
 // Half the thickness of a wall. At this size, no two cells on opposite sides of a wall touch, even
 // at a corner.
@@ -27,13 +28,15 @@ pub const tight = 100
 pub type Tightness = Int where 0 <= it <= tight
 
 // `gaps` has the distance from each cell's center to the nearest surface, which is negative inside
-// a wall. `bare_gaps` is the same with the caps off. `revision` changes whenever the walls do.
+// a wall. `bare_gaps` is the same with the caps off. `fillings` are the strokes that were where
+// the holes are. `revision` changes whenever the walls do.
 pub type Glass {
   pub readonly strokes: List<Stroke> = [],
   pub readonly caps: List<Stroke> = [],
   pub readonly tightness: Tightness = 0,
   gaps: List<F64>,
   bare_gaps: List<F64>,
+  fillings: List<Stroke> = [],
   pub readonly revision: Int = 0,
 }
 
@@ -82,14 +85,16 @@ pub fn Glass.draw(edit self, from: Point, to: Point) {
       to: on_table(from.mix(to, F64(piece + 1) / F64(pieces))),
     }
 
-    if is_in_bounds(stroke.from) and is_in_bounds(stroke.to) {
-      @strokes.push(stroke)
-      stamp(edit @gaps, stroke)
-      stamp(edit @bare_gaps, stroke)
-    }
+    if is_in_bounds(stroke.from) and is_in_bounds(stroke.to) { @add_stroke(stroke) }
   }
 
   @revision += 1
+}
+
+fn Glass.add_stroke(edit self, stroke: Stroke) {
+  @strokes.push(stroke)
+  stamp(edit @gaps, stroke)
+  stamp(edit @bare_gaps, stroke)
 }
 
 fn on_table(at: Point) -> Point { point(at.x, min(at.y, grid.table_top - wall_radius)) }
@@ -103,9 +108,19 @@ fn stamp(edit gaps: [F64], stroke: Stroke) {
 }
 
 pub fn Glass.erase(edit self, at: Point, radius: F64) {
-  if @strokes.all(stroke => stroke.distance_to(at) > radius) { return }
+  rubbed_out = @strokes.filter(stroke => stroke.distance_to(at) <= radius)
+  if rubbed_out.is_empty() { return }
   @strokes.retain(stroke => stroke.distance_to(at) > radius)
   @measure_gaps()
+  @fillings.extend(rubbed_out)
+  @fillings = holes.fillings(self, @fillings)
+}
+
+// The glass as it would be with no holes in its walls.
+pub fn Glass.mended(self) -> Glass {
+  var whole = copy self
+  for stroke in replace(edit whole.fillings, []) { whole.add_stroke(stroke) }
+  whole
 }
 
 // It takes the place of any cap that it would lie against, since neither could let gas past the

@@ -4,14 +4,17 @@ import ./glass { Glass }
 import ./grid { Cell, cell_count, columns }
 
 // For each cell inside a vessel, how far across that vessel it is, from 0 at its left wall to 1 at
-// its right. A cell is inside if water couldn't run from it down to the table.
+// its right. A cell is inside if water couldn't run from it down to the table, were it not for
+// any holes.
 pub fn measure(glass: Glass) -> List<F64?> {
+  whole = glass.mended()
   var across = List<F64?>.filled(cell_count, none)
   for row in reverse 1..grid.rows - 2 {
-    for (start, end) in basins_in(glass, across, row) { mark(edit across, glass, start, end) }
+    for (start, end) in basins_in(whole, across, row) { mark(edit across, whole, start, end) }
   }
 
   for _ in 0..6 { soften(edit across) }
+  carry_into_holes(edit across, glass, whole)
   across
 }
 
@@ -54,5 +57,17 @@ fn soften(edit across: [F64?]) {
     here = across[cell] else continue
     across[cell] =
       ((across[cell - columns] else here) + here + (across[cell + columns] else here)) / 3.0
+  }
+}
+
+// The back shows through a hole, up to the open air. Without this, a hole in a bell or a pipe would
+// leave a bare strip on the vessel behind it.
+fn carry_into_holes(edit across: [F64?], glass: Glass, whole: Glass) {
+  for cell in 0..cell_count {
+    if glass.is_solid(cell) or not whole.is_solid(cell) { continue }
+    around = grid.neighbors(cell).filter(other => not whole.is_solid(other))
+    if around.all(other => across[other] is not none) {
+      across[cell] = across[around.first() else continue]
+    }
   }
 }

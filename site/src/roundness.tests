@@ -6,6 +6,7 @@ import ./helpers { run }
 import ./scenes { Scene }
 import ./scratches { Scratches }
 import ./tools { Gesture, Tool }
+import ./water
 import ./world { World }
 
 // Presses at the first point, and lets go at the last.
@@ -45,6 +46,95 @@ test "a bottle with a small hole spurts, keeps its sheen, and can be scratched a
   run(edit unscratched, 2)
   expect world.scratches.all[6].pit.radius() > 0.0
   expect string_over(world, point(66.0, 55.0)) > string_over(unscratched, point(66.0, 55.0))
+}
+
+test "a bottle with a hole in each wall keeps its back, and the air beside it gets none" {
+  var world = Scene.still_life.lay()
+  drag(edit world, :erase, [point(83.0, 68.0), point(83.0, 73.0)])
+  drag(edit world, :erase, [point(55.0, 60.0)])
+  expect scratch(edit world, point(66.0, 55.0)) and scratch(edit world, point(69.0, 42.0))
+  expect not scratch(edit world, point(51.0, 65.0)) and not is_shaded(world, point(51.0, 65.0))
+}
+
+test "a drawn bottle with a hole can be scratched while it's dry, and fizzes once it's mended" {
+  var world = World {}
+  drag(edit world, :mirror, [point(70.0, 80.0), point(77.0, 80.0), point(77.0, 50.0)])
+  drag(edit world, :erase, [point(77.0, 75.0)])
+  expect scratch(edit world, point(70.0, 62.0))
+
+  drag(edit world, :draw, [point(77.0, 72.0), point(77.0, 78.0)])
+  water.fill_up_to(edit world.ledger, world.glass, point(70.0, 52.0))
+  run(edit world, 3)
+  expect world.ledger.spilled == 0 and string_over(world, point(70.0, 62.0)) >= 2
+}
+
+test "a bottle that's rubbed out leaves no back, in whatever order it goes" {
+  set_time_limit(4m)
+  seed = each(0..8)
+  var world = Scene.still_life.lay()
+  var strokes = world.glass.strokes.filter(stroke => 54.0 < stroke.from.x < 84.0)
+  var rng = random.new(seed)
+  if seed > 0 { rng.shuffle(edit strokes) }
+  for stroke in strokes { drag(edit world, :erase, [stroke.middle()]) }
+
+  for cell, across in measure(world.glass) {
+    if 50.0 < grid.center_of(cell).x < 88.0 { expect across is none }
+  }
+
+  expect not scratch(edit world, point(69.0, 55.0))
+}
+
+// The highest row that's shaded in the middle of the helpers' jar, whose rim is at y = 44.
+fn top_of_back(world: World) -> Int? {
+  across = measure(world.glass)
+  List.filled_by(grid.rows, row => across[row * columns + 70]).find_where(part => part is not none)
+}
+
+test "a gap of over 12 cells lowers the back to where water would run out" {
+  var world = helpers.empty_jar()
+  (top, row) = each((53.0, 43), (51.0, 64))
+  drag(edit world, :erase, [point(76.0, 62.0), point(76.0, top)])
+  expect top_of_back(world) == row
+}
+
+test "so does a chipped rim" {
+  var world = helpers.empty_jar()
+  drag(edit world, :erase, [point(76.0, 44.0), point(76.0, 47.0)])
+  expect top_of_back(world) == 48
+}
+
+test "a wall can be holed and patched again and again, and its patches holed too" {
+  var world = helpers.empty_jar()
+  aside = each(0.0, 0.8, -0.8)
+  for y in [66.0, 62.0, 58.0, 54.0, 54.0, 58.0] {
+    drag(edit world, :erase, [point(76.0, y)])
+    expect top_of_back(world) == 43
+    drag(edit world, :draw, [point(76.0 + aside, y - 2.5), point(76.0 + aside, y + 2.5)])
+  }
+}
+
+test "rubbing out a long line that crosses a wall leaves just a hole" {
+  var world = helpers.empty_jar()
+  (from, to) = each((70.0, 110.0), (110.0, 70.0))
+  for tool in [Tool.draw, :erase] { drag(edit world, tool, [point(from, 60.0), point(to, 60.0)]) }
+  expect not world.glass.is_solid(grid.cell_at(point(76.0, 60.0))) and top_of_back(world) == 43
+}
+
+test "a line between two vessels leaves no back between them once it's rubbed out" {
+  var world = Scene.still_life.lay()
+  drag(edit world, :draw, [point(83.0, 70.0), point(91.5, 70.0)])
+
+  // The first of these spares their walls, and the second holes both.
+  (from, to) = each((84.5, 90.0), (83.0, 91.5))
+  drag(edit world, :erase, [point(from, 70.0), point(to, 70.0)])
+  expect not is_shaded(world, point(87.0, 62.0)) and not scratch(edit world, point(87.0, 62.0))
+  expect is_shaded(world, point(69.0, 50.0)) and is_shaded(world, point(104.0, 50.0))
+}
+
+test "a hole in a bell leaves no bare strip on the tank behind it" {
+  var world = Scene.bells.lay()
+  drag(edit world, :erase, [point(90.0, 52.0)])
+  expect is_shaded(world, point(90.0, 51.5)) and is_shaded(world, point(90.0, 52.5))
 }
 
 // ## Any small holes, in any vessel
@@ -136,11 +226,9 @@ test "small holes change neither the shading nor what can be scratched, in or be
   expect before.count(across => across is not none) > 200
   for cell in 0..cell_count {
     if whole.is_solid(cell) { continue }
-    expect (after[cell] is none) == (before[cell] is none)
 
-    // A nick that doesn't go through a wall is a new shape, which bends the highlights beside it.
-    shift = ((after[cell] else 0.0) - (before[cell] else 0.0)).abs()
-    expect shift < 0.04 or is_within(4.0, gone, grid.center_of(cell))
+    // A nick where two lines meet is a new shape, which can move the highlights by a hair.
+    expect (after[cell] else -1.0).is_near(before[cell] else -1.0, 0.05)
   }
 
   // The outside of a wall can be scratched from two cells away, but not once it has gone.
