@@ -1,6 +1,9 @@
+import random
+import ./glassware
 import ./grid { Point, point }
 import ./readings { Gauge }
 import ./scenes { Scene }
+import ./water
 import ./world { World }
 
 fn gauge_of(world: World) -> Gauge {
@@ -34,4 +37,39 @@ test "the open tank reads 1.0 bar while its bells fill and burp" {
       expect bells_of(world).count(bell => bell.size() > 30) == 3 and has_burped
     }
   }
+}
+
+// Sinks a bell of any width between two places, with air in it down to any depth.
+fn sink_bell(edit world: World, edit rng: random.Rng, left: F64, right: F64, top: F64) {
+  half = 2.5 + rng.float() * ((right - left) / 2.0 - 2.5)
+  (x, depth) = (grid.mix(left + half, right - half, rng.float()), 3.0 + rng.float() * 5.0)
+  glassware.blow(edit world.glass, [(0.0, 0.0), (half, 0.0), (half, -8.0)], point(x, top))
+  for cell in grid.cells_near(point(x, top), half + 8.0) {
+    at = grid.center_of(cell)
+    if (at.x - x).abs() < half and top < at.y < top + depth { world.ledger.spill(cell) }
+  }
+}
+
+type Mouth = wide | narrow
+
+test "any open drink is at 1 bar, for its bubbles and the meter, whatever bells are under it" (
+  mouth: Mouth,
+  seed: u8,
+) {
+  set_time_limit(4m)
+  var world = World {}, rng = random.new(seed)
+  neck = if mouth == :wide { 20.0 } else { 5.0 }
+  walls = [(0.0, 0.0), (20.0, 0.0), (20.0, 8.0), (20.0, 44.0), (neck, 56.0), (neck, 78.0)]
+  glassware.stand(edit world.glass, walls, 70.0)
+  water.fill_up_to(edit world.ledger, world.glass, point(70.0, 16.0 + rng.float() * 20.0))
+  for top in [48.0, 60.0, 72.0][rng.below(3)..] { sink_bell(edit world, edit rng, 54.0, 86.0, top) }
+
+  floor = grid.cell_at(point(70.0, 83.0))
+  for _ in 0..30 {
+    world.step()
+    expect world.ledger.pressure[floor] == 1000 and gauge_of(world).bars == 1.0
+  }
+
+  // The gas in the bells is squeezed all the same.
+  expect world.regions.all.any(region => region.kind == :pocket and region.pressure > 1050)
 }
