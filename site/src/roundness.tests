@@ -25,11 +25,17 @@ fn scratch(edit world: World, at: Point) -> Bool {
   world.scratches.all.size > before
 }
 
-// The free bubbles that are on their way up from a place.
-fn string_over(world: World, at: Point) -> Int {
-  world.bubbles.free.count(bubble => {
-    bubble.body.at.x.is_near(at.x, 2.5) and at.y - 12.0 < bubble.body.at.y < at.y
-  })
+// Runs for two seconds, and counts the bubbles that have risen from the newest scratch.
+fn string_from_scratch(edit world: World) -> Int {
+  newest = world.scratches.all.size - 1
+  var born = Set<Int>()
+  for _ in 0..120 {
+    world.step()
+    if world.scratches.all[newest].pit.bubble is some(bubble) { born.add(bubble.id) }
+  }
+
+  y = world.scratches.all[newest].at.y
+  world.bubbles.free.count(bubble => born.has(bubble.id) and bubble.body.at.y < y - 1.0)
 }
 
 test "a bottle with a small hole spurts, keeps its sheen, and can be scratched above the hole" {
@@ -40,12 +46,8 @@ test "a bottle with a small hole spurts, keeps its sheen, and can be scratched a
   expect world.ledger.spilled > 0
   for y in 19..85 { expect is_shaded(world, point(69.0, F64(y))) }
 
-  var unscratched = copy world
   expect scratch(edit world, point(66.0, 55.0)) and world.scratches.all.size == 7
-  run(edit world, 2)
-  run(edit unscratched, 2)
-  expect world.scratches.all[6].pit.radius() > 0.0
-  expect string_over(world, point(66.0, 55.0)) > string_over(unscratched, point(66.0, 55.0))
+  expect string_from_scratch(edit world) >= 3
 }
 
 test "a bottle with a hole in each wall keeps its back, and the air beside it gets none" {
@@ -64,8 +66,7 @@ test "a drawn bottle with a hole can be scratched while it's dry, and fizzes onc
 
   drag(edit world, :draw, [point(77.0, 72.0), point(77.0, 78.0)])
   water.fill_up_to(edit world.ledger, world.glass, point(70.0, 52.0))
-  run(edit world, 3)
-  expect world.ledger.spilled == 0 and string_over(world, point(70.0, 62.0)) >= 2
+  expect string_from_scratch(edit world) >= 3 and world.ledger.spilled == 0
 }
 
 test "a bottle that's rubbed out leaves no back, in whatever order it goes" {
