@@ -32,8 +32,6 @@ The spec doesn't settle these. Each says what the page does today, and what it c
   The slider could turn only the last one that was clicked.
 - **Should the table hold water?** A capped vessel with no bottom loses all of its drink, and that
   gas counts as escaped. The table could serve as its floor.
-- **Should an open tank read 1 bar?** The diving bells' reads about 1.2, as the air in the bells is
-  averaged in. Each cell could have the pressure at its own depth.
 - **Should glass be drawn where its water has nowhere to go?** In a full, closed vessel it packs the
   water, and then spills it through the wall. The pen could refuse.
 
@@ -95,7 +93,8 @@ Other tests check:
 - That in a tight bottle that's left alone, however full, the pressure rises, stays within 0.3 bar of
   its highest and under 5 bar, and stills the drink.
 - That the ledger's bubbles and drops are the ones that move about.
-- The pressures in open vessels, and the values in Henry's law and the gas law.
+- That an open drink is at 1 bar whatever bells are under it, and that the siphon builds pressure.
+- The values in Henry's law and the gas law.
 - That loosening a cap lowers the pressure, however it was fitted and whichever way up its bottle is.
 - That gas does diffuse and cross a surface, and all the motion of water, bubbles and raisins.
 - That holes of up to 8 cells change neither a vessel's shading nor where it can be scratched, and
@@ -116,8 +115,11 @@ Other tests check:
 - A bubble's size follows its gas and the pressure, so it swells when a cap comes off, but only in
   water that has gas to spare. Bubbles never merge.
 - A closed vessel has one pressure, from all the gas that's out of its water, bubbles included. It
-  doesn't rise past the point where the water would stop giving off gas. Any other body of water has
-  the average pressure on its surface. Nothing is below one atmosphere.
+  doesn't rise past the point where the water would stop giving off gas. Nothing is below one
+  atmosphere.
+- Any other drink has the average pressure on its surface, leaving out the bells unless that leaves
+  nothing. A bell is a pocket of gas that has more of the same drink over all of it. So an open tank is
+  at 1 bar, and a siphon, or a jar that's half shut, is between the open air and its trapped gas.
 - A real bottle takes hours to settle. Here, in a vessel that's closed tight, all the water trades gas
   with the space above it. In the open, or under a loose cap, only the surface does.
 - A mint, or water that's still falling, starts bubbles under a cap too, until the pressure is up.

@@ -155,6 +155,15 @@ test "the meters add up, and say why the drink fizzes" {
   expect tab.is_visible("It holds more than it can keep, so bubbles grow.")
 }
 
+test "the meter gives the open tank 1.0 bar, though its bells have trapped gas" {
+  set_time_limit(8m)
+  tab = open_world()
+  tab.click("Diving bells")
+  wait(10s)
+  figures = tab.texts(css(".gauge dd"))
+  expect tally_on(tab)[2] > 100 and figures[0] == "1.0 bar" and figures[2] == "0.9 L per liter"
+}
+
 // The color of the bottle's dial, a little way from its center toward a pressure.
 fn dial_at(tab: BrowserTab, bars: F64) -> TestColor {
   angle = (bars - 4.0) * 0.75

@@ -9,8 +9,8 @@ import ./survey { Survey }
 pub type Kind = sky | pocket | drink
 
 // Its cells are those from `start` to `end` in the list that Regions keeps. `local_pressure` goes
-// only by the air that's in it or on it, and is what moves the water. `pressure` is the same,
-// except in a chamber, where it's the chamber's.
+// only by the air that's in it or on it, and is what moves the water. `pressure` is what the
+// bubbles and the meter go by. It leaves out a drink's bells, and in a chamber it's the chamber's.
 pub type Region {
   pub readonly kind: Kind,
   start: Int,
@@ -83,10 +83,10 @@ pub fn Regions.update(edit self, survey: Survey, ledger: Ledger, chambers: Chamb
     if @all[k].kind == :drink { @all[k].local_pressure = @drink_pressure(survey, @all[k]) }
   }
 
-  for edit region in @all {
-    chamber = chambers.around(@cells[region.start])
-    region.is_in_chamber = chamber is not none
-    region.pressure = chamber?.pressure else region.local_pressure
+  for k in 0..@all.size {
+    chamber = chambers.around(@cells[@all[k].start])
+    @all[k].is_in_chamber = chamber is not none
+    @all[k].pressure = chamber?.pressure else @open_pressure(survey, @all[k])
   }
 }
 
@@ -195,11 +195,10 @@ fn Regions.settle_pocket(edit self, survey: Survey, ledger: Ledger, pocket: Regi
 // Air that has fewer cells than this counts for less in a drink's pressure.
 const large_pocket = 100
 
-// A drink is under the average pressure on its surface. Its own weight is too small to count, as it
-// is in a real glass.
-fn Regions.drink_pressure(self, survey: Survey, drink: Region) -> Pressure {
+// The average pressure of the air that's just above any of these cells.
+fn Regions.pressure_over(self, survey: Survey, cells: [Cell]) -> Pressure? {
   var total = 0, surface = 0
-  for cell in @cells_of(drink) {
+  for cell in cells {
     if survey.is_air(cell - columns) {
       air = @around(cell - columns)
       total += air.local_pressure * min(air.size(), large_pocket)
@@ -207,7 +206,29 @@ fn Regions.drink_pressure(self, survey: Survey, drink: Region) -> Pressure {
     }
   }
 
-  if surface > 0 { return total / surface }
+  if surface > 0 { total / surface } else { none }
+}
+
+// Outside a chamber, a drink is under the average pressure on its surface, leaving out any bell.
+// That's a pocket which the drink hides from above, so its gas is only holding up the water over
+// it. A drink's own weight is too small to count, as it is in a real glass.
+fn Regions.open_pressure(self, survey: Survey, region: Region) -> Pressure {
+  if region.kind != :drink { return region.local_pressure }
+  cells = @cells_of(region)
+  var tops = List<Cell?>.filled(columns, none)
+  for cell in cells {
+    tops[cell % columns] = min(cell, tops[cell % columns] else cell)
+  }
+
+  in_view = Set.of(tops.filter_map(top => top.map(cell => @index[cell - columns])))
+  surface =
+    cells.filter(cell => survey.is_air(cell - columns) and in_view.has(@index[cell - columns]))
+  @pressure_over(survey, surface) else region.local_pressure
+}
+
+// The average pressure on all of a drink's surface, even under a bell.
+fn Regions.drink_pressure(self, survey: Survey, drink: Region) -> Pressure {
+  if @pressure_over(survey, @cells_of(drink)) is some(pressure) { return pressure }
   for cell in @cells_of(drink) {
     if survey.air_beside(cell) is some(air) { return @around(air).local_pressure }
   }
