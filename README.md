@@ -10,6 +10,7 @@ water on which to find out. It runs in a browser that has WebGPU.
 - **Chill** the drink, warm it or **stir** it. Drop in a **raisin** to ride up and down, or a
   **mint** for a geyser.
 - Or start from a soda siphon, a tank of diving bells or a cascade.
+- A reload or a scene's button starts afresh, without asking.
 - Keys 1 to 9 choose the tools. To use one with no mouse, Tab to the table, aim with the arrow keys,
   and press or hold Space.
 
@@ -20,28 +21,13 @@ bubbles, amber when it's trapped and violet as it escapes.
     stet test     # runs the tests, some of them in Chromium
     stet prove    # proves the claims
 
-## Open questions
-
-The spec doesn't settle these. Each says what the page does today, and what it could do.
-
-- **Should a viewer's work be kept?** A reload or a scene's button clears the table without asking,
-  and there's no undo. It could save the glass and the scratches, or ask first.
-- **Is the "original charge" fixed?** Pouring adds to it, since a viewer starts with an empty bottle.
-  There could be one reservoir to pour from, whose gas is counted from the start.
-- **Should each cap turn by itself?** Popping one pops them all, and fitting one tightens them all.
-  The slider could turn only the last one that was clicked.
-- **Should the table hold water?** A capped vessel with no bottom loses all of its drink, and that
-  gas counts as escaped. The table could serve as its floor.
-- **Should glass be drawn where its water has nowhere to go?** In a full, closed vessel it packs the
-  water, and then spills it through the wall. The pen could refuse.
-
 ## The rules
 
 All the gas and water is kept in whole numbers, in a `Ledger` that only its own methods can change.
 These are **proved**, whatever the rest of the program asks of it:
 
 - Dissolved gas, bubbles, trapped gas and escaped gas add up exactly to the charge. The charge is the
-  gas that came in with the water, and only pouring more water changes it.
+  gas that came in with the water. Pouring adds to it, and nothing else changes it.
 - A bubble gains gas only from the cell that it's in, and only if that cell's water holds more than
   the ledger's pressure and temperature allow. It takes no more than that excess. Raising the
   pressure or lowering the temperature never lets water hold less.
@@ -126,11 +112,13 @@ Other tests check:
 - Plain air adds to a pocket's pressure, but isn't part of the charge. A loose cap lets it out after
   the drink's own gas. Bubbles can't pass a cap, so foam keeps some pressure under even the loosest.
 - A cap that's fitted against another takes its place.
-- Water that reaches the table runs off it, even under a dome, and its gas counts as escaped.
+- The table holds no water. What reaches it runs off, even under a dome, and its gas counts as escaped.
 - Pouring inside a closed vessel stops when it's full. Under water, the stream waits while the drink
   holds 30 cells more than its size, as it may behind a narrow neck.
+- A bottle that's capped under a stream may be up to 5% overfull, and may seal in up to a third too
+  much plain air.
 - Glass that's drawn in a full, closed vessel packs its water, up to twice as tight. Any more is
-  spilled, and if no space is left at all, its gas escapes too.
+  counted as spilled, and if no space is left at all, its gas escapes too.
 - There's one temperature, and all the caps turn together. "The drink" on the meter is the one under
   the most pressure, or else the largest.
 - There are at most 4,000 bubbles, 3,000 drops, and 24 raisins and mints.
