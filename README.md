@@ -97,7 +97,8 @@ Other tests check:
   were filled. So does any nook that would hold water, such as the one beside the siphon's pipe.
 - A hole is a gap that the eraser made, of up to 12 cells across or down, with glass at both ends.
   Any other gap isn't filled, so the back stops where water would run out. That goes for a larger one,
-  a chipped rim, one that the pen left, and a line between two walls that's rubbed out from end to end.
+  a chipped rim, one that the pen left, and a whole line that's rubbed out from between two unbroken
+  walls.
 - A bubble's size follows its gas and the pressure, so it swells when a cap comes off, but only in
   water that has gas to spare. Bubbles never merge.
 - A closed vessel has one pressure, from all the gas that's out of its water, bubbles included. It
