@@ -9,10 +9,12 @@ water on which to find out. It runs in a browser that has WebGPU.
   hiss, click it for a pop, or **erase** a hole in the bottle's side.
 - **Chill** the drink, warm it or **stir** it. Drop in a **raisin** to ride up and down, or a
   **mint** for a geyser.
+- Put the **lens** on a scratch to see why it fizzes, and **follow** one bubble until it bursts. Time
+  can be **slow**, or **paused** and stepped.
 - Or start from a soda siphon, a tank of diving bells or a cascade.
 - A reload or a scene's button starts afresh, without asking.
-- Keys 1 to 9 choose the tools. To use one with no mouse, Tab to the table, aim with the arrow keys,
-  and press or hold Space.
+- Keys 1 to 9 and 0 choose the tools. To use one with no mouse, Tab to the table, aim with the arrow
+  keys, and press or hold Space.
 
 Gas has the same colors in the picture as on the meter: turquoise while it's dissolved, white in
 bubbles, amber when it's trapped and violet as it escapes.
@@ -20,6 +22,28 @@ bubbles, amber when it's trapped and violet as it escapes.
     stet run      # builds the page and serves it
     stet test     # runs the tests, some of them in Chromium
     stet prove    # proves the claims
+
+## Looking closely
+
+- Time runs at Full speed or Slow, which is a tenth, or is Paused. Step then goes on by a sixtieth of a
+  second. Glass, scratches, caps, raisins and mints appear at once, and the water and gas answer at the
+  next step. Pour and Stir act only as time passes.
+- The tools find a cap where it comes to rest. It glides there only at Full speed.
+- A click within 2 cells of a scratch centers the lens on the nearest. A drag of more than 2 cells puts
+  it just where it ends. It stays until it's closed, or a scene is chosen, which also brings back Full
+  speed.
+- The close-up shows what's in the ring, which is 8 cells across, at least four times as large. It
+  moves out of the ring's way.
+- Darker water holds less gas. Turquoise marks show the gas that diffused between cells in the last
+  step, and white ones the gas that entered or left a bubble. Gas that a current carries, or that
+  crosses a surface, isn't marked.
+- The lens reads the cell at its center. If that has a scratch, it counts the bubbles let go in the last
+  5 seconds of the world's time, or since it came. "The drink" reads the drink that the lens is in.
+- Follow takes the bubble that the scratch is swelling, or waits for its next. Away from a scratch it
+  takes the nearest in the close-up. The lens stays where that bursts or dissolves, and keeps its chart
+  until it's moved or closed, or follows another.
+- Looking changes nothing. The same actions at the same steps give the same world at any pace, with
+  the lens or without it.
 
 ## The rules
 
