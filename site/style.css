@@ -48,6 +48,8 @@ canvas:focus-visible { outline: none; }
 .verdict { min-height: 2lh; font-family: var(--font-heading); font-style: italic; color: #f0e2d4; }
 
 .settings { position: fixed; top: 1.25rem; right: 1.5rem; display: grid; gap: 0.75rem; width: 13.5rem; }
+.paces { display: flex; justify-content: space-between; padding: 0.25rem; }
+.paces button { flex: auto; padding-inline: 0; }
 .sliders { display: grid; gap: 0.6rem; padding: 0.8rem 0.9rem; }
 .sliders span { display: flex; justify-content: space-between; }
 .sliders output { color: #8fe6ea; font-variant-numeric: tabular-nums; }
@@ -56,11 +58,12 @@ canvas:focus-visible { outline: none; }
 .scenes { display: grid; gap: 2px; padding: 0.8rem 0.5rem; }
 .scenes h2, .scenes p { padding: 0.2rem 0.4rem; }
 .scenes button { justify-content: start; }
-.scenes button[aria-pressed="true"] { color: #8fe6ea; background: #8fe6ea1c; }
+:is(.paces, .scenes) button[aria-pressed="true"] { color: #8fe6ea; background: #8fe6ea1c; }
 
 /* A short window has no room below the table, so the tools shrink to their icons. */
 @media (orientation: landscape) and (max-height: 480px) {
   .toolbar { bottom: 2px; gap: 0; }
+  .settings { top: 0.5rem; gap: 0.3rem; }
   .tools button { height: 2.4rem; min-height: 0; gap: 0; font-size: 0; }
 }
 

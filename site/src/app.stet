@@ -2,7 +2,7 @@
 import widgets/tooltips { Tooltips }
 import ./air
 import ./bubbles { Bubble }
-import ./controls { ScenePicker, Sliders, Toolbar }
+import ./controls { PacePicker, ScenePicker, Sliders, Toolbar }
 import ./ledger { Ledger }
 import ./meters { DrinkMeter, GasMeter }
 import ./scenes { Scene }
@@ -23,7 +23,11 @@ view Page() {
       <GasMeter tally={stage.tally}/>
       if stage.gauge is some(gauge) { <DrinkMeter gauge={gauge}/> }
     </header>
-    <aside class="settings"><Sliders has_caps={stage.has_caps}/><ScenePicker/></aside>
+    <aside class="settings">
+      <PacePicker on.step={stage.send(:step)}/>
+      <Sliders has_caps={stage.has_caps}/>
+      <ScenePicker/>
+    </aside>
     <Toolbar/>
     <Tooltips/>
   </main>

@@ -329,3 +329,29 @@ test "every tool does the same by keyboard as by mouse" {
   // More has been poured in, and some of it is now shut in.
   expect tally_on(keys)[4] > 5200 and tally_on(keys)[2] > 20
 }
+
+test "a pause holds the meters still, Step moves them, and a scene brings back full speed" {
+  set_time_limit(8m)
+  tab = open_world()
+  expect tab.is_disabled("Step")
+  tab.click("Cascade")
+  wait(1s)
+  tab.click("Paused")
+  wait(17ms)
+  paused = tally_on(tab)
+  wait(1s)
+  expect tally_on(tab) == paused
+
+  // The tap brings 80 mL of gas in a second.
+  for _ in 0..3 { tab.click("Step") }
+  wait(17ms)
+  expect tally_on(tab)[4] == paused[4] + 4
+  tab.click("Slow")
+  wait(1s)
+  expect tally_on(tab)[4] == paused[4] + 12 and tab.is_disabled("Step")
+
+  tab.click("Cascade")
+  wait(1s)
+  expect tab.texts(css(".paces [aria-pressed=true]")) == ["Full speed"]
+  expect 68 <= tally_on(tab)[4] <= 80
+}

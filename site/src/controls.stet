@@ -3,6 +3,7 @@ import icons { Drawing, Icon }
 import widgets/shortcuts { Command, Listener }
 import ./glass { Tightness, tight }
 import ./laws { Celsius }
+import ./player { Pace }
 import ./scenes { Scene }
 import ./tools { Tool }
 
@@ -12,6 +13,7 @@ pub var scene = Scene.still_life
 pub var scenes_chosen = 0
 
 pub var tool = Scene.still_life.tool
+pub var pace = Pace.full
 pub var tightness: Tightness = 0
 pub var celsius: Celsius = laws.room_temperature
 var listener = Listener()
@@ -91,8 +93,19 @@ pub view Sliders(has_caps: Bool) {
   </section>
 }
 
+pub view PacePicker(on.step) {
+  <section class="paces panel" aria-label="Time">
+    for choice in Pace.all {
+      <button class="ghost small" aria-pressed={choice == @pace} on.click={@pace = choice}>
+        {choice.label}
+      </button>
+    }
+    <button class="ghost small" disabled={@pace != :paused} on.click={on.step()}>"Step"</button>
+  </section>
+}
+
 fn choose(choice: Scene) {
-  (@scene, @tool, @celsius) = (choice, choice.tool, laws.room_temperature)
+  (@scene, @tool, @celsius, @pace) = (choice, choice.tool, laws.room_temperature, :full)
   @scenes_chosen += 1
 }
 

@@ -2,11 +2,23 @@ import ./bubbles { Bubble }
 import ./caps
 import ./grid { point }
 import ./laws
+import ./player { Pace, Player }
+import ./tools { Tool }
 import ./water
 import ./world { World }
 
 pub fn run(edit world: World, seconds: Int) {
   for _ in 0..seconds * 60 { world.step() }
+}
+
+// Lets some seconds pass on the clock, at sixty frames to each.
+pub fn play(edit player: Player, seconds: Int, pace: Pace = :full) {
+  for _ in 0..seconds * 60 { player.play(1.0 / 60.0, pace) }
+}
+
+pub fn click(edit player: Player, tool: Tool, x: F64, y: F64) {
+  player.apply(:press(tool, point(x, y)))
+  player.apply(:lift)
 }
 
 pub fn all_bubbles(world: World) -> List<Bubble> { world.held_bubbles() + world.bubbles.free }
@@ -54,4 +66,12 @@ pub fn capped_jar() -> World {
 
   world.glass.add_cap(caps.fit(world.glass, point(70.0, 46.5)) else panic("the cap should fit"))
   world
+}
+
+// Compares every cell, bubble, drop and raisin, bit for bit. Random generators can't be compared.
+pub fn are_same(a: World, b: World) -> Bool {
+  (a.ticks, a.ledger, a.glass, a.currents, a.froth, a.regions)
+    == (b.ticks, b.ledger, b.glass, b.currents, b.froth, b.regions)
+    and (a.bubbles.free, a.scratches.all, a.morsels.all, a.spray.drops, a.mist.wisps)
+      == (b.bubbles.free, b.scratches.all, b.morsels.all, b.spray.drops, b.mist.wisps)
 }

@@ -1,5 +1,4 @@
-// The canvas. It passes the pointer and the keys to the world, steps that 60 times a second, and
-// draws it.
+// The canvas. It passes the pointer, the keys and the clock to the player, and draws its world.
 import browser
 import gpu
 import graphics
@@ -7,23 +6,22 @@ import shading { Camera2d }
 import ./controls
 import ./draw/painter { Painter }
 import ./draw/room
-import ./grid { Point, point, tick }
+import ./grid { Point, point }
+import ./player { Player, Touch }
 import ./readings { Gauge, Tally }
-import ./tools { Gesture, Tool }
 import ./world { World }
 
 // Figures that changed on every frame would be a blur.
 const ms_between_readings = 120.0
 
-// A quick click can begin and end between two frames, so touches wait in a list.
-type Touch = press(Tool, Point) | move(Point) | lift
-
 pub var tally = Tally {}
 pub var gauge: Gauge? = none
 pub var has_caps = false
 
-var screen: HTMLCanvasElement? = none
+// A quick click can begin and end between two frames, so touches wait in a list.
 var touches: List<Touch> = []
+
+var screen: HTMLCanvasElement? = none
 var pressed_pointer: Int? = none
 var has_gpu: Bool? = none
 var painter: Painter? = none
@@ -51,51 +49,37 @@ task play {
   run while @screen is some(canvas)
   restart on controls.scenes_chosen
 
-  var world = controls.scene.lay()
-  controls.show_tightness(world.glass.tightness)
+  var player = Player(controls.scene.lay())
+  controls.show_tightness(player.world.glass.tightness)
   @painter = none
 
-  var gesture: Gesture? = none
-  var last_frame = await Window.next_frame(), unspent = tick / 4.0, next_reading = 0.0
+  var last_frame = await Window.next_frame(), next_reading = 0.0
   loop {
     now = await Window.next_frame()
-
-    // Steps are all the same length. A hidden tab gets no frames, so the gap is limited.
-    unspent = min(unspent + (now - replace(edit last_frame, now)) / 1000.0, 2.25 * tick)
+    seconds = (now - replace(edit last_frame, now)) / 1000.0
     if @has_gpu != true { continue }
 
-    obey_viewer(edit world, edit gesture)
-    while unspent >= tick {
-      if edit gesture is some(held) { held.hold(edit world) }
-      world.step()
-      unspent -= tick
-    }
-
-    paint(world, canvas)
-    if now >= next_reading {
-      (@tally, @gauge) = (Tally.of(world.ledger), Gauge.of(world.ledger, world.regions))
+    obey_viewer(edit player)
+    player.play(seconds, controls.pace)
+    paint(player.world, canvas)
+    if now >= next_reading or controls.pace != :full {
+      take_readings(player.world)
       next_reading = now + ms_between_readings
     }
   }
 }
 
-fn obey_viewer(edit world: World, edit gesture: Gesture?) {
-  world.thermostat = controls.celsius
-  world.glass.tighten(controls.tightness)
-  for touch in replace(edit @touches, []) { apply(edit world, edit gesture, touch) }
-  @has_caps = not world.glass.caps.is_empty()
-  controls.show_tightness(world.glass.tightness)
+pub fn send(touch: Touch) { @touches.push(touch) }
+
+fn obey_viewer(edit player: Player) {
+  player.set_conditions(controls.celsius, controls.tightness)
+  for touch in replace(edit @touches, []) { player.apply(touch) }
+  @has_caps = not player.world.glass.caps.is_empty()
+  controls.show_tightness(player.world.glass.tightness)
 }
 
-fn apply(edit world: World, edit gesture: Gesture?, touch: Touch) {
-  match touch {
-    :press(tool, at) => gesture = Gesture(edit world, tool, at)
-    :move(to) => if edit gesture is some(held) { held.move(edit world, to) }
-    :lift => {
-      if edit gesture is some(held) { held.finish(edit world) }
-      gesture = none
-    }
-  }
+fn take_readings(world: World) {
+  (@tally, @gauge) = (Tally.of(world.ledger), Gauge.of(world.ledger, world.regions))
 }
 
 fn paint(world: World, canvas: HTMLCanvasElement) {

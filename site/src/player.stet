@@ -1,0 +1,56 @@
+// Plays a world for its viewer: it takes their touches, and steps at the pace that they've chosen.
+import ./glass { Tightness }
+import ./grid { Point, tick }
+import ./laws { Celsius }
+import ./tools { Gesture, Tool }
+import ./world { World }
+
+// `rate` is the seconds of the world's time in each one on the clock.
+pub table Pace | label: Str   | rate: F64 {
+  full         | "Full speed" | 1.0
+  slow         | "Slow"       | 0.1
+  paused       | "Paused"     | 0.0
+}
+
+pub type Touch = press(Tool, Point) | move(Point) | lift | step
+
+// `unspent` is the world's time that's too short for a step yet.
+pub type Player { pub readonly world: World, gesture: Gesture? = none, unspent: F64 = tick / 4.0 }
+
+pub fn Player.new(take world: World) -> Player { Player { world } }
+
+pub fn Player.set_conditions(edit self, celsius: Celsius, tightness: Tightness) {
+  @world.thermostat = celsius
+  @world.glass.tighten(tightness)
+}
+
+pub fn Player.apply(edit self, touch: Touch) {
+  match touch {
+    :press(tool, at) => @gesture = Gesture(edit @world, tool, at)
+    :move(to) => if edit @gesture is some(held) { held.move(edit @world, to) }
+    :lift => {
+      if edit @gesture is some(held) { held.finish(edit @world) }
+      @gesture = none
+    }
+    :step => @step()
+  }
+}
+
+// Lets some seconds pass on the clock. The pace only decides how many steps that makes.
+pub fn Player.play(edit self, seconds: F64, pace: Pace) {
+  claim if pace == :paused { identical(@world, old @world) }
+
+  if pace == :paused { return }
+
+  // Steps are all the same length. A hidden tab gets no frames, so the gap is limited.
+  @unspent = min(@unspent + seconds * pace.rate, 2.25 * tick)
+  while @unspent >= tick {
+    @step()
+    @unspent -= tick
+  }
+}
+
+fn Player.step(edit self) {
+  if edit @gesture is some(held) { held.hold(edit @world) }
+  @world.step()
+}
