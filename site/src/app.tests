@@ -355,3 +355,15 @@ test "a pause holds the meters still, Step moves them, and a scene brings back f
   expect tab.texts(css(".paces [aria-pressed=true]")) == ["Full speed"]
   expect 68 <= tally_on(tab)[4] <= 80
 }
+
+test "a cap and new glass show at once while it's paused" {
+  set_time_limit(8m)
+  tab = open_world()
+  wait(100ms)
+  tab.click("Paused")
+  tab.type("Tightness", "100")
+  press(tab, "Draw", 96.0, 34.0)
+  skip(tab, 0ms)
+  cap = color_at(tab, 70.0, 18.0)
+  expect cap.r > cap.g + 80 and color_at(tab, 95.6, 33.8).g > 100
+}

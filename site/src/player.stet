@@ -14,8 +14,13 @@ pub table Pace | label: Str   | rate: F64 {
 
 pub type Touch = press(Tool, Point) | move(Point) | lift | step
 
-// `unspent` is the world's time that's too short for a step yet.
-pub type Player { pub readonly world: World, gesture: Gesture? = none, unspent: F64 = tick / 4.0 }
+// `cap_lift` is where the caps are drawn, and `unspent` is time that's too short for a step yet.
+pub type Player {
+  pub readonly world: World,
+  pub readonly cap_lift: F64 = 1.0,
+  gesture: Gesture? = none,
+  unspent: F64 = tick / 4.0,
+}
 
 pub fn Player.new(take world: World) -> Player { Player { world } }
 
@@ -40,6 +45,8 @@ pub fn Player.apply(edit self, touch: Touch) {
 pub fn Player.play(edit self, seconds: F64, pace: Pace) {
   claim if pace == :paused { identical(@world, old @world) }
 
+  // A cap only glides at full speed, where it's at rest before anyone could click it again.
+  if pace != :full { @cap_lift = @world.cap_lift() }
   if pace == :paused { return }
 
   // Steps are all the same length. A hidden tab gets no frames, so the gap is limited.
@@ -53,4 +60,5 @@ pub fn Player.play(edit self, seconds: F64, pace: Pace) {
 fn Player.step(edit self) {
   if edit @gesture is some(held) { held.hold(edit @world) }
   @world.step()
+  @cap_lift = grid.mix(@cap_lift, @world.cap_lift(), 0.25)
 }

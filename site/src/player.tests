@@ -55,3 +55,25 @@ test "while it's paused the tools work, and the water and gas wait for the next 
   expect player.world.ledger.water[wall] == 0
     and player.world.scratches.all[scratch].pit.radius() > 0.0
 }
+
+test "a cap is off at once while it's paused or slow, and glides off at full speed" {
+  var player = Player(Scene.siphon.lay())
+  play(edit player, 1)
+  expect player.cap_lift < 0.001
+  pace = Pace.all[each(0..3)]
+  click(edit player, :cap, 52.0, 26.5)
+  player.play(tick, pace)
+  expect player.cap_lift.is_near(if pace == :full { 0.25 } else { 1.0 }, 0.001)
+  for _ in 0..12 { player.play(tick, pace) }
+  expect player.cap_lift > 0.97
+}
+
+test "a cap that's popped can be put back before the next step" {
+  var player = Player(Scene.siphon.lay())
+  play(edit player, 1)
+  click(edit player, :cap, 52.0, 26.5)
+  click(edit player, :erase, 52.0, 26.5)
+  expect player.world.glass.caps.size == 1 and not player.world.glass.are_caps_on()
+  click(edit player, :cap, 66.0, 24.0)
+  expect player.world.glass.caps.size == 1 and player.world.glass.are_caps_on()
+}

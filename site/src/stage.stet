@@ -61,7 +61,7 @@ task play {
 
     obey_viewer(edit player)
     player.play(seconds, controls.pace)
-    paint(player.world, canvas)
+    paint(player, canvas)
     if now >= next_reading or controls.pace != :full {
       take_readings(player.world)
       next_reading = now + ms_between_readings
@@ -82,11 +82,12 @@ fn take_readings(world: World) {
   (@tally, @gauge) = (Tally.of(world.ledger), Gauge.of(world.ledger, world.regions))
 }
 
-fn paint(world: World, canvas: HTMLCanvasElement) {
+fn paint(player: Player, canvas: HTMLCanvasElement) {
+  world = player.world
   if @painter?.suits(world.glass) != true { @painter = Painter(world.glass) }
   graphics.resize_to_display(canvas, most_pixels: 3_000_000)
   @camera = room.camera_for(F32(canvas.width) / F32(max(canvas.height, 1)))
-  if @painter is some(ready) { ready.draw(world, canvas) }
+  if @painter is some(ready) { ready.draw(world, player.cap_lift, canvas) }
 }
 
 fn place_of(event: PointerEvent) -> Point {

@@ -23,8 +23,8 @@ const tap_rate = 40
 // In cells of water. A full stream needs about half of this to push a drink out of its way.
 const most_surplus = 30
 
-// `cleared` is the last revision of the glass that the water has made way for. `cap_lift` eases
-// from 0.0 to 1.0 as the caps come off. A `tap` pours for ever.
+// `cleared` is the last revision of the glass that the water has made way for. A `tap` pours for
+// ever.
 pub data World {
   ledger: Ledger = Ledger(),
   glass: Glass = Glass(),
@@ -39,7 +39,6 @@ pub data World {
   mist: Mist = Mist(),
   froth: List<F64> = grid.zeros(),
   cleared: Int = 0,
-  cap_lift: F64 = 1.0,
   tap: Point? = none,
   thermostat: Celsius = laws.room_temperature,
   ticks: Int = 0,
@@ -78,7 +77,6 @@ pub fn World.step(edit self) {
 
   @ticks += 1
   if @ticks % ticks_per_degree == 0 { @follow_thermostat() }
-  @cap_lift = grid.mix(@cap_lift, if @glass.are_caps_on() { 0.0 } else { 1.0 }, 0.25)
   @follow_glass()
   @survey.update(@chambers, @ledger, @froth)
   if @ticks == 1 { @regions.let_air_in(@survey, @ledger.celsius) }
@@ -185,19 +183,23 @@ fn World.move_water(edit self) {
   water.step(edit @ledger, edit @spray, @survey, @currents)
 }
 
-// Where a cap is seen, and so where the tools find it. It rises as it's loosened, and one that's
-// off is held at a tilt beside its opening, out of the way.
-pub fn World.place_of_cap(self, cap: Stroke) -> Stroke {
+// The caps rest at a lift of 0.0 when they're on, and 1.0 when they're off.
+pub fn World.cap_lift(self) -> F64 { if @glass.are_caps_on() { 0.0 } else { 1.0 } }
+
+// Where a cap is seen. It rises as it's loosened, and one that's lifted off is held at a tilt
+// beside its opening, out of the way.
+pub fn World.place_of_cap(self, cap: Stroke, lift: F64) -> Stroke {
   width = cap.to.x - cap.from.x
   rise = F64(glass.tight - @glass.tightness) / F64(glass.tight) * 0.8
-  middle = cap.middle() + grid.point(width + 7.0, -2.0) * @cap_lift - grid.point(0.0, rise)
-  tilt = @cap_lift * 0.4
+  middle = cap.middle() + grid.point(width + 7.0, -2.0) * lift - grid.point(0.0, rise)
+  tilt = lift * 0.4
   half = grid.point(tilt.cos(), tilt.sin()) * (width / 2.0)
   Stroke { from: middle - half, to: middle + half }
 }
 
+// The tools find a cap where it rests, so that what a click does never depends on the pace.
 pub fn World.caps_near(self, at: Point, reach: F64) -> List<Stroke> {
-  @glass.caps.filter(cap => @place_of_cap(cap).distance_to(at) <= reach)
+  @glass.caps.filter(cap => @place_of_cap(cap, @cap_lift()).distance_to(at) <= reach)
 }
 
 // What the dial on a cap reads.

@@ -11,8 +11,8 @@ const dial_radius: F32 = 3.2
 // `twist` is 1 when it's tight, and `bars` is what its dial reads.
 data Cap { at: Vec2, half_width: F32, tilt: F32, twist: F32, bars: F32 }
 
-fn Cap.new(world: World, span: Stroke) -> Cap {
-  place = world.place_of_cap(span)
+fn Cap.new(world: World, span: Stroke, lift: F64) -> Cap {
+  place = world.place_of_cap(span, lift)
   along = (place.to - place.from).to_f32()
   Cap {
     at: place.middle().to_f32(),
@@ -23,9 +23,9 @@ fn Cap.new(world: World, span: Stroke) -> Cap {
   }
 }
 
-pub fn draw(edit pass: RenderPass, world: World, pixel_size: F32) {
+pub fn draw(edit pass: RenderPass, world: World, lift: F64, pixel_size: F32) {
   pass.draw_quads(
-    gpu.Buffer.of(world.glass.caps.map(span => Cap(world, span))),
+    gpu.Buffer.of(world.glass.caps.map(span => Cap(world, span, lift))),
     :alpha,
     cap => Quad.rectangle(cap.at, vec2(cap.half_width * 2 + 2, 20), cap.tilt),
     (pixel, cap) => cap.color_at(

@@ -5,7 +5,7 @@ import ../tools { Gesture }
 
 // A point on the band of the first cap, as it's drawn. `along` runs from -1.0 to 1.0.
 fn on_band(world: World, along: F64) -> Point {
-  cap = Cap(world, world.glass.caps[0])
+  cap = Cap(world, world.glass.caps[0], world.cap_lift())
   cap.at.to_f64() + direction(cap.tilt).to_f64() * (along * F64(cap.half_width - 2))
 }
 

@@ -23,7 +23,7 @@ pub fn Painter.new(glass: Glass) -> Painter {
 
 pub fn Painter.suits(self, glass: Glass) -> Bool { @revision == glass.revision }
 
-pub fn Painter.draw(self, world: World, canvas: HTMLCanvasElement) {
+pub fn Painter.draw(self, world: World, cap_lift: F64, canvas: HTMLCanvasElement) {
   time = F32(world.time())
   warmth = F32(world.ledger.celsius) / laws.room_temperature - 1
   var frame = Frame.new(canvas)
@@ -61,7 +61,7 @@ pub fn Painter.draw(self, world: World, canvas: HTMLCanvasElement) {
     snacks.draw(edit pass, world.morsels.all, layers.pixel_size)
     fizz.draw_bubbles(edit pass, world, layers.pixel_size)
     gas.draw_mist(edit pass, world.mist.wisps, time)
-    cap.draw(edit pass, world, layers.pixel_size)
+    cap.draw(edit pass, world, cap_lift, layers.pixel_size)
   })
 
   finish(frame, scene, camera)
