@@ -14,13 +14,19 @@ import ./survey { Survey }
 // A bubble that has less gas than this dissolves all at once.
 const least_gas = 200
 
-// The ledger has a bubble's gas. `life` is the seconds that it will last once it stops rising.
+// The ledger has a bubble's gas. Its `id` there passes to another as soon as it's gone, but its
+// `serial` never does. `gain` is the gas that it took in during the last step, and `burst_with`
+// what it had if it has burst. `life` is the seconds that it will last once it stops rising.
 pub type Bubble {
   pub readonly id: BubbleId,
+  pub readonly serial: Int,
   pub body: Body,
   pub readonly radius: F64 = 0.0,
+  pub readonly gain: Int = 0,
+  pub readonly burst_with: Size? = none,
   life: F64,
 }
+  claim every method { @serial == old @serial }
   // It has only one way to look larger, and `trade` says when it may.
   claim every method except [trade] { not @radius > old @radius }
 
@@ -38,17 +44,28 @@ pub fn Bubble.trade(edit self, edit ledger: Ledger, pace: F64) {
   // Nor does it look any larger unless that cell holds too much, even if the pressure has fallen.
   claim if @radius > old @radius { (old ledger).excess(@body.cell()) > 0 }
 
-  cell = @body.cell()
+  // What the lens is told is what the ledger did.
+  claim @gain == ledger.bubbles[@id] - (old ledger).bubbles[@id]
+
+  (cell, before) = (@body.cell(), ledger.bubbles[@id])
   excess = ledger.excess(cell)
   wanted = (F64(excess.abs()) * pace * tick).to_int_clamped(least_gas, laws.cell_of_gas)
   ledger.feed(@id, cell, wanted)
   ledger.shrink(@id, cell, wanted)
+  @gain = ledger.bubbles[@id] - before
   radius = radius_of(ledger.bubbles[@id], ledger.pressure[cell])
   if excess > 0 or radius < @radius { @radius = radius }
 }
 
+pub fn Bubble.skip_trade(edit self) { @gain = 0 }
+
 pub fn Bubble.make_way(edit self, edit ledger: Ledger, glass: Glass, before: Chambers) {
-  if not @body.make_way(glass, before) { ledger.burst(@id, @body.cell()) }
+  if not @body.make_way(glass, before) { @burst(edit ledger, @body.cell()) }
+}
+
+fn Bubble.burst(edit self, edit ledger: Ledger, into: Cell) {
+  if ledger.bubbles[@id] > 0 { @burst_with = ledger.bubbles[@id] }
+  ledger.burst(@id, into)
 }
 
 fn radius_of(gas: Size, pressure: laws.Pressure) -> F64 {
@@ -57,8 +74,16 @@ fn radius_of(gas: Size, pressure: laws.Pressure) -> F64 {
 
 pub fn Bubble.area(self) -> F64 { pi * @radius * @radius }
 
-// `free` has the bubbles that aren't held in a pit, and `spare` the ids that no bubble is using.
-pub type Bubbles { pub readonly free: List<Bubble> = [], spare: List<BubbleId>, rng: Rng }
+// `free` has the bubbles that aren't held in a pit, and `gone` those that it lost in the last step.
+// `spare` has the ids that no bubble is using.
+pub type Bubbles {
+  pub readonly free: List<Bubble> = [],
+  pub readonly gone: List<Bubble> = [],
+  spare: List<BubbleId>,
+  next_serial: Int = 0,
+  rng: Rng,
+}
+  claim every method { @next_serial >= old @next_serial }
 
 pub fn Bubbles.new() -> Bubbles {
   Bubbles { spare: List.filled_by(max_bubbles, id => id), rng: random.new(2) }
@@ -66,7 +91,16 @@ pub fn Bubbles.new() -> Bubbles {
 
 // An empty bubble, unless there are too many already. It has to be passed to `release` in the end.
 pub fn Bubbles.seed(edit self, at: Point) -> Bubble? {
-  Bubble { id: try @spare.pop(), body: Body { at }, life: 0.15 + @rng.float().powi(2) * 1.6 }
+  // No two ever get the same serial.
+  claim if result is some(bubble) { old @next_serial <= bubble.serial < @next_serial }
+
+  @next_serial += 1
+  Bubble {
+    id: try @spare.pop(),
+    serial: @next_serial - 1,
+    body: Body { at },
+    life: 0.15 + @rng.float().powi(2) * 1.6,
+  }
 }
 
 pub fn Bubbles.release(edit self, bubble: Bubble) { @free.push(bubble) }
@@ -82,6 +116,7 @@ pub fn Bubbles.step(
   survey: Survey,
   currents: Currents,
 ) {
+  @gone.clear()
   @seed_in_eddies(survey, currents)
   for edit bubble in @free {
     bubble.drift(glass, survey, currents, grid.scatter(edit @rng, 1.0))
@@ -89,10 +124,13 @@ pub fn Bubbles.step(
     // A larger bubble has more skin for the gas to cross.
     bubble.trade(edit ledger, 0.02 + bubble.radius * 0.17)
     if bubble.life <= 0.0 {
-      ledger.burst(bubble.id, air_over(survey, bubble.body.cell()))
+      bubble.burst(edit ledger, air_over(survey, bubble.body.cell()))
     }
 
-    if ledger.bubbles[bubble.id] == 0 { @spare.push(bubble.id) }
+    if ledger.bubbles[bubble.id] == 0 {
+      @spare.push(bubble.id)
+      @gone.push(bubble)
+    }
   }
 
   @free.retain(bubble => ledger.bubbles[bubble.id] > 0)

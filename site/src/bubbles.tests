@@ -61,3 +61,36 @@ test "a raisin's bubbles don't swell in a chilled jar, whose water could keep mo
     before = after
   }
 }
+
+test "an id passes from one bubble to another, but a serial is gone for good" {
+  var world = scratched_jar(), ended = List<Bubble>()
+  for _ in 0..10 * 60 {
+    before = helpers.all_bubbles(world).map(bubble => bubble.serial)
+    world.step()
+    after = Set.of(helpers.all_bubbles(world).map(bubble => bubble.serial))
+    ended.extend(world.bubbles.gone)
+    expect after.size == helpers.all_bubbles(world).size
+    expect before.filter(serial => not after.has(serial)) == world.bubbles.gone.map(b => b.serial)
+    expect ended.all(bubble => not after.has(bubble.serial))
+  }
+
+  expect Set.of(ended.map(bubble => bubble.id)).size < ended.size
+  expect ended.all(bubble => bubble.burst_with is not none)
+}
+
+test "each bubble's gain is what the ledger gave it, even as a raisin rolls and loses them" {
+  var world = full_jar()
+  world.morsels.add(:raisin, point(70.0, 56.0))
+  var has_rolled = false
+  for _ in 0..20 * 60 {
+    before = Map.of(helpers.all_bubbles(world), b => (b.serial, world.ledger.bubbles[b.id]))
+    world.step()
+    for bubble in helpers.all_bubbles(world) {
+      expect world.ledger.bubbles[bubble.id] == (before.get(bubble.serial) else 0) + bubble.gain
+    }
+
+    has_rolled = has_rolled or world.morsels.all[0].rolling > 0.0
+  }
+
+  expect has_rolled
+}

@@ -121,19 +121,24 @@ fn share(gas: Size, part: Size, whole: Size) -> Size {
 // Each call closes one part in this many of the gap between two cells' strengths.
 const diffusion_parts = 24
 
-// Passes a little gas from the stronger of two cells' water to the weaker.
-pub fn Ledger.diffuse(edit self, a: Cell, b: Cell) {
+// Passes a little gas from the stronger of two cells' water to the weaker, and returns how much
+// went from `a` to `b`.
+pub fn Ledger.diffuse(edit self, a: Cell, b: Cell) -> Int {
   claim @differs_only_at(old self, a, b)
+  claim if a != b {
+    @dissolved[a] == old @dissolved[a] - result and @dissolved[b] == old @dissolved[b] + result
+  }
 
   // A cell only gains gas from one whose water is stronger.
   claim if @dissolved[a] > old @dissolved[a] { old @is_stronger(b, a) }
   claim if @dissolved[b] > old @dissolved[b] { old @is_stronger(a, b) }
 
-  if @water[a] == 0 or @water[b] == 0 { return }
+  if @water[a] == 0 or @water[b] == 0 { return 0 }
   lead = @dissolved[a] - share(@dissolved[a] + @dissolved[b], @water[a], @water[a] + @water[b])
   gas = lead / diffusion_parts
   @dissolved[a] -= gas
   @dissolved[b] += gas
+  gas
 }
 
 spec fn Ledger.is_stronger(self, a: Cell, b: Cell) -> Bool {

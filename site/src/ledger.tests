@@ -50,7 +50,7 @@ test "gas passes from strong water to weak, whichever has more water" {
   ledger.pour(1, 1000)
   ledger.feed(7, 0, 2_200_000)
   (a, b) = each((0, 1), (1, 0))
-  for _ in 0..1000 { ledger.diffuse(a, b) }
+  for _ in 0..1000 { _ = ledger.diffuse(a, b) }
   expect 200_000 <= ledger.dissolved[1] < 200_030
 }
 

@@ -14,18 +14,33 @@ const splash_speed = 22.0
 // Less water than this creeps along the glass, and is too little to make a drop.
 const smallest_drop = cell_of_water / 50
 
-pub fn step(edit ledger: Ledger, edit spray: Spray, survey: Survey, currents: Currents) {
+// The gas that diffused out of each cell in the last step, to the left and upward. It's negative
+// where gas came in. Only the lens reads it.
+pub data Diffusion {
+  left: List<Int> = List.filled(grid.cell_count, 0),
+  up: List<Int> = List.filled(grid.cell_count, 0),
+}
+
+pub fn step(
+  edit ledger: Ledger,
+  edit spray: Spray,
+  edit diffusion: Diffusion,
+  survey: Survey,
+  currents: Currents,
+) {
   for cell in survey.damp { trickle(edit ledger, edit spray, survey, currents, cell) }
   for cell in survey.damp {
     if not grid.is_edge(cell) { carry(edit ledger, survey, currents, cell) }
   }
 
   for cell in survey.liquid { carry(edit ledger, survey, currents, cell) }
+  diffusion.left.fill(0)
+  diffusion.up.fill(0)
   for cell in survey.liquid {
     settle(edit ledger, survey, cell)
-    for other in [cell - 1, cell - columns] {
-      if not survey.is_solid(other) { ledger.diffuse(cell, other) }
-    }
+    (left, up) = (cell - 1, cell - columns)
+    if not survey.is_solid(left) { diffusion.left[cell] = ledger.diffuse(cell, left) }
+    if not survey.is_solid(up) { diffusion.up[cell] = ledger.diffuse(cell, up) }
   }
 
   // Water that reaches the table runs off it.

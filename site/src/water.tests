@@ -98,3 +98,16 @@ test "in still water, gas passes to a flat cell from each of the four around it"
     expect world.ledger.dissolved[other] < untouched.ledger.dissolved[other] - laws.cell_of_gas / 10
   }
 }
+
+test "in still water, the diffusion that's noted is all that each cell gains or loses" {
+  var world = helpers.scratched_jar()
+  run(edit world, 2)
+  before = copy world.ledger
+  step(edit world.ledger, edit world.spray, edit world.diffusion, world.survey, Currents())
+  (left, up) = (world.diffusion.left, world.diffusion.up)
+  expect left.any(gas => gas > 1000) and up.any(gas => gas < -1000)
+  for cell in world.survey.liquid.filter(cell => grid.center_of(cell).y > 53.0) {
+    gain = left[cell + 1] + up[cell + columns] - left[cell] - up[cell]
+    expect world.ledger.dissolved[cell] == before.dissolved[cell] + gain
+  }
+}

@@ -15,7 +15,7 @@ import ./regions { Regions }
 import ./scratches { Scratches }
 import ./spray { Spray }
 import ./survey { Survey }
-import ./water
+import ./water { Diffusion }
 
 const ticks_per_degree = 5
 const tap_rate = 40
@@ -37,6 +37,7 @@ pub data World {
   morsels: Morsels = Morsels(),
   bubbles: Bubbles = Bubbles(),
   mist: Mist = Mist(),
+  diffusion: Diffusion = Diffusion {},
   froth: List<F64> = grid.zeros(),
   cleared: Int = 0,
   tap: Point? = none,
@@ -180,7 +181,7 @@ fn World.move_water(edit self) {
   @spray.step(edit @ledger, edit @currents, @glass, @survey, @chambers)
   @currents.buoy(@survey, @froth)
   @currents.step(@survey, @regions)
-  water.step(edit @ledger, edit @spray, @survey, @currents)
+  water.step(edit @ledger, edit @spray, edit @diffusion, @survey, @currents)
 }
 
 // The caps rest at a lift of 0.0 when they're on, and 1.0 when they're off.
