@@ -264,7 +264,7 @@ test "every tool's hint fits the window, and is clear of the other panels" {
   tab = test_tabs.open_tab("/")
   for (width, height) in [(1280, 800), (390, 800), (360, 640), (800, 360)] {
     tab.resize(width, height)
-    for key in 1..=9 {
+    for key in 0..=9 {
       tab.press("{key}")
       hint = tab.bounding_box(css(".hint"))
       expect hint.x >= 0.0 and hint.x + hint.width <= F64(width)
@@ -311,7 +311,7 @@ test "every tool does the same by keyboard as by mouse" {
     press(mouse, tool.label, 73.5, y)
     point_at(mouse, 85.5, y)
 
-    keys.press_in(css("canvas"), "{k + 1}")
+    keys.press_in(css("canvas"), "{(k + 1) % 10}")
     keys.key_down("space")
     for key in ["shift+right", "shift+right", "right", "right"] { keys.press(key) }
 

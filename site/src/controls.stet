@@ -28,9 +28,10 @@ table icon_of(choice: Tool) -> Drawing {
   :mirror  => icons.bottle_wine
   :cap     => icons.gauge
   :erase   => icons.eraser
+  :lens    => icons.search
 }
 
-fn key_of(choice: Tool) -> Text { "{Int(choice) + 1}" }
+fn key_of(choice: Tool) -> Text { "{(Int(choice) + 1) % 10}" }
 
 pub fn press_key(event: KeyEvent) {
   commands = Tool.all.map(id => Command { id, label: id.label, keys: key_of(id) })

@@ -2,7 +2,9 @@ import ./bubbles { Bubble }
 import ./caps
 import ./grid { point }
 import ./laws
+import ./lens { Lens }
 import ./player { Pace, Player }
+import ./scenes { Scene }
 import ./tools { Tool }
 import ./water
 import ./world { World }
@@ -20,6 +22,16 @@ pub fn click(edit player: Player, tool: Tool, x: F64, y: F64) {
   player.apply(:press(tool, point(x, y)))
   player.apply(:lift)
 }
+
+// Still life, some seconds after its cap was turned.
+pub fn still_life(seconds: Int, tightness: Int = 0) -> Player {
+  var player = Player(Scene.still_life.lay())
+  player.set_conditions(20, tightness)
+  play(edit player, seconds)
+  player
+}
+
+pub fn lens_of(player: Player) -> Lens { player.lens else panic("the lens should be open") }
 
 pub fn all_bubbles(world: World) -> List<Bubble> { world.held_bubbles() + world.bubbles.free }
 

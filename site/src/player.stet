@@ -2,6 +2,7 @@
 import ./glass { Tightness }
 import ./grid { Point, tick }
 import ./laws { Celsius }
+import ./lens { Lens }
 import ./tools { Gesture, Tool }
 import ./world { World }
 
@@ -12,13 +13,18 @@ pub table Pace | label: Str   | rate: F64 {
   paused       | "Paused"     | 0.0
 }
 
-pub type Touch = press(Tool, Point) | move(Point) | lift | step
+pub type Touch = press(Tool, Point) | move(Point) | lift | step | close_lens
+
+// A press of the Lens tool is a click until it strays from where it came down.
+type Aim = click(Point) | drag
 
 // `cap_lift` is where the caps are drawn, and `unspent` is time that's too short for a step yet.
 pub type Player {
   pub readonly world: World,
   pub readonly cap_lift: F64 = 1.0,
+  pub readonly lens: Lens? = none,
   gesture: Gesture? = none,
+  aim: Aim? = none,
   unspent: F64 = tick / 4.0,
 }
 
@@ -30,15 +36,38 @@ pub fn Player.set_conditions(edit self, celsius: Celsius, tightness: Tightness) 
 }
 
 pub fn Player.apply(edit self, touch: Touch) {
+  // Looking changes nothing.
+  claim if touch is :press(:lens, _) | :close_lens { identical(@world, old @world) }
+  claim if touch is :move(_) | :lift and old @gesture is none { identical(@world, old @world) }
+  claim if touch is :press(:lens, _) { @gesture is none }
+
   match touch {
-    :press(tool, at) => @gesture = Gesture(edit @world, tool, at)
-    :move(to) => if edit @gesture is some(held) { held.move(edit @world, to) }
+    :press(:lens, at) => {
+      (@gesture, @aim) = (none, :click(at))
+      @aim_lens(at)
+    }
+    :press(tool, at) => (@gesture, @aim) = (Gesture(edit @world, tool, at), none)
+    :move(to) => if edit @gesture is some(held) {
+      held.move(edit @world, to)
+    } else {
+      @aim_lens(to)
+    }
     :lift => {
       if edit @gesture is some(held) { held.finish(edit @world) }
-      @gesture = none
+      (@gesture, @aim) = (none, none)
     }
     :step => @step()
+    :close_lens => @lens = none
   }
+
+  if edit @lens is some(open) { open.find_scratch(@world) }
+}
+
+fn Player.aim_lens(edit self, to: Point) {
+  aim = @aim else return
+  is_click = aim is :click(start) and (to - start).length() <= lens.snap
+  if not is_click { @aim = :drag }
+  @lens = Lens(@world, if is_click { lens.snapped(@world, to) } else { to })
 }
 
 // Lets some seconds pass on the clock. The pace only decides how many steps that makes.
@@ -60,5 +89,6 @@ pub fn Player.play(edit self, seconds: F64, pace: Pace) {
 fn Player.step(edit self) {
   if edit @gesture is some(held) { held.hold(edit @world) }
   @world.step()
+  if edit @lens is some(open) { open.watch(@world) }
   @cap_lift = grid.mix(@cap_lift, @world.cap_lift(), 0.25)
 }

@@ -14,6 +14,7 @@ pub table Tool | label: Str | hint: Str {
   mirror       | "Mirror"   | "Start at the middle of a bottle's bottom and draw one side. The other follows."
   cap          | "Cap"      | "Click in a neck to fit a cap. Click a cap to pop it off, or to put it back."
   erase        | "Erase"    | "Rub out glass and scratches. Try a small hole."
+  lens         | "Lens"     | "Click or drag to look closely. Try a scratch, and follow its bubble."
 }
 
 const pour_rate = 130
@@ -45,7 +46,7 @@ fn click(edit world: World, tool: Tool, at: Point) {
     :cap => if caps.fit(world.glass, at) is some(cap) { world.glass.add_cap(cap) }
     :raisin => world.morsels.add(:raisin, at)
     :mint => world.morsels.add(:mint, at)
-    :scratch | :pour | :stir | :draw | :mirror | :erase => {}
+    :scratch | :pour | :stir | :draw | :mirror | :erase | :lens => {}
   }
 }
 
@@ -73,7 +74,7 @@ fn Gesture.trace_to(edit self, edit world: World, to: Point) {
       world.glass.draw(@mirrored(from), @mirrored(to))
     }
     :erase => world.erase(to, eraser_radius)
-    :pour | :raisin | :mint | :stir | :cap => {}
+    :pour | :raisin | :mint | :stir | :cap | :lens => {}
   }
 }
 

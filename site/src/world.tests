@@ -114,7 +114,7 @@ test "each scene stays sound through a long spell of rough play" {
   for _ in 0..120 {
     from = (i8(rng.between(-100, 100)), i8(rng.between(-100, 70)))
     to = (from.0 + i8(rng.between(-25, 25)), from.1 + i8(rng.between(-25, 25)))
-    make_move(edit world, edit inspector, :drag(Tool.all[rng.below(Tool.all.size)], from, to), 0.5)
+    make_move(edit world, edit inspector, :drag(any_tool(edit rng), from, to), 0.5)
     expect_sound(world)
   }
 }
@@ -135,11 +135,17 @@ test "a closed vessel stays sound through a long spell of rough play" {
   }
 }
 
+// Any but the lens, which doesn't touch the world.
+fn any_tool(edit rng: random.Rng) -> Tool {
+  tools = Tool.all.filter(tool => tool != :lens)
+  tools[rng.below(tools.size)]
+}
+
 // The eraser is rare, or most of the play would be with a broken vessel.
 fn rough_move(edit rng: random.Rng) -> Move {
   from = (i8(rng.between(-60, 60)), i8(rng.between(-110, 110)))
   to = (i8(rng.between(-60, 60)), i8(rng.between(-110, 110)))
-  var tool = Tool.all[rng.below(Tool.all.size)]
+  var tool = any_tool(edit rng)
   if tool == :erase and rng.below(4) > 0 { tool = :pour }
   match rng.below(10) {
     0 => :turn_cap([0, 100, 100, 50, 5][rng.below(5)])
