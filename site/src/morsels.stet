@@ -112,6 +112,14 @@ fn Morsel.place_of_pit(self, k: Int) -> Point {
   @body.at + point(angle.cos(), angle.sin()) * (@radius * min(0.45 + F64(k) * 0.13, 1.0))
 }
 
+pub fn Morsel.has_pit_in(self, cell: grid.Cell) -> Bool {
+  for k in 0..pit_count {
+    if grid.cell_at(@place_of_pit(k)) == cell { return true }
+  }
+
+  false
+}
+
 // A roll brings each pit through the surface in turn, even those that face the viewer.
 fn Morsel.is_pit_wet(self, k: Int, glass: Glass, survey: Survey) -> Bool {
   // One that's wedged may overlap a wall, but the water beyond that never wets it.

@@ -1,4 +1,5 @@
 // The figures that the page shows.
+import ./grid { Cell }
 import ./laws
 import ./ledger { Ledger }
 import ./regions { Regions }
@@ -46,13 +47,17 @@ pub data Gauge { bars: F64, holds: F64, can_keep: F64 }
 pub fn Gauge.of(ledger: Ledger, regions: Regions) -> Gauge? {
   drinks = regions.all.filter(region => region.kind == :drink and region.size() >= 20)
   drink = try drinks.max_by(region => (region.pressure, region.size()))
-  water = regions.cells_of(drink).sum(cell => ledger.water[cell])
-  gas = regions.cells_of(drink).sum(cell => ledger.dissolved[cell])
+  Gauge.of_cells(ledger, regions.cells_of(drink), drink.pressure)
+}
+
+pub fn Gauge.of_cells(ledger: Ledger, cells: [Cell], pressure: laws.Pressure) -> Gauge {
+  water = cells.sum(cell => ledger.water[cell])
+  gas = cells.sum(cell => ledger.dissolved[cell])
   volume = F64(max(water, 1) * laws.cell_of_gas / laws.cell_of_water)
   Gauge {
-    bars: F64(drink.pressure) / 1000.0,
+    bars: F64(pressure) / 1000.0,
     holds: F64(gas) / volume,
-    can_keep: F64(laws.capacity(water, drink.pressure, ledger.celsius)) / volume,
+    can_keep: F64(laws.capacity(water, pressure, ledger.celsius)) / volume,
   }
 }
 

@@ -146,7 +146,7 @@ fn World.find_pressures(edit self) {
   caps.leak(edit @ledger, edit @regions, @glass)
   air.surface(edit @ledger, @survey, @chambers)
   if not @chambers.all.is_empty() {
-    bubbles = @bubbles.free + @held_bubbles()
+    bubbles = @all_bubbles()
     @chambers.find_pressures(@glass, @ledger, @regions.plain_air, bubbles, @spray.drops)
   }
 
@@ -215,6 +215,8 @@ pub fn World.held_bubbles(self) -> List<Bubble> {
   pits = @scratches.all.map(scratch => scratch.pit) + @morsels.all.flat_map(morsel => morsel.pits)
   pits.filter_map(pit => pit.bubble)
 }
+
+pub fn World.all_bubbles(self) -> List<Bubble> { @bubbles.free + @held_bubbles() }
 
 pub fn World.erase(edit self, at: Point, radius: F64) {
   @glass.erase(at, radius)
