@@ -16,8 +16,8 @@ canvas { position: fixed; inset: 0; width: 100%; height: 100%; touch-action: non
 
 /* The ring shows that the canvas has the keyboard's focus. */
 canvas:focus-visible { outline: none; }
-.aim { position: fixed; width: 1.5rem; height: 1.5rem; translate: -50% -50%; border: 2px solid #fff; border-radius: 50%; box-shadow: 0 0 0 2px #03050d, inset 0 0 0 2px #03050d; pointer-events: none; }
-.aim-help { position: fixed; top: 0.25rem; left: 50%; z-index: 1; translate: -50% 0; margin: 0; padding: 0.15rem 0.7rem; color: #f0e2d4; background: #070d1a; white-space: nowrap; pointer-events: none; }
+.aim { position: fixed; z-index: 2; width: 1.5rem; height: 1.5rem; translate: -50% -50%; border: 2px solid #fff; border-radius: 50%; box-shadow: 0 0 0 2px #03050d, inset 0 0 0 2px #03050d; pointer-events: none; }
+.aim-help { position: fixed; top: 0.25rem; left: 50%; z-index: 2; translate: -50% 0; margin: 0; padding: 0.15rem 0.7rem; color: #f0e2d4; background: #070d1a; white-space: nowrap; pointer-events: none; }
 
 .masthead { position: fixed; top: 1.25rem; left: 1.5rem; width: 15rem; pointer-events: none; }
 .masthead h1 { font-size: 1.55rem; font-weight: 400; font-style: italic; white-space: nowrap; }
@@ -46,6 +46,10 @@ canvas:focus-visible { outline: none; }
 .bar { position: relative; display: flex; height: 0.55rem; background: #ffffff14; }
 .bar .limit { position: absolute; inset-block: -3px; width: 2px; }
 .verdict { min-height: 2lh; font-family: var(--font-heading); font-style: italic; color: #f0e2d4; }
+
+.whose { margin: -0.4rem 0 -0.2rem; color: #ffe28a; }
+.ring { position: fixed; z-index: 2; aspect-ratio: 1; border: 2px solid #ffe28a; border-radius: 50%; box-shadow: 0 0 0 1px #03050d, inset 0 0 0 1px #03050d; pointer-events: none; }
+.lens { position: fixed; top: 1.25rem; right: 15.75rem; z-index: 1; width: 16rem; margin: 0; background: #070d1aeb; }
 
 .settings { position: fixed; top: 1.25rem; right: 1.5rem; display: grid; gap: 0.75rem; width: 13.5rem; }
 .paces { display: flex; justify-content: space-between; padding: 0.25rem; }

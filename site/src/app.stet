@@ -3,6 +3,7 @@ import widgets/tooltips { Tooltips }
 import ./air
 import ./bubbles { Bubble }
 import ./controls { PacePicker, ScenePicker, Sliders, Toolbar }
+import ./eyepiece { Eyepiece }
 import ./ledger { Ledger }
 import ./meters { DrinkMeter, GasMeter }
 import ./scenes { Scene }
@@ -18,10 +19,11 @@ claim never uses Ledger.pour except [World.pour, Scene.lay]
 view Page() {
   <main class="dark" on.keydown={controls.press_key(event)}>
     <Stage/>
+    <Eyepiece on.close={stage.send(:close_lens)}/>
     <header class="masthead">
       <h1>"Fizz Under Pressure"</h1>
       <GasMeter tally={stage.tally}/>
-      if stage.gauge is some(gauge) { <DrinkMeter gauge={gauge}/> }
+      if stage.gauge is some(gauge) { <DrinkMeter gauge={gauge} is_under_lens={stage.is_lens_in_drink}/> }
     </header>
     <aside class="settings">
       <PacePicker on.step={stage.send(:step)}/>

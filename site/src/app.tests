@@ -4,7 +4,7 @@ import ./tools
 with test_tabs
 
 // At this size, a cell is five pixels wide, and the window's corner is at (-7, 2) in the world.
-fn open_world() -> BrowserTab {
+pub fn open_world() -> BrowserTab {
   tab = open_blank_tab()
   tab.add_gpu()
   tab.resize(800, 500)
@@ -13,7 +13,7 @@ fn open_world() -> BrowserTab {
   tab
 }
 
-fn color_at(tab: BrowserTab, x: F64, y: F64) -> TestColor {
+pub fn color_at(tab: BrowserTab, x: F64, y: F64) -> TestColor {
   tab.color_at(css("canvas"), (x + 7.0) * 5.0, (y - 2.0) * 5.0)
 }
 
@@ -23,23 +23,23 @@ fn colors_down(tab: BrowserTab, x: F64, top: F64, cells: Size) -> List<TestColor
 }
 
 // Chooses a tool, and presses the pointer at a place in the world.
-fn press(tab: BrowserTab, tool: Str, x: F64, y: F64) {
+pub fn press(tab: BrowserTab, tool: Str, x: F64, y: F64) {
   tab.click(tool)
   point_at(tab, x, y)
   tab.pointer_down()
 }
 
-fn point_at(tab: BrowserTab, x: F64, y: F64) {
+pub fn point_at(tab: BrowserTab, x: F64, y: F64) {
   tab.point_at(css("canvas"), (x + 7.0) * 5.0, (y - 2.0) * 5.0)
 }
 
 // The milliliters that are dissolved, in bubbles, trapped and escaped, and their total.
-fn tally_on(tab: BrowserTab) -> List<Int> {
+pub fn tally_on(tab: BrowserTab) -> List<Int> {
   tab.texts(css(".tally dd")).filter_map(text => text.replace(",", "").replace(" mL", "").to_int())
 }
 
 // Lets time pass, drawing only the last frames, since the test's GPU is slow.
-fn skip(tab: BrowserTab, time: Duration) {
+pub fn skip(tab: BrowserTab, time: Duration) {
   wait(time)
   tab.set_gpu_drawing(true)
   wait(34ms)

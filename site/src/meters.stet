@@ -42,24 +42,31 @@ const full_scale = 5.0
 
 fn percent(volumes: F64) -> F64 { min(volumes / full_scale, 1.0) * 100.0 }
 
-pub view DrinkMeter(gauge: Gauge) {
+pub view DrinkMeter(gauge: Gauge, is_under_lens: Bool) {
   <section class="meter panel" aria-label="The drink">
     <h2>"The drink"</h2>
+    if is_under_lens { <p class="whose">"Under the lens"</p> }
     <div class="bar" aria-hidden="true">
       <span class="gas-dissolved" style.width="{percent(gauge.holds)}%"></span>
       <span class="limit" style.left="{percent(gauge.can_keep)}%"></span>
     </div>
-    <dl class="gauge">
-      <div><dt>"Pressure"</dt><dd>"{gauge.bars.to_fixed(1)} bar"</dd></div>
-      <div>
-        <dt><span class="dot gas-dissolved"></span>"Holds"</dt>
-        <dd>"{gauge.holds.to_fixed(1)} L per liter"</dd>
-      </div>
-      <div>
-        <dt><span class="dot limit"></span>"Can keep"</dt>
-        <dd>"{gauge.can_keep.to_fixed(1)} L per liter"</dd>
-      </div>
-    </dl>
+    <dl class="gauge"><GaugeRows gauge={gauge}/></dl>
     <p class="verdict">{gauge.verdict()}</p>
   </section>
+}
+
+pub view PressureRow(bars: F64) {
+  <div><dt>"Pressure"</dt><dd>"{bars.to_fixed(1)} bar"</dd></div>
+}
+
+pub view GaugeRows(gauge: Gauge) {
+  <PressureRow bars={gauge.bars}/>
+  <div>
+    <dt><span class="dot gas-dissolved"></span>"Holds"</dt>
+    <dd>"{gauge.holds.to_fixed(1)} L per liter"</dd>
+  </div>
+  <div>
+    <dt><span class="dot limit"></span>"Can keep"</dt>
+    <dd>"{gauge.can_keep.to_fixed(1)} L per liter"</dd>
+  </div>
 }

@@ -15,7 +15,7 @@ pub table Scene | label: Str     | tool: Tool {
 }
 
 pub table caption_of(scene: Scene) -> Str {
-  :still_life => "Tighten the cap and wait for the hush. Then pop it."
+  :still_life => "Try the lens on a scratch. Tighten the cap, wait for the hush, then pop it."
   :siphon     => "Trapped gas pushes the drink up the pipe. Loosen the cap to stop it."
   :bells      => "Bubbles gather under each bell until it burps."
   :cascade    => "Every splash shakes out a little gas."

@@ -2,20 +2,24 @@
 import browser
 import gpu
 import graphics
+import page { Rect }
 import shading { Camera2d }
 import ./controls
 import ./draw/painter { Painter }
 import ./draw/room
+import ./eyepiece
 import ./grid { Point, point }
+import ./lens
 import ./player { Player, Touch }
 import ./readings { Gauge, Tally }
-import ./world { World }
+import ./spots
 
 // Figures that changed on every frame would be a blur.
 const ms_between_readings = 120.0
 
 pub var tally = Tally {}
 pub var gauge: Gauge? = none
+pub var is_lens_in_drink = false
 pub var has_caps = false
 
 // A quick click can begin and end between two frames, so touches wait in a list.
@@ -59,11 +63,13 @@ task play {
     seconds = (now - replace(edit last_frame, now)) / 1000.0
     if @has_gpu != true { continue }
 
+    is_touched = not @touches.is_empty()
     obey_viewer(edit player)
     player.play(seconds, controls.pace)
     paint(player, canvas)
-    if now >= next_reading or controls.pace != :full {
-      take_readings(player.world)
+    eyepiece.place(player.lens.map(open => ring_around(open.at, canvas)))
+    if now >= next_reading or is_touched or controls.pace != :full {
+      take_readings(player)
       next_reading = now + ms_between_readings
     }
   }
@@ -78,8 +84,20 @@ fn obey_viewer(edit player: Player) {
   controls.show_tightness(player.world.glass.tightness)
 }
 
-fn take_readings(world: World) {
-  (@tally, @gauge) = (Tally.of(world.ledger), Gauge.of(world.ledger, world.regions))
+fn take_readings(player: Player) {
+  world = player.world
+  drink = if player.lens is some(open) { spots.drink_at(world, open.cell()) } else { none }
+  @tally = Tally.of(world.ledger)
+  @is_lens_in_drink = drink is not none
+  @gauge = if @is_lens_in_drink { drink } else { Gauge.of(world.ledger, world.regions) }
+  eyepiece.read(player.lens, world)
+}
+
+fn ring_around(at: Point, canvas: HTMLCanvasElement) -> Rect {
+  scale = F64(canvas.client_height) / F64(@camera.size.y)
+  corner = (at - lens.radius - @camera.top_left.to_f64()) * scale
+  size = 2.0 * lens.radius * scale
+  Rect { x: corner.x, y: corner.y, width: size, height: size }
 }
 
 fn paint(player: Player, canvas: HTMLCanvasElement) {

@@ -1,0 +1,78 @@
+import test_tabs { BrowserTab, css, wait }
+import ./app { open_world, point_at, press, skip, tally_on }
+
+with test_tabs
+
+fn click(tab: BrowserTab, tool: Str, x: F64, y: F64) {
+  press(tab, tool, x, y)
+  tab.pointer_up()
+  wait(17ms)
+}
+
+fn figures_on(tab: BrowserTab) -> List<Text> { tab.texts(css(".figures dd")) }
+
+// The place in the world that the ring is around.
+fn ring_on(tab: BrowserTab) -> (F64, F64) {
+  box = tab.bounding_box(css(".ring"))
+  ((box.x + box.width / 2.0) / 5.0 - 7.0, (box.y + box.height / 2.0) / 5.0 + 2.0)
+}
+
+test "the lens reads a scratch, still water, the open air and glass" {
+  set_time_limit(8m)
+  tab = open_world()
+  expect tab.has_text(css(".scenes"), "Try the lens on a scratch.")
+  wait(5s)
+  click(tab, "Lens", 70.0, 84.0)
+  expect ring_on(tab).0.is_near(69.5, 0.1) and ring_on(tab).1.is_near(84.8, 0.1)
+  wait(5s)
+  tab.click("Paused")
+  wait(17ms)
+  expect figures_on(tab) == ["1.0 bar", "3.4 L per liter", "0.9 L per liter", "12.0 a second"]
+  expect tab.is_visible("A bubble is growing, because this water holds more gas than it can keep.")
+  expect tab.texts(css(".gauge dd"))[1] == "3.8 L per liter" and tab.is_visible("Under the lens")
+
+  click(tab, "Lens", 94.0, 75.0)
+  expect figures_on(tab) == ["1.0 bar", "4.0 L per liter", "0.9 L per liter"]
+  expect tab.is_visible("This water has gas to spare, but a bubble has nowhere to start.")
+  click(tab, "Lens", 20.0, 65.0)
+  expect figures_on(tab) == ["1.0 bar"] and tab.is_visible("This is open air.")
+  expect not tab.is_visible("Under the lens")
+  click(tab, "Lens", 55.0, 70.0)
+  expect figures_on(tab).is_empty() and tab.is_visible("This is glass.")
+}
+
+test "with the bottle capped, the meter reads whichever drink the lens is in" {
+  set_time_limit(8m)
+  tab = open_world()
+  wait(50ms)
+  tab.type("Tightness", "100")
+  wait(40s)
+  click(tab, "Lens", 65.0, 65.0)
+  expect figures_on(tab) == ["4.2 bar", "3.7 L per liter", "3.7 L per liter"]
+  click(tab, "Lens", 69.0, 22.0)
+  expect figures_on(tab) == ["4.2 bar"] and tab.is_visible("This is trapped gas.")
+  click(tab, "Lens", 35.0, 45.0)
+  expect figures_on(tab)[0] == "1.0 bar" and tab.texts(css(".gauge dd"))[0] == "1.0 bar"
+  expect tab.is_visible("It holds more than it can keep, so bubbles grow.")
+
+  tab.click("Close the lens")
+  wait(17ms)
+  expect tab.count(css(".lens, .ring")) == 0 and tab.texts(css(".gauge dd"))[0] == "4.2 bar"
+  expect tab.is_visible("The pressure has all but stilled it.")
+
+  // In a pause, nothing changes until Step is pressed.
+  tab.click("Paused")
+  click(tab, "Lens", 77.0, 72.0)
+  paused = tab.texts(css(".meter"))
+  press(tab, "Pour", 38.0, 20.0)
+  wait(5s)
+  tab.pointer_up()
+  click(tab, "Scratch", 66.0, 55.0)
+  tab.type("Tightness", "0")
+  wait(200ms)
+  expect tab.texts(css(".meter")) == paused
+  expect tally_on(tab)[4] == 5156 and tally_on(tab)[..4].sum() == 5156
+  tab.click("Step")
+  wait(17ms)
+  expect figures_on(tab)[0] == "1.0 bar" and figures_on(tab)[2] == "0.9 L per liter"
+}
