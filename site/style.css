@@ -4,12 +4,14 @@
 :root {
   color-scheme: dark;
   font-size: clamp(11px, min(1.15vw, 2.3vh), 19px);
+  /* The width of a cell of the world, as camera_for in room.stet makes it. */
+  --cell: min(1vh, 100vw / 152);
   --font-size: 0.875rem;
   --font-heading: "Iowan Old Style", Palatino, Georgia, serif;
 }
 
 html, body { height: 100%; overflow: hidden; background: #03050d; }
-canvas { position: fixed; inset: 0; width: 100%; height: 100%; touch-action: none; cursor: crosshair; }
+main > canvas { position: fixed; inset: 0; width: 100%; height: 100%; touch-action: none; cursor: crosshair; }
 
 .panel { border: 1px solid #ffffff1c; border-radius: 14px; background: #070d1ab8; }
 .no-gpu { position: fixed; top: 50%; left: 50%; translate: -50% -50%; padding: 1rem 1.5rem; }
@@ -49,7 +51,10 @@ canvas:focus-visible { outline: none; }
 
 .whose { margin: -0.4rem 0 -0.2rem; color: #ffe28a; }
 .ring { position: fixed; z-index: 2; aspect-ratio: 1; border: 2px solid #ffe28a; border-radius: 50%; box-shadow: 0 0 0 1px #03050d, inset 0 0 0 1px #03050d; pointer-events: none; }
-.lens { position: fixed; top: 1.25rem; right: 15.75rem; z-index: 1; width: 16rem; margin: 0; background: #070d1aeb; }
+.lens { position: fixed; top: 1.25rem; right: 15.75rem; z-index: 1; width: max(34 * var(--cell) + 2rem, 16rem); margin: 0; background: #070d1aeb; }
+
+/* The ring is 8 cells across, so this is a little over four times as large. */
+.lens canvas { justify-self: center; width: calc(34 * var(--cell)); height: calc(34 * var(--cell)); border-radius: 50%; outline: 2px solid #ffe28a; }
 
 .settings { position: fixed; top: 1.25rem; right: 1.5rem; display: grid; gap: 0.75rem; width: 13.5rem; }
 .paces { display: flex; justify-content: space-between; padding: 0.25rem; }
@@ -72,7 +77,7 @@ canvas:focus-visible { outline: none; }
 }
 
 @media (orientation: portrait) {
-  :root { font-size: clamp(11px, 1.55vh, 15px); }
+  :root { font-size: clamp(11px, 1.55vh, 15px); --cell: min(1vw, 100vh / 160); }
   .masthead { inset: 0.5rem 0.5rem auto; display: grid; grid-template-columns: 1fr 1fr; gap: 0.3rem 0.5rem; width: auto; }
   .masthead h1 { grid-column: 1 / -1; text-align: center; }
   .meter { margin: 0; padding: 0.6rem 0.7rem; }

@@ -23,7 +23,9 @@ view Page() {
     <header class="masthead">
       <h1>"Fizz Under Pressure"</h1>
       <GasMeter tally={stage.tally}/>
-      if stage.gauge is some(gauge) { <DrinkMeter gauge={gauge} is_under_lens={stage.is_lens_in_drink}/> }
+      if stage.gauge is some(gauge) {
+        <DrinkMeter gauge={gauge} is_under_lens={stage.is_lens_in_drink}/>
+      }
     </header>
     <aside class="settings">
       <PacePicker on.step={stage.send(:step)}/>

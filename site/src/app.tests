@@ -14,7 +14,7 @@ pub fn open_world() -> BrowserTab {
 }
 
 pub fn color_at(tab: BrowserTab, x: F64, y: F64) -> TestColor {
-  tab.color_at(css("canvas"), (x + 7.0) * 5.0, (y - 2.0) * 5.0)
+  tab.color_at(css("main > canvas"), (x + 7.0) * 5.0, (y - 2.0) * 5.0)
 }
 
 // The colors at each pixel along an upright line.
@@ -30,7 +30,7 @@ pub fn press(tab: BrowserTab, tool: Str, x: F64, y: F64) {
 }
 
 pub fn point_at(tab: BrowserTab, x: F64, y: F64) {
-  tab.point_at(css("canvas"), (x + 7.0) * 5.0, (y - 2.0) * 5.0)
+  tab.point_at(css("main > canvas"), (x + 7.0) * 5.0, (y - 2.0) * 5.0)
 }
 
 // The milliliters that are dissolved, in bubbles, trapped and escaped, and their total.
@@ -291,7 +291,7 @@ test "the keyboard alone can pour a drink" {
   set_time_limit(8m)
   tab = open_world()
   tab.click("Empty table")
-  tab.focus(css("canvas"))
+  tab.focus(css("main > canvas"))
   tab.press("2")
   tab.key_down("space")
   wait(500ms)
@@ -311,7 +311,7 @@ test "every tool does the same by keyboard as by mouse" {
     press(mouse, tool.label, 73.5, y)
     point_at(mouse, 85.5, y)
 
-    keys.press_in(css("canvas"), "{(k + 1) % 10}")
+    keys.press_in(css("main > canvas"), "{(k + 1) % 10}")
     keys.key_down("space")
     for key in ["shift+right", "shift+right", "right", "right"] { keys.press(key) }
 

@@ -1,4 +1,5 @@
 // Shows the lens: its ring on the table, and a panel of what it sees there.
+import browser
 import icons { Icon }
 import page { Rect }
 import ./lens { Lens }
@@ -8,10 +9,12 @@ import ./world { World }
 
 data Reading { spot: Spot, is_on_scratch: Bool, rate: F64? }
 
+pub var screen: HTMLCanvasElement? = none
 var reading: Reading? = none
 var ring: Rect? = none
 
 pub fn read(open: Lens?, world: World) {
+  if open is none { @screen = none }
   @reading = open.map(it => Reading {
     spot: Spot.of(world, it.cell()),
     is_on_scratch: it.scratch(world) is not none,
@@ -39,6 +42,11 @@ pub view Eyepiece(on.close) {
           <Icon name={icons.x}/>"Close"
         </button>
       </div>
+      <canvas
+        role="img"
+        aria-label="A close-up of what's in the ring. Darker water holds less gas, and arrows show where gas is going."
+        on.mount={@screen = element}
+      ></canvas>
       <Figures seen={seen}/>
       <p class="verdict">{seen.spot.sentence()}</p>
     </section>

@@ -1,4 +1,4 @@
-import test_tabs { BrowserTab, css, wait }
+import test_tabs { BrowserTab, TestColor, css, wait }
 import ./app { open_world, point_at, press, skip, tally_on }
 
 with test_tabs
@@ -75,4 +75,33 @@ test "with the bottle capped, the meter reads whichever drink the lens is in" {
   tab.click("Step")
   wait(17ms)
   expect figures_on(tab)[0] == "1.0 bar" and figures_on(tab)[2] == "0.9 L per liter"
+}
+
+// The color at a place in the close-up, in cells from its center.
+fn color_in(tab: BrowserTab, x: F64, y: F64) -> TestColor {
+  size = tab.bounding_box(css(".lens canvas")).width
+  tab.color_at(css(".lens canvas"), (0.5 + x / 8.0) * size, (0.5 + y / 8.0) * size)
+}
+
+test "the close-up shows the spent water at a scratch, the glass under it, and what's dropped in" {
+  set_time_limit(8m)
+  tab = open_world()
+  wait(10s)
+  tab.click("Paused")
+  click(tab, "Lens", 70.0, 84.0)
+  skip(tab, 0ms)
+  expect tab.bounding_box(css(".lens canvas")).width >= 4.0 * tab.bounding_box(css(".ring")).width
+  (spent, fresh) = (color_in(tab, -1.0, -0.3), color_in(tab, 3.0, -0.3))
+  expect fresh.g > spent.g + 40 and fresh.g > fresh.r + 80 and fresh.b > fresh.r + 80
+
+  // An arrow leads from the cell on the right, and the window shines in the top of the floor.
+  expect color_in(tab, 1.5, -0.3).r > fresh.r + 60
+  expect color_in(tab, 2.0, 0.9).r > color_in(tab, 2.0, 1.4).r + 40
+
+  click(tab, "Lens", 65.0, 55.0)
+  skip(tab, 0ms)
+  plain = color_in(tab, 1.5, 0.5)
+  click(tab, "Raisin", 66.5, 55.5)
+  skip(tab, 0ms)
+  expect plain.g > plain.r + 80 and color_in(tab, 1.5, 0.5).r > color_in(tab, 1.5, 0.5).g
 }

@@ -1,4 +1,5 @@
 // The lens, which stays on a spot and watches it. It's only ever lent the world to read.
+import ./bubbles { Bubble }
 import ./grid { Cell, Point, tick }
 import ./scratches { Scratch }
 import ./world { World }
@@ -34,6 +35,14 @@ pub fn Lens.cell(self) -> Cell { grid.cell_at(@at) }
 // Scratches are too far apart for two to share a cell.
 pub fn Lens.scratch(self, world: World) -> Scratch? {
   world.scratches.all.first_where(scratch => grid.cell_at(scratch.at) == @cell())
+}
+
+// The bubbles that show in the close-up, even in part. One that holds no gas doesn't exist.
+pub fn Lens.bubbles(self, world: World) -> List<Bubble> {
+  world.all_bubbles().filter(
+    bubble => world.ledger.bubbles[bubble.id] > 0
+      and (bubble.body.at - @at).length() < radius + bubble.radius
+  )
 }
 
 // Starts the count again if the scratch under it has changed.

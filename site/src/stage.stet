@@ -105,7 +105,12 @@ fn paint(player: Player, canvas: HTMLCanvasElement) {
   if @painter?.suits(world.glass) != true { @painter = Painter(world.glass) }
   graphics.resize_to_display(canvas, most_pixels: 3_000_000)
   @camera = room.camera_for(F32(canvas.width) / F32(max(canvas.height, 1)))
-  if @painter is some(ready) { ready.draw(world, player.cap_lift, canvas) }
+  ready = @painter else return
+  ready.draw(world, player.cap_lift, canvas)
+  if player.lens is some(open) and eyepiece.screen is some(close_up) {
+    graphics.resize_to_display(close_up)
+    ready.draw_close_up(world, player.cap_lift, open, close_up)
+  }
 }
 
 fn place_of(event: PointerEvent) -> Point {

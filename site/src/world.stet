@@ -185,7 +185,9 @@ fn World.move_water(edit self) {
 }
 
 // The caps rest at a lift of 0.0 when they're on, and 1.0 when they're off.
-pub fn World.cap_lift(self) -> F64 { if @glass.are_caps_on() { 0.0 } else { 1.0 } }
+pub fn World.cap_lift(self) -> F64 {
+  if @glass.are_caps_on() { 0.0 } else { 1.0 }
+}
 
 // Where a cap is seen. It rises as it's loosened, and one that's lifted off is held at a tilt
 // beside its opening, out of the way.

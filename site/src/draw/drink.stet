@@ -10,7 +10,7 @@ import ./fields
 import ./vessels { Inside }
 
 // From 0 for water with no gas in it, to 1 for water that's fresh.
-fn strength(ledger: Ledger, place: Place) -> F64 {
+pub fn strength(ledger: Ledger, place: Place) -> F64 {
   F64(ledger.dissolved[place]) / (max(F64(ledger.water[place]), 1.0) * F64(carbonation))
 }
 
@@ -37,15 +37,19 @@ fn glow_of_cells(world: World) -> List<F64> {
   glow
 }
 
-// Red is how full each cell is, and green is that times the water's glow. Blue is the density of
-// trapped gas, as a square root so that a little of it can be seen.
+// How much trapped gas is in a cell or over its water, as a square root so that a little can be
+// seen.
+pub fn density_of_gas(world: World, cell: grid.Cell) -> F64 {
+  air = if world.survey.is_liquid(cell) { cell - grid.columns } else { cell }
+  (F64(world.ledger.trapped[air]) / F64(4 * laws.cell_of_gas)).sqrt()
+}
+
+// Red is how full each cell is, green is that times the water's glow, and blue is the trapped gas.
 pub fn field(world: World) -> Texture {
   glow = glow_of_cells(world)
   fields.create(world.glass, cell => {
     fill = min(world.survey.fill[cell], 1.0)
-    air = if world.survey.is_liquid(cell) { cell - grid.columns } else { cell }
-    density = (F64(world.ledger.trapped[air]) / F64(4 * laws.cell_of_gas)).sqrt()
-    fields.pack(fill, fill * glow[cell], density)
+    fields.pack(fill, fill * glow[cell], density_of_gas(world, cell))
   })
 }
 

@@ -14,10 +14,23 @@ fn disc_of(bubble: Bubble) -> Disc? {
 }
 
 pub fn draw_bubbles(edit pass: RenderPass, world: World, pixel_size: F32) {
+  discs = world.bubbles.free.filter_map(disc_of) + world.held_bubbles().filter_map(disc_of)
+  draw_discs(edit pass, discs, pixel_size)
+}
+
+// The lens can follow even the smallest, so it shows them all.
+pub fn draw_bubbles_closely(edit pass: RenderPass, bubbles: [Bubble], pixel_size: F32) {
+  discs = bubbles.map(bubble => Disc {
+    at: bubble.body.at.to_f32(),
+    radius: max(F32(bubble.radius), pixel_size),
+  })
+
+  draw_discs(edit pass, discs, pixel_size)
+}
+
+fn draw_discs(edit pass: RenderPass, discs: [Disc], pixel_size: F32) {
   pass.draw_quads(
-    gpu.Buffer.of(
-      world.bubbles.free.filter_map(disc_of) + world.held_bubbles().filter_map(disc_of)
-    ),
+    gpu.Buffer.of(discs),
     :premultiplied,
     disc => Quad.square(disc.at, disc.radius + pixel_size),
     (pixel, disc) => bubble_color(

@@ -4,8 +4,10 @@ import graphics { Frame, RenderPass, Texture }
 import shading { Camera2d, Rgb, Vec2, exp, transparent }
 import ../glass { Glass }
 import ../laws
+import ../lens { Lens }
 import ../world { World }
 import ./cap
+import ./closeup
 import ./drink
 import ./fizz
 import ./gas
@@ -65,6 +67,16 @@ pub fn Painter.draw(self, world: World, cap_lift: F64, canvas: HTMLCanvasElement
   })
 
   finish(frame, scene, camera)
+}
+
+pub fn Painter.draw_close_up(
+  self,
+  world: World,
+  cap_lift: F64,
+  open: Lens,
+  canvas: HTMLCanvasElement,
+) {
+  closeup.draw(@outline, world, cap_lift, open, canvas)
 }
 
 fn finish(take frame: Frame, scene: Texture, camera: Camera2d) {

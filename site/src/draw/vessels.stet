@@ -1,10 +1,11 @@
 // How glass looks: its walls, and the sheen on the front of a vessel.
 import gpu
-import graphics { Texture }
+import graphics { Extent, Texture }
 import shading { Camera2d, Quad, Rgb, Vec2, abs, rgb, saturate, smoothstep, vec2 }
 import ../glass { Glass }
 import ../grid
 import ./fields
+import ./room { uv_of }
 import ../roundness
 
 const wall_radius = F32(glass.wall_radius)
@@ -33,21 +34,34 @@ pub fn Outline.new(walls: Glass) -> Outline {
   Outline { lines: gpu.Buffer.of(lines), insides }
 }
 
-pub type Vessels { nearness: Texture, insides: Texture }
+// `nearness` covers an `area` of the world.
+pub type Vessels { nearness: Texture, area: Camera2d, insides: Texture }
 
 pub fn Vessels.new(edit frame: graphics.Frame, outline: Outline) -> Vessels {
-  nearness = frame.render_to_texture(
-    grid.columns * detail,
-    grid.rows * detail,
-    shading.transparent,
-    (edit pass) => draw_nearness(edit pass, outline.lines),
-    format: :r16_float,
-  )
-  Vessels { nearness, insides: outline.insides }
+  area = Camera2d { top_left: Vec2.zero(), size: grid_size }
+  Vessels.within(edit frame, outline, area, grid.columns * detail, grid.rows * detail)
 }
 
-fn draw_nearness(edit pass: graphics.RenderPass, lines: gpu.Buffer<Line>) {
-  pass.camera = Camera2d { top_left: Vec2.zero(), size: grid_size }
+// Just the walls in one area, drawn with as many pixels as are asked for.
+pub fn Vessels.within(
+  edit frame: graphics.Frame,
+  outline: Outline,
+  area: Camera2d,
+  width: Extent,
+  height: Extent,
+) -> Vessels {
+  nearness = frame.render_to_texture(
+    width,
+    height,
+    shading.transparent,
+    (edit pass) => draw_nearness(edit pass, outline.lines, area),
+    format: :r16_float,
+  )
+  Vessels { nearness, area, insides: outline.insides }
+}
+
+fn draw_nearness(edit pass: graphics.RenderPass, lines: gpu.Buffer<Line>, area: Camera2d) {
+  pass.camera = area
   pass.draw_quads(
     lines,
     :max,
@@ -62,7 +76,7 @@ fn draw_nearness(edit pass: graphics.RenderPass, lines: gpu.Buffer<Line>) {
 
 // The distance to the surface of the nearest wall, which is negative inside it.
 pub fn Vessels.gap(self, at: Vec2) -> F32 {
-  reach - wall_radius - @nearness.sample(at / grid_size).r
+  reach - wall_radius - @nearness.sample(uv_of(@area, at)).r
 }
 
 // Which way the wall's rounded surface leans, from zero along its middle to a unit at its edge.
