@@ -13,7 +13,7 @@ pub table Pace | label: Str   | rate: F64 {
   paused       | "Paused"     | 0.0
 }
 
-pub type Touch = press(Tool, Point) | move(Point) | lift | step | close_lens
+pub type Touch = press(Tool, Point) | move(Point) | lift | step | follow | close_lens
 
 // A press of the Lens tool is a click until it strays from where it came down.
 type Aim = click(Point) | drag
@@ -37,7 +37,7 @@ pub fn Player.set_conditions(edit self, celsius: Celsius, tightness: Tightness) 
 
 pub fn Player.apply(edit self, touch: Touch) {
   // Looking changes nothing.
-  claim if touch is :press(:lens, _) | :close_lens { identical(@world, old @world) }
+  claim if touch is :press(:lens, _) | :follow | :close_lens { identical(@world, old @world) }
   claim if touch is :move(_) | :lift and old @gesture is none { identical(@world, old @world) }
   claim if touch is :press(:lens, _) { @gesture is none }
 
@@ -57,6 +57,7 @@ pub fn Player.apply(edit self, touch: Touch) {
       (@gesture, @aim) = (none, none)
     }
     :step => @step()
+    :follow => if edit @lens is some(open) { open.follow(@world) }
     :close_lens => @lens = none
   }
 
