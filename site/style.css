@@ -52,6 +52,17 @@ canvas:focus-visible { outline: none; }
 .whose { margin: -0.4rem 0 -0.2rem; color: #ffe28a; }
 .ring { position: fixed; z-index: 2; aspect-ratio: 1; border: 2px solid #ffe28a; border-radius: 50%; box-shadow: 0 0 0 1px #03050d, inset 0 0 0 1px #03050d; pointer-events: none; }
 .lens { position: fixed; top: 1.25rem; right: 15.75rem; z-index: 1; width: max(34 * var(--cell) + 2rem, 16rem); margin: 0; background: #070d1aeb; }
+.lens { gap: 0.35rem; padding-block: 0.5rem 0.6rem; }
+.lens p, .lens dl { margin: 0; }
+.lens-buttons { display: flex; justify-content: space-between; }
+.lens-buttons [aria-pressed="true"] { color: #04202a; background: #ffe28a; }
+.story:empty { position: absolute; }
+.chart { display: grid; gap: 0.15rem; margin: 0; font-variant-numeric: tabular-nums; }
+.chart figcaption, .chart small { display: flex; justify-content: space-between; margin: 0; white-space: nowrap; }
+.chart figcaption { color: inherit; font: inherit; }
+.chart svg { width: 100%; height: 3rem; overflow: visible; background: #ffffff14; }
+.chart svg * { fill: none; stroke: #ffffff; stroke-width: 2px; stroke-linejoin: round; vector-effect: non-scaling-stroke; }
+.chart .freed { color: #ffe28a; stroke: #ffe28a; stroke-dasharray: 3 2; }
 
 /* The ring is 8 cells across, so this is a little over four times as large. */
 .lens canvas { justify-self: center; width: calc(34 * var(--cell)); height: calc(34 * var(--cell)); border-radius: 50%; outline: 2px solid #ffe28a; }

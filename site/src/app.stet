@@ -19,7 +19,7 @@ claim never uses Ledger.pour except [World.pour, Scene.lay]
 view Page() {
   <main class="dark" on.keydown={controls.press_key(event)}>
     <Stage/>
-    <Eyepiece on.close={stage.send(:close_lens)}/>
+    <Eyepiece on.follow={stage.send(:follow)} on.close={stage.send(:close_lens)}/>
     <header class="masthead">
       <h1>"Fizz Under Pressure"</h1>
       <GasMeter tally={stage.tally}/>

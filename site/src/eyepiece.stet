@@ -2,12 +2,20 @@
 import browser
 import icons { Icon }
 import page { Rect }
+import ./charts { Chart }
 import ./lens { Lens }
 import ./meters { GaugeRows, PressureRow }
 import ./spots { Spot }
 import ./world { World }
 
-data Reading { spot: Spot, is_on_scratch: Bool, rate: F64? }
+data Reading {
+  spot: Spot,
+  is_on_scratch: Bool,
+  rate: F64?,
+  can_follow: Bool,
+  is_following: Bool,
+  chart: Chart?,
+}
 
 pub var screen: HTMLCanvasElement? = none
 var reading: Reading? = none
@@ -19,13 +27,16 @@ pub fn read(open: Lens?, world: World) {
     spot: Spot.of(world, it.cell()),
     is_on_scratch: it.scratch(world) is not none,
     rate: it.rate(world),
+    can_follow: it.can_follow(world),
+    is_following: it.is_following(),
+    chart: it.trail.map(Chart.of),
   })
 }
 
 // The ring is in the window's pixels.
 pub fn place(box: Rect?) { @ring = box }
 
-pub view Eyepiece(on.close) {
+pub view Eyepiece(on.follow, on.close) {
   if @ring is some(box) {
     <div
       class="ring"
@@ -38,6 +49,14 @@ pub view Eyepiece(on.close) {
   if @reading is some(seen) {
     <section class="lens meter panel" aria-label="The lens">
       <div class="lens-buttons">
+        <button
+          class="small"
+          disabled={not seen.can_follow}
+          aria-pressed={seen.is_following}
+          on.click={on.follow()}
+        >
+          "Follow"
+        </button>
         <button class="ghost small" aria-label="Close the lens" on.click={on.close()}>
           <Icon name={icons.x}/>"Close"
         </button>
@@ -49,6 +68,13 @@ pub view Eyepiece(on.close) {
       ></canvas>
       <Figures seen={seen}/>
       <p class="verdict">{seen.spot.sentence()}</p>
+      if seen.chart is some(chart) { <GasChart chart={chart}/> }
+      <p class="story" role="status">
+        {
+          seen.chart?.story
+            else (if seen.is_following { "Waiting for the next bubble." } else { "" })
+        }
+      </p>
     </section>
   }
 }
@@ -75,4 +101,27 @@ view Figures(seen: Reading) {
       :glass | :cap | :tabletop | :unsettled => {}
     }
   </dl>
+}
+
+// Bubbles are white on the meter, and so is the line. The ring's color marks where it broke free.
+view GasChart(chart: Chart) {
+  <figure class="chart">
+    <figcaption><span>"This bubble"</span><b>{chart.gas}</b></figcaption>
+    <svg
+      viewBox="0 0 1 1"
+      preserveAspectRatio="none"
+      role="img"
+      aria-label="Its gas over {chart.seconds.to_fixed(1)} seconds, up to {chart.peak}"
+    >
+      if chart.freed is some(at) { <line class="freed" x1={at.x} x2={at.x} y1="0" y2="1"/> }
+      <polyline
+        points={chart.points.map(at => "{at.x.to_fixed(4)},{(1.0 - at.y).to_fixed(4)}").join(" ")}
+      />
+    </svg>
+    <small>
+      <span>"0 to {chart.peak}"</span>
+      if chart.freed is not none { <span class="freed">"broke free"</span> }
+      <span>"{chart.seconds.to_fixed(1)} s"</span>
+    </small>
+  </figure>
 }

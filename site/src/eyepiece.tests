@@ -105,3 +105,47 @@ test "the close-up shows the spent water at a scratch, the glass under it, and w
   skip(tab, 0ms)
   expect plain.g > plain.r + 80 and color_in(tab, 1.5, 0.5).r > color_in(tab, 1.5, 0.5).g
 }
+
+// How high the chart's line is at each of its points.
+fn heights_on(tab: BrowserTab) -> List<F64> {
+  points = tab.attribute(css(".chart polyline"), "points") else panic("there's no line")
+  points.split(' ').list().filter_map(at => at.cut(',').1?.to_float()).map(y => 1.0 - y)
+}
+
+test "a followed bubble is charted until it bursts, and the chart stays until the lens moves" {
+  set_time_limit(8m)
+  tab = open_world()
+  wait(10s)
+  click(tab, "Lens", 77.0, 72.0)
+  tab.click("Follow")
+  wait(2s)
+  expect tab.texts(css(".story")) == ["It broke free with 191 µL."] and ring_on(tab).1 < 65.0
+  wait(5s)
+  gas = tab.texts(css(".chart b"))[0].replace(" µL", "").to_int() else panic("no figure")
+  expect tab.texts(css(".story")) == ["It broke free with 191 µL, and burst with {gas} µL."]
+  expect 600 <= gas <= 800 and tab.count(css("line.freed")) == 1
+  (center, heights) = (ring_on(tab), heights_on(tab))
+  expect center.1.is_near(28.0, 1.0) and heights.size > 50
+  for k in 1..heights.size { expect heights[k] >= heights[k - 1] }
+
+  wait(10s)
+  expect ring_on(tab) == center and heights_on(tab) == heights
+  click(tab, "Lens", 20.0, 65.0)
+  expect tab.count(css(".chart")) == 0 and tab.is_disabled("Follow")
+}
+
+test "a bubble that's chilled under the cap is charted until it dissolves" {
+  set_time_limit(8m)
+  tab = open_world()
+  wait(50ms)
+  tab.type("Tightness", "100")
+  wait(40s)
+  click(tab, "Lens", 77.0, 72.0)
+  tab.click("Follow")
+  tab.type("Temperature", "0")
+  wait(5s)
+  expect tab.texts(css(".story")) == ["It dissolved, and never broke free."]
+  expect heights_on(tab)[0] > 0.9
+    and heights_on(tab).last() == 0.0
+    and tab.count(css(".freed")) == 0
+}

@@ -34,7 +34,9 @@ pub fn still_life(seconds: Int, tightness: Int = 0) -> Player {
 
 pub fn lens_of(player: Player) -> Lens { player.lens else panic("the lens should be open") }
 
-pub fn trail_of(player: Player) -> Trail { lens_of(player).trail else panic("there should be a trail") }
+pub fn trail_of(player: Player) -> Trail {
+  lens_of(player).trail else panic("there should be a trail")
+}
 
 pub fn all_bubbles(world: World) -> List<Bubble> { world.held_bubbles() + world.bubbles.free }
 

@@ -7,6 +7,19 @@ import ./regions { Regions }
 // A cell is half a milliliter, which makes the bottle about half a liter.
 const milliliter = 2 * laws.cell_of_gas
 
+// A bubble's gas, measured as the meter's is.
+pub fn in_microliters(gas: Size) -> Text {
+  amount = F64(gas) * 1000.0 / F64(milliliter)
+  "{if amount < 9.95 { amount.to_fixed(1) } else { amount.round().to_int_clamped(0).with_commas() }} µL"
+}
+
+test in_microliters {
+  0          => "0.0 µL"
+  2600       => "1.3 µL"
+  379_200    => "190 µL"
+  milliliter => "1,000 µL"
+}
+
 // In milliliters, as the gas would be in the open air.
 pub data Tally {
   dissolved: Int = 0,
