@@ -51,8 +51,8 @@ canvas:focus-visible { outline: none; }
 
 .whose { margin: -0.4rem 0 -0.2rem; color: #ffe28a; }
 .ring { position: fixed; z-index: 2; aspect-ratio: 1; border: 2px solid #ffe28a; border-radius: 50%; box-shadow: 0 0 0 1px #03050d, inset 0 0 0 1px #03050d; pointer-events: none; }
-.lens { position: fixed; top: 1.25rem; right: 15.75rem; z-index: 1; width: max(34 * var(--cell) + 2rem, 16rem); margin: 0; background: #070d1aeb; }
-.lens { gap: 0.35rem; padding-block: 0.5rem 0.6rem; }
+.lens.panel { position: fixed; z-index: 1; gap: 0.35rem; width: max(33 * var(--cell) + 1.4rem, 16rem); margin: 0; padding: 0.5rem 0.6rem; background: #070d1a; }
+.lens.unplaced { opacity: 0; pointer-events: none; }
 .lens p, .lens dl { margin: 0; }
 .lens-buttons { display: flex; justify-content: space-between; }
 .lens-buttons [aria-pressed="true"] { color: #04202a; background: #ffe28a; }
@@ -65,7 +65,7 @@ canvas:focus-visible { outline: none; }
 .chart .freed { color: #ffe28a; stroke: #ffe28a; stroke-dasharray: 3 2; }
 
 /* The ring is 8 cells across, so this is a little over four times as large. */
-.lens canvas { justify-self: center; width: calc(34 * var(--cell)); height: calc(34 * var(--cell)); border-radius: 50%; outline: 2px solid #ffe28a; }
+.lens canvas { justify-self: center; width: calc(33 * var(--cell)); height: calc(33 * var(--cell)); border-radius: 50%; outline: 2px solid #ffe28a; }
 
 .settings { position: fixed; top: 1.25rem; right: 1.5rem; display: grid; gap: 0.75rem; width: 13.5rem; }
 .paces { display: flex; justify-content: space-between; padding: 0.25rem; }
@@ -85,6 +85,16 @@ canvas:focus-visible { outline: none; }
   .toolbar { bottom: 2px; gap: 0; }
   .settings { top: 0.5rem; gap: 0.3rem; }
   .tools button { height: 2.4rem; min-height: 0; gap: 0; font-size: 0; }
+
+  /* The lens's panel is no taller than its close-up, so that it fits above or below its ring. */
+  .lens.panel { grid-template: auto auto 1fr / auto 1fr 1fr; gap: 0 0.6rem; width: min(33 * var(--cell) + 28rem, 100vw - 16rem); padding-block: 0.3rem; line-height: 1.25; }
+  .lens canvas { grid-area: 1 / 1 / 4; }
+  .lens .figures { grid-area: 1 / 2 / 3; gap: 0; }
+  .lens .verdict { grid-area: 3 / 2; }
+  .lens-buttons { grid-area: 1 / 3; }
+  .lens .chart { grid-area: 2 / 3; gap: 0; }
+  .lens .chart svg { height: 1.6rem; }
+  .lens .story { grid-area: 3 / 3; }
 }
 
 @media (orientation: portrait) {
@@ -101,4 +111,27 @@ canvas:focus-visible { outline: none; }
   .scenes .verdict { flex-basis: 100%; min-height: 0; text-align: center; }
   .tools { flex-wrap: nowrap; width: 100%; }
   .tools button { flex: 1; width: auto; min-width: 0; }
+
+  /* The title makes way for the lens, so that its panel is clear of the drinks. */
+  main:has(.lens) h1 { position: absolute; opacity: 0; }
+  main:has(.lens) .meter dl { margin: 0; }
+  main:has(.lens) .aim-help { top: auto; bottom: 5rem; }
+  .whose { margin: -0.3rem 0 -0.4rem; }
+
+  .lens.panel { grid-template: auto auto 1fr auto / auto 1fr; gap: 0 0.6rem; width: calc(100% - 1rem); padding-block: 0.35rem; line-height: 1.25; }
+  .lens canvas { grid-area: 1 / 1 / 4; margin: 2px; }
+  .lens-buttons { grid-area: 4 / 1; }
+  .lens .figures { grid-area: 1 / 2; gap: 0; }
+  .lens .verdict { grid-area: 2 / 2; }
+  .lens .chart { grid-area: 3 / 2; gap: 0; }
+  .lens .chart svg { height: 2rem; }
+  .lens .story { grid-area: 4 / 2; align-self: center; }
+}
+
+/* Another row of buttons would cover the bottoms of the glasses. */
+@media (orientation: portrait) and (max-height: 740px) {
+  .settings { grid-template-columns: auto 1fr; }
+  .paces { display: grid; grid-template-columns: auto auto; padding: 0 0.2rem; }
+  .paces button { padding-inline: 0.4rem; }
+  .scenes { grid-column: 1 / -1; }
 }

@@ -367,3 +367,9 @@ test "a cap and new glass show at once while it's paused" {
   cap = color_at(tab, 70.0, 18.0)
   expect cap.r > cap.g + 80 and color_at(tab, 95.6, 33.8).g > 100
 }
+
+test "on a small phone, the controls stay below the table's top" {
+  tab = test_tabs.open_tab("/")
+  tab.resize(360, 640)
+  expect tab.bounding_box(css(".settings")).y >= 320.0 + (87.0 - 52.0) * 3.6
+}

@@ -2,6 +2,7 @@
 import browser
 import icons { Icon }
 import page { Rect }
+import ./berths { Layout }
 import ./charts { Chart }
 import ./lens { Lens }
 import ./meters { GaugeRows, PressureRow }
@@ -21,6 +22,9 @@ pub var screen: HTMLCanvasElement? = none
 var reading: Reading? = none
 var ring: Rect? = none
 
+// The panel has to be measured before it has a berth, so it's clear for its first frame.
+var berth: Rect? = none
+
 pub fn read(open: Lens?, world: World) {
   if open is none { @screen = none }
   @reading = open.map(it => Reading {
@@ -33,8 +37,21 @@ pub fn read(open: Lens?, world: World) {
   })
 }
 
-// The ring is in the window's pixels.
-pub fn place(box: Rect?) { @ring = box }
+// Puts the ring in a box of the window's pixels, and the panel out of its way.
+pub fn place(box: Rect?) {
+  @ring = box
+  @berth = if box is some(circle) { find_berth(circle) } else { none }
+}
+
+fn find_berth(circle: Rect) -> Rect? {
+  layout = Layout {
+    masthead: try page.rect(".masthead"),
+    settings: try page.rect(".settings"),
+    tools: try page.rect(".tools"),
+  }
+
+  layout.berth_for(try page.rect(".lens"), circle)
+}
 
 pub view Eyepiece(on.follow, on.close) {
   if @ring is some(box) {
@@ -47,7 +64,13 @@ pub view Eyepiece(on.follow, on.close) {
   }
 
   if @reading is some(seen) {
-    <section class="lens meter panel" aria-label="The lens">
+    <section
+      class="lens meter panel"
+      aria-label="The lens"
+      class.unplaced={@berth is none}
+      style.left="{@berth?.x else 0.0}px"
+      style.top="{@berth?.y else 0.0}px"
+    >
       <div class="lens-buttons">
         <button
           class="small"

@@ -149,3 +149,132 @@ test "a bubble that's chilled under the cap is charted until it dissolves" {
     and heights_on(tab).last() == 0.0
     and tab.count(css(".freed")) == 0
 }
+
+// The panel is in the window, and clear of the ring and the controls. Its close-up is large enough.
+fn expect_clear(tab: BrowserTab, width: Int, height: Int) {
+  (panel, circle) = (tab.bounding_box(css(".lens")), tab.bounding_box(css(".ring")))
+  expect panel.x >= 0.0 and panel.x + panel.width <= F64(width)
+  expect panel.y >= 0.0 and panel.y + panel.height <= F64(height)
+  expect not panel.overlaps(circle)
+  expect tab.bounding_boxes(css(".settings, .tools")).all(box => not panel.overlaps(box))
+  expect tab.bounding_box(css(".lens canvas")).width >= 4.0 * circle.width
+}
+
+const windows = [
+  (1280, 800), (1366, 630), (800, 500), (620, 500), (800, 360), (568, 320), (768, 1024), (390, 844),
+  (360, 640),
+]
+
+fn rect_of(tab: BrowserTab, selector: Str) -> Rect {
+  box = tab.bounding_box(css(selector))
+  Rect { x: box.x, y: box.y, width: box.width, height: box.height }
+}
+
+// With the panels as they're laid out now, there's a berth wherever the ring might go.
+fn expect_berths(tab: BrowserTab, width: Int, height: Int) {
+  (settings, tools) = (rect_of(tab, ".settings"), rect_of(tab, ".tools"))
+  layout = Layout { masthead: rect_of(tab, ".masthead"), settings, tools }
+  var panel = rect_of(tab, ".lens")
+  size = rect_of(tab, ".ring").width
+  for x in 0..width by 7 {
+    for y in 0..height by 2 {
+      circle = Rect { x: F64(x) - size / 2.0, y: F64(y) - size / 2.0, width: size, height: size }
+      panel = layout.berth_for(panel, circle)
+      expect [circle, settings, tools].all(box => not panel.overlaps(box))
+      expect panel.y + panel.height <= F64(height) and layout.berth_for(panel, circle) == panel
+    }
+  }
+}
+
+test "in any window, the panel and its chart keep off the ring and the controls" {
+  set_time_limit(8m)
+  tab = open_world()
+  wait(1s)
+  click(tab, "Lens", 77.0, 72.0)
+  tab.click("Slow")
+  tab.click("Follow")
+
+  // It's looked at on the scratch, on the way up, and after it has burst.
+  for _ in 0..3 {
+    wait(17ms)
+    tab.click("Paused")
+    for (width, height) in windows {
+      tab.resize(width, height)
+      wait(34ms)
+      expect_clear(tab, width, height)
+      expect_berths(tab, width, height)
+    }
+
+    tab.click("Full speed")
+    wait(3500ms)
+  }
+
+  expect tab.has_text(css(".story"), "burst")
+}
+
+test "the panel moves aside when the ring is dragged to it, and then goes back" {
+  set_time_limit(8m)
+  tab = open_world()
+  wait(100ms)
+  press(tab, "Lens", 65.0, 65.0)
+  wait(50ms)
+  home = rect_of(tab, ".lens")
+  point_at(tab, 104.0, 30.0)
+  wait(17ms)
+  expect home.overlaps(rect_of(tab, ".ring"))
+  expect_clear(tab, 800, 500)
+  point_at(tab, 65.0, 65.0)
+  wait(17ms)
+  expect rect_of(tab, ".lens") == home
+}
+
+fn tab_to(tab: BrowserTab, target: Str) {
+  for _ in 0..40 {
+    if tab.is_focused(target) { return }
+    tab.press("tab")
+  }
+
+  expect tab.is_focused(target)
+}
+
+fn press_by_key(tab: BrowserTab, button: Str) {
+  tab_to(tab, button)
+  tab.press("enter")
+  wait(34ms)
+}
+
+test "on a phone, the keyboard alone can follow a bubble slowly, pause, step and start afresh" {
+  set_time_limit(8m)
+  tab = open_world()
+  tab.resize(390, 844)
+  wait(1s)
+  tab.press("0")
+  tab_to(tab, css("main > canvas"))
+  for key in [
+    "shift+right", "left", "shift+down", "shift+down", "shift+down", "shift+down", "space",
+  ] {
+    tab.press(key)
+  }
+
+  wait(34ms)
+  expect tab.texts(css(".figures dt")) == ["Pressure", "Holds", "Can keep", "Bubbles"]
+  press_by_key(tab, "Slow")
+  tab.press("shift+tab")
+  tab.press("shift+tab")
+  tab.press("shift+tab")
+  press_by_key(tab, "Follow")
+  wait(1s)
+  press_by_key(tab, "Paused")
+  steps = heights_on(tab).size
+  expect 6 <= steps <= 8
+  press_by_key(tab, "Step")
+  expect heights_on(tab).size == steps + 1
+  expect_clear(tab, 390, 844)
+  expect not tab.bounding_box(css(".lens")).overlaps(tab.bounding_box(css(".masthead")))
+  expect tab.is_visible("Under the lens") and not tab.overflows_horizontally(css(".lens"))
+
+  press_by_key(tab, "Cascade")
+  expect tab.count(css(".lens, .ring")) == 0
+  wait(1s)
+  expect tab.texts(css(".paces [aria-pressed=true]")) == ["Full speed"] and tally_on(tab)[4] >= 68
+}

@@ -1,0 +1,43 @@
+// Where the lens's panel goes, so that it hides neither its own ring nor a control. It's all in the
+// window's pixels.
+import page { Rect }
+
+const gap = 5.0
+
+// A better berth is only gone back to once the ring is this much farther off, or the panel would
+// jump to and fro as a bubble wobbles.
+const leeway = 24.0
+
+// The boxes of the page's other panels.
+pub data Layout { masthead: Rect, settings: Rect, tools: Rect }
+
+// The best come first, and those leave the meters in view.
+fn Layout.berths(self, panel: Rect) -> List<Rect> {
+  under_meters = @masthead.y + @masthead.height + gap
+  corners: List<(F64, F64)> = if @settings.x < @masthead.x + @masthead.width {
+    // The window is tall, so the panels are above and below the table.
+    [under_meters, gap, @settings.y - gap - panel.height].map(y => (@settings.x, y))
+  } else {
+    (left, right) = (@masthead.x + @masthead.width + gap, @settings.x - gap - panel.width)
+    (top, bottom) = (@settings.y, @tools.y - gap - panel.height)
+    [(right, top), (left, top), (right, bottom), (gap, top), (gap, bottom)]
+  }
+
+  corners.map(((x, y)) => Rect { ..panel, x, y }).filter(berth => berth.x >= 0.0 and berth.y >= 0.0)
+}
+
+// The first berth that's clear, for a panel that's at `panel` now. A tiny window may have none, and
+// then it stays put.
+pub fn Layout.berth_for(self, panel: Rect, ring: Rect) -> Rect {
+  clear = @berths(panel)
+    .filter(berth => [widened(ring, 2.0), @settings, @tools].all(box => not berth.overlaps(box)))
+  roomy =
+    clear.first_where(berth => is_at(panel, berth) or not berth.overlaps(widened(ring, leeway)))
+  roomy else (clear.first() else panel)
+}
+
+fn is_at(a: Rect, b: Rect) -> Bool { a.x.is_near(b.x, 1.0) and a.y.is_near(b.y, 1.0) }
+
+fn widened(box: Rect, by: F64) -> Rect {
+  Rect { x: box.x - by, y: box.y - by, width: box.width + 2.0 * by, height: box.height + 2.0 * by }
+}
