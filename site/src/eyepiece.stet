@@ -22,7 +22,7 @@ pub var screen: HTMLCanvasElement? = none
 var reading: Reading? = none
 var ring: Rect? = none
 
-// The panel has to be measured before it has a berth, so it's clear for its first frame.
+// The panel has to be measured before it has a berth, so it isn't shown in its first frame.
 var berth: Rect? = none
 
 pub fn read(open: Lens?, world: World) {

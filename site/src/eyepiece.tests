@@ -102,8 +102,17 @@ test "the close-up shows the spent water at a scratch, the glass under it, and w
   skip(tab, 0ms)
   plain = color_in(tab, 1.5, 0.5)
   click(tab, "Raisin", 66.5, 55.5)
+  click(tab, "Mint", 62.5, 56.5)
+  click(tab, "Scratch", 63.5, 52.5)
   skip(tab, 0ms)
   expect plain.g > plain.r + 80 and color_in(tab, 1.5, 0.5).r > color_in(tab, 1.5, 0.5).g
+  expect color_in(tab, -2.5, 1.5).r > 200 and color_in(tab, -1.5, -2.5).r > plain.r + 100
+
+  // A bubble that's followed is in the middle, where it catches the window's light.
+  click(tab, "Lens", 77.0, 62.0)
+  tab.click("Follow")
+  skip(tab, 0ms)
+  expect color_in(tab, -0.15, -0.17).r > 200 and color_in(tab, -0.15, 1.0).r < 170
 }
 
 // How high the chart's line is at each of its points.
