@@ -32,16 +32,19 @@ bubbles, amber when it's trapped and violet as it escapes.
 - A click within 2 cells of a scratch centers the lens on the nearest. A drag of more than 2 cells puts
   it just where it ends. It stays until it's closed, or a scene is chosen, which also brings back Full
   speed.
-- The close-up shows what's in the ring, which is 8 cells across, at least four times as large. It
-  moves out of the ring's way.
-- Darker water holds less gas. Turquoise marks show the gas that diffused between cells in the last
-  step, and white ones the gas that entered or left a bubble. Gas that a current carries, or that
-  crosses a surface, isn't marked.
+- The close-up shows what's in the ring, which is 8 cells across, at least four times as large. Its
+  panel covers part of the table, where it takes no tool's click, and moves out of the ring's way. In a
+  small window that may put it over the meters.
+- Darker water holds less gas, and the differences in view are magnified. Turquoise marks show the gas
+  that diffused between cells in the last step, and white ones the gas that entered or left a bubble.
+  The largest of each kind stands for the most in view. Gas that a current carries, that crosses a
+  surface or that a tight cap hushes isn't marked.
 - The lens reads the cell at its center. If that has a scratch, it counts the bubbles let go in the last
   5 seconds of the world's time, or since it came. "The drink" reads the drink that the lens is in.
+  Where a wall was taken away in a pause, there's nothing to read until the next step.
 - Follow takes the bubble that the scratch is swelling, or waits for its next. Away from a scratch it
   takes the nearest in the close-up. The lens stays where that bursts or dissolves, and keeps its chart
-  until it's moved or closed, or follows another.
+  until it's moved or closed, or follows another. Follow does nothing while its bubble lasts.
 - Looking changes nothing. The same actions at the same steps give the same world at any pace, with
   the lens or without it.
 
@@ -88,6 +91,16 @@ changed would meet both, so that it builds at all is only tested.
 - At 20 °C it never rises past 5 bar, so long as the bottle has no more gas than its water had when
   fresh, plus what its room holds at 5 bar.
 
+These are **proved** of looking:
+
+- Putting, dragging or closing the lens, pressing Follow, and waiting in a pause leave the world exactly
+  as it was. That the pace and the lens don't change what the steps do is only tested.
+- Each new bubble gets a serial that none has had before, and keeps it. No step moves the lens from
+  one serial to another, or changes its record of a bubble that it has seen burst or dissolve. That its
+  place, its chart and the end that it gives are that bubble's is only tested.
+- The gas that a bubble's trade or a diffusion reports is what the ledger moved. Making marks of that
+  is only tested.
+
 The rest is **only tested**. vessels.tests has a plain model of the closed vessels, and the bottles
 that are left alone and the rough play are held to it at every step:
 
@@ -109,7 +122,10 @@ Other tests check:
 - That gas does diffuse and cross a surface, and all the motion of water, bubbles and raisins.
 - That holes of up to 8 cells change neither a vessel's shading nor where it can be scratched, and
   that the air around it gets no back.
-- That the tools find a cap where it's drawn, and do the same by keyboard as by mouse.
+- That rough play ends exactly the same at any pace, with the lens or without it.
+- The lens's figures, sentences and count, and that its panel is clear of the ring and the controls,
+  in nine windows from 568 by 320 up.
+- That the tools find a cap where it's drawn at rest, and do the same by keyboard as by mouse.
 - That the picture and the text show the world. The page's tests read pixels from a software GPU, and
   it hasn't been tried on a real one.
 - That nothing panics. Indexes and sums that aren't proved safe are checked as the page runs, and a
@@ -144,8 +160,8 @@ Other tests check:
   much plain air.
 - Glass that's drawn in a full, closed vessel packs its water, up to twice as tight. Any more is
   counted as spilled, and if no space is left at all, its gas escapes too.
-- There's one temperature, and all the caps turn together. "The drink" on the meter is the one under
-  the most pressure, or else the largest.
+- There's one temperature, and all the caps turn together. Unless the lens is in one, "The drink" on
+  the meter is the one under the most pressure, or else the largest.
 - There are at most 4,000 bubbles, 3,000 drops, and 24 raisins and mints.
 
 ## The code
@@ -158,8 +174,11 @@ It's all in site/src. Start with world.stet, which gives the order of each step.
 | Glass | glass, holes, glassware, caps, scratches, roundness |
 | Water | survey, currents, solver, water, spray |
 | Gas | chambers, regions, air, pits, bubbles, froth, mist, morsels |
-| The page | app, stage, controls, tools, scenes, meters, readings |
+| The page | app, stage, player, controls, tools, scenes, meters, readings |
+| The lens | lens, spots, marks, trails, charts, eyepiece, berths |
 | The picture | draw/, from painter |
 
 The page uses Stet's look, icons, tooltips and shortcuts. It leaves extra/data_table, since the meters
-are a few labeled figures with nothing to sort, search or select.
+are a few labeled figures with nothing to sort, search or select. It leaves extra/zoomable too, which
+enlarges a finished picture, since the close-up is drawn afresh and shows what the table doesn't. And it
+leaves widgets/floating, whose box travels with its anchor and knows nothing of the other controls.

@@ -63,8 +63,9 @@ pub fn Lens.find_scratch(edit self, world: World) {
 
 // It has to be shown every step, once.
 pub fn Lens.watch(edit self, world: World) {
-  // Once it has a bubble, it never has another.
+  // Once it has a bubble, it never has another, and the trail of one that has gone is final.
   claim if old @trail is some(was) { @trail?.serial == was.serial }
+  claim if old @trail?.fate is not none { identical(@trail, old @trail) }
 
   just_freed = @scratch(world)?.pit.just_freed
   if edit @count is some(count) {

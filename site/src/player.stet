@@ -88,6 +88,9 @@ pub fn Player.play(edit self, seconds: F64, pace: Pace) {
 }
 
 fn Player.step(edit self) {
+  // No step takes the lens off the bubble that it follows.
+  claim if old @lens?.trail is some(was) { @lens?.trail?.serial == was.serial }
+
   if edit @gesture is some(held) { held.hold(edit @world) }
   @world.step()
   if edit @lens is some(open) { open.watch(@world) }
