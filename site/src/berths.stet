@@ -6,7 +6,7 @@ const gap = 5.0
 
 // A better berth is only gone back to once the ring is this much farther off, or the panel would
 // jump to and fro as a bubble wobbles.
-const leeway = 24.0
+const leeway = 12.0
 
 // The boxes of the page's other panels.
 pub data Layout { masthead: Rect, settings: Rect, tools: Rect }
@@ -31,13 +31,27 @@ fn Layout.berths(self, panel: Rect) -> List<Rect> {
 pub fn Layout.berth_for(self, panel: Rect, ring: Rect) -> Rect {
   clear = @berths(panel)
     .filter(berth => [widened(ring, 2.0), @settings, @tools].all(box => not berth.overlaps(box)))
-  roomy =
-    clear.first_where(berth => is_at(panel, berth) or not berth.overlaps(widened(ring, leeway)))
-  roomy else (clear.first() else panel)
+  if not clear.any(berth => is_at(panel, berth)) { return clear.first() else panel }
+  clear.first_where(berth => is_at(panel, berth) or not berth.overlaps(widened(ring, leeway)))
+    else panel
 }
 
 fn is_at(a: Rect, b: Rect) -> Bool { a.x.is_near(b.x, 1.0) and a.y.is_near(b.y, 1.0) }
 
 fn widened(box: Rect, by: F64) -> Rect {
   Rect { x: box.x - by, y: box.y - by, width: box.width + 2.0 * by, height: box.height + 2.0 * by }
+}
+
+test "it opens in the best berth that's clear, and a wobbling ring doesn't bring it back" {
+  layout = Layout {
+    masthead: Rect { x: 15.0, y: 15.0, width: 165.0, height: 320.0 },
+    settings: Rect { x: 635.0, y: 15.0, width: 150.0, height: 320.0 },
+    tools: Rect { x: 175.0, y: 445.0, width: 450.0, height: 45.0 },
+  }
+
+  var panel = Rect { x: 0.0, y: 0.0, width: 180.0, height: 300.0 }
+  for (ring_x, panel_x) in [(405.0, 450.0), (409.0, 185.0), (405.0, 185.0), (395.0, 450.0)] {
+    panel = layout.berth_for(panel, Rect { x: ring_x, y: 200.0, width: 40.0, height: 40.0 })
+    expect panel.x == panel_x
+  }
 }
