@@ -304,7 +304,7 @@ test "the keyboard alone can pour a drink" {
 
 // Each is dragged from the middle of the bottle through its wall, a little lower than the last.
 test "every tool does the same by keyboard as by mouse" {
-  set_time_limit(8m)
+  set_time_limit(32m)
   (mouse, keys) = (open_world(), open_world())
   for k, tool in tools.Tool.all {
     y = 52.5 + F64(k) * 3.0

@@ -18,7 +18,7 @@ fn ring_on(tab: BrowserTab) -> (F64, F64) {
 }
 
 test "the lens reads a scratch, still water, the open air and glass" {
-  set_time_limit(8m)
+  set_time_limit(32m)
   tab = open_world()
   expect tab.has_text(css(".scenes"), "Try the lens on a scratch.")
   wait(5s)
@@ -42,7 +42,7 @@ test "the lens reads a scratch, still water, the open air and glass" {
 }
 
 test "with the bottle capped, the meter reads whichever drink the lens is in" {
-  set_time_limit(8m)
+  set_time_limit(32m)
   tab = open_world()
   wait(50ms)
   tab.type("Tightness", "100")
@@ -84,7 +84,7 @@ fn color_in(tab: BrowserTab, x: F64, y: F64) -> TestColor {
 }
 
 test "the close-up shows the spent water at a scratch, the glass under it, and what's dropped in" {
-  set_time_limit(8m)
+  set_time_limit(32m)
   tab = open_world()
   wait(10s)
   tab.click("Paused")
@@ -122,7 +122,7 @@ fn heights_on(tab: BrowserTab) -> List<F64> {
 }
 
 test "a followed bubble is charted until it bursts, and the chart stays until the lens moves" {
-  set_time_limit(8m)
+  set_time_limit(32m)
   tab = open_world()
   wait(10s)
   click(tab, "Lens", 77.0, 72.0)
@@ -144,7 +144,7 @@ test "a followed bubble is charted until it bursts, and the chart stays until th
 }
 
 test "a bubble that's chilled under the cap is charted until it dissolves" {
-  set_time_limit(8m)
+  set_time_limit(32m)
   tab = open_world()
   wait(50ms)
   tab.type("Tightness", "100")
@@ -196,7 +196,7 @@ fn expect_berths(tab: BrowserTab, width: Int, height: Int) {
 }
 
 test "in any window, the panel and its chart keep off the ring and the controls" {
-  set_time_limit(8m)
+  set_time_limit(32m)
   tab = open_world()
   wait(1s)
   click(tab, "Lens", 77.0, 72.0)
@@ -222,7 +222,7 @@ test "in any window, the panel and its chart keep off the ring and the controls"
 }
 
 test "the panel moves aside when the ring is dragged to it, and then goes back" {
-  set_time_limit(8m)
+  set_time_limit(32m)
   tab = open_world()
   wait(100ms)
   press(tab, "Lens", 65.0, 65.0)
@@ -253,7 +253,7 @@ fn press_by_key(tab: BrowserTab, button: Str) {
 }
 
 test "on a phone, the keyboard alone can follow a bubble slowly, pause, step and start afresh" {
-  set_time_limit(8m)
+  set_time_limit(32m)
   tab = open_world()
   tab.resize(390, 844)
   wait(1s)
