@@ -11,6 +11,7 @@ water on which to find out. It runs in a browser that has WebGPU.
   **mint** for a geyser.
 - Put the **lens** on a scratch to see why it fizzes, and **follow** one bubble until it bursts. Time
   can be **slow**, or **paused** and stepped.
+- **Undo** a slip of the hand, with the button, Ctrl+Z or Cmd+Z.
 - Or start from a soda siphon, a tank of diving bells or a cascade.
 - A reload or a scene's button starts afresh, without asking.
 - Keys 1 to 9 and 0 choose the tools. To use one with no mouse, Tab to the table, aim with the arrow
@@ -22,6 +23,25 @@ bubbles, amber when it's trapped and violet as it escapes.
     stet run      # builds the page and serves it
     stet test     # runs the tests, some of them in Chromium
     stet prove    # proves the claims
+
+## Undo
+
+- Undo takes back the last action, and then the one before, through the last 20. There's no redo, so
+  holding the keys down takes back only one.
+- An action is one press, from down to lift, that made or removed glass, a cap, a scratch, a raisin or a
+  mint. A second finger ends the first one's press. Pouring, stirring, the lens, popping a cap or putting
+  it back, and a press that changed nothing are passed over. So is fitting a cap just where one was.
+- What the action made goes, and what it removed returns. The glass, its holes and shading, and the
+  places of the caps and scratches are exactly as they were before it. A scratch returns as the same
+  scratch, and starts a new bubble.
+- A raisin or mint that was dropped goes from wherever it is, and if it has gone already, the action is
+  just used up. One that was erased, or that made way for a 25th, returns at the place and size that it
+  had then. Whatever goes leaves its bubbles in the drink.
+- Time isn't turned back, and the sliders and the lens stay where they are. So spilled water stays
+  spilled, and a cap returns at the present tightness. Undo works at any pace, and shows at once in a
+  pause.
+- It's disabled while any tool is held down, and when there's nothing to take back. A scene's button
+  forgets all actions, and the scene itself can't be undone.
 
 ## Looking closely
 
@@ -39,6 +59,8 @@ bubbles, amber when it's trapped and violet as it escapes.
   that diffused between cells in the last step, and white ones the gas that entered or left a bubble.
   The largest of each kind stands for the most in view. Gas that a current carries, that crosses a
   surface or that a tight cap hushes isn't marked.
+- In the close-up, water and gas reach right up to the glass. Where a wall covers only part of its cell,
+  the rest shows what's in the nearest open cell on that side.
 - The lens reads the cell at its center. If that has a scratch, it counts the bubbles let go in the last
   5 seconds of the world's time, or since it came. "The drink" reads the drink that the lens is in.
   Where a wall was taken away in a pause, there's nothing to read until the next step.
