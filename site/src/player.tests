@@ -171,3 +171,33 @@ test "rough play ends the same at any pace with a lens, which stays true to its 
 
   expect steps_followed > 50
 }
+
+// Some presses come down before the last has lifted, and the raisins pass their limit in a pause.
+// The figures were taken before there was an Undo.
+test "a viewer who never presses Undo gets the same world as before there was one" {
+  set_time_limit(4m)
+  (seed, figures) = each(
+    (0, "676 495258.523365 9099238205 850899375"),
+    (1, "762 396121.483196 8832134704 1024296955"),
+    (2, "682 511147.856479 8888455839 985862069"),
+  )
+  var rng = random.new(seed), player = still_life(0)
+  for round in 0..80 {
+    from = point(70.0, 56.0) + grid.scatter(edit rng, 1.0) * point(44.0, 30.0)
+    if round % 20 == 10 {
+      for k in 0..15 { click(edit player, :raisin, from.x + F64(k), from.y) }
+    }
+
+    player.apply(:press(Tool.all[rng.below(Tool.all.size)], from))
+    for _ in 0..rng.below(3) * 4 { player.apply(:step) }
+    player.apply(:move(from + grid.scatter(edit rng, 12.0)))
+    if rng.below(5) > 0 { player.apply(:lift) }
+  }
+
+  world = player.world
+  places = world.morsels.all.map(morsel => morsel.body.at)
+    + world.scratches.all.map(scratch => scratch.at)
+    + all_bubbles(world).map(bubble => bubble.body.at)
+  (ledger, sum) = (world.ledger, places.sum(at => at.x + at.y).to_fixed(6))
+  expect "{world.glass.strokes.size} {sum} {ledger.dissolved.sum()} {ledger.escaped}" == figures
+}
