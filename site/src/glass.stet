@@ -150,6 +150,21 @@ pub fn Glass.tighten(edit self, tightness: Tightness) {
   if @are_caps_on() != were_on { @measure_gaps() }
 }
 
+// A cap that's fitted just where it was changes only their order.
+pub fn Glass.has_shape_of(self, other: Glass) -> Bool {
+  @strokes == other.strokes
+    and @caps.size == other.caps.size
+    and @caps.all(cap => other.caps.has(cap))
+}
+
+// Takes back its old walls, holes and caps, but the caps stay turned as they are now. The revision
+// never goes back, or the water and the painter could miss the change.
+pub fn Glass.go_back_to(edit self, was: Glass) {
+  tightness = @tightness
+  self = Glass { ..was, revision: if @has_shape_of(was) { @revision } else { @revision + 1 } }
+  @tighten(tightness)
+}
+
 fn Glass.measure_gaps(edit self) {
   @bare_gaps = gaps_to_table()
   for stroke in @strokes { stamp(edit @bare_gaps, stroke) }

@@ -1,4 +1,5 @@
 // Plays a world for its viewer: it takes their touches, and steps at the pace that they've chosen.
+import ./actions { Action }
 import ./glass { Tightness }
 import ./grid { Point, tick }
 import ./laws { Celsius }
@@ -13,18 +14,22 @@ pub table Pace | label: Str   | rate: F64 {
   paused       | "Paused"     | 0.0
 }
 
-pub type Touch = press(Tool, Point) | move(Point) | lift | step | follow | close_lens
+pub type Touch = press(Tool, Point) | move(Point) | lift | undo | step | follow | close_lens
 
 // A press of the Lens tool is a click until it strays from where it came down.
 type Aim = click(Point) | drag
 
+const most_actions = 20
+
 // `cap_lift` is where the caps are drawn, and `unspent` is time that's too short for a step yet.
+// `actions` has those that can be taken back, with the latest last.
 pub type Player {
   pub readonly world: World,
   pub readonly cap_lift: F64 = 1.0,
   pub readonly lens: Lens? = none,
   gesture: Gesture? = none,
   aim: Aim? = none,
+  actions: List<Action> = [],
   unspent: F64 = tick / 4.0,
 }
 
@@ -43,10 +48,14 @@ pub fn Player.apply(edit self, touch: Touch) {
 
   match touch {
     :press(:lens, at) => {
-      (@gesture, @aim) = (none, :click(at))
+      @end_press()
+      @aim = :click(at)
       @aim_lens(at)
     }
-    :press(tool, at) => (@gesture, @aim) = (Gesture(edit @world, tool, at), none)
+    :press(tool, at) => {
+      @end_press()
+      @gesture = Gesture(edit @world, tool, at)
+    }
     :move(to) => if edit @gesture is some(held) {
       held.move(edit @world, to)
     } else {
@@ -54,14 +63,28 @@ pub fn Player.apply(edit self, touch: Touch) {
     }
     :lift => {
       if edit @gesture is some(held) { held.finish(edit @world) }
-      (@gesture, @aim) = (none, none)
+      @end_press()
     }
+    :undo => if @can_undo() { @actions.remove(@actions.size - 1).take_back(edit @world) }
     :step => @step()
     :follow => if edit @lens is some(open) { open.follow(@world) }
     :close_lens => @lens = none
   }
 
   if edit @lens is some(open) { open.find_scratch(@world) }
+}
+
+pub fn Player.can_undo(self) -> Bool {
+  @gesture is none and @aim is none and not @actions.is_empty()
+}
+
+// A press ends when it's lifted, or when a second finger comes down.
+fn Player.end_press(edit self) {
+  @aim = none
+  held = @gesture.take() else return
+  if not held.action.has_changed(@world) { return }
+  if @actions.size == most_actions { _ = @actions.remove(0) }
+  @actions.push(held.action)
 }
 
 fn Player.aim_lens(edit self, to: Point) {

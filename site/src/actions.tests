@@ -1,0 +1,180 @@
+import ./grid { point }
+import ./helpers { are_same, click, lens_of, play, still_life }
+import ./player { Pace, Player }
+import ./roundness
+import ./scenes { Scene }
+import ./tools { Tool }
+
+fn drag(edit player: Player, tool: Tool, path: [(F64, F64)]) {
+  player.apply(:press(tool, point(path[0].0, path[0].1)))
+  for (x, y) in path { player.apply(:move(point(x, y))) }
+  player.apply(:lift)
+}
+
+fn cup() -> Player {
+  var player = Player(Scene.blank.lay())
+  drag(edit player, :mirror, [(70.0, 85.0), (77.0, 85.0), (77.0, 55.0)])
+  player
+}
+
+fn undo(edit player: Player) {
+  expect player.can_undo()
+  player.apply(:undo)
+}
+
+// The walls, the caps, the distances to them and the shading are all the same.
+fn expect_same_glass(now: Glass, was: Glass) {
+  expect now.strokes == was.strokes and now.caps.size == was.caps.size
+  expect was.caps.all(cap => now.caps.has(cap))
+
+  var turned = copy was
+  turned.tighten(now.tightness)
+  expect roundness.measure(now) == roundness.measure(turned)
+  expect now.mended().strokes == was.mended().strokes
+  for cell in 0..grid.cell_count {
+    expect now.gap_at(grid.center_of(cell)) == turned.gap_at(grid.center_of(cell))
+    expect now.is_glass(cell) == was.is_glass(cell)
+  }
+}
+
+test "lines are taken back one at a time, but not while the pen is down" {
+  var player = Player(Scene.blank.lay())
+  expect not player.can_undo()
+  drag(edit player, :draw, [(60.0, 50.0), (60.0, 80.0)])
+  first = copy player.world.glass
+  player.apply(:press(:draw, point(60.0, 80.0)))
+  player.apply(:move(point(80.0, 80.0)))
+  held = copy player.world
+  player.apply(:undo)
+  expect not player.can_undo() and are_same(player.world, held)
+
+  player.apply(:lift)
+  undo(edit player)
+  expect_same_glass(player.world.glass, first)
+  undo(edit player)
+  expect_same_glass(player.world.glass, Glass())
+  expect not player.can_undo()
+}
+
+test "there's no Undo while any tool is held down" {
+  var player = cup()
+  player.apply(:press(Tool.all[each(0..Tool.all.size)], point(20.0, 30.0)))
+  expect not player.can_undo()
+  player.apply(:lift)
+  expect player.can_undo()
+}
+
+test "a press that a second finger cuts short is an action of its own" {
+  var player = Player(Scene.blank.lay())
+  player.apply(:press(:draw, point(60.0, 50.0)))
+  click(edit player, each(Tool.lens, Tool.pour), 20.0, 30.0)
+  undo(edit player)
+  expect player.world.glass.strokes.is_empty()
+}
+
+test "Undo passes over a pour and the lens, and the water runs off when its cup goes" {
+  var player = cup()
+  player.apply(:press(:pour, point(70.0, 60.0)))
+  play(edit player, 2)
+  player.apply(:lift)
+  player.set_conditions(5, 0)
+  click(edit player, :lens, 70.0, 80.0)
+  play(edit player, 3)
+  before = copy player.world.ledger
+  expect before.spilled < before.poured / 10
+
+  undo(edit player)
+  expect player.world.glass.strokes.is_empty() and player.world.ledger == before
+  play(edit player, 5)
+  expect player.world.ledger.spilled == before.poured and not player.can_undo()
+  expect player.world.ledger.celsius == 5 and lens_of(player).at == point(70.0, 80.0)
+}
+
+test "stirring, popping a cap, putting it back and a press that does nothing aren't actions" {
+  var player = still_life(0)
+  click(edit player, :cap, 38.0, 27.0)
+  before = copy player.world.glass
+  click(edit player, :draw, 20.0, 30.0)
+  expect before.caps.size == 2
+
+  drag(edit player, :stir, [(65.0, 60.0), (75.0, 60.0)])
+  drag(edit player, :draw, [(-5.0, 30.0), (-5.0, 60.0)])
+  click(edit player, :erase, 10.0, 10.0)
+  click(edit player, :cap, 10.0, 10.0)
+
+  // The bottle's cap is put back by a click on it, and then by one in the neck that it came from.
+  for (x, y) in [(83.0, 16.0), (69.0, 18.5)] {
+    click(edit player, :cap, 69.0, 18.5)
+    expect player.world.glass.tightness == 0
+    click(edit player, :cap, x, y)
+    expect player.world.glass.tightness == 100
+  }
+
+  undo(edit player)
+  expect_same_glass(player.world.glass, before)
+}
+
+test "a cap returns at the present tightness" {
+  var player = cup()
+  bare = copy player.world.glass
+  click(edit player, :cap, 70.0, 57.0)
+  capped = copy player.world.glass
+  player.set_conditions(20, 50)
+  click(edit player, :erase, 70.0, 57.0)
+  expect capped.caps.size == 1 and player.world.glass.caps.is_empty()
+
+  tightness = each(0, 50, 100)
+  player.set_conditions(20, tightness)
+  undo(edit player)
+  expect_same_glass(player.world.glass, capped)
+  play(edit player, 1)
+  expect player.world.glass.tightness == tightness
+  expect player.world.chambers.all.size == min(tightness, 1)
+  undo(edit player)
+  expect_same_glass(player.world.glass, bare)
+}
+
+test "a cap that another took the place of returns" {
+  var player = still_life(0)
+  before = copy player.world.glass
+  click(edit player, :cap, 69.0, 19.5)
+  expect player.world.glass.caps.size == 1 and player.world.glass.caps != before.caps
+  undo(edit player)
+  expect_same_glass(player.world.glass, before)
+  expect player.world.glass.tightness == 100
+}
+
+test "a hole that's taken back before the next step lets no water out, at any pace" {
+  var player = still_life(5)
+  before = copy player.world.glass
+  click(edit player, :erase, 83.0, 60.0)
+  expect not player.world.glass.is_solid(grid.cell_at(point(83.0, 60.0)))
+  undo(edit player)
+  expect_same_glass(player.world.glass, before)
+  play(edit player, 1, Pace.all[each(0..3)])
+  play(edit player, 10)
+  expect player.world.ledger.spilled == 0 and not player.can_undo()
+}
+
+test "a hole that has leaked is stopped, and what it spilled stays spilled" {
+  var player = still_life(0)
+  click(edit player, :erase, 83.0, 60.0)
+  play(edit player, 1)
+  undo(edit player)
+  play(edit player, 3)
+  spilled = player.world.ledger.spilled
+  play(edit player, 3)
+  expect spilled > 100_000 and player.world.ledger.spilled == spilled
+}
+
+test "a hole that's made too large to keep its shading is a hole again" {
+  var player = still_life(0)
+  click(edit player, :erase, 83.0, 60.0)
+  holed = copy player.world.glass
+  drag(edit player, :erase, [(83.0, 56.0), (83.0, 76.0)])
+  above = grid.cell_at(point(69.0, 50.0))
+  expect roundness.measure(player.world.glass)[above] is none
+  undo(edit player)
+  expect_same_glass(player.world.glass, holed)
+  expect roundness.measure(player.world.glass)[above] is not none
+}
