@@ -1,5 +1,5 @@
 import ./grid { point }
-import ./helpers { are_same, click, lens_of, play, still_life }
+import ./helpers { all_bubbles, are_same, click, lens_of, play, still_life, trail_of }
 import ./player { Pace, Player }
 import ./roundness
 import ./scenes { Scene }
@@ -177,4 +177,49 @@ test "a hole that's made too large to keep its shading is a hole again" {
   undo(edit player)
   expect_same_glass(player.world.glass, holed)
   expect roundness.measure(player.world.glass)[above] is not none
+}
+
+// Where each scratch is, and how it makes its bubbles.
+fn scratches_of(world: World) -> List<(grid.Point, F64, F64)> {
+  world.scratches.all.map(scratch => (scratch.at, scratch.pit.grip, scratch.pit.pace))
+}
+
+test "one Undo takes a scratch, passing over one that missed, and the next takes the whole cup" {
+  var player = cup()
+  whole = copy player.world.glass
+  click(edit player, :scratch, 70.0, 70.0)
+  click(edit player, :scratch, 20.0, 30.0)
+  expect player.world.scratches.all.size == 1
+  undo(edit player)
+  expect player.world.scratches.all.is_empty() and player.world.glass == whole
+  undo(edit player)
+  expect player.world.glass.strokes.is_empty() and not player.can_undo()
+}
+
+test "an erased scratch returns as it was and fizzes again, and the others keep their bubbles" {
+  var player = still_life(1)
+  before = scratches_of(player.world)
+  click(edit player, :erase, 77.0, 72.0)
+  play(edit player, 1)
+  (bubbles, place) = (all_bubbles(player.world), point(77.0, 72.0))
+  undo(edit player)
+  expect scratches_of(player.world) == before and all_bubbles(player.world) == bubbles
+
+  player.apply(:step)
+  expect player.world.scratches.all.any(
+    scratch => scratch.at == place and scratch.pit.radius() > 0.0
+  )
+}
+
+test "the lens follows a bubble on, when the scratch that held it is taken back" {
+  var player = still_life(0)
+  click(edit player, :scratch, 66.0, 55.0)
+  player.apply(:step)
+  click(edit player, :lens, 66.0, 55.0)
+  player.apply(:follow)
+  expect trail_of(player).is_held
+  undo(edit player)
+  expect lens_of(player).at == point(66.0, 55.0) and lens_of(player).scratch(player.world) is none
+  play(edit player, 8)
+  expect trail_of(player).freed == 1 and trail_of(player).fate == :burst
 }

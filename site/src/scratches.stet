@@ -46,6 +46,21 @@ pub fn Scratches.polish(edit self, edit bubbles: Bubbles, at: Point, radius: F64
   @all.retain(scratch => (scratch.at - at).length() > radius)
 }
 
+// Has just the scratches that it once had. One that has been here all along keeps its bubble, and one
+// that returns has none, since that was let go when it went.
+pub fn Scratches.go_back_to(edit self, edit bubbles: Bubbles, was: [Scratch]) {
+  for edit scratch in @all {
+    if find(was, scratch.at) is none { scratch.pit.let_go(edit bubbles) }
+  }
+
+  @all = was.map(scratch => Scratch {
+    ..scratch,
+    pit: Pit { grip: scratch.pit.grip, pace: scratch.pit.pace, bubble: find(@all, scratch.at)?.pit.bubble },
+  })
+}
+
+fn find(all: [Scratch], at: Point) -> Scratch? { all.first_where(scratch => scratch.at == at) }
+
 pub fn Scratches.make_way(edit self, edit ledger: Ledger, glass: Glass, before: Chambers) {
   for edit scratch in @all { scratch.pit.make_way(edit ledger, glass, before) }
 }
