@@ -223,3 +223,93 @@ test "the lens follows a bubble on, when the scratch that held it is taken back"
   play(edit player, 8)
   expect trail_of(player).freed == 1 and trail_of(player).fate == :burst
 }
+
+// The place and size of each raisin and mint that can be seen.
+fn morsels_of(world: World) -> List<(grid.Point, F64)> {
+  world.morsels.all
+    .filter(morsel => morsel.radius > 0.0)
+    .map(morsel => (morsel.body.at, morsel.radius))
+}
+
+test "one Undo returns a scratch, a raisin and a piece of wall, and the next takes the raisin" {
+  var player = cup()
+  click(edit player, :scratch, 70.0, 82.0)
+  click(edit player, :raisin, 70.0, 60.0)
+  play(edit player, 3)
+  before = copy player.world
+  drag(edit player, :erase, [(70.0, 82.0), (80.0, 82.0)])
+  expect player.world.scratches.all.is_empty() and morsels_of(player.world).is_empty()
+  expect player.world.glass.strokes.size < before.glass.strokes.size
+
+  play(edit player, each(0, 1))
+  undo(edit player)
+  expect_same_glass(player.world.glass, before.glass)
+  expect scratches_of(player.world) == scratches_of(before)
+  expect morsels_of(player.world) == morsels_of(before) and morsels_of(before).size == 1
+  undo(edit player)
+  expect player.world.morsels.all.is_empty() and player.world.scratches.all.size == 1
+}
+
+test "a mint returns as it was when the eraser reached it, not when the press came down" {
+  var player = still_life(0)
+  click(edit player, :mint, 38.0, 50.0)
+  player.apply(:press(:erase, point(38.0, 35.0)))
+  play(edit player, 2)
+  before = morsels_of(player.world)
+  player.apply(:move(before[3].0))
+  play(edit player, 1)
+  player.apply(:lift)
+  expect player.world.morsels.all.size == 3 and before[3].1 < 1.7
+  undo(edit player)
+  expect morsels_of(player.world)[3] == before[3]
+}
+
+test "a mint that has melted uses its action up" {
+  var player = still_life(0)
+  click(edit player, :draw, 20.0, 30.0)
+  click(edit player, :mint, 69.0, 70.0)
+  play(edit player, 10)
+  before = copy player.world
+  undo(edit player)
+  expect before.morsels.all.size == 3 and are_same(player.world, before) and player.can_undo()
+}
+
+test "a raisin that's taken back leaves its bubbles in the drink" {
+  var player = still_life(0)
+  click(edit player, :raisin, 69.0, 70.0)
+  play(edit player, 1)
+  (all, free) = (all_bubbles(player.world).size, player.world.bubbles.free.size)
+  undo(edit player)
+  expect player.world.morsels.all.size == 3 and all_bubbles(player.world).size == all
+  expect player.world.bubbles.free.size == free + 12
+}
+
+fn drop_raisins(edit player: Player, count: Int) {
+  for k in 0..count { click(edit player, :raisin, 20.0 + F64(k) * 5.0, 70.0) }
+}
+
+fn columns_of(world: World) -> List<F64> { morsels_of(world).map(((at, _)) => at.x.round()) }
+
+test "Undo goes back through 20 actions" {
+  var player = Player(Scene.blank.lay())
+  drop_raisins(edit player, 22)
+  for _ in 0..20 { undo(edit player) }
+  expect not player.can_undo() and columns_of(player.world) == [20.0, 25.0]
+
+  // Those that were taken back leave room for as many more, even in a pause.
+  drop_raisins(edit player, 22)
+  expect morsels_of(player.world).size == 24
+}
+
+test "the raisin that made way for a 25th returns, and is the oldest again" {
+  var player = Player(Scene.blank.lay())
+  drop_raisins(edit player, 24)
+  before = columns_of(player.world)
+  for _ in 0..2 {
+    click(edit player, :mint, 10.0, 70.0)
+    play(edit player, each(0, 1))
+    expect columns_of(player.world) == before[1..] + [10.0]
+    undo(edit player)
+    expect columns_of(player.world) == before
+  }
+}

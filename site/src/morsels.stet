@@ -23,8 +23,10 @@ pub table Kind | radius: F64 | weight: F64 | grip: F64 | pace: F64 | melt: F64 {
   mint         | 2.0         | 14.0        | 0.1       | 3.0       | 0.2
 }
 
-// `rolling` is the seconds left of its roll at the surface.
+// Each has a higher `serial` than those that were dropped before it. `rolling` is the seconds left
+// of its roll at the surface.
 pub data Morsel {
+  serial: Int,
   kind: Kind,
   body: Body,
   radius: F64,
@@ -33,25 +35,65 @@ pub data Morsel {
   pits: List<Pit>,
 }
 
-pub type Morsels { pub readonly all: List<Morsel> = [], rng: Rng }
+// The oldest come first. One that's removed has no radius, and stays until the next step.
+pub type Morsels {
+  pub readonly all: List<Morsel> = [],
+  pub readonly next_serial: Int = 0,
+  rng: Rng,
+}
 
 pub fn Morsels.new() -> Morsels { Morsels { rng: random.new(4) } }
 
-// If there are too many, the oldest is taken away.
-pub fn Morsels.add(edit self, kind: Kind, at: Point) {
+// If there are too many, the oldest is taken away, and this returns it.
+pub fn Morsels.add(edit self, kind: Kind, at: Point) -> ignorable List<Morsel> {
   pits = List.filled_by(pit_count, _ => Pit {
     grip: kind.grip * (1.0 + @rng.float() * 0.3),
     pace: kind.pace * (0.3 + @rng.float() * 1.4),
   })
 
-  if @all.size >= max_morsels { @all[@all.size - max_morsels].radius = 0.0 }
+  oldest = @all.get(@all.size - max_morsels)?.serial
   body = Body { at: at + grid.scatter(edit @rng, 0.05) }
-  @all.push(Morsel { kind, body, radius: kind.radius, angle: @rng.float() * tau, pits })
+  angle = @rng.float() * tau
+  @all.push(Morsel { serial: @next_serial, kind, body, radius: kind.radius, angle, pits })
+  @next_serial += 1
+  @remove(morsel => morsel.serial == oldest)
 }
 
-pub fn Morsels.remove_near(edit self, at: Point, reach: F64) {
+pub fn Morsels.remove_near(edit self, at: Point, reach: F64) -> List<Morsel> {
+  @remove(morsel => (morsel.body.at - at).length() < reach + morsel.radius)
+}
+
+// Returns them as they were.
+fn Morsels.remove(edit self, is_chosen: fn(Morsel) -> Bool) -> List<Morsel> {
+  var removed = List<Morsel>()
   for edit morsel in @all {
-    if (morsel.body.at - at).length() < reach + morsel.radius { morsel.radius = 0.0 }
+    if morsel.radius > 0.0 and is_chosen(morsel) {
+      removed.push(morsel)
+      morsel.radius = 0.0
+    }
+  }
+
+  removed
+}
+
+// Those that were dropped from this serial on go at once, so that they don't count toward the
+// limit.
+pub fn Morsels.take_back_from(edit self, edit bubbles: Bubbles, serial: Int) {
+  for edit morsel in @all {
+    if morsel.serial < serial { continue }
+    for edit pit in morsel.pits { pit.let_go(edit bubbles) }
+  }
+
+  @all.retain(morsel => morsel.serial < serial)
+}
+
+// Returns one that was removed. If there has been a step since then, its bubbles have left it.
+pub fn Morsels.put_back(edit self, was: Morsel) {
+  place = @all.count(morsel => morsel.serial < was.serial)
+  if @all.get(place)?.serial == was.serial {
+    @all[place].radius = was.radius
+  } else {
+    @all.insert(place, Morsel { ..was, pits: was.pits.map(pit => pit.emptied()) })
   }
 }
 

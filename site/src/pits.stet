@@ -38,6 +38,9 @@ pub fn Pit.make_way(edit self, edit ledger: Ledger, glass: Glass, before: Chambe
   if edit @bubble is some(bubble) { bubble.make_way(edit ledger, glass, before) }
 }
 
+// The same flaw with no bubble, for a copy of a pit whose own has gone elsewhere.
+pub fn Pit.emptied(self) -> Pit { Pit { grip: @grip, pace: @pace } }
+
 pub fn Pit.radius(self) -> F64 { @bubble?.radius else 0.0 }
 
 pub fn Pit.let_go(edit self, edit bubbles: Bubbles) {

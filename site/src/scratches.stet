@@ -55,7 +55,7 @@ pub fn Scratches.go_back_to(edit self, edit bubbles: Bubbles, was: [Scratch]) {
 
   @all = was.map(scratch => Scratch {
     ..scratch,
-    pit: Pit { grip: scratch.pit.grip, pace: scratch.pit.pace, bubble: find(@all, scratch.at)?.pit.bubble },
+    pit: Pit { ..scratch.pit.emptied(), bubble: find(@all, scratch.at)?.pit.bubble },
   })
 }
 

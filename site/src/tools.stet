@@ -35,18 +35,18 @@ pub fn Gesture.new(edit world: World, chosen: Tool, at: Point) -> Gesture {
   tool = if chosen is :scratch | :stir and is_on_cap(world, at) { Tool.cap } else { chosen }
   var gesture = Gesture { tool, start: at, tip: at, at, action: Action(world) }
   gesture.trace_to(edit world, at)
-  click(edit world, tool, at)
+  gesture.click(edit world)
   gesture
 }
 
 // The work of the tools that act once.
-fn click(edit world: World, tool: Tool, at: Point) {
-  match tool {
-    :cap if is_on_cap(world, at) =>
+fn Gesture.click(edit self, edit world: World) {
+  match @tool {
+    :cap if is_on_cap(world, @at) =>
       world.glass.tighten(if world.glass.are_caps_on() { 0 } else { glass.tight })
-    :cap => if caps.fit(world.glass, at) is some(cap) { world.glass.add_cap(cap) }
-    :raisin => world.morsels.add(:raisin, at)
-    :mint => world.morsels.add(:mint, at)
+    :cap => if caps.fit(world.glass, @at) is some(cap) { world.glass.add_cap(cap) }
+    :raisin => @action.keep(world.morsels.add(:raisin, @at))
+    :mint => @action.keep(world.morsels.add(:mint, @at))
     :scratch | :pour | :stir | :draw | :mirror | :erase | :lens => {}
   }
 }
@@ -74,7 +74,7 @@ fn Gesture.trace_to(edit self, edit world: World, to: Point) {
       world.glass.draw(from, to)
       world.glass.draw(@mirrored(from), @mirrored(to))
     }
-    :erase => world.erase(to, eraser_radius)
+    :erase => @action.keep(world.erase(to, eraser_radius))
     :pour | :raisin | :mint | :stir | :cap | :lens => {}
   }
 }

@@ -10,7 +10,7 @@ import ./grid { Cell, Point, cell_count }
 import ./laws { Celsius }
 import ./ledger { Ledger }
 import ./mist { Mist }
-import ./morsels { Morsels }
+import ./morsels { Morsel, Morsels }
 import ./regions { Regions }
 import ./scratches { Scratches }
 import ./spray { Spray }
@@ -220,11 +220,12 @@ pub fn World.held_bubbles(self) -> List<Bubble> {
 
 pub fn World.all_bubbles(self) -> List<Bubble> { @bubbles.free + @held_bubbles() }
 
-pub fn World.erase(edit self, at: Point, radius: F64) {
+// Returns the raisins and mints that it took.
+pub fn World.erase(edit self, at: Point, radius: F64) -> ignorable List<Morsel> {
   @glass.erase(at, radius)
   for cap in @caps_near(at, radius) { @glass.remove_cap(cap) }
-  @morsels.remove_near(at, radius)
 
   // This reaches farther, so that a wall doesn't leave its scratches hanging in the air.
   @scratches.polish(edit @bubbles, at, radius + 1.5)
+  @morsels.remove_near(at, radius)
 }
