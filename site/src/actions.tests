@@ -1,6 +1,7 @@
+import random
 import ./grid { point }
-import ./helpers { all_bubbles, are_same, click, lens_of, play, still_life, trail_of }
-import ./player { Pace, Player }
+import ./helpers { all_bubbles, are_same, capped_jar, click, lens_of, play, still_life, trail_of }
+import ./player { Pace, Player, Touch }
 import ./roundness
 import ./scenes { Scene }
 import ./tools { Tool }
@@ -224,11 +225,13 @@ test "the lens follows a bubble on, when the scratch that held it is taken back"
   expect trail_of(player).freed == 1 and trail_of(player).fate == :burst
 }
 
+fn in_sight(world: World) -> List<Morsel> {
+  world.morsels.all.filter(morsel => morsel.radius > 0.0)
+}
+
 // The place and size of each raisin and mint that can be seen.
 fn morsels_of(world: World) -> List<(grid.Point, F64)> {
-  world.morsels.all
-    .filter(morsel => morsel.radius > 0.0)
-    .map(morsel => (morsel.body.at, morsel.radius))
+  in_sight(world).map(morsel => (morsel.body.at, morsel.radius))
 }
 
 test "one Undo returns a scratch, a raisin and a piece of wall, and the next takes the raisin" {
@@ -312,4 +315,83 @@ test "the raisin that made way for a 25th returns, and is the oldest again" {
     undo(edit player)
     expect columns_of(player.world) == before
   }
+}
+
+// A plain model of an action, from the rules. It has all the world as it was, and finds what was
+// dropped and removed by looking before and after each touch.
+data Memory { before: World, dropped: List<Morsel> = [], removed: List<Morsel> = [] }
+
+// No two have the same pits, so this needn't trust their serials.
+fn without(all: [Morsel], others: [Morsel]) -> List<Morsel> {
+  all.filter(morsel => not others.any(other => other.pits[0].grip == morsel.pits[0].grip))
+}
+
+fn Memory.watch(edit self, edit player: Player, touch: Touch) {
+  seen = in_sight(player.world)
+  player.apply(touch)
+  @dropped.extend(without(in_sight(player.world), seen))
+  @removed.extend(without(seen, in_sight(player.world)))
+}
+
+fn Memory.is_action(self, world: World) -> Bool {
+  (now, was) = (world.glass, @before.glass)
+  now.strokes != was.strokes
+    or now.caps.any(cap => not was.caps.has(cap))
+    or was.caps.any(cap => not now.caps.has(cap))
+    or scratches_of(world) != scratches_of(@before)
+    or @dropped.size + @removed.size > 0
+}
+
+fn Memory.expect_undone(self, pressed: World, world: World) {
+  expect_same_glass(world.glass, @before.glass)
+  expect scratches_of(world) == scratches_of(@before)
+  expected = without(in_sight(pressed), @dropped) + @removed
+  expect in_sight(world).size == expected.size <= 24
+  expect expected.all(morsel => morsels_of(world).has((morsel.body.at, morsel.radius)))
+  expect (world.ticks, world.ledger, world.thermostat, world.glass.tightness)
+    == (pressed.ticks, pressed.ledger, pressed.thermostat, pressed.glass.tightness)
+  expect all_bubbles(world).sorted_by(bubble => bubble.serial)
+    == all_bubbles(pressed).sorted_by(bubble => bubble.serial)
+}
+
+fn step_or_not(edit player: Player, edit rng: random.Rng) {
+  for _ in 0..[0, 0, 1, 8][rng.below(4)] { player.apply(:step) }
+}
+
+test "in rough play, paused or not, each Undo does what a plain model says" {
+  set_time_limit(8m)
+  seed = each(0..10)
+  var rng = random.new(seed), player = Player(capped_jar()), memories = List<Memory>(), undone = 0
+  for round in 0..130 {
+    player.set_conditions(rng.below(41), [0, 50, 100][rng.below(3)])
+    step_or_not(edit player, edit rng)
+    expect player.can_undo() == not memories.is_empty()
+
+    // Actions pile up at first, and are mostly taken back later.
+    if rng.below(130) < round - 30 {
+      pressed = copy player.world
+      player.apply(:undo)
+      if memories.pop() is some(last) {
+        last.expect_undone(pressed, player.world)
+        undone += 1
+      } else {
+        expect are_same(player.world, pressed)
+      }
+
+      continue
+    }
+
+    tools = Tool.all[..] + [Tool.erase, Tool.cap] + List.filled(seed % 2 * 12, Tool.raisin)
+    from = point(70.0, 56.0) + grid.scatter(edit rng, 1.0) * point(9.0, 16.0)
+    var memory = Memory { before: player.world }
+    memory.watch(edit player, :press(tools[rng.below(tools.size)], from))
+    step_or_not(edit player, edit rng)
+    memory.watch(edit player, :move(from + grid.scatter(edit rng, 6.0)))
+    step_or_not(edit player, edit rng)
+    memory.watch(edit player, :lift)
+    if memory.is_action(player.world) { memories.push(memory) }
+    if memories.size > 20 { _ = memories.remove(0) }
+  }
+
+  expect undone >= 20
 }

@@ -1,4 +1,5 @@
 import random
+import ./actions { Action }
 import ./helpers { all_bubbles, capped_jar, pressure_in_jar, run, scratched_jar }
 import ./scenes { Scene }
 import ./tools { Gesture, Tool }
@@ -75,7 +76,8 @@ fn expect_lawful_growth(before: World) {
 
 type Move = drag(Tool, from: (i8, i8), to: (i8, i8)) | turn_cap(glass.Tightness) | heat(Celsius)
 
-fn make_move(edit world: World, edit inspector: Inspector, move: Move, spread: F64) {
+// Returns the move's press, if it had one.
+fn make_move(edit world: World, edit inspector: Inspector, move: Move, spread: F64) -> ignorable Gesture? {
   var gesture: Gesture? = none
   match move {
     :turn_cap(tightness) => world.glass.tighten(tightness)
@@ -90,6 +92,8 @@ fn make_move(edit world: World, edit inspector: Inspector, move: Move, spread: F
     if edit gesture is some(held) { held.hold(edit world) }
     inspector.step(edit world)
   }
+
+  gesture
 }
 
 fn near_jar(offset: (i8, i8), spread: F64) -> Point {
@@ -131,6 +135,22 @@ test "a closed vessel stays sound through a long spell of rough play" {
   world.glass.tighten(glass.tight)
   for _ in 0..60 {
     make_move(edit world, edit inspector, rough_move(edit rng), if is_bottle { 0.28 } else { 0.13 })
+    expect_sound(world)
+  }
+}
+
+test "a closed vessel stays sound through rough play that's often taken back" {
+  set_time_limit(8m)
+  var world = capped_jar(), rng = random.new(each(0..16)), inspector = Inspector()
+  var actions = List<Action>()
+  for _ in 0..60 {
+    move = if rng.below(5) == 0 { Move.drag(:erase, (0, 90), (60, 90)) } else { rough_move(edit rng) }
+    if make_move(edit world, edit inspector, move, 0.13) is some(held) { actions.push(held.action) }
+    for _ in 0..[0, 0, 1, 3][rng.below(4)] {
+      if actions.pop() is some(last) { last.take_back(edit world) }
+    }
+
+    inspector.step(edit world)
     expect_sound(world)
   }
 }
