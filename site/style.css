@@ -29,6 +29,7 @@ canvas:focus-visible { outline: none; }
 .tools { display: flex; flex-wrap: wrap; justify-content: center; padding: 4px; pointer-events: auto; }
 .tools button { flex-direction: column; gap: 2px; width: 4rem; height: 3.25rem; padding: 0; border-radius: 10px; font-size: 0.75rem; }
 .tools button[aria-pressed="true"] { color: #04202a; background: #8fe6ea; }
+.tools .undo { margin-left: 4px; border-left: 1px solid #ffffff26; border-radius: 0 10px 10px 0; }
 .tools svg { width: 20px; height: 20px; }
 
 .gas-dissolved { background: #27bccb; }
@@ -110,7 +111,7 @@ canvas:focus-visible { outline: none; }
   .scenes button { padding-inline: 0.4rem; }
   .scenes .verdict { flex-basis: 100%; min-height: 0; text-align: center; }
   .tools { flex-wrap: nowrap; width: 100%; }
-  .tools button { flex: 1; width: auto; min-width: 0; }
+  .tools button { flex: auto; width: auto; min-width: 0; }
 
   /* The title makes way for the lens, so that its panel is clear of the drinks. */
   main:has(.lens) h1 { position: absolute; opacity: 0; }

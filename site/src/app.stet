@@ -17,7 +17,7 @@ claim never uses air.set_pressures except [World.find_pressures]
 claim never uses Ledger.pour except [World.pour, Scene.lay]
 
 view Page() {
-  <main class="dark" on.keydown={controls.press_key(event)}>
+  <main class="dark" on.keydown={controls.press_key(event, stage.undo)}>
     <Stage/>
     <Eyepiece on.follow={stage.send(:follow)} on.close={stage.send(:close_lens)}/>
     <header class="masthead">
@@ -32,7 +32,7 @@ view Page() {
       <Sliders has_caps={stage.has_caps}/>
       <ScenePicker/>
     </aside>
-    <Toolbar/>
+    <Toolbar can_undo={stage.can_undo} on.undo={stage.undo()}/>
     <Tooltips/>
   </main>
 }

@@ -33,12 +33,24 @@ table icon_of(choice: Tool) -> Drawing {
 
 fn key_of(choice: Tool) -> Text { "{(Int(choice) + 1) % 10}" }
 
-pub fn press_key(event: KeyEvent) {
-  commands = Tool.all.map(id => Command { id, label: id.label, keys: key_of(id) })
-  if @listener.press(event, commands) is some(choice) { @tool = choice }
+type Shortcut = choose(Tool) | undo
+
+pub fn press_key(event: KeyEvent, undo: fn()) {
+  var commands: List<Command<Shortcut>> = [Command { id: :undo, label: "Undo", keys: "mod+z" }]
+  for choice in Tool.all {
+    commands.push(Command { id: :choose(choice), label: choice.label, keys: key_of(choice) })
+  }
+
+  shortcut = @listener.press(event, commands) else return
+  match shortcut {
+    :choose(choice) => @tool = choice
+
+    // There's no redo, so keys that are held a moment too long mustn't take back more.
+    :undo => if not event.repeat { undo() }
+  }
 }
 
-pub view Toolbar() {
+pub view Toolbar(can_undo: Bool, on.undo) {
   <footer class="toolbar">
     <p class="hint panel">{@tool.hint}</p>
     <div class="tools panel" role="group" aria-label="Tools">
@@ -54,6 +66,18 @@ pub view Toolbar() {
           {choice.label}
         </button>
       }
+
+      // Unlike `disabled`, this lets it keep the focus when the last action has been taken back.
+      <button
+        class="ghost undo"
+        aria-disabled={not can_undo}
+        data-tip="Undo"
+        data-tip-keys="Ctrl+Z or ⌘Z"
+        on.click={if can_undo { on.undo() }}
+      >
+        <Icon name={icons.undo_2}/>
+        "Undo"
+      </button>
     </div>
   </footer>
 }

@@ -3,7 +3,7 @@ import ./app { open_world, point_at, press, skip, tally_on }
 
 with test_tabs
 
-fn click(tab: BrowserTab, tool: Str, x: F64, y: F64) {
+pub fn click(tab: BrowserTab, tool: Str, x: F64, y: F64) {
   press(tab, tool, x, y)
   tab.pointer_up()
   wait(17ms)
@@ -12,7 +12,7 @@ fn click(tab: BrowserTab, tool: Str, x: F64, y: F64) {
 fn figures_on(tab: BrowserTab) -> List<Text> { tab.texts(css(".figures dd")) }
 
 // The place in the world that the ring is around.
-fn ring_on(tab: BrowserTab) -> (F64, F64) {
+pub fn ring_on(tab: BrowserTab) -> (F64, F64) {
   box = tab.bounding_box(css(".ring"))
   ((box.x + box.width / 2.0) / 5.0 - 7.0, (box.y + box.height / 2.0) / 5.0 + 2.0)
 }
@@ -169,7 +169,7 @@ fn expect_clear(tab: BrowserTab, width: Int, height: Int) {
   expect tab.bounding_box(css(".lens canvas")).width >= 4.0 * circle.width
 }
 
-const windows = [
+pub const windows = [
   (1280, 800), (1366, 630), (800, 500), (620, 500), (800, 360), (568, 320), (768, 1024), (390, 844),
   (360, 640),
 ]
@@ -237,7 +237,7 @@ test "the panel moves aside when the ring is dragged to it, and then goes back" 
   expect rect_of(tab, ".lens") == home
 }
 
-fn tab_to(tab: BrowserTab, target: Str) {
+pub fn tab_to(tab: BrowserTab, target: Str) {
   for _ in 0..40 {
     if tab.is_focused(target) { return }
     tab.press("tab")

@@ -21,6 +21,7 @@ pub var tally = Tally {}
 pub var gauge: Gauge? = none
 pub var is_lens_in_drink = false
 pub var has_caps = false
+pub var can_undo = false
 
 // A quick click can begin and end between two frames, so touches wait in a list.
 var touches: List<Touch> = []
@@ -42,7 +43,7 @@ task find_gpu {
     @has_gpu = await gpu.start()
     if @has_gpu == true {
       await gpu.lost()
-      (@has_gpu, @painter) = (none, none)
+      (@has_gpu, @painter, @can_undo) = (none, none, false)
     }
 
     await sleep(2s)
@@ -55,7 +56,7 @@ task play {
 
   var player = Player(controls.scene.lay())
   controls.show_tightness(player.world.glass.tightness)
-  @painter = none
+  (@painter, @can_undo) = (none, false)
 
   var last_frame = await Window.next_frame(), next_reading = 0.0
   loop {
@@ -77,10 +78,16 @@ task play {
 
 pub fn send(touch: Touch) { @touches.push(touch) }
 
+// Presses mustn't pile up unseen while there's no picture, since there's no redo.
+pub fn undo() {
+  if @has_gpu == true { @touches.push(:undo) }
+}
+
 fn obey_viewer(edit player: Player) {
   player.set_conditions(controls.celsius, controls.tightness)
   for touch in replace(edit @touches, []) { player.apply(touch) }
   @has_caps = not player.world.glass.caps.is_empty()
+  @can_undo = player.can_undo()
   controls.show_tightness(player.world.glass.tightness)
 }
 
