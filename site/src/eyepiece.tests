@@ -1,5 +1,7 @@
 import test_tabs { BrowserTab, TestColor, css, wait }
 import ./app { open_world, point_at, press, skip, tally_on }
+import ./grid
+import ./scenes { Scene }
 
 with test_tabs
 
@@ -113,6 +115,27 @@ test "the close-up shows the spent water at a scratch, the glass under it, and w
   tab.click("Follow")
   skip(tab, 0ms)
   expect color_in(tab, -0.15, -0.17).r > 200 and color_in(tab, -0.15, 1.0).r < 170
+}
+
+test "under the bottle's shoulder, the close-up's water reaches the glass and stops there" {
+  set_time_limit(32m)
+  tab = open_world()
+  wait(13s)
+  tab.click("Paused")
+  click(tab, "Lens", 74.5, 36.0)
+  skip(tab, 0ms)
+
+  // The dark is nearly black, and even the water's grid lines have far more green than that.
+  center = grid.point(74.5, 36.0)
+  for stroke in Scene.still_life.lay().glass.strokes {
+    rightward = (stroke.to - stroke.from).normalize_or_zero().perpendicular()
+    for part in [0.0, 0.25, 0.5, 0.75] {
+      at = stroke.from.mix(stroke.to, part) - center
+      (inside, outside) = (at - rightward * 0.9, at + rightward * 0.9)
+      if inside.length() < 3.7 { expect color_in(tab, inside.x, inside.y).g > 45 }
+      if outside.length() < 3.7 { expect color_in(tab, outside.x, outside.y).g < 25 }
+    }
+  }
 }
 
 // How high the chart's line is at each of its points.

@@ -5,6 +5,7 @@ import gpu
 import graphics { Frame, RenderPass }
 import math
 import shading { Camera2d, Quad, Rgb, Rgba, Vec2, abs, saturate, smoothstep, srgb, vec2 }
+import ../fringes
 import ../grid { Cell }
 import ../laws
 import ../lens { Lens }
@@ -44,14 +45,17 @@ pub fn draw(outline: Outline, world: World, cap_lift: F64, open: Lens, canvas: H
   })
 }
 
-// Its water lies in the bottom of it, up to `fill`. The one at the lens's center `is_read`.
-data Tile { middle: Vec2, fill: F32, water: Rgb, air: Rgb, is_read: Bool }
+// A square that looks like a cell, whose water lies on its `floor`, up to `fill`. It's that very
+// cell, or a fringe near it. The one at the lens's center `is_read`.
+data Tile { middle: Vec2, reach: F32, floor: F32, fill: F32, water: Rgb, air: Rgb, is_read: Bool }
 
 fn Tile.new(world: World, cell: Cell, average: F64, is_read: Bool) -> Tile {
   is_under = world.survey.is_liquid(cell) and not world.survey.is_air(cell - grid.columns)
   density = saturate(F32(drink.density_of_gas(world, cell)))
   Tile {
     middle: grid.center_of(cell).to_f32(),
+    reach: 0.5,
+    floor: F32(cell / grid.columns + 1),
     fill: if is_under { 1 } else { F32(world.survey.fill[cell]) },
     water: shade(drink.strength(world.ledger, cell), average),
     air: air_color.mix(trapped_color, density * density * 0.7),
@@ -70,13 +74,26 @@ fn draw_cells(edit pass: RenderPass, world: World, open: Lens, pixel_size: F32) 
   cells = grid.cells_near(open.at, lens.radius + 1.0).filter(cell => not world.glass.is_solid(cell))
   wet = cells.filter(cell => world.ledger.water[cell] > 0)
   average = wet.sum(cell => drink.strength(world.ledger, cell)) / F64(max(wet.size, 1))
+  tiles = cells.map(cell => Tile(world, cell, average, cell == open.cell()))
+
+  // The water that fills a narrow corner may come from well out of view.
+  edges = fringes.within(world.glass, open.at, 2.0 * lens.radius).map(fringe => Tile {
+    ..Tile(world, fringe.like, average, false),
+    middle: fringe.middle.to_f32(),
+    reach: 0.25,
+  })
+
   pass.draw_quads(
-    gpu.Buffer.of(cells.map(cell => Tile(world, cell, average, cell == open.cell()))),
+    gpu.Buffer.of(tiles + edges),
     :replace,
-    tile => Quad.square(tile.middle, 0.5),
+    tile => Quad.square(tile.middle, tile.reach),
     (pixel, tile) => {
-      offset = pixel.position_2d() - tile.middle
-      color = if 0.5 - offset.y < tile.fill { tile.water } else { tile.air }
+      at = pixel.position_2d()
+
+      // A fringe above or below its cell is wet if that cell's nearest row of pixels is.
+      height = (tile.floor - at.y).clamp(pixel_size / 2, 1 - pixel_size / 2)
+      color = if height < tile.fill { tile.water } else { tile.air }
+      offset = at - tile.middle.map(shading.floor) - 0.5
       border =
         smoothstep(0.5 - pixel_size * 1.5, 0.5 - pixel_size * 0.5, offset.max_abs_component())
       color.mix(if tile.is_read { srgb(0xffe28a) } else { color * 0.6 }, border).opaque()
