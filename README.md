@@ -41,7 +41,7 @@ bubbles, amber when it's trapped and violet as it escapes.
   spilled, and a cap returns at the present tightness. Undo works at any pace, and shows at once in a
   pause.
 - It's disabled while any tool is held down, and when there's nothing to take back. A scene's button
-  forgets all actions, and the scene itself can't be undone.
+  forgets all actions, and the scene itself can't be undone. Tab reaches the button even then.
 
 ## Looking closely
 
@@ -60,7 +60,7 @@ bubbles, amber when it's trapped and violet as it escapes.
   The largest of each kind stands for the most in view. Gas that a current carries, that crosses a
   surface or that a tight cap hushes isn't marked.
 - In the close-up, water and gas reach right up to the glass. Where a wall covers only part of its cell,
-  the rest shows what's in the nearest open cell on that side.
+  the rest looks like an open cell beside it, on the same side of the glass.
 - The lens reads the cell at its center. If that has a scratch, it counts the bubbles let go in the last
   5 seconds of the world's time, or since it came. "The drink" reads the drink that the lens is in.
   Where a wall was taken away in a pause, there's nothing to read until the next step.
@@ -123,6 +123,16 @@ These are **proved** of looking:
 - The gas that a bubble's trade or a diffusion reports is what the ledger moved. Making marks of that
   is only tested.
 
+These are **proved** of Undo:
+
+- A press remembers the walls, holes, caps and scratches as they were when it came down, and Undo puts
+  back exactly what the last action remembers. The shading and the solid cells that follow from those
+  are only tested, and so is all that Undo does to raisins, mints and bubbles.
+- A press that's found to have changed something is kept, with the 19 actions before it, and each Undo
+  uses up just one. Finding whether it changed anything is only tested.
+- Undo leaves the ledger, the time, the temperature, the caps' tightness and the lens's place as they
+  were. While a tool is held down, it leaves all the world as it was.
+
 The rest is **only tested**. vessels.tests has a plain model of the closed vessels, and the bottles
 that are left alone and the rough play are held to it at every step:
 
@@ -145,6 +155,10 @@ Other tests check:
 - That holes of up to 8 cells change neither a vessel's shading nor where it can be scratched, and
   that the air around it gets no back.
 - That rough play ends exactly the same at any pace, with the lens or without it.
+- That each Undo in rough play does what a plain model says, and that the vessels stay sound through it.
+- That rough play with no Undo ends with the same figures as it did before there was one.
+- That the close-up has no gap beside a wall at any slant or in a funnel, and shows nothing from the
+  wall's other side.
 - The lens's figures, sentences and count, and that its panel is clear of the ring and the controls,
   in nine windows from 568 by 320 up.
 - That the tools find a cap where it's drawn at rest, and do the same by keyboard as by mouse.
@@ -196,11 +210,12 @@ It's all in site/src. Start with world.stet, which gives the order of each step.
 | Glass | glass, holes, glassware, caps, scratches, roundness |
 | Water | survey, currents, solver, water, spray |
 | Gas | chambers, regions, air, pits, bubbles, froth, mist, morsels |
-| The page | app, stage, player, controls, tools, scenes, meters, readings |
-| The lens | lens, spots, marks, trails, charts, eyepiece, berths |
+| The page | app, stage, player, controls, tools, actions, scenes, meters, readings |
+| The lens | lens, spots, marks, fringes, trails, charts, eyepiece, berths |
 | The picture | draw/, from painter |
 
 The page uses Stet's look, icons, tooltips and shortcuts. It leaves extra/data_table, since the meters
 are a few labeled figures with nothing to sort, search or select. It leaves extra/zoomable too, which
 enlarges a finished picture, since the close-up is drawn afresh and shows what the table doesn't. And it
 leaves widgets/floating, whose box travels with its anchor and knows nothing of the other controls.
+Undo leaves extra/undo, which swaps in a whole earlier value, since here the drink has to go on as it is.

@@ -15,7 +15,18 @@ pub type Action {
   removed: List<Morsel> = [],
 }
 
+// Whether the world's glass, holes, caps and scratches are exactly as this remembers them.
+pub spec fn Action.matches(self, world: World) -> Bool {
+  world.glass.is_made_like(@glass) and scratches.are_alike(world.scratches.all, @scratches)
+}
+
+pub spec fn Action.remembers_same_as(self, other: Action) -> Bool {
+  identical((@glass, @scratches), (other.glass, other.scratches))
+}
+
 pub fn Action.new(world: World) -> Action {
+  claim result.matches(world)
+
   Action {
     glass: world.glass,
     scratches: world.scratches.all,
@@ -34,6 +45,8 @@ pub fn Action.has_changed(self, world: World) -> Bool {
 }
 
 pub fn Action.take_back(self, edit world: World) {
+  claim @matches(world)
+
   world.glass.go_back_to(@glass)
   world.scratches.go_back_to(edit world.bubbles, @scratches)
   world.morsels.take_back_from(edit world.bubbles, @next_serial)

@@ -157,9 +157,17 @@ pub fn Glass.has_shape_of(self, other: Glass) -> Bool {
     and @caps.all(cap => other.caps.has(cap))
 }
 
+// Whether it has the very same walls, holes and caps.
+pub spec fn Glass.is_made_like(self, other: Glass) -> Bool {
+  identical((@strokes, @fillings, @caps), (other.strokes, other.fillings, other.caps))
+}
+
 // Takes back its old walls, holes and caps, but the caps stay turned as they are now. The revision
 // never goes back, or the water and the painter could miss the change.
 pub fn Glass.go_back_to(edit self, was: Glass) {
+  claim @is_made_like(was) and @tightness == old @tightness
+  claim @revision > old @revision or (@revision == old @revision and (old self).has_shape_of(was))
+
   tightness = @tightness
   self = Glass { ..was, revision: if @has_shape_of(was) { @revision } else { @revision + 1 } }
   @tighten(tightness)

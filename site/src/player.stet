@@ -32,6 +32,7 @@ pub type Player {
   actions: List<Action> = [],
   unspent: F64 = tick / 4.0,
 }
+  claim @actions.size <= most_actions
 
 pub fn Player.new(take world: World) -> Player { Player { world } }
 
@@ -45,6 +46,41 @@ pub fn Player.apply(edit self, touch: Touch) {
   claim if touch is :press(:lens, _) | :follow | :close_lens { identical(@world, old @world) }
   claim if touch is :move(_) | :lift and old @gesture is none { identical(@world, old @world) }
   claim if touch is :press(:lens, _) { @gesture is none }
+
+  // A press remembers the world as it was, and Undo brings back what the last action remembers.
+  claim if touch is :press(tool, _) and tool != :lens {
+    @gesture is some(held) and held.action.matches(old @world)
+  }
+
+  claim if touch is :undo
+      and old @gesture is none
+      and old @aim is none
+      and old @actions.last() is some(last) {
+    last.matches(@world) and identical(@actions, old @actions[..@actions.size - 1])
+  }
+
+  // A lift adds no action but its own press's, and only a press, a lift or Undo changes them at
+  // all.
+  claim if touch is :lift and not identical(@actions, old @actions) {
+    old @gesture is some(held)
+      and @actions.last() is some(last)
+      and last.remembers_same_as(held.action)
+  }
+
+  claim touch is :press(_, _) | :lift | :undo or identical(@actions, old @actions)
+
+  // Undo does nothing under a tool that's held, and never turns back time or moves a slider or the
+  // lens.
+  claim if touch is :undo and (old @gesture is not none or old @aim is not none) {
+    identical(@world, old @world)
+  }
+
+  claim if touch is :undo {
+    identical(@world.ledger, old @world.ledger)
+      and (@world.ticks, @world.thermostat, @world.glass.tightness)
+        == old (@world.ticks, @world.thermostat, @world.glass.tightness)
+      and identical(@lens?.at, old @lens?.at)
+  }
 
   match touch {
     :press(:lens, at) => {
@@ -80,6 +116,13 @@ pub fn Player.can_undo(self) -> Bool {
 
 // A press ends when it's lifted, or when a second finger comes down.
 fn Player.end_press(edit self) {
+  // One that changed something is remembered, along with the 19 before it.
+  claim if old @gesture is some(held) and held.action.has_changed(@world) {
+    identical(@actions, old @actions[max(@actions.size - 19, 0)..] + [held.action])
+  } else {
+    identical(@actions, old @actions)
+  }
+
   @aim = none
   held = @gesture.take() else return
   if not held.action.has_changed(@world) { return }
@@ -97,6 +140,7 @@ fn Player.aim_lens(edit self, to: Point) {
 // Lets some seconds pass on the clock. The pace only decides how many steps that makes.
 pub fn Player.play(edit self, seconds: F64, pace: Pace) {
   claim if pace == :paused { identical(@world, old @world) }
+  claim identical(@actions, old @actions)
 
   // A cap only glides at full speed, where it's at rest before anyone could click it again.
   if pace != :full { @cap_lift = @world.cap_lift() }

@@ -46,9 +46,21 @@ pub fn Scratches.polish(edit self, edit bubbles: Bubbles, at: Point, radius: F64
   @all.retain(scratch => (scratch.at - at).length() > radius)
 }
 
-// Has just the scratches that it once had. One that has been here all along keeps its bubble, and one
-// that returns has none, since that was let go when it went.
+// Whether they're the very same scratches, whatever bubbles they hold.
+pub spec fn are_alike(these: [Scratch], those: [Scratch]) -> Bool {
+  these.size == those.size and every k in 0..these.size {
+    identical(
+      (these[k].at, these[k].pit.grip, these[k].pit.pace),
+      (those[k].at, those[k].pit.grip, those[k].pit.pace),
+    )
+  }
+}
+
+// Has just the scratches that it once had. One that has been here all along keeps its bubble, and
+// one that returns has none, since that was let go when it went.
 pub fn Scratches.go_back_to(edit self, edit bubbles: Bubbles, was: [Scratch]) {
+  claim are_alike(@all, was)
+
   for edit scratch in @all {
     if find(was, scratch.at) is none { scratch.pit.let_go(edit bubbles) }
   }

@@ -29,8 +29,11 @@ const pen_slack = 1.5
 // One press of the pointer, from where it came down until it's lifted. The tool's `tip` follows the
 // pointer, which is `at`.
 pub type Gesture { tool: Tool, start: Point, tip: Point, at: Point, pub readonly action: Action }
+  claim every method { @action.remembers_same_as(old @action) }
 
 pub fn Gesture.new(edit world: World, chosen: Tool, at: Point) -> Gesture {
+  claim result.action.matches(old world)
+
   // A cap is there to be clicked, so the tools that would do nothing useful to it give way.
   tool = if chosen is :scratch | :stir and is_on_cap(world, at) { Tool.cap } else { chosen }
   var gesture = Gesture { tool, start: at, tip: at, at, action: Action(world) }

@@ -77,7 +77,12 @@ fn expect_lawful_growth(before: World) {
 type Move = drag(Tool, from: (i8, i8), to: (i8, i8)) | turn_cap(glass.Tightness) | heat(Celsius)
 
 // Returns the move's press, if it had one.
-fn make_move(edit world: World, edit inspector: Inspector, move: Move, spread: F64) -> ignorable Gesture? {
+fn make_move(
+  edit world: World,
+  edit inspector: Inspector,
+  move: Move,
+  spread: F64,
+) -> ignorable Gesture? {
   var gesture: Gesture? = none
   match move {
     :turn_cap(tightness) => world.glass.tighten(tightness)
@@ -144,7 +149,12 @@ test "a closed vessel stays sound through rough play that's often taken back" {
   var world = capped_jar(), rng = random.new(each(0..16)), inspector = Inspector()
   var actions = List<Action>()
   for _ in 0..60 {
-    move = if rng.below(5) == 0 { Move.drag(:erase, (0, 90), (60, 90)) } else { rough_move(edit rng) }
+    move = if rng.below(5) == 0 {
+      Move.drag(:erase, (0, 90), (60, 90))
+    } else {
+      rough_move(edit rng)
+    }
+
     if make_move(edit world, edit inspector, move, 0.13) is some(held) { actions.push(held.action) }
     for _ in 0..[0, 0, 1, 3][rng.below(4)] {
       if actions.pop() is some(last) { last.take_back(edit world) }
