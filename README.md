@@ -72,41 +72,42 @@ bubbles, amber when it's trapped and violet as it escapes.
 
 ## The rules
 
-All the gas and water is kept in whole numbers, in a `Ledger` that only its own methods can change.
-These are **proved**, whatever the rest of the program asks of it:
+All the gas and water is counted in whole numbers, in one set of books called the ledger. These are
+**proved** of it, whatever the rest of the program does:
 
 - Dissolved gas, bubbles, trapped gas and escaped gas add up exactly to the charge. The charge is the
   gas that came in with the water. Pouring adds to it, and nothing else changes it.
 - A bubble gains gas only from the cell that it's in, and only if that cell's water holds more than
-  the ledger's pressure and temperature allow. It takes no more than that excess. Raising the
-  pressure or lowering the temperature never lets water hold less.
-- A bubble's radius grows only on those terms too, even when the pressure falls.
-- Gas diffuses only from stronger water to weaker, and none comes back once it has escaped.
+  its pressure and temperature allow. It takes no more than that excess. Raising the pressure or
+  lowering the temperature never lets water hold less.
+- A bubble's radius grows only in such water too, even when the pressure falls.
+- Gas diffuses only from water that's richer in it to water that's poorer. None comes back once it has
+  escaped.
 - All the water that was poured is still in the world, or is counted as spilled.
-- No cell or drop ever holds more than two cells of water.
+- No cell or drop is ever packed with more than two cells of water.
 - The four figures that are worked out for the meter add up to its total, and each is within a
   milliliter of the ledger's.
 
-These are **proved** of closed vessels:
+These are **proved** of closed vessels. They go by which cells are solid, and hold while the walls stand
+still. That a drawn line leaves no chink is only tested. So is what happens just as a wall changes, by
+drawing, erasing or Undo, or as a cap goes on or comes off.
 
-- Every space that the walls and caps shut off is found, and is kept apart from the others. Finding
-  them again whenever the glass changes is only tested.
-- No water or gas passes from a cell in one to a cell outside it, or the other way, and the gas above
-  its water is never counted as escaped. The one exception is while the caps are loose, across a single
-  cell that isn't glass. That's for any step in which the glass hasn't just changed. Plain air, gas and
-  water that enter or leave a bubble or a drop, and water that runs off the table, are left to the tests.
-- A drop, a bubble or a raisin that's moving freely stays on its side of the glass, at any speed, and
-  water on the other side never wets a raisin's or a mint's pits. Where one starts, and a bubble that a
-  raisin carries, are only tested.
-- Its water, room and gas are added up rightly from its cells, and from the bubbles and drops that are
-  in it, and each of its cells gets the pressure that the formula gives for those. Its plain air is
-  only proved to be no more than its room could hold. That no bubble or drop is missing from the lists
-  is only tested.
-- No more is poured into one than it has room for, unless the glass has only just changed, which is
-  tested.
+- Every space that the walls and caps shut off is found, and is kept apart from the others.
+- No water or gas passes between a cell inside one and a cell outside it, except while the caps are
+  loose, and then only across a single cell that isn't glass. The gas above its water is never counted
+  as escaped. This leaves out plain air, whatever enters or leaves a bubble or a drop, and water that
+  runs off the table, which are only tested.
+- A drop, a bubble, a raisin or a mint that's moving freely never gets into or out of one, at any
+  speed. Water on the other side of its wall never wets a raisin or a mint. Where each starts, and a
+  bubble that a raisin carries, are only tested.
+- Whenever its pressure is worked out, its water, room and gas are added up rightly, and the formula is
+  applied to those. All its cells share that one pressure. That this is done afresh at every step, with
+  no bubble or drop left out, is only tested. Its plain air is only proved to be no more than its room
+  could hold.
+- No more is poured into one than it has room for.
 
-Two limits are **proved** of that formula, for amounts that don't overflow. A pressure that never
-changed would meet both, so that it builds at all is only tested.
+Two limits are **proved** of the formula for that pressure, for amounts that don't overflow. A pressure
+that never changed would meet both, so it's only tested that pressure builds at all.
 
 - It never falls while the bottle's water, room, total gas and temperature stay the same, and gas is
   only leaving the water.
@@ -116,22 +117,25 @@ changed would meet both, so that it builds at all is only tested.
 These are **proved** of looking:
 
 - Putting, dragging or closing the lens, pressing Follow, and waiting in a pause leave the world exactly
-  as it was. That the pace and the lens don't change what the steps do is only tested.
-- Each new bubble gets a serial that none has had before, and keeps it. No step moves the lens from
-  one serial to another, or changes its record of a bubble that it has seen burst or dissolve. That its
-  place, its chart and the end that it gives are that bubble's is only tested.
-- The gas that a bubble's trade or a diffusion reports is what the ledger moved. Making marks of that
-  is only tested.
+  as it was. That time runs the same at any pace, with the lens or without it, is only tested.
+- Each new bubble gets a number that none has had before, and keeps it. As time passes, the lens never
+  changes which number it follows, or its record of a bubble that has burst or dissolved. That the ring,
+  the chart and the story really are that bubble's is only tested.
+- The gas that's reported to enter or leave a bubble, or to diffuse, is just what the ledger moved.
+  Drawing that as marks is only tested.
 
-These are **proved** of Undo:
+Undo is to put the glass, caps and scratches back as they were before each of the last 20 actions. These
+parts of that are **proved**:
 
-- A press remembers the walls, holes, caps and scratches as they were when it came down, and Undo puts
-  back exactly what the last action remembers. The shading and the solid cells that follow from those
-  are only tested, and so is all that Undo does to raisins, mints and bubbles.
-- A press that's found to have changed something is kept, with the 19 actions before it, and each Undo
-  uses up just one. Finding whether it changed anything is only tested.
+- As a press comes down, it takes an exact record of the walls, holes, caps and scratches.
+- When a record is added to the history, the 19 before it are kept.
+- With no tool held down, Undo puts back exactly what the latest record has, and uses up just that one.
 - Undo leaves the ledger, the time, the temperature, the caps' tightness and the lens's place as they
   were. While a tool is held down, it leaves all the world as it was.
+
+It's only tested that the history has the right records: that each action adds the one that it began
+with, that other presses add none, and that none is lost early. So are the shading after an Undo, and all
+that Undo does to raisins, mints and bubbles.
 
 The rest is **only tested**. vessels.tests has a plain model of the closed vessels, and the bottles
 that are left alone and the rough play are held to it at every step:
