@@ -52,3 +52,62 @@ to (77, 55).
   faults, but README.md read as if the proofs ruled them out.
 
 The pictures were from Chromium's software GPU. No real GPU or phone was tried.
+
+## 2027-01-08, at 23bff5d
+
+The code is the same as in the review above, which looked mostly at Undo and at pauses. This one looked at
+vessels that a viewer might draw, at long waits, and at touch. Places are in cells, each drawing is on the
+Empty table, and the pointer goes from one place to the next in a single move.
+
+### Bugs
+
+1. **A cap in a narrow neck that leans can't be loosened.**
+   - Input: in one press of Draw, go through (88, 36), (60, 50), (50, 56), (50, 80), (78, 80), (78, 56),
+     (66, 50) and (94, 36). Pour at (64, 65) for 4 s, and scratch at (64, 78). It reads 1.0 bar, so the neck
+     is open. Click Cap at (82, 40.5), wait 10 s, and set the Cap slider to 5, its loosest.
+   - Right: it hisses, and the pressure falls. README.md says that "loosening a cap lowers the pressure,
+     however it was fitted". With an upright neck as wide, it falls from 3.0 to 1.1 bar in 10 s.
+   - Seen, in the page: the slider says "loose", but the pressure goes on rising, from 3.0 to 3.5 bar in
+     20 s, and Escaped stays at 23 mL. Only taking the cap right off lets anything out. A neck that's 8
+     across and leans 3 cells for each row does the same. One that leans 45° can be loosened.
+2. **Water that stands at a bottle's sloping shoulder may never settle, and fizzes with no scratch.**
+   - Input: in one press of Mirror, go through (70, 85), (90, 85), (90, 60), (74, 55) and (74, 35). Pour at
+     (70, 75) for 7 s, and then touch nothing.
+   - Right: it comes to rest and makes no more bubbles, since the glass is smooth and nothing stirs it. The
+     page is there to show that a bubble needs a place to start. After a pour of 8 s, the same bottle is
+     still within a minute, and makes none in the next nine.
+   - Seen: after ten minutes it's still churning, at up to 30 cells a second, and has started 390 to 500
+     small bubbles in each of them. In the page at 90 s, the surface is lumpy, there are bubbles, and amber
+     gas lies under both shoulders of an open bottle. Each pour from 6.6 to 7.2 s was still fizzing after
+     90 s. So were 4 of 36 other pours after a minute, under shoulders of three slopes. Still life's bottle
+     settled at all ten levels that I tried.
+
+### For the owner to decide
+
+- **Two lines that are seen to touch can leak.** Draw (60, 50) to (60, 69.9), (60, 71.1) to (60, 82), then
+  on to (80, 82) and up to (80, 50), in four presses. The first two overlap in the picture, with only a
+  pinch between them. Pour at (70, 55) for 4 s, and a jet comes through the join, until 330 of the 519
+  cells of water are gone. The back can't be scratched above it either. Ends that are 1.0 apart held.
+  README.md allows for a gap that the pen left, but this one doesn't look like a gap.
+- **The Cap tool does nothing, and doesn't say why, in an opening that's over 34 cells wide,** such as the
+  tank in Diving bells. Neither the hint nor README.md gives a limit.
+
+### What was tried, and held
+
+- Five minutes of each of the four ready-made scenes, left alone. Nothing panicked, no bubble grew out of
+  bounds, and the cascade ran steadily.
+- Every place where a cap fits in those scenes. None shuts off a space of over 20 cells that the slider
+  can't then loosen.
+- 48 bottles of random shape, half of them capped, and 18 steep cones, 5 narrow necks and 4 funnels. All
+  took water, and no drop stayed stuck. In the bottles, no bubble stayed stuck and no water was lost once
+  they had stood for 30 s, and every capped one was stilled. Two of the open ones showed bug 2.
+- The bells under a lid, the siphon with its pipe capped, a capped hourglass, and a U with both arms
+  capped. All were stilled.
+- A sealed box as large as the table, filled with 10,884 cells of water, at 0, 20 and 40 °C. No gas got
+  out, and nothing overflowed.
+- The bottle in Still life at 0 and 40 °C, and at six turns of a loose cap. The lens's sentence at each
+  scratch agreed with its figures. A raisin rode up and down in the flute and the bottle, at 0, 20 and 40 °C.
+- In the page: a canceled touch, two fingers, Tab with Space held, and a hidden tab, none of which left
+  the stream running. Losing the GPU with the lens open, and windows down to 1 by 1.
+
+The pictures were from Chromium's software GPU. No real GPU or phone was tried.
