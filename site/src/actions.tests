@@ -1,16 +1,10 @@
 import random
 import ./grid { point }
-import ./helpers { all_bubbles, are_same, capped_jar, click, lens_of, play, still_life, trail_of }
+import ./helpers { all_bubbles, are_same, capped_jar, click, drag, lens_of, play, still_life, trail_of }
 import ./player { Pace, Player, Touch }
 import ./roundness
 import ./scenes { Scene }
 import ./tools { Tool }
-
-fn drag(edit player: Player, tool: Tool, path: [(F64, F64)]) {
-  player.apply(:press(tool, point(path[0].0, path[0].1)))
-  for (x, y) in path { player.apply(:move(point(x, y))) }
-  player.apply(:lift)
-}
 
 fn cup() -> Player {
   var player = Player(Scene.blank.lay())

@@ -24,6 +24,18 @@ pub fn click(edit player: Player, tool: Tool, x: F64, y: F64) {
   player.apply(:lift)
 }
 
+pub fn drag(edit player: Player, tool: Tool, path: [(F64, F64)]) {
+  player.apply(:press(tool, point(path[0].0, path[0].1)))
+  for (x, y) in path { player.apply(:move(point(x, y))) }
+  player.apply(:lift)
+}
+
+pub fn pour(edit player: Player, x: F64, y: F64, seconds: F64) {
+  player.apply(:press(:pour, point(x, y)))
+  for _ in 0..(seconds * 60.0).round().to_int_clamped(0) { player.apply(:step) }
+  player.apply(:lift)
+}
+
 // Still life, some seconds after its cap was turned.
 pub fn still_life(seconds: Int, tightness: Int = 0) -> Player {
   var player = Player(Scene.still_life.lay())
