@@ -1,6 +1,8 @@
 import random
 import ./grid { point }
-import ./helpers { all_bubbles, are_same, capped_jar, click, drag, lens_of, play, still_life, trail_of }
+import ./helpers {
+  all_bubbles, are_same, capped_jar, click, drag, lens_of, play, still_life, trail_of,
+}
 import ./player { Pace, Player, Touch }
 import ./roundness
 import ./scenes { Scene }

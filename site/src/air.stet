@@ -76,16 +76,27 @@ fn breathe(edit ledger: Ledger, survey: Survey, cell: Cell) {
   }
 }
 
-// Lifts loose gas out of the liquid. Under a ceiling it gathers until it can push a cell's water
-// down, and so begins a new pocket, unless it's in a chamber that has no room for one.
+// The grid makes steps of a slope, and each step would keep a pocket. So the gas of one that's
+// under glass slides off, if it has a way up.
+pub fn slide(edit ledger: Ledger, edit regions: Regions, survey: Survey, chambers: Chambers) {
+  for pocket in regions.under_glass(survey) {
+    top = regions.cells_of(pocket)[0]
+    gap = chambers.way_up(top) else continue
+    ledger.waft(top, gap, laws.cell_of_gas)
+    regions.waft_plain_air(top, gap, laws.cell_of_gas)
+  }
+}
+
+// Lifts loose gas out of the liquid. Where it has no way up, it gathers until it can push a cell's
+// water down, and so begins a new pocket, unless it's in a chamber that has no room for one.
 pub fn surface(edit ledger: Ledger, survey: Survey, chambers: Chambers) {
   for cell in survey.liquid {
     gas = ledger.trapped[cell]
     if gas == 0 { continue }
     if survey.air_beside(cell) is some(air) {
       ledger.waft(cell, air, gas)
-    } else if survey.is_liquid(cell - columns) {
-      ledger.waft(cell, cell - columns, gas)
+    } else if chambers.way_up(cell) is some(gap) {
+      ledger.waft(cell, gap, gas)
     } else if survey.is_liquid(cell + columns) and fills_cell(gas, ledger.pressure[cell]) {
       if chambers.around(cell)?.held.room != 0 {
         ledger.flow(cell, cell + columns, ledger.water[cell])

@@ -11,6 +11,10 @@ const top_speed = 58.0
 // How quickly a cell that's too full, or has a gap in it, is put right, as a share each second.
 const recovery = 8.0
 
+// A cell under glass has no surface of its own, so a gap in it is always closed, but only this much
+// as quickly. Where the level runs in under a slope, a jerk starts a ripple that opens it again.
+const haste_under_glass = 0.1
+
 // In each tick, a speed is blended this much with those around it, and loses this much to the
 // glass.
 const viscosity = 0.02
@@ -119,6 +123,9 @@ fn Currents.add_equation(edit self, survey: Survey, regions: Regions, cell: Cell
     }
   }
 
+  gap = 1.0 - survey.fill[cell]
+  if gap > 0.0 and survey.is_solid(cell - columns) { surplus = -gap * haste_under_glass }
+
   outflow = @across[cell + 1] - @across[cell] + @down[cell + columns] - @down[cell]
   known += (min(surplus, 1.0) * recovery - outflow) / tick
   @solver.add_equation(cell, weight, known)
@@ -129,10 +136,21 @@ data Surface { head: F64, nearness: F64 }
 
 // Placing the surface between two cells by how full they are lets waves be smaller than a cell.
 fn surface_between(survey: Survey, regions: Regions, cell: Cell, air: Cell) -> Surface {
-  distance = min(survey.fill[cell], 1.0) - 0.5 + min(survey.fill[air], 0.5)
-  y = grid.mix(grid.center_of(cell).y, grid.center_of(air).y, distance)
+  // Air that's beside the liquid has the level of any that it lies on. Otherwise the two would
+  // disagree, and no level that's part of the way up a row could be at rest.
+  under = if (air - cell).abs() == 1 and survey.is_liquid(air + columns) {
+    air + columns
+  } else {
+    cell
+  }
+
+  y = grid.mix(grid.center_of(under).y, grid.center_of(air).y, way_to_surface(survey, under, air))
   head = gravity * (regions.push_on(cell, air) * lift_of_an_atmosphere - y)
-  Surface { head, nearness: 1.0 / max(distance, 0.2) }
+  Surface { head, nearness: 1.0 / max(way_to_surface(survey, cell, air), 0.2) }
+}
+
+fn way_to_surface(survey: Survey, cell: Cell, air: Cell) -> F64 {
+  min(survey.fill[cell], 1.0) - 0.5 + min(survey.fill[air], 0.5)
 }
 
 fn Currents.accelerate(edit self, survey: Survey, regions: Regions) {

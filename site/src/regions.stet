@@ -8,9 +8,10 @@ import ./survey { Survey }
 // A pocket is air that has no way out to the sky, and a drink is a body of liquid.
 pub type Kind = sky | pocket | drink
 
-// Its cells are those from `start` to `end` in the list that Regions keeps. `local_pressure` goes
-// only by the air that's in it or on it, and is what moves the water. `pressure` is what the
-// bubbles and the meter go by. It leaves out a drink's bells, and in a chamber it's the chamber's.
+// Its cells are those from `start` to `end` in the list that Regions keeps, and none is higher than
+// the first. `local_pressure` goes only by the air that's in it or on it, and is what moves the
+// water. `pressure` is what the bubbles and the meter go by. It leaves out a drink's bells, and in
+// a chamber it's the chamber's.
 pub type Region {
   pub readonly kind: Kind,
   start: Int,
@@ -40,6 +41,15 @@ pub fn Regions.new() -> Regions { Regions {} }
 pub fn Regions.cells_of(self, region: Region) -> [Cell] { @cells[region.start..region.end] }
 
 pub fn Regions.sky(self) -> read Region { @around(0) }
+
+// The pockets in the open whose tops are against glass.
+pub fn Regions.under_glass(self, survey: Survey) -> List<Region> {
+  @all.filter(region => {
+    region.kind == :pocket
+      and not region.is_in_chamber
+      and survey.is_solid(@cells[region.start] - columns)
+  })
+}
 
 // Only a solid cell is in no region.
 pub fn Regions.has(self, cell: Cell) -> Bool { @index[cell] != nowhere }
@@ -148,10 +158,26 @@ fn Regions.flood(edit self, survey: Survey, first: Cell, chambers: ProofOnly<Cha
         @cells.push(other)
       }
     }
+
+    if matter != :air or grid.is_edge(cell) { continue }
+    for (water, other) in corners_of(cell) {
+      if survey.is_liquid(water) and survey.is_air(other) and @index[other] == nowhere {
+        @index[other] = number
+        @cells.push(other)
+      }
+    }
   }
 
   kind: Kind = if matter == :liquid { :drink } else if first == 0 { :sky } else { :pocket }
   @all.push(Region { kind, start, end: @cells.size })
+}
+
+// The air over a cell of liquid goes on into the air beside it, through the top of that cell. If
+// they could have two pressures, the difference would pump the water for ever. This pairs each
+// such cell with the one that's around its corner.
+fn corners_of(air: Cell) -> [(Cell, Cell); 4] {
+  (left, right, below) = (air - 1, air + 1, air + columns)
+  [(left, left - columns), (right, right - columns), (below, below - 1), (below, below + 1)]
 }
 
 // The sky always has its fill of plain air. Rising water pushes a cell's air into the next, or

@@ -171,6 +171,7 @@ fn World.move_air(edit self) {
   }
 
   air.mingle(edit @ledger, @survey, @regions)
+  air.slide(edit @ledger, edit @regions, @survey, @chambers)
   @mist.mark_escapes(@ledger, @survey, @regions)
   air.vent(edit @ledger, @regions)
   @mist.step(@glass, @time())
