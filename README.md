@@ -153,6 +153,9 @@ Other tests check:
   its highest and under 5 bar, and stills the drink.
 - That the ledger's bubbles and drops are the ones that move about.
 - That an open drink is at 1 bar whatever bells are under it, and that the siphon builds pressure.
+- That water that's left alone in smooth, open glass is at rest within a minute, and starts no more
+  bubbles, at any level and under any slope. At rest is under a cell a second. Under a bell or a wavy
+  shoulder, which catches gas, that speed is only checked in a few vessels.
 - The values in Henry's law and the gas law.
 - That loosening a cap lowers the pressure, however it was fitted and whichever way up its bottle is.
 - That gas does diffuse and cross a surface, and all the motion of water, bubbles and raisins.
@@ -160,7 +163,7 @@ Other tests check:
   that the air around it gets no back.
 - That rough play ends exactly the same at any pace, with the lens or without it.
 - That each Undo in rough play does what a plain model says, and that the vessels stay sound through it.
-- That rough play with no Undo ends with the same figures as it did before there was one.
+- That rough play with no Undo ends with the figures that were last recorded.
 - That the close-up has no gap beside a wall at any slant or in a funnel, and shows nothing from the
   wall's other side.
 - The lens's figures, sentences and count, and that its panel is clear of the ring and the controls,
@@ -189,6 +192,10 @@ Other tests check:
   at 1 bar, and a siphon, or a jar that's half shut, is between the open air and its trapped gas.
 - A real bottle takes hours to settle. Here, in a vessel that's closed tight, all the water trades gas
   with the space above it. In the open, or under a loose cap, only the surface does.
+- Gas doesn't cling to glass. In the open, it slides out from under any that's level or slopes up to a gap.
+- A hollow that does catch gas, such as a bell, takes it from the water's surface only until it's full to
+  the brim. So it takes bubbles to make one burp. Until then its level creeps down, and a deep one may
+  push water over the vessel's rim.
 - A mint, or water that's still falling, starts bubbles under a cap too, until the pressure is up.
 - Plain air adds to a pocket's pressure, but isn't part of the charge. A loose cap lets it out after
   the drink's own gas. Bubbles can't pass a cap, so foam keeps some pressure under even the loosest.

@@ -20,11 +20,34 @@ pub fn set_pressures(edit ledger: Ledger, regions: Regions) {
   }
 }
 
-pub fn mingle(edit ledger: Ledger, survey: Survey, regions: Regions) {
-  for cell in survey.liquid { breathe(edit ledger, survey, cell) }
+pub fn mingle(edit ledger: Ledger, survey: Survey, regions: Regions, chambers: Chambers) {
+  // Only bubbles can make a pocket spill over, or smooth glass would burp until its drink was flat.
+  var brimful = Set<Cell>()
+  for pocket in regions.under_glass(survey) {
+    cells = regions.cells_of(pocket)
+    if cells.any(cell => is_at_brim(chambers, cell)) {
+      for cell in cells { brimful.add(cell) }
+    }
+  }
+
+  for cell in survey.liquid {
+    above = cell - columns
+    if survey.is_air(above) and not brimful.has(above) {
+      ledger.breathe(cell, above, ledger.excess(cell).abs() / breath_parts)
+    }
+  }
+
   for region in regions.all {
     if region.kind == :pocket { spread(edit ledger, regions.cells_of(region)) }
   }
+}
+
+// Whether gas that was one cell lower could pass under the glass beside this one, and rise again.
+fn is_at_brim(chambers: Chambers, cell: Cell) -> Bool {
+  below = cell + columns
+  not chambers.is_wall(below) and [-1, 1].any(step => {
+    chambers.is_wall(cell + step) and chambers.gap_toward(below + step, step) is not none
+  })
 }
 
 // A tight chamber's water passes one part in this many of its excess in a tick. It goes faster the
@@ -67,13 +90,6 @@ fn spread(edit ledger: Ledger, cells: [Cell]) {
   for cell in rest { ledger.waft(cell, first, ledger.trapped[cell]) }
   share = ledger.trapped[first] / cells.size
   for cell in rest { ledger.waft(first, cell, share) }
-}
-
-fn breathe(edit ledger: Ledger, survey: Survey, cell: Cell) {
-  above = cell - columns
-  if survey.is_air(above) {
-    ledger.breathe(cell, above, ledger.excess(cell).abs() / breath_parts)
-  }
 }
 
 // The grid makes steps of a slope, and each step would keep a pocket. So the gas of one that's

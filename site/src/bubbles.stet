@@ -151,7 +151,10 @@ fn Bubbles.seed_in_eddies(edit self, survey: Survey, currents: Currents) {
 // So can a sudden fall in pressure. The ledger must still have the pressures from before it.
 pub fn Bubbles.seed_on_shock(edit self, ledger: Ledger, survey: Survey, regions: Regions) {
   for cell in survey.liquid {
-    fall = F64(ledger.pressure[cell] - regions.around(cell).pressure) / F64(laws.open_air)
+    // A cell that has just filled had a pocket's pressure, but its water came from below.
+    under = if survey.is_liquid(cell + grid.columns) { cell + grid.columns } else { cell }
+    before = min(ledger.pressure[cell], ledger.pressure[under])
+    fall = F64(before - regions.around(cell).pressure) / F64(laws.open_air)
     @seed_by_chance(cell, (fall - 0.1) * 0.12)
   }
 }

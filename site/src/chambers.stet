@@ -201,7 +201,7 @@ pub fn Chambers.way_up(self, cell: Cell) -> Cell? {
 }
 
 // The first open cell in the row above, going one way along a row until a wall stops it.
-fn Chambers.gap_toward(self, start: Cell, step: Int) -> Cell? {
+pub fn Chambers.gap_toward(self, start: Cell, step: Int) -> Cell? {
   proved require step == -1 or step == 1
   claim if result is some(gap) { @are_together(start, gap) }
 

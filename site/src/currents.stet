@@ -16,9 +16,10 @@ const recovery = 8.0
 const haste_under_glass = 0.1
 
 // In each tick, a speed is blended this much with those around it, and loses this much to the
-// glass.
+// glass, or to a pocket that's caught under it.
 const viscosity = 0.02
 const friction = 0.005
+const pocket_friction = 0.2
 
 // The height of water that one atmosphere holds up. A real one's ten meters would empty a siphon
 // too quickly to see.
@@ -63,6 +64,7 @@ pub fn Currents.buoy(edit self, survey: Survey, froth: [F64]) {
 
 pub fn Currents.step(edit self, survey: Survey, regions: Regions) {
   @carry_along(survey)
+  @calm_pockets(survey, regions)
   @solve_head(survey, regions)
   @accelerate(survey, regions)
 }
@@ -96,6 +98,16 @@ fn from_upstream(speeds: [F64], face: Cell, across: F64, down: F64) -> F64 {
   here = grid.center_of(face)
   upstream = grid.sample(speeds, here.x - across * tick, here.y - down * tick)
   grid.mix(upstream, grid.sum_around(speeds, face) / 4.0, viscosity) * (1.0 - friction)
+}
+
+// A pocket that's caught under glass is a spring, which each cell that fills or empties would keep
+// bouncing.
+fn Currents.calm_pockets(edit self, survey: Survey, regions: Regions) {
+  for pocket in regions.under_glass(survey) {
+    for air in regions.cells_of(pocket) {
+      if survey.is_liquid(air + columns) { @drag(air + columns, point(0.0, 0.0), pocket_friction) }
+    }
+  }
 }
 
 fn Currents.solve_head(edit self, survey: Survey, regions: Regions) {

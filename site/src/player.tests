@@ -177,9 +177,9 @@ test "rough play ends the same at any pace with a lens, which stays true to its 
 test "rough play with no Undo ends with the figures that were last recorded" {
   set_time_limit(4m)
   (seed, figures) = each(
-    (0, "676 482304.372436 9108968953 895797449"),
-    (1, "762 403145.543067 8834338894 1042342027"),
-    (2, "682 505165.021647 8858706467 1041632002"),
+    (0, "676 489554.406225 9099616542 886091230"),
+    (1, "762 403184.381937 8803126463 1060067567"),
+    (2, "682 500751.938286 8821827430 1083046089"),
   )
   var rng = random.new(seed), player = still_life(0)
   for round in 0..80 {

@@ -159,3 +159,13 @@ test "gas that's caught under smooth glass never churns the water into bubbles" 
     expect player.world.bubbles.free.is_empty()
   }
 }
+
+test "gas that has filled a hollow to its brim leaves the water at rest" {
+  set_time_limit(8m)
+  (trap, seed) =
+    each((Trap.wavy_shoulder, 20), (Trap.wavy_shoulder, 62), (Trap.bell, 1), (Trap.bell, 42))
+  var player = filled_trap(trap, seed)
+  play(edit player, 60)
+  expect_rest(edit player, 30)
+  expect player.world.regions.all.any(region => region.kind == :pocket)
+}

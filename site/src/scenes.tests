@@ -1,4 +1,5 @@
 import ./helpers { depth_at, run }
+import ./laws
 
 test "the siphon fills its glass while the cap is tight, and not once it's off" {
   set_time_limit(4m)
@@ -35,4 +36,17 @@ test "the bells keep their gas when the tank is given a lid" {
     pocket = world.regions.around(grid.cell_at(under))
     expect pocket.kind == :pocket and pocket.pressure > 1500
   }
+}
+
+test "the bells go on burping, for as long as bubbles gather in them" {
+  set_time_limit(8m)
+  var world = Scene.bells.lay(), burps = 0
+  run(edit world, 30)
+  for _ in 0..30 {
+    before = world.ledger.trapped.sum()
+    run(edit world, 1)
+    if world.ledger.trapped.sum() < before - 2 * laws.cell_of_gas { burps += 1 }
+  }
+
+  expect burps >= 3
 }

@@ -170,7 +170,7 @@ fn World.move_air(edit self) {
     if chamber.is_tight(@glass) { air.hush(edit @ledger, chamber) }
   }
 
-  air.mingle(edit @ledger, @survey, @regions)
+  air.mingle(edit @ledger, @survey, @regions, @chambers)
   air.slide(edit @ledger, edit @regions, @survey, @chambers)
   @mist.mark_escapes(@ledger, @survey, @regions)
   air.vent(edit @ledger, @regions)
