@@ -1,5 +1,6 @@
 import ./grid { point }
-import ./helpers { capped_jar, full_jar, pressure_in_jar, run }
+import ./helpers { capped_jar, click, drag, full_jar, play, pour, pressure_in_jar, run }
+import ./player { Player }
 import ./scenes { Scene }
 import ./tools { Gesture }
 import ./water
@@ -143,4 +144,25 @@ test "a jar that stands on its cap shows its pressure on the dial, and drips whe
   world.glass.tighten(5)
   run(edit world, 4)
   expect world.ledger.spilled > 0 and pressure_in_jar(world) < 1100
+}
+
+test "a cap in a narrow neck that leans is sealed while it's tight, and can be loosened" {
+  set_time_limit(4m)
+  (middle, toward) = each((0.0, 1.0), (128.0, -1.0))
+  walls = [
+    (88.0, 36.0), (60.0, 50.0), (50.0, 56.0), (50.0, 80.0), (78.0, 80.0), (78.0, 56.0),
+    (66.0, 50.0), (94.0, 36.0),
+  ]
+  var player = Player(Scene.blank.lay())
+  drag(edit player, :draw, walls.map(((x, y)) => (middle + x * toward, y)))
+  pour(edit player, 64.0, 65.0, 4.0)
+  click(edit player, :scratch, 64.0, 78.0)
+  click(edit player, :cap, middle + 82.0 * toward, 40.5)
+  (escaped, inside) = (player.world.ledger.escaped, grid.cell_at(point(64.0, 75.0)))
+  play(edit player, 10)
+  expect player.world.ledger.escaped == escaped and player.world.ledger.pressure[inside] > 2500
+
+  player.set_conditions(20, 5)
+  play(edit player, 10)
+  expect player.world.ledger.escaped > escaped and player.world.ledger.pressure[inside] < 1500
 }
