@@ -1,8 +1,10 @@
+import random
 import ./grid { point }
 import ./helpers { capped_jar, click, drag, full_jar, play, pour, pressure_in_jar, run }
 import ./player { Player }
 import ./scenes { Scene }
 import ./tools { Gesture }
+import ./vessels { closed_vessels }
 import ./water
 import ./world { World }
 
@@ -165,4 +167,55 @@ test "a cap in a narrow neck that leans is sealed while it's tight, and can be l
   player.set_conditions(20, 5)
   play(edit player, 10)
   expect player.world.ledger.escaped > escaped and player.world.ledger.pressure[inside] < 1500
+}
+
+// A small, dry flask with a neck of any width and lean, either way up, and a cap in that. Some have
+// more glass drawn or rubbed out around the cap, and more caps.
+fn any_capped_flask(seed: Int, slips: Int) -> World {
+  var world = World {}, rng = random.new(seed)
+  (lean, half) = (rng.float() * 8.0 - 4.0, 1.5 + rng.float() * 4.0)
+  (foot, up) = (point(70.0, 50.0) + grid.scatter(edit rng, 0.5), [-1.0, 1.0][rng.below(2)])
+  along = point(lean, up)
+  (left, right) = (foot - point(half, 0.0), foot + point(half, 0.0))
+  world.glass.draw(left, right)
+  for corner in [left, right] { world.glass.draw(corner, corner + along * 8.0) }
+
+  middle = foot + along * 5.0
+  _ = Gesture(edit world, :cap, middle)
+  for _ in 0..slips {
+    at = middle + grid.scatter(edit rng, 1.0) * point(half + 2.0, 3.0)
+    match rng.below(4) {
+      0 => if fit(world.glass, at) is some(cap) { world.glass.add_cap(cap) }
+      1 => world.glass.erase(at, 1.2)
+      else => world.glass.draw(at, at + grid.scatter(edit rng, 4.0))
+    }
+  }
+
+  world
+}
+
+type Slips = Int where 0 <= it <= 6
+
+// It goes by the plain model's closed vessels, with the caps on and with them off.
+test "whatever only caps shut off loses its pressure when they're loose, and nothing else does" (
+  seed: u16,
+  slips: Slips,
+) {
+  set_time_limit(8m)
+  var world = any_capped_flask(seed, slips), uncapped = copy world.glass
+  uncapped.tighten(0)
+  (vessels, all_glass) = (closed_vessels(world.glass), closed_vessels(uncapped))
+  world.ledger.set_temperature(0)
+  world.step()
+  world.thermostat = 40
+  run(edit world, 4)
+  for vessel in vessels { expect world.ledger.pressure[vessel.cells[0]] > 1140 }
+
+  world.glass.tighten(5)
+  run(edit world, 20)
+  for vessel in vessels {
+    pressure = world.ledger.pressure[vessel.cells[0]]
+    is_behind_glass = all_glass.any(other => other.has[vessel.cells[0]])
+    expect if is_behind_glass { pressure > 1140 } else { pressure < 1010 }
+  }
 }
