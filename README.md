@@ -94,9 +94,9 @@ drawing, erasing or Undo, or as a cap goes on or comes off.
 
 - Every space that the walls and caps shut off is found, and is kept apart from the others.
 - No water or gas passes between a cell inside one and a cell outside it, except while the caps are
-  loose, and then only across a single cell that isn't glass. The gas above its water is never counted
-  as escaped. This leaves out plain air, whatever enters or leaves a bubble or a drop, and water that
-  runs off the table, which are only tested.
+  loose, and then only between cells that are against a cap, and that glass alone doesn't keep apart.
+  The gas above its water is never counted as escaped. This leaves out plain air, whatever enters or
+  leaves a bubble or a drop, and water that runs off the table, which are only tested.
 - A drop, a bubble, a raisin or a mint that's moving freely never gets into or out of one, at any
   speed. Water on the other side of its wall never wets a raisin or a mint. Where each starts, and a
   bubble that a raisin carries, are only tested.
@@ -157,7 +157,8 @@ Other tests check:
   bubbles, at any level and under any slope. At rest is under a cell a second. Under a bell or a wavy
   shoulder, which catches gas, that speed is only checked in a few vessels.
 - The values in Henry's law and the gas law.
-- That loosening a cap lowers the pressure, however it was fitted and whichever way up its bottle is.
+- That loosening a cap lowers the pressure, however it was fitted, however its neck leans and whichever
+  way up its bottle is.
 - That gas does diffuse and cross a surface, and all the motion of water, bubbles and raisins.
 - That holes of up to 8 cells change neither a vessel's shading nor where it can be scratched, and
   that the air around it gets no back.

@@ -39,9 +39,6 @@ fn cells_of(cap: Stroke) -> List<Cell> {
   cells
 }
 
-// The cells just above and below one of a cap's.
-pub fn sides_of(cell: Cell) -> [Cell; 2] { [cell - columns, cell + columns] }
-
 // The open cells just below a cap, or just above it if only that side is closed, as it is in a
 // bottle that's upside down.
 pub fn cells_inside(glass: Glass, chambers: Chambers, cap: Stroke) -> List<Cell> {
@@ -57,33 +54,89 @@ fn is_closed(cells: [Cell], chambers: Chambers) -> Bool {
   cells.any(cell => chambers.around(cell) is not none)
 }
 
-// The cells where the caps leak when they're loose.
-pub fn seams(glass: Glass) -> List<Cell> {
-  glass.caps.flat_map(cells_of).filter(cell => is_seam(glass, cell))
+// A seam is the open cells around one stretch of cap, and a loose cap leaks between any two of
+// them. In a neck that leans, none of those over the cap need be straight above one under it.
+pub fn seams(glass: Glass) -> List<List<Cell>> {
+  claim every seam in result { is_seam(glass, seam) }
+
+  var found = List<List<Cell>>(), seen = Set<Cell>()
+  for cap in glass.caps {
+    for cell in grid.cell_at(cap.from)..=grid.cell_at(cap.to) {
+      if is_cap(glass, cell) and not seen.has(cell) {
+        found.push(seam_around(glass, cell, edit seen))
+      }
+    }
+  }
+
+  found
 }
 
-fn is_seam(glass: Glass, cell: Cell) -> Bool {
-  not glass.is_glass(cell) and sides_of(cell).all(side => not glass.is_solid(side))
+// Adds the stretch's own cells to `seen`.
+fn seam_around(glass: Glass, first: Cell, edit seen: Set<Cell>) -> List<Cell> {
+  proved require is_cap(glass, first)
+  claim is_seam(glass, result)
+
+  var seam = List<Cell>(), waiting: List<Cell> = [first]
+  while waiting.pop() is some(cell) {
+    invariant every next in waiting { is_cap(glass, next) and are_joined(glass, first, next) }
+    invariant every open in seam {
+      is_against_cap(glass, open) and are_joined(glass, first, open)
+    }
+
+    if seen.has(cell) { continue }
+    seen.add(cell)
+    for other in grid.neighbors(cell) {
+      if is_cap(glass, other) {
+        waiting.push(other)
+      } else if not glass.is_glass(other) and not seam.has(other) {
+        seam.push(other)
+      }
+    }
+  }
+
+  seam
 }
 
-// Whether the caps are loose, and two cells have just one between them, which isn't glass.
-pub spec fn may_leak(glass: Glass, a: Int, b: Int) -> Bool {
-  between = (a + b) / 2
-  0 < glass.tightness < tight
-    and (a - b).abs() == 2 * columns
-    and 0 <= between < grid.cell_count
-    and not glass.is_glass(between)
+fn is_cap(glass: Glass, cell: Cell) -> Bool { glass.is_solid(cell) and not glass.is_glass(cell) }
+
+spec fn is_seam(glass: Glass, cells: [Cell]) -> Bool {
+  every a in cells {
+    every b in cells { has_only_cap_between(glass, a, b) }
+  }
 }
 
-// A loose cap lets through some of whatever is on the side that presses harder.
+// Whether two cells are both against a cap, and would be in one space if the caps were off.
+spec fn has_only_cap_between(glass: Glass, a: Cell, b: Cell) -> Bool {
+  is_against_cap(glass, a) and is_against_cap(glass, b) and are_joined(glass, a, b)
+}
+
+spec fn is_against_cap(glass: Glass, cell: Cell) -> Bool {
+  any other: Cell { grid.are_adjacent(other, cell) and is_cap(glass, other) }
+}
+
+spec fn are_joined(glass: Glass, a: Cell, b: Cell) -> Bool {
+  every uncapped: Chambers {
+    if every cell: Cell { uncapped.is_wall(cell) == glass.is_glass(cell) } {
+      uncapped.are_together(a, b)
+    }
+  }
+}
+
+pub spec fn may_leak(glass: Glass, a: Cell, b: Cell) -> Bool {
+  0 < glass.tightness < tight and has_only_cap_between(glass, a, b)
+}
+
+// A loose cap lets through some of whatever is against it, to the nearest place that presses least.
 pub fn leak(edit ledger: Ledger, edit regions: Regions, glass: Glass) {
   claim if glass.tightness == 0 or glass.tightness == tight { identical(ledger, old ledger) }
 
   if not glass.are_caps_on() or glass.tightness == tight { return }
   for seam in seams(glass) {
-    [over, under] = sides_of(seam)
-    seep(edit ledger, edit regions, under, over, tight - glass.tightness)
-    seep(edit ledger, edit regions, over, under, tight - glass.tightness)
+    for from in seam {
+      to = seam.min_by(cell => (ledger.pressure[cell], (cell % columns - from % columns).abs()))
+        else from
+      seep(edit ledger, edit regions, from, to, tight - glass.tightness)
+    }
   }
 }
 

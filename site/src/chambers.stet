@@ -98,8 +98,9 @@ pub fn Chambers.new(glass: Glass) -> Chambers {
   }
 
   var chambers = Chambers { all, index }
-  if glass.are_caps_on() {
-    for cell in caps.seams(glass).flat_map(caps.sides_of) {
+  for seam in caps.seams(glass) {
+    if seam.all(cell => chambers.are_together(cell, seam[0])) { continue }
+    for cell in seam {
       if chambers.number_at(cell) is some(k) { chambers.all[k].has_cap = true }
     }
   }
@@ -207,7 +208,7 @@ pub fn Chambers.gap_toward(self, start: Cell, step: Int) -> Cell? {
 
   var cell = start
   while not @is_wall(cell) {
-    invariant @is_wall(cell) or @are_together(start, cell)
+    invariant if 0 <= cell < cell_count and not @is_wall(cell) { @are_together(start, cell) }
 
     if not @is_wall(cell - grid.columns) { return cell - grid.columns }
     cell += step
