@@ -160,6 +160,8 @@ Other tests check:
 - That loosening a cap lowers the pressure, however it was fitted, however its neck leans and whichever
   way up its bottle is.
 - That gas does diffuse and cross a surface, and all the motion of water, bubbles and raisins.
+- That lines which only just touch, end to end or end to side and at any slant, close a vessel and give it
+  its back, and that a plain gap or a hole at the join leaks.
 - That holes of up to 8 cells change neither a vessel's shading nor where it can be scratched, and
   that the air around it gets no back.
 - That rough play ends exactly the same at any pace, with the lens or without it.
@@ -177,6 +179,8 @@ Other tests check:
 
 ## Where it simplifies
 
+- Lines whose glass touches in the picture, to within a tenth of a cell, are one wall. That goes for the
+  two sides of a nick where the eraser only grazed a line. A gap that's narrower than a cell may hold too.
 - A vessel has a back, which is shaded and can be scratched, wherever it would hold water if its holes
   were filled. So does any nook that would hold water, such as the one beside the siphon's pipe.
 - A hole is a gap that the eraser made, of up to 12 cells across or down, with glass at both ends.

@@ -1,6 +1,7 @@
 // The glass that the viewer has drawn, and the table that it stands on.
 import ./grid { Cell, Point, cell_count, point }
 import ./holes
+import ./joins
 
 // Half the thickness of a wall. At this size, no two cells on opposite sides of a wall touch, even
 // at a corner.
@@ -95,6 +96,19 @@ fn Glass.add_stroke(edit self, stroke: Stroke) {
   @strokes.push(stroke)
   stamp(edit @gaps, stroke)
   stamp(edit @bare_gaps, stroke)
+  @stop_chinks(
+    @strokes.filter(
+      other => (other.middle() - stroke.middle()).length() <= joins.touch + longest_stroke
+    )
+  )
+}
+
+// A chink counts as only just inside the glass.
+fn Glass.stop_chinks(edit self, take strokes: List<Stroke>) {
+  for cell in joins.chinks(strokes, cell => 0.0 <= @bare_gaps[cell] < joins.widest_chink) {
+    @bare_gaps[cell] = -1e-9
+    @gaps[cell] = min(@gaps[cell], @bare_gaps[cell])
+  }
 }
 
 fn on_table(at: Point) -> Point { point(at.x, min(at.y, grid.table_top - wall_radius)) }
@@ -177,6 +191,7 @@ fn Glass.measure_gaps(edit self) {
   @bare_gaps = gaps_to_table()
   for stroke in @strokes { stamp(edit @bare_gaps, stroke) }
   @gaps = @bare_gaps
+  @stop_chinks(@strokes)
   if @are_caps_on() {
     for cap in @caps { stamp(edit @gaps, cap) }
   }

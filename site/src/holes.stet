@@ -2,6 +2,7 @@
 // back behind a hole, but not behind a larger gap or a chipped rim.
 import ./glass { Glass, Stroke, wall_radius }
 import ./grid { Cell, Point, columns }
+import ./joins
 
 // In cells, across or down. A rub of 8 leaves up to this much, since the eraser is wider than its
 // path and takes whole strokes.
@@ -13,7 +14,7 @@ const touch = 2.5
 // The strokes that would fill the holes, out of those that have been rubbed out of this glass.
 pub fn fillings(glass: Glass, rubbed_out: [Stroke]) -> List<Stroke> {
   strokes = broken_off(glass.strokes, rubbed_out)
-  holes = cells_in_holes(glass, Set.of(strokes.flat_map(cells_of)))
+  holes = cells_in_holes(glass, cells_lost(glass, strokes))
   (in_holes, rest) = split(strokes, stroke => cells_of(stroke).any(cell => holes.has(cell)))
   in_holes + short_breaks(glass.strokes + in_holes, rest)
 }
@@ -33,6 +34,18 @@ fn split(strokes: [Stroke], passes: fn(Stroke) -> Bool) -> (List<Stroke>, List<S
 fn cells_of(stroke: Stroke) -> List<Cell> {
   grid.cells_near(stroke.middle(), wall_radius + (stroke.to - stroke.from).length())
     .filter(cell => stroke.distance_to(grid.center_of(cell)) < wall_radius)
+}
+
+// The cells that some rubbed strokes made solid, by themselves or where they joined other glass.
+fn cells_lost(glass: Glass, rubbed_out: [Stroke]) -> Set<Cell> {
+  cells = Set.of(rubbed_out.flat_map(cells_of))
+  border = Set.of(
+    cells.keys().flat_map(ring_of).filter(cell => not cells.has(cell) and not glass.is_glass(cell))
+  )
+  near = glass.strokes.filter(
+    stroke => rubbed_out.any(other => other.distance_to(stroke.middle()) <= touch)
+  )
+  Set.of(cells.keys() + joins.chinks(near + rubbed_out, cell => border.has(cell)))
 }
 
 // The cells that lie on a short way across a gap, from one of its sides to another. Going cell by

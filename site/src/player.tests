@@ -178,7 +178,7 @@ test "rough play with no Undo ends with the figures that were last recorded" {
   set_time_limit(4m)
   (seed, figures) = each(
     (0, "676 489554.406225 9099616542 886091230"),
-    (1, "762 403184.381937 8803126463 1060067567"),
+    (1, "762 401915.472146 8803099728 1059463153"),
     (2, "682 500751.938286 8821827430 1083046089"),
   )
   var rng = random.new(seed), player = still_life(0)
