@@ -391,3 +391,16 @@ test "in rough play, paused or not, each Undo does what a plain model says" {
 
   expect undone >= 20
 }
+
+test "raisins that were erased in a pause don't count toward the 24, and Undo returns the last" {
+  var player = still_life(2)
+  before = copy player.world.morsels.all
+  for _ in 0..24 {
+    click(edit player, :raisin, 30.0, 15.0)
+    click(edit player, :erase, 30.0, 15.0)
+  }
+
+  expect player.world.morsels.all == before
+  undo(edit player)
+  expect player.world.morsels.all[..3] == before and columns_of(player.world)[3..] == [30.0]
+}

@@ -74,3 +74,11 @@ test "glass that's drawn or erased between steps is read at once, and so is a ne
   expect spot_at(player, 65.0, 65.0) == :glass and spot_at(player, 55.0, 70.0) == :unsettled
   expect drink_at(player.world, grid.cell_at(point(65.0, 65.0))) is none
 }
+
+test "a raisin that's erased in a pause leaves no place for a bubble to grow" {
+  var player = still_life(2)
+  click(edit player, :raisin, 65.5, 45.5)
+  click(edit player, :erase, 65.5, 45.5)
+  expect spot_at(player, 65.5, 45.5).sentence()
+    == "This water has gas to spare, but a bubble has nowhere to start."
+}
