@@ -221,8 +221,10 @@ test "the lens follows a bubble on, when the scratch that held it is taken back"
   expect trail_of(player).freed == 1 and trail_of(player).fate == :burst
 }
 
+// Whatever else reads the raisins and mints has to find just those that the picture shows.
 fn in_sight(world: World) -> List<Morsel> {
-  world.morsels.all.filter(morsel => morsel.radius > 0.0)
+  expect world.morsels.all.size <= 24 and world.morsels.all.all(morsel => morsel.radius > 0.0)
+  world.morsels.all
 }
 
 // The place and size of each raisin and mint that can be seen.

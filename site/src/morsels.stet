@@ -46,6 +46,10 @@ pub fn Morsels.new() -> Morsels { Morsels { rng: random.new(4) } }
 
 // If there are too many, the oldest is taken away, and this returns it.
 pub fn Morsels.add(edit self, kind: Kind, at: Point) -> ignorable List<Morsel> {
+  // One makes way only when there really are 24, and it's gone at once.
+  claim if old @all.size < max_morsels { result.is_empty() }
+  claim @all.size + result.size == old @all.size + 1
+
   pits = List.filled_by(pit_count, _ => Pit {
     grip: kind.grip * (1.0 + @rng.float() * 0.3),
     pace: kind.pace * (0.3 + @rng.float() * 1.4),
@@ -60,6 +64,9 @@ pub fn Morsels.add(edit self, kind: Kind, at: Point) -> ignorable List<Morsel> {
 }
 
 pub fn Morsels.remove_near(edit self, at: Point, reach: F64) -> List<Morsel> {
+  // What it takes is gone at once.
+  claim @all.size + result.size == old @all.size
+
   @remove(morsel => (morsel.body.at - at).length() < reach + morsel.radius)
 }
 
