@@ -214,7 +214,8 @@ Other tests check:
   counted as spilled, and if no space is left at all, its gas escapes too.
 - There's one temperature, and all the caps turn together. Unless the lens is in one, "The drink" on
   the meter is the one under the most pressure, or else the largest.
-- There are at most 4,000 bubbles, 3,000 drops, and 24 raisins and mints.
+- There are at most 4,000 bubbles, 3,000 drops, and 24 raisins and mints. The oldest of those makes way for
+  a 25th. One that's erased is gone at once, even in a pause, and leaves its bubbles in the drink.
 
 ## The code
 

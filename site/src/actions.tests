@@ -227,7 +227,7 @@ fn in_sight(world: World) -> List<Morsel> {
   world.morsels.all
 }
 
-// The place and size of each raisin and mint that can be seen.
+// The place and size of each raisin and mint.
 fn morsels_of(world: World) -> List<(grid.Point, F64)> {
   in_sight(world).map(morsel => (morsel.body.at, morsel.radius))
 }

@@ -237,8 +237,8 @@ fn any_capped_bottle(seed: Int, history: History, least_fill: F64 = 0.2) -> Worl
   var world = drawn_bottle(body, 3.0 + rng.float() * 3.0, height, rng.below(6))
   (mouth, inside) = (point(69.0, floor - height), point(69.0, floor - 5.0))
   pour(edit world, mouth, (body * height * (least_fill + rng.float())).to_int_clamped(0))
-  if history == :raisin { world.morsels.add(:raisin, inside) }
-  if history == :mint { world.morsels.add(:mint, inside) }
+  if history == :raisin { world.drop_in(:raisin, inside) }
+  if history == :mint { world.drop_in(:mint, inside) }
   run(edit world, rng.below(5))
 
   _ = Gesture(edit world, :cap, mouth + point(0.0, 1.0 + rng.float() * 7.0))

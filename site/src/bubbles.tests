@@ -46,7 +46,7 @@ test "only glass can be scratched" {
 
 test "a raisin's bubbles don't swell in a chilled jar, whose water could keep more" {
   var world = helpers.capped_jar()
-  world.morsels.add(:raisin, point(70.0, 60.0))
+  world.drop_in(:raisin, point(70.0, 60.0))
   run(edit world, 15)
   world.thermostat = 0
   run(edit world, 1)
@@ -80,7 +80,7 @@ test "an id passes from one bubble to another, but a serial is gone for good" {
 
 test "each bubble's gain is what the ledger gave it, even as a raisin rolls and loses them" {
   var world = full_jar()
-  world.morsels.add(:raisin, point(70.0, 56.0))
+  world.drop_in(:raisin, point(70.0, 56.0))
   var has_rolled = false
   for _ in 0..20 * 60 {
     before = Map.of(helpers.all_bubbles(world), b => (b.serial, world.ledger.bubbles[b.id]))

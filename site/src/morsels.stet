@@ -35,7 +35,7 @@ pub data Morsel {
   pits: List<Pit>,
 }
 
-// The oldest come first. One that's removed has no radius, and stays until the next step.
+// The oldest come first.
 pub type Morsels {
   pub readonly all: List<Morsel> = [],
   pub readonly next_serial: Int = 0,
@@ -45,7 +45,7 @@ pub type Morsels {
 pub fn Morsels.new() -> Morsels { Morsels { rng: random.new(4) } }
 
 // If there are too many, the oldest is taken away, and this returns it.
-pub fn Morsels.add(edit self, kind: Kind, at: Point) -> ignorable List<Morsel> {
+pub fn Morsels.add(edit self, edit bubbles: Bubbles, kind: Kind, at: Point) -> List<Morsel> {
   // One makes way only when there really are 24, and it's gone at once.
   claim if old @all.size < max_morsels { result.is_empty() }
   claim @all.size + result.size == old @all.size + 1
@@ -60,48 +60,45 @@ pub fn Morsels.add(edit self, kind: Kind, at: Point) -> ignorable List<Morsel> {
   angle = @rng.float() * tau
   @all.push(Morsel { serial: @next_serial, kind, body, radius: kind.radius, angle, pits })
   @next_serial += 1
-  @remove(morsel => morsel.serial == oldest)
+  @remove(edit bubbles, morsel => morsel.serial == oldest)
 }
 
-pub fn Morsels.remove_near(edit self, at: Point, reach: F64) -> List<Morsel> {
+pub fn Morsels.remove_near(
+  edit self,
+  edit bubbles: Bubbles,
+  at: Point,
+  reach: F64,
+) -> List<Morsel> {
   // What it takes is gone at once.
   claim @all.size + result.size == old @all.size
 
-  @remove(morsel => (morsel.body.at - at).length() < reach + morsel.radius)
+  @remove(edit bubbles, morsel => (morsel.body.at - at).length() < reach + morsel.radius)
 }
 
-// Returns them as they were.
-fn Morsels.remove(edit self, is_chosen: fn(Morsel) -> Bool) -> List<Morsel> {
-  var removed = List<Morsel>()
-  for edit morsel in @all {
-    if morsel.radius > 0.0 and is_chosen(morsel) {
-      removed.push(morsel)
-      morsel.radius = 0.0
-    }
+// Returns them as they were, but for their bubbles, which stay in the drink.
+fn Morsels.remove(edit self, edit bubbles: Bubbles, is_chosen: fn(Morsel) -> Bool) -> List<Morsel> {
+  var removed = List<Morsel>(), kept = List<Morsel>()
+  for morsel in @all {
+    if is_chosen(morsel) { removed.push(morsel) } else { kept.push(morsel) }
+  }
+
+  @all = kept
+  for edit morsel in removed {
+    for edit pit in morsel.pits { pit.let_go(edit bubbles) }
   }
 
   removed
 }
 
-// Those that were dropped from this serial on go at once, so that they don't count toward the
-// limit.
+// Removes those that were dropped from this serial on.
 pub fn Morsels.take_back_from(edit self, edit bubbles: Bubbles, serial: Int) {
-  for edit morsel in @all {
-    if morsel.serial < serial { continue }
-    for edit pit in morsel.pits { pit.let_go(edit bubbles) }
-  }
-
-  @all.retain(morsel => morsel.serial < serial)
+  _ = @remove(edit bubbles, morsel => morsel.serial >= serial)
 }
 
-// Returns one that was removed. If there has been a step since then, its bubbles have left it.
+// Returns one that was removed.
 pub fn Morsels.put_back(edit self, was: Morsel) {
   place = @all.count(morsel => morsel.serial < was.serial)
-  if @all.get(place)?.serial == was.serial {
-    @all[place].radius = was.radius
-  } else {
-    @all.insert(place, Morsel { ..was, pits: was.pits.map(pit => pit.emptied()) })
-  }
+  @all.insert(place, Morsel { ..was, pits: was.pits.map(pit => pit.emptied()) })
 }
 
 pub fn Morsels.make_way(edit self, edit ledger: Ledger, glass: Glass, before: Chambers) {

@@ -17,20 +17,20 @@ fn count_climbs(edit world: World, seconds: Int) -> Int {
 
 test "a raisin rides up and down, again and again" {
   var world = full_jar()
-  world.morsels.add(:raisin, point(70.0, 40.0))
+  world.drop_in(:raisin, point(70.0, 40.0))
   expect count_climbs(edit world, 30) >= 3
 }
 
 test "a raisin stays down once the cap has stilled the water" {
   var world = capped_jar()
   run(edit world, 25)
-  world.morsels.add(:raisin, point(70.0, 55.0))
+  world.drop_in(:raisin, point(70.0, 55.0))
   expect count_climbs(edit world, 15) == 0 and world.morsels.all[0].body.at.y > 66.0
 }
 
 test "a mint makes a jar boil over, and melts away" {
   var world = full_jar()
-  world.morsels.add(:mint, point(70.0, 40.0))
+  world.drop_in(:mint, point(70.0, 40.0))
   run(edit world, 22)
   expect world.ledger.spilled > 0 and world.morsels.all.is_empty()
   expect world.ledger.bubbles.sum() == 0
@@ -39,7 +39,7 @@ test "a mint makes a jar boil over, and melts away" {
 test "the oldest morsels make way for new ones" {
   var world = full_jar()
   for k in 0..30 {
-    world.morsels.add(if k < 6 { :mint } else { :raisin }, point(30.0, 40.0))
+    world.drop_in(if k < 6 { :mint } else { :raisin }, point(30.0, 40.0))
   }
 
   world.step()
@@ -58,7 +58,7 @@ fn jar_beside_slot(x: F64, width: F64) -> World {
 
 test "a mint that's wedged against the outside of a jar starts no bubbles in it" {
   var world = jar_beside_slot(76.5, 2.0)
-  world.morsels.add(:mint, point(77.5, 53.0))
+  world.drop_in(:mint, point(77.5, 53.0))
   run(edit world, 2)
   expect world.morsels.all[0].body.at.x > 77.0 and world.ledger.bubbles.sum() == 0
 }
@@ -73,7 +73,7 @@ test "nothing that's outside a smooth jar ever starts a bubble in it" (
 ) {
   x = 76.0 + F64(shift) / 10.0
   var world = jar_beside_slot(x, 2.0 + F64(slack) / 10.0)
-  world.morsels.add(kind, point(x + 1.0, 48.0 + F64(height)))
+  world.drop_in(kind, point(x + 1.0, 48.0 + F64(height)))
   for _ in 0..60 {
     world.step()
 

@@ -177,9 +177,9 @@ test "rough play ends the same at any pace with a lens, which stays true to its 
 test "rough play with no Undo ends with the figures that were last recorded" {
   set_time_limit(4m)
   (seed, figures) = each(
-    (0, "676 489554.406225 9099616542 886091230"),
-    (1, "762 401915.472146 8803099728 1059463153"),
-    (2, "682 500751.938286 8821827430 1083046089"),
+    (0, "676 481130.114582 9112831962 895348157"),
+    (1, "762 406453.478259 8802417091 1062769016"),
+    (2, "682 505801.296403 8848841554 1027904254"),
   )
   var rng = random.new(seed), player = still_life(0)
   for round in 0..80 {

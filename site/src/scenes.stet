@@ -50,7 +50,7 @@ fn lay_still_life(edit world: World) {
   fill(edit world, 104.0, 51.0)
   scratch(edit world, [(110.0, 84.5)])
   for at in [point(98.0, 80.0), point(104.0, 70.0), point(112.0, 8.0)] {
-    world.morsels.add(:raisin, at)
+    world.drop_in(:raisin, at)
   }
 }
 
@@ -67,7 +67,7 @@ fn lay_siphon(edit world: World) {
 
   stand(edit world.glass, glassware.tumbler, 103.0)
   scratch(edit world, [(97.0, 84.5), (110.0, 84.5)])
-  world.morsels.add(:raisin, point(106.0, 80.0))
+  world.drop_in(:raisin, point(106.0, 80.0))
 }
 
 fn lay_bells(edit world: World) {
@@ -78,7 +78,7 @@ fn lay_bells(edit world: World) {
 
   fill(edit world, 73.0, 35.0)
   scratch(edit world, [51.0, 55.0, 59.0, 67.0, 70.0, 87.0, 90.0, 93.0].map(x => (x, 84.5)))
-  world.morsels.add(:raisin, point(78.0, 60.0))
+  world.drop_in(:raisin, point(78.0, 60.0))
 }
 
 fn lay_cascade(edit world: World) {

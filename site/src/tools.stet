@@ -48,8 +48,8 @@ fn Gesture.click(edit self, edit world: World) {
     :cap if is_on_cap(world, @at) =>
       world.glass.tighten(if world.glass.are_caps_on() { 0 } else { glass.tight })
     :cap => if caps.fit(world.glass, @at) is some(cap) { world.glass.add_cap(cap) }
-    :raisin => @action.keep(world.morsels.add(:raisin, @at))
-    :mint => @action.keep(world.morsels.add(:mint, @at))
+    :raisin => @action.keep(world.drop_in(:raisin, @at))
+    :mint => @action.keep(world.drop_in(:mint, @at))
     :scratch | :pour | :stir | :draw | :mirror | :erase | :lens => {}
   }
 }

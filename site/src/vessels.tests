@@ -191,7 +191,7 @@ pub fn Inspector.run(edit self, edit world: World, ticks: Int) {
 
 test "a sealed jar's contents stay exactly the same, though its plain air is kept in floats" {
   var world = helpers.capped_jar(), inspector = Inspector()
-  world.morsels.add(each(morsels.Kind.raisin, :mint), point(70.0, 60.0))
+  world.drop_in(each(morsels.Kind.raisin, :mint), point(70.0, 60.0))
   inspector.run(edit world, 10 * 60)
 
   // There are 190 cells of water with four times their volume of gas, and 30 cells of air.
@@ -202,7 +202,7 @@ test "a sealed jar's contents stay exactly the same, though its plain air is kep
 
 test "glass that's drawn inside a closed jar pushes nothing out through its wall" {
   var world = helpers.capped_jar(), inspector = Inspector()
-  world.morsels.add(:mint, point(66.0, 60.0))
+  world.drop_in(:mint, point(66.0, 60.0))
   inspector.run(edit world, 20)
 
   // Three lines make the wall so thick that the outside is nearer than the inside.
@@ -213,7 +213,7 @@ test "glass that's drawn inside a closed jar pushes nothing out through its wall
 
 test "a wall that's drawn through a raisin lets none of its bubbles across" {
   var world = helpers.capped_jar(), inspector = Inspector()
-  world.morsels.add(:raisin, point(70.0, 66.0))
+  world.drop_in(:raisin, point(70.0, 66.0))
   inspector.run(edit world, 60)
   x = world.morsels.all[0].body.at.x + F64(each(-4..=4)) * 0.3
   world.glass.draw(point(x, 46.0), point(x, 70.0))

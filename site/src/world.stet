@@ -221,6 +221,11 @@ pub fn World.held_bubbles(self) -> List<Bubble> {
 
 pub fn World.all_bubbles(self) -> List<Bubble> { @bubbles.free + @held_bubbles() }
 
+// Returns any raisin or mint that made way for the new one.
+pub fn World.drop_in(edit self, kind: morsels.Kind, at: Point) -> ignorable List<Morsel> {
+  @morsels.add(edit @bubbles, kind, at)
+}
+
 // Returns the raisins and mints that it took.
 pub fn World.erase(edit self, at: Point, radius: F64) -> ignorable List<Morsel> {
   @glass.erase(at, radius)
@@ -228,5 +233,5 @@ pub fn World.erase(edit self, at: Point, radius: F64) -> ignorable List<Morsel> 
 
   // This reaches farther, so that a wall doesn't leave its scratches hanging in the air.
   @scratches.polish(edit @bubbles, at, radius + 1.5)
-  @morsels.remove_near(at, radius)
+  @morsels.remove_near(edit @bubbles, at, radius)
 }
