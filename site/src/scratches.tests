@@ -1,0 +1,44 @@
+import ./grid { point }
+import ./helpers { click, drag, play, still_life }
+import ./player { Player }
+import ./scenes { Scene }
+import ./tools { Tool }
+
+fn places_of(player: Player) -> List<Point> {
+  player.world.scratches.all.map(scratch => scratch.at)
+}
+
+test "a scratch goes with the wall that gave it a back, and one Undo returns both" {
+  var player = Player(Scene.blank.lay())
+  drag(edit player, :mirror, [(70.0, 85.0), (77.0, 85.0), (77.0, 55.0)])
+  for y in [60.0, 80.0] { click(edit player, :scratch, 70.0, y) }
+  whole = copy player.world.glass
+  drag(edit player, :erase, [(77.0, 53.0), (76.0, 70.0)])
+  expect places_of(player) == [point(70.0, 80.0)]
+  player.apply(:undo)
+  expect places_of(player) == [point(70.0, 60.0), point(70.0, 80.0)]
+  expect player.world.glass.strokes == whole.strokes
+}
+
+test "a hole lets water out, and takes no scratch" {
+  var player = still_life(2)
+  before = places_of(player)
+  click(edit player, :erase, 83.0, 60.0)
+  play(edit player, 5)
+  expect player.world.ledger.spilled > 0 and places_of(player) == before and before.size == 6
+}
+
+test "a jar that stands on its cap keeps its scratch when that's popped, but not when it's erased" {
+  var player = Player(Scene.blank.lay())
+  drag(edit player, :mirror, [(70.0, 44.0), (77.0, 44.0), (77.0, 70.0)])
+  click(edit player, :cap, 70.0, 68.5)
+  click(edit player, :scratch, 70.0, 55.0)
+  click(edit player, :cap, 70.0, 68.5)
+  expect not player.world.glass.are_caps_on()
+  for tool in [Tool.draw, :erase] { click(edit player, tool, 20.0, 20.0) }
+  expect places_of(player) == [point(70.0, 55.0)]
+
+  player.set_conditions(20, 100)
+  click(edit player, :erase, 70.0, 68.5)
+  expect player.world.glass.caps.is_empty() and places_of(player).is_empty()
+}
