@@ -1,3 +1,4 @@
+import random
 import ./grid { point }
 import ./helpers { click, drag, play, still_life }
 import ./player { Player }
@@ -41,4 +42,39 @@ test "a jar that stands on its cap keeps its scratch when that's popped, but not
   player.set_conditions(20, 100)
   click(edit player, :erase, 70.0, 68.5)
   expect player.world.glass.caps.is_empty() and places_of(player).is_empty()
+}
+
+// Whether the Scratch tool would find any glass there, with the caps either on or off.
+fn has_glass_at(walls: Glass, at: Point) -> Bool {
+  [0, 100].any(tightness => {
+    var turned = copy walls, fresh = Scratches()
+    turned.tighten(tightness)
+    fresh.add(turned, at)
+    not fresh.all.is_empty() or turned.strokes.any(stroke => stroke.distance_to(at) <= 2.0)
+  })
+}
+
+test "Erase leaves no scratch on nothing, and takes no other that it didn't touch" {
+  set_time_limit(8m)
+  seed = each(0..12)
+  var player = Player(Scene.all[seed % 4].lay()), rng = random.new(seed)
+  for _ in 0..80 {
+    at = point(72.0, 54.0) + grid.scatter(edit rng, 1.0) * point(40.0, 32.0)
+    click(edit player, :scratch, at.x, at.y)
+  }
+
+  for _ in 0..12 {
+    (strokes, before) = (copy player.world.glass.strokes, places_of(player))
+    from = strokes[rng.below(strokes.size)].middle()
+    path = glass.Stroke { from, to: from + point(0.0, rng.float() * 25.0) }
+    drag(edit player, :erase, [(from.x, from.y), (path.to.x, path.to.y)])
+    for at in before {
+      is_on_glass = has_glass_at(player.world.glass, at)
+      if places_of(player).has(at) {
+        expect is_on_glass
+      } else {
+        expect not is_on_glass or path.distance_to(at) <= 2.7
+      }
+    }
+  }
 }
