@@ -137,6 +137,9 @@ It's only tested that the history has the right records: that each action adds t
 with, that other presses add none, and that none is lost early. So are the shading after an Undo, and all
 that Undo does to raisins, mints and bubbles.
 
+It's **proved** that erasing raisins and mints leaves just that many fewer at once, and that none makes way
+for another while there are under 24. That the right ones go is only tested.
+
 The rest is **only tested**. vessels.tests has a plain model of the closed vessels, and the bottles
 that are left alone and the rough play are held to it at every step:
 
@@ -164,6 +167,7 @@ Other tests check:
   its back, and that a plain gap or a hole at the join leaks.
 - That holes of up to 8 cells change neither a vessel's shading nor where it can be scratched, and
   that the air around it gets no back.
+- That Erase leaves no scratch on nothing, and takes no other that it didn't touch.
 - That rough play ends exactly the same at any pace, with the lens or without it.
 - That each Undo in rough play does what a plain model says, and that the vessels stay sound through it.
 - That rough play with no Undo ends with the figures that were last recorded.
@@ -183,6 +187,8 @@ Other tests check:
   two sides of a nick where the eraser only grazed a line. A gap that's narrower than a cell may hold too.
 - A vessel has a back, which is shaded and can be scratched, wherever it would hold water if its holes
   were filled. So does any nook that would hold water, such as the one beside the siphon's pipe.
+- A scratch goes with the press of Erase that leaves it with no wall within 2 cells and no back, as part of
+  the same action. Popping a cap takes none, even from a bottle that stands on it and so loses its back.
 - A hole is a gap that the eraser made, of up to 12 cells across or down, with glass at both ends.
   Any other gap isn't filled, so the back stops where water would run out. That goes for a larger one,
   a chipped rim, one that the pen left, and a whole line that's rubbed out from between two unbroken
@@ -224,7 +230,7 @@ It's all in site/src. Start with world.stet, which gives the order of each step.
 | Part | Files |
 |-|-|
 | The rules | laws, ledger, contents |
-| Glass | glass, holes, glassware, caps, scratches, roundness |
+| Glass | glass, joins, holes, glassware, caps, scratches, roundness |
 | Water | survey, currents, solver, water, spray |
 | Gas | chambers, regions, air, pits, bubbles, froth, mist, morsels |
 | The page | app, stage, player, controls, tools, actions, scenes, meters, readings |

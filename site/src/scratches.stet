@@ -2,7 +2,7 @@
 import random { Rng }
 import ./bubbles { Bubbles }
 import ./chambers { Chambers }
-import ./glass { Glass }
+import ./glass { Glass, tight }
 import ./grid { Point }
 import ./ledger { Ledger }
 import ./pits { Pit }
@@ -31,19 +31,44 @@ pub fn Scratches.add(edit self, glass: Glass, near: Point) {
 
 fn place(glass: Glass, near: Point) -> Point? {
   if near.y > grid.table_top - 1.0 { return none }
-  if glass.strokes.all(stroke => stroke.distance_to(near) > snap) {
+  if not is_beside_wall(glass, near) {
     return roundness.measure(glass)[grid.cell_at(near)].map(_ => near)
   }
 
-  glass.clear_of_walls(near + glass.normal_at(near) * (0.5 - glass.gap_at(near)))
+  // The nearest surface may be the table or a cap, which mustn't draw it away from its wall.
+  moved = glass.clear_of_walls(near + glass.normal_at(near) * (0.5 - glass.gap_at(near)))
+  if is_beside_wall(glass, moved) { moved } else { glass.clear_of_walls(near) }
+}
+
+fn is_beside_wall(glass: Glass, at: Point) -> Bool {
+  glass.strokes.any(stroke => stroke.distance_to(at) <= snap)
 }
 
 pub fn Scratches.polish(edit self, edit bubbles: Bubbles, at: Point, radius: F64) {
-  for edit scratch in @all {
-    if (scratch.at - at).length() <= radius { scratch.pit.let_go(edit bubbles) }
+  @remove(edit bubbles, spot => (spot - at).length() <= radius)
+}
+
+// Removes those that have no wall beside them and no back behind them. A back counts whether it
+// needs the caps on or off, since popping them takes no scratch.
+pub fn Scratches.remove_hanging(edit self, edit bubbles: Bubbles, glass: Glass) {
+  var hanging = @all.map(scratch => scratch.at).filter(at => not is_beside_wall(glass, at))
+  for tightness in [glass.tightness, if glass.are_caps_on() { 0 } else { tight }] {
+    if hanging.is_empty() { return }
+    var turned = copy glass
+    turned.tighten(tightness)
+    back = roundness.measure(turned)
+    hanging.retain(at => back[grid.cell_at(at)] is none)
   }
 
-  @all.retain(scratch => (scratch.at - at).length() > radius)
+  @remove(edit bubbles, at => hanging.has(at))
+}
+
+fn Scratches.remove(edit self, edit bubbles: Bubbles, is_chosen: fn(Point) -> Bool) {
+  for edit scratch in @all {
+    if is_chosen(scratch.at) { scratch.pit.let_go(edit bubbles) }
+  }
+
+  @all.retain(scratch => not is_chosen(scratch.at))
 }
 
 // Whether they're the very same scratches, whatever bubbles they hold.

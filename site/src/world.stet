@@ -228,10 +228,12 @@ pub fn World.drop_in(edit self, kind: morsels.Kind, at: Point) -> ignorable List
 
 // Returns the raisins and mints that it took.
 pub fn World.erase(edit self, at: Point, radius: F64) -> ignorable List<Morsel> {
+  revision = @glass.revision
   @glass.erase(at, radius)
   for cap in @caps_near(at, radius) { @glass.remove_cap(cap) }
 
-  // This reaches farther, so that a wall doesn't leave its scratches hanging in the air.
+  // This reaches farther, so that a wall's scratches go with it.
   @scratches.polish(edit @bubbles, at, radius + 1.5)
+  if @glass.revision != revision { @scratches.remove_hanging(edit @bubbles, @glass) }
   @morsels.remove_near(edit @bubbles, at, radius)
 }
