@@ -206,7 +206,8 @@ Other tests check:
 - Gas doesn't cling to glass. In the open, it slides out from under any that's level or slopes up to a gap.
 - A hollow that does catch gas, such as a bell, takes it from the water's surface only until it's full to
   the brim. So it takes bubbles to make one burp. Until then its level creeps down, and a deep one may
-  push water over the vessel's rim.
+  push water over the vessel's rim. About one hollow in a few hundred takes over a minute to settle, and
+  may start a few bubbles meanwhile.
 - A mint, or water that's still falling, starts bubbles under a cap too, until the pressure is up.
 - Plain air adds to a pocket's pressure, but isn't part of the charge. A loose cap lets it out after
   the drink's own gas. Bubbles can't pass a cap, so foam keeps some pressure under even the loosest.

@@ -179,7 +179,7 @@ test "rough play with no Undo ends with the figures that were last recorded" {
   (seed, figures) = each(
     (0, "676 481130.114582 9112831962 895348157"),
     (1, "762 406453.478259 8802417091 1062769016"),
-    (2, "682 505801.296403 8848841554 1027904254"),
+    (2, "682 506720.175201 8904791239 1005538791"),
   )
   var rng = random.new(seed), player = still_life(0)
   for round in 0..80 {

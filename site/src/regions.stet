@@ -186,7 +186,11 @@ fn Regions.move_plain_air(edit self, survey: Survey, chambers: Chambers, celsius
   for cell in survey.liquid {
     air = replace(edit @plain_air[cell], 0.0)
     if air <= 0.0 { continue }
-    if survey.air_beside(cell) is some(other) {
+
+    // Under a slope, the air beside it may be a single cell that it has just cut off.
+    if chambers.way_up(cell) is some(gap) and survey.is_air(gap) {
+      @plain_air[gap] += air
+    } else if survey.air_beside(cell) is some(other) {
       @plain_air[other] += air
     } else if chambers.around(cell) is not none {
       @plain_air[cell] = air

@@ -169,3 +169,9 @@ test "gas that has filled a hollow to its brim leaves the water at rest" {
   expect_rest(edit player, 30)
   expect player.world.regions.all.any(region => region.kind == :pocket)
 }
+
+test "water that creeps in under a slope doesn't squeeze a cell of air against the glass" {
+  var player = filled_vessel(:shouldered, 112)
+  play(edit player, 60)
+  expect_rest(edit player, 5)
+}
