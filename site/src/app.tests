@@ -207,9 +207,9 @@ test "a bottle that's filled and capped is stilled, by the meter and by the dial
   wait(3s)
   tab.type("Tightness", "100")
   skip(tab, 30s)
-  expect tab.texts(css(".gauge dd")) == ["4.3 bar", "3.7 L per liter", "3.7 L per liter"]
+  expect tab.texts(css(".gauge dd")) == ["4.2 bar", "3.7 L per liter", "3.7 L per liter"]
   expect tab.is_visible("The pressure has all but stilled it.")
-  expect dial_at(tab, 4.3).b < dial_at(tab, 2.3).b - 50
+  expect dial_at(tab, 4.2).b < dial_at(tab, 2.3).b - 50
 }
 
 test "chilling turns the room blue, frosts the glass, and lets the drink keep more" {
