@@ -40,8 +40,9 @@ bubbles, amber when it's trapped and violet as it escapes.
 - Time isn't turned back, and the sliders and the lens stay where they are. So spilled water stays
   spilled, and a cap returns at the present tightness. Undo works at any pace, and shows at once in a
   pause.
-- It's disabled while any tool is held down, and when there's nothing to take back. A scene's button
-  forgets all actions, and the scene itself can't be undone. Tab reaches the button even then.
+- It's disabled while any tool is held down, while the GPU is lost, and when there's nothing to take
+  back. A scene's button forgets all actions, and the scene itself can't be undone. Tab reaches the
+  button even then.
 
 ## Looking closely
 
@@ -211,7 +212,9 @@ Other tests check:
 - A mint, or water that's still falling, starts bubbles under a cap too, until the pressure is up.
 - Plain air adds to a pocket's pressure, but isn't part of the charge. A loose cap lets it out after
   the drink's own gas. Bubbles can't pass a cap, so foam keeps some pressure under even the loosest.
-- A cap that's fitted against another takes its place.
+- A cap fits no opening over 34 cells wide, and fitting one tightens them all. One that's fitted against
+  another takes its place.
+- Pour on the table pours just above it, even into a sealed bottle.
 - The table holds no water. What reaches it runs off, even under a dome, and its gas counts as escaped.
 - Pouring inside a closed vessel stops when it's full. Under water, the stream waits while the drink
   holds 30 cells more than its size, as it may behind a narrow neck.
