@@ -406,3 +406,18 @@ test "raisins that were erased in a pause don't count toward the 24, and Undo re
   undo(edit player)
   expect player.world.morsels.all[..3] == before and columns_of(player.world)[3..] == [30.0]
 }
+
+test "a raisin that's erased and returned in one pause is bare, and its bubbles are in the drink" {
+  var player = still_life(1)
+  click(edit player, :raisin, 69.0, 70.0)
+  play(edit player, 1)
+  before = copy player.world
+  held = before.morsels.all[3].pits.filter_map(pit => pit.bubble)
+  click(edit player, :erase, 69.0, 81.5)
+  expect player.world.morsels.all.size == 3
+  undo(edit player)
+  expect morsels_of(player.world) == morsels_of(before)
+  expect player.world.morsels.all[3].pits.all(pit => pit.bubble is none)
+  expect held.size == 12 and player.world.bubbles.free == before.bubbles.free + held
+  expect player.world.ledger == before.ledger
+}

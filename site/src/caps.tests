@@ -1,6 +1,6 @@
 import random
 import ./grid { point }
-import ./helpers { capped_jar, click, drag, full_jar, play, pour, pressure_in_jar, run }
+import ./helpers { capped_jar, click, drag, full_jar, play, pour, pressure_in_jar, run, still_life }
 import ./player { Player }
 import ./scenes { Scene }
 import ./tools { Gesture }
@@ -218,4 +218,31 @@ test "whatever only caps shut off loses its pressure when they're loose, and not
     is_behind_glass = all_glass.any(other => other.has[vessel.cells[0]])
     expect if is_behind_glass { pressure > 1140 } else { pressure < 1010 }
   }
+}
+
+test "a cap fits an opening of 34 cells and no wider, and Undo passes over a click that fits none" {
+  (right, fits) = each((74.5, true), (75.5, false))
+  var player = Player(Scene.blank.lay())
+  drag(edit player, :draw, [(40.5, 40.0), (40.5, 60.0)])
+  one_line = copy player.world.glass.strokes
+  drag(edit player, :draw, [(right, 40.0), (right, 60.0)])
+  two_lines = copy player.world.glass.strokes
+  click(edit player, :cap, 50.0, 45.0)
+  expect player.world.glass.caps.size == (if fits { 1 } else { 0 })
+
+  player.apply(:undo)
+  expect player.world.glass.caps.is_empty()
+  expect player.world.glass.strokes == (if fits { two_lines } else { one_line })
+}
+
+test "fitting a cap tightens them all, and they stay tight when it's taken back" {
+  set_time_limit(4m)
+  var player = still_life(2)
+  bottle_cap = copy player.world.glass.caps
+  click(edit player, :cap, 38.0, 27.0)
+  expect player.world.glass.caps.size == 2
+  player.apply(:undo)
+  expect player.world.glass.caps == bottle_cap and player.world.glass.tightness == tight
+  play(edit player, 20)
+  expect (F64(player.world.pressure_on(bottle_cap[0])) / 1000.0).to_fixed(1) == "4.1"
 }

@@ -148,3 +148,17 @@ test "in any window, Undo can be seen and covers no other control" {
     expect not tab.overflows_horizontally(css(".tools"))
   }
 }
+
+test "the Cap slider says how tight the caps are" {
+  set_time_limit(8m)
+  tab = open_world()
+  wait(50ms)
+  for (turn, words) in [
+    (0, "off"), (5, "loose"), (55, "loose"), (60, "nearly tight"), (95, "nearly tight"),
+    (100, "tight"),
+  ] {
+    tab.type("Tightness", "{turn}")
+    wait(17ms)
+    expect tab.texts(css(".sliders output"))[0] == words
+  }
+}

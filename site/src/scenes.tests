@@ -1,5 +1,6 @@
 import ./helpers { depth_at, run }
 import ./laws
+import ./readings { Tally }
 
 test "the siphon fills its glass while the cap is tight, and not once it's off" {
   set_time_limit(4m)
@@ -49,4 +50,18 @@ test "the bells go on burping, for as long as bubbles gather in them" {
   }
 
   expect burps >= 3
+}
+
+test "each scene that's left alone for 1,200 steps has the figures that were last recorded" {
+  set_time_limit(4m)
+  (scene, figures) = each(
+    (Scene.still_life, [4711, 54, 0, 391, 5156]),
+    (Scene.siphon, [2840, 56, 343, 151, 3390]),
+    (Scene.bells, [6065, 24, 317, 82, 6488]),
+    (Scene.cascade, [1236, 51, 0, 312, 1599]),
+  )
+  var world = scene.lay()
+  run(edit world, 20)
+  tally = Tally.of(world.ledger)
+  expect [tally.dissolved, tally.bubbles, tally.trapped, tally.escaped, tally.charge] == figures
 }

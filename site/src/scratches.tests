@@ -78,3 +78,25 @@ test "Erase leaves no scratch on nothing, and takes no other that it didn't touc
     }
   }
 }
+
+test "scratches keep 1.6 cells apart, and Undo passes over a click that was too near" {
+  var player = Player(Scene.blank.lay())
+  drag(edit player, :mirror, [(70.0, 85.0), (77.0, 85.0), (77.0, 55.0)])
+  cup = copy player.world.glass
+  for x in [70.0, 71.5] { click(edit player, :scratch, x, 70.0) }
+  expect places_of(player) == [point(70.0, 70.0)]
+  click(edit player, :scratch, 71.7, 70.0)
+  expect places_of(player) == [point(70.0, 70.0), point(71.7, 70.0)]
+  for _ in 0..2 { player.apply(:undo) }
+  expect places_of(player).is_empty() and player.world.glass == cup
+}
+
+test "the eraser reaches a scratch from 2.7 cells away" {
+  var player = still_life(2)
+  (before, walls) = (places_of(player), copy player.world.glass)
+  click(edit player, :erase, 74.2, 72.0)
+  expect places_of(player) == before and before.has(point(77.0, 72.0)) and not player.can_undo()
+  click(edit player, :erase, 74.4, 72.0)
+  expect places_of(player) == before.filter(at => at != point(77.0, 72.0))
+  expect player.world.glass == walls
+}

@@ -1,4 +1,5 @@
-import ./helpers { depth_at, full_jar, run, scratched_jar }
+import ./helpers { depth_at, full_jar, play, pour, run, scratched_jar, still_life }
+import ./readings { Tally }
 
 // Presses at the first point, and takes half a second over each move.
 fn use_tool(edit world: World, tool: Tool, path: [Point]) {
@@ -46,4 +47,17 @@ test "a click fits a cap, and another pops it without scratching the neck" {
   expect world.glass.caps.size == 1 and world.ledger.trapped.sum() > 0
   use_tool(edit world, :scratch, [point(70.0, 47.5)])
   expect not world.glass.are_caps_on() and world.scratches.all.is_empty()
+}
+
+test "Pour on the table pours just above it, even into a sealed bottle, until that's full" {
+  set_time_limit(4m)
+  var player = still_life(2, tightness: 100)
+  expect Tally.of(player.world.ledger).charge == 5156
+  pour(edit player, 69.0, 90.0, 3.0)
+  play(edit player, 1)
+  expect Tally.of(player.world.ledger).charge == 5375 and player.world.ledger.spilled == 0
+
+  poured = player.world.ledger.poured
+  pour(edit player, 69.0, 90.0, 3.0)
+  expect player.world.ledger.poured == poured
 }
