@@ -1,7 +1,8 @@
 import random
 import ./grid { point }
 import ./helpers {
-  all_bubbles, are_same, capped_jar, click, drag, lens_of, play, still_life, trail_of,
+  all_bubbles, are_same, capped_jar, click, drag, lens_of, play, pour, still_life, trail_of,
+  with_caps_at,
 }
 import ./player { Pace, Player, Touch }
 import ./roundness
@@ -24,8 +25,7 @@ fn expect_same_glass(now: Glass, was: Glass) {
   expect now.strokes == was.strokes and now.caps.size == was.caps.size
   expect was.caps.all(cap => now.caps.has(cap))
 
-  var turned = copy was
-  turned.tighten(now.tightness)
+  turned = with_caps_at(was, now.tightness)
   expect roundness.measure(now) == roundness.measure(turned)
   expect now.mended().strokes == was.mended().strokes
   for cell in 0..grid.cell_count {
@@ -71,9 +71,7 @@ test "a press that a second finger cuts short is an action of its own" {
 
 test "Undo passes over a pour and the lens, and the water runs off when its cup goes" {
   var player = cup()
-  player.apply(:press(:pour, point(70.0, 60.0)))
-  play(edit player, 2)
-  player.apply(:lift)
+  pour(edit player, 70.0, 60.0, 2.0)
   player.set_conditions(5, 0)
   click(edit player, :lens, 70.0, 80.0)
   play(edit player, 3)

@@ -2,23 +2,14 @@
 import random
 import ./glass { tight }
 import ./grid { Point, point }
-import ./helpers { run }
+import ./helpers { click, drag, pour, run }
 import ./readings { Gauge }
 import ./scenes { Scene }
-import ./tools { Gesture }
 import ./vessels { Inspector, Vessel, closed_vessels }
 import ./world { World }
 import ./laws
 
 const floor = 85.0
-
-fn pour(edit world: World, at: Point, ticks: Int) {
-  var gesture = Gesture(edit world, :pour, at)
-  for _ in 0..ticks {
-    gesture.hold(edit world)
-    world.step()
-  }
-}
 
 fn pressure_in_bottle(world: World) -> Int {
   world.ledger.pressure[grid.cell_at(point(69.0, floor - 2.0))]
@@ -33,9 +24,9 @@ fn free_bubbles(world: World) -> Int {
 }
 
 // The still life, just as its bottle is capped after a top-up.
-fn topped_up(pour_ticks: Int, wait_seconds: Int) -> World {
+fn topped_up(pour_seconds: F64, wait_seconds: Int) -> World {
   var world = Scene.still_life.lay()
-  pour(edit world, point(69.0, 15.0), pour_ticks)
+  pour(edit world, 69.0, 15.0, pour_seconds)
   run(edit world, wait_seconds)
   world.glass.tighten(tight)
   world
@@ -44,14 +35,10 @@ fn topped_up(pour_ticks: Int, wait_seconds: Int) -> World {
 // An empty table with a bottle that's drawn with Mirror. The two widths are from its middle.
 fn drawn_bottle(body: F64, neck: F64, height: F64, scratches: Int) -> World {
   var world = Scene.blank.lay()
-  var pen = Gesture(edit world, :mirror, point(69.0, floor))
-  for (out, up) in [(body, 0.0), (body, 0.55), (neck, 0.7), (neck, 1.0)] {
-    pen.move(edit world, point(69.0 + out, floor - up * height))
-  }
-
-  pen.finish(edit world)
+  side = [(0.0, 0.0), (body, 0.0), (body, 0.55), (neck, 0.7), (neck, 1.0)]
+  drag(edit world, :mirror, side.map(((out, up)) => (69.0 + out, floor - up * height)))
   for k in 0..scratches {
-    _ = Gesture(edit world, :scratch, point(67.5 + F64(k % 2) * 3.0, floor - 1.5 - F64(k)))
+    click(edit world, :scratch, 67.5 + F64(k % 2) * 3.0, floor - 1.5 - F64(k))
   }
 
   world
@@ -108,25 +95,25 @@ fn expect_calm(edit world: World, seconds: Int) {
 
 test "a bottle that's topped up and capped builds its pressure, and doesn't erupt" {
   set_time_limit(15m)
-  (pour_ticks, wait_seconds) =
-    each((120, 3), (30, 1), (30, 12), (60, 1), (60, 12), (300, 1), (300, 12))
-  var world = topped_up(pour_ticks, wait_seconds)
+  (pour_seconds, wait_seconds) =
+    each((2.0, 3), (0.5, 1), (0.5, 12), (1.0, 1), (1.0, 12), (5.0, 1), (5.0, 12))
+  var world = topped_up(pour_seconds, wait_seconds)
   expect_calm(edit world, 30)
 }
 
 test "a drawn bottle that has overflowed is calm under a cap that's fitted below the surface" {
   set_time_limit(4m)
   var world = drawn_bottle(10.0, 4.0, 42.0, 2)
-  pour(edit world, point(69.0, 41.0), 480)
+  pour(edit world, 69.0, 41.0, 8.0)
   run(edit world, 3)
   expect world.ledger.spilled > 0 and world.survey.is_liquid(grid.cell_at(point(69.0, 50.0)))
-  _ = Gesture(edit world, :cap, point(69.0, 51.0))
+  click(edit world, :cap, 69.0, 51.0)
   expect_calm(edit world, 30)
 }
 
 test "a full bottle that has been stilled still pops" {
   set_time_limit(4m)
-  var world = topped_up(120, 3)
+  var world = topped_up(2.0, 3)
   run(edit world, 30)
   world.glass.tighten(0)
 
@@ -137,7 +124,7 @@ test "a full bottle that has been stilled still pops" {
 
 test "chilling a full bottle that has been stilled lowers its pressure, and starts no bubbles" {
   set_time_limit(4m)
-  var world = topped_up(120, 3)
+  var world = topped_up(2.0, 3)
   run(edit world, 30)
   world.thermostat = 0
   for _ in 0..30 * 60 {
@@ -157,13 +144,13 @@ test "pouring inside a capped bottle fills it, and then stops" {
   set_time_limit(4m)
   var world = Scene.still_life.lay()
   world.glass.tighten(tight)
-  pour(edit world, point(69.0, each(22.0, 60.0)), 3 * 60)
+  pour(edit world, 69.0, each(22.0, 60.0), 3.0)
   expect closed_bottle(world).cells.size == 1346
 
   // The last few units are too little to share among a tick's drops.
   expect 13_459_998 <= water_in_bottle(world) <= 13_460_000
   poured = world.ledger.poured
-  pour(edit world, point(69.0, 60.0), 17 * 60)
+  pour(edit world, 69.0, 60.0, 17.0)
   expect world.ledger.poured == poured
 }
 
@@ -172,7 +159,7 @@ test "pouring inside a loosely capped bottle only makes up for what leaks" {
   var world = Scene.still_life.lay()
   world.glass.tighten(50)
   for _ in 0..10 {
-    pour(edit world, point(69.0, 60.0), 60)
+    pour(edit world, 69.0, 60.0, 1.0)
     expect water_in_bottle(world) <= 13_460_000
   }
 
@@ -235,14 +222,14 @@ fn any_capped_bottle(seed: Int, history: History, least_fill: F64 = 0.2) -> Worl
   var rng = random.new(seed)
   (body, height) = (6.0 + rng.float() * 4.0, 22.0 + rng.float() * 12.0)
   var world = drawn_bottle(body, 3.0 + rng.float() * 3.0, height, rng.below(6))
-  (mouth, inside) = (point(69.0, floor - height), point(69.0, floor - 5.0))
-  pour(edit world, mouth, (body * height * (least_fill + rng.float())).to_int_clamped(0))
+  (mouth, inside) = (floor - height, point(69.0, floor - 5.0))
+  pour(edit world, 69.0, mouth, (body * height * (least_fill + rng.float())).floor() / 60.0)
   if history == :raisin { world.drop_in(:raisin, inside) }
   if history == :mint { world.drop_in(:mint, inside) }
   run(edit world, rng.below(5))
 
-  _ = Gesture(edit world, :cap, mouth + point(0.0, 1.0 + rng.float() * 7.0))
-  if history == :pour_under_cap { pour(edit world, inside, 120) }
+  click(edit world, :cap, 69.0, mouth + (1.0 + rng.float() * 7.0))
+  if history == :pour_under_cap { pour(edit world, inside.x, inside.y, 2.0) }
   if history is :pop | :slow_turn {
     run(edit world, 2)
     world.glass.tighten(if history == :pop { 0 } else { 50 })

@@ -1,9 +1,10 @@
 import random
 import ./grid { point }
-import ./helpers { capped_jar, click, drag, full_jar, play, pour, pressure_in_jar, run, still_life }
+import ./helpers {
+  capped_jar, click, drag, full_jar, play, pour, pressure_in_jar, run, still_life, with_caps_at,
+}
 import ./player { Player }
 import ./scenes { Scene }
-import ./tools { Gesture }
 import ./vessels { closed_vessels }
 import ./water
 import ./world { World }
@@ -56,7 +57,7 @@ test "a bottle that's capped by a click beside its own cap's place can still be 
   var world = Scene.still_life.lay()
   inside = grid.cell_at(point(69.0, 80.0))
   run(edit world, 1)
-  _ = Gesture(edit world, :cap, point(69.0, each(16.0, 19.5)))
+  click(edit world, :cap, 69.0, each(16.0, 19.5))
   run(edit world, 4)
   expect world.ledger.pressure[inside] > 2000
   world.glass.tighten(5)
@@ -72,12 +73,12 @@ type Clicks = List<Click> where it.size <= 5
 test "however a jar was capped, loosening lets its pressure out" (clicks: Clicks) {
   set_time_limit(4m)
   var world = capped_jar()
-  for click in clicks {
-    world.glass.tighten(if click.are_caps_off { 0 } else { tight })
+  for next in clicks {
+    world.glass.tighten(if next.are_caps_off { 0 } else { tight })
 
-    // That's long enough for a cap to be moved out of the way, or back.
+    // The drink answers each turn of the caps before the next click.
     for _ in 0..15 { world.step() }
-    _ = Gesture(edit world, :cap, point(70.0, F64(click.height)))
+    click(edit world, :cap, 70.0, F64(next.height))
   }
 
   world.glass.tighten(tight)
@@ -111,7 +112,7 @@ test "no loose cap holds pressure for good" (
   (left, right) = (point(64.0, 60.0), point(76.0, 60.0))
   world.glass.draw(left, right)
   for corner in [left, right] { world.glass.draw(corner, corner + toward_mouth * 5.0) }
-  _ = Gesture(edit world, :cap, point(70.0, 60.0) + toward_mouth * 3.5)
+  click(edit world, :cap, 70.0, 60.0 + toward_mouth.y * 3.5)
   for celsius in [sealed_at, warmed_to] {
     world.ledger.set_temperature(celsius)
     world.step()
@@ -139,7 +140,7 @@ test "a jar that stands on its cap shows its pressure on the dial, and drips whe
   var world = World {}
   corners = [point(64.0, 70.0), point(64.0, 44.0), point(76.0, 44.0), point(76.0, 70.0)]
   for k in 1..4 { world.glass.draw(corners[k - 1], corners[k]) }
-  _ = Gesture(edit world, :cap, point(70.0, 68.5))
+  click(edit world, :cap, 70.0, 68.5)
   water.fill_up_to(edit world.ledger, world.glass, point(70.0, 50.0))
   run(edit world, 4)
   expect world.pressure_on(world.glass.caps[0]) == pressure_in_jar(world) > 2000
@@ -181,7 +182,7 @@ fn any_capped_flask(seed: Int, slips: Int) -> World {
   for corner in [left, right] { world.glass.draw(corner, corner + along * 8.0) }
 
   middle = foot + along * 5.0
-  _ = Gesture(edit world, :cap, middle)
+  click(edit world, :cap, middle.x, middle.y)
   for _ in 0..slips {
     at = middle + grid.scatter(edit rng, 1.0) * point(half + 2.0, 3.0)
     match rng.below(4) {
@@ -202,9 +203,8 @@ test "whatever only caps shut off loses its pressure when they're loose, and not
   slips: Slips,
 ) {
   set_time_limit(8m)
-  var world = any_capped_flask(seed, slips), uncapped = copy world.glass
-  uncapped.tighten(0)
-  (vessels, all_glass) = (closed_vessels(world.glass), closed_vessels(uncapped))
+  var world = any_capped_flask(seed, slips)
+  (vessels, all_glass) = (closed_vessels(world.glass), closed_vessels(with_caps_at(world.glass, 0)))
   world.ledger.set_temperature(0)
   world.step()
   world.thermostat = 40

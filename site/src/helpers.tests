@@ -1,9 +1,10 @@
 import ./bubbles { Bubble }
 import ./caps
+import ./glass { Glass, Tightness }
 import ./grid { point }
 import ./laws
 import ./lens { Lens }
-import ./player { Pace, Player }
+import ./player { Pace, Player, Touch }
 import ./scenes { Scene }
 import ./tools { Tool }
 import ./trails { Trail }
@@ -19,21 +20,43 @@ pub fn play(edit player: Player, seconds: Int, pace: Pace = :full) {
   for _ in 0..seconds * 60 { player.play(1.0 / 60.0, pace) }
 }
 
-pub fn click(edit player: Player, tool: Tool, x: F64, y: F64) {
-  player.apply(:press(tool, point(x, y)))
-  player.apply(:lift)
+// Every tool is pressed through a Player, as it is in the page. A test that has to change the world
+// by hand too can pass a bare World, which is lent to a Player for that one press.
+pub trait Touchable { touch(edit self, touches: [Touch]) }
+
+Player is Touchable {
+  fn touch(edit self, touches: [Touch]) {
+    for touch in touches { @apply(touch) }
+  }
 }
 
-pub fn drag(edit player: Player, tool: Tool, path: [(F64, F64)]) {
-  player.apply(:press(tool, point(path[0].0, path[0].1)))
-  for (x, y) in path { player.apply(:move(point(x, y))) }
-  player.apply(:lift)
+World is Touchable {
+  fn touch(edit self, touches: [Touch]) {
+    var player = Player(self)
+    player.touch(touches)
+    self = player.world
+  }
 }
 
-pub fn pour(edit player: Player, x: F64, y: F64, seconds: F64) {
-  player.apply(:press(:pour, point(x, y)))
-  for _ in 0..(seconds * 60.0).round().to_int_clamped(0) { player.apply(:step) }
-  player.apply(:lift)
+pub fn click<T: Touchable>(edit target: T, tool: Tool, x: F64, y: F64) {
+  target.touch([:press(tool, point(x, y)), :lift])
+}
+
+// Presses at the first place, stays at each for some seconds, and lifts at the last.
+pub fn drag<T: Touchable>(edit target: T, tool: Tool, path: [(F64, F64)], stay: F64 = 0.0) {
+  steps = List.filled((stay * 60.0).round().to_int_clamped(0), Touch.step)
+  moves = path.flat_map(((x, y)) => [Touch.move(point(x, y))] + steps)
+  target.touch([Touch.press(tool, point(path[0].0, path[0].1))] + moves + [Touch.lift])
+}
+
+pub fn pour<T: Touchable>(edit target: T, x: F64, y: F64, seconds: F64) {
+  drag(edit target, :pour, [(x, y)], stay: seconds)
+}
+
+pub fn with_caps_at(glass: Glass, tightness: Tightness) -> Glass {
+  var turned = copy glass
+  turned.tighten(tightness)
+  turned
 }
 
 // Still life, some seconds after its cap was turned.
@@ -50,6 +73,8 @@ pub fn trail_of(player: Player) -> Trail {
   lens_of(player).trail else panic("there should be a trail")
 }
 
+// This is a copy of World.all_bubbles on purpose. A vessel's pressure and the lens go by that one,
+// so if the tests did too, a bubble that it left out would be missed on both sides.
 pub fn all_bubbles(world: World) -> List<Bubble> { world.held_bubbles() + world.bubbles.free }
 
 // A small jar, which keeps the tests quick. Its walls are at x = 64 and 76, its floor at y = 70 and

@@ -1,5 +1,5 @@
 import ./grid { point }
-import ./helpers { click, lens_of, play, scratched_jar, still_life }
+import ./helpers { click, drag, lens_of, play, scratched_jar, still_life }
 import ./player { Player }
 
 test "a click within 2 cells of a scratch centers on the nearest, and any other stays put" {
@@ -27,9 +27,7 @@ test "a drag can end beside a scratch, but a click that slips still finds it" {
 test "it stays while other tools are used, until it's closed, and it doesn't pop a cap" {
   var player = still_life(0, tightness: 100)
   click(edit player, :lens, 69.0, 18.5)
-  player.apply(:press(:draw, point(20.0, 40.0)))
-  player.apply(:move(point(20.0, 50.0)))
-  player.apply(:lift)
+  drag(edit player, :draw, [(20.0, 40.0), (20.0, 50.0)])
   expect lens_of(player).at == point(69.0, 18.5) and player.world.glass.are_caps_on()
   player.apply(:close_lens)
   expect player.lens is none

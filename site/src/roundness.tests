@@ -2,27 +2,24 @@ import random
 import ./glass { Stroke }
 import ./glassware { Profile }
 import ./grid { Point, point }
-import ./helpers { run }
+import ./helpers { click, drag, run }
 import ./scenes { Scene }
 import ./scratches { Scratches }
-import ./tools { Gesture, Tool }
+import ./tools { Tool }
 import ./water
 import ./world { World }
-
-// Presses at the first point, and lets go at the last.
-fn drag(edit world: World, tool: Tool, path: [Point]) {
-  var gesture = Gesture(edit world, tool, path[0])
-  for at in path { gesture.move(edit world, at) }
-  gesture.finish(edit world)
-}
 
 fn is_shaded(world: World, at: Point) -> Bool { measure(world.glass)[grid.cell_at(at)] is not none }
 
 // Clicks with Scratch, and says whether that made one.
 fn scratch(edit world: World, at: Point) -> Bool {
   before = world.scratches.all.size
-  drag(edit world, :scratch, [at])
+  click(edit world, :scratch, at.x, at.y)
   world.scratches.all.size > before
+}
+
+fn rub_out(edit world: World, stroke: Stroke) {
+  click(edit world, :erase, stroke.middle().x, stroke.middle().y)
 }
 
 // Runs for two seconds, and counts the bubbles that have risen from the newest scratch.
@@ -41,7 +38,7 @@ fn string_from_scratch(edit world: World) -> Int {
 test "a bottle with a small hole spurts, keeps its sheen, and can be scratched above the hole" {
   set_time_limit(4m)
   var world = Scene.still_life.lay()
-  drag(edit world, :erase, [point(83.0, 70.0)])
+  click(edit world, :erase, 83.0, 70.0)
   run(edit world, 1)
   expect world.ledger.spilled > 0
   for y in 19..85 { expect is_shaded(world, point(69.0, F64(y))) }
@@ -52,19 +49,19 @@ test "a bottle with a small hole spurts, keeps its sheen, and can be scratched a
 
 test "a bottle with a hole in each wall keeps its back, and the air beside it gets none" {
   var world = Scene.still_life.lay()
-  drag(edit world, :erase, [point(83.0, 68.0), point(83.0, 73.0)])
-  drag(edit world, :erase, [point(55.0, 60.0)])
+  drag(edit world, :erase, [(83.0, 68.0), (83.0, 73.0)])
+  click(edit world, :erase, 55.0, 60.0)
   expect scratch(edit world, point(66.0, 55.0)) and scratch(edit world, point(69.0, 42.0))
   expect not scratch(edit world, point(51.0, 65.0)) and not is_shaded(world, point(51.0, 65.0))
 }
 
 test "a drawn bottle with a hole can be scratched while it's dry, and fizzes once it's mended" {
   var world = World {}
-  drag(edit world, :mirror, [point(70.0, 80.0), point(77.0, 80.0), point(77.0, 50.0)])
-  drag(edit world, :erase, [point(77.0, 75.0)])
+  drag(edit world, :mirror, [(70.0, 80.0), (77.0, 80.0), (77.0, 50.0)])
+  click(edit world, :erase, 77.0, 75.0)
   expect scratch(edit world, point(70.0, 62.0))
 
-  drag(edit world, :draw, [point(77.0, 72.0), point(77.0, 78.0)])
+  drag(edit world, :draw, [(77.0, 72.0), (77.0, 78.0)])
   water.fill_up_to(edit world.ledger, world.glass, point(70.0, 52.0))
   expect string_from_scratch(edit world) >= 3 and world.ledger.spilled == 0
 }
@@ -76,7 +73,7 @@ test "a bottle that's rubbed out leaves no back, in whatever order it goes" {
   var strokes = world.glass.strokes.filter(stroke => 54.0 < stroke.from.x < 84.0)
   var rng = random.new(seed)
   if seed > 0 { rng.shuffle(edit strokes) }
-  for stroke in strokes { drag(edit world, :erase, [stroke.middle()]) }
+  for stroke in strokes { rub_out(edit world, stroke) }
 
   for cell, across in measure(world.glass) {
     if 50.0 < grid.center_of(cell).x < 88.0 { expect across is none }
@@ -94,13 +91,13 @@ fn top_of_back(world: World) -> Int? {
 test "a gap of over 12 cells lowers the back to where water would run out" {
   var world = helpers.empty_jar()
   (top, row) = each((53.0, 43), (51.0, 64))
-  drag(edit world, :erase, [point(76.0, 62.0), point(76.0, top)])
+  drag(edit world, :erase, [(76.0, 62.0), (76.0, top)])
   expect top_of_back(world) == row
 }
 
 test "so does a chipped rim" {
   var world = helpers.empty_jar()
-  drag(edit world, :erase, [point(76.0, 44.0), point(76.0, 47.0)])
+  drag(edit world, :erase, [(76.0, 44.0), (76.0, 47.0)])
   expect top_of_back(world) == 48
 }
 
@@ -108,33 +105,33 @@ test "a wall can be holed and patched again and again, and its patches holed too
   var world = helpers.empty_jar()
   aside = each(0.0, 0.8, -0.8)
   for y in [66.0, 62.0, 58.0, 54.0, 54.0, 58.0] {
-    drag(edit world, :erase, [point(76.0, y)])
+    click(edit world, :erase, 76.0, y)
     expect top_of_back(world) == 43
-    drag(edit world, :draw, [point(76.0 + aside, y - 2.5), point(76.0 + aside, y + 2.5)])
+    drag(edit world, :draw, [(76.0 + aside, y - 2.5), (76.0 + aside, y + 2.5)])
   }
 }
 
 test "rubbing out a long line that crosses a wall leaves just a hole" {
   var world = helpers.empty_jar()
   (from, to) = each((70.0, 110.0), (110.0, 70.0))
-  for tool in [Tool.draw, :erase] { drag(edit world, tool, [point(from, 60.0), point(to, 60.0)]) }
+  for tool in [Tool.draw, :erase] { drag(edit world, tool, [(from, 60.0), (to, 60.0)]) }
   expect not world.glass.is_solid(grid.cell_at(point(76.0, 60.0))) and top_of_back(world) == 43
 }
 
 test "a line between two vessels leaves no back between them once it's rubbed out" {
   var world = Scene.still_life.lay()
-  drag(edit world, :draw, [point(83.0, 70.0), point(91.5, 70.0)])
+  drag(edit world, :draw, [(83.0, 70.0), (91.5, 70.0)])
 
   // The first of these spares their walls, and the second holes both.
   (from, to) = each((84.5, 90.0), (83.0, 91.5))
-  drag(edit world, :erase, [point(from, 70.0), point(to, 70.0)])
+  drag(edit world, :erase, [(from, 70.0), (to, 70.0)])
   expect not is_shaded(world, point(87.0, 62.0)) and not scratch(edit world, point(87.0, 62.0))
   expect is_shaded(world, point(69.0, 50.0)) and is_shaded(world, point(104.0, 50.0))
 }
 
 test "a hole in a bell leaves no bare strip on the tank behind it" {
   var world = Scene.bells.lay()
-  drag(edit world, :erase, [point(90.0, 52.0)])
+  click(edit world, :erase, 90.0, 52.0)
   expect is_shaded(world, point(90.0, 51.5)) and is_shaded(world, point(90.0, 52.5))
 }
 
@@ -155,22 +152,22 @@ fn make_vessel(edit world: World, edit rng: random.Rng, make: Make, left: F64) -
     :flask => return blow(edit world, glassware.flask, left)
     :coupe => return blow(edit world, glassware.coupe, left, stem: 30.0)
     :mirrored => {
-      corner = point(x + half, floor - rng.float() * 12.0)
-      drag(edit world, :mirror, [point(x, floor), corner, point(x + half + lean, rim)])
+      corner = (x + half, floor - rng.float() * 12.0)
+      drag(edit world, :mirror, [(x, floor), corner, (x + half + lean, rim)])
     }
     :on_a_floor => {
-      drag(edit world, :draw, [point(left, floor), point(x + half + 4.0, floor)])
+      drag(edit world, :draw, [(left, floor), (x + half + 4.0, floor)])
       for side in [-1.0, 1.0] {
-        top = point(x + (half + lean) * side, rim)
-        drag(edit world, :draw, [top, point(x + half * side, floor - rng.float())])
+        top = (x + (half + lean) * side, rim)
+        drag(edit world, :draw, [top, (x + half * side, floor - rng.float())])
       }
     }
     :dashed => {
-      drag(edit world, :draw, [point(x - half, floor), point(x + half, floor)])
+      drag(edit world, :draw, [(x - half, floor), (x + half, floor)])
       for side in [-1.0, 1.0] {
         for dash in 0..7 {
-          foot = point(x + half * side, floor - 0.5 - F64(dash) * 4.0)
-          drag(edit world, :draw, [foot, foot - point(0.0, 3.5)])
+          (wall, foot) = (x + half * side, floor - 0.5 - F64(dash) * 4.0)
+          drag(edit world, :draw, [(wall, foot), (wall, foot - 3.5)])
         }
       }
     }
@@ -195,9 +192,7 @@ fn rub_holes(edit world: World, edit rng: random.Rng, strokes: [Stroke]) {
     holes.push(middle)
     reach = rng.float() * 2.0
     for stroke in strokes {
-      if (stroke.middle() - middle).length() <= reach {
-        drag(edit world, :erase, [stroke.middle()])
-      }
+      if (stroke.middle() - middle).length() <= reach { rub_out(edit world, stroke) }
     }
   }
 }

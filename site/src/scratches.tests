@@ -1,6 +1,6 @@
 import random
 import ./grid { point }
-import ./helpers { click, drag, play, still_life }
+import ./helpers { click, drag, play, still_life, with_caps_at }
 import ./player { Player }
 import ./scenes { Scene }
 import ./tools { Tool }
@@ -47,8 +47,8 @@ test "a jar that stands on its cap keeps its scratch when that's popped, but not
 // Whether the Scratch tool would find any glass there, with the caps either on or off.
 fn has_glass_at(walls: Glass, at: Point) -> Bool {
   [0, 100].any(tightness => {
-    var turned = copy walls, fresh = Scratches()
-    turned.tighten(tightness)
+    turned = with_caps_at(walls, tightness)
+    var fresh = Scratches()
     fresh.add(turned, at)
     not fresh.all.is_empty() or turned.strokes.any(stroke => stroke.distance_to(at) <= 2.0)
   })

@@ -1,25 +1,11 @@
-import ./helpers { depth_at, full_jar, play, pour, run, scratched_jar, still_life }
+import ./helpers { depth_at, drag, full_jar, play, pour, run, scratched_jar, still_life }
 import ./readings { Tally }
-
-// Presses at the first point, and takes half a second over each move.
-fn use_tool(edit world: World, tool: Tool, path: [Point]) {
-  var gesture = Gesture(edit world, tool, path[0])
-  for at in path {
-    gesture.move(edit world, at)
-    for _ in 0..30 {
-      gesture.hold(edit world)
-      world.step()
-    }
-  }
-
-  gesture.finish(edit world)
-}
 
 test "a bottle that's drawn, scratched and filled fizzes" {
   var world = World {}
-  use_tool(edit world, :mirror, [point(70.0, 80.0), point(78.0, 80.0), point(78.0, 55.0)])
-  use_tool(edit world, :scratch, [point(70.0, 78.5)])
-  use_tool(edit world, :pour, [point(70.0, 65.0), point(71.0, 65.0)])
+  drag(edit world, :mirror, [(70.0, 80.0), (78.0, 80.0), (78.0, 55.0)], stay: 0.5)
+  drag(edit world, :scratch, [(70.0, 78.5)], stay: 0.5)
+  drag(edit world, :pour, [(70.0, 65.0), (71.0, 65.0)], stay: 0.5)
   run(edit world, 8)
   expect world.ledger.spilled == 0 and depth_at(world, 66) > 8.0
   expect world.bubbles.free.count(bubble => bubble.body.at.y > 73.0) >= 2
@@ -27,25 +13,25 @@ test "a bottle that's drawn, scratched and filled fizzes" {
 
 test "the eraser polishes a scratch away, and its bubbles stop" {
   var world = full_jar()
-  use_tool(edit world, :scratch, [point(70.0, 60.0)])
+  drag(edit world, :scratch, [(70.0, 60.0)], stay: 0.5)
   expect world.ledger.bubbles.sum() > 0
-  use_tool(edit world, :erase, [point(70.0, 60.0)])
+  drag(edit world, :erase, [(70.0, 60.0)], stay: 0.5)
   run(edit world, 5)
   expect world.ledger.bubbles.sum() == 0
 }
 
 test "stirring shakes gas out of the water" {
   var stirred = scratched_jar(), left_alone = scratched_jar()
-  use_tool(edit stirred, :stir, List.filled_by(6, k => point(68.0, 54.0 + F64(k % 2) * 12.0)))
+  drag(edit stirred, :stir, List.filled_by(6, k => (68.0, 54.0 + F64(k % 2) * 12.0)), stay: 0.5)
   run(edit left_alone, 3)
   expect stirred.ledger.dissolved.sum() < left_alone.ledger.dissolved.sum() - 5_000_000
 }
 
 test "a click fits a cap, and another pops it without scratching the neck" {
   var world = full_jar()
-  use_tool(edit world, :cap, [point(70.0, 46.0)])
+  drag(edit world, :cap, [(70.0, 46.0)], stay: 0.5)
   expect world.glass.caps.size == 1 and world.ledger.trapped.sum() > 0
-  use_tool(edit world, :scratch, [point(70.0, 47.5)])
+  drag(edit world, :scratch, [(70.0, 47.5)], stay: 0.5)
   expect not world.glass.are_caps_on() and world.scratches.all.is_empty()
 }
 

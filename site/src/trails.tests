@@ -1,5 +1,5 @@
 import ./grid { point }
-import ./helpers { click, lens_of, play, scratched_jar, still_life, trail_of }
+import ./helpers { click, drag, lens_of, play, scratched_jar, still_life, trail_of }
 import ./pits
 import ./player { Player }
 
@@ -98,12 +98,7 @@ test "a bubble that's crushed by new glass has burst" {
   follow_at(edit player, 70.0, 68.5)
   player.apply(:step)
   gas = trail_of(player).gas.last()
-  for x in 65..=75 {
-    player.apply(:press(:draw, point(F64(x), 45.0)))
-    player.apply(:move(point(F64(x), 70.0)))
-    player.apply(:lift)
-  }
-
+  for x in 65..=75 { drag(edit player, :draw, [(F64(x), 45.0), (F64(x), 70.0)]) }
   player.apply(:step)
   expect trail_of(player).fate == :burst and trail_of(player).gas.last() == gas
 }

@@ -4,7 +4,7 @@ import ./caps
 import ./contents { Contents }
 import ./glass { Glass, tight }
 import ./grid { Cell, cell_count, columns, point }
-import ./helpers { all_bubbles }
+import ./helpers { all_bubbles, with_caps_at }
 import ./ledger { Ledger }
 import ./morsels
 import ./world { World }
@@ -173,10 +173,7 @@ fn Inspector.follow_glass(edit self, edit world: World) {
 
   (@vessels, @revision, @last) = (closed_vessels(world.glass), world.glass.revision, [])
   expect world.chambers.all.size == @vessels.size
-
-  var uncapped = copy world.glass
-  uncapped.tighten(0)
-  @all_glass = closed_vessels(uncapped)
+  @all_glass = closed_vessels(with_caps_at(world.glass, 0))
 }
 
 fn Vessel.is_broken(self, glass: Glass) -> Bool {

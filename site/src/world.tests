@@ -76,7 +76,8 @@ fn expect_lawful_growth(before: World) {
 
 type Move = drag(Tool, from: (i8, i8), to: (i8, i8)) | turn_cap(glass.Tightness) | heat(Celsius)
 
-// Returns the move's press, if it had one.
+// Returns the move's press, if it had one. It holds the tool itself, and not through a Player,
+// since the inspector has to make each step.
 fn make_move(
   edit world: World,
   edit inspector: Inspector,

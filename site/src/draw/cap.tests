@@ -1,7 +1,6 @@
 import ../grid { Point, point }
-import ../helpers { run }
+import ../helpers { click, run }
 import ../scenes { Scene }
-import ../tools { Gesture }
 
 // A point on the band of the first cap, as it's drawn. `along` runs from -1.0 to 1.0.
 fn on_band(world: World, along: F64) -> Point {
@@ -12,9 +11,10 @@ fn on_band(world: World, along: F64) -> Point {
 test "the eraser takes a cap that's off from where it's shown, and not from its empty neck" {
   var world = Scene.still_life.lay()
   run(edit world, 1)
-  _ = Gesture(edit world, :erase, point(69.0, 18.5))
+  click(edit world, :erase, 69.0, 18.5)
   expect world.glass.caps.size == 1
-  _ = Gesture(edit world, :erase, on_band(world, 0.0))
+  at = on_band(world, 0.0)
+  click(edit world, :erase, at.x, at.y)
   expect world.glass.caps.is_empty()
 }
 
@@ -29,11 +29,12 @@ test "any part of a cap can be clicked or erased where it's drawn" (
 ) {
   var world = World {}
   for x in [40.5, 40.5 + F64(width)] { world.glass.draw(point(x, 40.0), point(x, 60.0)) }
-  _ = Gesture(edit world, :cap, point(42.5, 41.5))
+  click(edit world, :cap, 42.5, 41.5)
   if is_off { world.glass.tighten(0) }
   for _ in 0..20 { world.step() }
 
-  _ = Gesture(edit world, if is_erased { :erase } else { :cap }, on_band(world, F64(along) / 10.0))
+  at = on_band(world, F64(along) / 10.0)
+  click(edit world, if is_erased { :erase } else { :cap }, at.x, at.y)
   expect world.glass.caps.size == (if is_erased { 0 } else { 1 })
   expect is_erased or world.glass.are_caps_on() == is_off
 }
