@@ -1,49 +1,12 @@
-import test_tabs { BrowserTab, TestColor, css, open_blank_tab, wait }
+import test_tabs { BrowserTab, TestColor, css, wait }
+import ./page_helpers { color_at, open_world, point_at, press, skip, tally_on }
 import ./tools
 
 with test_tabs
 
-// At this size, a cell is five pixels wide, and the window's corner is at (-7, 2) in the world.
-pub fn open_world() -> BrowserTab {
-  tab = open_blank_tab()
-  tab.add_gpu()
-  tab.resize(800, 500)
-  tab.visit("/")
-  tab.set_gpu_drawing(false)
-  tab
-}
-
-pub fn color_at(tab: BrowserTab, x: F64, y: F64) -> TestColor {
-  tab.color_at(css("main > canvas"), (x + 7.0) * 5.0, (y - 2.0) * 5.0)
-}
-
 // The colors at each pixel along an upright line.
 fn colors_down(tab: BrowserTab, x: F64, top: F64, cells: Size) -> List<TestColor> {
   List.filled_by(cells * 5, k => color_at(tab, x, top + F64(k) / 5.0))
-}
-
-// Chooses a tool, and presses the pointer at a place in the world.
-pub fn press(tab: BrowserTab, tool: Str, x: F64, y: F64) {
-  tab.click(tool)
-  point_at(tab, x, y)
-  tab.pointer_down()
-}
-
-pub fn point_at(tab: BrowserTab, x: F64, y: F64) {
-  tab.point_at(css("main > canvas"), (x + 7.0) * 5.0, (y - 2.0) * 5.0)
-}
-
-// The milliliters that are dissolved, in bubbles, trapped and escaped, and their total.
-pub fn tally_on(tab: BrowserTab) -> List<Int> {
-  tab.texts(css(".tally dd")).filter_map(text => text.replace(",", "").replace(" mL", "").to_int())
-}
-
-// Lets time pass, drawing only the last frames, since the test's GPU is slow.
-pub fn skip(tab: BrowserTab, time: Duration) {
-  wait(time)
-  tab.set_gpu_drawing(true)
-  wait(34ms)
-  tab.set_gpu_drawing(false)
 }
 
 test "the bottle stands out from the wall, and the table mirrors it" {

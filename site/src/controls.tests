@@ -1,22 +1,10 @@
 import test_tabs { BrowserTab, css, wait }
-import ./app { color_at, open_world, point_at, press, skip }
-import ./eyepiece { click, ring_on, tab_to, windows }
+import ./page_helpers {
+  click, color_at, drag, open_empty_table, open_world, point_at, press, ring_on, skip, tab_to,
+  windows,
+}
 
 with test_tabs
-
-fn open_empty_table() -> BrowserTab {
-  tab = open_world()
-  tab.click("Empty table")
-  wait(50ms)
-  tab
-}
-
-fn drag(tab: BrowserTab, tool: Str, path: [(F64, F64)]) {
-  press(tab, tool, path[0].0, path[0].1)
-  for (x, y) in path[1..] { point_at(tab, x, y) }
-  tab.pointer_up()
-  wait(17ms)
-}
 
 fn undo(tab: BrowserTab) {
   expect not tab.is_disabled("Undo")

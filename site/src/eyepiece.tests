@@ -1,23 +1,13 @@
 import test_tabs { BrowserTab, TestColor, css, wait }
-import ./app { open_world, point_at, press, skip, tally_on }
 import ./grid
+import ./page_helpers {
+  click, open_world, point_at, press, ring_on, skip, tab_to, tally_on, windows,
+}
 import ./scenes { Scene }
 
 with test_tabs
 
-pub fn click(tab: BrowserTab, tool: Str, x: F64, y: F64) {
-  press(tab, tool, x, y)
-  tab.pointer_up()
-  wait(17ms)
-}
-
 fn figures_on(tab: BrowserTab) -> List<Text> { tab.texts(css(".figures dd")) }
-
-// The place in the world that the ring is around.
-pub fn ring_on(tab: BrowserTab) -> (F64, F64) {
-  box = tab.bounding_box(css(".ring"))
-  ((box.x + box.width / 2.0) / 5.0 - 7.0, (box.y + box.height / 2.0) / 5.0 + 2.0)
-}
 
 test "the lens reads a scratch, still water, the open air and glass" {
   set_time_limit(32m)
@@ -192,11 +182,6 @@ fn expect_clear(tab: BrowserTab, width: Int, height: Int) {
   expect tab.bounding_box(css(".lens canvas")).width >= 4.0 * circle.width
 }
 
-pub const windows = [
-  (1280, 800), (1366, 630), (800, 500), (620, 500), (800, 360), (568, 320), (768, 1024), (390, 844),
-  (360, 640),
-]
-
 fn rect_of(tab: BrowserTab, selector: Str) -> Rect {
   box = tab.bounding_box(css(selector))
   Rect { x: box.x, y: box.y, width: box.width, height: box.height }
@@ -258,15 +243,6 @@ test "the panel moves aside when the ring is dragged to it, and then goes back" 
   point_at(tab, 65.0, 65.0)
   wait(17ms)
   expect rect_of(tab, ".lens") == home
-}
-
-pub fn tab_to(tab: BrowserTab, target: Str) {
-  for _ in 0..40 {
-    if tab.is_focused(target) { return }
-    tab.press("tab")
-  }
-
-  expect tab.is_focused(target)
 }
 
 fn press_by_key(tab: BrowserTab, button: Str) {
