@@ -35,15 +35,6 @@ test "pouring starts bubbles without a scratch" {
   expect world.bubbles.free.size > 5
 }
 
-test "only glass can be scratched" {
-  var world = full_jar()
-  for at in [point(30.0, 50.0), point(30.0, 86.5), point(-40.0, 50.0), point(70.0, 60.0)] {
-    world.scratches.add(world.glass, at)
-  }
-
-  expect world.scratches.all.map(scratch => scratch.at) == [point(70.0, 60.0)]
-}
-
 test "a raisin's bubbles don't swell in a chilled jar, whose water could keep more" {
   var world = helpers.capped_jar()
   world.drop_in(:raisin, point(70.0, 60.0))

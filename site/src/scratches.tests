@@ -1,12 +1,21 @@
 import random
 import ./grid { point }
-import ./helpers { click, drag, play, still_life, with_caps_at }
+import ./helpers { click, drag, full_jar, play, still_life, with_caps_at }
 import ./player { Player }
 import ./scenes { Scene }
 import ./tools { Tool }
 
 fn places_of(player: Player) -> List<Point> {
   player.world.scratches.all.map(scratch => scratch.at)
+}
+
+test "only glass can be scratched" {
+  var world = full_jar()
+  for at in [point(30.0, 50.0), point(30.0, 86.5), point(-40.0, 50.0), point(70.0, 60.0)] {
+    world.scratches.add(world.glass, at)
+  }
+
+  expect world.scratches.all.map(scratch => scratch.at) == [point(70.0, 60.0)]
 }
 
 test "a scratch goes with the wall that gave it a back, and one Undo returns both" {

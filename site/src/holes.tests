@@ -1,15 +1,17 @@
 import random
-import ./glass { Stroke }
 import ./glassware { Profile }
-import ./grid { Point, point }
+import ./grid { point }
 import ./helpers { click, drag, run }
+import ./roundness
 import ./scenes { Scene }
 import ./scratches { Scratches }
 import ./tools { Tool }
 import ./water
 import ./world { World }
 
-fn is_shaded(world: World, at: Point) -> Bool { measure(world.glass)[grid.cell_at(at)] is not none }
+fn is_shaded(world: World, at: Point) -> Bool {
+  roundness.measure(world.glass)[grid.cell_at(at)] is not none
+}
 
 // Clicks with Scratch, and says whether that made one.
 fn scratch(edit world: World, at: Point) -> Bool {
@@ -75,7 +77,7 @@ test "a bottle that's rubbed out leaves no back, in whatever order it goes" {
   if seed > 0 { rng.shuffle(edit strokes) }
   for stroke in strokes { rub_out(edit world, stroke) }
 
-  for cell, across in measure(world.glass) {
+  for cell, across in roundness.measure(world.glass) {
     if 50.0 < grid.center_of(cell).x < 88.0 { expect across is none }
   }
 
@@ -84,7 +86,7 @@ test "a bottle that's rubbed out leaves no back, in whatever order it goes" {
 
 // The highest row that's shaded in the middle of the helpers' jar, whose rim is at y = 44.
 fn top_of_back(world: World) -> Int? {
-  across = measure(world.glass)
+  across = roundness.measure(world.glass)
   List.filled_by(grid.rows, row => across[row * columns + 70]).find_where(part => part is not none)
 }
 
@@ -218,9 +220,9 @@ test "small holes change neither the shading nor what can be scratched, in or be
   rub_holes(edit world, edit rng, whole.strokes[count..])
 
   gone = whole.strokes.filter(stroke => not world.glass.strokes.has(stroke))
-  (before, after) = (measure(whole), measure(world.glass))
+  (before, after) = (roundness.measure(whole), roundness.measure(world.glass))
   expect before.count(across => across is not none) > 200
-  for cell in 0..cell_count {
+  for cell in 0..grid.cell_count {
     if whole.is_solid(cell) { continue }
 
     // A nick where two lines meet is a new shape, which can move the highlights by a hair.
