@@ -62,7 +62,7 @@ pub fn Glass.normal_at(self, at: Point) -> Point {
 }
 
 // The open cell nearest to a point, for whatever a new wall has been drawn over.
-pub fn Glass.opening_near(self, at: Point) -> Cell {
+fn Glass.opening_near(self, at: Point) -> Cell {
   for radius in [3.0, 12.0, 200.0] {
     openings = grid.cells_near(at, radius).filter(cell => not @is_solid(cell))
     if openings.min_by(cell => (grid.center_of(cell) - at).length()) is some(cell) { return cell }

@@ -21,15 +21,9 @@ pub const coupe: Profile = [(0.0, 0.0), (5.0, 0.0), (12.5, 2.0), (12.5, 12.0)]
 pub const tank: Profile = [(0.0, 0.0), (28.0, 0.0), (35.0, 0.0), (35.0, 7.0), (35.0, 65.0)]
 pub const bell: Profile = [(0.0, 0.0), (3.0, 0.0), (7.5, -1.5), (8.5, -10.0)]
 
-// Stands a vessel on the table or a higher floor, with a stem if that has a height.
-pub fn stand(
-  edit glass: Glass,
-  profile: Profile,
-  x: F64,
-  stem: F64 = 0.0,
-  floor: F64 = grid.table_top,
-) {
-  foot = point(x, floor - 1.0)
+// Stands a vessel on the table, with a stem if that has a height.
+pub fn stand(edit glass: Glass, profile: Profile, x: F64, stem: F64 = 0.0) {
+  foot = point(x, grid.table_top - 1.0)
   bowl = foot - point(0.0, stem)
   blow(edit glass, profile, bowl)
   if stem > 0.0 {
