@@ -29,7 +29,7 @@ fn expect_same_glass(now: Glass, was: Glass) {
   expect roundness.measure(now) == roundness.measure(turned)
   expect now.mended().strokes == was.mended().strokes
   for cell in 0..grid.cell_count {
-    expect now.gap_at(grid.center_of(cell)) == turned.gap_at(grid.center_of(cell))
+    expect now.clearance_at(grid.center_of(cell)) == turned.clearance_at(grid.center_of(cell))
     expect now.is_glass(cell) == was.is_glass(cell)
   }
 }

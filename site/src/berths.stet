@@ -2,7 +2,7 @@
 // window's pixels.
 import page { Rect }
 
-const gap = 5.0
+const margin = 5.0
 
 // A better berth is only gone back to once the ring is this much farther off, or the panel would
 // jump to and fro as a bubble wobbles.
@@ -13,14 +13,14 @@ pub data Layout { masthead: Rect, settings: Rect, tools: Rect }
 
 // The best come first, and those leave the meters in view.
 fn Layout.berths(self, panel: Rect) -> List<Rect> {
-  under_meters = @masthead.y + @masthead.height + gap
+  under_meters = @masthead.y + @masthead.height + margin
   corners: List<(F64, F64)> = if @settings.x < @masthead.x + @masthead.width {
     // The window is tall, so the panels are above and below the table.
-    [under_meters, gap, @settings.y - gap - panel.height].map(y => (@settings.x, y))
+    [under_meters, margin, @settings.y - margin - panel.height].map(y => (@settings.x, y))
   } else {
-    (left, right) = (@masthead.x + @masthead.width + gap, @settings.x - gap - panel.width)
-    (top, bottom) = (@settings.y, @tools.y - gap - panel.height)
-    [(right, top), (left, top), (right, bottom), (gap, top), (gap, bottom)]
+    (left, right) = (@masthead.x + @masthead.width + margin, @settings.x - margin - panel.width)
+    (top, bottom) = (@settings.y, @tools.y - margin - panel.height)
+    [(right, top), (left, top), (right, bottom), (margin, top), (margin, bottom)]
   }
 
   corners.map(((x, y)) => Rect { ..panel, x, y }).filter(berth => berth.x >= 0.0 and berth.y >= 0.0)

@@ -38,7 +38,7 @@ pub fn Body.advance(edit self, glass: Glass, radius: F64) -> Point? {
     invariant @is_on_same_side(old self, glass)
 
     is_clear = @stride(glass, @velocity * (tick / F64(strides)))
-    overlap = radius - glass.gap_at(@at)
+    overlap = radius - glass.clearance_at(@at)
     if overlap > 0.0 or not is_clear {
       normal = glass.normal_at(@at)
       _ = @stride(glass, normal * overlap.clamp(0.0, 0.5))
@@ -111,5 +111,5 @@ test "a body slides down a slope" {
     _ = body.advance(glass, 1.0)
   }
 
-  expect body.at.x > 55.0 and glass.gap_at(body.at).is_near(1.0, 0.1)
+  expect body.at.x > 55.0 and glass.clearance_at(body.at).is_near(1.0, 0.1)
 }

@@ -28,37 +28,41 @@ pub fn Stroke.distance_to(self, at: Point) -> F64 { (@nearest_to(at) - at).lengt
 pub const tight = 100
 pub type Tightness = Int where 0 <= it <= tight
 
-// `gaps` has the distance from each cell's center to the nearest surface, which is negative inside
-// a wall. `bare_gaps` is the same with the caps off. `fillings` are the strokes that were where
-// the holes are. `revision` changes whenever the walls do.
+// `clearances` has the distance from each cell's center to the nearest surface, which is negative
+// inside a wall. `bare_clearances` is the same with the caps off. `fillings` are the strokes that
+// were where the holes are. `revision` changes whenever the walls do.
 pub type Glass {
   pub readonly strokes: List<Stroke> = [],
   pub readonly caps: List<Stroke> = [],
   pub readonly tightness: Tightness = 0,
-  gaps: List<F64>,
-  bare_gaps: List<F64>,
+  clearances: List<F64>,
+  bare_clearances: List<F64>,
   fillings: List<Stroke> = [],
   pub readonly revision: Int = 0,
 }
 
-pub fn Glass.new() -> Glass { Glass { gaps: gaps_to_table(), bare_gaps: gaps_to_table() } }
+pub fn Glass.new() -> Glass {
+  Glass { clearances: clearances_of_table(), bare_clearances: clearances_of_table() }
+}
 
-fn gaps_to_table() -> List<F64> {
+fn clearances_of_table() -> List<F64> {
   List.filled_by(cell_count, cell => min(grid.table_top - grid.center_of(cell).y, reach))
 }
 
-pub fn Glass.is_solid(self, cell: Cell) -> Bool { @gaps[cell] < 0.0 }
+pub fn Glass.is_solid(self, cell: Cell) -> Bool { @clearances[cell] < 0.0 }
 
 // Whether a cell would be solid even with the caps off.
-pub fn Glass.is_glass(self, cell: Cell) -> Bool { @bare_gaps[cell] < 0.0 }
+pub fn Glass.is_glass(self, cell: Cell) -> Bool { @bare_clearances[cell] < 0.0 }
 
-pub fn Glass.gap_at(self, at: Point) -> F64 { grid.sample(@gaps, at.x, at.y) }
+pub fn Glass.clearance_at(self, at: Point) -> F64 { grid.sample(@clearances, at.x, at.y) }
 
 // The direction that leads away from the nearest surface.
 pub fn Glass.normal_at(self, at: Point) -> Point {
   (across, down) = (point(0.3, 0.0), point(0.0, 0.3))
-  point(@gap_at(at + across) - @gap_at(at - across), @gap_at(at + down) - @gap_at(at - down))
-    .normalize_or_zero()
+  point(
+    @clearance_at(at + across) - @clearance_at(at - across),
+    @clearance_at(at + down) - @clearance_at(at - down),
+  ).normalize_or_zero()
 }
 
 // The open cell nearest to a point, for whatever a new wall has been drawn over.
@@ -94,8 +98,8 @@ pub fn Glass.draw(edit self, from: Point, to: Point) {
 
 fn Glass.add_stroke(edit self, stroke: Stroke) {
   @strokes.push(stroke)
-  stamp(edit @gaps, stroke)
-  stamp(edit @bare_gaps, stroke)
+  stamp(edit @clearances, stroke)
+  stamp(edit @bare_clearances, stroke)
   @stop_chinks(
     @strokes.filter(
       other => (other.middle() - stroke.middle()).length() <= joins.touch + longest_stroke
@@ -105,9 +109,9 @@ fn Glass.add_stroke(edit self, stroke: Stroke) {
 
 // A chink counts as only just inside the glass.
 fn Glass.stop_chinks(edit self, take strokes: List<Stroke>) {
-  for cell in joins.chinks(strokes, cell => 0.0 <= @bare_gaps[cell] < joins.widest_chink) {
-    @bare_gaps[cell] = -1e-9
-    @gaps[cell] = min(@gaps[cell], @bare_gaps[cell])
+  for cell in joins.chinks(strokes, cell => 0.0 <= @bare_clearances[cell] < joins.widest_chink) {
+    @bare_clearances[cell] = -1e-9
+    @clearances[cell] = min(@clearances[cell], @bare_clearances[cell])
   }
 }
 
@@ -115,9 +119,9 @@ fn on_table(at: Point) -> Point { point(at.x, min(at.y, grid.table_top - wall_ra
 
 fn is_in_bounds(at: Point) -> Bool { 2.5 <= at.x <= F64(grid.columns) - 2.5 and at.y >= 2.5 }
 
-fn stamp(edit gaps: [F64], stroke: Stroke) {
+fn stamp(edit clearances: [F64], stroke: Stroke) {
   for cell in grid.cells_near(stroke.middle(), reach + (stroke.to - stroke.from).length()) {
-    gaps[cell] = min(gaps[cell], stroke.distance_to(grid.center_of(cell)) - wall_radius)
+    clearances[cell] = min(clearances[cell], stroke.distance_to(grid.center_of(cell)) - wall_radius)
   }
 }
 
@@ -125,7 +129,7 @@ pub fn Glass.erase(edit self, at: Point, radius: F64) {
   rubbed_out = @strokes.filter(stroke => stroke.distance_to(at) <= radius)
   if rubbed_out.is_empty() { return }
   @strokes.retain(stroke => stroke.distance_to(at) > radius)
-  @measure_gaps()
+  @measure_clearances()
   @fillings.extend(rubbed_out)
   @fillings = holes.fillings(self, @fillings)
 }
@@ -143,7 +147,7 @@ pub fn Glass.add_cap(edit self, cap: Stroke) {
   @caps.retain(other => not are_stacked(cap, other))
   @caps.push(cap)
   @tightness = tight
-  @measure_gaps()
+  @measure_clearances()
 }
 
 // A cap runs along the middle of a row, from left to right.
@@ -153,7 +157,7 @@ fn are_stacked(a: Stroke, b: Stroke) -> Bool {
 
 pub fn Glass.remove_cap(edit self, cap: Stroke) {
   @caps.retain(other => other != cap)
-  @measure_gaps()
+  @measure_clearances()
 }
 
 pub fn Glass.are_caps_on(self) -> Bool { @tightness > 0 }
@@ -161,7 +165,7 @@ pub fn Glass.are_caps_on(self) -> Bool { @tightness > 0 }
 pub fn Glass.tighten(edit self, tightness: Tightness) {
   were_on = @are_caps_on()
   @tightness = tightness
-  if @are_caps_on() != were_on { @measure_gaps() }
+  if @are_caps_on() != were_on { @measure_clearances() }
 }
 
 // A cap that's fitted just where it was changes only their order.
@@ -187,13 +191,13 @@ pub fn Glass.go_back_to(edit self, was: Glass) {
   @tighten(tightness)
 }
 
-fn Glass.measure_gaps(edit self) {
-  @bare_gaps = gaps_to_table()
-  for stroke in @strokes { stamp(edit @bare_gaps, stroke) }
-  @gaps = @bare_gaps
+fn Glass.measure_clearances(edit self) {
+  @bare_clearances = clearances_of_table()
+  for stroke in @strokes { stamp(edit @bare_clearances, stroke) }
+  @clearances = @bare_clearances
   @stop_chinks(@strokes)
   if @are_caps_on() {
-    for cap in @caps { stamp(edit @gaps, cap) }
+    for cap in @caps { stamp(edit @clearances, cap) }
   }
 
   @revision += 1

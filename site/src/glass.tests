@@ -8,7 +8,7 @@ test "a wall is solid where it's drawn, and faces outward" {
   glass = upright_wall()
   expect glass.is_solid(grid.cell_at(point(50.2, 40.0)))
   expect not glass.is_solid(grid.cell_at(point(51.2, 40.0)))
-  expect glass.gap_at(point(52.0, 40.0)).is_near(1.25, 0.01)
+  expect glass.clearance_at(point(52.0, 40.0)).is_near(1.25, 0.01)
   expect glass.normal_at(point(48.0, 40.0)).x < -0.99
 }
 

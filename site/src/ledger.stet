@@ -118,7 +118,7 @@ fn share(gas: Size, part: Size, whole: Size) -> Size {
   gas * part / whole
 }
 
-// Each call closes one part in this many of the gap between two cells' strengths.
+// Each call evens out one part in this many of the difference between two cells' strengths.
 const diffusion_parts = 24
 
 // Passes a little gas from the stronger of two cells' water to the weaker, and returns how much

@@ -146,7 +146,7 @@ pub fn Player.play(edit self, seconds: F64, pace: Pace) {
   if pace != :full { @cap_lift = @world.cap_lift() }
   if pace == :paused { return }
 
-  // Steps are all the same length. A hidden tab gets no frames, so the gap is limited.
+  // Steps are all the same length. A hidden tab gets no frames, and mustn't make up for them.
   @unspent = min(@unspent + seconds * pace.rate, 2.25 * tick)
   while @unspent >= tick {
     @step()

@@ -43,7 +43,8 @@ fn is_basin(glass: Glass, across: [F64?], start: Cell, end: Cell) -> Bool {
 
 fn mark(edit across: [F64?], glass: Glass, start: Cell, end: Cell) {
   (first, last) = (grid.center_of(start), grid.center_of(end - 1))
-  (left, right) = (first.x - glass.gap_at(first) - 0.1, last.x + glass.gap_at(last) + 0.1)
+  (left, right) =
+    (first.x - glass.clearance_at(first) - 0.1, last.x + glass.clearance_at(last) + 0.1)
   for cell in start..end {
     if not glass.is_solid(cell) {
       across[cell] = (grid.center_of(cell).x - left) / (right - left)

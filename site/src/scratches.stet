@@ -36,7 +36,7 @@ fn place(glass: Glass, near: Point) -> Point? {
   }
 
   // The nearest surface may be the table or a cap, which mustn't draw it away from its wall.
-  moved = glass.clear_of_walls(near + glass.normal_at(near) * (0.5 - glass.gap_at(near)))
+  moved = glass.clear_of_walls(near + glass.normal_at(near) * (0.5 - glass.clearance_at(near)))
   if is_beside_wall(glass, moved) { moved } else { glass.clear_of_walls(near) }
 }
 

@@ -134,7 +134,7 @@ fn draw_walls(edit pass: RenderPass, walls: Vessels, camera: Camera2d, pixel_siz
       if at.y > F32(grid.table_top) {
         srgb(0x2a150e).opaque()
       } else {
-        glass.with_alpha(smoothstep(pixel_size, -pixel_size, walls.gap(at)))
+        glass.with_alpha(smoothstep(pixel_size, -pixel_size, walls.clearance(at)))
       }
     },
   )

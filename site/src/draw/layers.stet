@@ -41,7 +41,7 @@ fn Layers.with_water(self, air: Rgb, at: Vec2, inside: Inside) -> Rgb {
 }
 
 fn Layers.with_wall(self, color: Rgb, at: Vec2) -> Rgb {
-  cover = smoothstep(@pixel_size, -@pixel_size, @vessels.gap(at))
+  cover = smoothstep(@pixel_size, -@pixel_size, @vessels.clearance(at))
   if cover <= 0 { return color }
   slope = @vessels.slope(at)
   color.mix(vessels.wall_color(@behind(at - slope * 9), slope), cover)

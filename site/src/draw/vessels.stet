@@ -75,15 +75,18 @@ fn draw_nearness(edit pass: graphics.RenderPass, lines: gpu.Buffer<Line>, area: 
 }
 
 // The distance to the surface of the nearest wall, which is negative inside it.
-pub fn Vessels.gap(self, at: Vec2) -> F32 {
+pub fn Vessels.clearance(self, at: Vec2) -> F32 {
   reach - wall_radius - @nearness.sample(uv_of(@area, at)).r
 }
 
 // Which way the wall's rounded surface leans, from zero along its middle to a unit at its edge.
 pub fn Vessels.slope(self, at: Vec2) -> Vec2 {
   (across, down) = (vec2(0.12, 0), vec2(0, 0.12))
-  outward = vec2(@gap(at + across) - @gap(at - across), @gap(at + down) - @gap(at - down))
-  outward / 0.24 * saturate(1 + @gap(at) / wall_radius)
+  outward = vec2(
+    @clearance(at + across) - @clearance(at - across),
+    @clearance(at + down) - @clearance(at - down),
+  )
+  outward / 0.24 * saturate(1 + @clearance(at) / wall_radius)
 }
 
 // `amount` is 1 inside a vessel and 0 outside, and `across` runs from -1 at its left to 1.
