@@ -3,6 +3,7 @@ import ./chambers { Chamber, Chambers }
 import ./grid { Cell, columns }
 import ./laws
 import ./ledger { Ledger }
+import ./overhangs
 import ./regions { Regions }
 import ./survey { Survey }
 
@@ -20,34 +21,28 @@ pub fn set_pressures(edit ledger: Ledger, regions: Regions) {
   }
 }
 
-pub fn mingle(edit ledger: Ledger, survey: Survey, regions: Regions, chambers: Chambers) {
-  // Only bubbles can make a pocket spill over, or smooth glass would burp until its drink was flat.
-  var brimful = Set<Cell>()
-  for pocket in regions.under_glass(survey) {
-    cells = regions.cells_of(pocket)
-    if cells.any(cell => is_at_brim(chambers, cell)) {
-      for cell in cells { brimful.add(cell) }
-    }
-  }
-
+// Trades gas across each surface, unless the air over it is in a hollow that's `brimful`.
+pub fn breathe(edit ledger: Ledger, survey: Survey, brimful: Set<Cell>) {
   for cell in survey.liquid {
     above = cell - columns
     if survey.is_air(above) and not brimful.has(above) {
       ledger.breathe(cell, above, ledger.excess(cell).abs() / breath_parts)
     }
   }
+}
 
+// Evens out the gas in each pocket.
+pub fn spread(edit ledger: Ledger, regions: Regions) {
   for region in regions.all {
-    if region.kind == :pocket { spread(edit ledger, regions.cells_of(region)) }
+    if region.kind == :pocket { share_out(edit ledger, regions.cells_of(region)) }
   }
 }
 
-// Whether gas that was one cell lower could pass under the glass beside this one, and rise again.
-fn is_at_brim(chambers: Chambers, cell: Cell) -> Bool {
-  below = cell + columns
-  not chambers.is_wall(below) and [-1, 1].any(step => {
-    chambers.is_wall(cell + step) and chambers.gap_toward(below + step, step) is not none
-  })
+fn share_out(edit ledger: Ledger, cells: [Cell]) {
+  (first, rest) = (cells[0], cells[1..])
+  for cell in rest { ledger.waft(cell, first, ledger.trapped[cell]) }
+  share = ledger.trapped[first] / cells.size
+  for cell in rest { ledger.waft(first, cell, share) }
 }
 
 // A tight chamber's water passes one part in this many of its excess in a tick. It goes faster the
@@ -85,24 +80,6 @@ pub fn vent(edit ledger: Ledger, regions: Regions) {
   }
 }
 
-fn spread(edit ledger: Ledger, cells: [Cell]) {
-  (first, rest) = (cells[0], cells[1..])
-  for cell in rest { ledger.waft(cell, first, ledger.trapped[cell]) }
-  share = ledger.trapped[first] / cells.size
-  for cell in rest { ledger.waft(first, cell, share) }
-}
-
-// The grid makes steps of a slope, and each step would keep a pocket. So the gas of one that's
-// under glass slides off, if it has a way up.
-pub fn slide(edit ledger: Ledger, edit regions: Regions, survey: Survey, chambers: Chambers) {
-  for pocket in regions.under_glass(survey) {
-    top = regions.cells_of(pocket)[0]
-    gap = chambers.way_up(top) else continue
-    ledger.waft(top, gap, laws.cell_of_gas)
-    regions.waft_plain_air(top, gap, laws.cell_of_gas)
-  }
-}
-
 // Lifts loose gas out of the liquid. Where it has no way up, it gathers until it can push a cell's
 // water down, and so begins a new pocket, unless it's in a chamber that has no room for one.
 pub fn surface(edit ledger: Ledger, survey: Survey, chambers: Chambers) {
@@ -111,8 +88,8 @@ pub fn surface(edit ledger: Ledger, survey: Survey, chambers: Chambers) {
     if gas == 0 { continue }
     if survey.air_beside(cell) is some(air) {
       ledger.waft(cell, air, gas)
-    } else if chambers.way_up(cell) is some(gap) {
-      ledger.waft(cell, gap, gas)
+    } else if overhangs.way_up(chambers, cell) is some(outlet) {
+      ledger.waft(cell, outlet, gas)
     } else if survey.is_liquid(cell + columns) and fills_cell(gas, ledger.pressure[cell]) {
       if chambers.around(cell)?.held.room != 0 {
         ledger.flow(cell, cell + columns, ledger.water[cell])

@@ -190,33 +190,6 @@ pub fn Chambers.nearest(self, start: Cell, will_do: fn(Cell) -> Bool) -> Cell? {
   none
 }
 
-// The cell that gas rises to from this one. That's the one above, or under glass, the nearest gap
-// that it can slide along to.
-pub fn Chambers.way_up(self, cell: Cell) -> Cell? {
-  claim if result is some(gap) { @are_together(cell, gap) }
-
-  left = @gap_toward(cell, -1) else return @gap_toward(cell, 1)
-  right = @gap_toward(cell, 1) else return left
-  above = cell - grid.columns
-  if above - left <= right - above { left } else { right }
-}
-
-// The first open cell in the row above, going one way along a row until a wall stops it.
-pub fn Chambers.gap_toward(self, start: Cell, step: Int) -> Cell? {
-  proved require step == -1 or step == 1
-  claim if result is some(gap) { @are_together(start, gap) }
-
-  var cell = start
-  while not @is_wall(cell) {
-    invariant if 0 <= cell < cell_count and not @is_wall(cell) { @are_together(start, cell) }
-
-    if not @is_wall(cell - grid.columns) { return cell - grid.columns }
-    cell += step
-  }
-
-  none
-}
-
 // ## What each one holds
 
 // How much of something a chamber has in its cells and its drops, from the amount in each place.

@@ -1,7 +1,8 @@
 // How fast the liquid moves. Speeds are kept on the faces between cells, and each step finds the
 // pressure that stops the liquid from being squeezed.
 import ./grid { Cell, Point, columns, gravity, point, tick }
-import ./regions { Regions }
+import ./overhangs
+import ./regions { Region, Regions }
 import ./solver { Solver }
 import ./survey { Survey }
 
@@ -16,10 +17,9 @@ const recovery = 8.0
 const haste_under_glass = 0.1
 
 // In each tick, a speed is blended this much with those around it, and loses this much to the
-// glass, or to a pocket that's caught under it.
+// glass.
 const viscosity = 0.02
 const friction = 0.005
-const pocket_friction = 0.2
 
 // The height of water that one atmosphere holds up. A real one's ten meters would empty a siphon
 // too quickly to see.
@@ -62,9 +62,9 @@ pub fn Currents.buoy(edit self, survey: Survey, froth: [F64]) {
   }
 }
 
-pub fn Currents.step(edit self, survey: Survey, regions: Regions) {
+pub fn Currents.step(edit self, survey: Survey, regions: Regions, under_glass: [Region]) {
   @carry_along(survey)
-  @calm_pockets(survey, regions)
+  overhangs.calm(edit self, survey, regions, under_glass)
   @solve_head(survey, regions)
   @accelerate(survey, regions)
 }
@@ -98,16 +98,6 @@ fn from_upstream(speeds: [F64], face: Cell, across: F64, down: F64) -> F64 {
   here = grid.center_of(face)
   upstream = grid.sample(speeds, here.x - across * tick, here.y - down * tick)
   grid.mix(upstream, grid.sum_around(speeds, face) / 4.0, viscosity) * (1.0 - friction)
-}
-
-// A pocket that's caught under glass is a spring, which each cell that fills or empties would keep
-// bouncing.
-fn Currents.calm_pockets(edit self, survey: Survey, regions: Regions) {
-  for pocket in regions.under_glass(survey) {
-    for air in regions.cells_of(pocket) {
-      if survey.is_liquid(air + columns) { @drag(air + columns, point(0.0, 0.0), pocket_friction) }
-    }
-  }
 }
 
 fn Currents.solve_head(edit self, survey: Survey, regions: Regions) {

@@ -18,7 +18,7 @@ fn currents_in_tank(left_level: Int, right_level: Int) -> Currents {
   survey.update(Chambers(glass), ledger, grid.zeros())
   var regions = Regions(), currents = Currents()
   regions.update(survey, ledger, Chambers(glass))
-  for _ in 0..20 { currents.step(survey, regions) }
+  for _ in 0..20 { currents.step(survey, regions, []) }
   currents
 }
 

@@ -3,6 +3,7 @@ import ./chambers { Chambers }
 import ./grid { Cell, cell_count, columns }
 import ./laws { Pressure, open_air }
 import ./ledger { Ledger }
+import ./overhangs
 import ./survey { Survey }
 
 // A pocket is air that has no way out to the sky, and a drink is a body of liquid.
@@ -16,7 +17,7 @@ pub type Region {
   pub readonly kind: Kind,
   start: Int,
   end: Int,
-  is_in_chamber: Bool = false,
+  pub readonly is_in_chamber: Bool = false,
   local_pressure: Pressure = open_air,
   pub readonly pressure: Pressure = open_air,
 }
@@ -40,16 +41,9 @@ pub fn Regions.new() -> Regions { Regions {} }
 
 pub fn Regions.cells_of(self, region: Region) -> [Cell] { @cells[region.start..region.end] }
 
-pub fn Regions.sky(self) -> read Region { @around(0) }
+pub fn Regions.top_of(self, region: Region) -> Cell { @cells[region.start] }
 
-// The pockets in the open whose tops are against glass.
-pub fn Regions.under_glass(self, survey: Survey) -> List<Region> {
-  @all.filter(region => {
-    region.kind == :pocket
-      and not region.is_in_chamber
-      and survey.is_solid(@cells[region.start] - columns)
-  })
-}
+pub fn Regions.sky(self) -> read Region { @around(0) }
 
 // Only a solid cell is in no region.
 pub fn Regions.has(self, cell: Cell) -> Bool { @index[cell] != nowhere }
@@ -188,8 +182,8 @@ fn Regions.move_plain_air(edit self, survey: Survey, chambers: Chambers, celsius
     if air <= 0.0 { continue }
 
     // Under a slope, the air beside it may be a single cell that it has just cut off.
-    if chambers.way_up(cell) is some(gap) and survey.is_air(gap) {
-      @plain_air[gap] += air
+    if overhangs.way_up(chambers, cell) is some(outlet) and survey.is_air(outlet) {
+      @plain_air[outlet] += air
     } else if survey.air_beside(cell) is some(other) {
       @plain_air[other] += air
     } else if chambers.around(cell) is not none {

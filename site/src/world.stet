@@ -11,7 +11,8 @@ import ./laws { Celsius }
 import ./ledger { Ledger }
 import ./mist { Mist }
 import ./morsels { Morsel, Morsels }
-import ./regions { Regions }
+import ./overhangs
+import ./regions { Region, Regions }
 import ./scratches { Scratches }
 import ./spray { Spray }
 import ./survey { Survey }
@@ -83,8 +84,9 @@ pub fn World.step(edit self) {
   if @ticks == 1 { @regions.let_air_in(@survey, @ledger.celsius) }
   @find_pressures()
   @move_bubbles()
-  @move_air()
-  @move_water()
+  under_glass = overhangs.find_pockets(@survey, @regions)
+  @move_air(under_glass)
+  @move_water(under_glass)
 }
 
 pub fn World.time(self) -> F64 { F64(@ticks) * grid.tick }
@@ -165,23 +167,24 @@ fn World.move_bubbles(edit self) {
   froth.measure(edit @froth, @survey, @bubbles.free)
 }
 
-fn World.move_air(edit self) {
+fn World.move_air(edit self, under_glass: [Region]) {
   for chamber in @chambers.all {
     if chamber.is_tight(@glass) { air.hush(edit @ledger, chamber) }
   }
 
-  air.mingle(edit @ledger, @survey, @regions, @chambers)
-  air.slide(edit @ledger, edit @regions, @survey, @chambers)
+  air.breathe(edit @ledger, @survey, overhangs.brimful(@regions, under_glass, @chambers))
+  air.spread(edit @ledger, @regions)
+  overhangs.slide(edit @ledger, edit @regions, under_glass, @chambers)
   @mist.mark_escapes(@ledger, @survey, @regions)
   air.vent(edit @ledger, @regions)
   @mist.step(@glass, @time())
 }
 
-fn World.move_water(edit self) {
+fn World.move_water(edit self, under_glass: [Region]) {
   if @tap is some(at) { @pour(at, tap_rate) }
   @spray.step(edit @ledger, edit @currents, @glass, @survey, @chambers)
   @currents.buoy(@survey, @froth)
-  @currents.step(@survey, @regions)
+  @currents.step(@survey, @regions, under_glass)
   water.step(edit @ledger, edit @spray, edit @diffusion, @survey, @currents)
 }
 
