@@ -9,11 +9,11 @@ import ./survey { Survey }
 // Water can't be carried more than a cell in one tick.
 const top_speed = 58.0
 
-// How quickly a cell that's too full, or has a gap in it, is put right, as a share each second.
+// How quickly a cell that's too full, or short of water, is put right, as a share each second.
 const recovery = 8.0
 
-// A cell under glass has no surface of its own, so a gap in it is always closed, but only this much
-// as quickly. Where the level runs in under a slope, a jerk starts a ripple that opens it again.
+// A cell under glass is filled only this much as quickly. Where the level runs in under a slope, a
+// jerk starts a ripple that drains it again.
 const haste_under_glass = 0.1
 
 // In each tick, a speed is blended this much with those around it, and loses this much to the
@@ -114,23 +114,29 @@ fn Currents.solve_head(edit self, survey: Survey, regions: Regions) {
 
 // The head has to push as much out of the cell as flows in, and any surplus too.
 fn Currents.add_equation(edit self, survey: Survey, regions: Regions, cell: Cell) {
-  var known = 0.0, weight = give, surplus = survey.fill[cell] - 1.0
+  var known = 0.0, weight = give, has_surface = false
   for other in grid.neighbors(cell) {
     if survey.is_liquid(other) { weight += 1.0 }
     if survey.is_air(other) {
       surface = surface_between(survey, regions, cell, other)
       known += surface.head * surface.nearness
       weight += surface.nearness
-      surplus = max(surplus, 0.0)
+      has_surface = true
     }
   }
 
-  gap = 1.0 - survey.fill[cell]
-  if gap > 0.0 and survey.is_solid(cell - columns) { surplus = -gap * haste_under_glass }
-
   outflow = @across[cell + 1] - @across[cell] + @down[cell + columns] - @down[cell]
-  known += (min(surplus, 1.0) * recovery - outflow) / tick
+  known += (surplus_in(survey, cell, has_surface) * recovery - outflow) / tick
   @solver.add_equation(cell, weight, known)
+}
+
+// The water that a cell has to be rid of, which is negative if it has to be filled. One with a
+// surface may stay part full, unless it's under glass, where there's no level for it to keep.
+fn surplus_in(survey: Survey, cell: Cell, has_surface: Bool) -> F64 {
+  surplus = survey.fill[cell] - 1.0
+  if surplus >= 0.0 { return min(surplus, 1.0) }
+  if survey.is_solid(cell - columns) { return surplus * haste_under_glass }
+  if has_surface { 0.0 } else { surplus }
 }
 
 // `nearness` is one over the distance from the liquid cell's center.

@@ -9,8 +9,8 @@
 //   the water pushes aside, take that same way, so they don't start another.
 // - A hollow takes gas from the surface only until it's `brimful`, and `calm` stops it bouncing.
 // - Air that meets around a corner is one region, so that the steps aren't each at a pressure of
-//   their own. That's in regions.stet.
-// - Water fills a cell under glass gently. That's in currents.stet.
+//   their own. That's `runs_into`, in regions.stet.
+// - Water fills a cell under glass gently. That's `surplus_in`, in currents.stet.
 import ./chambers { Chambers }
 import ./currents { Currents }
 import ./grid { Cell, columns, point }

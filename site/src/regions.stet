@@ -146,16 +146,9 @@ fn Regions.flood(edit self, survey: Survey, first: Cell, chambers: ProofOnly<Cha
 
     cell = @cells[next]
     next += 1
-    for other in [cell - columns, cell - 1, cell + 1, cell + columns] {
-      if other >= 0 and @index[other] == nowhere and survey.matter[other] == matter {
-        @index[other] = number
-        @cells.push(other)
-      }
-    }
-
-    if matter != :air or grid.is_edge(cell) { continue }
-    for (water, other) in corners_of(cell) {
-      if survey.is_liquid(water) and survey.is_air(other) and @index[other] == nowhere {
+    for step in steps_from(survey, cell) {
+      other = cell + step
+      if other >= 0 and @index[other] == nowhere and runs_into(survey, cell, other) {
         @index[other] = number
         @cells.push(other)
       }
@@ -166,12 +159,23 @@ fn Regions.flood(edit self, survey: Survey, first: Cell, chambers: ProofOnly<Cha
   @all.push(Region { kind, start, end: @cells.size })
 }
 
-// The air over a cell of liquid goes on into the air beside it, through the top of that cell. If
-// they could have two pressures, the difference would pump the water for ever. This pairs each
-// such cell with the one that's around its corner.
-fn corners_of(air: Cell) -> [(Cell, Cell); 4] {
-  (left, right, below) = (air - 1, air + 1, air + columns)
-  [(left, left - columns), (right, right - columns), (below, below - 1), (below, below + 1)]
+const sides: List<Int> = [-columns, -1, 1, columns]
+const sides_and_corners = sides + [-columns - 1, -columns + 1, columns - 1, columns + 1]
+
+// A region spreads across the sides of its cells, and air that's against liquid across corners too.
+fn steps_from(survey: Survey, cell: Cell) -> [Int] {
+  if not survey.is_air(cell) or grid.is_edge(cell) { return sides }
+  is_against_liquid =
+    survey.is_liquid(cell - 1) or survey.is_liquid(cell + 1) or survey.is_liquid(cell + columns)
+  if is_against_liquid { sides_and_corners } else { sides }
+}
+
+// A corner is only crossed through the top of a cell of liquid. If the air over that cell and the
+// air beside it could have two pressures, the difference would pump the water for ever.
+fn runs_into(survey: Survey, cell: Cell, other: Cell) -> Bool {
+  is_side = (other - cell).abs() is 1 | grid.columns
+  survey.matter[other] == survey.matter[cell]
+    and (is_side or survey.is_liquid(min(cell, other) + columns))
 }
 
 // The sky always has its fill of plain air. Rising water pushes a cell's air into the next, or
