@@ -4,7 +4,7 @@ import ./glass { Glass, Stroke, tight }
 import ./grid { Cell, Point, columns }
 import ./laws
 import ./ledger { Ledger }
-import ./regions { Regions }
+import ./plain_air { PlainAir }
 
 const widest_cap = 34
 
@@ -127,7 +127,7 @@ pub spec fn may_leak(glass: Glass, a: Cell, b: Cell) -> Bool {
 }
 
 // A loose cap lets through some of whatever is against it, to the nearest place that presses least.
-pub fn leak(edit ledger: Ledger, edit regions: Regions, glass: Glass) {
+pub fn leak(edit ledger: Ledger, edit plain_air: PlainAir, glass: Glass) {
   claim if glass.tightness == 0 or glass.tightness == tight { identical(ledger, old ledger) }
 
   if not glass.are_caps_on() or glass.tightness == tight { return }
@@ -135,19 +135,16 @@ pub fn leak(edit ledger: Ledger, edit regions: Regions, glass: Glass) {
     for from in seam {
       to = seam.min_by(cell => (ledger.pressure[cell], (cell % columns - from % columns).abs()))
         else from
-      seep(edit ledger, edit regions, from, to, tight - glass.tightness)
+      seep(edit ledger, edit plain_air, from, to, tight - glass.tightness)
     }
   }
 }
 
 // The leak goes by the square of the slack, so that the first part of a turn gives only a hiss.
-fn seep(edit ledger: Ledger, edit regions: Regions, from: Cell, to: Cell, slack: Int) {
+fn seep(edit ledger: Ledger, edit plain_air: PlainAir, from: Cell, to: Cell, slack: Int) {
   push = max(ledger.pressure[from] - ledger.pressure[to], 0)
   millionths_of_a_cell = push * slack * slack / 40
   gas = millionths_of_a_cell * laws.cell_of_gas / 1_000_000
-
-  // Plain air makes up the rest, where there isn't that much of the drink's own gas.
-  regions.waft_plain_air(from, to, max(gas - ledger.trapped[from], 0))
-  ledger.waft(from, to, gas)
+  plain_air.waft_with_gas(edit ledger, from, to, :in_all(gas))
   ledger.flow(from, to, millionths_of_a_cell * laws.cell_of_water / 1_000_000)
 }

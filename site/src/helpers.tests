@@ -124,8 +124,8 @@ pub fn capped_jar() -> World {
 
 // Compares every cell, bubble, drop and raisin, bit for bit. Random generators can't be compared.
 pub fn are_same(a: World, b: World) -> Bool {
-  (a.ticks, a.ledger, a.glass, a.currents, a.froth, a.regions)
-      == (b.ticks, b.ledger, b.glass, b.currents, b.froth, b.regions)
+  (a.ticks, a.ledger, a.glass, a.currents, a.froth, a.regions, a.plain_air)
+      == (b.ticks, b.ledger, b.glass, b.currents, b.froth, b.regions, b.plain_air)
     and (a.bubbles.free, a.scratches.all, a.morsels.all, a.spray.drops, a.mist.wisps)
       == (b.bubbles.free, b.scratches.all, b.morsels.all, b.spray.drops, b.mist.wisps)
 }

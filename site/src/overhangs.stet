@@ -16,6 +16,7 @@ import ./currents { Currents }
 import ./grid { Cell, columns, point }
 import ./laws
 import ./ledger { Ledger }
+import ./plain_air { PlainAir }
 import ./regions { Region, Regions }
 import ./survey { Survey }
 
@@ -59,12 +60,17 @@ fn outlet_toward(walls: Chambers, start: Cell, step: Int) -> Cell? {
   none
 }
 
-pub fn slide(edit ledger: Ledger, edit regions: Regions, pockets: [Region], walls: Chambers) {
+pub fn slide(
+  edit ledger: Ledger,
+  edit plain_air: PlainAir,
+  regions: Regions,
+  pockets: [Region],
+  walls: Chambers,
+) {
   for pocket in pockets {
     top = regions.top_of(pocket)
     outlet = way_up(walls, top) else continue
-    ledger.waft(top, outlet, laws.cell_of_gas)
-    regions.waft_plain_air(top, outlet, laws.cell_of_gas)
+    plain_air.waft_with_gas(edit ledger, top, outlet, :of_each(laws.cell_of_gas))
   }
 }
 

@@ -3,7 +3,7 @@ import ./chambers { Chambers }
 import ./grid { Cell, cell_count, columns }
 import ./laws { Pressure, open_air }
 import ./ledger { Ledger }
-import ./overhangs
+import ./plain_air { PlainAir }
 import ./survey { Survey }
 
 // A pocket is air that has no way out to the sky, and a drink is a body of liquid.
@@ -26,13 +26,11 @@ pub fn Region.size(self) -> Int { @end - @start }
 
 const nowhere: i16 = -1
 
-// `index` has the region that each cell is in. `plain_air` is what was there before any fizz. It
-// adds to a pocket's pressure, but it's no part of the charge, so the ledger doesn't count it.
+// `index` has the region that each cell is in.
 pub type Regions {
   pub readonly all: List<Region> = [],
   cells: List<Cell> = [],
   index: List<i16> = List.filled(cell_count, nowhere),
-  pub readonly plain_air: List<F64> = grid.zeros(),
 } where index.size == cell_count
   claim every cell: Cell { nowhere <= @index[cell] < @all.size }
   claim every region in @all { 0 <= region.start < region.end <= @cells.size }
@@ -51,22 +49,13 @@ pub fn Regions.has(self, cell: Cell) -> Bool { @index[cell] != nowhere }
 // The cell mustn't be solid.
 pub fn Regions.around(self, cell: Cell) -> read Region { @all[@index[cell]] }
 
-// Whatever is sealed when the world begins was sealed in the open air.
-pub fn Regions.let_air_in(edit self, survey: Survey, celsius: laws.Celsius) {
-  for cell in 0..cell_count {
-    if survey.is_air(cell) {
-      @plain_air[cell] = laws.air_in(room_at(survey, cell), celsius)
-    }
-  }
-}
-
-pub fn Regions.waft_plain_air(edit self, from: Cell, to: Cell, wanted: Size) {
-  air = min(F64(wanted), @plain_air[from])
-  @plain_air[from] -= air
-  @plain_air[to] += air
-}
-
-pub fn Regions.update(edit self, survey: Survey, ledger: Ledger, chambers: Chambers) {
+pub fn Regions.update(
+  edit self,
+  edit plain_air: PlainAir,
+  survey: Survey,
+  ledger: Ledger,
+  chambers: Chambers,
+) {
   proved require survey.agrees_with(chambers)
   claim @keep_within(chambers)
   claim every cell: Cell {
@@ -76,10 +65,10 @@ pub fn Regions.update(edit self, survey: Survey, ledger: Ledger, chambers: Chamb
   }
 
   @divide(survey, chambers)
-  @move_plain_air(survey, chambers, ledger.celsius)
+  plain_air.follow_water(survey, self, chambers, ledger.celsius)
   for k in 0..@all.size {
     if @all[k].kind == :pocket {
-      @all[k].local_pressure = @settle_pocket(survey, ledger, @all[k])
+      @all[k].local_pressure = @pocket_pressure(edit plain_air, survey, ledger, @all[k])
     }
   }
 
@@ -116,8 +105,6 @@ fn Regions.divide(edit self, survey: Survey, chambers: Chambers) {
     if @index[cell] == nowhere and not survey.is_solid(cell) {
       @flood(survey, cell, proof_only(chambers))
     }
-
-    if survey.is_solid(cell) { @plain_air[cell] = 0.0 }
   }
 }
 
@@ -178,44 +165,15 @@ fn runs_into(survey: Survey, cell: Cell, other: Cell) -> Bool {
     and (is_side or survey.is_liquid(min(cell, other) + columns))
 }
 
-// The sky always has its fill of plain air. Rising water pushes a cell's air into the next, or
-// soaks it up if there's none beside it. In a chamber, that air waits for a pocket to open.
-fn Regions.move_plain_air(edit self, survey: Survey, chambers: Chambers, celsius: laws.Celsius) {
-  for cell in survey.liquid {
-    air = replace(edit @plain_air[cell], 0.0)
-    if air <= 0.0 { continue }
-
-    // Under a slope, the air beside it may be a single cell that it has just cut off.
-    if overhangs.way_up(chambers, cell) is some(outlet) and survey.is_air(outlet) {
-      @plain_air[outlet] += air
-    } else if survey.air_beside(cell) is some(other) {
-      @plain_air[other] += air
-    } else if chambers.around(cell) is not none {
-      @plain_air[cell] = air
-    }
-  }
-
-  for cell in @cells[..@sky().end] {
-    @plain_air[cell] = laws.air_in(room_at(survey, cell), celsius)
-  }
-}
-
-// This includes the empty part of the liquid below, so that a pocket's room changes smoothly as the
-// level passes from one row to the next.
-fn room_at(survey: Survey, air: Cell) -> F64 {
-  below = air + columns
-  1.0
-    - survey.fill[air]
-    + (if survey.is_liquid(below) { max(1.0 - survey.fill[below], 0.0) } else { 0.0 })
-}
-
-// Spreads a pocket's plain air through it, and returns its pressure.
-fn Regions.settle_pocket(edit self, survey: Survey, ledger: Ledger, pocket: Region) -> Pressure {
-  cells = @cells[pocket.start..pocket.end]
-  air = cells.sum(cell => @plain_air[cell])
-  room = cells.sum(cell => room_at(survey, cell))
-  for cell in cells { @plain_air[cell] = air * room_at(survey, cell) / room }
-
+fn Regions.pocket_pressure(
+  self,
+  edit plain_air: PlainAir,
+  survey: Survey,
+  ledger: Ledger,
+  pocket: Region,
+) -> Pressure {
+  cells = @cells_of(pocket)
+  (air, room) = plain_air.spread(survey, cells)
   gas = cells.sum(cell => ledger.trapped[cell]) + air.to_int_clamped(0)
   laws.pressure_of(gas, (room * F64(laws.cell_of_water)).to_int_clamped(0), ledger.celsius)
 }

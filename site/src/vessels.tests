@@ -44,8 +44,8 @@ pub fn Vessel.stock(self, world: World) -> Stock {
     dissolved += ledger.dissolved[cell]
     free_gas += ledger.trapped[cell]
 
-    // The plain air that a new cap covers isn't cleared away until the next step.
-    if not world.glass.is_solid(cell) { plain_air += world.regions.plain_air[cell] }
+    // The plain air that a new cap covers isn't cleared away until the world follows the glass.
+    if not world.glass.is_solid(cell) { plain_air += world.plain_air.amounts[cell] }
   }
 
   for drop in world.spray.drops {
@@ -132,7 +132,7 @@ fn Inspector.take_stock(self, world: World) -> List<Stock> {
   if world.glass.tightness is 0 | glass.tight { return @vessels.map(vessel => vessel.stock(world)) }
 
   var leaked = copy world
-  caps.leak(edit leaked.ledger, edit leaked.regions, world.glass)
+  caps.leak(edit leaked.ledger, edit leaked.plain_air, world.glass)
   @vessels.map(vessel => vessel.stock(leaked))
 }
 

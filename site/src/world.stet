@@ -12,6 +12,7 @@ import ./ledger { Ledger }
 import ./mist { Mist }
 import ./morsels { Morsel, Morsels }
 import ./overhangs
+import ./plain_air { PlainAir }
 import ./regions { Region, Regions }
 import ./scratches { Scratches }
 import ./spray { Spray }
@@ -32,6 +33,7 @@ pub data World {
   survey: Survey = Survey(),
   chambers: Chambers = Chambers(Glass()),
   regions: Regions = Regions(),
+  plain_air: PlainAir = PlainAir(),
   currents: Currents = Currents(),
   spray: Spray = Spray(),
   scratches: Scratches = Scratches(),
@@ -81,7 +83,7 @@ pub fn World.step(edit self) {
   if @ticks % ticks_per_degree == 0 { @follow_thermostat() }
   @follow_glass()
   @survey.update(@chambers, @ledger, @froth)
-  if @ticks == 1 { @regions.let_air_in(@survey, @ledger.celsius) }
+  if @ticks == 1 { @plain_air.let_in(@survey, @ledger.celsius) }
   @find_pressures()
   @move_bubbles()
   under_glass = overhangs.find_pockets(@survey, @regions)
@@ -103,6 +105,7 @@ pub fn World.follow_glass(edit self) {
   // This goes last, since a bubble that has no way out leaves its gas in the wall.
   water.make_way(edit @ledger, @glass, @chambers)
   @chambers = Chambers(@glass)
+  @plain_air.clear_walls(@chambers)
   @cleared = @glass.revision
 }
 
@@ -145,14 +148,14 @@ fn World.find_pressures(edit self) {
     if @chambers.around(cell) is some(chamber) { @ledger.pressure[cell] == chamber.pressure }
   }
 
-  caps.leak(edit @ledger, edit @regions, @glass)
+  caps.leak(edit @ledger, edit @plain_air, @glass)
   air.surface(edit @ledger, @survey, @chambers)
   if not @chambers.all.is_empty() {
     bubbles = @all_bubbles()
-    @chambers.find_pressures(@glass, @ledger, @regions.plain_air, bubbles, @spray.drops)
+    @chambers.find_pressures(@glass, @ledger, @plain_air.amounts, bubbles, @spray.drops)
   }
 
-  @regions.update(@survey, @ledger, @chambers)
+  @regions.update(edit @plain_air, @survey, @ledger, @chambers)
   @bubbles.seed_on_shock(@ledger, @survey, @regions)
   @mist.mark_pops(@ledger, @regions)
   air.set_pressures(edit @ledger, @regions)
@@ -174,7 +177,7 @@ fn World.move_air(edit self, under_glass: [Region]) {
 
   air.breathe(edit @ledger, @survey, overhangs.brimful(@regions, under_glass, @chambers))
   air.spread(edit @ledger, @regions)
-  overhangs.slide(edit @ledger, edit @regions, under_glass, @chambers)
+  overhangs.slide(edit @ledger, edit @plain_air, @regions, under_glass, @chambers)
   @mist.mark_escapes(@ledger, @survey, @regions)
   air.vent(edit @ledger, @regions)
   @mist.step(@glass, @time())
