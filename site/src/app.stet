@@ -6,6 +6,8 @@ import ./controls { PacePicker, ScenePicker, Sliders, Toolbar }
 import ./eyepiece { Eyepiece }
 import ./ledger { Ledger }
 import ./meters { DrinkMeter, GasMeter }
+import ./pressures
+import ./regions { Regions }
 import ./scenes { Scene }
 import ./stage { Stage }
 import ./world { World }
@@ -14,6 +16,7 @@ import ./world { World }
 claim never uses Ledger.feed except [Bubble.trade]
 claim never uses Ledger.set_pressure except [air.set_pressures]
 claim never uses air.set_pressures except [World.find_pressures]
+claim never uses Regions.set_pressure except [pressures.find]
 claim never uses Ledger.pour except [World.pour, Scene.lay]
 
 view Page() {

@@ -2,6 +2,7 @@
 // pressure that stops the liquid from being squeezed.
 import ./grid { Cell, Point, columns, gravity, point, tick }
 import ./overhangs
+import ./pressures
 import ./regions { Region, Regions }
 import ./solver { Solver }
 import ./survey { Survey }
@@ -153,7 +154,8 @@ fn surface_between(survey: Survey, regions: Regions, cell: Cell, air: Cell) -> S
   }
 
   y = grid.mix(grid.center_of(under).y, grid.center_of(air).y, way_to_surface(survey, under, air))
-  head = gravity * (regions.push_on(cell, air) * lift_of_an_atmosphere - y)
+  push = pressures.push_of(regions.around(air), regions.around(cell))
+  head = gravity * (push * lift_of_an_atmosphere - y)
   Surface { head, nearness: 1.0 / max(way_to_surface(survey, cell, air), 0.2) }
 }
 

@@ -2,7 +2,6 @@ import ./chambers { Chambers }
 import ./glass { Glass }
 import ./laws
 import ./ledger { Ledger }
-import ./plain_air { PlainAir }
 
 // A tank from x = 40 to 70 with its floor at y = 60, whose two halves are filled up to these rows.
 fn currents_in_tank(left_level: Int, right_level: Int) -> Currents {
@@ -17,8 +16,8 @@ fn currents_in_tank(left_level: Int, right_level: Int) -> Currents {
   }
 
   survey.update(Chambers(glass), ledger, grid.zeros())
-  var regions = Regions(), plain_air = PlainAir(), currents = Currents()
-  regions.update(edit plain_air, survey, ledger, Chambers(glass))
+  var regions = Regions(), currents = Currents()
+  regions.divide(survey, Chambers(glass))
   for _ in 0..20 { currents.step(survey, regions, []) }
   currents
 }

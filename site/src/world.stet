@@ -13,6 +13,7 @@ import ./mist { Mist }
 import ./morsels { Morsel, Morsels }
 import ./overhangs
 import ./plain_air { PlainAir }
+import ./pressures
 import ./regions { Region, Regions }
 import ./scratches { Scratches }
 import ./spray { Spray }
@@ -155,7 +156,9 @@ fn World.find_pressures(edit self) {
     @chambers.find_pressures(@glass, @ledger, @plain_air.amounts, bubbles, @spray.drops)
   }
 
-  @regions.update(edit @plain_air, @survey, @ledger, @chambers)
+  @regions.divide(@survey, @chambers)
+  @plain_air.follow_water(@survey, @regions, @chambers, @ledger.celsius)
+  pressures.find(edit @regions, edit @plain_air, @survey, @ledger, @chambers)
   @bubbles.seed_on_shock(@ledger, @survey, @regions)
   @mist.mark_pops(@ledger, @regions)
   air.set_pressures(edit @ledger, @regions)
