@@ -58,10 +58,10 @@ const hush_margin = laws.cell_of_gas / laws.cell_of_water / 10
 // with the space above it, and not just its surface. Gas that has no room goes back soonest.
 pub fn hush(edit ledger: Ledger, chamber: Chamber) {
   space = chamber.cells.size * laws.cell_of_water
-  (parts, margin) = if chamber.is_squeezed {
+  (parts, margin) = if chamber.inventory.is_squeezed {
     (fastest_hush, 0)
   } else {
-    (min(fastest_hush * space / max(chamber.held.room, 1), slowest_hush), hush_margin)
+    (min(fastest_hush * space / max(chamber.inventory.held.room, 1), slowest_hush), hush_margin)
   }
 
   top = chamber.cells[0]
@@ -91,7 +91,7 @@ pub fn surface(edit ledger: Ledger, survey: Survey, chambers: Chambers) {
     } else if overhangs.way_up(chambers, cell) is some(outlet) {
       ledger.waft(cell, outlet, gas)
     } else if survey.is_liquid(cell + columns) and fills_cell(gas, ledger.pressure[cell]) {
-      if chambers.around(cell)?.held.room != 0 {
+      if chambers.around(cell)?.inventory.held.room != 0 {
         ledger.flow(cell, cell + columns, ledger.water[cell])
       }
     }

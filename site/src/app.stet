@@ -2,8 +2,10 @@
 import widgets/tooltips { Tooltips }
 import ./air
 import ./bubbles { Bubble }
+import ./chambers { Chambers }
 import ./controls { PacePicker, ScenePicker, Sliders, Toolbar }
 import ./eyepiece { Eyepiece }
+import ./inventories
 import ./ledger { Ledger }
 import ./meters { DrinkMeter, GasMeter }
 import ./pressures
@@ -17,6 +19,7 @@ claim never uses Ledger.feed except [Bubble.trade]
 claim never uses Ledger.set_pressure except [air.set_pressures]
 claim never uses air.set_pressures except [World.find_pressures]
 claim never uses Regions.set_pressure except [pressures.find]
+claim never uses Chambers.set_inventory except [inventories.update]
 claim never uses Ledger.pour except [World.pour, Scene.lay]
 
 view Page() {

@@ -2,6 +2,7 @@
 import ./chambers { Chambers }
 import ./glass { Glass }
 import ./grid { Cell, Point, point, tick }
+import ./paths
 
 pub data Body { at: Point, velocity: Point = point(0.0, 0.0) }
 
@@ -20,7 +21,7 @@ pub spec fn Body.is_on_same_side(self, was: Body, glass: Glass) -> Bool {
 // there's no space left there.
 pub fn Body.make_way(edit self, glass: Glass, before: Chambers) -> Bool {
   if not glass.is_solid(@cell()) { return true }
-  opening = before.nearest(@cell(), cell => not glass.is_solid(cell)) else return false
+  opening = paths.nearest(before, @cell(), cell => not glass.is_solid(cell)) else return false
   @at = grid.center_of(opening)
   true
 }

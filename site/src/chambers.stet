@@ -1,23 +1,15 @@
-// A chamber is a space that glass and caps shut off from the sky, such as a closed bottle. Pockets
-// of air come and go in its foam, so its one pressure is found from all that it holds.
-import ./bubbles { Bubble }
+// Finds the chambers. A chamber is a space that glass and caps shut off from the sky, such as a
+// closed bottle.
 import ./caps
-import ./contents { Contents }
 import ./glass { Glass, tight }
 import ./grid { Cell, cell_count }
-import ./laws { Pressure }
-import ./ledger { Ledger, Place }
-import ./spray { Drop }
+import ./inventories { Inventory }
 
-// No cell is higher than the first. `held` is what its pressure was last found from. It
-// `is_squeezed` if it has more free gas than its room holds at that pressure.
+// No cell is higher than the first.
 pub type Chamber {
   pub readonly cells: List<Cell>,
-  pub readonly held: Contents = Contents { water: 0, room: 0, dissolved: 0, free: 0 },
-  pub readonly pressure: Pressure = laws.open_air,
-  pub readonly is_squeezed: Bool = false,
+  pub readonly inventory: Inventory = Inventory(),
   has_cap: Bool = false,
-  sealed_air: Size? = none,
 }
 
 pub fn Chamber.is_tight(self, glass: Glass) -> Bool { not @has_cap or glass.tightness == tight }
@@ -157,7 +149,8 @@ pub spec fn Chambers.fit(self, glass: Glass) -> Bool {
   every cell: Cell { @is_wall(cell) == glass.is_solid(cell) }
 }
 
-fn Chambers.number_at(self, cell: Cell) -> Int? {
+// The place in `all` of the chamber that a cell is in.
+pub fn Chambers.number_at(self, cell: Cell) -> Int? {
   if @index[cell] < 0 { none } else { Int(@index[cell]) }
 }
 
@@ -166,171 +159,11 @@ pub fn Chambers.around(self, cell: Cell) -> read Chamber? { @all[try @number_at(
 // Whether two cells are in the same chamber, or both in the open.
 pub fn Chambers.are_together(self, a: Cell, b: Cell) -> Bool { @index[a] == @index[b] }
 
-// The nearest cell that will do, of those that can be reached without crossing a wall.
-pub fn Chambers.nearest(self, start: Cell, will_do: fn(Cell) -> Bool) -> Cell? {
-  claim if result is some(cell) and not @is_wall(start) { @are_together(start, cell) }
-
-  if will_do(start) { return start }
-  var cells: List<Cell> = [start], seen = Set.of([start]), next = 0
-  while next < cells.size {
-    invariant @is_wall(start) or every cell in cells { @are_together(start, cell) }
-
-    cell = cells[next]
-    next += 1
-    if will_do(cell) { return cell }
-    if grid.is_edge(cell) { continue }
-    for other in grid.neighbors(cell) {
-      if @index[other] != in_wall and not seen.has(other) {
-        seen.add(other)
-        cells.push(other)
-      }
-    }
-  }
-
-  none
+pub fn Chambers.set_inventory(edit self, k: Int, inventory: Inventory) {
+  @all[k].inventory = inventory
 }
 
-// ## What each one holds
-
-// How much of something a chamber has in its cells and its drops, from the amount in each place.
-pub spec fn Chambers.total(self, k: Int, amounts: [Size], drops: [Drop]) -> Int {
-  require 0 <= k < @all.size and amounts.size == ledger.place_count
-
-  @all[k].cells.sum(cell => amounts[cell]) + in_drops(@index, k, amounts, drops)
-}
-
-spec fn in_drops(index: [i16], k: Int, amounts: [Size], drops: [Drop]) -> Int {
-  require index.size == cell_count and amounts.size == ledger.place_count
-
-  drops.sum(drop => if index[drop.body.cell()] == k { amounts[drop.place] } else { 0 })
-}
-
-spec fn in_bubbles(index: [i16], k: Int, ledger: Ledger, bubbles: [Bubble]) -> Int {
-  require index.size == cell_count
-
-  bubbles.sum(bubble => if index[bubble.body.cell()] == k { ledger.bubbles[bubble.id] } else { 0 })
-}
-
-// Whether it's taken to hold what's in its cells, these amounts besides, and no more plain air than
-// its room could have held at 0 °C.
-spec fn Chamber.is_counted(self, ledger: Ledger, water: Int, dissolved: Int, free: Int) -> Bool {
-  plain_air = @held.free - @cells.sum(cell => ledger.trapped[cell]) - free
-  @held.water == @cells.sum(cell => ledger.water[cell]) + water
-    and @held.dissolved == @cells.sum(cell => ledger.dissolved[cell]) + dissolved
-    and @held.room == max(@cells.size * laws.cell_of_water - @held.water, 0)
-    and 0 <= plain_air <= @held.room * 108
-}
-
-// Whether each chamber has the pressure that the formula gives for all that's in it.
-pub spec fn Chambers.are_right(self, ledger: Ledger, bubbles: [Bubble], drops: [Drop]) -> Bool {
-  every k, chamber in @all {
-    chamber.is_counted(
-      ledger,
-      in_drops(@index, k, ledger.water, drops),
-      in_drops(@index, k, ledger.dissolved, drops),
-      in_bubbles(@index, k, ledger, bubbles),
-    ) and chamber.pressure == chamber.held.pressure(chamber.last_pressure(ledger), ledger.celsius)
-  }
-}
-
-// How much more water would fit in the chamber that a cell is in, if it's in one.
-pub fn Chambers.room_around(self, cell: Cell, ledger: Ledger, drops: [Drop]) -> Size? {
-  claim (result is none) == (@around(cell) is none)
-  claim if result is some(room) and @number_at(cell) is some(k) {
-    room == max(@all[k].cells.size * laws.cell_of_water - @total(k, ledger.water, drops), 0)
-  }
-
-  k = try @number_at(cell)
-  inside = drops.filter(drop => @number_at(drop.body.cell()) == k)
-  @all[k].room_beside(@all[k].water(ledger, inside.map(drop => drop.place)))
-}
-
-// The ledger must still have the last step's pressures.
-pub fn Chambers.find_pressures(
-  edit self,
-  glass: Glass,
-  ledger: Ledger,
-  plain_air: [F64],
-  bubbles: [Bubble],
-  drops: [Drop],
-) {
-  claim @index == old @index and @all.size == old @all.size
-  claim @are_right(ledger, bubbles, drops)
-
-  loose = @sort_loose(ledger, bubbles, drops)
-  for k, edit chamber in @all {
-    if not chamber.is_tight(glass) { chamber.sealed_air = none }
-    chamber.find_pressure(ledger, plain_air, loose[k])
-  }
-}
-
-fn Chamber.find_pressure(edit self, ledger: Ledger, plain_air: [F64], loose: Loose) {
-  claim @cells == old @cells
-  claim @is_counted(
-    ledger,
-    loose.drops.sum(drop => ledger.water[drop]),
-    loose.drops.sum(drop => ledger.dissolved[drop]),
-    loose.in_bubbles,
-  )
-  claim @pressure == @held.pressure(@last_pressure(ledger), ledger.celsius)
-
-  // A tight chamber's plain air is only counted once, since a sum of floats wavers as they move.
-  air = @sealed_air else @cells.sum(cell => plain_air[cell]).round().to_int_clamped(0)
-  @sealed_air = air
-  @held = @contents(ledger, air, loose)
-  @pressure = @held.pressure(@last_pressure(ledger), ledger.celsius)
-  @is_squeezed = laws.pressure_of(@held.free, @held.room, ledger.celsius) > @pressure
-}
-
-// Its cells only differ when it has just been closed.
-fn Chamber.last_pressure(self, ledger: Ledger) -> Pressure {
-  @cells.sum(cell => ledger.pressure[cell]) / @cells.size
-}
-
-// What a chamber holds that the ledger doesn't keep by the cell.
-data Loose { in_bubbles: Size = 0, drops: List<Place> = [] }
-
-fn Chambers.sort_loose(self, ledger: Ledger, bubbles: [Bubble], drops: [Drop]) -> List<Loose> {
-  claim result.size == @all.size
-  claim every k, loose in result {
-    loose.in_bubbles == in_bubbles(@index, k, ledger, bubbles)
-      and loose.drops.sum(drop => ledger.water[drop]) == in_drops(@index, k, ledger.water, drops)
-      and loose.drops.sum(drop => ledger.dissolved[drop])
-        == in_drops(@index, k, ledger.dissolved, drops)
-  }
-
-  var loose = List.filled(@all.size, Loose {})
-  for bubble in bubbles {
-    if @number_at(bubble.body.cell()) is some(k) {
-      loose[k].in_bubbles += ledger.bubbles[bubble.id]
-    }
-  }
-
-  for drop in drops {
-    if @number_at(drop.body.cell()) is some(k) { loose[k].drops.push(drop.place) }
-  }
-
-  loose
-}
-
-fn Chamber.water(self, ledger: Ledger, drops: [Place]) -> Size {
-  @cells.sum(cell => ledger.water[cell]) + drops.sum(drop => ledger.water[drop])
-}
-
-fn Chamber.room_beside(self, water: Size) -> Size {
-  max(@cells.size * laws.cell_of_water - water, 0)
-}
-
-fn Chamber.contents(self, ledger: Ledger, sealed_air: Size, loose: Loose) -> Contents {
-  water = @water(ledger, loose.drops)
-  dissolved =
-    @cells.sum(cell => ledger.dissolved[cell]) + loose.drops.sum(drop => ledger.dissolved[drop])
-
-  // Water that's poured in under a cap soaks up the air that it displaces, which leaves no more
-  // than could have been sealed in at the coldest.
-  room = @room_beside(water)
-  air = min(sealed_air, laws.gas_in(room, laws.open_air, 0))
-
-  free = @cells.sum(cell => ledger.trapped[cell]) + loose.in_bubbles + air
-  Contents { water, room, dissolved, free }
+// Whether it has the same walls and chambers, whatever they hold.
+pub spec fn Chambers.is_divided_like(self, other: Chambers) -> Bool {
+  @index == other.index and @all.size == other.all.size
 }

@@ -24,7 +24,7 @@ pub fn find(
   claim regions.keep_within(chambers)
   claim every cell: Cell {
     if chambers.around(cell) is some(chamber) {
-      regions.has(cell) and regions.around(cell).pressure == chamber.pressure
+      regions.has(cell) and regions.around(cell).pressure == chamber.inventory.pressure
     }
   }
 
@@ -41,7 +41,10 @@ pub fn find(
 
   for k in 0..regions.all.size {
     chamber = chambers.around(regions.top_of(regions.all[k]))
-    regions.set_pressure(k, chamber?.pressure else without_bells(survey, regions, regions.all[k]))
+    regions.set_pressure(
+      k,
+      chamber?.inventory.pressure else without_bells(survey, regions, regions.all[k]),
+    )
   }
 }
 

@@ -8,6 +8,7 @@ import ./glass { Glass }
 import ./grid { Cell, Point, point, tick }
 import ./laws
 import ./ledger { DropPlace, Ledger, max_drops }
+import ./paths
 import ./survey { Survey }
 
 pub data Drop { place: DropPlace, body: Body }
@@ -108,6 +109,6 @@ fn Drop.merge(self, edit ledger: Ledger, chambers: Chambers, water: Size) {
     chambers.is_wall(@body.cell()) or chambers.are_together(@body.cell(), to)
   }
 
-  cell = chambers.nearest(@body.cell(), other => ledger.slack(other) > 0) else return
+  cell = paths.nearest(chambers, @body.cell(), other => ledger.slack(other) > 0) else return
   ledger.flow(@place, cell, water)
 }

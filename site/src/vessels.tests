@@ -1,5 +1,6 @@
 // A slow, plain model of the closed vessels, for other tests to hold each step to. It goes by the
-// glass and the textbook's laws, and mustn't call the code in chambers, contents or laws.
+// glass and the textbook's laws, and mustn't call the code in chambers, inventories, contents or
+// laws.
 import ./caps
 import ./contents { Contents }
 import ./glass { Glass, tight }
@@ -142,7 +143,7 @@ fn Vessel.mean_pressure(self, ledger: Ledger) -> F64 {
 
 // What the world last took the vessel to hold.
 fn Vessel.held(self, world: World) -> Contents {
-  world.chambers.around(@cells[0])?.held else panic("a closed vessel should be a chamber")
+  world.chambers.around(@cells[0])?.inventory.held else panic("a closed vessel should be a chamber")
 }
 
 fn Vessel.expect_right_pressure(self, world: World, stock: Stock, before: F64) {
@@ -262,5 +263,5 @@ test "a cap seals in the air that fills the jar's room at that temperature" {
   helpers.run(edit world, 2)
   world.glass.add_cap(caps.fit(world.glass, point(70.0, 46.5)) else panic("the cap should fit"))
   world.step()
-  expect (F64(world.chambers.all[0].held.free) / 1e6).is_near(cells_of_air, 0.1)
+  expect (F64(world.chambers.all[0].inventory.held.free) / 1e6).is_near(cells_of_air, 0.1)
 }

@@ -5,6 +5,7 @@ import ./glass { Glass }
 import ./grid { Cell, Point, columns, point, tick }
 import ./laws { cell_of_water }
 import ./ledger { Ledger }
+import ./paths
 import ./spray { Spray }
 import ./survey { Survey }
 
@@ -98,13 +99,16 @@ fn trickle(edit ledger: Ledger, edit spray: Spray, survey: Survey, currents: Cur
 pub fn make_way(edit ledger: Ledger, glass: Glass, before: Chambers) {
   for cell in 0..grid.cell_count {
     if not glass.is_solid(cell) or ledger.water[cell] + ledger.trapped[cell] == 0 { continue }
-    if before.nearest(cell, other => not glass.is_solid(other)) is some(opening) {
+    if paths.nearest(before, cell, other => not glass.is_solid(other)) is some(opening) {
       ledger.waft(cell, opening, ledger.trapped[cell])
     }
 
     while ledger.water[cell] > 0 {
-      opening = before.nearest(cell, other => not glass.is_solid(other) and ledger.slack(other) > 0)
-        else break
+      opening = paths.nearest(
+        before,
+        cell,
+        other => not glass.is_solid(other) and ledger.slack(other) > 0,
+      ) else break
       ledger.flow(cell, opening, ledger.water[cell])
     }
 

@@ -7,6 +7,7 @@ import ./currents { Currents }
 import ./froth
 import ./glass { Glass, Stroke }
 import ./grid { Cell, Point, cell_count }
+import ./inventories
 import ./laws { Celsius }
 import ./ledger { Ledger }
 import ./mist { Mist }
@@ -114,7 +115,8 @@ pub fn World.follow_glass(edit self) {
 pub fn World.pour(edit self, at: Point, cells_a_second: Size) {
   // No more is poured than a closed vessel has room for.
   claim if old @cleared == old @glass.revision
-      and (old @chambers).room_around(
+      and inventories.room_around(
+        old @chambers,
         grid.cell_at(@glass.clear_of_walls(at)),
         old @ledger,
         old @spray.drops,
@@ -126,7 +128,7 @@ pub fn World.pour(edit self, at: Point, cells_a_second: Size) {
   spout = @glass.clear_of_walls(at)
   if @is_backed_up(grid.cell_at(spout)) { return }
   wanted = laws.cell_of_water * cells_a_second / 60
-  room = @chambers.room_around(grid.cell_at(spout), @ledger, @spray.drops) else wanted
+  room = inventories.room_around(@chambers, grid.cell_at(spout), @ledger, @spray.drops) else wanted
   @spray.pour(edit @ledger, @glass, spout, min(wanted, room))
 }
 
@@ -146,14 +148,16 @@ fn World.find_pressures(edit self) {
 
   // Every cell in a closed vessel gets its vessel's pressure.
   claim every cell: Cell {
-    if @chambers.around(cell) is some(chamber) { @ledger.pressure[cell] == chamber.pressure }
+    if @chambers.around(cell) is some(chamber) {
+      @ledger.pressure[cell] == chamber.inventory.pressure
+    }
   }
 
   caps.leak(edit @ledger, edit @plain_air, @glass)
   air.surface(edit @ledger, @survey, @chambers)
   if not @chambers.all.is_empty() {
     bubbles = @all_bubbles()
-    @chambers.find_pressures(@glass, @ledger, @plain_air.amounts, bubbles, @spray.drops)
+    inventories.update(edit @chambers, @glass, @ledger, @plain_air.amounts, bubbles, @spray.drops)
   }
 
   @regions.divide(@survey, @chambers)
