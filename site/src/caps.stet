@@ -78,10 +78,8 @@ fn seam_around(glass: Glass, first: Cell, edit seen: Set<Cell>) -> List<Cell> {
 
   var seam = List<Cell>(), waiting: List<Cell> = [first]
   while waiting.pop() is some(cell) {
-    invariant every next in waiting { is_cap(glass, next) and are_joined(glass, first, next) }
-    invariant every open in seam {
-      is_against_cap(glass, open) and are_joined(glass, first, open)
-    }
+    invariant every next in waiting { is_cap(glass, next) and are_one_stretch(glass, first, next) }
+    invariant every open in seam { is_against_stretch(glass, first, open) }
 
     if seen.has(cell) { continue }
     seen.add(cell)
@@ -98,33 +96,6 @@ fn seam_around(glass: Glass, first: Cell, edit seen: Set<Cell>) -> List<Cell> {
 }
 
 fn is_cap(glass: Glass, cell: Cell) -> Bool { glass.is_solid(cell) and not glass.is_glass(cell) }
-
-spec fn is_seam(glass: Glass, cells: [Cell]) -> Bool {
-  every a in cells {
-    every b in cells { has_only_cap_between(glass, a, b) }
-  }
-}
-
-// Whether two cells are both against a cap, and would be in one space if the caps were off.
-spec fn has_only_cap_between(glass: Glass, a: Cell, b: Cell) -> Bool {
-  is_against_cap(glass, a) and is_against_cap(glass, b) and are_joined(glass, a, b)
-}
-
-spec fn is_against_cap(glass: Glass, cell: Cell) -> Bool {
-  any other: Cell { grid.are_adjacent(other, cell) and is_cap(glass, other) }
-}
-
-spec fn are_joined(glass: Glass, a: Cell, b: Cell) -> Bool {
-  every uncapped: Chambers {
-    if every cell: Cell { uncapped.is_wall(cell) == glass.is_glass(cell) } {
-      uncapped.are_together(a, b)
-    }
-  }
-}
-
-pub spec fn may_leak(glass: Glass, a: Cell, b: Cell) -> Bool {
-  0 < glass.tightness < tight and has_only_cap_between(glass, a, b)
-}
 
 // A loose cap lets through some of whatever is against it, to the nearest place that presses least.
 pub fn leak(edit ledger: Ledger, edit plain_air: PlainAir, glass: Glass) {
@@ -147,4 +118,59 @@ fn seep(edit ledger: Ledger, edit plain_air: PlainAir, from: Cell, to: Cell, sla
   gas = millionths_of_a_cell * laws.cell_of_gas / 1_000_000
   plain_air.waft_with_gas(edit ledger, from, to, :in_all(gas))
   ledger.flow(from, to, millionths_of_a_cell * laws.cell_of_water / 1_000_000)
+}
+
+// ## Where a leak may go
+
+spec fn is_seam(glass: Glass, cells: [Cell]) -> Bool {
+  every a in cells {
+    every b in cells { are_around_one_stretch(glass, a, b) }
+  }
+}
+
+spec fn are_around_one_stretch(glass: Glass, a: Cell, b: Cell) -> Bool {
+  any cap: Cell {
+    is_against_stretch(glass, cap, a) and is_against_stretch(glass, cap, b)
+  }
+}
+
+// Whether a cell is open, and shares a side with the stretch that a cell of cap is in.
+spec fn is_against_stretch(glass: Glass, cap: Cell, cell: Cell) -> Bool {
+  not glass.is_glass(cell) and not is_cap(glass, cell) and any other: Cell {
+    grid.are_adjacent(other, cell) and is_cap(glass, other) and are_one_stretch(glass, cap, other)
+  }
+}
+
+// Whether one cell leads to another through nothing but cap. That's so just if no way of marking
+// cells can tell the two apart, without telling apart two cells of cap that touch.
+spec fn are_one_stretch(glass: Glass, a: Cell, b: Cell) -> Bool {
+  every marks: List<Bool> {
+    if keeps_caps_whole(glass, marks) { marks[a] == marks[b] }
+  }
+}
+
+spec fn keeps_caps_whole(glass: Glass, marks: [Bool]) -> Bool {
+  marks.size == grid.cell_count and every a: Cell {
+    every b: Cell {
+      if grid.are_adjacent(a, b) and is_cap(glass, a) and is_cap(glass, b) { marks[a] == marks[b] }
+    }
+  }
+}
+
+// A leak only crosses the stretch of cap where it is, and only while the caps are loose.
+pub spec fn may_leak(glass: Glass, a: Cell, b: Cell) -> Bool {
+  0 < glass.tightness < tight and are_around_one_stretch(glass, a, b)
+}
+
+// So it never passes through glass. Both cells would be in one space if the caps were off.
+pub proof fn glass_never_leaks(glass: Glass, uncapped: Chambers, a: Cell, b: Cell) {
+  require every cell: Cell { uncapped.is_wall(cell) == glass.is_glass(cell) }
+  claim if may_leak(glass, a, b) { uncapped.are_together(a, b) }
+
+  marks = List.filled_by(grid.cell_count, cell => uncapped.are_together(a, cell))
+  prove every cap: Cell {
+    if is_against_stretch(glass, cap, a) and is_against_stretch(glass, cap, b) {
+      marks[a] == marks[b]
+    }
+  }
 }

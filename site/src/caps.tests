@@ -136,6 +136,15 @@ test "loosening a cap lets nothing through glass that's been drawn over it" {
   expect world.ledger.escaped == 0
 }
 
+test "two jars that share a wall have a seam each, though their caps meet in it" {
+  var world = World {}
+  drag(edit world, :draw, [(60.5, 44.0), (60.5, 70.0), (80.5, 70.0), (80.5, 44.0)])
+  drag(edit world, :draw, [(70.5, 44.0), (70.5, 70.0)])
+  for x in [63.0, 78.0] { click(edit world, :cap, x, 46.5) }
+  spans = seams(world.glass).map(seam => Set.of(seam.map(cell => cell % columns)).keys().sorted())
+  expect spans == [List.filled_by(9, k => 61 + k), List.filled_by(9, k => 71 + k)]
+}
+
 test "a jar that stands on its cap shows its pressure on the dial, and drips when it's loosened" {
   var world = World {}
   corners = [point(64.0, 70.0), point(64.0, 44.0), point(76.0, 44.0), point(76.0, 70.0)]

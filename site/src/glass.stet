@@ -39,7 +39,7 @@ pub type Glass {
   bare_clearances: List<F64>,
   fillings: List<Stroke> = [],
   pub readonly revision: Int = 0,
-}
+} where clearances.size == cell_count and bare_clearances.size == cell_count
 
 pub fn Glass.new() -> Glass {
   Glass { clearances: clearances_of_table(), bare_clearances: clearances_of_table() }
