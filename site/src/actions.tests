@@ -1,11 +1,11 @@
 import random
+import ./backs { Backs }
 import ./grid { point }
 import ./helpers {
   all_bubbles, are_same, capped_jar, click, drag, lens_of, play, pour, still_life, trail_of,
   with_caps_at,
 }
 import ./player { Pace, Player, Touch }
-import ./roundness
 import ./scenes { Scene }
 import ./tools { Tool }
 
@@ -26,7 +26,7 @@ fn expect_same_glass(now: Glass, was: Glass) {
   expect was.caps.all(cap => now.caps.has(cap))
 
   turned = with_caps_at(was, now.tightness)
-  expect roundness.measure(now) == roundness.measure(turned)
+  expect Backs(now) == Backs(turned)
   expect now.mended().strokes == was.mended().strokes
   for cell in 0..grid.cell_count {
     expect now.clearance_at(grid.center_of(cell)) == turned.clearance_at(grid.center_of(cell))
@@ -168,10 +168,10 @@ test "a hole that's made too large to keep its shading is a hole again" {
   holed = copy player.world.glass
   drag(edit player, :erase, [(83.0, 56.0), (83.0, 76.0)])
   above = grid.cell_at(point(69.0, 50.0))
-  expect roundness.measure(player.world.glass)[above] is none
+  expect not Backs(player.world.glass).has(above)
   undo(edit player)
   expect_same_glass(player.world.glass, holed)
-  expect roundness.measure(player.world.glass)[above] is not none
+  expect Backs(player.world.glass).has(above)
 }
 
 // Where each scratch is, and how it makes its bubbles.

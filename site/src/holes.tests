@@ -1,17 +1,15 @@
 import random
+import ./backs { Backs }
 import ./glassware { Profile }
 import ./grid { point }
 import ./helpers { click, drag, run }
-import ./roundness
 import ./scenes { Scene }
 import ./scratches { Scratches }
 import ./tools { Tool }
 import ./water
 import ./world { World }
 
-fn is_shaded(world: World, at: Point) -> Bool {
-  roundness.measure(world.glass)[grid.cell_at(at)] is not none
-}
+fn is_shaded(world: World, at: Point) -> Bool { Backs(world.glass).has(grid.cell_at(at)) }
 
 // Clicks with Scratch, and says whether that made one.
 fn scratch(edit world: World, at: Point) -> Bool {
@@ -77,7 +75,7 @@ test "a bottle that's rubbed out leaves no back, in whatever order it goes" {
   if seed > 0 { rng.shuffle(edit strokes) }
   for stroke in strokes { rub_out(edit world, stroke) }
 
-  for cell, across in roundness.measure(world.glass) {
+  for cell, across in Backs(world.glass).across {
     if 50.0 < grid.center_of(cell).x < 88.0 { expect across is none }
   }
 
@@ -86,7 +84,7 @@ test "a bottle that's rubbed out leaves no back, in whatever order it goes" {
 
 // The highest row that's shaded in the middle of the helpers' jar, whose rim is at y = 44.
 fn top_of_back(world: World) -> Int? {
-  across = roundness.measure(world.glass)
+  across = Backs(world.glass).across
   List.filled_by(grid.rows, row => across[row * columns + 70]).find_where(part => part is not none)
 }
 
@@ -220,7 +218,7 @@ test "small holes change neither the shading nor what can be scratched, in or be
   rub_holes(edit world, edit rng, whole.strokes[count..])
 
   gone = whole.strokes.filter(stroke => not world.glass.strokes.has(stroke))
-  (before, after) = (roundness.measure(whole), roundness.measure(world.glass))
+  (before, after) = (Backs(whole).across, Backs(world.glass).across)
   expect before.count(across => across is not none) > 200
   for cell in 0..grid.cell_count {
     if whole.is_solid(cell) { continue }

@@ -1,10 +1,10 @@
 import math { tau }
 import random
+import ./backs { Backs }
 import ./glass { Glass }
 import ./grid { Point, point }
 import ./helpers { click, drag, play, pour }
 import ./player { Player }
-import ./roundness
 import ./scenes { Scene }
 import ./vessels { closed_vessels }
 
@@ -64,8 +64,8 @@ fn Box.is_closed(self) -> Bool {
 
 // How many of the cells that are clear of its walls have a back.
 fn Box.back(self) -> Int {
-  across = roundness.measure(@glass)
-  grid.cells_near(@middle, 10.0).count(cell => across[cell] is not none)
+  backs = Backs(@glass)
+  grid.cells_near(@middle, 10.0).count(cell => backs.has(cell))
 }
 
 type Hundredths = Int where 0 <= it <= 50

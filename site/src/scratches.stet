@@ -1,12 +1,12 @@
 // Scratches in the glass, each of which has one pit.
 import random { Rng }
+import ./backs { Backs }
 import ./bubbles { Bubbles }
 import ./chambers { Chambers }
 import ./glass { Glass, tight }
 import ./grid { Point }
 import ./ledger { Ledger }
 import ./pits { Pit }
-import ./roundness
 import ./survey { Survey }
 
 const spacing = 1.6
@@ -29,12 +29,31 @@ pub fn Scratches.add(edit self, glass: Glass, near: Point) {
   @all.push(Scratch { at, pit: Pit { grip, pace: 0.3 + @rng.float() * 0.15 } })
 }
 
-fn place(glass: Glass, near: Point) -> Point? {
-  if near.y > grid.table_top - 1.0 { return none }
-  if not is_beside_wall(glass, near) {
-    return roundness.measure(glass)[grid.cell_at(near)].map(_ => near)
+// The glass that a scratch would be on.
+type Ground = wall | back | nothing
+
+// It takes several places at once, since the backs are slow to find.
+fn grounds_at(glass: Glass, places: [Point]) -> List<Ground> {
+  var grounds = places.map(at => if is_beside_wall(glass, at) { Ground.wall } else { :nothing })
+  if not grounds.has(:nothing) { return grounds }
+  backs = Backs(glass)
+  for k, at in places {
+    if grounds[k] == :nothing and backs.has(grid.cell_at(at)) { grounds[k] = :back }
   }
 
+  grounds
+}
+
+fn place(glass: Glass, near: Point) -> Point? {
+  if near.y > grid.table_top - 1.0 { return none }
+  match grounds_at(glass, [near])[0] {
+    :wall => onto_wall(glass, near)
+    :back => near
+    :nothing => none
+  }
+}
+
+fn onto_wall(glass: Glass, near: Point) -> Point {
   // The nearest surface may be the table or a cap, which mustn't draw it away from its wall.
   moved = glass.clear_of_walls(near + glass.normal_at(near) * (0.5 - glass.clearance_at(near)))
   if is_beside_wall(glass, moved) { moved } else { glass.clear_of_walls(near) }
@@ -48,19 +67,24 @@ pub fn Scratches.polish(edit self, edit bubbles: Bubbles, at: Point, radius: F64
   @remove(edit bubbles, spot => (spot - at).length() <= radius)
 }
 
-// Removes those that have no wall beside them and no back behind them. A back counts whether it
-// needs the caps on or off, since popping them takes no scratch.
+// Removes those that are on nothing. A back counts whether it needs the caps on or off, since
+// popping them takes no scratch.
 pub fn Scratches.remove_hanging(edit self, edit bubbles: Bubbles, glass: Glass) {
-  var hanging = @all.map(scratch => scratch.at).filter(at => not is_beside_wall(glass, at))
-  for tightness in [glass.tightness, if glass.are_caps_on() { 0 } else { tight }] {
-    if hanging.is_empty() { return }
-    var turned = copy glass
-    turned.tighten(tightness)
-    back = roundness.measure(turned)
-    hanging.retain(at => back[grid.cell_at(at)] is none)
+  doubtful = on_nothing(glass, @all.map(scratch => scratch.at))
+  if doubtful.is_empty() { return }
+  var turned = copy glass
+  turned.tighten(if glass.are_caps_on() { 0 } else { tight })
+  hanging = on_nothing(turned, doubtful)
+  @remove(edit bubbles, at => hanging.has(at))
+}
+
+fn on_nothing(glass: Glass, places: [Point]) -> List<Point> {
+  var found = List<Point>()
+  for k, ground in grounds_at(glass, places) {
+    if ground == :nothing { found.push(places[k]) }
   }
 
-  @remove(edit bubbles, at => hanging.has(at))
+  found
 }
 
 fn Scratches.remove(edit self, edit bubbles: Bubbles, is_chosen: fn(Point) -> Bool) {

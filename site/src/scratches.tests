@@ -53,13 +53,20 @@ test "a jar that stands on its cap keeps its scratch when that's popped, but not
   expect player.world.glass.caps.is_empty() and places_of(player).is_empty()
 }
 
-// Whether the Scratch tool would find any glass there, with the caps either on or off.
+// Whether there's a wall within 2 cells or a back, with the caps either on or off. This says so in
+// its own words, since the Scratch tool and the eraser both go by `grounds_at`, and would share its
+// slips.
 fn has_glass_at(walls: Glass, at: Point) -> Bool {
   [0, 100].any(tightness => {
     turned = with_caps_at(walls, tightness)
+    is_at_wall = turned.strokes.any(stroke => stroke.distance_to(at) <= 2.0)
+    is_on_glass = is_at_wall or Backs(turned).has(grid.cell_at(at))
+
+    // The tool finds that same glass, anywhere but just over the table.
     var fresh = Scratches()
     fresh.add(turned, at)
-    not fresh.all.is_empty() or turned.strokes.any(stroke => stroke.distance_to(at) <= 2.0)
+    expect is_on_glass == not fresh.all.is_empty() or (is_at_wall and at.y > 86.0)
+    is_on_glass
   })
 }
 

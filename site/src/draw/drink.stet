@@ -7,7 +7,7 @@ import ../laws
 import ../ledger { Ledger, Place, carbonation }
 import ../world { World }
 import ./fields
-import ./vessels { Inside }
+import ./vessels { Back }
 
 // From 0 for water with no gas in it, to 1 for water that's fresh.
 pub fn strength(ledger: Ledger, place: Place) -> F64 {
@@ -76,12 +76,12 @@ pub fn draw_shape(edit pass: RenderPass, world: World, cells: Texture) {
 }
 
 // A vessel is deepest from front to back in its middle. Drops that overlap make white water.
-pub fn color(behind: Rgb, shape: Rgb, inside: Inside) -> Rgb {
+pub fn color(behind: Rgb, shape: Rgb, back: Back) -> Rgb {
   glow = smoothstep(0.1, 1, shape.g / max(shape.r, 0.01))
-  thickness = sqrt(saturate(1 - inside.across * inside.across * 0.85))
+  thickness = sqrt(saturate(1 - back.across * back.across * 0.85))
   lamplight = behind.r * 1.1 + behind.g * 0.5
   tint = rgb(0.1, 0.32, 0.95).mix(rgb(0.02, 1.05, 1.05), glow)
-  foam = smoothstep(1, 6, shape.r) * 0.25 + (1 - inside.amount) * 0.03
+  foam = smoothstep(1, 6, shape.r) * 0.25 + (1 - back.amount) * 0.03
   behind * 0.18
     + tint * (lamplight + (0.04 + glow * glow * 0.11) * thickness)
     + rgb(0.6, 0.9, 1) * foam

@@ -1,12 +1,12 @@
 // The mist that a cold drink gathers on the outside of its glass.
 import shading { Rgb, Vec2, floor, noise, rgb, smoothstep, vec2 }
-import ./vessels { Inside }
+import ./vessels { Back }
 
 // `chill` runs from 0 at room temperature to 1 at freezing.
-pub fn color_at(at: Vec2, inside: Inside, chill: F32) -> Rgb {
-  if chill * inside.amount < 0.05 { return shading.black }
-  patches = noise(at * vec2(0.3, 0.08)) * 0.5 + inside.across * inside.across * 0.6
-  cover = smoothstep(0.3, 1.5, chill * (0.6 + patches)) * inside.amount
+pub fn color_at(at: Vec2, back: Back, chill: F32) -> Rgb {
+  if chill * back.amount < 0.05 { return shading.black }
+  patches = noise(at * vec2(0.3, 0.08)) * 0.5 + back.across * back.across * 0.6
+  cover = smoothstep(0.3, 1.5, chill * (0.6 + patches)) * back.amount
   rgb(0.5, 0.7, 0.9) * (cover * (0.05 + noise(at * 5) * 0.09 + bead(at.rotate(vec2(0.6, 0.25)))))
 }
 

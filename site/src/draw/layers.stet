@@ -5,7 +5,7 @@ import ./drink
 import ./frost
 import ./gas
 import ./room { uv_of }
-import ./vessels { Inside, Vessels }
+import ./vessels { Back, Vessels }
 
 pub data Layers {
   time: F32,
@@ -22,21 +22,21 @@ fn Layers.behind(self, at: Vec2) -> Rgb { @backdrop.sample(uv_of(@camera, at)).r
 fn Layers.shape(self, at: Vec2) -> Rgb { @water.sample(uv_of(@camera, at)).rgb() }
 
 pub fn Layers.color_at(self, at: Vec2) -> Rgb {
-  inside = @vessels.inside(at)
+  back = @vessels.back(at)
   density = @shape(at).b
   air = @behind(at) * (1 - density).powi(2) + gas.glow(at, density, @time)
-  front = inside.sheen() + frost.color_at(at, inside, -@warmth)
-  @with_wall(@with_water(air, at, inside) + front, at)
+  front = back.sheen() + frost.color_at(at, back, -@warmth)
+  @with_wall(@with_water(air, at, back) + front, at)
 }
 
-fn Layers.with_water(self, air: Rgb, at: Vec2, inside: Inside) -> Rgb {
+fn Layers.with_water(self, air: Rgb, at: Vec2, back: Back) -> Rgb {
   shape = @shape(at)
   if shape.r < 0.25 { return air }
 
   // A round glass of water is a lens, which shows the room from right to left.
-  bent = at - vec2(inside.across * 20 + inside.across.powi(3) * 16, 0)
+  bent = at - vec2(back.across * 20 + back.across.powi(3) * 16, 0)
   slope = @shape(at + vec2(0.1, 0.25)).r - @shape(at - vec2(0.1, 0.25)).r
-  water = drink.color(@behind(bent), shape, inside) + drink.glint(shape.r, slope)
+  water = drink.color(@behind(bent), shape, back) + drink.glint(shape.r, slope)
   air.mix(water, smoothstep(0.42, 0.52, shape.r))
 }
 

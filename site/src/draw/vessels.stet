@@ -2,11 +2,11 @@
 import gpu
 import graphics { Extent, Texture }
 import shading { Camera2d, Quad, Rgb, Vec2, abs, rgb, saturate, smoothstep, vec2 }
+import ../backs { Backs }
 import ../glass { Glass }
 import ../grid
 import ./fields
 import ./room { uv_of }
-import ../roundness
 
 const wall_radius = F32(glass.wall_radius)
 const grid_size = vec2(grid.columns, grid.rows)
@@ -18,12 +18,12 @@ const reach: F32 = 1.25
 data Line { from: Vec2, to: Vec2 }
 
 // What the GPU needs to know about the glass.
-pub type Outline { lines: gpu.Buffer<Line>, insides: Texture }
+pub type Outline { lines: gpu.Buffer<Line>, backs: Texture }
 
 pub fn Outline.new(walls: Glass) -> Outline {
   lines = walls.strokes.map(stroke => Line { from: stroke.from.to_f32(), to: stroke.to.to_f32() })
-  across = roundness.measure(walls)
-  insides = fields.create(walls, cell => {
+  across = Backs(walls).across
+  backs = fields.create(walls, cell => {
     if across[cell] is some(part) {
       fields.pack(1.0, part, 0.0)
     } else {
@@ -31,11 +31,11 @@ pub fn Outline.new(walls: Glass) -> Outline {
     }
   })
 
-  Outline { lines: gpu.Buffer.of(lines), insides }
+  Outline { lines: gpu.Buffer.of(lines), backs }
 }
 
 // `nearness` covers an `area` of the world.
-pub type Vessels { nearness: Texture, area: Camera2d, insides: Texture }
+pub type Vessels { nearness: Texture, area: Camera2d, backs: Texture }
 
 pub fn Vessels.new(edit frame: graphics.Frame, outline: Outline) -> Vessels {
   area = Camera2d { top_left: Vec2.zero(), size: grid_size }
@@ -57,7 +57,7 @@ pub fn Vessels.within(
     (edit pass) => draw_nearness(edit pass, outline.lines, area),
     format: :r16_float,
   )
-  Vessels { nearness, area, insides: outline.insides }
+  Vessels { nearness, area, backs: outline.backs }
 }
 
 fn draw_nearness(edit pass: graphics.RenderPass, lines: gpu.Buffer<Line>, area: Camera2d) {
@@ -89,17 +89,18 @@ pub fn Vessels.slope(self, at: Vec2) -> Vec2 {
   outward / 0.24 * saturate(1 + @clearance(at) / wall_radius)
 }
 
-// `amount` is 1 inside a vessel and 0 outside, and `across` runs from -1 at its left to 1.
-pub data Inside { amount: F32, across: F32 }
+// `amount` is 1 where a vessel has a back and 0 elsewhere, and `across` runs from -1 at its left
+// to 1.
+pub data Back { amount: F32, across: F32 }
 
-pub fn Vessels.inside(self, at: Vec2) -> Inside {
-  values = fields.sample(@insides, at)
-  Inside { amount: smoothstep(0.4, 0.6, values.r), across: (values.g * 2 - 1) / max(values.r, 0.4) }
+pub fn Vessels.back(self, at: Vec2) -> Back {
+  values = fields.sample(@backs, at)
+  Back { amount: smoothstep(0.4, 0.6, values.r), across: (values.g * 2 - 1) / max(values.r, 0.4) }
 }
 
 // The light that the front of a vessel reflects: a tall window on the left, a lamp on the right,
 // and the whole room at a glancing angle.
-pub fn Inside.sheen(self) -> Rgb {
+pub fn Back.sheen(self) -> Rgb {
   window =
     smoothstep(0.085, 0.05, abs(@across + 0.62)) + smoothstep(0.03, 0.01, abs(@across + 0.46)) * 0.5
   lamp = smoothstep(0.1, 0, abs(@across - 0.76))

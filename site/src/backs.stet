@@ -1,12 +1,16 @@
-// Finds the inside of each vessel, so that whatever the viewer draws can be shaded as if it were
-// round.
+// Finds each vessel's back, which is the glass behind its drink. A back can be scratched, and lets
+// whatever the viewer draws be shaded as if it were round.
 import ./glass { Glass }
 import ./grid { Cell, cell_count, columns }
 
-// For each cell inside a vessel, how far across that vessel it is, from 0 at its left wall to 1 at
-// its right. A cell is inside if water couldn't run from it down to the table, were it not for
-// any holes.
-pub fn measure(glass: Glass) -> List<F64?> {
+// For each cell that has a back, `across` says how far across that it is, from 0 at its left wall
+// to 1 at its right.
+pub type Backs { pub readonly across: List<F64?> }
+
+pub fn Backs.has(self, cell: Cell) -> Bool { @across[cell] is not none }
+
+// A cell has one if water couldn't run from it down to the table, were it not for any holes.
+pub fn Backs.new(glass: Glass) -> Backs {
   whole = glass.mended()
   var across = List<F64?>.filled(cell_count, none)
   for row in reverse 1..grid.rows - 2 {
@@ -15,7 +19,7 @@ pub fn measure(glass: Glass) -> List<F64?> {
 
   for _ in 0..6 { soften(edit across) }
   carry_into_holes(edit across, glass, whole)
-  across
+  Backs { across }
 }
 
 // The stretches of a row that would hold water. Those with only a wall between them are joined, so
