@@ -33,10 +33,11 @@ fn wall_from(glass: Glass, start: Cell, direction: Int) -> Cell? {
   none
 }
 
+// The cells along a cap, with its two ends. Those were in a wall when it was fitted, but are cap
+// like the rest once that's erased.
 fn cells_of(cap: Stroke) -> List<Cell> {
-  var cells = List<Cell>()
-  for cell in grid.cell_at(cap.from) + 1..grid.cell_at(cap.to) { cells.push(cell) }
-  cells
+  first = grid.cell_at(cap.from)
+  List.filled_by(grid.cell_at(cap.to) - first + 1, k => Cell(first + k))
 }
 
 // The open cells just below a cap, or just above it if only that side is closed, as it is in a
@@ -46,8 +47,11 @@ pub fn cells_inside(glass: Glass, chambers: Chambers, cap: Stroke) -> List<Cell>
   if is_closed(over, chambers) and not is_closed(under, chambers) { over } else { under }
 }
 
+// This leaves out the cap's ends, since in a neck that leans, what's over or under them is outside
+// it.
 fn openings(glass: Glass, cap: Stroke, step: Int) -> List<Cell> {
-  cells_of(cap).map(cell => Cell(cell + step)).filter(cell => not glass.is_solid(cell))
+  cells = cells_of(cap)
+  cells[1..cells.size - 1].map(cell => Cell(cell + step)).filter(cell => not glass.is_solid(cell))
 }
 
 fn is_closed(cells: [Cell], chambers: Chambers) -> Bool {
@@ -61,7 +65,7 @@ pub fn seams(glass: Glass) -> List<List<Cell>> {
 
   var found = List<List<Cell>>(), seen = Set<Cell>()
   for cap in glass.caps {
-    for cell in grid.cell_at(cap.from)..=grid.cell_at(cap.to) {
+    for cell in cells_of(cap) {
       if is_cap(glass, cell) and not seen.has(cell) {
         found.push(seam_around(glass, cell, edit seen))
       }

@@ -8,9 +8,6 @@ import ./joins
 // path and takes whole strokes.
 const longest_hole = 12
 
-// The pen's paths can be this far apart, and still make one wall.
-const touch = 2.5
-
 // The strokes that would fill the holes, out of those that have been rubbed out of this glass.
 pub fn fillings(glass: Glass, rubbed_out: [Stroke]) -> List<Stroke> {
   strokes = broken_off(glass.strokes, rubbed_out)
@@ -42,8 +39,10 @@ fn cells_lost(glass: Glass, rubbed_out: [Stroke]) -> Set<Cell> {
   border = Set.of(
     cells.keys().flat_map(ring_of).filter(cell => not cells.has(cell) and not glass.is_glass(cell))
   )
+
+  // A stroke that touched one of them has its middle within a near miss of it.
   near = glass.strokes.filter(
-    stroke => rubbed_out.any(other => other.distance_to(stroke.middle()) <= touch)
+    stroke => rubbed_out.any(other => other.distance_to(stroke.middle()) <= joins.near_miss)
   )
   Set.of(cells.keys() + joins.chinks(near + rubbed_out, cell => border.has(cell)))
 }
@@ -114,8 +113,8 @@ fn short_breaks(left: [Stroke], rubbed_out: [Stroke]) -> List<Stroke> {
   }
 }
 
-// The rubbed strokes that carry on from one that's left, along its line or from that line's tip.
-// The rest were whole lines, such as one that was drawn by mistake between two vessels.
+// The rubbed strokes that carry on from one that's left, along its line or from near that line's
+// tip. The rest were whole lines, such as one that was drawn by mistake between two vessels.
 fn broken_off(left: [Stroke], rubbed_out: [Stroke]) -> List<Stroke> {
   meetings = meetings_of(left, rubbed_out)
 
@@ -126,7 +125,7 @@ fn broken_off(left: [Stroke], rubbed_out: [Stroke]) -> List<Stroke> {
     joints = Set.of(ends.map(joint))
     tips = ends.filter(end => is_tip(end, meetings))
     (next, others) = split(rest, stroke => {
-      has_end_in(stroke, joints) or tips.any(tip => stroke.distance_to(tip) <= touch)
+      has_end_in(stroke, joints) or tips.any(tip => stroke.distance_to(tip) <= joins.near_miss)
     })
 
     (ends, rest) = (ends_of(next), others)

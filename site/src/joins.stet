@@ -6,6 +6,10 @@ import ./grid { Cell, Point }
 // The glass of two strokes touches if their paths are this near, to within about a pixel.
 pub const touch = 2.0 * wall_radius + 0.1
 
+// Paths that are this near leave a gap of under a cell, which shows, but may hold water all the
+// same.
+pub const near_miss = 2.0 * wall_radius + 1.0
+
 // Any step across a join begins or ends this near to it.
 const half_step = 0.5
 
