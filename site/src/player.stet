@@ -16,10 +16,13 @@ pub table Pace | label: Str   | rate: F64 {
 
 pub type Touch = press(Tool, Point) | move(Point) | lift | undo | step | follow | close_lens
 
-// A press of the Lens tool is a click until it strays from where it came down.
-type Aim = click(Point) | drag
+// A press that's being held. One of the lens is a click until it strays from where it came down.
+type Press = tool(Gesture) | lens_click(Point) | lens_drag
 
 const most_actions = 20
+
+// The other claims go by that name, so this holds them to what README.md promises.
+claim most_actions == 20
 
 // `cap_lift` is where the caps are drawn, and `unspent` is time that's too short for a step yet.
 // `actions` has those that can be taken back, with the latest last.
@@ -27,8 +30,7 @@ pub type Player {
   pub readonly world: World,
   pub readonly cap_lift: F64 = 1.0,
   pub readonly lens: Lens? = none,
-  gesture: Gesture? = none,
-  aim: Aim? = none,
+  press: Press? = none,
   actions: List<Action> = [],
   unspent: F64 = tick / 4.0,
 }
@@ -44,25 +46,25 @@ pub fn Player.set_conditions(edit self, celsius: Celsius, tightness: Tightness) 
 pub fn Player.apply(edit self, touch: Touch) {
   // Looking changes nothing.
   claim if touch is :press(:lens, _) | :follow | :close_lens { identical(@world, old @world) }
-  claim if touch is :move(_) | :lift and old @gesture is none { identical(@world, old @world) }
-  claim if touch is :press(:lens, _) { @gesture is none }
+  claim if touch is :move(_) | :lift and old @press is not some(:tool(_)) {
+    identical(@world, old @world)
+  }
+
+  claim if touch is :press(:lens, _) { @press is some(:lens_click(_) | :lens_drag) }
 
   // A press remembers the world as it was, and Undo brings back what the last action remembers.
   claim if touch is :press(tool, _) and tool != :lens {
-    @gesture is some(held) and held.action.matches(old @world)
+    @press is some(:tool(held)) and held.action.matches(old @world)
   }
 
-  claim if touch is :undo
-      and old @gesture is none
-      and old @aim is none
-      and old @actions.last() is some(last) {
+  claim if touch is :undo and old @press is none and old @actions.last() is some(last) {
     last.matches(@world) and identical(@actions, old @actions[..@actions.size - 1])
   }
 
   // A lift adds no action but its own press's, and only a press, a lift or Undo changes them at
   // all.
   claim if touch is :lift and not identical(@actions, old @actions) {
-    old @gesture is some(held)
+    old @press is some(:tool(held))
       and @actions.last() is some(last)
       and last.remembers_same_as(held.action)
   }
@@ -71,9 +73,7 @@ pub fn Player.apply(edit self, touch: Touch) {
 
   // Undo does nothing under a tool that's held, and never turns back time or moves a slider or the
   // lens.
-  claim if touch is :undo and (old @gesture is not none or old @aim is not none) {
-    identical(@world, old @world)
-  }
+  claim if touch is :undo and old @press is not none { identical(@world, old @world) }
 
   claim if touch is :undo {
     identical(@world.ledger, old @world.ledger)
@@ -85,20 +85,20 @@ pub fn Player.apply(edit self, touch: Touch) {
   match touch {
     :press(:lens, at) => {
       @end_press()
-      @aim = :click(at)
+      @press = :lens_click(at)
       @aim_lens(at)
     }
     :press(tool, at) => {
       @end_press()
-      @gesture = Gesture(edit @world, tool, at)
+      @press = :tool(Gesture(edit @world, tool, at))
     }
-    :move(to) => if edit @gesture is some(held) {
+    :move(to) => if edit @press is some(:tool(held)) {
       held.move(edit @world, to)
     } else {
       @aim_lens(to)
     }
     :lift => {
-      if edit @gesture is some(held) { held.finish(edit @world) }
+      if edit @press is some(:tool(held)) { held.finish(edit @world) }
       @end_press()
     }
     :undo => if @can_undo() { @actions.remove(@actions.size - 1).take_back(edit @world) }
@@ -110,30 +110,27 @@ pub fn Player.apply(edit self, touch: Touch) {
   if edit @lens is some(open) { open.find_scratch(@world) }
 }
 
-pub fn Player.can_undo(self) -> Bool {
-  @gesture is none and @aim is none and not @actions.is_empty()
-}
+pub fn Player.can_undo(self) -> Bool { @press is none and not @actions.is_empty() }
 
 // A press ends when it's lifted, or when a second finger comes down.
 fn Player.end_press(edit self) {
-  // One that changed something is remembered, along with the 19 before it.
-  claim if old @gesture is some(held) and held.action.has_changed(@world) {
-    identical(@actions, old @actions[max(@actions.size - 19, 0)..] + [held.action])
+  // One that changed something is remembered, along with as many before it as there's room for.
+  claim if old @press is some(:tool(held)) and held.action.has_changed(@world) {
+    identical(@actions, old @actions[max(@actions.size - (most_actions - 1), 0)..] + [held.action])
   } else {
     identical(@actions, old @actions)
   }
 
-  @aim = none
-  held = @gesture.take() else return
+  some(:tool(held)) = @press.take() else return
   if not held.action.has_changed(@world) { return }
   if @actions.size == most_actions { _ = @actions.remove(0) }
   @actions.push(held.action)
 }
 
 fn Player.aim_lens(edit self, to: Point) {
-  aim = @aim else return
-  is_click = aim is :click(start) and (to - start).length() <= lens.snap
-  if not is_click { @aim = :drag }
+  if @press is not some(:lens_click(_) | :lens_drag) { return }
+  is_click = @press is some(:lens_click(start)) and (to - start).length() <= lens.snap
+  if not is_click { @press = :lens_drag }
   @lens = Lens(@world, if is_click { lens.snapped(@world, to) } else { to })
 }
 
@@ -158,7 +155,7 @@ fn Player.step(edit self) {
   // No step takes the lens off the bubble that it follows.
   claim if old @lens?.trail is some(was) { @lens?.trail?.serial == was.serial }
 
-  if edit @gesture is some(held) { held.hold(edit @world) }
+  if edit @press is some(:tool(held)) { held.hold(edit @world) }
   @world.step()
   if edit @lens is some(open) { open.watch(@world) }
   @cap_lift = grid.mix(@cap_lift, @world.cap_lift(), 0.25)
