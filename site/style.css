@@ -18,8 +18,8 @@ main > canvas { position: fixed; inset: 0; width: 100%; height: 100%; touch-acti
 
 /* The ring shows that the canvas has the keyboard's focus. */
 canvas:focus-visible { outline: none; }
-.aim { position: fixed; z-index: 2; width: 1.5rem; height: 1.5rem; translate: -50% -50%; border: 2px solid #fff; border-radius: 50%; box-shadow: 0 0 0 2px #03050d, inset 0 0 0 2px #03050d; pointer-events: none; }
-.aim-help { position: fixed; top: 0.25rem; left: 50%; z-index: 2; translate: -50% 0; margin: 0; padding: 0.15rem 0.7rem; color: #f0e2d4; background: #070d1a; white-space: nowrap; pointer-events: none; }
+.cursor { position: fixed; z-index: 2; width: 1.5rem; height: 1.5rem; translate: -50% -50%; border: 2px solid #fff; border-radius: 50%; box-shadow: 0 0 0 2px #03050d, inset 0 0 0 2px #03050d; pointer-events: none; }
+.cursor-help { position: fixed; top: 0.25rem; left: 50%; z-index: 2; translate: -50% 0; margin: 0; padding: 0.15rem 0.7rem; color: #f0e2d4; background: #070d1a; white-space: nowrap; pointer-events: none; }
 
 .masthead { position: fixed; top: 1.25rem; left: 1.5rem; width: 15rem; pointer-events: none; }
 .masthead h1 { font-size: 1.55rem; font-weight: 400; font-style: italic; white-space: nowrap; }
@@ -116,7 +116,7 @@ canvas:focus-visible { outline: none; }
   /* The title makes way for the lens, so that its panel is clear of the drinks. */
   main:has(.lens) h1 { position: absolute; opacity: 0; }
   main:has(.lens) .meter dl { margin: 0; }
-  main:has(.lens) .aim-help { top: auto; bottom: 5rem; }
+  main:has(.lens) .cursor-help { top: auto; bottom: 5rem; }
   .whose { margin: -0.3rem 0 -0.4rem; }
 
   .lens.panel { grid-template: auto auto 1fr auto / auto 1fr; gap: 0 0.6rem; width: calc(100% - 1rem); padding-block: 0.35rem; line-height: 1.25; }

@@ -12,6 +12,7 @@ import ./pressures
 import ./regions { Regions }
 import ./scenes { Scene }
 import ./stage { Stage }
+import ./touches
 import ./world { World }
 
 // The claims on these functions would be worth little if other code could go around them.
@@ -25,7 +26,7 @@ claim never uses Ledger.pour except [World.pour, Scene.lay]
 view Page() {
   <main class="dark" on.keydown={controls.press_key(event, stage.undo)}>
     <Stage/>
-    <Eyepiece on.follow={stage.send(:follow)} on.close={stage.send(:close_lens)}/>
+    <Eyepiece on.follow={touches.send(:follow)} on.close={touches.send(:close_lens)}/>
     <header class="masthead">
       <h1>"Fizz Under Pressure"</h1>
       <GasMeter tally={stage.tally}/>
@@ -34,7 +35,7 @@ view Page() {
       }
     </header>
     <aside class="settings">
-      <PacePicker on.step={stage.send(:step)}/>
+      <PacePicker on.step={touches.send(:step)}/>
       <Sliders has_caps={stage.has_caps}/>
       <ScenePicker/>
     </aside>

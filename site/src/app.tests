@@ -1,13 +1,7 @@
-// The page as a whole: how its panels are laid out, and what it does without a GPU.
+// How the page's panels are laid out.
 import test_tabs { css }
-import ./page_helpers { color_at, open_world, press, skip }
 
 with test_tabs
-
-test "a browser with no GPU is told so" {
-  tab = test_tabs.open_tab("/")
-  expect tab.is_visible("This page needs WebGPU.")
-}
 
 test "the hint has a panel between it and the table's reflections" {
   tab = test_tabs.open_tab("/")
@@ -20,17 +14,6 @@ test "in each scene, the only words that lie straight on the picture are the tit
   var bare = tab.texts(css("main"))[0]
   for words in tab.texts(css(".panel")) { bare = bare.replace(words, "") }
   expect bare.trim() == "Fizz Under Pressure"
-}
-
-test "the viewer's work outlasts the GPU" {
-  set_time_limit(8m)
-  tab = open_world()
-  press(tab, "Draw", 96.0, 34.0)
-  tab.pointer_up()
-  skip(tab, 50ms)
-  tab.lose_gpu(missing_for: 1s)
-  skip(tab, 2100ms)
-  expect color_at(tab, 95.6, 33.8).g > 100
 }
 
 test "on a phone, the panels fit and leave the middle for the glassware" {

@@ -46,3 +46,17 @@ test "every tool does the same by keyboard as by mouse" {
   // More has been poured in, and some of it is now shut in.
   expect tally_on(keys)[4] > 5200 and tally_on(keys)[2] > 20
 }
+
+test "the cursor shows while the keys are in use, and goes when the pointer comes down" {
+  set_time_limit(8m)
+  tab = open_world()
+  wait(50ms)
+  tab.focus(css("main > canvas"))
+  tab.press("shift+right")
+  box = tab.bounding_box(css(".cursor"))
+  expect (box.x + box.width / 2.0).is_near((78.5 + 7.0) * 5.0, 0.5) and box.width == box.height
+  expect tab.is_visible("Arrow keys aim, Shift hurries, and Space presses.")
+  point_at(tab, 20.0, 60.0)
+  tab.pointer_down()
+  expect tab.count(css(".cursor, .cursor-help")) == 0
+}
