@@ -1,6 +1,6 @@
 // What the meters and a cap's dial read in the page.
 import test_tabs { BrowserTab, TestColor, css, wait }
-import ./page_helpers { color_at, open_world, press, skip, tally_on }
+import ./page_helpers { color_at, open_world, point_at, press, skip, tally_on }
 
 with test_tabs
 
@@ -72,4 +72,23 @@ test "a bottle that's filled and capped is stilled, by the meter and by the dial
   expect tab.texts(css(".gauge dd")) == ["4.2 bar", "3.7 L per liter", "3.7 L per liter"]
   expect tab.is_visible("The pressure has all but stilled it.")
   expect dial_at(tab, 4.2).b < dial_at(tab, 2.3).b - 50
+}
+
+test "the example in README.md reads as it's shown there" {
+  set_time_limit(16m)
+  tab = open_world()
+  tab.click("Still life")
+  wait(each(50ms, 3s))
+  tab.type("Tightness", "100")
+  wait(40s)
+  expect tab.texts(css(".gauge dd")) == ["4.2 bar", "3.7 L per liter", "3.7 L per liter"]
+  expect tab.is_visible("The pressure has all but stilled it.") and tally_on(tab)[4] == 5156
+
+  point_at(tab, 69.0, 18.5)
+  tab.pointer_down()
+  tab.pointer_up()
+  wait(500ms)
+  figures = tab.texts(css(".gauge dd"))
+  expect figures[0] == "1.0 bar" and figures[2] == "0.9 L per liter" and tally_on(tab)[4] == 5156
+  expect tab.is_visible("It holds more than it can keep, so bubbles grow.")
 }
