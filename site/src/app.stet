@@ -20,6 +20,7 @@ claim never uses Ledger.feed except [Bubble.trade]
 claim never uses Ledger.set_pressure except [air.set_pressures]
 claim never uses air.set_pressures except [World.find_pressures]
 claim never uses Regions.set_pressure except [pressures.find]
+claim never uses Regions.set_driving_pressure except [pressures.find]
 claim never uses Chambers.set_inventory except [inventories.update]
 claim never uses Ledger.pour except [World.pour, Scene.lay]
 

@@ -156,6 +156,9 @@ pub fn Chambers.number_at(self, cell: Cell) -> Int? {
 
 pub fn Chambers.around(self, cell: Cell) -> read Chamber? { @all[try @number_at(cell)] }
 
+// The claims go by this and not by `number_at`, so that they don't share its slips.
+pub spec fn Chambers.is_in(self, k: Int, cell: Cell) -> Bool { @index[cell] == k }
+
 // Whether two cells are in the same chamber, or both in the open.
 pub fn Chambers.are_together(self, a: Cell, b: Cell) -> Bool { @index[a] == @index[b] }
 

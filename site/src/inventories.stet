@@ -181,11 +181,11 @@ spec fn total(chambers: Chambers, k: Int, amounts: [Size], drops: [Drop]) -> Int
 spec fn in_drops(chambers: Chambers, k: Int, amounts: [Size], drops: [Drop]) -> Int {
   require amounts.size == ledger.place_count
 
-  drops.sum(drop => if chambers.number_at(drop.body.cell()) == k { amounts[drop.place] } else { 0 })
+  drops.sum(drop => if chambers.is_in(k, drop.body.cell()) { amounts[drop.place] } else { 0 })
 }
 
 spec fn in_bubbles(chambers: Chambers, k: Int, ledger: Ledger, bubbles: [Bubble]) -> Int {
-  bubbles.sum(bubble => if chambers.number_at(bubble.body.cell()) == k {
+  bubbles.sum(bubble => if chambers.is_in(k, bubble.body.cell()) {
     ledger.bubbles[bubble.id]
   } else {
     0
