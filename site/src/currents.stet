@@ -133,7 +133,7 @@ fn Currents.add_equation(edit self, survey: Survey, regions: Regions, cell: Cell
 
 // The water that a cell has to be rid of, which is negative if it has to be filled. One with a
 // surface may stay part full, unless it's under glass, where there's no level for it to keep.
-fn surplus_in(survey: Survey, cell: Cell, has_surface: Bool) -> F64 {
+inline fn surplus_in(survey: Survey, cell: Cell, has_surface: Bool) -> F64 {
   surplus = survey.fill[cell] - 1.0
   if surplus >= 0.0 { return min(surplus, 1.0) }
   if survey.is_solid(cell - columns) { return surplus * haste_under_glass }

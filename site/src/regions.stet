@@ -121,7 +121,7 @@ const sides: List<Int> = [-columns, -1, 1, columns]
 const sides_and_corners = sides + [-columns - 1, -columns + 1, columns - 1, columns + 1]
 
 // A region spreads across the sides of its cells, and air that's against liquid across corners too.
-fn steps_from(survey: Survey, cell: Cell) -> [Int] {
+inline fn steps_from(survey: Survey, cell: Cell) -> [Int] {
   if not survey.is_air(cell) or grid.is_edge(cell) { return sides }
   is_against_liquid =
     survey.is_liquid(cell - 1) or survey.is_liquid(cell + 1) or survey.is_liquid(cell + columns)
@@ -130,7 +130,7 @@ fn steps_from(survey: Survey, cell: Cell) -> [Int] {
 
 // A corner is only crossed through the top of a cell of liquid. If the air over that cell and the
 // air beside it could have two pressures, the difference would pump the water for ever.
-fn runs_into(survey: Survey, cell: Cell, other: Cell) -> Bool {
+inline fn runs_into(survey: Survey, cell: Cell, other: Cell) -> Bool {
   is_side = (other - cell).abs() is 1 | grid.columns
   survey.matter[other] == survey.matter[cell]
     and (is_side or survey.is_liquid(min(cell, other) + columns))
