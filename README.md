@@ -16,7 +16,7 @@ test` runs the tests, some of them in Chromium, and `stet prove` proves the clai
    on. The meter for "The drink" reads 4.2 bar. The water holds 3.7 liters of gas per liter, and can
    keep 3.7: "The pressure has all but stilled it."
 3. Click the red cap to pop it. The pressure drops to 1.0 bar, where the water can keep only 0.9, and the
-   bottle foams: "It holds more than it can keep, so bubbles grow."
+   bottle fills with bubbles: "It holds more than it can keep, so bubbles grow."
 
 "Total gas" stays at 5,156 mL throughout, since the gas only moves. On the meter and in the picture,
 it's turquoise while it's dissolved, white in bubbles, amber when it's trapped and violet as it escapes.
